@@ -1,0 +1,19 @@
+# Notes
+
+## Open questions
+- **Is a page that was written with nothing but 0xFF "erased"?** Here it is. Its check bits are all
+  ones too, so it's bit for bit an erased page, and its data reads back right. Telling the two apart
+  would take a spare bit, and where the check bits fit exactly, that would cost a step of strength.
+- **How near the limit is "nearing" it?** Here, three quarters of the strength, rounded up. A caller
+  can choose another count.
+
+## Rules that must always hold
+1. If no sector has more flips than the strength, I get back exactly what I wrote, and the flips are
+   counted exactly, including those in the check bits.
+2. No stronger code would have fitted in my spare area.
+3. My reserved spare bytes are never changed, and never affect a read.
+4. An erased page reads as erased despite stray bits, up to the strength in each sector, and a page
+   with my data in it never does within that limit.
+5. I'm advised to rewrite a page exactly when its worst sector is nearing the limit.
+6. A sector that can't be repaired is named, and left just as it was read.
+7. A clean sector costs one table-driven pass.

@@ -1,0 +1,3 @@
+// Protects flash pages with the strongest binary BCH code that fits in their spare bytes.
+
+pub module
