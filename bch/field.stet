@@ -1,0 +1,95 @@
+// Arithmetic in the finite field GF(2^degree), by tables of logarithms.
+//
+// An element is a polynomial over GF(2), with a bit for each coefficient, so adding is `^`. The
+// element 2 is called alpha, and every element but 0 is a power of it.
+
+pub const min_degree = 4   // The smallest field whose codewords have room for a byte.
+pub const max_degree = 20  // The tables take 24 MiB here, and double with each degree.
+
+pub type Degree = Int where min_degree <= it <= max_degree
+pub type Element = u32
+
+// The power of alpha that gives an element. Zero has one too, so that products need no branch.
+pub type Logarithm = u32
+
+// These are part of the stored format: with another polynomial, old pages couldn't be read.
+pub table primitive_polynomial(degree: Degree) -> u32 {
+  4  => 0x13
+  5  => 0x25
+  6  => 0x43
+  7  => 0x83
+  8  => 0x11d
+  9  => 0x211
+  10 => 0x409
+  11 => 0x805
+  12 => 0x1053
+  13 => 0x201b
+  14 => 0x402b
+  15 => 0x8003
+  16 => 0x1100b
+  17 => 0x20009
+  18 => 0x40081
+  19 => 0x80027
+  20 => 0x100009
+}
+
+// The number of nonzero elements, which is also the most bits that a codeword can have.
+pub fn order_of(degree: Degree) -> Size { (1 << degree) - 1 }
+
+pub type Field {
+  pub readonly degree: Degree,
+  pub readonly order: Size,
+  // Two rounds of the powers of alpha, and then zeros. The logarithm of 0 is 2 * order, so the sum
+  // of any two logarithms is the index of their product.
+  powers: List<Element>,
+  logarithms: List<Logarithm>,
+  // For each c, a y for which y^2 + y = c, or 0 if there's none.
+  quadratic_roots: List<Element>,
+}
+
+pub fn Field.new(degree: Degree) -> Field {
+  order = order_of(degree)
+  var powers = List.filled(4 * order + 1, Element(0))
+  var logarithms = List.filled(order + 1, Logarithm(2 * order))
+  var element = Element(1)
+  for exponent in 0..order {
+    powers[exponent] = element
+    powers[exponent + order] = element
+    logarithms[element] = Logarithm(exponent)
+    element <<= 1
+    if element > order { element ^= primitive_polynomial(degree) }
+  }
+
+  var quadratic_roots = List.filled(order + 1, Element(0))
+  for exponent in 0..order {
+    quadratic_roots[powers[2 * exponent] ^ powers[exponent]] = powers[exponent]
+  }
+
+  Field { degree, order, powers, logarithms, quadratic_roots }
+}
+
+pub fn Field.log(self, element: Element) -> Logarithm { @logarithms[element] }
+
+// Returns alpha to the power of a logarithm, or of the sum of two.
+pub fn Field.power(self, exponent: Int) -> Element { @powers[exponent] }
+
+pub fn Field.multiply(self, a: Element, b: Element) -> Element { @power(Int(@log(a)) + @log(b)) }
+
+pub fn Field.square(self, a: Element) -> Element { @multiply(a, a) }
+
+pub fn Field.divide(self, a: Element, b: Element) -> Element {
+  require b != 0
+
+  @power(@order + @log(a) - @log(b))
+}
+
+// Returns the two roots of x^2 + a x + b, or none if they're equal or aren't in the field.
+pub fn Field.solve_quadratic(self, a: Element, b: Element) -> (Element, Element)? {
+  if a == 0 { return none }
+
+  // With x = a y, the equation becomes y^2 + y = b / a^2.
+  y = @quadratic_roots[@divide(b, @square(a))]
+  if y == 0 { return none }
+  root = @multiply(a, y)
+  (root, root ^ a)
+}
