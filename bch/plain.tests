@@ -13,3 +13,31 @@ pub fn multiply(degree: Degree, a: u32, b: u32) -> u32 {
 
   product
 }
+
+// Returns the exponents of a generator's roots: 1 to 2 * strength, and their repeated doubles.
+pub fn root_exponents(degree: Degree, strength: Int) -> List<Int> {
+  var exponents = Set<Int>()
+  for first in 1..=2 * strength {
+    var exponent = first
+    while not exponents.has(exponent) {
+      exponents.add(exponent)
+      exponent = 2 * exponent % ((1 << degree) - 1)
+    }
+  }
+
+  exponents.keys()
+}
+
+// Tries every field and strength, and returns the greatest strength that fits.
+pub fn greatest_strength(data_bits: Int, room: Int) -> Int {
+  var greatest = 0
+  for degree in 4..=20 {
+    while 2 * (greatest + 1) < 1 << degree {
+      check_bits = root_exponents(degree, greatest + 1).size
+      if check_bits > room or data_bits + check_bits >= 1 << degree { break }
+      greatest += 1
+    }
+  }
+
+  greatest
+}

@@ -1,0 +1,98 @@
+// Chooses the strongest BCH code that fits a sector, without building any of the candidates.
+//
+// A code that corrects t flips has a check bit for each root of its generator polynomial. The roots
+// are alpha^1 to alpha^2t and their repeated squares. That's `degree * t` roots at most, but strong
+// codes have fewer, so they're counted exactly.
+import ./field { Degree, max_degree, min_degree, order_of }
+
+pub data Shape { degree: Degree, strength: Size, check_bits: Size }
+
+// Returns the code that corrects the most flips in `data_bits` with at most `room` check bits. Of
+// equally strong codes, it's the one in the smallest field. Its strength is 0 if none fits.
+pub fn strongest(data_bits: Size, room: Size) -> Shape {
+  claim result.check_bits == check_bits_for(result.degree, result.strength)
+  claim result.strength == 0 or fits(result.degree, result.strength, data_bits, room)
+  claim every degree: Degree {
+    every strength: Size {
+      if fits(degree, strength, data_bits, room) { strength <= result.strength }
+    }
+  }
+
+  var best = Shape { degree: min_degree, strength: 0, check_bits: 0 }
+  for degree in min_degree..=max_degree {
+    shape = strongest_in(degree, data_bits, room)
+    if shape.strength > best.strength { best = shape }
+  }
+
+  best
+}
+
+fn strongest_in(degree: Degree, data_bits: Size, room: Size) -> Shape {
+  claim result.degree == degree and result.check_bits == check_bits_for(degree, result.strength)
+  claim result.strength == 0 or fits(degree, result.strength, data_bits, room)
+  claim every strength: Size {
+    if fits(degree, strength, data_bits, room) { strength <= result.strength }
+  }
+
+  order = order_of(degree)
+  limit = min(room, order - data_bits)
+  var strength: Size = 0, check_bits: Size = 0
+  while 2 * (strength + 1) < order {
+    invariant check_bits == check_bits_for(degree, strength)
+    decreases order - strength
+
+    needed = check_bits + new_root_count(degree, 2 * strength + 1)
+    if needed > limit { break }
+    (strength, check_bits) = (strength + 1, needed)
+  }
+
+  // The next step of strength didn't fit, so no later one does.
+  prove every stronger: Size {
+    if stronger > strength and 2 * stronger < order { check_bits_for(degree, stronger) > limit }
+  } by {
+    stronger_codes_need_no_fewer_bits(degree, strength + 1, stronger)
+  }
+
+  Shape { degree, strength, check_bits }
+}
+
+// Returns how many roots a generator gains from alpha^exponent and its repeated squares. That's
+// none if a lower power of alpha is among them, since it has brought them all in already.
+pub fn new_root_count(degree: Degree, exponent: Int) -> Size {
+  claim result <= degree
+
+  order = order_of(degree)
+  var squared = exponent
+  for count in 1..degree {
+    squared = 2 * squared % order
+    if squared < exponent { return 0 }
+    if squared == exponent { return count }
+  }
+
+  degree  // Squaring any element this many times gives it back.
+}
+
+// Even powers of alpha are squares of lower ones, so each step of strength adds one odd power.
+pub spec fn check_bits_for(degree: Degree, strength: Int) -> Int {
+  if strength <= 0 { return 0 }
+  if 2 * strength > order_of(degree) { return order_of(degree) }  // Every power is a root.
+  check_bits_for(degree, strength - 1) + new_root_count(degree, 2 * strength - 1)
+}
+
+proof fn stronger_codes_need_no_fewer_bits(degree: Degree, weaker: Int, stronger: Int) {
+  require 0 <= weaker <= stronger, 2 * stronger < order_of(degree)
+  claim check_bits_for(degree, weaker) <= check_bits_for(degree, stronger)
+  decreases stronger
+
+  if weaker < stronger {
+    stronger_codes_need_no_fewer_bits(degree, weaker, stronger - 1)
+  }
+}
+
+// Whether there's such a code, its check bits fit the room, and its field can number all the bits.
+pub spec fn fits(degree: Degree, strength: Int, data_bits: Int, room: Int) -> Bool {
+  check_bits = check_bits_for(degree, strength)
+  2 * strength < order_of(degree)
+    and check_bits <= room
+    and data_bits + check_bits <= order_of(degree)
+}
