@@ -41,3 +41,34 @@ pub fn greatest_strength(data_bits: Int, room: Int) -> Int {
 
   greatest
 }
+
+pub fn power_of_alpha(degree: Degree, exponent: Int) -> u32 {
+  var power = u32(1)
+  for bit in reverse 0..exponent.bit_width() {
+    power = multiply(degree, power, power)
+    if (exponent >> bit) & 1 == 1 { power = multiply(degree, power, 2) }
+  }
+
+  power
+}
+
+// Returns the product of x - root over all the roots, highest power first.
+pub fn with_roots(degree: Degree, roots: [u32]) -> List<u32> {
+  var product: List<u32> = [1]
+  for root in roots {
+    product.push(0)
+    for i in reverse 1..product.size { product[i] ^= multiply(degree, product[i - 1], root) }
+  }
+
+  product
+}
+
+// Returns a generator's coefficients, highest power first.
+pub fn generator(degree: Degree, strength: Int) -> List<Bool> {
+  roots = root_exponents(degree, strength).map(exponent => power_of_alpha(degree, exponent))
+  with_roots(degree, roots).map(coefficient => coefficient == 1)
+}
+
+pub fn bits_of_words(words: [u64]) -> List<Bool> {
+  List.filled_by(64 * words.size, i => (words[i / 64] >> (i % 64)) & 1 == 1)
+}
