@@ -72,3 +72,19 @@ pub fn generator(degree: Degree, strength: Int) -> List<Bool> {
 pub fn bits_of_words(words: [u64]) -> List<Bool> {
   List.filled_by(64 * words.size, i => (words[i / 64] >> (i % 64)) & 1 == 1)
 }
+
+// Returns the bits of some bytes, lowest first.
+pub fn bits_of(bytes: [u8]) -> List<Bool> {
+  List.filled_by(8 * bytes.size, i => (bytes[i / 8] >> (i % 8)) & 1 == 1)
+}
+
+// Returns the remainder of the inverted sector times x^check_bits, by long division.
+pub fn remainder(generator: [Bool], sector: [u8]) -> List<Bool> {
+  var bits = bits_of(sector).map(bit => not bit) + List.filled(generator.size - 1, false)
+  for at in 0..8 * sector.size {
+    if not bits[at] { continue }
+    for i, coefficient in generator { bits[at + i] = bits[at + i] != coefficient }
+  }
+
+  copy bits[8 * sector.size..]
+}
