@@ -1,0 +1,174 @@
+// Finds a polynomial's roots by Berlekamp's trace algorithm. Unlike trying each bit of a sector in
+// turn, its cost depends on the number of flips, and hardly at all on the sector's size.
+//
+// The trace of y is y + y^2 + y^4 + …, with a term for each bit of an element, and is always 0
+// or 1. So the common divisor of a polynomial and trace(b x) has about half of its roots, and
+// splitting by b = 1, alpha, alpha^2… separates them all.
+//
+// Coefficients are listed from the lowest power. A monic polynomial leaves out its leading 1, so it
+// takes the same room as its factors, and in the end as its roots.
+import ./field { Element, Field, Logarithm, max_degree }
+
+// Replaces a monic polynomial's coefficients with its roots, in no particular order. Returns false,
+// and leaves nothing useful, unless they're all different and all in the field.
+pub fn solve(field: Field, edit monic: [Element]) -> Bool {
+  if monic.size <= 2 { return solve_small(field, edit monic) }
+  squares = repeated_squares(field, monic) else return false
+  var splitter = Splitter { size: monic.size, squares }
+  splitter.split(field, edit monic, 0)
+  true
+}
+
+fn solve_small(field: Field, edit monic: [Element]) -> Bool {
+  require monic.size <= 2
+
+  if monic.size < 2 { return true }  // The root of x + c is c.
+  (first, second) = field.solve_quadratic(monic[1], monic[0]) else return false
+  (monic[0], monic[1]) = (first, second)
+  true
+}
+
+// Returns x, x^2, x^4… modulo the polynomial, end to end, one for each term of a trace. The next
+// would be x again exactly if the roots are all different and in the field. If not, returns none.
+fn repeated_squares(field: Field, monic: [Element]) -> List<Logarithm>? {
+  require monic.size >= 2
+
+  size = monic.size
+  half = size.ceil_div(2)
+  high_squares = high_even_powers(field, monic)
+  var squares = List.filled(field.degree * size, Logarithm(0))
+  var square = List.filled(size, Element(0))
+  square[1] = 1
+  for start in 0..squares.size by size {
+    edit last = squares[start..start + size]
+    store_logs(field, square, edit last)
+
+    // In this field, the square of a sum is the sum of the terms' squares.
+    square.fill(0)
+    for i in 0..half { square[2 * i] = field.power(2 * last[i]) }
+    for i in half..size {
+      row = high_squares[(i - half) * size..(i - half + 1) * size]
+      add_multiple(field, edit square, row, field.log(field.power(2 * last[i])))
+    }
+  }
+
+  square[1] ^= 1
+  if square.all(coefficient => coefficient == 0) { squares } else { none }
+}
+
+// Returns the even powers from x^size to x^(2 * size - 2) modulo the polynomial, end to end.
+fn high_even_powers(field: Field, monic: [Element]) -> List<Logarithm> {
+  size = monic.size
+  var monic_logs = List.filled(size, Logarithm(0))
+  store_logs(field, monic, edit monic_logs)
+
+  // A window slides down this list, which multiplies what's in it by x.
+  var window = List.filled(2 * size, Element(0))
+  window[2 * size - 1] = 1
+  var powers = List.filled(size / 2 * size, Logarithm(0))
+  for exponent in size..=2 * size - 2 {
+    top = 3 * size - 1 - exponent
+    add_multiple(field, edit window[top - size..top], monic_logs, field.log(window[top]))
+    if exponent % 2 == 0 {
+      start = (exponent - size) / 2 * size
+      store_logs(field, window[top - size..top], edit powers[start..start + size])
+    }
+  }
+
+  powers
+}
+
+type Splitter {
+  size: Size,
+  squares: List<Logarithm>,
+  // trace(alpha^level x) modulo the whole polynomial, for each level that's been needed so far.
+  traces: List<Element> = [],
+  // The rest is scratch space, which is kept to save allocations.
+  dividend: List<Element> = [],
+  divisor: List<Element> = [],
+  divisor_logs: List<Logarithm> = [],
+}
+
+// Replaces a monic factor with its roots, which the traces below this level didn't separate.
+fn Splitter.split(edit self, field: Field, edit factor: [Element], level: Size) {
+  require level <= field.degree
+  max_depth max_degree + 1
+
+  if factor.size <= 2 {
+    if not solve_small(field, edit factor) { panic("a factor lost its roots") }
+    return
+  }
+
+  if @traces.size == level * @size { @add_trace(field, level) }
+  first_size = @split_once(field, edit factor, level)
+  @split(field, edit factor[..first_size], level + 1)
+  @split(field, edit factor[first_size..], level + 1)
+}
+
+fn Splitter.add_trace(edit self, field: Field, level: Size) {
+  start = @traces.size
+  @traces.grow_by(@size, 0)
+  var scale = field.power(level)
+  for square in @squares.chunks(@size) {
+    add_multiple(field, edit @traces[start..], square, field.log(scale))
+    scale = field.square(scale)
+  }
+}
+
+// Replaces a monic factor with two, of which one may be empty, and returns the size of the first.
+fn Splitter.split_once(edit self, field: Field, edit factor: [Element], level: Size) -> Size {
+  @dividend.clear()
+  @dividend.extend(@traces[level * @size..(level + 1) * @size])
+  set_to_monic(edit @divisor, factor)
+
+  // Euclid's algorithm leaves the greatest common divisor in `divisor`.
+  loop {
+    @divide(field)
+    @dividend.truncate(@divisor.size - 1)
+    while @dividend.last() == 0 { _ = @dividend.pop() }
+    if @dividend.is_empty() { break }
+    swap(edit @dividend, edit @divisor)
+  }
+
+  first_size = @divisor.size - 1
+  leading = @divisor[first_size]
+  for edit coefficient in @divisor { coefficient = field.divide(coefficient, leading) }
+
+  set_to_monic(edit @dividend, factor)
+  @divide(field)
+  factor[..first_size].copy_from(@divisor[..first_size])
+  factor[first_size..].copy_from(@dividend[first_size..factor.size])
+  first_size
+}
+
+// Replaces the dividend with the remainder, followed by the quotient.
+fn Splitter.divide(edit self, field: Field) {
+  degree = @divisor.size - 1
+  @divisor_logs.grow_to(degree, 0)
+  edit logs = @divisor_logs[..degree]
+  store_logs(field, @divisor[..degree], edit logs)
+  for top in reverse degree..@dividend.size {
+    quotient = field.divide(@dividend[top], @divisor[degree])
+    @dividend[top] = quotient
+    add_multiple(field, edit @dividend[top - degree..top], logs, field.log(quotient))
+  }
+}
+
+fn set_to_monic(edit polynomial: List<Element>, monic: [Element]) {
+  polynomial.clear()
+  polynomial.extend(monic)
+  polynomial.push(1)
+}
+
+fn store_logs(field: Field, elements: [Element], edit logs: [Logarithm]) {
+  require logs.size == elements.size
+
+  for i, element in elements { logs[i] = field.log(element) }
+}
+
+// Adds `scale` times each term to `sum`. Most of the time goes here.
+fn add_multiple(field: Field, edit sum: [Element], terms: [Logarithm], scale: Logarithm) {
+  require sum.size == terms.size
+
+  for i, term in terms { sum[i] ^= field.power(Int(scale) + term) }
+}
