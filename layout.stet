@@ -1,0 +1,54 @@
+// Which of a page's spare bytes are free for check bits. Nothing else writes to a spare area.
+
+data Run { start: Size, end: Size } where start <= end
+
+pub type Layout {
+  // The stretches between reserved bytes, in order.
+  runs: List<Run>,
+  pub readonly free_size: Size,
+}
+
+// The reserved offsets may be in any order, and may repeat.
+pub fn Layout.new(spare_size: Size, reserved: [Size]) -> Layout {
+  require reserved.all(offset => offset < spare_size)
+  claim every offset in reserved { not result.is_free(offset) }
+
+  var runs = List<Run>(), free_size: Size = 0, start: Size = 0
+  for offset in reserved.sorted() {
+    if start < offset {
+      runs.push(Run { start, end: offset })
+      free_size += offset - start
+    }
+
+    start = offset + 1
+  }
+
+  runs.push(Run { start, end: spare_size })
+  Layout { runs, free_size: free_size + spare_size - start }
+}
+
+// Copies the free bytes of a spare area, in order, to the start of `stream`.
+pub fn Layout.gather(self, spare: [u8], edit stream: [u8]) {
+  var at: Size = 0
+  for run in @runs {
+    next = at + run.end - run.start
+    stream[at..next].copy_from(spare[run.start..run.end])
+    at = next
+  }
+}
+
+// Copies the start of `stream` to the free bytes of a spare area, in order.
+pub fn Layout.scatter(self, stream: [u8], edit spare: [u8]) {
+  claim every offset in 0..spare.size { @is_free(offset) or spare[offset] == (old spare)[offset] }
+
+  var at: Size = 0
+  for run in @runs {
+    next = at + run.end - run.start
+    spare[run.start..run.end].copy_from(stream[at..next])
+    at = next
+  }
+}
+
+pub spec fn Layout.is_free(self, offset: Int) -> Bool {
+  any run in @runs { run.start <= offset < run.end }
+}
