@@ -1,3 +1,110 @@
 // Protects flash pages with the strongest binary BCH code that fits in their spare bytes.
+//
+// Each sector of a page has its own check bits. They're packed end to end, in the sectors' order
+// and lowest bit first, into the spare bytes that aren't reserved. Bits that are left over are
+// ones.
 
 pub module
+
+import ./bch/code { Code, stream_slack }
+import ./bch/field { max_degree, order_of }
+import ./bch/shape { strongest }
+import ./layout { Layout }
+
+// Sizes are in bytes.
+pub data Geometry {
+  // The data in a page, without its spare area.
+  page_size: Size,
+  // The piece of a page that's protected and repaired by itself.
+  sector_size: Size,
+  spare_size: Size,
+  // The offsets in the spare area of the bytes to leave alone, such as a bad-block marker.
+  reserved: List<Size> = [],
+}
+
+pub type BadGeometry = uneven_sectors | reserved_outside_spare(Size) | no_room | sector_too_large
+
+BadGeometry is Shown {
+  fn text(self) -> Text {
+    match self {
+      :uneven_sectors => "a page has to be one or more whole sectors"
+      :reserved_outside_spare(offset) => "reserved byte {offset} is outside the spare area"
+      :no_room => "the free spare bytes are too few to correct even one flip in each sector"
+      :sector_too_large => "a sector and its share of the free spare bytes have to be under 128 KiB"
+    }
+  }
+}
+
+// A buffer wasn't the size that the geometry gives.
+pub data WrongSize { buffer: Buffer, expected: Size, actual: Size }
+pub type Buffer = page | spare
+
+WrongSize is Shown {
+  fn text(self) -> Text {
+    "the {@buffer.name} buffer has {@actual} bytes, but needs {@expected}"
+  }
+}
+
+// A codec never changes once it's built, so one can serve every page and thread.
+pub type Codec {
+  pub readonly geometry: Geometry,
+  // The most flips that can be corrected in each sector, counting those in its check bits.
+  pub readonly strength: Size,
+  // How many check bits each sector has.
+  pub readonly check_bits: Size,
+  code: Code,
+  layout: Layout,
+}
+  claim every offset in @geometry.reserved { not @layout.is_free(offset) }
+
+// Builds the strongest code that fits, and its tables.
+pub fn Codec.new(take geometry: Geometry) -> Codec fails BadGeometry {
+  Geometry { page_size, sector_size, spare_size, reserved } = geometry
+  if page_size == 0 or sector_size == 0 or page_size % sector_size != 0 { fail :uneven_sectors }
+  if reserved.first_where(offset => offset >= spare_size) is some(outside) {
+    fail :reserved_outside_spare(outside)
+  }
+
+  layout = Layout.new(spare_size, reserved)
+  room = 8 * layout.free_size / (page_size / sector_size)
+
+  // Beyond this, the strongest code could need a larger field than there are tables for.
+  if 8 * sector_size + room > order_of(max_degree) { fail :sector_too_large }
+  shape = strongest(8 * sector_size, room)
+  if shape.strength == 0 { fail :no_room }
+
+  Codec {
+    geometry,
+    strength: shape.strength,
+    check_bits: shape.check_bits,
+    code: Code.new(shape),
+    layout,
+  }
+}
+
+// Fills the spare bytes that aren't reserved with the page's check bits.
+pub fn Codec.encode(self, page: [u8], edit spare: [u8]) fails WrongSize {
+  claim fails == (page.size != @geometry.page_size or spare.size != @geometry.spare_size)
+  claim if fails { spare == old spare }
+  claim every offset in @geometry.reserved { spare.get(offset) == (old spare).get(offset) }
+
+  @check_sizes(page, spare)
+  var stream = @erased_stream(), scratch = @code.scratch()
+  for index, sector in page.chunks(@geometry.sector_size) {
+    @code.encode(sector, index, edit stream, edit scratch)
+  }
+
+  @layout.scatter(stream, edit spare)
+}
+
+fn Codec.check_sizes(self, page: [u8], spare: [u8]) fails WrongSize {
+  if page.size != @geometry.page_size {
+    fail WrongSize { buffer: :page, expected: @geometry.page_size, actual: page.size }
+  }
+
+  if spare.size != @geometry.spare_size {
+    fail WrongSize { buffer: :spare, expected: @geometry.spare_size, actual: spare.size }
+  }
+}
+
+fn Codec.erased_stream(self) -> List<u8> { List.filled(@layout.free_size + stream_slack, u8(0xff)) }
