@@ -1,0 +1,66 @@
+// What a read of a whole page comes to, given what became of each sector.
+import ./bch/code { Repair }
+
+pub type Outcome =
+  // No bit was wrong.
+  | clean
+  // Some bits were wrong, and all of them have been put right.
+  | corrected(Flips)
+  // Apart from any stray bits, which have been put right, the page is all ones.
+  | erased(Flips)
+  // These sectors, counted from 0, had too many flips and were left as they were read. The others
+  // have been repaired. There's no advice, since rewriting would give bad data good check bits.
+  | unrecoverable(List<Size>)
+
+pub data Flips {
+  // How many bits were wrong, in all of the page's data and check bits.
+  total: Size,
+  // The most that were wrong in any one sector.
+  in_worst_sector: Size,
+  // Whether the worst sector has reached the codec's rewrite threshold.
+  should_rewrite: Bool,
+}
+
+// Each sector has its repair, or none if it was beyond repair.
+pub fn summarize(sectors: [Repair?], rewrite_threshold: Size) -> Outcome {
+  claim (result is :unrecoverable(_)) == sectors.any(sector => sector is none)
+  claim (result is :erased(_)) == sectors.all(sector => sector is some(repair) and repair.is_blank)
+  claim if result is :clean { sectors.all(sector => flips_in(sector) == 0) }
+  claim if result is :corrected(flips) { flips.total > 0 }
+  claim if result is :unrecoverable(lost) {
+    every index in 0..sectors.size { lost.has(index) == (sectors[index] is none) }
+  }
+
+  claim if result is :corrected(flips) | :erased(flips) {
+    flips.total == sectors.sum(sector => flips_in(sector))
+      and sectors.all(sector => flips_in(sector) <= flips.in_worst_sector)
+      and (flips.in_worst_sector == 0
+        or sectors.any(sector => flips_in(sector) == flips.in_worst_sector))
+      and flips.should_rewrite == (flips.in_worst_sector >= rewrite_threshold)
+  }
+
+  // Whatever the other sectors are like, one that's nearing the limit is never passed over.
+  claim if rewrite_threshold > 0 and sectors.any(sector => flips_in(sector) >= rewrite_threshold) {
+    result is :unrecoverable(_)
+      or (result is :corrected(flips) | :erased(flips) and flips.should_rewrite)
+  }
+
+  var lost = List<Size>(), total: Size = 0, worst: Size = 0, is_blank = true
+  for index, sector in sectors {
+    if sector is some(repair) {
+      total += repair.flips
+      worst = max(worst, repair.flips)
+      is_blank = is_blank and repair.is_blank
+    } else {
+      lost.push(index)
+    }
+  }
+
+  if not lost.is_empty() { return :unrecoverable(lost) }
+  flips = Flips { total, in_worst_sector: worst, should_rewrite: worst >= rewrite_threshold }
+  if is_blank { :erased(flips) } else if total > 0 { :corrected(flips) } else { :clean }
+}
+
+spec fn flips_in(sector: Repair?) -> Int {
+  if sector is some(repair) { repair.flips } else { 0 }
+}
