@@ -4,8 +4,8 @@
 - **Is a page that was written with nothing but 0xFF "erased"?** Here it is. Its check bits are all
   ones too, so it's bit for bit an erased page, and its data reads back right. Telling the two apart
   would take a spare bit, and where the check bits fit exactly, that would cost a step of strength.
-- **How near the limit is "nearing" it?** Here, three quarters of the strength, rounded up. A caller
-  can choose another count.
+- **How near the limit is "nearing" it?** Here, three quarters of the strength, rounded up. A read also
+  gives the worst sector's count, so a caller can apply another policy.
 
 ## Rules that must always hold
 1. If no sector has more flips than the strength, I get back exactly what I wrote, and the flips are

@@ -6,10 +6,14 @@
 
 pub module
 
-import ./bch/code { Code, stream_slack }
+import ./bch/code { Code, Repair, stream_slack }
 import ./bch/field { max_degree, order_of }
 import ./bch/shape { strongest }
 import ./layout { Layout }
+import ./outcome
+
+pub type Outcome = outcome.Outcome
+pub type Flips = outcome.Flips
 
 // Sizes are in bytes.
 pub data Geometry {
@@ -96,6 +100,36 @@ pub fn Codec.encode(self, page: [u8], edit spare: [u8]) fails WrongSize {
 
   @layout.scatter(stream, edit spare)
 }
+
+// Undoes the flips in a page that was just read, and in its check bits.
+//
+// A sector with more flips than the strength is nearly always found to be unrecoverable by a strong
+// code, but no BCH code can promise that: it may be taken for other data that has few flips.
+pub fn Codec.repair(self, edit page: [u8], edit spare: [u8]) -> Outcome fails WrongSize {
+  claim fails == (page.size != @geometry.page_size or spare.size != @geometry.spare_size)
+  claim if fails { page == old page and spare == old spare }
+  claim every offset in @geometry.reserved { spare.get(offset) == (old spare).get(offset) }
+  claim if succeeds and result is :corrected(flips) | :erased(flips) {
+    flips.should_rewrite == (4 * flips.in_worst_sector >= 3 * @strength)
+  }
+
+  @check_sizes(page, spare)
+  var stream = @erased_stream(), scratch = @code.scratch(), repairs = List<Repair?>()
+  @layout.gather(spare, edit stream)
+  size = @geometry.sector_size
+  for index in 0..page.size / size {
+    edit sector = page[index * size..(index + 1) * size]
+    repairs.push(@code.repair(edit sector, index, edit stream, edit scratch))
+  }
+
+  summary = outcome.summarize(repairs, @rewrite_threshold())
+  if summary is not :clean { @layout.scatter(stream, edit spare) }
+  summary
+}
+
+// A rewrite is advised once any sector has this many flips: three quarters of the strength, rounded
+// up. For another policy, compare a read's `in_worst_sector` with `strength` yourself.
+pub fn Codec.rewrite_threshold(self) -> Size { @strength - @strength / 4 }
 
 fn Codec.check_sizes(self, page: [u8], spare: [u8]) fails WrongSize {
   if page.size != @geometry.page_size {

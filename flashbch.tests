@@ -84,3 +84,187 @@ test "a buffer of the wrong size isn't encoded" {
   expect codec.encode("abcd", edit long_spare) fails WrongSize { buffer: :spare, actual: 3, .. }
   expect spare == [7, 7] and long_spare == [7, 7, 7]
 }
+
+data Stored { page: List<u8>, spare: List<u8> }
+
+// The reserved bytes are given random values, which no call may change or heed.
+fn stored(codec: Codec, take page: List<u8>, edit rng: random.Rng) -> Stored {
+  var spare = rng.bytes(codec.geometry.spare_size)
+  codec.encode(page, edit spare)
+  Stored { page, spare }
+}
+
+// This doesn't use the codec, since nothing encodes a page that's fresh from an erase.
+fn erased(geometry: Geometry, edit rng: random.Rng) -> Stored {
+  var spare = List.filled(geometry.spare_size, u8(0xff))
+  for offset in geometry.reserved { spare[offset] = u8(rng.below(256)) }
+  Stored { page: List.filled(geometry.page_size, u8(0xff)), spare }
+}
+
+// A sector's places are its data bits, and then its check bits.
+fn Stored.flip(edit self, codec: Codec, sector: Int, places: [Int]) {
+  data_bits = 8 * codec.geometry.sector_size
+  spare_bits = free_bits(codec.geometry)
+  for place in places {
+    if place < data_bits {
+      bit = sector * data_bits + place
+      @page[bit / 8] ^= u8(1) << (bit % 8)
+    } else {
+      bit = spare_bits[sector * codec.check_bits + place - data_bits]
+      @spare[bit / 8] ^= u8(1) << (bit % 8)
+    }
+  }
+}
+
+// Flips as many different bits in each sector as `counts` says.
+fn Stored.damage(edit self, codec: Codec, counts: [Int], edit rng: random.Rng) {
+  length = 8 * codec.geometry.sector_size + codec.check_bits
+  for sector, count in counts {
+    var places = Set<Int>()
+    while places.size < count { places.add(rng.below(length)) }
+    @flip(codec, sector, places.keys())
+  }
+}
+
+fn Stored.repair(edit self, codec: Codec) -> Outcome { codec.repair(edit @page, edit @spare) }
+
+fn expect_repaired(codec: Codec, original: Stored, counts: [Int], edit rng: random.Rng) {
+  var flash = copy original
+  flash.damage(codec, counts, edit rng)
+  worst = counts.max() else 0
+  flips = Flips {
+    total: counts.sum(),
+    in_worst_sector: worst,
+    should_rewrite: F64(worst) >= 0.75 * F64(codec.strength),
+  }
+
+  is_erased = original.page.all(byte => byte == 0xff)
+  expected: Outcome = if is_erased {
+    :erased(flips)
+  } else if worst == 0 {
+    :clean
+  } else {
+    :corrected(flips)
+  }
+
+  expect flash.repair(codec) == expected
+  expect flash == original
+}
+
+type Contents = noise | zeros | never_written | all_ones | one_zero_bit
+
+fn stored_with(codec: Codec, contents: Contents, edit rng: random.Rng) -> Stored {
+  var page = List.filled(codec.geometry.page_size, u8(0xff))
+  match contents {
+    :noise => page = rng.bytes(page.size)
+    :zeros => page.fill(0)
+    :never_written => return erased(codec.geometry, edit rng)
+    :all_ones => {}
+    :one_zero_bit => page[rng.below(page.size)] ^= u8(1) << rng.below(8)
+  }
+
+  stored(codec, page, edit rng)
+}
+
+test "flips within the strength are undone and counted, whatever the page holds" (seed: Int) {
+  var rng = random.new(seed)
+  codec = Codec.new(small_geometry(edit rng))
+  sector_count = codec.geometry.page_size / codec.geometry.sector_size
+  for contents in Contents.all {
+    original = stored_with(codec, contents, edit rng)
+    mixed = List.filled_by(sector_count, _ => rng.below(codec.strength + 1))
+    expect_repaired(codec, original, mixed, edit rng)
+    expect_repaired(codec, original, List.filled(sector_count, 0), edit rng)
+    expect_repaired(codec, original, List.filled(sector_count, Int(codec.strength)), edit rng)
+  }
+}
+
+test "real chips' pages are repaired at every count of flips" {
+  geometry = each(
+    geometry_of(512, 512, 16, [5]),
+    geometry_of(2048, 512, 64, [0, 1]),
+    geometry_of(4096, 512, 224, [0, 1]),
+    geometry_of(8192, 1024, 640, [0, 1]),
+    geometry_of(16_384, 2048, 1216, [0, 1]),
+  )
+  codec = Codec.new(geometry)
+  var rng = random.new(geometry.page_size)
+  for contents in [Contents.noise, :never_written] {
+    original = stored_with(codec, contents, edit rng)
+    for count in 0..=codec.strength {
+      var counts = List.filled(geometry.page_size / geometry.sector_size, 0)
+      counts[count % counts.size] = count
+      expect_repaired(codec, original, counts, edit rng)
+    }
+  }
+}
+
+test "a burst of flips is undone wherever it starts, even across reserved bytes" {
+  codec = Codec.new(geometry_of(128, 64, 16, [0, 5, 9, 10]))
+  var rng = random.new(1)
+  original = stored_with(codec, :noise, edit rng)
+  (sector, count) = (each(0, 1), each(1, codec.strength))
+  for start in 0..=512 + codec.check_bits - count {
+    var flash = copy original
+    flash.flip(codec, sector, List.filled_by(count, i => start + i))
+    expect flash.repair(codec) is :corrected(flips) and flips.total == count
+    expect flash == original
+  }
+}
+
+test "spare bits that are left over don't count as flips" {
+  codec = Codec.new(geometry_of(512, 512, 16, [5]))
+  var rng = random.new(1)
+  var flash = stored_with(codec, :noise, edit rng)
+  flash.spare[15] ^= 0b1110_0000
+  expect flash.repair(codec) == :clean
+}
+
+test "lost sectors are named and left as they were read, and the rest are repaired" {
+  codec = Codec.new(geometry_of(4096, 512, 224, [0, 1]))
+  var rng = random.new(1)
+  var expected = stored_with(codec, each(Contents.all), edit rng)
+  expected.damage(codec, [0, 18, 0, 0, 0, 0, 0, 2000], edit rng)
+  var flash = copy expected
+  flash.damage(codec, [17, 0, 3], edit rng)
+  expect flash.repair(codec) == :unrecoverable([1, 7])
+  expect flash == expected
+}
+
+test "a page of zero bits, as a dead chip returns, is unrecoverable" {
+  codec = Codec.new(geometry_of(2048, 512, 64, [0, 1]))
+  var flash = Stored { page: List.filled(2048, u8(0)), spare: List.filled(64, u8(0)) }
+  expect flash.repair(codec) == :unrecoverable([0, 1, 2, 3])
+}
+
+// Weak codes often mistake too many flips for a few, so this reaches those cases too.
+test "whatever is read, a repair leaves a valid page and counts what it changed" (seed: Int) {
+  var rng = random.new(seed)
+  size = rng.between(1, 40)
+  codec = Codec.new(geometry_of(size, size, rng.between(3, 6), [1]))
+  for _ in 0..20 {
+    as_read = Stored { page: rng.bytes(size), spare: rng.bytes(codec.geometry.spare_size) }
+    var flash = copy as_read
+    total = match flash.repair(codec) {
+      :corrected(flips) | :erased(flips) => flips.total
+      :clean => 0
+      :unrecoverable(_) => {
+        expect flash == as_read
+        continue
+      }
+    }
+
+    (before, after) = (as_read.page + as_read.spare, flash.page + flash.spare)
+    changed = List.filled_by(before.size, i => (before[i] ^ after[i]).count_ones()).sum()
+    expect total == changed and total <= codec.strength
+    expect flash.repair(codec) is :clean | :erased(Flips { total: 0, .. })
+  }
+}
+
+test "a buffer of the wrong size isn't repaired" {
+  codec = Codec.new(geometry_of(4, 4, 2, []))
+  var long_page = Stored { page: [1, 2, 3, 4, 5], spare: [6, 7] }
+  expect long_page.repair(codec) fails WrongSize { buffer: :page, expected: 4, actual: 5 }
+  var short_spare = Stored { page: [1, 2, 3, 4], spare: [6] }
+  expect short_spare.repair(codec) fails WrongSize { buffer: :spare, expected: 2, actual: 1 }
+}

@@ -7,7 +7,7 @@
 //
 // Coefficients are listed from the lowest power. A monic polynomial leaves out its leading 1, so it
 // takes the same room as its factors, and in the end as its roots.
-import ./field { Element, Field, Logarithm, max_degree }
+import ./field { Element, Field, Logarithm }
 
 // Replaces a monic polynomial's coefficients with its roots, in no particular order. Returns false,
 // and leaves nothing useful, unless they're all different and all in the field.
@@ -92,7 +92,7 @@ type Splitter {
 // Replaces a monic factor with its roots, which the traces below this level didn't separate.
 fn Splitter.split(edit self, field: Field, edit factor: [Element], level: Size) {
   require level <= field.degree
-  max_depth max_degree + 1
+  decreases field.degree - level
 
   if factor.size <= 2 {
     if not solve_small(field, edit factor) { panic("a factor lost its roots") }
