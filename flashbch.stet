@@ -6,7 +6,7 @@
 
 pub module
 
-import ./bch/code { Code, Repair, stream_slack }
+import ./bch/code { Code, stream_slack }
 import ./bch/field { max_degree, order_of }
 import ./bch/shape { strongest }
 import ./layout { Layout }
@@ -81,7 +81,7 @@ pub fn Codec.new(take geometry: Geometry) -> Codec fails BadGeometry {
     geometry,
     strength: shape.strength,
     check_bits: shape.check_bits,
-    code: Code.new(shape),
+    code: Code.new(shape, sector_size),
     layout,
   }
 }
@@ -93,11 +93,8 @@ pub fn Codec.encode(self, page: [u8], edit spare: [u8]) fails WrongSize {
   claim every offset in @geometry.reserved { spare.get(offset) == (old spare).get(offset) }
 
   @check_sizes(page, spare)
-  var stream = @erased_stream(), scratch = @code.scratch()
-  for index, sector in page.chunks(@geometry.sector_size) {
-    @code.encode(sector, index, edit stream, edit scratch)
-  }
-
+  var stream = @erased_stream()
+  @code.encode(page, edit stream)
   @layout.scatter(stream, edit spare)
 }
 
@@ -114,15 +111,9 @@ pub fn Codec.repair(self, edit page: [u8], edit spare: [u8]) -> Outcome fails Wr
   }
 
   @check_sizes(page, spare)
-  var stream = @erased_stream(), scratch = @code.scratch(), repairs = List<Repair?>()
+  var stream = @erased_stream()
   @layout.gather(spare, edit stream)
-  size = @geometry.sector_size
-  for index in 0..page.size / size {
-    edit sector = page[index * size..(index + 1) * size]
-    repairs.push(@code.repair(edit sector, index, edit stream, edit scratch))
-  }
-
-  summary = outcome.summarize(repairs, @rewrite_threshold())
+  summary = outcome.summarize(@code.repair(edit page, edit stream), @rewrite_threshold())
   if summary is not :clean { @layout.scatter(stream, edit spare) }
   summary
 }

@@ -1,6 +1,6 @@
-// A BCH code for one sector: it makes the check bits, and repairs the sector by them.
+// A BCH code for the sectors of a page: it makes their check bits, and repairs them by those.
 //
-// A codeword is the sector followed by its check bits. Those are in a stream of bytes that all of a
+// A codeword is a sector followed by its check bits. Those are in a stream of bytes that all of a
 // page's sectors share, lowest bit first, and needn't start or end at a byte's edge. Like the
 // sector they're inverted, so an erased sector has erased check bits.
 import ./divider { Divider }
@@ -12,52 +12,57 @@ import ./shape { Shape }
 // A stream has this many extra bytes at its end, so that it can be read a word at a time.
 pub const stream_slack = 8
 
-pub type Code { divider: Divider, locator: Locator, check_bits: Size }
+pub type Code { divider: Divider, locator: Locator, sector_size: Size, check_bits: Size }
 
 // `is_blank` says that all of the sector's bits are ones, once its flips are undone.
 pub data Repair { flips: Size, is_blank: Bool }
 
-pub fn Code.new(shape: Shape) -> Code {
+pub fn Code.new(shape: Shape, sector_size: Size) -> Code {
   require shape.strength > 0
 
   field = Field.new(shape.degree)
   divider = Divider.new(generator(field, shape), shape.check_bits)
-  Code { divider, locator: Locator.new(field, shape), check_bits: shape.check_bits }
+  Code { divider, locator: Locator.new(field, shape), sector_size, check_bits: shape.check_bits }
 }
 
-// Returns the scratch space that `encode` and `repair` need, which any number of calls can reuse.
-pub fn Code.scratch(self) -> List<u64> { List.filled(@divider.width, u64(0)) }
-
-// Writes the check bits of sector number `index` into the stream, where they have to be all ones.
-pub fn Code.encode(self, sector: [u8], index: Size, edit stream: [u8], edit scratch: [u64]) {
-  @divider.divide(sector, edit scratch)
-  for k in 0..@check_bits.ceil_div(64) {
-    flip_word(edit stream, index * @check_bits + 64 * k, scratch[k])
+// Writes each sector's check bits into the stream, where they have to be all ones.
+pub fn Code.encode(self, page: [u8], edit stream: [u8]) {
+  remainders = @divider.remainders(page, @sector_size)
+  for index, remainder in remainders.chunks(@divider.width) {
+    for k in 0..@check_bits.ceil_div(64) {
+      flip_word(edit stream, index * @check_bits + 64 * k, remainder[k])
+    }
   }
 }
 
-// Undoes the flips in sector number `index` and its check bits. If it finds that there are too
-// many, it returns none and changes neither.
-pub fn Code.repair(
+// Undoes the flips in each sector and its check bits. A sector that's found to have too many gets
+// none, and neither it nor its check bits are changed.
+pub fn Code.repair(self, edit page: [u8], edit stream: [u8]) -> List<Repair?> {
+  var remainders = @divider.remainders(page, @sector_size)
+  List.filled_by(page.size / @sector_size, index => {
+    edit sector = page[index * @sector_size..][..@sector_size]
+    edit remainder = remainders[index * @divider.width..][..@check_bits.ceil_div(64)]
+    @repair_sector(edit sector, edit remainder, edit stream, index * @check_bits)
+  })
+}
+
+fn Code.repair_sector(
   self,
   edit sector: [u8],
-  index: Size,
+  edit remainder: [u64],
   edit stream: [u8],
-  edit scratch: [u64],
+  first_check_bit: Size,
 ) -> Repair? {
-  first_check_bit = index * @check_bits
-  @divider.divide(sector, edit scratch)
-  var differences = u64(0)
-  for k in 0..@check_bits.ceil_div(64) {
+  // With the check bits added in, it's the whole codeword's remainder, which only flips leave.
+  for k in 0..remainder.size {
     mask = u64.max_value() >> max(64 * (k + 1) - @check_bits, 0)
-    scratch[k] ^= ~load_word(stream, first_check_bit + 64 * k) & mask
-    differences |= scratch[k]
+    remainder[k] ^= ~load_word(stream, first_check_bit + 64 * k) & mask
   }
 
-  if differences == 0 { return Repair { flips: 0, is_blank: is_blank(sector) } }
+  if remainder.all(word => word == 0) { return Repair { flips: 0, is_blank: is_blank(sector) } }
 
   data_bits = 8 * sector.size
-  places = try @locator.locate(scratch, data_bits + @check_bits)
+  places = try @locator.locate(remainder, data_bits + @check_bits)
   for place in places {
     if place < data_bits {
       flip_bit(edit sector, place)
@@ -69,7 +74,15 @@ pub fn Code.repair(
   Repair { flips: places.size, is_blank: is_blank(sector) }
 }
 
-fn is_blank(sector: [u8]) -> Bool { sector.all(byte => byte == 0xff) }
+// This stops at the first word that has any data in it.
+fn is_blank(sector: [u8]) -> Bool {
+  odd_bytes = sector.size % 8
+  for at in odd_bytes..sector.size - 7 by 8 {
+    if sector.load_le64(at) != u64.max_value() { return false }
+  }
+
+  sector[..odd_bytes].all(byte => byte == 0xff)
+}
 
 fn flip_bit(edit bytes: [u8], bit: Size) { bytes[bit / 8] ^= u8(1) << (bit % 8) }
 

@@ -1,4 +1,4 @@
-// Divides a sector by a code's generator in one table-driven pass, eight bytes at a time. Apart
+// Divides sectors by a code's generator in one table-driven pass, eight bytes at a time. Apart
 // from comparing the remainder with the check bits, that's all the work that a clean sector takes.
 //
 // A sector is read from bit 0 of byte 0, which is its highest power, and each bit is inverted. So
@@ -16,21 +16,22 @@ pub type Divider {
 }
 
 pub fn Divider.new(generator: [u64], check_bits: Size) -> Divider {
-  width = check_bits.ceil_div(64)
+  words = check_bits.ceil_div(64)
+  width = padded_width(words)
   var rows = List.filled(row_count * width, u64(0))
 
   // A word's last bit leaves the generator without its highest term. Each earlier bit leaves x
   // times as much as the next one.
   var feedback = copy generator
   drop_first_bit(edit feedback)
-  var remainder = copy feedback[..width]
+  var remainder = copy feedback[..words]
   for bit in reverse 0..64 {
     row = 256 * (bit / 8) + (1 << (bit % 8))
-    rows[row * width..(row + 1) * width].copy_from(remainder)
+    rows[row * width..row * width + words].copy_from(remainder)
     overflows = remainder[0] & 1 == 1
     drop_first_bit(edit remainder)
     if overflows {
-      for k in 0..width { remainder[k] ^= feedback[k] }
+      for k in 0..words { remainder[k] ^= feedback[k] }
     }
   }
 
@@ -48,6 +49,11 @@ pub fn Divider.new(generator: [u64], check_bits: Size) -> Divider {
   Divider { width, rows }
 }
 
+// Rounds a number of words up to a width that has its own loop, or else to whole cache lines.
+fn padded_width(words: Size) -> Size {
+  [1, 2, 4, 8, 16, 32].first_where(width => width >= words) else words.round_up(8)
+}
+
 fn drop_first_bit(edit words: [u64]) {
   var carry = u64(0)
   for k in reverse 0..words.size {
@@ -55,33 +61,104 @@ fn drop_first_bit(edit words: [u64]) {
   }
 }
 
-// Sets `remainder` to that of the sector times x^check_bits.
-pub fn Divider.divide(self, sector: [u8], edit remainder: [u64]) {
-  require remainder.size == @width
+// Returns the remainder of each sector times x^check_bits, end to end.
+pub fn Divider.remainders(self, sectors: [u8], sector_size: Size) -> List<u64> {
+  require sector_size > 0
 
-  remainder.fill(0)
+  count = sectors.size / sector_size
+  var remainders = List.filled(count * @width, u64(0))
 
   // Leading zeros don't change a polynomial, so any odd bytes are taken first, as a padded word.
-  odd_bytes = sector.size % 8
+  odd_bytes = sector_size % 8
   if odd_bytes > 0 {
-    var padded = [u8(0xff); 8]
-    padded[8 - odd_bytes..].copy_from(sector[..odd_bytes])
-    absorb(@rows, padded, edit remainder)
-  }
-
-  absorb(@rows, sector[odd_bytes..], edit remainder)
-}
-
-// Carries the division on through some whole words.
-fn absorb(rows: [u64], bytes: [u8], edit remainder: [u64]) {
-  width = remainder.size
-  for at in 0..bytes.size by 8 {
-    word = remainder[0] ^ ~bytes.load_le64(at)
-    remainder.copy_items(1, 0, width - 1)
-    remainder[width - 1] = 0
-    for byte in 0..8 {
-      start = (256 * byte + u8.wrap(word >> (8 * byte))) * width
-      for k in 0..width { remainder[k] ^= rows[start + k] }
+    for index, sector in sectors.chunks(sector_size) {
+      var padded = [u8(0xff); 8]
+      padded[8 - odd_bytes..].copy_from(sector[..odd_bytes])
+      absorb_word(@rows, padded.load_le64(0), edit remainders[index * @width..][..@width])
     }
   }
+
+  match @width {
+    1 => absorb_in_groups<1>(@rows, sectors, sector_size, edit remainders)
+    2 => absorb_in_groups<2>(@rows, sectors, sector_size, edit remainders)
+    4 => absorb_in_groups<4>(@rows, sectors, sector_size, edit remainders)
+    8 => absorb_in_groups<8>(@rows, sectors, sector_size, edit remainders)
+    16 => absorb_in_groups<16>(@rows, sectors, sector_size, edit remainders)
+    32 => absorb_in_groups<32>(@rows, sectors, sector_size, edit remainders)
+    else => for index, sector in sectors.chunks(sector_size) {
+      for at in odd_bytes..sector_size by 8 {
+        absorb_word(@rows, sector.load_le64(at), edit remainders[index * @width..][..@width])
+      }
+    }
+  }
+
+  remainders
 }
+
+// Carries a division on through one stored word, at any width.
+simd fn absorb_word(rows: [u64], stored: u64, edit remainder: [u64]) {
+  width = remainder.size
+  word = remainder[0] ^ ~stored
+  remainder.copy_items(1, 0, width - 1)
+  remainder[width - 1] = 0
+  for byte in 0..8 by 4 {
+    a = rows[row_for(word, byte) * width..][..width]
+    b = rows[row_for(word, byte + 1) * width..][..width]
+    c = rows[row_for(word, byte + 2) * width..][..width]
+    d = rows[row_for(word, byte + 3) * width..][..width]
+    for k in 0..width { remainder[k] ^= a[k] ^ b[k] ^ c[k] ^ d[k] }
+  }
+}
+
+// Each step of a division has to wait for the last one's lookups, so four sectors side by side take
+// little longer than one.
+fn absorb_in_groups<width>(rows: [u64], sectors: [u8], size: Size, edit remainders: [u64]) {
+  count = remainders.size / width
+  var done: Size = 0
+  while done < count {
+    lanes = if count - done >= 4 { 4 } else { min(count - done, 2) }
+    group = sectors[done * size..(done + lanes) * size]
+    edit group_remainders = remainders[done * width..(done + lanes) * width]
+    match lanes {
+      4 => absorb_group<width, 4>(rows, group, edit group_remainders)
+      2 => absorb_group<width, 2>(rows, group, edit group_remainders)
+      else => absorb_group<width, 1>(rows, group, edit group_remainders)
+    }
+
+    done += lanes
+  }
+}
+
+// Does what absorb_word does, for all the whole words of `lanes` sectors, and in registers.
+simd fn absorb_group<width, lanes>(rows: [u64], sectors: [u8], edit remainders: [u64]) {
+  require rows.size == row_count * width, remainders.size == lanes * width
+
+  size = sectors.size / lanes
+  var states = [[u64(0); width]; lanes]
+  for lane in 0..lanes {
+    for k in 0..width { states[lane][k] = remainders[lane * width + k] }
+  }
+
+  for at in size % 8..size - 7 by 8 {
+    for lane in 0..lanes {
+      word = states[lane][0] ^ ~sectors.load_le64(lane * size + at)
+      var next = [u64(0); width]
+      for k in 0..width {
+        next[k] = if k + 1 < width { states[lane][k + 1] } else { 0 }
+      }
+
+      for byte in 0..8 {
+        start = row_for(word, byte) * width
+        for k in 0..width { next[k] ^= rows[start + k] }
+      }
+
+      states[lane] = next
+    }
+  }
+
+  for lane in 0..lanes {
+    for k in 0..width { remainders[lane * width + k] = states[lane][k] }
+  }
+}
+
+inline fn row_for(word: u64, byte: Int) -> Size { 256 * byte + u8.wrap(word >> (8 * byte)) }
