@@ -1,64 +1,25 @@
 // Works out which bits of a codeword were flipped, from the remainder that they leave.
-import ./field { Element, Field, Logarithm }
+import ./field { Element, Field }
 import ./roots
 import ./shape { Shape }
+import ./syndromes { Evaluator }
 
-pub type Locator {
-  field: Field,
-  shape: Shape,
-  // For each odd power of alpha below 2 * strength, and each of the 256 bytes, the value at that
-  // power of a remainder that has just that byte, as its last.
-  byte_values: List<Logarithm>,
-}
+pub type Locator { field: Field, evaluator: Evaluator }
 
 pub fn Locator.new(take field: Field, shape: Shape) -> Locator {
-  var byte_values = List<Logarithm>()
-  for exponent in 1..2 * shape.strength by 2 {
-    var values = [Element(0); 256]
-    for byte in 1..256 {
-      // The power is negative for a bit of the padding, which is never set.
-      power = (shape.check_bits - 1) % 8 - byte.trailing_zeros()
-      term = field.power((exponent * power).floor_mod(field.order))
-      values[byte] = values[byte & (byte - 1)] ^ term
-    }
-
-    for value in values { byte_values.push(field.log(value)) }
-  }
-
-  Locator { field, shape, byte_values }
+  Locator { evaluator: Evaluator.new(field, shape), field }
 }
 
 // Returns the places of the flipped bits in a codeword of `length` bits, counted from its start, or
 // none if no set of flips within the code's strength leaves this remainder.
 pub fn Locator.locate(self, remainder: [u64], length: Size) -> List<Size>? {
-  var locations = try error_polynomial(@field, @syndromes(remainder))
+  var locations = try error_polynomial(@field, @evaluator.syndromes(@field, remainder))
   if not roots.solve(@field, edit locations) { return none }
 
   // A flip at x^p has the location alpha^p. Most codewords are too short to have every p.
   var places = List<Size>()
   for location in locations { places.push(try Size.of(length - 1 - @field.log(location))) }
   places
-}
-
-// Returns the remainder's values at alpha^1 to alpha^(2 * strength). The generator is 0 there, so
-// they depend only on the flips.
-fn Locator.syndromes(self, remainder: [u64]) -> List<Element> {
-  var syndromes = List.filled(2 * @shape.strength, Element(0))
-  for i in 0..@shape.strength {
-    values = @byte_values[256 * i..256 * (i + 1)]
-    step = 8 * (2 * i + 1) % @field.order
-    var sum = Element(0), shift = 0
-    for at in reverse 0..@shape.check_bits.ceil_div(8) {
-      byte = u8.wrap(remainder[at / 8] >> (8 * (at % 8)))
-      sum ^= @field.power(shift + values[byte])
-      shift = if shift + step < @field.order { shift + step } else { shift + step - @field.order }
-    }
-
-    syndromes[2 * i] = sum
-    syndromes[2 * i + 1] = @field.square(syndromes[i])
-  }
-
-  syndromes
 }
 
 // Returns the monic polynomial whose roots would be the flips' locations, in the form that
