@@ -9,6 +9,10 @@
 // takes the same room as its factors, and in the end as its roots.
 import ./field { Element, Field, Logarithm }
 
+// A table of high powers halves the work of squaring a polynomial, but grows with the square of its
+// size. Larger ones than this are reduced by long division, which needs no more memory.
+const max_tabled_size = 512
+
 // Replaces a monic polynomial's coefficients with its roots, in no particular order. Returns false,
 // and leaves nothing useful, unless they're all different and all in the field.
 pub fn solve(field: Field, edit monic: [Element]) -> Bool {
@@ -34,33 +38,39 @@ fn repeated_squares(field: Field, monic: [Element]) -> List<Logarithm>? {
   require monic.size >= 2
 
   size = monic.size
-  half = size.ceil_div(2)
-  high_squares = high_even_powers(field, monic)
+  var monic_logs = List.filled(size, Logarithm(0))
+  store_logs(field, monic, edit monic_logs)
+  is_tabled = size <= max_tabled_size
+  high_powers: List<Logarithm> = if is_tabled { high_even_powers(field, monic_logs) } else { [] }
+  first_tabled = if is_tabled { size.ceil_div(2) } else { size }
+
   var squares = List.filled(field.degree * size, Logarithm(0))
-  var square = List.filled(size, Element(0))
+  var square = List.filled(2 * size - 1, Element(0))
   square[1] = 1
   for start in 0..squares.size by size {
     edit last = squares[start..start + size]
-    store_logs(field, square, edit last)
+    store_logs(field, square[..size], edit last)
 
     // In this field, the square of a sum is the sum of the terms' squares.
     square.fill(0)
-    for i in 0..half { square[2 * i] = field.power(2 * last[i]) }
-    for i in half..size {
-      row = high_squares[(i - half) * size..(i - half + 1) * size]
-      add_multiple(field, edit square, row, field.log(field.power(2 * last[i])))
+    for i in 0..first_tabled { square[2 * i] = field.power(2 * last[i]) }
+    for i in first_tabled..size {
+      row = high_powers[(i - first_tabled) * size..][..size]
+      add_multiple(field, edit square[..size], row, field.log(field.power(2 * last[i])))
+    }
+
+    for top in reverse size..2 * first_tabled - 1 {
+      add_multiple(field, edit square[top - size..top], monic_logs, field.log(square[top]))
     }
   }
 
   square[1] ^= 1
-  if square.all(coefficient => coefficient == 0) { squares } else { none }
+  if square[..size].all(coefficient => coefficient == 0) { squares } else { none }
 }
 
 // Returns the even powers from x^size to x^(2 * size - 2) modulo the polynomial, end to end.
-fn high_even_powers(field: Field, monic: [Element]) -> List<Logarithm> {
-  size = monic.size
-  var monic_logs = List.filled(size, Logarithm(0))
-  store_logs(field, monic, edit monic_logs)
+fn high_even_powers(field: Field, monic_logs: [Logarithm]) -> List<Logarithm> {
+  size = monic_logs.size
 
   // A window slides down this list, which multiplies what's in it by x.
   var window = List.filled(2 * size, Element(0))

@@ -40,3 +40,11 @@ test "it finds roots that fill the field" {
   roots = List.filled_by(field.order + 1, i => u32(i))
   expect sorted_roots(field, monic_with_roots(field, roots)) == roots
 }
+
+test "it gives the same answers on each side of the largest size that has a table" {
+  field = Field.new(13)
+  count = max_tabled_size + each(0, 1, 2)
+  roots = List.filled_by(count, i => u32(15 * i + 1))
+  expect sorted_roots(field, monic_with_roots(field, roots)) == roots
+  expect sorted_roots(field, monic_with_roots(field, roots[1..] + [roots[1]])) is none
+}
