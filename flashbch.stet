@@ -7,9 +7,9 @@
 pub module
 
 import ./bch/code { Code, stream_slack }
-import ./bch/field { max_degree, order_of }
-import ./bch/shape { strongest }
-import ./layout { Layout }
+import ./bch/field { Degree, max_degree, order_of }
+import ./bch/shape { check_bits_for, fits, strongest }
+import ./layout { Layout, unreserved_below }
 import ./outcome
 
 pub type Outcome = outcome.Outcome
@@ -63,6 +63,29 @@ pub type Codec {
 
 // Builds the strongest code that fits, and its tables.
 pub fn Codec.new(take geometry: Geometry) -> Codec fails BadGeometry {
+  spec data_bits = 8 * old geometry.sector_size
+  spec room = room_per_sector(old geometry)
+
+  claim if succeeds {
+    result.geometry == old geometry and 1 <= result.strength and result.check_bits <= room
+  }
+
+  claim if succeeds {
+    any degree: Degree {
+      fits(degree, result.strength, data_bits, room)
+        and result.check_bits == check_bits_for(degree, result.strength)
+    }
+  }
+
+  // No code that fits is stronger, and there's only said to be no room if none corrects a flip.
+  claim every degree: Degree {
+    every strength: Size {
+      if strength >= 1 and fits(degree, strength, data_bits, room) {
+        if succeeds { strength <= result.strength } else { never fails :no_room }
+      }
+    }
+  }
+
   Geometry { page_size, sector_size, spare_size, reserved } = geometry
   if page_size == 0 or sector_size == 0 or page_size % sector_size != 0 { fail :uneven_sectors }
   if reserved.first_where(offset => offset >= spare_size) is some(outside) {
@@ -133,3 +156,10 @@ fn Codec.check_sizes(self, page: [u8], spare: [u8]) fails WrongSize {
 }
 
 fn Codec.erased_stream(self) -> List<u8> { List.filled(@layout.free_size + stream_slack, u8(0xff)) }
+
+// The most check bits that every sector can have, if they share all the bits that aren't reserved.
+spec fn room_per_sector(geometry: Geometry) -> Int {
+  if geometry.sector_size == 0 or geometry.page_size < geometry.sector_size { return 0 }
+  sector_count = geometry.page_size / geometry.sector_size
+  8 * unreserved_below(geometry.spare_size, geometry.reserved) / sector_count
+}

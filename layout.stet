@@ -12,9 +12,17 @@ pub type Layout {
 pub fn Layout.new(spare_size: Size, reserved: [Size]) -> Layout {
   require reserved.all(offset => offset < spare_size)
   claim every offset in reserved { not result.is_free(offset) }
+  claim result.free_size == unreserved_below(spare_size, reserved)
 
   var runs = List<Run>(), free_size: Size = 0, start: Size = 0
-  for offset in reserved.sorted() {
+  sorted = reserved.sorted()
+  for at, offset in sorted {
+    invariant start == if at == 0 { 0 } else { sorted[at - 1] + 1 }
+    invariant free_size == unreserved_below(start, reserved)
+
+    prove every other in reserved { other < start or offset <= other }
+    prove reserved.has(offset)
+    proof count_gap(start, max(start, offset), reserved)
     if start < offset {
       runs.push(Run { start, end: offset })
       free_size += offset - start
@@ -23,6 +31,7 @@ pub fn Layout.new(spare_size: Size, reserved: [Size]) -> Layout {
     start = offset + 1
   }
 
+  proof count_gap(start, spare_size, reserved)
   runs.push(Run { start, end: spare_size })
   Layout { runs, free_size: free_size + spare_size - start }
 }
@@ -51,4 +60,19 @@ pub fn Layout.scatter(self, stream: [u8], edit spare: [u8]) {
 
 pub spec fn Layout.is_free(self, offset: Int) -> Bool {
   any run in @runs { run.start <= offset < run.end }
+}
+
+// How many of the offsets below `end` aren't reserved.
+pub spec fn unreserved_below(end: Int, reserved: [Size]) -> Int {
+  if end <= 0 { return 0 }
+  unreserved_below(end - 1, reserved)
+    + if reserved.any(offset => offset == end - 1) { 0 } else { 1 }
+}
+
+proof fn count_gap(start: Int, end: Int, reserved: [Size]) {
+  require 0 <= start <= end, every offset in reserved { offset < start or end <= offset }
+  claim unreserved_below(end, reserved) == unreserved_below(start, reserved) + end - start
+  decreases end
+
+  if start < end { count_gap(start, end - 1, reserved) }
 }
