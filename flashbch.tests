@@ -1,3 +1,5 @@
+import codec as encoding
+import cores
 import random
 import ./bch/plain
 
@@ -267,4 +269,41 @@ test "a buffer of the wrong size isn't repaired" {
   expect long_page.repair(codec) fails WrongSize { buffer: :page, expected: 4, actual: 5 }
   var short_spare = Stored { page: [1, 2, 3, 4], spare: [6] }
   expect short_spare.repair(codec) fails WrongSize { buffer: :spare, expected: 2, actual: 1 }
+}
+
+// Pages outlive the code that wrote them. A separate program worked these bytes out.
+test "the stored format stays the same" {
+  codec = Codec.new(geometry_of(512, 512, 16, [5]))
+  var spare = List.filled(16, u8(0))
+  codec.encode(List.filled_by(512, i => u8(i % 251)), edit spare)
+  expect encoding.hex(spare) == "150b1b322000cdcca587b1b7455ea5e7"
+}
+
+test "the largest sectors are repaired, in the largest fields" {
+  (size, spare_size) = each((4096, 300), (8192, 40), (16_384, 40), (32_768, 40), (131_031, 40))
+  codec = Codec.new(geometry_of(size, size, spare_size, []))
+  var rng = random.new(size)
+  original = stored_with(codec, :noise, edit rng)
+  expect_repaired(codec, original, [Int(codec.strength)], edit rng)
+}
+
+test "several threads can use one codec at once" {
+  codec = Codec.new(geometry_of(256, 64, 32, [0]))
+  simulate(only: [], () => {
+    results = cores.map([1, 2, 3], count => {
+      var rng = random.new(count)
+      original = stored_with(codec, :noise, edit rng)
+      var flash = copy original
+      flash.damage(codec, [0, count], edit rng)
+      flash.repair(codec) is :corrected(flips) and flips.total == count and flash == original
+    })
+
+    expect results == [true, true, true]
+  })
+}
+
+test "a failure's message says what was wrong" {
+  expect "{BadGeometry.reserved_outside_spare(16)}" == "reserved byte 16 is outside the spare area"
+  wrong_size = WrongSize { buffer: :spare, expected: 64, actual: 16 }
+  expect "{wrong_size}" == "the spare buffer has 16 bytes, but needs 64"
 }
