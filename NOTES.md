@@ -17,3 +17,15 @@
 5. I'm advised to rewrite a page exactly when its worst sector is nearing the limit.
 6. A sector that can't be repaired is named, and left just as it was read.
 7. A clean sector costs one table-driven pass.
+
+## Other rules
+- Every sector has the same strength. Their check bits are packed without padding, so two sectors may
+  share a spare byte.
+- Of equally strong codes, the one in the smallest field is chosen.
+- Spare bits that are left over are written as ones, and a read ignores them.
+- Reserved offsets may be in any order and may repeat. One outside the spare area is refused.
+- A geometry is refused if the page isn't whole sectors, or if not even one flip could be corrected.
+- An erased page gets rewrite advice too, by its worst sector's stray bits. An unrecoverable page
+  gets none, since rewriting it would give bad data good check bits.
+- On an unrecoverable page, the sectors that can be repaired still are.
+- A page with some sectors blank and others written is clean or corrected, and not erased.

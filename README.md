@@ -1,3 +1,84 @@
 # flashbch
 
-A binary BCH codec for flash pages. SPEC.md says what it's for, and NOTES.md has its rules.
+Repairs the bits that flash memory gets wrong. Given a page's geometry, it builds the strongest
+binary BCH code that fits in the spare bytes. A read then comes back clean, corrected, erased or
+unrecoverable, with advice to rewrite a page that's nearing the limit.
+
+Add it to a project with `stet add DIR flash/flashbch`, where DIR is this folder.
+
+```stet
+import flash/flashbch { Codec, Geometry }
+
+fn main() {
+  // Spare bytes 0 and 1 are the bad-block marker. The rest are enough for 9 flips in each sector.
+  codec = Codec.new(Geometry { page_size: 2048, sector_size: 512, spare_size: 64, reserved: [0, 1] })
+
+  var page = List.filled(2048, u8(42)), spare = List.filled(64, u8(0xff))
+  codec.encode(page, edit spare)  // Write both to the chip.
+
+  page[700] ^= 0b101  // Later, they're read back with two bits wrong.
+  match codec.repair(edit page, edit spare) {
+    :clean => Console.print("clean")
+    :corrected(flips) => Console.print("{flips.total} corrected, rewrite: {flips.should_rewrite}")
+    :erased(flips) => Console.print("erased, with {flips.total} stray bits")
+    :unrecoverable(sectors) => Console.print("lost sectors {sectors}")
+  }
+}
+```
+
+That prints `2 corrected, rewrite: false`. `stet run demo/main.stet` shows every kind of outcome.
+
+| Call | What it does |
+|-|-|
+| `Codec.new(geometry)` | Builds the code and its tables, or fails with `BadGeometry`. Build it once: it never changes, so threads can share it. |
+| `encode(page, edit spare)` | Fills the spare bytes that aren't reserved with check bits. |
+| `repair(edit page, edit spare)` | Undoes the flips in the page and its check bits, and returns the outcome. |
+| `strength`, `check_bits` | The flips that each sector can survive, and the check bits that it has. |
+| `rewrite_threshold()` | The flips in one sector at which a rewrite is advised: 3/4 of the strength, rounded up. |
+
+`encode` and `repair` fail with `WrongSize`, and change nothing, if a buffer doesn't fit the geometry.
+
+## What to know
+- **More flips than the strength can pass for a few.** That's so of any BCH code, and the read then
+  returns wrong data. For a ruined 512-byte sector, the odds are about 1 in 2 at strength 1, 1 in 400
+  at strength 4, and 1 in 8 million at strength 8. With a weak code, keep a checksum in your data.
+- **A page of nothing but 0xFF reads as erased,** even if you wrote it, since its check bits are all
+  ones too. An erased page may have as many stray bits in each sector as the strength.
+- **Reserved bytes aren't protected.** Every other spare byte belongs to the codec.
+- **The format is its own,** and follows from the geometry, so read a page with the geometry that
+  wrote it. The top of flashbch.stet describes it. It isn't Linux's, or any controller's.
+- A sector and its share of the free spare bytes have to be under 128 KiB.
+
+## Speed
+A clean sector takes one table-driven pass, eight bytes at a time. Repairs slow down with the square
+of the strength, so keep sectors to a few KiB. These are MB/s on one core of a shared Xeon server,
+where runs varied by up to two times. For your own, build bench/main.stet with `stet build
+bench/main.stet -o tmp/bench`, and run that.
+
+| Page / sector + spare | Strength | Encode | Clean | 1 flip a sector | 4 flips | At the limit |
+|-|-:|-:|-:|-:|-:|-:|
+| 512 / 512 + 16 | 8 | 1068 | 1035 | 685 | 280 | 156 |
+| 2048 / 512 + 64 | 9 | 2399 | 2356 | 1269 | 385 | 161 |
+| 4096 / 512 + 224 | 17 | 1993 | 2036 | 948 | 340 | 59 |
+| 8192 / 1024 + 448 | 31 | 1774 | 1836 | 865 | 443 | 36 |
+| 8192 / 1024 + 640 | 45 | 1040 | 1065 | 486 | 309 | 18 |
+| 16384 / 2048 + 2208 | 148 | 179 | 180 | 88 | 82 | 3 |
+
+## What's proved, and what's tested
+Proved, for every call that returns:
+- `encode` and `repair` never change a reserved spare byte. They refuse exactly the buffers of the
+  wrong size, and then change nothing.
+- The chosen code fits the spare bits that aren't reserved, shared equally by the sectors, and no
+  stronger one does in any field from GF(2^4) to GF(2^20). The count of check bits that each step of
+  strength adds is only tested, against published tables and a plain version.
+- Given each sector's count of flips, the page's total is their sum, and a rewrite is advised exactly
+  when the worst has reached three quarters of the strength. A page is erased exactly when every
+  sector is blank, and every lost sector is named. Finding what became of each sector is only tested.
+
+Only tested:
+- Flips within the strength are corrected and counted exactly, in data, check bits and erased pages,
+  and lost sectors are left as they were. Tests try every remainder of some small codes, generated
+  geometries, and real chips' geometries at every count of flips.
+- The fast arithmetic and the stored format agree with slow, textbook versions (bch/plain.tests).
+
+Indexes and sums that the compiler couldn't prove safe are checked at run time.

@@ -3,7 +3,7 @@ import flashbch { Codec, Geometry }
 import random
 
 const batch_bytes = 1 << 20
-const rounds = 7
+const rounds = 15
 
 data Stored { page: List<u8>, spare: List<u8> }
 
