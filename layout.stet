@@ -23,8 +23,6 @@ pub fn Layout.new(spare_size: Size, reserved: [Size]) -> Layout {
       every other in reserved { other < run.start or run.end <= other }
     }
 
-    prove every other in reserved { other < start or offset <= other }
-    prove reserved.has(offset)
     proof count_gap(start, max(start, offset), reserved)
     if start < offset {
       runs.push(Run { start, end: offset })

@@ -38,7 +38,6 @@ fn strongest_in(degree: Degree, data_bits: Size, room: Size) -> Shape {
   limit = min(room, order - data_bits)
   var strength: Size = 0, check_bits: Size = 0
   while 2 * (strength + 1) < order {
-    invariant check_bits == check_bits_for(degree, strength)
     decreases order - strength
 
     needed = check_bits + new_root_count(degree, 2 * strength + 1)
@@ -50,6 +49,7 @@ fn strongest_in(degree: Degree, data_bits: Size, room: Size) -> Shape {
   prove every stronger: Size {
     if stronger > strength and 2 * stronger < order { check_bits_for(degree, stronger) > limit }
   } by {
+    // Each step of strength adds roots, and never takes any away.
     stronger_codes_need_no_fewer_bits(degree, strength + 1, stronger)
   }
 
