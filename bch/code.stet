@@ -27,6 +27,8 @@ pub fn Code.new(shape: Shape, sector_size: Size) -> Code {
 
 // Writes each sector's check bits into the stream, where they have to be all ones.
 pub fn Code.encode(self, page: [u8], edit stream: [u8]) {
+  require @are_sizes_right(page, stream)
+
   remainders = @divider.remainders(page, @sector_size)
   for index, remainder in remainders.chunks(@divider.width) {
     for k in 0..@check_bits.ceil_div(64) {
@@ -38,12 +40,20 @@ pub fn Code.encode(self, page: [u8], edit stream: [u8]) {
 // Undoes the flips in each sector and its check bits. A sector that's found to have too many gets
 // none, and neither it nor its check bits are changed.
 pub fn Code.repair(self, edit page: [u8], edit stream: [u8]) -> List<Repair?> {
+  require @are_sizes_right(page, stream)
+
   var remainders = @divider.remainders(page, @sector_size)
   List.filled_by(page.size / @sector_size, index => {
     edit sector = page[index * @sector_size..][..@sector_size]
     edit remainder = remainders[index * @divider.width..][..@check_bits.ceil_div(64)]
     @repair_sector(edit sector, edit remainder, edit stream, index * @check_bits)
   })
+}
+
+// Whether a page is whole sectors, and a stream has room for all of their check bits.
+fn Code.are_sizes_right(self, page: [u8], stream: [u8]) -> Bool {
+  page.size % @sector_size == 0
+    and page.size / @sector_size * @check_bits <= 8 * (stream.size - stream_slack)
 }
 
 fn Code.repair_sector(

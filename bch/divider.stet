@@ -63,7 +63,7 @@ fn drop_first_bit(edit words: [u64]) {
 
 // Returns the remainder of each sector times x^check_bits, end to end.
 pub fn Divider.remainders(self, sectors: [u8], sector_size: Size) -> List<u64> {
-  require sector_size > 0
+  require sector_size > 0, sectors.size % sector_size == 0
 
   count = sectors.size / sector_size
   var remainders = List.filled(count * @width, u64(0))
