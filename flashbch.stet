@@ -6,7 +6,7 @@
 
 pub module
 
-import ./bch/code { Code, stream_slack }
+import ./bch/code { Code }
 import ./bch/field { Degree, max_degree, order_of }
 import ./bch/shape { check_bits_for, fits, strongest }
 import ./layout { Layout, unreserved_below }
@@ -116,9 +116,7 @@ pub fn Codec.encode(self, page: [u8], edit spare: [u8]) fails WrongSize {
   claim every offset in @geometry.reserved { spare.get(offset) == (old spare).get(offset) }
 
   @check_sizes(page, spare)
-  var stream = @erased_stream()
-  @code.encode(page, edit stream)
-  @layout.scatter(stream, edit spare)
+  @layout.edit_free_bytes(edit spare, (edit stream) => @code.encode(page, edit stream))
 }
 
 // Undoes the flips in a page that was just read, and in its check bits.
@@ -134,11 +132,9 @@ pub fn Codec.repair(self, edit page: [u8], edit spare: [u8]) -> Outcome fails Wr
   }
 
   @check_sizes(page, spare)
-  var stream = @erased_stream()
-  @layout.gather(spare, edit stream)
-  summary = outcome.summarize(@code.repair(edit page, edit stream), @rewrite_threshold())
-  if summary is not :clean { @layout.scatter(stream, edit spare) }
-  summary
+  repairs =
+    @layout.edit_free_bytes(edit spare, (edit stream) => @code.repair(edit page, edit stream))
+  outcome.summarize(repairs, @rewrite_threshold())
 }
 
 // A rewrite is advised once any sector has this many flips: three quarters of the strength, rounded
@@ -154,8 +150,6 @@ fn Codec.check_sizes(self, page: [u8], spare: [u8]) fails WrongSize {
     fail WrongSize { buffer: :spare, expected: @geometry.spare_size, actual: spare.size }
   }
 }
-
-fn Codec.erased_stream(self) -> List<u8> { List.filled(@layout.free_size + stream_slack, u8(0xff)) }
 
 // The most check bits that every sector can have, if they share all the bits that aren't reserved.
 spec fn room_per_sector(geometry: Geometry) -> Int {

@@ -33,12 +33,26 @@ pub fn Layout.new(spare_size: Size, reserved: [Size]) -> Layout {
   }
 
   proof count_gap(start, spare_size, reserved)
-  runs.push(Run { start, end: spare_size })
+  if start < spare_size { runs.push(Run { start, end: spare_size }) }
   Layout { runs, free_size: free_size + spare_size - start }
 }
 
+// Lets `work` edit the free bytes of a spare area as one stream. They're only copied if there are
+// reserved bytes among them.
+pub inline fn Layout.edit_free_bytes<R>(self, edit spare: [u8], work: fn(edit [u8]) -> R) -> R {
+  claim every offset in 0..spare.size { @is_free(offset) or spare[offset] == (old spare)[offset] }
+
+  if @runs is [run] { return work(edit spare[run.start..run.end]) }
+
+  var stream = List.filled(@free_size, u8(0))
+  @gather(spare, edit stream)
+  answer = work(edit stream)
+  @scatter(stream, edit spare)
+  answer
+}
+
 // Copies the free bytes of a spare area, in order, to the start of `stream`.
-pub fn Layout.gather(self, spare: [u8], edit stream: [u8]) {
+fn Layout.gather(self, spare: [u8], edit stream: [u8]) {
   var at: Size = 0
   for run in @runs {
     next = at + run.end - run.start
@@ -48,7 +62,7 @@ pub fn Layout.gather(self, spare: [u8], edit stream: [u8]) {
 }
 
 // Copies the start of `stream` to the free bytes of a spare area, in order.
-pub fn Layout.scatter(self, stream: [u8], edit spare: [u8]) {
+fn Layout.scatter(self, stream: [u8], edit spare: [u8]) {
   claim every offset in 0..spare.size { @is_free(offset) or spare[offset] == (old spare)[offset] }
 
   var at: Size = 0

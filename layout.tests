@@ -7,10 +7,12 @@ test "the stream is exactly the bytes that aren't reserved" (offsets: List<Offse
   free = spare.filter(offset => not reserved.has(offset))
   expect layout.free_size == free.size
 
-  var stream = List.filled(free.size, u8(0))
-  layout.gather(spare, edit stream)
-  expect stream == free
+  seen = layout.edit_free_bytes(edit spare, (edit stream) => {
+    before = copy stream
+    for edit byte in stream { byte += 100 }
+    before
+  })
 
-  layout.scatter(stream.map(byte => byte + 100), edit spare)
+  expect seen == free
   expect spare == List.filled_by(12, at => u8(if reserved.has(at) { at } else { at + 100 }))
 }

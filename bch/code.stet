@@ -1,16 +1,13 @@
 // A BCH code for the sectors of a page: it makes their check bits, and repairs them by those.
 //
 // A codeword is a sector followed by its check bits. Those are in a stream of bytes that all of a
-// page's sectors share, lowest bit first, and needn't start or end at a byte's edge. Like the
-// sector they're inverted, so an erased sector has erased check bits.
+// page's sectors share.
 import ./divider { Divider }
 import ./field { Field }
 import ./generator { generator }
 import ./locator { Locator }
 import ./shape { Shape }
-
-// A stream has this many extra bytes at its end, so that it can be read a word at a time.
-pub const stream_slack = 8
+import ./stream { Writer, add_check_bits, flip_bit }
 
 pub type Code { divider: Divider, locator: Locator, sector_size: Size, check_bits: Size }
 
@@ -25,16 +22,17 @@ pub fn Code.new(shape: Shape, sector_size: Size) -> Code {
   Code { divider, locator: Locator.new(field, shape), sector_size, check_bits: shape.check_bits }
 }
 
-// Writes each sector's check bits into the stream, where they have to be all ones.
+// Fills the stream with each sector's check bits.
 pub fn Code.encode(self, page: [u8], edit stream: [u8]) {
   require @are_sizes_right(page, stream)
 
   remainders = @divider.remainders(page, @sector_size)
-  for index, remainder in remainders.chunks(@divider.width) {
-    for k in 0..@check_bits.ceil_div(64) {
-      flip_word(edit stream, index * @check_bits + 64 * k, remainder[k])
-    }
+  var writer = Writer.new()
+  for remainder in remainders.chunks(@divider.width) {
+    writer.write(edit stream, remainder[..@check_bits.ceil_div(64)], @check_bits)
   }
+
+  writer.finish(edit stream)
 }
 
 // Undoes the flips in each sector and its check bits. A sector that's found to have too many gets
@@ -52,8 +50,7 @@ pub fn Code.repair(self, edit page: [u8], edit stream: [u8]) -> List<Repair?> {
 
 // Whether a page is whole sectors, and a stream has room for all of their check bits.
 fn Code.are_sizes_right(self, page: [u8], stream: [u8]) -> Bool {
-  page.size % @sector_size == 0
-    and page.size / @sector_size * @check_bits <= 8 * (stream.size - stream_slack)
+  page.size % @sector_size == 0 and page.size / @sector_size * @check_bits <= 8 * stream.size
 }
 
 fn Code.repair_sector(
@@ -63,13 +60,9 @@ fn Code.repair_sector(
   edit stream: [u8],
   first_check_bit: Size,
 ) -> Repair? {
-  // With the check bits added in, it's the whole codeword's remainder, which only flips leave.
-  for k in 0..remainder.size {
-    mask = u64.max_value() >> max(64 * (k + 1) - @check_bits, 0)
-    remainder[k] ^= ~load_word(stream, first_check_bit + 64 * k) & mask
+  if not add_check_bits(edit remainder, stream, first_check_bit, @check_bits) {
+    return Repair { flips: 0, is_blank: is_blank(sector) }
   }
-
-  if remainder.all(word => word == 0) { return Repair { flips: 0, is_blank: is_blank(sector) } }
 
   data_bits = 8 * sector.size
   places = try @locator.locate(remainder, data_bits + @check_bits)
@@ -92,19 +85,4 @@ fn is_blank(sector: [u8]) -> Bool {
   }
 
   sector[..odd_bytes].all(byte => byte == 0xff)
-}
-
-fn flip_bit(edit bytes: [u8], bit: Size) { bytes[bit / 8] ^= u8(1) << (bit % 8) }
-
-// Returns the 64 bits that start at any bit of a stream.
-fn load_word(stream: [u8], first_bit: Size) -> u64 {
-  (at, shift) = (first_bit / 8, first_bit % 8)
-  (stream.load_le64(at) >> shift) | ((u64(stream[at + 8]) << 1) <<% (63 - shift))
-}
-
-// Flips those of the 64 bits from `first_bit` on that are set in `word`.
-fn flip_word(edit stream: [u8], first_bit: Size, word: u64) {
-  (at, shift) = (first_bit / 8, first_bit % 8)
-  stream.store_le64(at, stream.load_le64(at) ^ (word <<% shift))
-  stream[at + 8] ^= u8((word >> 1) >> (63 - shift))
 }

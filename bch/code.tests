@@ -3,7 +3,7 @@ import ./plain
 import ./shape { strongest }
 
 fn erased_stream(shape: Shape, sector_count: Size) -> List<u8> {
-  List.filled((sector_count * shape.check_bits).ceil_div(8) + stream_slack, u8(0xff))
+  List.filled((sector_count * shape.check_bits).ceil_div(8), u8(0xff))
 }
 
 test "check bits are the inverted remainder, at any alignment" (bytes: List<u8>, room: u8) {
@@ -49,7 +49,7 @@ test "every pair of flips in a small sector and its check bits is undone and cou
 test "a sector that's far beyond repair is left as it was" {
   code = Code.new(strongest(4096, 208), 512)
   var rng = random.new(1)
-  (noise, noisy_stream) = (rng.bytes(512), rng.bytes(26 + stream_slack))
+  (noise, noisy_stream) = (rng.bytes(512), rng.bytes(26))
   var sector = copy noise, stream = copy noisy_stream
   expect code.repair(edit sector, edit stream) == [none]
   expect sector == noise and stream == noisy_stream

@@ -1,0 +1,85 @@
+// The check bits of a page's sectors, end to end in a stream of bytes, lowest bit first.
+//
+// A sector's check bits needn't start or end at a byte's edge. They're its remainder, inverted as
+// the sector is, so an erased sector has erased check bits.
+
+pub fn flip_bit(edit bytes: [u8], bit: Size) { bytes[bit / 8] ^= u8(1) << (bit % 8) }
+
+// Adds a sector's check bits to its remainder. That makes it the whole codeword's remainder, which
+// only flips leave. Returns whether there are any.
+pub inline fn add_check_bits(
+  edit remainder: [u64],
+  stream: [u8],
+  first_bit: Size,
+  check_bits: Size,
+) -> Bool {
+  require check_bits > 0, remainder.size == check_bits.ceil_div(64)
+
+  (start, shift) = (first_bit / 8, first_bit % 8)
+  last = remainder.size - 1
+  var any_bits = u64(0)
+  for k in 0..last {
+    remainder[k] ^= ~load_word(stream, start + 8 * k, shift)
+    any_bits |= remainder[k]
+  }
+
+  at = start + 8 * last
+  word = if at + 9 <= stream.size {
+    load_word(stream, at, shift)
+  } else {
+    stream[at..].load_le64_padded() >> shift
+  }
+
+  remainder[last] ^= ~word & (u64.max_value() >> (64 * remainder.size - check_bits))
+  (any_bits | remainder[last]) != 0
+}
+
+// Returns the 64 bits that start `shift` bits into a byte.
+inline fn load_word(stream: [u8], at: Size, shift: Int) -> u64 {
+  (stream.load_le64(at) >> shift) | (stream.load_le64(at + 1) <<% (8 - shift))
+}
+
+type BitCount = Int where 0 <= it < 64
+
+// Fills a stream with each sector's check bits in turn.
+pub type Writer {
+  // How many bytes have been stored.
+  at: Size,
+  // The bits that don't fill a word yet.
+  pending: u64,
+  pending_count: BitCount,
+}
+
+pub fn Writer.new() -> Writer { Writer { at: 0, pending: 0, pending_count: 0 } }
+
+// The remainder has to be padded with zeros.
+pub inline fn Writer.write(edit self, edit stream: [u8], remainder: [u64], check_bits: Size) {
+  require check_bits > 0, remainder.size == check_bits.ceil_div(64)
+
+  last = remainder.size - 1
+  for word in remainder[..last] { @store(edit stream, word) }
+
+  count = @pending_count + check_bits - 64 * last
+  if count >= 64 {
+    @store(edit stream, remainder[last])
+  } else {
+    @pending |= remainder[last] << @pending_count
+  }
+
+  @pending_count = count % 64
+}
+
+inline fn Writer.store(edit self, edit stream: [u8], word: u64) {
+  stream.store_le64(@at, ~(@pending | (word <<% @pending_count)))
+  @at += 8
+  @pending = (word >> 1) >> (63 - @pending_count)
+}
+
+// Stores the last of the check bits, and sets the bits that are left over.
+pub fn Writer.finish(self, edit stream: [u8]) {
+  var rest = @pending
+  for edit byte in stream[@at..] {
+    byte = ~u8.wrap(rest)
+    rest >>= 8
+  }
+}
