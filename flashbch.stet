@@ -6,9 +6,10 @@
 
 pub module
 
-import ./bch/code { Code }
+import ./bch/code { Code, Repair }
 import ./bch/field { Degree, max_degree, order_of }
 import ./bch/shape { check_bits_for, fits, strongest }
+import ./bch/vector/code as vector_code { VectorCode }
 import ./layout { Layout, unreserved_below }
 import ./outcome
 
@@ -49,6 +50,15 @@ WrongSize is Shown {
   }
 }
 
+// How a codec does its arithmetic. Both ways give the same answers, and read each other's pages.
+pub type Arithmetic =
+  // By vector instructions, which are emulated where a processor lacks them.
+  | vector
+  // By looking up bytes and logarithms, which suits any processor.
+  | portable
+
+type Engine = vector(VectorCode) | portable(Code)
+
 // A codec never changes once it's built, so one can serve every page and thread.
 pub type Codec {
   pub readonly geometry: Geometry,
@@ -56,21 +66,22 @@ pub type Codec {
   pub readonly strength: Size,
   // How many check bits each sector has.
   pub readonly check_bits: Size,
-  code: Code,
+  engine: Engine,
   layout: Layout,
 }
   claim every offset in @geometry.reserved { not @layout.is_free(offset) }
 
 // Builds the strongest code that fits, and its tables.
-pub fn Codec.new(take geometry: Geometry) -> Codec fails BadGeometry {
+pub fn Codec.new(take geometry: Geometry, arithmetic: Arithmetic = :vector) -> Codec
+    fails BadGeometry {
   spec data_bits = 8 * old geometry.sector_size
   spec room = room_per_sector(old geometry)
 
-  claim if succeeds {
+  tested claim if succeeds {
     result.geometry == old geometry and 1 <= result.strength and result.check_bits <= room
   }
 
-  claim if succeeds {
+  tested claim if succeeds {
     any degree: Degree {
       fits(degree, result.strength, data_bits, room)
         and result.check_bits == check_bits_for(degree, result.strength)
@@ -78,7 +89,7 @@ pub fn Codec.new(take geometry: Geometry) -> Codec fails BadGeometry {
   }
 
   // No code that fits is stronger, and there's only said to be no room if none corrects a flip.
-  claim every degree: Degree {
+  tested claim every degree: Degree {
     every strength: Size {
       if strength >= 1 and fits(degree, strength, data_bits, room) {
         if succeeds { strength <= result.strength } else { never fails :no_room }
@@ -100,23 +111,26 @@ pub fn Codec.new(take geometry: Geometry) -> Codec fails BadGeometry {
   shape = strongest(8 * sector_size, room)
   if shape.strength == 0 { fail :no_room }
 
-  Codec {
-    geometry,
-    strength: shape.strength,
-    check_bits: shape.check_bits,
-    code: Code.new(shape, sector_size),
-    layout,
+  engine: Engine = if arithmetic is :vector and vector_code.covers(shape) {
+    :vector(VectorCode.new(shape, sector_size))
+  } else {
+    :portable(Code.new(shape, sector_size))
   }
+
+  Codec { geometry, strength: shape.strength, check_bits: shape.check_bits, engine, layout }
 }
 
 // Fills the spare bytes that aren't reserved with the page's check bits.
 pub fn Codec.encode(self, page: [u8], edit spare: [u8]) fails WrongSize {
-  claim fails == (page.size != @geometry.page_size or spare.size != @geometry.spare_size)
-  claim if fails { spare == old spare }
-  claim every offset in @geometry.reserved { spare.get(offset) == (old spare).get(offset) }
+  tested claim fails == (page.size != @geometry.page_size or spare.size != @geometry.spare_size)
+  tested claim if fails { spare == old spare }
+  tested claim every offset in @geometry.reserved { spare.get(offset) == (old spare).get(offset) }
 
   @check_sizes(page, spare)
-  @layout.edit_free_bytes(edit spare, (edit stream) => @code.encode(page, edit stream))
+  @layout.edit_free_bytes(edit spare, (edit stream) => match @engine {
+    :vector(code) => code.encode(page, edit stream)
+    :portable(code) => code.encode(page, edit stream)
+  })
 }
 
 // Undoes the flips in a page that was just read, and in its check bits.
@@ -124,17 +138,35 @@ pub fn Codec.encode(self, page: [u8], edit spare: [u8]) fails WrongSize {
 // A sector with more flips than the strength is nearly always found to be unrecoverable by a strong
 // code, but no BCH code can promise that: it may be taken for other data that has few flips.
 pub fn Codec.repair(self, edit page: [u8], edit spare: [u8]) -> Outcome fails WrongSize {
-  claim fails == (page.size != @geometry.page_size or spare.size != @geometry.spare_size)
-  claim if fails { page == old page and spare == old spare }
-  claim every offset in @geometry.reserved { spare.get(offset) == (old spare).get(offset) }
-  claim if succeeds and result is :corrected(flips) | :erased(flips) {
+  tested claim fails == (page.size != @geometry.page_size or spare.size != @geometry.spare_size)
+  tested claim if fails { page == old page and spare == old spare }
+  tested claim every offset in @geometry.reserved { spare.get(offset) == (old spare).get(offset) }
+  tested claim if succeeds and result is :corrected(flips) | :erased(flips) {
     flips.should_rewrite == (4 * flips.in_worst_sector >= 3 * @strength)
   }
 
   @check_sizes(page, spare)
-  repairs =
-    @layout.edit_free_bytes(edit spare, (edit stream) => @code.repair(edit page, edit stream))
-  outcome.summarize(repairs, @rewrite_threshold())
+  @layout.edit_free_bytes(edit spare, (edit stream) => @repair_stream(edit page, edit stream))
+}
+
+fn Codec.repair_stream(self, edit page: [u8], edit stream: [u8]) -> Outcome {
+  tested claim if result is :corrected(flips) | :erased(flips) {
+    flips.should_rewrite == (4 * flips.in_worst_sector >= 3 * @strength)
+  }
+
+  threshold = @rewrite_threshold()
+  match @engine {
+    :portable(code) => outcome.summarize(code.repair(edit page, edit stream), threshold)
+    :vector(code) => {
+      scan = code.scan(page, stream)
+      if scan.has_flips() {
+        outcome.summarize(code.repair(scan, edit page, edit stream), threshold)
+      } else {
+        // With no flips to tell its sectors apart, the page counts as one.
+        outcome.summarize([some(Repair { flips: 0, is_blank: scan.is_blank })], threshold)
+      }
+    }
+  }
 }
 
 // A rewrite is advised once any sector has this many flips: three quarters of the strength, rounded

@@ -307,3 +307,39 @@ test "a failure's message says what was wrong" {
   wrong_size = WrongSize { buffer: :spare, expected: 64, actual: 16 }
   expect "{wrong_size}" == "the spare buffer has 16 bytes, but needs 64"
 }
+
+// A geometry that's large enough for the vector code, with odd sizes and reserved bytes.
+fn medium_geometry(edit rng: random.Rng) -> Geometry {
+  sector_count = rng.between(1, 5)
+  sector_size = if rng.chance(0.5) { 64 << rng.below(5) } else { rng.between(33, 1100) }
+  most_spare = min(4 << rng.below(6), sector_size / 6)
+  spare_size = 3 + rng.between(2 * sector_count, most_spare * sector_count)
+  reserved: List<Size> = List.filled_by(rng.below(4), i => {
+    Size(if rng.chance(0.7) { i } else { rng.below(spare_size) })
+  })
+
+  geometry_of(sector_count * sector_size, sector_size, spare_size, reserved)
+}
+
+test "both kinds of arithmetic give the same answers, even beyond the strength" (seed: Int) {
+  var rng = random.new(seed)
+  geometry = medium_geometry(edit rng)
+  trace(geometry)
+  (fast, portable) = (Codec.new(geometry), Codec.new(geometry, :portable))
+  for contents in Contents.all {
+    var flash = stored_with(portable, contents, edit rng), spare = copy flash.spare
+    for offset, edit byte in spare {
+      if not geometry.reserved.has(offset) { byte = u8(rng.below(256)) }
+    }
+
+    fast.encode(flash.page, edit spare)
+    expect spare == flash.spare
+
+    most = rng.choice([0, 1, 5, Int(fast.strength), fast.strength + 3]) else 0
+    counts = List.filled_by(geometry.page_size / geometry.sector_size, _ => rng.below(most + 1))
+    flash.damage(fast, counts, edit rng)
+    var expected = copy flash
+    expect flash.repair(fast) == expected.repair(portable)
+    expect flash == expected
+  }
+}

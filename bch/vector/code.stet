@@ -1,0 +1,119 @@
+// The same code as bch/code.stet's, with the same answers, worked out by vector instructions. It
+// covers the sectors and strengths that chips have, and leaves the extremes to that one.
+import ../code { Repair }
+import ../field { Field }
+import ../generator { generator }
+import ../locator { Locator }
+import ../shape { Shape }
+import ../stream { Writer, add_check_bits, flip_bit }
+import ./divider { Divider, Remainder, max_check_bits, max_words }
+
+pub type VectorCode { divider: Divider, locator: Locator, sector_size: Size, check_bits: Size }
+
+pub fn covers(shape: Shape) -> Bool {
+  9 <= shape.degree <= 15
+    and shape.strength < 1 << (shape.degree - 6)
+    and shape.check_bits <= max_check_bits
+}
+
+pub fn VectorCode.new(shape: Shape, sector_size: Size) -> VectorCode {
+  require shape.strength > 0, covers(shape)
+
+  field = Field.new(shape.degree)
+  divider = Divider.new(generator(field, shape), sector_size)
+  VectorCode {
+    divider,
+    locator: Locator.new(field, shape),
+    sector_size,
+    check_bits: shape.check_bits,
+  }
+}
+
+// Fills the stream with each sector's check bits.
+pub simd fn VectorCode.encode(self, page: [u8], edit stream: [u8]) {
+  var remainder: Remainder = [0; max_words], writer = Writer.new()
+  for at in 0..page.size by @sector_size {
+    @divider.divide(page[at..][..@sector_size], edit remainder)
+    writer.write(edit stream, remainder[..@check_bits.ceil_div(64)], @check_bits)
+  }
+
+  writer.finish(edit stream)
+}
+
+// What one pass over a page finds.
+pub type Scan {
+  // Whether every sector that has no flips is blank.
+  pub readonly is_blank: Bool,
+  // The sectors that have flips, in order, and their codewords' remainders, end to end.
+  damaged: List<Size>,
+  remainders: List<u64>,
+}
+
+pub fn Scan.has_flips(self) -> Bool { not @damaged.is_empty() }
+
+pub simd fn VectorCode.scan(self, page: [u8], stream: [u8]) -> Scan {
+  var scan = Scan { is_blank: true, damaged: [], remainders: [] }
+  var remainder: Remainder = [0; max_words]
+  words = @check_bits.ceil_div(64)
+  for index in 0..page.size / @sector_size {
+    sector = page[index * @sector_size..][..@sector_size]
+    is_sector_blank = is_blank(sector)
+    if is_sector_blank {
+      remainder[..words].fill(0)
+    } else {
+      @divider.divide(sector, edit remainder)
+    }
+
+    if add_check_bits(edit remainder[..words], stream, index * @check_bits, @check_bits) {
+      scan.damaged.push(index)
+      scan.remainders.extend(remainder[..words])
+    } else if not is_sector_blank {
+      scan.is_blank = false
+    }
+  }
+
+  scan
+}
+
+// Undoes the flips that a scan of the same page found. A sector that has too many gets none, and
+// neither it nor its check bits are changed.
+pub simd fn VectorCode.repair(
+  self,
+  scan: Scan,
+  edit page: [u8],
+  edit stream: [u8],
+) -> List<Repair?> {
+  var repairs = List.filled_by(page.size / @sector_size, index => {
+    some(Repair { flips: 0, is_blank: is_blank(page[index * @sector_size..][..@sector_size]) })
+  })
+
+  (data_bits, words) = (8 * @sector_size, @check_bits.ceil_div(64))
+  for i, index in scan.damaged {
+    places = @locator.locate(scan.remainders[i * words..][..words], data_bits + @check_bits) else {
+      repairs[index] = none
+      continue
+    }
+
+    edit sector = page[index * @sector_size..][..@sector_size]
+    for place in places {
+      if place < data_bits {
+        flip_bit(edit sector, place)
+      } else {
+        flip_bit(edit stream, index * @check_bits + place - data_bits)
+      }
+    }
+
+    repairs[index] = Repair { flips: places.size, is_blank: is_blank(sector) }
+  }
+
+  repairs
+}
+
+// A sector with data in it seldom gets past the first test.
+inline fn is_blank(sector: [u8]) -> Bool {
+  if sector.size >= 8 and sector.load_le64(0) != u64.max_value() { return false }
+
+  var common = u8(0xff)
+  for byte in sector { common &= byte }
+  common == 0xff
+}

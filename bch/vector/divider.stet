@@ -1,0 +1,182 @@
+// Divides a sector by a code's generator in one table-driven pass. The table has a row for each
+// word of the sector, which is the remainder that the word's first bit leaves. So the sector's
+// remainder is the sum of each word times its row, and no step has to wait for another.
+//
+// Winograd's identity halves the multiplications. For words a and b, whose rows have p and q,
+//   a p + b q = (a + q)(b + p) + a b + p q,
+// where a b is the same for the whole row, and p q doesn't depend on the sector.
+//
+// Remainders are just as bch/divider.stet gives them.
+import cpu/simd512 { clmul_lh_x4, clmul_ll_x4, permute2_u64x8 }
+import ./words { Words, add, add3, inverse_of, no_words, repeat_lane, shift_down }
+
+// The pass takes this many bytes at a time.
+const block_size = 64
+
+// A row has one of these numbers of vectors, since each has a loop of its own.
+const row_sizes = [1, 2, 3, 4, 6, 8, 12, 16]
+
+pub const max_words = 64
+pub const max_check_bits = 64 * (max_words - 1) - 1
+
+// A remainder, followed by words that mean nothing.
+pub type Remainder = [u64; max_words]
+
+pub type Divider {
+  // The vectors in a row, which has a lane for each of the generator's words.
+  row_size: Size,
+  // Whether a row's last lane is free. Its words are then zero, so it adds up a b.
+  has_free_lane: Bool,
+  // A row for each pair of words. Each lane has a word of the second's remainder, and the first's.
+  rows: List<Words>,
+  // A row that cancels p q, and allows for the sector's bits being inverted.
+  bias: List<Words>,
+  // A row that has the generator in the first word of each lane.
+  generator: List<Words>,
+  generator_inverse: u64,
+}
+
+pub fn Divider.new(generator: [u64], sector_size: Size) -> Divider {
+  require 0 < generator.size < max_words
+
+  needed = if generator.size == 4 { 1 } else { generator.size / 4 + 1 }
+  row_size = row_sizes.first_where(size => size >= needed) else panic("the last size fits any")
+  word_count = sector_size.round_up(block_size) / 8
+  var rows = List.filled(word_count / 2 * row_size, no_words)
+
+  // The rows are y^64 times too large, which `reduce` puts right.
+  var remainder = List.filled_by(generator.size, k => u64(Int(k == 0)))
+  for index in reverse 0..word_count {
+    spread(remainder, 1 - index % 2, edit rows[index / 2 * row_size..])
+    shift_down(edit remainder, generator)
+  }
+
+  var divider = Divider {
+    row_size,
+    has_free_lane: generator.size < 4 * row_size,
+    rows,
+    bias: List.filled(row_size, no_words),
+    generator: List.filled(row_size, no_words),
+    generator_inverse: inverse_of(generator[0]),
+  }
+
+  spread(generator, 0, edit divider.generator)
+
+  // An erased sector has to leave nothing, so the bias is whatever it leaves without one.
+  var erased: Remainder = [0; max_words]
+  divider.divide(List.filled(sector_size, u8(0xff)), edit erased)
+  spread(erased[..4 * row_size], 1, edit divider.bias)
+  divider
+}
+
+// Puts a word in one half of each lane.
+fn spread(words: [u64], half: Int, edit row: [Words]) {
+  for k, word in words { row[k / 4][2 * (k % 4) + half] = word }
+}
+
+// Works out the remainder of a sector times x^check_bits.
+pub inline fn Divider.divide(self, sector: [u8], edit remainder: Remainder) {
+  match @row_size {
+    1 if @has_free_lane => divide_by_rows<1, 1>(self, sector, edit remainder)
+    1 => divide_by_rows<1, 0>(self, sector, edit remainder)
+    2 => divide_by_rows<2, 1>(self, sector, edit remainder)
+    3 => divide_by_rows<3, 1>(self, sector, edit remainder)
+    4 => divide_by_rows<4, 1>(self, sector, edit remainder)
+    6 => divide_by_rows<6, 1>(self, sector, edit remainder)
+    8 => divide_by_rows<8, 1>(self, sector, edit remainder)
+    12 => divide_by_rows<12, 1>(self, sector, edit remainder)
+    else => divide_by_rows<16, 1>(self, sector, edit remainder)
+  }
+}
+
+simd fn divide_by_rows<n, free_lanes>(divider: Divider, sector: [u8], edit remainder: Remainder) {
+  var sums = [no_words; n], products = no_words
+
+  // Leading zeros don't change a polynomial, so any odd bytes are taken first, as a padded block.
+  odd_bytes = sector.size % block_size
+  if odd_bytes > 0 {
+    var padded = [u8(0xff); block_size]
+    padded[block_size - odd_bytes..].copy_from(sector[..odd_bytes])
+    add_block<n, free_lanes>(edit sums, edit products, padded, divider.rows[..4 * n])
+  }
+
+  blocks = sector[odd_bytes..]
+  count = blocks.size / block_size
+  rows = divider.rows[divider.rows.size - 4 * n * count..]
+  for index in 0..count {
+    block = blocks[block_size * index..][..block_size]
+    add_block<n, free_lanes>(edit sums, edit products, block, rows[4 * n * index..][..4 * n])
+  }
+
+  excess = if free_lanes > 0 { repeat_lane<3>(sums[n - 1]) } else { sum_of_lanes(products) }
+  bias = divider.bias[..n]
+  for i in 0..n { sums[i] = add3(sums[i], excess, bias[i]) }
+  reduce<n>(divider, sums, edit remainder)
+}
+
+inline fn add_block<n, free_lanes>(
+  edit sums: [Words; n],
+  edit products: Words,
+  block: [u8],
+  rows: [Words],
+) {
+  require block.size == block_size, rows.size == 4 * n
+
+  for half in 0..2 {
+    (first, second) = (repeated_pair(block, 32 * half), repeated_pair(block, 32 * half + 16))
+    for i in 0..n {
+      sums[i] = add3(
+        sums[i],
+        multiply_halves(add(first, rows[2 * half * n + i])),
+        multiply_halves(add(second, rows[(2 * half + 1) * n + i])),
+      )
+    }
+  }
+
+  if free_lanes == 0 {
+    var words = no_words
+    for k in 0..8 { words[k] = block.load_le64(8 * k) }
+    products = add(products, multiply_halves(words))
+  }
+}
+
+// Divides a sum of rows' multiples by y^64, by adding the multiple of the generator that clears its
+// first word. Each lane has 128 bits of the sum, and starts a word after the one before.
+inline fn reduce<n>(divider: Divider, sums: [Words; n], edit remainder: Remainder) {
+  quotient = clmul_ll_x4(repeat_lane<0>(sums[0]), [divider.generator_inverse; 8])
+  generator = divider.generator[..n]
+  var lanes = [no_words; n + 2]
+  for i in 0..n { lanes[i] = add(sums[i], clmul_ll_x4(quotient, generator[i])) }
+
+  // Each lane's second word is added to the next lane's first.
+  var joined = [no_words; n + 1]
+  for i in 0..n {
+    var next = no_words
+    for k in 0..8 {
+      next[k] = if k < 7 { lanes[i][k + 1] } else { lanes[i + 1][0] }
+    }
+
+    joined[i] = add(lanes[i], next)
+  }
+
+  for i in 0..(n + 1) / 2 {
+    words = permute2_u64x8(joined[2 * i], joined[2 * i + 1], [1, 3, 5, 7, 9, 11, 13, 15])
+    for k in 0..8 { remainder[8 * i + k] = words[k] }
+  }
+}
+
+inline fn repeated_pair(block: [u8], at: Size) -> Words {
+  var words = no_words
+  for k in 0..8 { words[k] = block.load_le64(at + 8 * (k % 2)) }
+  words
+}
+
+inline fn multiply_halves(words: Words) -> Words { clmul_lh_x4(words, words) }
+
+// Returns the sum of the four lanes, in each of them.
+inline fn sum_of_lanes(words: Words) -> Words {
+  var pairs = no_words, sum = no_words
+  for k in 0..8 { pairs[k] = words[k] ^ words[k ^ 4] }
+  for k in 0..8 { sum[k] = pairs[k] ^ pairs[k ^ 2] }
+  sum
+}

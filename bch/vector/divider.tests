@@ -1,0 +1,33 @@
+import random
+import ../plain
+
+// Division doesn't care whether the generator is a code's, so any width can be tried.
+fn any_generator(check_bits: Size, edit rng: random.Rng) -> List<u64> {
+  var generator = List.filled_by(check_bits / 64 + 1, _ => rng.next())
+  generator[check_bits / 64] =
+    (generator[check_bits / 64] | (u64(1) << 63)) >> (63 - check_bits % 64)
+  generator[0] |= 1
+  generator
+}
+
+fn expect_long_division(check_bits: Size, sector: [u8], edit rng: random.Rng) {
+  generator = any_generator(check_bits, edit rng)
+  var remainder: Remainder = [rng.next(); max_words]
+  Divider.new(generator, sector.size).divide(sector, edit remainder)
+
+  bits = plain.bits_of_words(remainder[..check_bits.ceil_div(64)])
+  expected = plain.remainder(plain.bits_of_words(generator)[..check_bits + 1], sector)
+  expect bits[..check_bits] == expected
+  expect not bits[check_bits..].has(true)
+}
+
+test "the table agrees with long division" (size: u8, bytes: List<u8>, seed: Int) {
+  var rng = random.new(seed)
+  expect_long_division(Int(size) + 1, bytes + [size], edit rng)
+}
+
+test "it agrees at the edges of every width" {
+  check_bits = min(64 * each(1..max_words) - each(0, 1, 63), max_check_bits)
+  var rng = random.new(check_bits)
+  expect_long_division(check_bits, rng.bytes(8 * (check_bits / 64) + 69), edit rng)
+}
