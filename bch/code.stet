@@ -17,9 +17,9 @@ pub data Repair { flips: Size, is_blank: Bool }
 pub fn Code.new(shape: Shape, sector_size: Size) -> Code {
   require shape.strength > 0
 
-  field = Field.new(shape.degree)
-  divider = Divider.new(generator(field, shape), shape.check_bits)
-  Code { divider, locator: Locator.new(field, shape), sector_size, check_bits: shape.check_bits }
+  divider = Divider.new(generator(shape), shape.check_bits)
+  locator = Locator.new(Field.new(shape.degree), shape)
+  Code { divider, locator, sector_size, check_bits: shape.check_bits }
 }
 
 // Fills the stream with each sector's check bits.

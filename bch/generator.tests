@@ -3,7 +3,7 @@ import ./shape { strongest }
 
 fn octal_generator(data_bits: Size, room: Size) -> Text {
   shape = strongest(data_bits, room)
-  word = generator(Field.new(shape.degree), shape)[0]
+  word = generator(shape)[0]
   (word.reverse_bits() >> (63 - shape.check_bits)).to_radix(8)
 }
 
@@ -19,7 +19,7 @@ test octal_generator {
 
 test "a generator of many words has the roots that it should" {
   shape = strongest(each(8, 64, 4096), each(63, 64, 65, 128, 300))
-  bits = plain.bits_of_words(generator(Field.new(shape.degree), shape))
+  bits = plain.bits_of_words(generator(shape))
   expect bits[..shape.check_bits + 1] == plain.generator(shape.degree, shape.strength)
   expect not bits[shape.check_bits + 1..].has(true)
 }

@@ -7,11 +7,22 @@ import ../locator { Locator }
 import ../shape { Shape }
 import ../stream { Writer, add_check_bits, flip_bit }
 import ./divider { Divider, Remainder, max_check_bits, max_words }
+import ./small_field { SmallField, max_degree }
+import ./guesser { Guesser }
+import ./syndromes { Evaluator }
 
-pub type VectorCode { divider: Divider, locator: Locator, sector_size: Size, check_bits: Size }
+pub type VectorCode {
+  sector_size: Size,
+  check_bits: Size,
+  field: SmallField,
+  divider: Divider,
+  evaluator: Evaluator,
+  guesser: Guesser,
+  locator: Locator,
+}
 
 pub fn covers(shape: Shape) -> Bool {
-  9 <= shape.degree <= 15
+  9 <= shape.degree <= max_degree
     and shape.strength < 1 << (shape.degree - 6)
     and shape.check_bits <= max_check_bits
 }
@@ -19,13 +30,15 @@ pub fn covers(shape: Shape) -> Bool {
 pub fn VectorCode.new(shape: Shape, sector_size: Size) -> VectorCode {
   require shape.strength > 0, covers(shape)
 
-  field = Field.new(shape.degree)
-  divider = Divider.new(generator(field, shape), sector_size)
+  field = SmallField.new(shape.degree)
   VectorCode {
-    divider,
-    locator: Locator.new(field, shape),
     sector_size,
     check_bits: shape.check_bits,
+    divider: Divider.new(generator(shape), sector_size),
+    evaluator: Evaluator.new(field, shape),
+    guesser: Guesser.new(field, shape.strength),
+    locator: Locator.new(Field.new(shape.degree), shape),
+    field,
   }
 }
 
@@ -44,7 +57,8 @@ pub simd fn VectorCode.encode(self, page: [u8], edit stream: [u8]) {
 pub type Scan {
   // Whether every sector that has no flips is blank.
   pub readonly is_blank: Bool,
-  // The sectors that have flips, in order, and their codewords' remainders, end to end.
+  // The sectors that have flips, in order, and their codewords' remainders, as whole pairs of
+  // words.
   damaged: List<Size>,
   remainders: List<u64>,
 }
@@ -66,7 +80,7 @@ pub simd fn VectorCode.scan(self, page: [u8], stream: [u8]) -> Scan {
 
     if add_check_bits(edit remainder[..words], stream, index * @check_bits, @check_bits) {
       scan.damaged.push(index)
-      scan.remainders.extend(remainder[..words])
+      scan.remainders.extend(remainder[..words.round_up(2)])
     } else if not is_sector_blank {
       scan.is_blank = false
     }
@@ -87,15 +101,17 @@ pub simd fn VectorCode.repair(
     some(Repair { flips: 0, is_blank: is_blank(page[index * @sector_size..][..@sector_size]) })
   })
 
-  (data_bits, words) = (8 * @sector_size, @check_bits.ceil_div(64))
+  (data_bits, stride) = (8 * @sector_size, 2 * @check_bits.ceil_div(128))
+  var places = [u16(0); 256], scratch: Remainder = [0; max_words]
   for i, index in scan.damaged {
-    places = @locator.locate(scan.remainders[i * words..][..words], data_bits + @check_bits) else {
+    remainder = scan.remainders[i * stride..][..stride]
+    count = @guess(remainder, edit places, edit scratch) else @search(remainder, edit places) else {
       repairs[index] = none
       continue
     }
 
     edit sector = page[index * @sector_size..][..@sector_size]
-    for place in places {
+    for place in places[..count] {
       if place < data_bits {
         flip_bit(edit sector, place)
       } else {
@@ -103,10 +119,48 @@ pub simd fn VectorCode.repair(
       }
     }
 
-    repairs[index] = Repair { flips: places.size, is_blank: is_blank(sector) }
+    repairs[index] = Repair { flips: count, is_blank: is_blank(sector) }
   }
 
   repairs
+}
+
+// Finds the places of a few flips, and returns how many there are. A guess only stands if those
+// flips leave just this remainder, which no others within the strength can.
+inline fn VectorCode.guess(
+  self,
+  remainder: [u64],
+  edit places: [u16],
+  edit scratch: Remainder,
+) -> Size? {
+  data_bits = 8 * @sector_size
+  var count: Size = 0
+  for location in @guesser.guess(@field, @evaluator.first_group(remainder)) {
+    if location == 0 { break }
+
+    // A flip at x^p has the location alpha^p. Most codewords are too short to have every p.
+    place = try u16.of(data_bits + @check_bits - 1 - @field.log(location))
+    if places[..count].has(place) { return none }
+    places[count] = place
+    count += 1
+  }
+
+  @divider.divide_flips(places[..count], edit scratch)
+  for place in places[..count] {
+    if Size.of(place - data_bits) is some(bit) { scratch[bit / 64] ^= u64(1) << (bit % 64) }
+  }
+
+  var difference = u64(0)
+  for k in 0..@check_bits.ceil_div(64) { difference |= scratch[k] ^ remainder[k] }
+  if difference == 0 { count } else { none }
+}
+
+// Finds the places of any flips within the strength, and returns how many there are.
+fn VectorCode.search(self, remainder: [u64], edit places: [u16]) -> Size? {
+  length = 8 * @sector_size + @check_bits
+  found = try @locator.locate(remainder[..@check_bits.ceil_div(64)], length)
+  for i, place in found { places[i] = u16(place) }
+  found.size
 }
 
 // A sector with data in it seldom gets past the first test.

@@ -7,7 +7,7 @@
 // where a b is the same for the whole row, and p q doesn't depend on the sector.
 //
 // Remainders are just as bch/divider.stet gives them.
-import cpu/simd512 { clmul_lh_x4, clmul_ll_x4, permute2_u64x8 }
+import cpu/simd512 { clmul_hh_x4, clmul_lh_x4, clmul_ll_x4, permute2_u64x8 }
 import ./words { Words, add, add3, inverse_of, no_words, repeat_lane, shift_down }
 
 // The pass takes this many bytes at a time.
@@ -27,6 +27,8 @@ pub type Divider {
   row_size: Size,
   // Whether a row's last lane is free. Its words are then zero, so it adds up a b.
   has_free_lane: Bool,
+  // The bits before a sector that make it whole blocks.
+  padding_bits: Size,
   // A row for each pair of words. Each lane has a word of the second's remainder, and the first's.
   rows: List<Words>,
   // A row that cancels p q, and allows for the sector's bits being inverted.
@@ -54,6 +56,7 @@ pub fn Divider.new(generator: [u64], sector_size: Size) -> Divider {
   var divider = Divider {
     row_size,
     has_free_lane: generator.size < 4 * row_size,
+    padding_bits: 64 * word_count - 8 * sector_size,
     rows,
     bias: List.filled(row_size, no_words),
     generator: List.filled(row_size, no_words),
@@ -138,6 +141,38 @@ inline fn add_block<n, free_lanes>(
     for k in 0..8 { words[k] = block.load_le64(8 * k) }
     products = add(products, multiply_halves(words))
   }
+}
+
+// Works out what flips at these places in a sector add to its remainder. Any places that are past
+// its end are left out.
+pub inline fn Divider.divide_flips(self, places: [u16], edit remainder: Remainder) {
+  match @row_size {
+    1 => divide_flips_by_rows<1>(self, places, edit remainder)
+    2 => divide_flips_by_rows<2>(self, places, edit remainder)
+    3 => divide_flips_by_rows<3>(self, places, edit remainder)
+    4 => divide_flips_by_rows<4>(self, places, edit remainder)
+    6 => divide_flips_by_rows<6>(self, places, edit remainder)
+    8 => divide_flips_by_rows<8>(self, places, edit remainder)
+    12 => divide_flips_by_rows<12>(self, places, edit remainder)
+    else => divide_flips_by_rows<16>(self, places, edit remainder)
+  }
+}
+
+simd fn divide_flips_by_rows<n>(divider: Divider, places: [u16], edit remainder: Remainder) {
+  var sums = [no_words; n]
+  for place in places {
+    bit = place + divider.padding_bits
+    if bit / 128 * n >= divider.rows.size { continue }
+
+    row = divider.rows[bit / 128 * n..][..n]
+    (word, is_second) = (u64(1) << (bit % 64), u64(bit / 64 % 2))
+    (first, second) = ([word * (1 - is_second); 8], [word * is_second; 8])
+    for i in 0..n {
+      sums[i] = add3(sums[i], clmul_hh_x4(first, row[i]), clmul_ll_x4(second, row[i]))
+    }
+  }
+
+  reduce<n>(divider, sums, edit remainder)
 }
 
 // Divides a sum of rows' multiples by y^64, by adding the multiple of the generator that clears its

@@ -31,3 +31,19 @@ test "it agrees at the edges of every width" {
   var rng = random.new(check_bits)
   expect_long_division(check_bits, rng.bytes(8 * (check_bits / 64) + 69), edit rng)
 }
+
+test "flips leave what a sector with just those would" (size: u8, room: u16, seed: Int) {
+  var rng = random.new(seed), sector = List.filled(Int(size) + 1, u8(0xff))
+  check_bits = room % max_check_bits + 1
+  divider = Divider.new(any_generator(check_bits, edit rng), sector.size)
+  places = List.filled_by(4, _ => u16(rng.below(9 * sector.size)))
+  for place in places {
+    if place < 8 * sector.size { sector[place / 8] ^= u8(1) << (place % 8) }
+  }
+
+  var expected: Remainder = [0; max_words], remainder: Remainder = [rng.next(); max_words]
+  divider.divide(sector, edit expected)
+  divider.divide_flips(places, edit remainder)
+  words = check_bits.ceil_div(64)
+  expect remainder[..words] == expected[..words]
+}

@@ -1,0 +1,17 @@
+import random
+import ../field { Field }
+import ../shape { strongest }
+import ../syndromes as portable
+
+test "syndromes are those that the portable code gives" (room: u16, seed: Int) {
+  var rng = random.new(seed)
+  shape = strongest(256 << rng.below(7), room % 1000 + 15)
+  words = shape.check_bits.ceil_div(64)
+  var remainder = List.filled_by(words.round_up(2), _ => rng.next())
+  remainder[words - 1] >>= 64 * words - shape.check_bits
+
+  field = Field.new(shape.degree)
+  expected = portable.Evaluator.new(field, shape).syndromes(field, remainder[..words])
+  group = Evaluator.new(SmallField.new(shape.degree), shape).first_group(remainder)
+  for i in 0..min(shape.strength, 4) { expect syndrome(group, i) == expected[2 * i] }
+}
