@@ -3,12 +3,14 @@
 import ../code { Repair }
 import ../field { Field }
 import ../generator { generator }
-import ../locator { Locator }
+import ../roots
 import ../shape { Shape }
 import ../stream { Writer, add_check_bits, flip_bit }
 import ./divider { Divider, Remainder, max_check_bits, max_words }
 import ./small_field { SmallField, max_degree }
 import ./guesser { Guesser }
+import ./matrices { Multipliers }
+import ./recurrence { Solver, Terms, max_terms }
 import ./syndromes { Evaluator }
 
 pub type VectorCode {
@@ -18,12 +20,15 @@ pub type VectorCode {
   divider: Divider,
   evaluator: Evaluator,
   guesser: Guesser,
-  locator: Locator,
+  multipliers: Multipliers,
+  solver: Solver,
+  large_field: Field,
 }
 
 pub fn covers(shape: Shape) -> Bool {
   9 <= shape.degree <= max_degree
     and shape.strength < 1 << (shape.degree - 6)
+    and shape.strength < max_terms
     and shape.check_bits <= max_check_bits
 }
 
@@ -37,7 +42,9 @@ pub fn VectorCode.new(shape: Shape, sector_size: Size) -> VectorCode {
     divider: Divider.new(generator(shape), sector_size),
     evaluator: Evaluator.new(field, shape),
     guesser: Guesser.new(field, shape.strength),
-    locator: Locator.new(Field.new(shape.degree), shape),
+    multipliers: Multipliers.new(field),
+    solver: Solver.new(field, shape.strength),
+    large_field: Field.new(shape.degree),
     field,
   }
 }
@@ -102,7 +109,7 @@ pub simd fn VectorCode.repair(
   })
 
   (data_bits, stride) = (8 * @sector_size, 2 * @check_bits.ceil_div(128))
-  var places = [u16(0); 256], scratch: Remainder = [0; max_words]
+  var places = [u16(0); max_terms], scratch: Remainder = [0; max_words]
   for i, index in scan.damaged {
     remainder = scan.remainders[i * stride..][..stride]
     count = @guess(remainder, edit places, edit scratch) else @search(remainder, edit places) else {
@@ -157,10 +164,19 @@ inline fn VectorCode.guess(
 
 // Finds the places of any flips within the strength, and returns how many there are.
 fn VectorCode.search(self, remainder: [u64], edit places: [u16]) -> Size? {
-  length = 8 * @sector_size + @check_bits
-  found = try @locator.locate(remainder[..@check_bits.ceil_div(64)], length)
-  for i, place in found { places[i] = u16(place) }
-  found.size
+  var terms: Terms = [0; 2 * max_terms]
+  @evaluator.store_all(remainder, edit terms)
+  count = try @solver.solve(@multipliers, edit terms)
+
+  scale = @field.inverse(terms.load_le16(0))
+  var locations =
+    List.filled_by(count, i => u32(@field.multiply(scale, terms.load_le16(2 * (count - i)))))
+  if not roots.solve(@large_field, edit locations) { return none }
+  for i, location in locations {
+    places[i] = try u16.of(8 * @sector_size + @check_bits - 1 - @large_field.log(location))
+  }
+
+  count
 }
 
 // A sector with data in it seldom gets past the first test.

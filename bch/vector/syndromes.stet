@@ -80,6 +80,17 @@ pub inline fn Evaluator.first_group(self, remainder: [u64]) -> Group {
   @look_up(0, @cut_down(0, remainder)[1])
 }
 
+// Stores all the odd syndromes, as two bytes each, and up to three more that mean nothing.
+pub simd fn Evaluator.store_all(self, remainder: [u64], edit syndromes: [u8]) {
+  for batch in 0..@moduli.size {
+    words = @cut_down(batch, remainder)
+    for lane in 0..min(@nibbles.size - 4 * batch, 4) {
+      group = 4 * batch + lane
+      syndromes.store_le64(8 * group, @look_up(group, words[2 * lane + 1]))
+    }
+  }
+}
+
 // Returns a word for each group of a batch, in the second half of its lane.
 inline fn Evaluator.cut_down(self, batch: Size, remainder: [u64]) -> Words {
   require remainder.size == 2 * @pair_count

@@ -12,6 +12,9 @@ test "syndromes are those that the portable code gives" (room: u16, seed: Int) {
 
   field = Field.new(shape.degree)
   expected = portable.Evaluator.new(field, shape).syndromes(field, remainder[..words])
-  group = Evaluator.new(SmallField.new(shape.degree), shape).first_group(remainder)
-  for i in 0..min(shape.strength, 4) { expect syndrome(group, i) == expected[2 * i] }
+  evaluator = Evaluator.new(SmallField.new(shape.degree), shape)
+  var all = List.filled(2 * shape.strength.round_up(4), u8(0))
+  evaluator.store_all(remainder, edit all)
+  for i in 0..shape.strength { expect all.load_le16(2 * i) == expected[2 * i] }
+  expect evaluator.first_group(remainder) == all.load_le64(0)
 }

@@ -1,0 +1,57 @@
+// Multiplying by a given element is linear in the bits of the other, so it's a matrix of bits. One
+// instruction applies an 8 by 8 matrix to 64 bytes, and an element has two bytes.
+import ./small_field { Element, SmallField }
+
+pub type ByteVector = [u8; 64]
+
+// Each quarter takes one byte of an element to its share of one byte of the answer.
+pub type Matrix = [u64; 4]
+
+pub const low_to_low = 0
+pub const high_to_high = 1
+pub const low_to_high = 2
+pub const high_to_low = 3
+
+// Returns the matrix of a function that's linear in an element's bits.
+pub fn matrix_of(field: SmallField, function: fn(Element) -> Element) -> Matrix {
+  var matrix: Matrix = [0; 4]
+  for from in 0..field.degree {
+    image = function(Element(1) << from)
+    for to in 0..field.degree {
+      quarter = [[low_to_low, low_to_high], [high_to_low, high_to_high]][from / 8][to / 8]
+      matrix[quarter] |= u64((image >> to) & 1) << (8 * (7 - to % 8) + from % 8)
+    }
+  }
+
+  matrix
+}
+
+// Finds the matrix that multiplies by any element, as the sum of those for each five of its bits.
+pub type Multipliers { parts: List<Matrix> } where parts.size == 3 * 32
+
+pub fn Multipliers.new(field: SmallField) -> Multipliers {
+  parts = List.filled_by(3 * 32, index => {
+    factor = Element(((index % 32) << (5 * (index / 32))) & field.order)
+    matrix_of(field, element => field.multiply(factor, element))
+  })
+
+  Multipliers { parts }
+}
+
+pub inline fn Multipliers.quarter(self, factor: Element, quarter: Int) -> u64 {
+  @parts[factor & 31][quarter]
+    ^ @parts[32 + ((factor >> 5) & 31)][quarter]
+    ^ @parts[64 + ((factor >> 10) & 31)][quarter]
+}
+
+pub inline fn Multipliers.matrix(self, factor: Element) -> Matrix {
+  var matrix: Matrix = [0; 4]
+  for quarter in 0..4 { matrix[quarter] = @quarter(factor, quarter) }
+  matrix
+}
+
+pub inline fn add_bytes(a: ByteVector, b: ByteVector) -> ByteVector {
+  var sum = [u8(0); 64]
+  for k in 0..64 { sum[k] = a[k] ^ b[k] }
+  sum
+}
