@@ -1,16 +1,15 @@
 // The same code as bch/code.stet's, with the same answers, worked out by vector instructions. It
 // covers the sectors and strengths that chips have, and leaves the extremes to that one.
 import ../code { Repair }
-import ../field { Field }
 import ../generator { generator }
-import ../roots
 import ../shape { Shape }
 import ../stream { Writer, add_check_bits, flip_bit }
 import ./divider { Divider, Remainder, max_check_bits, max_words }
-import ./small_field { SmallField, max_degree }
+import ./small_field { Element, SmallField, max_degree }
 import ./guesser { Guesser }
 import ./matrices { Multipliers }
 import ./recurrence { Solver, Terms, max_terms }
+import ./roots { RootFinder, Scratch }
 import ./syndromes { Evaluator }
 
 pub type VectorCode {
@@ -22,12 +21,12 @@ pub type VectorCode {
   guesser: Guesser,
   multipliers: Multipliers,
   solver: Solver,
-  large_field: Field,
+  root_finder: RootFinder,
 }
 
 pub fn covers(shape: Shape) -> Bool {
-  9 <= shape.degree <= max_degree
-    and shape.strength < 1 << (shape.degree - 6)
+  shape.degree <= max_degree
+    and roots.covers(shape.degree, shape.strength)
     and shape.strength < max_terms
     and shape.check_bits <= max_check_bits
 }
@@ -36,15 +35,16 @@ pub fn VectorCode.new(shape: Shape, sector_size: Size) -> VectorCode {
   require shape.strength > 0, covers(shape)
 
   field = SmallField.new(shape.degree)
+  multipliers = Multipliers.new(field)
   VectorCode {
     sector_size,
     check_bits: shape.check_bits,
     divider: Divider.new(generator(shape), sector_size),
     evaluator: Evaluator.new(field, shape),
     guesser: Guesser.new(field, shape.strength),
-    multipliers: Multipliers.new(field),
     solver: Solver.new(field, shape.strength),
-    large_field: Field.new(shape.degree),
+    root_finder: RootFinder.new(field, multipliers, shape.strength),
+    multipliers,
     field,
   }
 }
@@ -109,13 +109,14 @@ pub simd fn VectorCode.repair(
   })
 
   (data_bits, stride) = (8 * @sector_size, 2 * @check_bits.ceil_div(128))
-  var places = [u16(0); max_terms], scratch: Remainder = [0; max_words]
+  var places = [u16(0); max_terms], guessed: Remainder = [0; max_words], scratch = Scratch.new()
   for i, index in scan.damaged {
     remainder = scan.remainders[i * stride..][..stride]
-    count = @guess(remainder, edit places, edit scratch) else @search(remainder, edit places) else {
-      repairs[index] = none
-      continue
-    }
+    count = @guess(remainder, edit places, edit guessed)
+      else @search(remainder, edit places, edit scratch) else {
+        repairs[index] = none
+        continue
+      }
 
     edit sector = page[index * @sector_size..][..@sector_size]
     for place in places[..count] {
@@ -138,45 +139,53 @@ inline fn VectorCode.guess(
   self,
   remainder: [u64],
   edit places: [u16],
-  edit scratch: Remainder,
+  edit guessed: Remainder,
 ) -> Size? {
   data_bits = 8 * @sector_size
   var count: Size = 0
   for location in @guesser.guess(@field, @evaluator.first_group(remainder)) {
     if location == 0 { break }
-
-    // A flip at x^p has the location alpha^p. Most codewords are too short to have every p.
-    place = try u16.of(data_bits + @check_bits - 1 - @field.log(location))
+    place = try @place_of(location)
     if places[..count].has(place) { return none }
     places[count] = place
     count += 1
   }
 
-  @divider.divide_flips(places[..count], edit scratch)
+  @divider.divide_flips(places[..count], edit guessed)
   for place in places[..count] {
-    if Size.of(place - data_bits) is some(bit) { scratch[bit / 64] ^= u64(1) << (bit % 64) }
+    if Size.of(place - data_bits) is some(bit) { guessed[bit / 64] ^= u64(1) << (bit % 64) }
   }
 
   var difference = u64(0)
-  for k in 0..@check_bits.ceil_div(64) { difference |= scratch[k] ^ remainder[k] }
+  for k in 0..@check_bits.ceil_div(64) { difference |= guessed[k] ^ remainder[k] }
   if difference == 0 { count } else { none }
 }
 
 // Finds the places of any flips within the strength, and returns how many there are.
-fn VectorCode.search(self, remainder: [u64], edit places: [u16]) -> Size? {
+fn VectorCode.search(self, remainder: [u64], edit places: [u16], edit scratch: Scratch) -> Size? {
   var terms: Terms = [0; 2 * max_terms]
   @evaluator.store_all(remainder, edit terms)
   count = try @solver.solve(@multipliers, edit terms)
 
-  scale = @field.inverse(terms.load_le16(0))
-  var locations =
-    List.filled_by(count, i => u32(@field.multiply(scale, terms.load_le16(2 * (count - i)))))
-  if not roots.solve(@large_field, edit locations) { return none }
-  for i, location in locations {
-    places[i] = try u16.of(8 * @sector_size + @check_bits - 1 - @large_field.log(location))
+  edit found = places[..count]
+  if not @root_finder.solve(
+    @field,
+    @multipliers,
+    terms[..2 * (count + 1)],
+    edit found,
+    edit scratch,
+  ) {
+    return none
   }
 
+  for edit location in found { location = try @place_of(location) }
   count
+}
+
+// A flip at x^p has the location alpha^p. Most codewords are too short to have every p.
+inline fn VectorCode.place_of(self, location: Element) -> u16? {
+  if location == 0 { return none }
+  u16.of(8 * @sector_size + @check_bits - 1 - @field.log(location))
 }
 
 // A sector with data in it seldom gets past the first test.
