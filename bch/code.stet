@@ -29,7 +29,7 @@ pub fn Code.encode(self, page: [u8], edit stream: [u8]) {
   remainders = @divider.remainders(page, @sector_size)
   var writer = Writer.new()
   for remainder in remainders.chunks(@divider.width) {
-    writer.write(edit stream, remainder[..@check_bits.ceil_div(64)], @check_bits)
+    writer.write(edit stream, @check_bits, k => remainder[k])
   }
 
   writer.finish(edit stream)

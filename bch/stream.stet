@@ -52,18 +52,23 @@ pub type Writer {
 
 pub fn Writer.new() -> Writer { Writer { at: 0, pending: 0, pending_count: 0 } }
 
-// The remainder has to be padded with zeros.
-pub inline fn Writer.write(edit self, edit stream: [u8], remainder: [u64], check_bits: Size) {
-  require check_bits > 0, remainder.size == check_bits.ceil_div(64)
+// `word_at` gives the words of a remainder, which has to be padded with zeros.
+pub inline fn Writer.write(
+  edit self,
+  edit stream: [u8],
+  check_bits: Size,
+  word_at: fn(Size) -> u64,
+) {
+  require check_bits > 0
 
-  last = remainder.size - 1
-  for word in remainder[..last] { @store(edit stream, word) }
+  last = (check_bits - 1) / 64
+  for k in 0..last { @store(edit stream, word_at(k)) }
 
   count = @pending_count + check_bits - 64 * last
   if count >= 64 {
-    @store(edit stream, remainder[last])
+    @store(edit stream, word_at(last))
   } else {
-    @pending |= remainder[last] << @pending_count
+    @pending |= word_at(last) << @pending_count
   }
 
   @pending_count = count % 64

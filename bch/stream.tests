@@ -10,7 +10,7 @@ test "check bits of any length are packed, inverted, and cancel their remainder"
   }))
 
   var stream = rng.bytes((9 * check_bits).ceil_div(8) + left_over), writer = Writer.new()
-  for remainder in remainders { writer.write(edit stream, remainder, check_bits) }
+  for remainder in remainders { writer.write(edit stream, check_bits, k => remainder[k]) }
   writer.finish(edit stream)
 
   var expected = remainders.flat_map(bits => copy plain.bits_of_words(bits)[..check_bits])

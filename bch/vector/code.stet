@@ -3,18 +3,22 @@
 import ../code { Repair }
 import ../generator { generator }
 import ../shape { Shape }
-import ../stream { Writer, add_check_bits, flip_bit }
-import ./divider { Divider, Remainder, max_check_bits, max_words }
+import ../stream { Writer, flip_bit }
+import ./check_bits { Reader }
+import ./divider { Divider, Remainder, is_blank, max_check_bits, max_words }
 import ./small_field { Element, SmallField, max_degree }
 import ./guesser { Guesser }
 import ./matrices { Multipliers }
 import ./recurrence { Solver, Terms, max_terms }
 import ./roots { RootFinder, Scratch }
 import ./syndromes { Evaluator }
+import ./words { Words, add, either, is_zero, no_words }
 
 pub type VectorCode {
   sector_size: Size,
   check_bits: Size,
+  // A one for each check bit, in as many vectors as a remainder has.
+  check_masks: List<Words>,
   field: SmallField,
   divider: Divider,
   evaluator: Evaluator,
@@ -36,10 +40,15 @@ pub fn VectorCode.new(shape: Shape, sector_size: Size) -> VectorCode {
 
   field = SmallField.new(shape.degree)
   multipliers = Multipliers.new(field)
+  divider = Divider.new(generator(shape), sector_size)
+  var check_masks = List.filled(divider.remainder_size(), no_words)
+  for bit in 0..shape.check_bits { check_masks[bit / 512][bit / 64 % 8] |= u64(1) << (bit % 64) }
+
   VectorCode {
     sector_size,
     check_bits: shape.check_bits,
-    divider: Divider.new(generator(shape), sector_size),
+    check_masks,
+    divider,
     evaluator: Evaluator.new(field, shape),
     guesser: Guesser.new(field, shape.strength),
     solver: Solver.new(field, shape.strength),
@@ -50,12 +59,11 @@ pub fn VectorCode.new(shape: Shape, sector_size: Size) -> VectorCode {
 }
 
 // Fills the stream with each sector's check bits.
-pub simd fn VectorCode.encode(self, page: [u8], edit stream: [u8]) {
-  var remainder: Remainder = [0; max_words], writer = Writer.new()
-  for at in 0..page.size by @sector_size {
-    @divider.divide(page[at..][..@sector_size], edit remainder)
-    writer.write(edit stream, remainder[..@check_bits.ceil_div(64)], @check_bits)
-  }
+pub fn VectorCode.encode(self, page: [u8], edit stream: [u8]) {
+  var writer = Writer.new()
+  @divider.divide_each(page, (_, remainder, _) => {
+    writer.write(edit stream, @check_bits, k => remainder[k / 8][k % 8])
+  })
 
   writer.finish(edit stream)
 }
@@ -64,37 +72,44 @@ pub simd fn VectorCode.encode(self, page: [u8], edit stream: [u8]) {
 pub type Scan {
   // Whether every sector that has no flips is blank.
   pub readonly is_blank: Bool,
-  // The sectors that have flips, in order, and their codewords' remainders, as whole pairs of
-  // words.
+  // The sectors that have flips, in order, and their codewords' remainders, end to end.
   damaged: List<Size>,
-  remainders: List<u64>,
+  remainders: List<Words>,
 }
 
 pub fn Scan.has_flips(self) -> Bool { not @damaged.is_empty() }
 
-pub simd fn VectorCode.scan(self, page: [u8], stream: [u8]) -> Scan {
+pub fn VectorCode.scan(self, page: [u8], stream: [u8]) -> Scan {
   var scan = Scan { is_blank: true, damaged: [], remainders: [] }
-  var remainder: Remainder = [0; max_words]
-  words = @check_bits.ceil_div(64)
-  for index in 0..page.size / @sector_size {
-    sector = page[index * @sector_size..][..@sector_size]
-    is_sector_blank = is_blank(sector)
-    if is_sector_blank {
-      remainder[..words].fill(0)
-    } else {
-      @divider.divide(sector, edit remainder)
+  reader = Reader.new(stream)
+  @divider.divide_each(page, (index, remainder, is_erased) => {
+    (first_bit, masks) = (index * @check_bits, @check_masks[..remainder.size])
+
+    // With the check bits added in, it's the whole codeword's remainder, which only flips leave.
+    var any_bits = no_words
+    for i, words in remainder {
+      any_bits = either(any_bits, add(words, reader.inverted(first_bit + 512 * i, masks[i])))
     }
 
-    if add_check_bits(edit remainder[..words], stream, index * @check_bits, @check_bits) {
+    if not is_zero(any_bits) {
+      if scan.damaged.is_empty() {
+        scan.damaged.reserve_exact(@sector_count(page) - index)
+        scan.remainders.reserve_exact((@sector_count(page) - index) * remainder.size)
+      }
+
       scan.damaged.push(index)
-      scan.remainders.extend(remainder[..words.round_up(2)])
-    } else if not is_sector_blank {
+      for i, words in remainder {
+        scan.remainders.push(add(words, reader.inverted(first_bit + 512 * i, masks[i])))
+      }
+    } else if not is_erased {
       scan.is_blank = false
     }
-  }
+  })
 
   scan
 }
+
+inline fn VectorCode.sector_count(self, page: [u8]) -> Size { page.size / @sector_size }
 
 // Undoes the flips that a scan of the same page found. A sector that has too many gets none, and
 // neither it nor its check bits are changed.
@@ -108,8 +123,10 @@ pub simd fn VectorCode.repair(
     some(Repair { flips: 0, is_blank: is_blank(page[index * @sector_size..][..@sector_size]) })
   })
 
-  (data_bits, stride) = (8 * @sector_size, 2 * @check_bits.ceil_div(128))
-  var places = [u16(0); max_terms], guessed: Remainder = [0; max_words], scratch = Scratch.new()
+  (data_bits, stride) = (8 * @sector_size, @check_masks.size)
+  var places = [u16(0); max_terms]
+  var guessed: Remainder = [no_words; max_words / 8]
+  var scratch = Scratch.new()
   for i, index in scan.damaged {
     remainder = scan.remainders[i * stride..][..stride]
     count = @guess(remainder, edit places, edit guessed)
@@ -137,7 +154,7 @@ pub simd fn VectorCode.repair(
 // flips leave just this remainder, which no others within the strength can.
 inline fn VectorCode.guess(
   self,
-  remainder: [u64],
+  remainder: [Words],
   edit places: [u16],
   edit guessed: Remainder,
 ) -> Size? {
@@ -153,16 +170,18 @@ inline fn VectorCode.guess(
 
   @divider.divide_flips(places[..count], edit guessed)
   for place in places[..count] {
-    if Size.of(place - data_bits) is some(bit) { guessed[bit / 64] ^= u64(1) << (bit % 64) }
+    if Size.of(place - data_bits) is some(bit) {
+      guessed[bit / 512][bit / 64 % 8] ^= u64(1) << (bit % 64)
+    }
   }
 
-  var difference = u64(0)
-  for k in 0..@check_bits.ceil_div(64) { difference |= guessed[k] ^ remainder[k] }
-  if difference == 0 { count } else { none }
+  var difference = no_words
+  for i, words in remainder { difference = either(difference, add(words, guessed[i])) }
+  if is_zero(difference) { count } else { none }
 }
 
 // Finds the places of any flips within the strength, and returns how many there are.
-fn VectorCode.search(self, remainder: [u64], edit places: [u16], edit scratch: Scratch) -> Size? {
+fn VectorCode.search(self, remainder: [Words], edit places: [u16], edit scratch: Scratch) -> Size? {
   var terms: Terms = [0; 2 * max_terms]
   @evaluator.store_all(remainder, edit terms)
   count = try @solver.solve(@multipliers, edit terms)
@@ -186,13 +205,4 @@ fn VectorCode.search(self, remainder: [u64], edit places: [u16], edit scratch: S
 inline fn VectorCode.place_of(self, location: Element) -> u16? {
   if location == 0 { return none }
   u16.of(8 * @sector_size + @check_bits - 1 - @field.log(location))
-}
-
-// A sector with data in it seldom gets past the first test.
-inline fn is_blank(sector: [u8]) -> Bool {
-  if sector.size >= 8 and sector.load_le64(0) != u64.max_value() { return false }
-
-  var common = u8(0xff)
-  for byte in sector { common &= byte }
-  common == 0xff
 }

@@ -7,6 +7,7 @@
 // where a b is the same for the whole row, and p q doesn't depend on the sector.
 //
 // Remainders are just as bch/divider.stet gives them.
+import masks { bitmask_x64 }
 import cpu/simd512 { clmul_hh_x4, clmul_lh_x4, clmul_ll_x4, permute2_u64x8 }
 import ./words { Words, add, add3, inverse_of, no_words, repeat_lane, shift_down }
 
@@ -19,10 +20,11 @@ const row_sizes = [1, 2, 3, 4, 6, 8, 12, 16]
 pub const max_words = 64
 pub const max_check_bits = 64 * (max_words - 1) - 1
 
-// A remainder, followed by words that mean nothing.
-pub type Remainder = [u64; max_words]
+// A remainder, followed by vectors that mean nothing.
+pub type Remainder = [Words; max_words / 8]
 
 pub type Divider {
+  sector_size: Size,
   // The vectors in a row, which has a lane for each of the generator's words.
   row_size: Size,
   // Whether a row's last lane is free. Its words are then zero, so it adds up a b.
@@ -33,9 +35,9 @@ pub type Divider {
   rows: List<Words>,
   // A row that cancels p q, and allows for the sector's bits being inverted.
   bias: List<Words>,
-  // A row that has the generator in the first word of each lane.
+  // A row that has the generator in the first word of each lane. Its second word is the inverse of
+  // its first, modulo y^64.
   generator: List<Words>,
-  generator_inverse: u64,
 }
 
 pub fn Divider.new(generator: [u64], sector_size: Size) -> Divider {
@@ -54,21 +56,31 @@ pub fn Divider.new(generator: [u64], sector_size: Size) -> Divider {
   }
 
   var divider = Divider {
+    sector_size,
     row_size,
     has_free_lane: generator.size < 4 * row_size,
     padding_bits: 64 * word_count - 8 * sector_size,
     rows,
     bias: List.filled(row_size, no_words),
     generator: List.filled(row_size, no_words),
-    generator_inverse: inverse_of(generator[0]),
   }
 
   spread(generator, 0, edit divider.generator)
+  spread([inverse_of(generator[0])], 1, edit divider.generator)
 
-  // An erased sector has to leave nothing, so the bias is whatever it leaves without one.
-  var erased: Remainder = [0; max_words]
-  divider.divide(List.filled(sector_size, u8(0xff)), edit erased)
-  spread(erased[..4 * row_size], 1, edit divider.bias)
+  // A sector whose only zero is its last bit has to leave y^-1, and the bias makes up the
+  // difference.
+  var bias = List.filled(8 * row_size, u64(0)), probe = List.filled(sector_size, u8(0xff))
+  for k, word in generator {
+    bias[k] = (word >> 1) | ((generator.get(k + 1) else 0) <<% 63)
+  }
+
+  probe[sector_size - 1] = 0x7f
+  divider.divide_each(probe, (_, unbiased, _) => {
+    for k in 0..8 * unbiased.size { bias[k] ^= unbiased[k / 8][k % 8] }
+  })
+
+  spread(bias[..4 * row_size], 1, edit divider.bias)
   divider
 }
 
@@ -77,22 +89,59 @@ fn spread(words: [u64], half: Int, edit row: [Words]) {
   for k, word in words { row[k / 4][2 * (k % 4) + half] = word }
 }
 
-// Works out the remainder of a sector times x^check_bits.
-pub inline fn Divider.divide(self, sector: [u8], edit remainder: Remainder) {
+// The vectors in a remainder.
+pub fn Divider.remainder_size(self) -> Size { @row_size.ceil_div(2) }
+
+// Visits each sector's index, its remainder times x^check_bits, and whether it's blank. The
+// remainder is padded with zeros, to at most `max_words`.
+pub inline fn Divider.divide_each(self, sectors: [u8], visit: fn(Size, [Words], Bool)) {
   match @row_size {
-    1 if @has_free_lane => divide_by_rows<1, 1>(self, sector, edit remainder)
-    1 => divide_by_rows<1, 0>(self, sector, edit remainder)
-    2 => divide_by_rows<2, 1>(self, sector, edit remainder)
-    3 => divide_by_rows<3, 1>(self, sector, edit remainder)
-    4 => divide_by_rows<4, 1>(self, sector, edit remainder)
-    6 => divide_by_rows<6, 1>(self, sector, edit remainder)
-    8 => divide_by_rows<8, 1>(self, sector, edit remainder)
-    12 => divide_by_rows<12, 1>(self, sector, edit remainder)
-    else => divide_by_rows<16, 1>(self, sector, edit remainder)
+    1 if @has_free_lane => divide_each_by<1, 1>(self, sectors, visit)
+    1 => divide_each_by<1, 0>(self, sectors, visit)
+    2 => divide_each_by<2, 1>(self, sectors, visit)
+    3 => divide_each_by<3, 1>(self, sectors, visit)
+    4 => divide_each_by<4, 1>(self, sectors, visit)
+    6 => divide_each_by<6, 1>(self, sectors, visit)
+    8 => divide_each_by<8, 1>(self, sectors, visit)
+    12 => divide_each_by<12, 1>(self, sectors, visit)
+    else => divide_each_by<16, 1>(self, sectors, visit)
   }
 }
 
-simd fn divide_by_rows<n, free_lanes>(divider: Divider, sector: [u8], edit remainder: Remainder) {
+simd fn divide_each_by<n, free_lanes>(
+  divider: Divider,
+  sectors: [u8],
+  visit: fn(Size, [Words], Bool),
+) {
+  var rest = sectors, index: Size = 0, remainder = [no_words; (n + 1) / 2]
+  while not rest.is_empty() {
+    sector = rest[..divider.sector_size]
+    is_erased = is_blank(sector)
+    if is_erased {
+      for i in 0..(n + 1) / 2 { remainder[i] = no_words }
+    } else {
+      divide<n, free_lanes>(divider, sector, edit remainder)
+    }
+
+    visit(index, remainder, is_erased)
+    (rest, index) = (rest[divider.sector_size..], index + 1)
+  }
+}
+
+// Whether all of a sector's bits are ones. This nearly always stops at once if they aren't.
+pub inline fn is_blank(sector: [u8]) -> Bool {
+  if sector.size < 2 * block_size { return sector.all(byte => byte == 0xff) }
+  if sector.load_le64(0) != u64.max_value() { return false }
+
+  for at in 0..sector.size by 2 * block_size {
+    blocks = sector[min(at, sector.size - 2 * block_size)..][..2 * block_size]
+    if bitmask_x64(k => (blocks[k] & blocks[block_size + k]) != 0xff) != 0 { return false }
+  }
+
+  true
+}
+
+inline fn divide<n, free_lanes>(divider: Divider, sector: [u8], edit remainder: [Words]) {
   var sums = [no_words; n], products = no_words
 
   // Leading zeros don't change a polynomial, so any odd bytes are taken first, as a padded block.
@@ -177,9 +226,9 @@ simd fn divide_flips_by_rows<n>(divider: Divider, places: [u16], edit remainder:
 
 // Divides a sum of rows' multiples by y^64, by adding the multiple of the generator that clears its
 // first word. Each lane has 128 bits of the sum, and starts a word after the one before.
-inline fn reduce<n>(divider: Divider, sums: [Words; n], edit remainder: Remainder) {
-  quotient = clmul_ll_x4(repeat_lane<0>(sums[0]), [divider.generator_inverse; 8])
+inline fn reduce<n>(divider: Divider, sums: [Words; n], edit remainder: [Words]) {
   generator = divider.generator[..n]
+  quotient = repeat_lane<0>(clmul_lh_x4(sums[0], generator[0]))
   var lanes = [no_words; n + 2]
   for i in 0..n { lanes[i] = add(sums[i], clmul_ll_x4(quotient, generator[i])) }
 
@@ -195,8 +244,7 @@ inline fn reduce<n>(divider: Divider, sums: [Words; n], edit remainder: Remainde
   }
 
   for i in 0..(n + 1) / 2 {
-    words = permute2_u64x8(joined[2 * i], joined[2 * i + 1], [1, 3, 5, 7, 9, 11, 13, 15])
-    for k in 0..8 { remainder[8 * i + k] = words[k] }
+    remainder[i] = permute2_u64x8(joined[2 * i], joined[2 * i + 1], [1, 3, 5, 7, 9, 11, 13, 15])
   }
 }
 

@@ -10,12 +10,19 @@ fn any_generator(check_bits: Size, edit rng: random.Rng) -> List<u64> {
   generator
 }
 
+fn bits_of(remainder: [Words]) -> List<Bool> {
+  remainder.flat_map(words => plain.bits_of_words(words))
+}
+
+fn remainder_bits(divider: Divider, sector: [u8]) -> List<Bool> {
+  var bits = List<Bool>()
+  divider.divide_each(sector, (_, remainder, _) => bits.append(bits_of(remainder)))
+  bits
+}
+
 fn expect_long_division(check_bits: Size, sector: [u8], edit rng: random.Rng) {
   generator = any_generator(check_bits, edit rng)
-  var remainder: Remainder = [rng.next(); max_words]
-  Divider.new(generator, sector.size).divide(sector, edit remainder)
-
-  bits = plain.bits_of_words(remainder[..check_bits.ceil_div(64)])
+  bits = remainder_bits(Divider.new(generator, sector.size), sector)
   expected = plain.remainder(plain.bits_of_words(generator)[..check_bits + 1], sector)
   expect bits[..check_bits] == expected
   expect not bits[check_bits..].has(true)
@@ -41,9 +48,18 @@ test "flips leave what a sector with just those would" (size: u8, room: u16, see
     if place < 8 * sector.size { sector[place / 8] ^= u8(1) << (place % 8) }
   }
 
-  var expected: Remainder = [0; max_words], remainder: Remainder = [rng.next(); max_words]
-  divider.divide(sector, edit expected)
+  var remainder: Remainder = [[rng.next(); 8]; max_words / 8]
   divider.divide_flips(places, edit remainder)
-  words = check_bits.ceil_div(64)
-  expect remainder[..words] == expected[..words]
+  expect bits_of(remainder[..divider.remainder_size()]) == remainder_bits(divider, sector)
+}
+
+test "one zero bit anywhere keeps a sector from being blank" {
+  size = each(1, 7, 127, 128, 129, 255, 256, 300)
+  var sector = List.filled(size, u8(0xff))
+  expect is_blank(sector)
+  for bit in 0..8 * size {
+    sector[bit / 8] ^= u8(1) << (bit % 8)
+    expect not is_blank(sector)
+    sector[bit / 8] = 0xff
+  }
 }

@@ -74,14 +74,13 @@ fn nibble_values(field: SmallField, group: Int, first_power: Int) -> [[Group; 16
 
 pub inline fn syndrome(group: Group, index: Int) -> Element { Element.wrap(group >> (16 * index)) }
 
-// Returns the values at alpha^1, alpha^3, alpha^5 and alpha^7. The remainder has to be whole pairs
-// of words, but one that's there just to make up a pair is ignored.
-pub inline fn Evaluator.first_group(self, remainder: [u64]) -> Group {
+// Returns the values at alpha^1, alpha^3, alpha^5 and alpha^7.
+pub inline fn Evaluator.first_group(self, remainder: [Words]) -> Group {
   @look_up(0, @cut_down(0, remainder)[1])
 }
 
 // Stores all the odd syndromes, as two bytes each, and up to three more that mean nothing.
-pub simd fn Evaluator.store_all(self, remainder: [u64], edit syndromes: [u8]) {
+pub simd fn Evaluator.store_all(self, remainder: [Words], edit syndromes: [u8]) {
   for batch in 0..@moduli.size {
     words = @cut_down(batch, remainder)
     for lane in 0..min(@nibbles.size - 4 * batch, 4) {
@@ -92,13 +91,11 @@ pub simd fn Evaluator.store_all(self, remainder: [u64], edit syndromes: [u8]) {
 }
 
 // Returns a word for each group of a batch, in the second half of its lane.
-inline fn Evaluator.cut_down(self, batch: Size, remainder: [u64]) -> Words {
-  require remainder.size == 2 * @pair_count
-
+inline fn Evaluator.cut_down(self, batch: Size, remainder: [Words]) -> Words {
   var sum = no_words
   for pair, factors in @factors[batch * @pair_count..][..@pair_count] {
     var words = no_words
-    for k in 0..8 { words[k] = remainder[2 * pair + k % 2] }
+    for k in 0..8 { words[k] = remainder[pair / 4][2 * (pair % 4) + k % 2] }
     sum = add3(sum, clmul_ll_x4(words, factors), clmul_hh_x4(words, factors))
   }
 

@@ -15,6 +15,22 @@ pub inline fn add(a: Words, b: Words) -> Words {
 
 pub inline fn add3(a: Words, b: Words, c: Words) -> Words { add(add(a, b), c) }
 
+// Returns the bits that are set in either.
+pub inline fn either(a: Words, b: Words) -> Words {
+  var union = no_words
+  for k in 0..8 { union[k] = a[k] | b[k] }
+  union
+}
+
+pub inline fn is_zero(words: Words) -> Bool {
+  var nonzero = u8(0)
+  for k in 0..8 {
+    nonzero |= if words[k] != 0 { u8(1) << k } else { 0 }
+  }
+
+  nonzero == 0
+}
+
 // Returns a vector that has one of these lanes in all four.
 pub inline fn repeat_lane<lane>(words: Words) -> Words {
   var repeated = no_words
