@@ -6,13 +6,15 @@ import ../shape { Shape }
 import ../stream { Writer, flip_bit }
 import ./check_bits { Reader }
 import ./divider { Divider, Remainder, is_blank, max_check_bits, max_words }
-import ./small_field { Element, SmallField, max_degree }
-import ./guesser { Guesser }
+import ./small_field { SmallField, max_degree }
+import ./guesser { Guess, Guesser, no_start }
 import ./matrices { Multipliers }
 import ./recurrence { Solver, Terms, max_terms }
 import ./roots { RootFinder, Scratch }
-import ./syndromes { Evaluator }
+import ./syndromes { Evaluator, Group }
 import ./words { Words, add, either, is_zero, no_words }
+
+const batch_size = 16
 
 pub type VectorCode {
   sector_size: Size,
@@ -127,9 +129,23 @@ pub simd fn VectorCode.repair(
   var places = [u16(0); max_terms]
   var guessed: Remainder = [no_words; max_words / 8]
   var scratch = Scratch.new()
+  var groups = [Group(0); batch_size], starts = [no_start; batch_size]
+  var guesses = [Guess { count: 0, powers: [0; 4] }; batch_size]
   for i, index in scan.damaged {
+    // A guess is a long chain of lookups. Each stage is done for a batch of sectors at once, so
+    // that their lookups overlap, and so that no branch has to wait for one.
+    if i % batch_size == 0 {
+      batch = min(scan.damaged.size - i, batch_size)
+      for k in 0..batch {
+        groups[k] = @evaluator.first_group(scan.remainders[(i + k) * stride..][..stride])
+      }
+
+      for k in 0..batch { starts[k] = @guesser.start(@field, groups[k]) }
+      for k in 0..batch { guesses[k] = @guesser.finish(starts[k]) }
+    }
+
     remainder = scan.remainders[i * stride..][..stride]
-    count = @guess(remainder, edit places, edit guessed)
+    count = @check(guesses[i % batch_size], remainder, edit places, edit guessed)
       else @search(remainder, edit places, edit scratch) else {
         repairs[index] = none
         continue
@@ -152,20 +168,20 @@ pub simd fn VectorCode.repair(
 
 // Finds the places of a few flips, and returns how many there are. A guess only stands if those
 // flips leave just this remainder, which no others within the strength can.
-inline fn VectorCode.guess(
+inline fn VectorCode.check(
   self,
+  guess: Guess,
   remainder: [Words],
   edit places: [u16],
   edit guessed: Remainder,
 ) -> Size? {
   data_bits = 8 * @sector_size
-  var count: Size = 0
-  for location in @guesser.guess(@field, @evaluator.first_group(remainder)) {
-    if location == 0 { break }
-    place = try @place_of(location)
-    if places[..count].has(place) { return none }
-    places[count] = place
-    count += 1
+  count = guess.count
+  for k, power in guess.powers[..count] {
+    places[k] = try @place_of(power)
+    for earlier in guess.powers[..k] {
+      if earlier == power { return none }
+    }
   }
 
   @divider.divide_flips(places[..count], edit guessed)
@@ -197,12 +213,16 @@ fn VectorCode.search(self, remainder: [Words], edit places: [u16], edit scratch:
     return none
   }
 
-  for edit location in found { location = try @place_of(location) }
+  // A flip at x^p has the location alpha^p.
+  for edit location in found {
+    if location == 0 { return none }
+    location = try @place_of(@field.log(location))
+  }
+
   count
 }
 
-// A flip at x^p has the location alpha^p. Most codewords are too short to have every p.
-inline fn VectorCode.place_of(self, location: Element) -> u16? {
-  if location == 0 { return none }
-  u16.of(8 * @sector_size + @check_bits - 1 - @field.log(location))
+// Most codewords are too short to have every power of x.
+inline fn VectorCode.place_of(self, power: Int) -> u16? {
+  u16.of(8 * @sector_size + @check_bits - 1 - power)
 }

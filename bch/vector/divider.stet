@@ -8,7 +8,7 @@
 //
 // Remainders are just as bch/divider.stet gives them.
 import masks { bitmask_x64 }
-import cpu/simd512 { clmul_hh_x4, clmul_lh_x4, clmul_ll_x4, permute2_u64x8 }
+import cpu/simd512 { clmul_hl_x4, clmul_lh_x4, clmul_ll_x4, permute2_u64x8 }
 import ./words { Words, add, add3, inverse_of, no_words, repeat_lane, shift_down }
 
 // The pass takes this many bytes at a time.
@@ -207,17 +207,20 @@ pub inline fn Divider.divide_flips(self, places: [u16], edit remainder: Remainde
   }
 }
 
+// Each pair of words that has just one bit set. Loading one is quicker than making it in a vector.
+const single_bits = List.filled_by(2 * 128, i => u64(Int(i % 2 == i / 128)) << (i / 2 % 64))
+
 simd fn divide_flips_by_rows<n>(divider: Divider, places: [u16], edit remainder: Remainder) {
   var sums = [no_words; n]
   for place in places {
-    bit = place + divider.padding_bits
+    bit: Size = Size(place) + divider.padding_bits
     if bit / 128 * n >= divider.rows.size { continue }
 
     row = divider.rows[bit / 128 * n..][..n]
-    (word, is_second) = (u64(1) << (bit % 64), u64(bit / 64 % 2))
-    (first, second) = ([word * (1 - is_second); 8], [word * is_second; 8])
+    var pair = no_words
+    for k in 0..8 { pair[k] = single_bits[2 * (bit % 128) + k % 2] }
     for i in 0..n {
-      sums[i] = add3(sums[i], clmul_hh_x4(first, row[i]), clmul_ll_x4(second, row[i]))
+      sums[i] = add3(sums[i], clmul_lh_x4(pair, row[i]), clmul_hl_x4(pair, row[i]))
     }
   }
 

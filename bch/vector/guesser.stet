@@ -1,117 +1,143 @@
-// Guesses the locations of up to four flips from their first four syndromes, by formulas for the
-// error polynomial (Peterson's) and for its roots. Most damaged sectors have no more than that.
+// Guesses where up to four flips are from their first four syndromes, by formulas for the error
+// polynomial (Peterson's) and for its roots. Most damaged sectors have no more than that.
+//
+// Each element is kept as a logarithm, so a product is a sum, and a sum or a root is one lookup.
 //
 // The guess has to be checked, since it's nonsense if there were more flips. So it can also afford
-// to be wrong in the rare case that a term happens to be zero, and takes logarithms without asking.
-import ./small_field { Element, SmallField }
+// to be wrong in the rare case that a term happens to be zero, which has no logarithm.
+import ../field { Degree }
+import ./small_field { SmallField }
 import ./syndromes { Group, syndrome }
 
-// Those of the four that aren't needed are zero, and come last.
-pub type Locations = [Element; 4]
+// A logarithm that hasn't been reduced. None here gets to `margin` times the order, either way.
+type Log = Int
+
+const margin = 32
+
+// The flips would be at x to the first `count` of these powers.
+pub data Guess { count: Size, powers: [u16; 4] }
 
 pub type Guesser {
   strength: Size,
-  // A y for which y^2 + y = c is the sum of an entry for each of c's bytes, if there is one.
-  quadratic_roots: [[Element; 256]; 2],
-  // For the logarithm of each c, that of a w for which w^3 + w = c, if there is one.
+  degree: Degree,
+  order: Size,
+  // For the logarithm of each c, these have that of 1 + c, that of a y for which y^2 + y = c, and
+  // that of a w for which w^3 + w = c. They have 0 where there's none, and a margin at each end.
+  successors: List<u16>,
+  quadratic_roots: List<u16>,
   cubic_roots: List<u16>,
 }
 
 pub fn Guesser.new(field: SmallField, strength: Size) -> Guesser {
-  // Half of the elements have no y. Pairing one of those with y = 0 makes the map linear.
-  var roots = List.filled(field.order + 1, Element(0))
-  for log in 1..field.order {
-    y = field.power(log)
-    if y & 1 == 0 { roots[field.power(2 * log) ^ y] = y }
+  (degree, order) = (field.degree, field.order)
+  var successors = List.filled(order + 2 * margin, u16(0))
+  var quadratic_roots = copy successors, cubic_roots = copy successors
+  for log in 1..order {
+    successor = field.log(field.power(log) ^ 1)
+    successors[margin + log] = u16(successor)
+    quadratic_roots[margin + (log + successor) % order] = u16(log)
+    cubic_roots[margin + (log + 2 * successor) % order] = u16(log)
   }
 
-  rootless = 1 + (roots[1..].find(0) else panic("y^2 + y takes only half of the values"))
-  var quadratic_roots = [[Element(0); 256]; 2]
-  for half in 0..2 {
-    for byte in 0..256 {
-      c = (byte << (8 * half)) & field.order
-      quadratic_roots[half][byte] = roots[c] | roots[c ^ rootless]
-    }
-  }
-
-  // The list has done its first job, and is the right size for this one.
-  for log in 1..field.order {
-    roots[field.log(field.power(3 * log) ^ field.power(log))] = u16(log)
-  }
-
-  Guesser { strength, quadratic_roots, cubic_roots: roots }
+  fill_margins(edit successors)
+  fill_margins(edit quadratic_roots)
+  fill_margins(edit cubic_roots)
+  Guesser { strength, degree, order, successors, quadratic_roots, cubic_roots }
 }
 
-// The syndromes are s1, s3, s5 and s7, and the error polynomial is x^4 + s1 x^3 + b x^2 + c x + d.
-pub inline fn Guesser.guess(self, field: SmallField, group: Group) -> Locations {
-  (s1, s3, s5, s7) =
-    (syndrome(group, 0), syndrome(group, 1), syndrome(group, 2), syndrome(group, 3))
-  s1_log = field.log(s1)
-  over_s1 = field.order - s1_log
+fn fill_margins(edit logs: [u16]) {
+  logs.copy_items(logs.size - 2 * margin, 0, margin)
+  logs.copy_items(margin, logs.size - margin, margin)
+}
 
-  // Each of these is zero if there's a single flip.
-  d3 = s3 ^ field.power(3 * s1_log)
-  d5 = s5 ^ field.power(5 * s1_log)
-  d7 = s7 ^ field.power(7 * s1_log)
-  if d3 == 0 or @strength == 1 { return [s1, 0, 0, 0] }
+type Kind = one | two | more
 
-  (s3_log, d3_log, d5_log) = (field.log(s3), field.log(d3), field.log(d5))
-  determinant = field.power(s3_log + d3_log) ^ field.power(s1_log + d5_log)
-  if determinant == 0 or @strength < 4 {
-    root = @solve_quadratic(field, s1_log, d3_log + over_s1)
-    return [root, root ^ s1, 0, 0]
+// The start of a guess, which goes far enough to tell how to go on. The syndromes are s1, s3, s5
+// and s7, and each d is how far one of them is from what a single flip would give.
+pub type Start {
+  kind: Kind,
+  s1: Log,
+  s3: Log,
+  s5: Log,
+  d3: Log,
+  // The x^2 term of the error polynomial, if it's a quartic.
+  b: Log,
+}
+
+pub const no_start = Start { kind: :one, s1: 0, s3: 0, s5: 0, d3: 0, b: 0 }
+
+pub inline fn Guesser.start(self, field: SmallField, group: Group) -> Start {
+  (s1, s3) = (field.log(syndrome(group, 0)), field.log(syndrome(group, 1)))
+  (s5, s7) = (field.log(syndrome(group, 2)), field.log(syndrome(group, 3)))
+  (d3, d5, d7) = (@add(s3, 3 * s1), @add(s5, 5 * s1), @add(s7, 7 * s1))
+  determinant = @add(s3 + d3, s1 + d5)
+  is_one = (d3 == s3) | (@strength == 1)
+  is_two = (determinant == s3 + d3) | (@strength < 4)
+  kind: Kind = if is_one { :one } else if is_two { :two } else { :more }
+  Start { kind, s1, s3, s5, d3, b: @add(s1 + d7, s3 + d5) - determinant }
+}
+
+pub inline fn Guesser.finish(self, start: Start) -> Guess {
+  Start { kind, s1, s3, s5, d3, b } = start
+  match kind {
+    :one => Guess { count: 1, powers: [u16(s1), 0, 0, 0] }
+    :two => {
+      (first, second) = @solve_quadratic(s1, d3 - s1)
+      Guess { count: 2, powers: [@reduce(first), @reduce(second), 0, 0] }
+    }
+    :more => {
+      part = @add(s1 + s3, s5 - s1)
+      d = @add(part, d3 + b - s1)
+      @solve_quartic(s1, b, @add(d3, s1 + b), d, is_d_zero: d == part)
+    }
   }
-
-  numerator = field.power(s1_log + field.log(d7)) ^ field.power(s3_log + d5_log)
-  b_log = field.log(numerator) + field.order - field.log(determinant)
-  c = d3 ^ field.power(s1_log + b_log)
-  d = field.power(s1_log + s3_log)
-    ^ field.power(field.log(s5) + over_s1)
-    ^ field.power(d3_log + b_log + over_s1)
-  @solve_quartic(field, s1, field.power(b_log), c, d)
 }
 
 // Factors x^4 + a x^3 + b x^2 + c x + d as (x^2 + s x + u)(x^2 + t x + v), and solves those.
-inline fn Guesser.solve_quartic(
-  self,
-  field: SmallField,
-  a: Element,
-  b: Element,
-  c: Element,
-  d: Element,
-) -> Locations {
-  (a_log, b_log, c_log) = (field.log(a), field.log(b), field.log(c))
-
+inline fn Guesser.solve_quartic(self, a: Log, b: Log, c: Log, d: Log, is_d_zero: Bool) -> Guess {
   // The product s t is a root of y^3 + p y + q. With y = sqrt(p) w, that's w^3 + w + q / sqrt(p)^3.
-  p = field.power(2 * b_log) ^ field.power(a_log + c_log)
-  q = field.power(a_log + b_log + c_log)
-    ^ field.power(2 * c_log)
-    ^ (field.power(2 * a_log + field.log(d)) * u16(Int(d != 0)))
-  p_log = field.log(p)
-  scale = (p_log + (p_log & 1) * field.order) / 2
-  y_log = scale + @cubic_roots[field.fold(field.fold(field.log(q) + 3 * (field.order - scale)))]
-
-  s = @solve_quadratic(field, a_log, y_log)
-  t = s ^ a
-  (s_log, t_log) = (field.log(s), field.log(t))
+  p = @add(a + c, 2 * b)
+  part = @add(2 * c, a + b + c)
+  whole = @add(part, 2 * a + d)
+  q = if is_d_zero { part } else { whole }
+  scale = (p + (p & 1) * @order) >> 1
+  y = scale + @cubic_roots[@index(q - 3 * scale)]
+  (s, t) = @solve_quadratic(a, y)
 
   // Since u + v = b + s t, and s v + t u = c.
-  sum = b ^ field.power(y_log)
-  u = field.power(c_log + field.order - a_log)
-    ^ field.power(s_log + field.log(sum) + field.order - a_log)
-  v = sum ^ u
+  sum = @add(y, b)
+  u = @add(c, s + sum) - a
 
-  // With three flips, u or v is zero, and so is one of that factor's roots.
-  first = if u == 0 { s } else { @solve_quadratic(field, s_log, field.log(u)) }
-  second = if v == 0 { t } else { @solve_quadratic(field, t_log, field.log(v)) }
-  (third, fourth) = (first ^ s, second ^ t)
-  [first, second, max(third, fourth), min(third, fourth)]
+  // With three flips, u or v is zero, and the other is their sum. The factor that has the zero is
+  // put second, and its only root that counts is its middle term.
+  is_u_zero = u == c - a
+  (first, second) = @solve_quadratic(if is_u_zero { t } else { s }, if is_d_zero { sum } else { u })
+  (third, fourth) = @solve_quadratic(t, d - u)
+  lone = if is_u_zero { s } else { t }
+  Guess {
+    count: 4 - Int(is_d_zero),
+    powers: [
+      @reduce(first),
+      @reduce(second),
+      @reduce(if is_d_zero { lone } else { third }),
+      @reduce(fourth),
+    ],
+  }
 }
 
-// Returns a root of x^2 + a x + b. The other is a more.
-inline fn Guesser.solve_quadratic(self, field: SmallField, a_log: Int, b_log: Int) -> Element {
-  // With x = a y, the equation becomes y^2 + y = b / a^2.
-  c = field.power(b_log + 2 * (field.order - a_log))
-  y = @quadratic_roots[0][c & 0xff] ^ @quadratic_roots[1][c >> 8]
-  field.power(a_log + field.log(y))
+// Returns the roots of x^2 + a x + b. With x = a y, that's y^2 + y + b / a^2.
+inline fn Guesser.solve_quadratic(self, a: Log, b: Log) -> (Log, Log) {
+  root = a + @quadratic_roots[@index(b - 2 * a)]
+  (root, b - root)
 }
+
+// Returns `a` itself exactly if the sum is zero.
+inline fn Guesser.add(self, a: Log, b: Log) -> Log { a + @successors[@index(b - a)] }
+
+inline fn Guesser.index(self, log: Log) -> Int { margin + @fold(log) }
+
+// Returns a logarithm of the same element, which is much nearer to being from 0 to the order.
+inline fn Guesser.fold(self, log: Log) -> Log { (log & @order) + (log >> @degree) }
+
+// Folding a positive number twice leaves one from 1 to the order.
+inline fn Guesser.reduce(self, log: Log) -> u16 { u16(@fold(@fold(log + margin * @order + 1)) - 1) }

@@ -18,11 +18,25 @@ test "nearly every guess at up to four flips is right" {
       group ^= (rng.next() & 0x01ff_01ff_01ff_01ff) <<% (16 * strength)
     }
 
-    guess = guesser.guess(field, group)
-    if guess[..count].sorted() == logs.map(log => field.power(log)).sorted() {
-      right += Int(guess[count..].all(location => location == 0))
-    }
+    guess = guesser.finish(guesser.start(field, group))
+    right += Int(guess.powers[..guess.count].sorted() == logs.map(log => u16(log)).sorted())
   }
 
   expect right >= 990
+}
+
+test "any syndromes at all get a guess that's in the field, and within the strength" {
+  (field, strength) = (SmallField.new(each(9, 15)), each(1, 2, 3, 4))
+  guesser = Guesser.new(field, strength)
+  var rng = random.new(strength)
+  for _ in 0..20_000 {
+    var group = Group(0)
+    for i in 0..4 {
+      extremes = [0, 1, field.power(field.order - 1), u16(rng.below(field.order + 1))]
+      group |= Group(extremes[min(rng.below(8), 3)]) << (16 * i)
+    }
+
+    guess = guesser.finish(guesser.start(field, group))
+    expect guess.count <= strength and guess.powers.all(power => power < field.order)
+  }
 }

@@ -39,7 +39,7 @@ pub inline fn SmallField.log(self, element: Element) -> Int { @logarithms[elemen
 pub inline fn SmallField.power(self, exponent: Int) -> Element { @powers[@fold(exponent)] }
 
 // Returns an exponent of the same power, which is hardly more than the order.
-pub inline fn SmallField.fold(self, exponent: Int) -> Int {
+inline fn SmallField.fold(self, exponent: Int) -> Int {
   (exponent & @order) + (exponent >> @degree)
 }
 
