@@ -3,15 +3,17 @@
 //
 // A point's top six bits are its lane. Each lane starts with the polynomial shifted by those bits,
 // so that all 64 can then run the same transform over the points that are left.
+import masks { bitmask_x64, clear_first_set_bit, first_set_bit }
 import ./basis { Basis }
 import ./elements { Elements, Factors, no_elements, same_factor }
 import ./matrices { Matrix, Multipliers }
 import ./small_field { Element, SmallField }
-import ./words { add, no_words }
+import ./words { no_words }
 
 const lane_bits = 6
 
-// The transform's last levels are done in registers, on this many vectors.
+// Eight vectors of elements fit in registers, so the transform does up to three levels at a time.
+// The last three are called a leaf.
 const leaf_levels = 3
 const leaf_size = 1 << leaf_levels
 
@@ -25,10 +27,12 @@ pub type RootFinder {
   // For each j, (x + c)^j in the transform's basis, with a group for each term. Within a group, c
   // is each value of a lane's lower three bits. Each power takes a vector for every eight terms.
   powers: List<Elements>,
-  // For each level, s_level of each value of a lane's upper three bits.
+  // For each of a leaf's levels, s_level of each value of a lane's upper three bits.
   shifts: List<Factors>,
-  // s_level of the first point of each block, in a tree: node n's halves are nodes 2n and 2n + 1.
-  twiddles: List<Matrix>,
+  // Blocks of points form a tree, in which node n's halves are nodes 2n and 2n + 1. A block is
+  // split by s_level of its first point. Above the leaves, each group has its shift added to that.
+  upper_twiddles: List<Factors>,
+  leaf_twiddles: List<[Matrix; leaf_size - 1]>,
 }
 
 pub fn RootFinder.new(field: SmallField, multipliers: Multipliers, strength: Size) -> RootFinder {
@@ -36,24 +40,51 @@ pub fn RootFinder.new(field: SmallField, multipliers: Multipliers, strength: Siz
 
   point_bits = field.degree - lane_bits
   basis = Basis.new(field)
-  shifts = List.filled_by(point_bits, level => {
-    var factors = [no_words; 4]
-    for group in 0..8 {
-      matrix = multipliers.matrix(basis.value(field, level, Element(8 * group) << point_bits))
-      for quarter in 0..4 { factors[quarter][group] = matrix[quarter] }
-    }
-
-    factors
+  leaf_count = 1 << (point_bits - leaf_levels)
+  shifts =
+    List.filled_by(leaf_levels, level => shifted_factors(field, basis, multipliers, level, 0))
+  upper_twiddles = List.filled_by(leaf_count, node => {
+    (level, point) = block_of(max(node, 1), point_bits)
+    shifted_factors(field, basis, multipliers, level, point)
   })
 
-  var twiddles = List.filled(1 << point_bits, multipliers.matrix(0))
-  for node in 1..twiddles.size {
-    level = point_bits - node.bit_width()
-    first_point = Element((node << (level + 1)) - twiddles.size)
-    twiddles[node] = multipliers.matrix(basis.value(field, level, first_point))
+  leaf_twiddles = List.filled_by(leaf_count, leaf => {
+    var twiddles = [multipliers.matrix(0); leaf_size - 1]
+    for inner in 1..leaf_size {
+      (level, offset) = block_of(inner, leaf_levels)
+      twiddles[inner - 1] =
+        multipliers.matrix(basis.value(field, level, Element(leaf_size * leaf + offset)))
+    }
+
+    twiddles
+  })
+
+  powers = shifted_powers(field, basis, strength)
+  RootFinder { point_bits, powers, shifts, upper_twiddles, leaf_twiddles }
+}
+
+// Returns the level that splits a node, and its first point, in a tree of this many levels.
+fn block_of(node: Size, levels: Size) -> (Size, Size) {
+  level = levels - node.bit_width()
+  (level, (node << (level + 1)) - (1 << levels))
+}
+
+// Returns s_level of a point in each group of lanes.
+fn shifted_factors(
+  field: SmallField,
+  basis: Basis,
+  multipliers: Multipliers,
+  level: Size,
+  point: Size,
+) -> Factors {
+  var factors = [no_words; 4]
+  for group in 0..8 {
+    shifted = Element(point | (group << (field.degree - 3)))
+    matrix = multipliers.matrix(basis.value(field, level, shifted))
+    for quarter in 0..4 { factors[quarter][group] = matrix[quarter] }
   }
 
-  RootFinder { point_bits, powers: shifted_powers(field, basis, strength), shifts, twiddles }
+  factors
 }
 
 fn shifted_powers(field: SmallField, basis: Basis, strength: Size) -> List<Elements> {
@@ -80,11 +111,11 @@ inline fn first_vector(exponent: Size) -> Size {
 // Room to work in, which one search can leave for the next.
 pub type Scratch {
   vectors: List<Elements>,
-  // The points at which some lanes were zero, and a bit for each of those lanes.
-  hits: List<(Int, u64)>,
+  // For each point, a bit for each lane that's zero there.
+  zeros: List<u64>,
 }
 
-pub fn Scratch.new() -> Scratch { Scratch { vectors: [], hits: [] } }
+pub fn Scratch.new() -> Scratch { Scratch { vectors: [], zeros: [] } }
 
 // Fills `roots` with those of a polynomial of that degree, in no particular order. Returns false,
 // and leaves nothing useful, unless they're all different and all in the field. The terms are two
@@ -100,26 +131,42 @@ pub simd fn RootFinder.solve(
   require roots.size > 0, terms.size == 2 * (roots.size + 1)
 
   term_count = (roots.size + 1).round_up(leaf_size)
-  block_size = max(1 << roots.size.bit_width(), leaf_size)
-  scratch.vectors.grow_to(term_count + block_size, no_elements)
-  scratch.hits.grow_to(roots.size + 1, (0, 0))
+  block_size = 1 << roots.size.bit_width()
+  room_size = if block_size > leaf_size * leaf_size {
+    block_size + leaf_size * leaf_size
+  } else {
+    block_size
+  }
+
+  scratch.vectors.grow_to(term_count + room_size, no_elements)
+  scratch.zeros.grow_to(max(1 << @point_bits, 64), 0)
+  scratch.zeros.fill(0)
   @shift(multipliers, terms, edit scratch.vectors[..term_count])
 
   // The roots add up to the second term over the first, so the last needn't be looked for.
-  hit_count = @transform(
-    scratch.vectors[..term_count][..roots.size + 1],
+  var missing = roots.size - 1
+  @transform(
+    scratch.vectors[..term_count][..max(roots.size + 1, leaf_size)],
+    0,
+    edit scratch.zeros[..1 << @point_bits],
+    edit missing,
     edit scratch.vectors[term_count..],
-    roots.size - 1,
-    edit scratch.hits,
   )
 
   var found: Size = 0, last = field.multiply(terms.load_le16(2), field.inverse(terms.load_le16(0)))
-  for (point, lanes) in scratch.hits[..hit_count] {
-    var rest = lanes
-    while rest != 0 {
-      roots[found] = Element(point | (rest.trailing_zeros() << @point_bits))
-      last ^= roots[found]
-      (found, rest) = (found + 1, rest & (rest - 1))
+  for start in 0..scratch.zeros.size by 64 {
+    zeros = scratch.zeros[start..][..64]
+    var points = bitmask_x64(k => zeros[k] != 0)
+    while points != 0 {
+      point = first_set_bit(points)
+      var lanes = zeros[point]
+      while lanes != 0 {
+        root = Element(start + point + (first_set_bit(lanes) << @point_bits))
+        roots[found] = root
+        (found, last, lanes) = (found + 1, last ^ root, clear_first_set_bit(lanes))
+      }
+
+      points = clear_first_set_bit(points)
     }
   }
 
@@ -130,7 +177,7 @@ pub simd fn RootFinder.solve(
 
 // Works out each lane's polynomial in the transform's basis, eight terms at a time. The shift by a
 // lane's upper bits is only made for the leaves' levels, since the others get it for nothing.
-inline fn RootFinder.shift(self, multipliers: Multipliers, terms: [u8], edit shifted: [Elements]) {
+simd fn RootFinder.shift(self, multipliers: Multipliers, terms: [u8], edit shifted: [Elements]) {
   degree = terms.size / 2 - 1
   sum_count = shifted.size / leaf_size
   for i in 0..sum_count { shifted[leaf_size * i] = no_elements }
@@ -162,92 +209,123 @@ inline fn RootFinder.shift(self, multipliers: Multipliers, terms: [u8], edit shi
   }
 }
 
-// Evaluates the shifted polynomials a block of points at a time, until enough roots have been hit.
-// Returns how many hits it stored.
-inline fn RootFinder.transform(
+// Marks the zeros of the shifted polynomials at points from `first` on, until none are missing.
+simd fn RootFinder.transform(
   self,
-  shifted: [Elements],
+  terms: [Elements],
+  first: Size,
+  edit zeros: [u64],
+  edit missing: Int,
   edit room: [Elements],
-  enough: Size,
-  edit hits: [(Int, u64)],
-) -> Size {
-  levels = max((shifted.size - 1).bit_width(), leaf_levels)
-  edit block = room[..1 << levels]
-  if levels == leaf_levels {
-    for k in 0..leaf_size {
-      block[k] = if k < shifted.size { shifted[k] } else { no_elements }
-    }
+) {
+  decreases terms.size
+
+  if terms.size == leaf_size {
+    mark_zeros(terms, @leaf_twiddles[first / leaf_size..], edit zeros, edit missing)
+    return
   }
 
-  var hit_count: Size = 0, root_count = 0
-  for point in 0..1 << @point_bits by leaf_size {
-    if root_count >= enough { break }
+  // Each block of points is split into parts, which are either leaves or blocks of eight leaves.
+  levels = (terms.size - 1).bit_width()
+  part_levels = if levels > 2 * leaf_levels { 2 * leaf_levels } else { leaf_levels }
+  (block_size, part_size) = (1 << levels, 1 << part_levels)
+  for start in 0..zeros.size by block_size {
+    if missing <= 0 { return }
 
-    // Each block that starts at this point is split in two, from the largest down.
-    offset = point & (block.size - 1)
-    if offset == 0 and levels > leaf_levels {
-      split_from(shifted, @factors(levels - 1, point), edit block)
+    node = ((1 << @point_bits) + first + start) >> levels
+    match levels - part_levels {
+      1 => split<1>(terms, @upper_twiddles, node, edit room[..block_size])
+      2 => split<2>(terms, @upper_twiddles, node, edit room[..block_size])
+      else => split<3>(terms, @upper_twiddles, node, edit room[..block_size])
     }
 
-    for level in reverse leaf_levels..min(offset.trailing_zeros(), levels - 1) {
-      split(edit block[offset..][..2 << level], @factors(level, point))
+    if part_size == leaf_size {
+      twiddles = @leaf_twiddles[(first + start) / leaf_size..]
+      mark_zeros(room[..block_size], twiddles, edit zeros[start..][..block_size], edit missing)
+    } else {
+      for at in 0..block_size by part_size {
+        @transform(
+          room[..block_size][at..][..part_size],
+          first + start + at,
+          edit zeros[start + at..][..part_size],
+          edit missing,
+          edit room[block_size..],
+        )
+      }
+    }
+  }
+}
+
+// Splits a node of the tree `levels` times, and stores the terms of what the polynomial comes to on
+// each part. There have to be terms for more than half of the block.
+inline fn split<levels>(
+  terms: [Elements],
+  twiddles: [Factors],
+  node: Size,
+  edit block: [Elements],
+) {
+  part_size = block.size >> levels
+  for at in 0..part_size {
+    var parts = [no_elements; 1 << levels]
+    for k in 0..1 << (levels - 1) {
+      lower = terms[at + k * part_size]
+      if terms.get(at + k * part_size + block.size / 2) is some(upper) {
+        (parts[k], parts[k + (1 << (levels - 1))]) = butterfly(lower, upper, twiddles[node])
+      } else {
+        (parts[k], parts[k + (1 << (levels - 1))]) = (lower, lower)
+      }
     }
 
-    var leaf = [no_elements; leaf_size]
-    source = block[offset..][..leaf_size]
-    for k in 0..leaf_size { leaf[k] = source[k] }
-    node = (@twiddles.size + point) / leaf_size
-    for depth in 0..leaf_levels {
-      twiddles = @twiddles[node << depth..][..1 << depth]
-      half = leaf_size >> (depth + 1)
-      for k in 0..leaf_size {
+    for depth in 1..levels {
+      half = 1 << (levels - 1 - depth)
+      factors = twiddles[node << depth..][..1 << depth]
+      for k in 0..1 << levels {
         if k & half == 0 {
-          leaf[k] = leaf[k].plus_product(same_factor(twiddles[k / (2 * half)]), leaf[k + half])
-          leaf[k + half] = leaf[k + half].plus(leaf[k])
+          (parts[k], parts[k + half]) =
+            butterfly(parts[k], parts[k + half], factors[k / (2 * half)])
         }
       }
     }
 
+    for k in 0..1 << levels { block[at + k * part_size] = parts[k] }
+  }
+}
+
+// Evaluates leaves in turn. If there are fewer of them than points, they're gone through again.
+inline fn mark_zeros(
+  leaves: [Elements],
+  twiddles: [[Matrix; leaf_size - 1]],
+  edit zeros: [u64],
+  edit missing: Int,
+) {
+  for index, matrices in twiddles[..zeros.size / leaf_size] {
+    if missing <= 0 { return }
+
+    terms = leaves[(leaf_size * index) & (leaves.size - 1)..][..leaf_size]
+    var values = [no_elements; leaf_size]
+    for k in 0..leaf_size { values[k] = terms[k] }
+    for depth in 0..leaf_levels {
+      half = leaf_size >> (depth + 1)
+      for k in 0..leaf_size {
+        if k & half == 0 {
+          factors = same_factor(matrices[(1 << depth) - 1 + k / (2 * half)])
+          (values[k], values[k + half]) = butterfly(values[k], values[k + half], factors)
+        }
+      }
+    }
+
+    edit leaf_zeros = zeros[leaf_size * index..][..leaf_size]
     for k in 0..leaf_size {
-      lanes = leaf[k].zero_lanes()
-      hits[hit_count] = (point + k, lanes)
-      hit_count += Int(lanes != 0)
-      root_count += lanes.count_ones()
+      lanes = values[k].zero_lanes()
+      leaf_zeros[k] = lanes
+      missing -= lanes.count_ones()
     }
   }
-
-  hit_count
 }
 
-// Returns s_level of the first point of a block, with each group's shift added in.
-inline fn RootFinder.factors(self, level: Size, point: Size) -> Factors {
-  var factors = same_factor(@twiddles[(@twiddles.size + point) >> (level + 1)])
-  for quarter in 0..4 {
-    factors[quarter] = add(factors[quarter], @shifts[level][quarter])
-  }
-
-  factors
-}
-
-// A block has the terms of a + s b, where s is `factors` on the first half of its points, and 1
-// more on the second. This replaces them with the terms of what's left on each half.
-inline fn split(edit block: [Elements], factors: Factors) {
-  half = block.size / 2
-  for k in 0..half {
-    upper = block[half + k]
-    lower = block[k].plus_product(factors, upper)
-    (block[k], block[half + k]) = (lower, lower.plus(upper))
-  }
-}
-
-// Does what `split` would with a copy of `terms`, which has more than half of the block's size.
-inline fn split_from(terms: [Elements], factors: Factors, edit block: [Elements]) {
-  half = block.size / 2
-  for k in 0..terms.size - half {
-    upper = terms[half + k]
-    lower = terms[k].plus_product(factors, upper)
-    (block[k], block[half + k]) = (lower, lower.plus(upper))
-  }
-
-  for k in terms.size - half..half { (block[k], block[half + k]) = (terms[k], terms[k]) }
+// Returns a + s b on each half of a block, where s is `factors` on the first and 1 more on the
+// second.
+inline fn butterfly(a: Elements, b: Elements, factors: Factors) -> (Elements, Elements) {
+  first = a.plus_product(factors, b)
+  (first, first.plus(b))
 }
