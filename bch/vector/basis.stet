@@ -28,17 +28,10 @@ pub fn Basis.value(self, field: SmallField, level: Size, point: Element) -> Elem
   value
 }
 
-// Multiplies a polynomial in this basis by x + offset.
-pub fn Basis.times_linear(
-  self,
-  field: SmallField,
-  terms: [Element],
-  offset: Element,
-) -> List<Element> {
+// Multiplies a polynomial in this basis by x.
+pub fn Basis.times_x(self, field: SmallField, terms: [Element]) -> List<Element> {
   var product = List.filled(terms.size + 1, Element(0))
   for k, term in terms {
-    product[k] ^= field.multiply(term, offset)
-
     // Multiplying by s_0 is like adding 1 to k. Each s_i that's there already carries on to the
     // next.
     var carried = term, rest = k

@@ -1,8 +1,9 @@
 // Vectors of 64 elements, which are eight groups of eight. Each group can have its own factor.
 import masks { bitmask_x64 }
-import cpu/simd512 { gf2_affine_u8x64 }
+import cpu/simd { shuffle_u8x64 }
+import cpu/simd512 { gf2_affine_u8x64, permute_u8x64 }
 import ./matrices {
-  ByteVector, Matrix, add_bytes, high_to_high, high_to_low, low_to_high, low_to_low,
+  ByteVector, Matrix, Multipliers, add_bytes, high_to_high, high_to_low, low_to_high, low_to_low,
 }
 import ./small_field { Element }
 import ./words { Words, no_words }
@@ -30,12 +31,48 @@ pub inline fn Elements.repeat_group(self, group: Int) -> Elements {
   Elements { low, high }
 }
 
+// Returns a vector in which every group has this element of each of these groups.
+pub inline fn Elements.repeat_column(self, column: Int) -> Elements {
+  var picks = [u8(0); 64]
+  for k in 0..64 { picks[k] = u8(8 * (k % 8) + column) }
+  Elements { low: permute_u8x64(@low, picks), high: permute_u8x64(@high, picks) }
+}
+
+// Moves the elements whose lane has this bit set to the lanes that don't, and leaves zeros behind.
+pub inline fn Elements.moved_down<bit>(self) -> Elements {
+  var picks = [u8(0); 64]
+  for k in 0..64 {
+    picks[k] = if k & bit == 0 { u8(k % 16 + bit) } else { 0x80 }
+  }
+
+  Elements { low: shuffle_u8x64(@low, picks), high: shuffle_u8x64(@high, picks) }
+}
+
 // For each quarter of a matrix, that quarter of each group's factor.
 pub type Factors = [Words; 4]
 
 pub inline fn same_factor(matrix: Matrix) -> Factors {
   var factors = [no_words; 4]
   for quarter in 0..4 { factors[quarter] = [matrix[quarter]; 8] }
+  factors
+}
+
+pub inline fn factors_of(multipliers: Multipliers, factor: Element) -> Factors {
+  var factors = [no_words; 4]
+  for quarter in 0..4 {
+    for k in 0..8 { factors[quarter][k] = multipliers.quarter(factor, quarter) }
+  }
+
+  factors
+}
+
+pub fn group_factors(multipliers: Multipliers, factor_for: fn(Int) -> Element) -> Factors {
+  var factors = [no_words; 4]
+  for group in 0..8 {
+    matrix = multipliers.matrix(factor_for(group))
+    for quarter in 0..4 { factors[quarter][group] = matrix[quarter] }
+  }
+
   factors
 }
 

@@ -27,21 +27,32 @@ pub fn matrix_of(field: SmallField, function: fn(Element) -> Element) -> Matrix 
 }
 
 // Finds the matrix that multiplies by any element, as the sum of those for each five of its bits.
-pub type Multipliers { parts: List<Matrix> } where parts.size == 3 * 32
+pub type Multipliers {
+  // The first two quarters of each matrix, and then the last two. They're apart so that each pair
+  // is loaded straight into every lane of a vector.
+  parts: List<[u64; 2]>,
+} where parts.size == 2 * part_count
+
+const part_count = 3 * 32
 
 pub fn Multipliers.new(field: SmallField) -> Multipliers {
-  parts = List.filled_by(3 * 32, index => {
+  var parts = List.filled(2 * part_count, [u64(0); 2])
+  for index in 0..part_count {
     factor = Element(((index % 32) << (5 * (index / 32))) & field.order)
-    matrix_of(field, element => field.multiply(factor, element))
-  })
+    for quarter, bits in matrix_of(field, element => field.multiply(factor, element)) {
+      parts[quarter / 2 * part_count + index][quarter % 2] = bits
+    }
+  }
 
   Multipliers { parts }
 }
 
 pub inline fn Multipliers.quarter(self, factor: Element, quarter: Int) -> u64 {
-  @parts[factor & 31][quarter]
-    ^ @parts[32 + ((factor >> 5) & 31)][quarter]
-    ^ @parts[64 + ((factor >> 10) & 31)][quarter]
+  @part(factor, 0, quarter) ^ @part(factor, 1, quarter) ^ @part(factor, 2, quarter)
+}
+
+inline fn Multipliers.part(self, factor: Element, third: Int, quarter: Int) -> u64 {
+  @parts[quarter / 2 * part_count + 32 * third + ((factor >> (5 * third)) & 31)][quarter % 2]
 }
 
 pub inline fn Multipliers.matrix(self, factor: Element) -> Matrix {

@@ -5,17 +5,10 @@
 // so that all 64 can then run the same transform over the points that are left.
 import masks { bitmask_x64, clear_first_set_bit, first_set_bit }
 import ./basis { Basis }
-import ./elements { Elements, Factors, no_elements, same_factor }
+import ./elements { Elements, Factors, group_factors, no_elements, same_factor }
 import ./matrices { Matrix, Multipliers }
+import ./shifter { Shifter, lane_bits, leaf_levels, leaf_size }
 import ./small_field { Element, SmallField }
-import ./words { no_words }
-
-const lane_bits = 6
-
-// Eight vectors of elements fit in registers, so the transform does up to three levels at a time.
-// The last three are called a leaf.
-const leaf_levels = 3
-const leaf_size = 1 << leaf_levels
 
 pub fn covers(degree: Int, strength: Size) -> Bool {
   degree >= lane_bits + leaf_levels and strength < 1 << (degree - lane_bits)
@@ -24,11 +17,7 @@ pub fn covers(degree: Int, strength: Size) -> Bool {
 pub type RootFinder {
   // The bits of a point that aren't its lane.
   point_bits: Size,
-  // For each j, (x + c)^j in the transform's basis, with a group for each term. Within a group, c
-  // is each value of a lane's lower three bits. Each power takes a vector for every eight terms.
-  powers: List<Elements>,
-  // For each of a leaf's levels, s_level of each value of a lane's upper three bits.
-  shifts: List<Factors>,
+  shifter: Shifter,
   // Blocks of points form a tree, in which node n's halves are nodes 2n and 2n + 1. A block is
   // split by s_level of its first point. Above the leaves, each group has its shift added to that.
   upper_twiddles: List<Factors>,
@@ -41,11 +30,12 @@ pub fn RootFinder.new(field: SmallField, multipliers: Multipliers, strength: Siz
   point_bits = field.degree - lane_bits
   basis = Basis.new(field)
   leaf_count = 1 << (point_bits - leaf_levels)
-  shifts =
-    List.filled_by(leaf_levels, level => shifted_factors(field, basis, multipliers, level, 0))
   upper_twiddles = List.filled_by(leaf_count, node => {
     (level, point) = block_of(max(node, 1), point_bits)
-    shifted_factors(field, basis, multipliers, level, point)
+    group_factors(
+      multipliers,
+      group => basis.value(field, level, Element(point | (group << (field.degree - 3)))),
+    )
   })
 
   leaf_twiddles = List.filled_by(leaf_count, leaf => {
@@ -59,53 +49,14 @@ pub fn RootFinder.new(field: SmallField, multipliers: Multipliers, strength: Siz
     twiddles
   })
 
-  powers = shifted_powers(field, basis, strength)
-  RootFinder { point_bits, powers, shifts, upper_twiddles, leaf_twiddles }
+  shifter = Shifter.new(field, basis, multipliers, strength)
+  RootFinder { point_bits, shifter, upper_twiddles, leaf_twiddles }
 }
 
 // Returns the level that splits a node, and its first point, in a tree of this many levels.
 fn block_of(node: Size, levels: Size) -> (Size, Size) {
   level = levels - node.bit_width()
   (level, (node << (level + 1)) - (1 << levels))
-}
-
-// Returns s_level of a point in each group of lanes.
-fn shifted_factors(
-  field: SmallField,
-  basis: Basis,
-  multipliers: Multipliers,
-  level: Size,
-  point: Size,
-) -> Factors {
-  var factors = [no_words; 4]
-  for group in 0..8 {
-    shifted = Element(point | (group << (field.degree - 3)))
-    matrix = multipliers.matrix(basis.value(field, level, shifted))
-    for quarter in 0..4 { factors[quarter][group] = matrix[quarter] }
-  }
-
-  factors
-}
-
-fn shifted_powers(field: SmallField, basis: Basis, strength: Size) -> List<Elements> {
-  var powers = List.filled(first_vector(strength + 1), no_elements)
-  for lane in 0..8 {
-    var power: List<Element> = [1]
-    for exponent in 0..=strength {
-      for k, term in power {
-        powers[first_vector(exponent) + k / 8].set(8 * (k % 8) + lane, term)
-      }
-
-      power = basis.times_linear(field, power, Element(lane) << (field.degree - lane_bits))
-    }
-  }
-
-  powers
-}
-
-// Returns how many vectors the lower powers take.
-inline fn first_vector(exponent: Size) -> Size {
-  (exponent / 8 + 1) * (4 * (exponent / 8) + exponent % 8)
 }
 
 // Room to work in, which one search can leave for the next.
@@ -141,7 +92,7 @@ pub simd fn RootFinder.solve(
   scratch.vectors.grow_to(term_count + room_size, no_elements)
   scratch.zeros.grow_to(max(1 << @point_bits, 64), 0)
   scratch.zeros.fill(0)
-  @shift(multipliers, terms, edit scratch.vectors[..term_count])
+  @shifter.shift(multipliers, terms, edit scratch.vectors[..term_count])
 
   // The roots add up to the second term over the first, so the last needn't be looked for.
   var missing = roots.size - 1
@@ -173,40 +124,6 @@ pub simd fn RootFinder.solve(
   if found != roots.size - 1 { return found == roots.size }
   roots[found] = last
   not roots[..found].has(last)
-}
-
-// Works out each lane's polynomial in the transform's basis, eight terms at a time. The shift by a
-// lane's upper bits is only made for the leaves' levels, since the others get it for nothing.
-simd fn RootFinder.shift(self, multipliers: Multipliers, terms: [u8], edit shifted: [Elements]) {
-  degree = terms.size / 2 - 1
-  sum_count = shifted.size / leaf_size
-  for i in 0..sum_count { shifted[leaf_size * i] = no_elements }
-
-  var at: Size = 0
-  for exponent in 0..=degree {
-    factors = same_factor(multipliers.matrix(terms.load_le16(2 * (degree - exponent))))
-    for i, power in @powers[at..][..exponent / 8 + 1] {
-      shifted[leaf_size * i] = shifted[leaf_size * i].plus_product(factors, power)
-    }
-
-    at += exponent / 8 + 1
-  }
-
-  shifts = @shifts[..leaf_levels]
-  for i in 0..sum_count {
-    edit block = shifted[leaf_size * i..][..leaf_size]
-    var leaf = [no_elements; leaf_size]
-    for k in 0..leaf_size { leaf[k] = block[0].repeat_group(k) }
-    for level in 0..leaf_levels {
-      for k in 0..leaf_size {
-        if (k >> level) & 1 == 1 {
-          leaf[k ^ (1 << level)] = leaf[k ^ (1 << level)].plus_product(shifts[level], leaf[k])
-        }
-      }
-    }
-
-    for k in 0..leaf_size { block[k] = leaf[k] }
-  }
 }
 
 // Marks the zeros of the shifted polynomials at points from `first` on, until none are missing.
