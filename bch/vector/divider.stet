@@ -14,6 +14,9 @@ import ./words { Words, add, add3, inverse_of, no_words, repeat_lane, shift_down
 // The pass takes this many bytes at a time.
 const block_size = 64
 
+// A page may not be in the cache, if a device has just written it.
+const prefetch_distance = 2048
+
 // A row has one of these numbers of vectors, since each has a loop of its own.
 const row_sizes = [1, 2, 3, 4, 6, 8, 12, 16]
 
@@ -120,7 +123,7 @@ simd fn divide_each_by<n, free_lanes>(
     if is_erased {
       for i in 0..(n + 1) / 2 { remainder[i] = no_words }
     } else {
-      divide<n, free_lanes>(divider, sector, edit remainder)
+      divide<n, free_lanes>(divider, rest, edit remainder)
     }
 
     visit(index, remainder, is_erased)
@@ -141,7 +144,9 @@ pub inline fn is_blank(sector: [u8]) -> Bool {
   true
 }
 
-inline fn divide<n, free_lanes>(divider: Divider, sector: [u8], edit remainder: [Words]) {
+// Divides the first of the sectors.
+inline fn divide<n, free_lanes>(divider: Divider, sectors: [u8], edit remainder: [Words]) {
+  sector = sectors[..divider.sector_size]
   var sums = [no_words; n], products = no_words
 
   // Leading zeros don't change a polynomial, so any odd bytes are taken first, as a padded block.
@@ -156,6 +161,7 @@ inline fn divide<n, free_lanes>(divider: Divider, sector: [u8], edit remainder: 
   count = blocks.size / block_size
   rows = divider.rows[divider.rows.size - 4 * n * count..]
   for index in 0..count {
+    sectors.prefetch(block_size * index + prefetch_distance)
     block = blocks[block_size * index..][..block_size]
     add_block<n, free_lanes>(edit sums, edit products, block, rows[4 * n * index..][..4 * n])
   }
