@@ -47,7 +47,7 @@ fn power_of_alpha(degree: Degree, exponent: Int) -> Element {
 
 // This needs no tables, so that each kind of code can build just its own. `b` may have an extra
 // bit.
-fn multiply(degree: Degree, a: Element, b: u32) -> Element {
+pub fn multiply(degree: Degree, a: Element, b: u32) -> Element {
   modulus = primitive_polynomial(degree)
   var product = Element(0), shifted = a
   for bit in 0..b.bit_width() {

@@ -6,7 +6,7 @@ import ../shape { Shape }
 import ../stream { Writer, flip_bit }
 import ./check_bits { Reader }
 import ./divider { Divider, Remainder, is_blank, max_check_bits, max_words }
-import ./small_field { SmallField, max_degree }
+import ./small_field { Logarithms, SmallField, max_degree }
 import ./guesser { Guess, Guesser, no_start }
 import ./matrices { Multipliers }
 import ./recurrence { Solver, Terms, max_terms }
@@ -21,7 +21,7 @@ pub type VectorCode {
   check_bits: Size,
   // A one for each check bit, in as many vectors as a remainder has.
   check_masks: List<Words>,
-  field: SmallField,
+  logarithms: Logarithms,
   divider: Divider,
   evaluator: Evaluator,
   guesser: Guesser,
@@ -56,7 +56,7 @@ pub fn VectorCode.new(shape: Shape, sector_size: Size) -> VectorCode {
     solver: Solver.new(field, shape.strength),
     root_finder: RootFinder.new(field, multipliers, shape.strength),
     multipliers,
-    field,
+    logarithms: field.into_logarithms(),
   }
 }
 
@@ -140,7 +140,7 @@ pub simd fn VectorCode.repair(
         groups[k] = @evaluator.first_group(scan.remainders[(i + k) * stride..][..stride])
       }
 
-      for k in 0..batch { starts[k] = @guesser.start(@field, groups[k]) }
+      for k in 0..batch { starts[k] = @guesser.start(@logarithms, groups[k]) }
       for k in 0..batch { guesses[k] = @guesser.finish(starts[k]) }
     }
 
@@ -202,23 +202,14 @@ fn VectorCode.search(self, remainder: [Words], edit places: [u16], edit scratch:
   @evaluator.store_all(remainder, edit terms)
   count = try @solver.solve(@multipliers, edit terms)
 
+  // A flip at x^p has the location alpha^p, which is a root of the error polynomial.
   edit found = places[..count]
-  if not @root_finder.solve(
-    @field,
-    @multipliers,
-    terms[..2 * (count + 1)],
-    edit found,
-    edit scratch,
-  ) {
+  polynomial = terms[..2 * (count + 1)]
+  if not @root_finder.solve(@logarithms, @multipliers, polynomial, edit found, edit scratch) {
     return none
   }
 
-  // A flip at x^p has the location alpha^p.
-  for edit location in found {
-    if location == 0 { return none }
-    location = try @place_of(@field.log(location))
-  }
-
+  for edit power in found { power = try @place_of(power) }
   count
 }
 

@@ -6,7 +6,7 @@
 // The guess has to be checked, since it's nonsense if there were more flips. So it can also afford
 // to be wrong in the rare case that a term happens to be zero, which has no logarithm.
 import ../field { Degree }
-import ./small_field { SmallField }
+import ./small_field { Logarithms, SmallField }
 import ./syndromes { Group, syndrome }
 
 // A logarithm that hasn't been reduced. None here gets to `margin` times the order, either way.
@@ -66,9 +66,9 @@ pub type Start {
 
 pub const no_start = Start { kind: :one, s1: 0, s3: 0, s5: 0, d3: 0, b: 0 }
 
-pub inline fn Guesser.start(self, field: SmallField, group: Group) -> Start {
-  (s1, s3) = (field.log(syndrome(group, 0)), field.log(syndrome(group, 1)))
-  (s5, s7) = (field.log(syndrome(group, 2)), field.log(syndrome(group, 3)))
+pub inline fn Guesser.start(self, logs: Logarithms, group: Group) -> Start {
+  (s1, s3) = (logs.of(syndrome(group, 0)), logs.of(syndrome(group, 1)))
+  (s5, s7) = (logs.of(syndrome(group, 2)), logs.of(syndrome(group, 3)))
   (d3, d5, d7) = (@add(s3, 3 * s1), @add(s5, 5 * s1), @add(s7, 7 * s1))
   determinant = @add(s3 + d3, s1 + d5)
   is_one = (d3 == s3) | (@strength == 1)

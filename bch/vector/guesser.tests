@@ -18,7 +18,7 @@ test "nearly every guess at up to four flips is right" {
       group ^= (rng.next() & 0x01ff_01ff_01ff_01ff) <<% (16 * strength)
     }
 
-    guess = guesser.finish(guesser.start(field, group))
+    guess = guesser.finish(guesser.start(field.logarithms, group))
     right += Int(guess.powers[..guess.count].sorted() == logs.map(log => u16(log)).sorted())
   }
 
@@ -36,7 +36,7 @@ test "any syndromes at all get a guess that's in the field, and within the stren
       group |= Group(extremes[min(rng.below(8), 3)]) << (16 * i)
     }
 
-    guess = guesser.finish(guesser.start(field, group))
+    guess = guesser.finish(guesser.start(field.logarithms, group))
     expect guess.count <= strength and guess.powers.all(power => power < field.order)
   }
 }

@@ -4,11 +4,13 @@
 // A point's top six bits are its lane. Each lane starts with the polynomial shifted by those bits,
 // so that all 64 can then run the same transform over the points that are left.
 import masks { bitmask_x64, clear_first_set_bit, first_set_bit }
+import ../field { order_of }
+import ../generator { multiply }
 import ./basis { Basis }
 import ./elements { Elements, Factors, group_factors, no_elements, same_factor }
 import ./matrices { Matrix, Multipliers }
 import ./shifter { Shifter, lane_bits, leaf_levels, leaf_size }
-import ./small_field { Element, SmallField }
+import ./small_field { Element, Logarithms, SmallField }
 
 pub fn covers(degree: Int, strength: Size) -> Bool {
   degree >= lane_bits + leaf_levels and strength < 1 << (degree - lane_bits)
@@ -68,18 +70,20 @@ pub type Scratch {
 
 pub fn Scratch.new() -> Scratch { Scratch { vectors: [], zeros: [] } }
 
-// Fills `roots` with those of a polynomial of that degree, in no particular order. Returns false,
-// and leaves nothing useful, unless they're all different and all in the field. The terms are two
-// bytes each, from the highest power down, and the first mustn't be zero.
+// Fills `roots` with the logarithms of the roots of a polynomial of that degree, in no particular
+// order. Returns false, and leaves nothing useful, unless they're all different powers of alpha.
+// The terms are two bytes each, from the highest power down, and the first mustn't be zero.
 pub simd fn RootFinder.solve(
   self,
-  field: SmallField,
+  logs: Logarithms,
   multipliers: Multipliers,
   terms: [u8],
-  edit roots: [Element],
+  edit roots: [u16],
   edit scratch: Scratch,
 ) -> Bool {
   require roots.size > 0, terms.size == 2 * (roots.size + 1)
+
+  if terms.load_le16(2 * roots.size) == 0 { return false }  // Zero is a root.
 
   term_count = (roots.size + 1).round_up(leaf_size)
   block_size = 1 << roots.size.bit_width()
@@ -104,7 +108,7 @@ pub simd fn RootFinder.solve(
     edit scratch.vectors[term_count..],
   )
 
-  var found: Size = 0, last = field.multiply(terms.load_le16(2), field.inverse(terms.load_le16(0)))
+  var found: Size = 0, sum = Element(0)
   for start in 0..scratch.zeros.size by 64 {
     zeros = scratch.zeros[start..][..64]
     var points = bitmask_x64(k => zeros[k] != 0)
@@ -113,8 +117,8 @@ pub simd fn RootFinder.solve(
       var lanes = zeros[point]
       while lanes != 0 {
         root = Element(start + point + (first_set_bit(lanes) << @point_bits))
-        roots[found] = root
-        (found, last, lanes) = (found + 1, last ^ root, clear_first_set_bit(lanes))
+        roots[found] = u16(logs.of(root))
+        (found, sum, lanes) = (found + 1, sum ^ root, clear_first_set_bit(lanes))
       }
 
       points = clear_first_set_bit(points)
@@ -122,6 +126,10 @@ pub simd fn RootFinder.solve(
   }
 
   if found != roots.size - 1 { return found == roots.size }
+
+  (first, second) = (terms.load_le16(0), terms.load_le16(2))
+  scaled = second ^ Element(multiply(logs.degree, first, sum))
+  last = u16((logs.of(scaled) - logs.of(first)).floor_mod(order_of(logs.degree)))
   roots[found] = last
   not roots[..found].has(last)
 }

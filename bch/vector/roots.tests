@@ -7,8 +7,8 @@ fn sorted_roots(field: SmallField, polynomial: [u32], edit scratch: Scratch) -> 
   for term in polynomial { terms.put_le16(field.multiply(Element(term), 77)) }
   multipliers = Multipliers.new(field)
   finder = RootFinder.new(field, multipliers, roots.size)
-  if finder.solve(field, multipliers, terms, edit roots, edit scratch) {
-    roots.sorted()
+  if finder.solve(field.logarithms, multipliers, terms, edit roots, edit scratch) {
+    roots.map(log => field.power(log)).sorted()
   } else {
     none
   }
@@ -20,10 +20,10 @@ fn expect_found(field: SmallField, roots: [u32], edit scratch: Scratch) {
 }
 
 fn any_roots(field: SmallField, count: Size, edit rng: random.Rng) -> List<u32> {
-  rng.sample(List.filled_by(field.order + 1, i => u32(i)), count)
+  rng.sample(List.filled_by(field.order, i => u32(i + 1)), count)
 }
 
-test "it finds any set of roots, and refuses a repeated one" (seed: Int) {
+test "it finds any set of roots, and refuses zero or a repeated one" (seed: Int) {
   var rng = random.new(seed), scratch = Scratch.new()
   field = SmallField.new(rng.between(9, 12))
   roots = any_roots(field, rng.between(1, (field.order >> lane_bits) - 1), edit rng)
@@ -31,6 +31,7 @@ test "it finds any set of roots, and refuses a repeated one" (seed: Int) {
 
   repeated = plain.with_roots(field.degree, roots + [roots[0]])
   expect sorted_roots(field, repeated, edit scratch) is none
+  expect sorted_roots(field, plain.with_roots(field.degree, roots + [0]), edit scratch) is none
 }
 
 test "it finds them at the edges of every number of levels" {
@@ -43,7 +44,7 @@ test "it finds them at the edges of every number of levels" {
 
 test "it finds roots that share a point, or a lane" {
   field = SmallField.new(13)
-  (first, stride) = (each(0, 127), each(1, 128))
+  (first, stride) = (each(1, 127), each(1, 128))
   var scratch = Scratch.new()
   expect_found(field, List.filled_by(64, i => u32(first + stride * i)), edit scratch)
 }
@@ -55,7 +56,7 @@ test "any polynomial agrees with trying each element" (seed: Int) {
   roots = List.filled_by(512, i => Element(i)).filter(x => {
     var value = u32(0)
     for term in polynomial { value = plain.multiply(9, value, x) ^ term }
-    value == 0
+    value == 0 and x != 0
   })
 
   expected = if roots.size == polynomial.size - 1 { some(roots) } else { none }

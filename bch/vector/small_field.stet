@@ -5,43 +5,40 @@ pub const max_degree = 15
 
 pub type Element = u16
 
-// `power` takes exponents up to this many times the order.
-const max_rounds = 8
+// This is the only table that's kept once a code has been built.
+pub type Logarithms { pub readonly degree: Degree, logs: List<u16> }
+
+// Zero has no logarithm, and gets that of 1.
+pub inline fn Logarithms.of(self, element: Element) -> Int { @logs[element] }
 
 pub type SmallField {
   pub readonly degree: Degree,
   pub readonly order: Size,
-  // One round of the powers of alpha, and the start of the next.
+  pub readonly logarithms: Logarithms,
   powers: List<Element>,
-  logarithms: List<u16>,
 }
 
 pub fn SmallField.new(degree: Degree) -> SmallField {
   require degree <= max_degree
 
   order = order_of(degree)
-  var logarithms = List.filled(order + 1, u16(0)), element = u32(1)
-  powers = List.filled_by(order + max_rounds, exponent => {
+  var logs = List.filled(order + 1, u16(0)), element = u32(1)
+  powers = List.filled_by(order, exponent => {
     power = Element(element)
-    if exponent < order { logarithms[power] = u16(exponent) }
+    logs[power] = u16(exponent)
     element <<= 1
     if element > order { element ^= primitive_polynomial(degree) }
     power
   })
 
-  SmallField { degree, order, powers, logarithms }
+  SmallField { degree, order, logarithms: Logarithms { degree, logs }, powers }
 }
 
-// Zero has no logarithm, and gets that of 1.
-pub inline fn SmallField.log(self, element: Element) -> Int { @logarithms[element] }
+pub fn SmallField.into_logarithms(take self) -> Logarithms { take @logarithms }
 
-// Returns alpha to the power of a sum of up to `max_rounds` logarithms.
-pub inline fn SmallField.power(self, exponent: Int) -> Element { @powers[@fold(exponent)] }
+pub fn SmallField.log(self, element: Element) -> Int { @logarithms.of(element) }
 
-// Returns an exponent of the same power, which is hardly more than the order.
-inline fn SmallField.fold(self, exponent: Int) -> Int {
-  (exponent & @order) + (exponent >> @degree)
-}
+pub fn SmallField.power(self, exponent: Int) -> Element { @powers[exponent.floor_mod(@order)] }
 
 pub fn SmallField.multiply(self, a: Element, b: Element) -> Element {
   if a == 0 or b == 0 { 0 } else { @power(@log(a) + @log(b)) }
@@ -50,5 +47,5 @@ pub fn SmallField.multiply(self, a: Element, b: Element) -> Element {
 pub fn SmallField.inverse(self, element: Element) -> Element {
   require element != 0
 
-  @power(@order - @log(element))
+  @power(-@log(element))
 }

@@ -5,9 +5,5 @@ test "products, inverses and powers match the plain version" (a: u16, b: u16, ex
   (x, y) = (a & u16(field.order), b & u16(field.order))
   expect field.multiply(x, y) == plain.multiply(field.degree, x, y)
   if x != 0 { expect field.multiply(x, field.inverse(x)) == 1 }
-
-  most = max_rounds * field.order
-  for sum in [exponent % most, most, most - field.order + max_rounds] {
-    expect field.power(sum) == plain.power_of_alpha(field.degree, sum)
-  }
+  expect field.power(exponent) == plain.power_of_alpha(field.degree, exponent)
 }

@@ -62,7 +62,7 @@ fn nibble_values(field: SmallField, group: Int, first_power: Int) -> [[Group; 16
       power = first_power - (4 * nibble + value.trailing_zeros())
       var sum = values[nibble][value & (value - 1)]
       for i, exponent in exponents_of(group) {
-        sum ^= Group(field.power((exponent * power).floor_mod(field.order))) << (16 * i)
+        sum ^= Group(field.power(exponent * power)) << (16 * i)
       }
 
       values[nibble][value] = sum
