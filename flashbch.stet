@@ -77,11 +77,11 @@ pub fn Codec.new(take geometry: Geometry, arithmetic: Arithmetic = :vector) -> C
   spec data_bits = 8 * old geometry.sector_size
   spec room = room_per_sector(old geometry)
 
-  tested claim if succeeds {
+  claim if succeeds {
     result.geometry == old geometry and 1 <= result.strength and result.check_bits <= room
   }
 
-  tested claim if succeeds {
+  claim if succeeds {
     any degree: Degree {
       fits(degree, result.strength, data_bits, room)
         and result.check_bits == check_bits_for(degree, result.strength)
@@ -89,7 +89,7 @@ pub fn Codec.new(take geometry: Geometry, arithmetic: Arithmetic = :vector) -> C
   }
 
   // No code that fits is stronger, and there's only said to be no room if none corrects a flip.
-  tested claim every degree: Degree {
+  claim every degree: Degree {
     every strength: Size {
       if strength >= 1 and fits(degree, strength, data_bits, room) {
         if succeeds { strength <= result.strength } else { never fails :no_room }
@@ -122,9 +122,9 @@ pub fn Codec.new(take geometry: Geometry, arithmetic: Arithmetic = :vector) -> C
 
 // Fills the spare bytes that aren't reserved with the page's check bits.
 pub fn Codec.encode(self, page: [u8], edit spare: [u8]) fails WrongSize {
-  tested claim fails == (page.size != @geometry.page_size or spare.size != @geometry.spare_size)
-  tested claim if fails { spare == old spare }
-  tested claim every offset in @geometry.reserved { spare.get(offset) == (old spare).get(offset) }
+  claim fails == (page.size != @geometry.page_size or spare.size != @geometry.spare_size)
+  claim if fails { spare == old spare }
+  claim every offset in @geometry.reserved { spare.get(offset) == (old spare).get(offset) }
 
   @check_sizes(page, spare)
   @layout.edit_free_bytes(edit spare, (edit stream) => match @engine {
@@ -138,10 +138,10 @@ pub fn Codec.encode(self, page: [u8], edit spare: [u8]) fails WrongSize {
 // A sector with more flips than the strength is nearly always found to be unrecoverable by a strong
 // code, but no BCH code can promise that: it may be taken for other data that has few flips.
 pub fn Codec.repair(self, edit page: [u8], edit spare: [u8]) -> Outcome fails WrongSize {
-  tested claim fails == (page.size != @geometry.page_size or spare.size != @geometry.spare_size)
-  tested claim if fails { page == old page and spare == old spare }
-  tested claim every offset in @geometry.reserved { spare.get(offset) == (old spare).get(offset) }
-  tested claim if succeeds and result is :corrected(flips) | :erased(flips) {
+  claim fails == (page.size != @geometry.page_size or spare.size != @geometry.spare_size)
+  claim if fails { page == old page and spare == old spare }
+  claim every offset in @geometry.reserved { spare.get(offset) == (old spare).get(offset) }
+  claim if succeeds and result is :corrected(flips) | :erased(flips) {
     flips.should_rewrite == (4 * flips.in_worst_sector >= 3 * @strength)
   }
 
@@ -150,7 +150,7 @@ pub fn Codec.repair(self, edit page: [u8], edit spare: [u8]) -> Outcome fails Wr
 }
 
 fn Codec.repair_stream(self, edit page: [u8], edit stream: [u8]) -> Outcome {
-  tested claim if result is :corrected(flips) | :erased(flips) {
+  claim if result is :corrected(flips) | :erased(flips) {
     flips.should_rewrite == (4 * flips.in_worst_sector >= 3 * @strength)
   }
 

@@ -219,9 +219,9 @@ const single_bits = List.filled_by(2 * 128, i => u64(Int(i % 2 == i / 128)) << (
 simd fn divide_flips_by_rows<n>(divider: Divider, places: [u16], edit remainder: Remainder) {
   var sums = [no_words; n]
   for place in places {
-    bit: Size = Size(place) + divider.padding_bits
-    if bit / 128 * n >= divider.rows.size { continue }
+    if place >= 8 * divider.sector_size { continue }
 
+    bit: Size = Size(place) + divider.padding_bits
     row = divider.rows[bit / 128 * n..][..n]
     var pair = no_words
     for k in 0..8 { pair[k] = single_bits[2 * (bit % 128) + k % 2] }
