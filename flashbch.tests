@@ -186,7 +186,9 @@ test "real chips' pages are repaired at every count of flips" {
     geometry_of(512, 512, 16, [5]),
     geometry_of(2048, 512, 64, [0, 1]),
     geometry_of(4096, 512, 224, [0, 1]),
+    geometry_of(8192, 1024, 448, [0, 1]),
     geometry_of(8192, 1024, 640, [0, 1]),
+    geometry_of(16_384, 1024, 1872, [0, 1]),
     geometry_of(16_384, 2048, 1216, [0, 1]),
   )
   codec = Codec.new(geometry)
@@ -341,5 +343,35 @@ test "both kinds of arithmetic give the same answers, even beyond the strength" 
     var expected = copy flash
     expect flash.repair(fast) == expected.repair(portable)
     expect flash == expected
+  }
+}
+
+// In the smallest field that the vector code has, guesses often meet a zero, and noise often passes
+// for a few flips.
+test "both kinds of arithmetic make the same of weak codes' flips and noise" {
+  geometry = geometry_of(20 * 50, 50, (20 * 9 * each(1..=7)).ceil_div(8), [])
+  (fast, portable) = (Codec.new(geometry), Codec.new(geometry, :portable))
+  expect fast.engine is :vector(_)
+
+  var rng = random.new(fast.strength)
+  for _ in 0..40 {
+    var flash = stored_with(portable, :noise, edit rng)
+    flash.damage(fast, List.filled_by(20, _ => rng.below(fast.strength + 3)), edit rng)
+    var expected = copy flash
+    expect flash.repair(fast) == expected.repair(portable)
+    expect flash == expected
+  }
+}
+
+test "the strongest codes on each side of the vector code's limits are repaired" {
+  (size, spare_size, is_vector) =
+    each((2048, 476, true), (2048, 477, false), (512, 204, true), (512, 205, false))
+  codec = Codec.new(geometry_of(size, size, spare_size, []))
+  expect (codec.engine is :vector(_)) == is_vector
+
+  var rng = random.new(spare_size)
+  original = stored_with(codec, :noise, edit rng)
+  for count in [0, 4, 5, Int(codec.strength)] {
+    expect_repaired(codec, original, [count], edit rng)
   }
 }

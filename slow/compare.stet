@@ -1,0 +1,72 @@
+// Compares the two kinds of arithmetic on many damaged pages. Tests emulate vector instructions, so
+// build this to try the real ones: stet build slow/compare.stet -o tmp/compare && tmp/compare
+import flashbch { Codec, Geometry }
+import random
+
+const geometry_count = 3000
+const pages_each = 300
+
+data Stored { page: List<u8>, spare: List<u8> }
+
+fn any_geometry(edit rng: random.Rng) -> Geometry {
+  sector_count = if rng.chance(0.1) { rng.between(6, 40) } else { rng.between(1, 5) }
+  sector_size = if rng.chance(0.5) {
+    32 << rng.below(8)
+  } else {
+    rng.between(30, 64 << rng.below(7))
+  }
+
+  most_spare = min(4 << rng.below(8), sector_size / 3)
+  spare_size = 3 + rng.between(2 * sector_count, most_spare * sector_count)
+  reserved: List<Size> = List.filled_by(rng.below(4), i => {
+    Size(if rng.chance(0.7) { i } else { rng.below(spare_size) })
+  })
+
+  Geometry { page_size: sector_count * sector_size, sector_size, spare_size, reserved }
+}
+
+// Flips up to `most` bits in each sector, or in the part of the spare area where its check bits
+// are.
+fn Stored.damage(edit self, geometry: Geometry, most: Int, edit rng: random.Rng) {
+  sector_count = geometry.page_size / geometry.sector_size
+  (data_bits, spare_bits) = (8 * geometry.sector_size, 8 * geometry.spare_size / sector_count)
+  for sector in 0..sector_count {
+    for _ in 0..rng.below(most + 1) {
+      place = rng.below(data_bits + spare_bits)
+      if place < data_bits {
+        flip_bit(edit @page, sector * data_bits + place)
+      } else {
+        flip_bit(edit @spare, sector * spare_bits + place - data_bits)
+      }
+    }
+  }
+}
+
+fn flip_bit(edit bytes: [u8], bit: Int) { bytes[bit / 8] ^= u8(1) << (bit % 8) }
+
+fn compare(geometry: Geometry, edit rng: random.Rng) {
+  (fast, portable) = (Codec.new(geometry), Codec.new(geometry, :portable))
+  for _ in 0..pages_each {
+    var page = rng.bytes(geometry.page_size)
+    if rng.chance(0.3) { page[..min(rng.below(2 * page.size), page.size)].fill(0xff) }
+
+    var actual = Stored { page, spare: rng.bytes(geometry.spare_size) }, expected = copy actual
+    fast.encode(actual.page, edit actual.spare)
+    portable.encode(expected.page, edit expected.spare)
+    if actual != expected { panic("the check bits differ for {geometry}") }
+
+    most = [0, 1, 4, 4, 6, Int(fast.strength), fast.strength + 3][rng.below(7)]
+    actual.damage(geometry, most, edit rng)
+    expected = copy actual
+    outcome = fast.repair(edit actual.page, edit actual.spare)
+    if outcome != portable.repair(edit expected.page, edit expected.spare) or actual != expected {
+      panic("a repair differs for {geometry}")
+    }
+  }
+}
+
+fn main() {
+  var rng = random.new(1)
+  for _ in 0..geometry_count { compare(any_geometry(edit rng), edit rng) }
+  Console.print("They agree on {geometry_count * pages_each} pages.")
+}
