@@ -1,19 +1,24 @@
 // The same code as bch/code.stet's, with the same answers, worked out by vector instructions. It
 // covers the sectors and strengths that chips have, and leaves the extremes to that one.
+//
+// A scan divides each sector by the generator, which is all that a clean one needs. For one that
+// has flips, a quick guess is checked against the remainder, and only if that fails is there a
+// search.
 import ../code { Repair }
 import ../generator { generator }
 import ../shape { Shape }
 import ../stream { Writer, flip_bit }
 import ./check_bits { Reader }
 import ./divider { Divider, Remainder, is_blank, max_check_bits, max_words }
-import ./small_field { Logarithms, SmallField, max_degree }
 import ./guesser { Guess, Guesser, no_start }
 import ./matrices { Multipliers }
 import ./recurrence { Solver, Terms, max_terms }
 import ./roots { RootFinder, Scratch }
+import ./small_field { Logarithms, SmallField, max_degree }
 import ./syndromes { Evaluator, Group }
 import ./words { Words, add, either, is_zero, no_words }
 
+// Guesses are made for this many damaged sectors at a time.
 const batch_size = 16
 
 pub type VectorCode {

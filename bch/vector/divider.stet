@@ -116,10 +116,9 @@ simd fn divide_each_by<n, free_lanes>(
   sectors: [u8],
   visit: fn(Size, [Words], Bool),
 ) {
-  var rest = sectors, index: Size = 0, remainder = [no_words; (n + 1) / 2]
-  while not rest.is_empty() {
-    sector = rest[..divider.sector_size]
-    is_erased = is_blank(sector)
+  var rest = sectors, remainder = [no_words; (n + 1) / 2]
+  for index in 0..sectors.size / divider.sector_size {
+    is_erased = is_blank(rest[..divider.sector_size])
     if is_erased {
       for i in 0..(n + 1) / 2 { remainder[i] = no_words }
     } else {
@@ -127,7 +126,7 @@ simd fn divide_each_by<n, free_lanes>(
     }
 
     visit(index, remainder, is_erased)
-    (rest, index) = (rest[divider.sector_size..], index + 1)
+    rest = rest[divider.sector_size..]
   }
 }
 
