@@ -1,6 +1,12 @@
 # Notes
 
 ## Open questions
+- **Does "table-driven" mean looking up the data's bytes?** Here it doesn't have to. By default a clean
+  sector takes one pass over a table that has a row for each word's position, and the word is
+  multiplied by its row. That's several times faster. `:portable` looks up each byte by its value.
+- **Should the default suit processors without GFNI?** Here it's tuned for those that have it, and
+  repairs worn sectors more slowly on the others than `:portable` does. Choosing by itself would need
+  `may use Chip` from every caller.
 - **Is a page that was written with nothing but 0xFF "erased"?** Here it is. Its check bits are all
   ones too, so it's bit for bit an erased page, and its data reads back right. Telling the two apart
   would take a spare bit, and where the check bits fit exactly, that would cost a step of strength.

@@ -31,6 +31,7 @@ That prints `2 corrected, rewrite: false`. `stet run demo/main.stet` shows every
 | Call | What it does |
 |-|-|
 | `Codec.new(geometry)` | Builds the code and its tables, or fails with `BadGeometry`. Build it once: it never changes, so threads can share it. |
+| `Codec.new(geometry, :portable)` | The same code, without vector instructions. See Speed, below, for when to choose it. |
 | `encode(page, edit spare)` | Fills the spare bytes that aren't reserved with check bits. |
 | `repair(edit page, edit spare)` | Undoes the flips in the page and its check bits, and returns the outcome. |
 | `strength`, `check_bits` | The flips that each sector can survive, and the check bits that it has. |
@@ -50,19 +51,31 @@ That prints `2 corrected, rewrite: false`. `stet run demo/main.stet` shows every
 - A sector and its share of the free spare bytes have to be under 128 KiB.
 
 ## Speed
-A clean sector takes one table-driven pass, eight bytes at a time. Repairs slow down with the square
-of the strength, so keep sectors to a few KiB. These are MB/s on one core of a shared Xeon server,
-where runs varied by up to two times. For your own, build bench/main.stet with `stet build
-bench/main.stet -o tmp/bench`, and run that.
+A clean sector takes one pass, in which each word is multiplied by its row of a table. Up to four
+flips are found by formula, and more by evaluating a polynomial on the whole field, 64 points at a
+time. These are MB/s on one core of a shared Xeon server with AVX-512, where runs varied by up to two
+times. For your own, build bench/main.stet with `stet build bench/main.stet -o tmp/bench`, and run
+that. bench/traffic.stet times a driver's mix of pages on five chips.
 
 | Page / sector + spare | Strength | Encode | Clean | 1 flip a sector | 4 flips | At the limit |
 |-|-:|-:|-:|-:|-:|-:|
-| 512 / 512 + 16 | 8 | 1068 | 1035 | 685 | 280 | 156 |
-| 2048 / 512 + 64 | 9 | 2399 | 2356 | 1269 | 385 | 161 |
-| 4096 / 512 + 224 | 17 | 1993 | 2036 | 948 | 340 | 59 |
-| 8192 / 1024 + 448 | 31 | 1774 | 1836 | 865 | 443 | 36 |
-| 8192 / 1024 + 640 | 45 | 1040 | 1065 | 486 | 309 | 18 |
-| 16384 / 2048 + 2208 | 148 | 179 | 180 | 88 | 82 | 3 |
+| 512 / 512 + 16 | 8 | 7800 | 6700 | 2000 | 2100 | 435 |
+| 2048 / 512 + 64 | 9 | 10400 | 9600 | 3400 | 2100 | 378 |
+| 4096 / 512 + 224 | 17 | 9800 | 13100 | 5100 | 3000 | 330 |
+| 8192 / 1024 + 448 | 31 | 8500 | 9500 | 4900 | 3100 | 345 |
+| 8192 / 1024 + 640 | 45 | 7400 | 7800 | 4500 | 4100 | 288 |
+| 16384 / 1024 + 1872 | 67 | 5100 | 5700 | 4900 | 2700 | 183 |
+| 16384 / 2048 + 2208 | 148 | 1700 | 1600 | 1300 | 1200 | 144 |
+
+- **On a processor without GFNI, consider `:portable`.** That's any but x86-64 from Ice Lake or Zen 4
+  on, and a package can't ask which it has without a grant. The instructions are emulated there. With
+  only AVX2, clean sectors and those with a few flips were still quicker than with `:portable`, but
+  worn ones were 2 to 20 times slower. On the server above, `:portable` takes eight times as long over
+  the driver's mix. Both give the same answers, and read each other's pages.
+- **Unusual geometries always get the portable code.** Those are sectors of under about 32 bytes or
+  from about 4 KiB up, and strengths of about twice the sector's size in 8-byte words, or over 255.
+  Its repairs slow down with the square of the strength, so keep sectors to a few KiB.
+- A codec for one of the five chips takes 80 to 220 KiB, and under a millisecond to build.
 
 ## What's proved, and what's tested
 Proved, for every call that returns:
@@ -73,12 +86,15 @@ Proved, for every call that returns:
   strength adds is only tested, against published tables and a plain version.
 - Given each sector's count of flips, the page's total is their sum, and a rewrite is advised exactly
   when the worst has reached three quarters of the strength. A page is erased exactly when every
-  sector is blank, and every lost sector is named. Finding what became of each sector is only tested.
+  sector is blank, and every lost sector is named. Finding what became of each sector is only tested,
+  and so is summing up a page that has no flips as if it were one sector.
 
 Only tested:
 - Flips within the strength are corrected and counted exactly, in data, check bits and erased pages,
-  and lost sectors are left as they were. Tests try every remainder of some small codes, generated
-  geometries, and real chips' geometries at every count of flips.
+  and lost sectors are left as they were. Tests try every remainder of some small codes (in the
+  portable code), generated geometries, and real chips' geometries at every count of flips.
 - The fast arithmetic and the stored format agree with slow, textbook versions (bch/plain.tests).
+- The vector code gives the portable code's answers, even beyond the strength. Tests emulate its
+  instructions, so slow/compare.stet tries the real ones, on 900,000 pages of 3,000 geometries.
 
 Indexes and sums that the compiler couldn't prove safe are checked at run time.
