@@ -43,7 +43,7 @@ pub fn covers(shape: Shape) -> Bool {
 }
 
 pub fn VectorCode.new(shape: Shape, sector_size: Size) -> VectorCode {
-  require shape.strength > 0, covers(shape)
+  require shape.strength > 0, covers(shape), sector_size > 0
 
   field = SmallField.new(shape.degree)
   multipliers = Multipliers.new(field)

@@ -44,7 +44,7 @@ pub type Divider {
 }
 
 pub fn Divider.new(generator: [u64], sector_size: Size) -> Divider {
-  require 0 < generator.size < max_words
+  require 0 < generator.size < max_words, sector_size > 0
 
   needed = if generator.size == 4 { 1 } else { generator.size / 4 + 1 }
   row_size = row_sizes.first_where(size => size >= needed) else panic("the last size fits any")
