@@ -67,15 +67,16 @@ that. bench/traffic.stet times a driver's mix of pages on five chips.
 | 16384 / 1024 + 1872 | 67 | 5100 | 5700 | 4900 | 2700 | 183 |
 | 16384 / 2048 + 2208 | 148 | 1700 | 1600 | 1300 | 1200 | 144 |
 
-- **On a processor without GFNI, consider `:portable`.** That's any but x86-64 from Ice Lake or Zen 4
-  on, and a package can't ask which it has without a grant. The instructions are emulated there. With
-  only AVX2, clean sectors and those with a few flips were still quicker than with `:portable`, but
-  worn ones were 2 to 20 times slower. On the server above, `:portable` takes eight times as long over
-  the driver's mix. Both give the same answers, and read each other's pages.
+- **On a processor without GFNI, consider `:portable`.** Only recent x86-64 ones have it, such as Ice
+  Lake and Zen 4, and a package can't ask without a grant. Elsewhere it's emulated. With only AVX2,
+  clean sectors were still quicker than in the portable code, but a sector with more than four flips
+  was up to 30 times slower, and the driver's mix took over twice as long. With AVX-512, it's the
+  portable code that's slower on that mix, by about eight times. Both give the same answers, and read
+  each other's pages.
 - **Unusual geometries always get the portable code.** Those are sectors of under about 32 bytes or
-  from about 4 KiB up, and strengths of about twice the sector's size in 8-byte words, or over 255.
-  Its repairs slow down with the square of the strength, so keep sectors to a few KiB.
-- A codec for one of the five chips takes 80 to 220 KiB, and under a millisecond to build.
+  from about 4 KiB up, and strengths of over 255 or about a quarter of the sector's bytes. Its repairs
+  slow down with the square of the strength, so keep sectors to a few KiB.
+- A codec for one of the five chips takes about 90 to 210 KiB, and a millisecond or less to build.
 
 ## What's proved, and what's tested
 Proved, for every call that returns:

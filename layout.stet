@@ -19,6 +19,8 @@ pub fn Layout.new(spare_size: Size, reserved: [Size]) -> Layout {
   for at, offset in sorted {
     invariant start == if at == 0 { 0 } else { sorted[at - 1] + 1 }
     invariant free_size == unreserved_below(start, reserved)
+
+    // The prover can do without this, but it's why no run covers a reserved byte.
     invariant every run in runs {
       every other in reserved { other < run.start or run.end <= other }
     }
