@@ -96,6 +96,6 @@ Only tested:
   portable code), generated geometries, and real chips' geometries at every count of flips.
 - The fast arithmetic and the stored format agree with slow, textbook versions (bch/plain.tests).
 - The vector code gives the portable code's answers, even beyond the strength. Tests emulate its
-  instructions, so slow/compare.stet tries the real ones, on 900,000 pages of 3,000 geometries.
+  instructions, so test/compare.sh tries the real ones, on 60,000 pages of 3,000 geometries.
 
 Indexes and sums that the compiler couldn't prove safe are checked at run time.

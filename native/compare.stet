@@ -1,10 +1,9 @@
 // Compares the two kinds of arithmetic on many damaged pages. Tests emulate vector instructions, so
-// build this to try the real ones: stet build slow/compare.stet -o tmp/compare && tmp/compare
+// test/compare.sh builds this to try the real ones. Its argument is the pages for each geometry.
 import flashbch { Codec, Geometry }
 import random
 
 const geometry_count = 3000
-const pages_each = 300
 
 data Stored { page: List<u8>, spare: List<u8> }
 
@@ -44,7 +43,7 @@ fn Stored.damage(edit self, geometry: Geometry, most: Int, edit rng: random.Rng)
 
 fn flip_bit(edit bytes: [u8], bit: Int) { bytes[bit / 8] ^= u8(1) << (bit % 8) }
 
-fn compare(geometry: Geometry, edit rng: random.Rng) {
+fn compare(geometry: Geometry, pages_each: Int, edit rng: random.Rng) {
   (fast, portable) = (Codec.new(geometry), Codec.new(geometry, :portable))
   for _ in 0..pages_each {
     var page = rng.bytes(geometry.page_size)
@@ -66,7 +65,9 @@ fn compare(geometry: Geometry, edit rng: random.Rng) {
 }
 
 fn main() {
+  [argument] = Env.args() else panic("give the number of pages for each geometry")
+  pages_each = argument.to_int() else panic("that isn't a number of pages")
   var rng = random.new(1)
-  for _ in 0..geometry_count { compare(any_geometry(edit rng), edit rng) }
+  for _ in 0..geometry_count { compare(any_geometry(edit rng), pages_each, edit rng) }
   Console.print("They agree on {geometry_count * pages_each} pages.")
 }
