@@ -375,3 +375,21 @@ test "the strongest codes on each side of the vector code's limits are repaired"
     expect_repaired(codec, original, [count], edit rng)
   }
 }
+
+// Otherwise those scripts would try the portable code twice.
+test "the codes whose every remainder is tried by a script use the vector code" {
+  (size, check_bits, strength) = each(
+    (32, 9, 1),
+    (62, 9, 1),
+    (512, 13, 1),
+    (4094, 15, 1),
+    (32, 18, 2),
+    (61, 18, 2),
+    (125, 20, 2),
+    (60, 27, 3),
+  )
+  codec = Codec.new(geometry_of(8 * size, size, check_bits, []))
+  expect codec.engine is :vector(_)
+    and codec.check_bits == check_bits
+    and codec.strength == strength
+}
