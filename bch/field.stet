@@ -34,7 +34,11 @@ pub table primitive_polynomial(degree: Degree) -> u32 {
 }
 
 // The number of nonzero elements, which is also the most bits that a codeword can have.
-pub fn order_of(degree: Degree) -> Size { (1 << degree) - 1 }
+pub fn order_of(degree: Degree) -> Size {
+  claim result + 1 == 1 << degree, 15 <= result < 1 << max_degree, result % 2 == 1
+
+  (1 << degree) - 1
+}
 
 pub type Field {
   pub readonly degree: Degree,

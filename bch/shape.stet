@@ -3,6 +3,8 @@
 // A code that corrects t flips has a check bit for each root of its generator polynomial. The roots
 // are alpha^1 to alpha^2t and their repeated squares. That's `degree * t` roots at most, but strong
 // codes have fewer, so they're counted exactly.
+part proofs/shape
+
 import ./field { Degree, max_degree, min_degree, order_of }
 
 pub data Shape { degree: Degree, strength: Size, check_bits: Size }
@@ -18,6 +20,7 @@ pub fn strongest(data_bits: Size, room: Size) -> Shape {
     }
   }
 
+  proof no_strength_needs_no_bits(min_degree)
   var best = Shape { degree: min_degree, strength: 0, check_bits: 0 }
   for degree in min_degree..=max_degree {
     shape = strongest_in(degree, data_bits, room)
@@ -37,10 +40,13 @@ fn strongest_in(degree: Degree, data_bits: Size, room: Size) -> Shape {
   order = order_of(degree)
   limit = min(room, order - data_bits)
   var strength: Size = 0, check_bits: Size = 0
+  proof no_strength_needs_no_bits(degree)
   while 2 * (strength + 1) < order {
+    invariant check_bits == check_bits_for(degree, strength)
     decreases order - strength
 
     needed = check_bits + new_root_count(degree, 2 * strength + 1)
+    proof one_step_stronger(degree, strength, needed - check_bits)
     if needed > limit { break }
     (strength, check_bits) = (strength + 1, needed)
   }
@@ -59,11 +65,18 @@ fn strongest_in(degree: Degree, data_bits: Size, room: Size) -> Shape {
 // Returns how many roots a generator gains from alpha^exponent and its repeated squares. That's
 // none if a lower power of alpha is among them, since it has brought them all in already.
 pub fn new_root_count(degree: Degree, exponent: Int) -> Size {
+  require 0 < exponent < order_of(degree)
   claim result <= degree
+  claim is_new_root_count(degree, exponent, result)
 
+  proof squaring_comes_round(degree, exponent)
   order = order_of(degree)
   var squared = exponent
   for count in 1..degree {
+    invariant squared == square_of(degree, exponent, count - 1)
+    invariant every times in 1..count { square_of(degree, exponent, times) > exponent }
+
+    prove square_of(degree, exponent, count) == 2 * squared % order
     squared = 2 * squared % order
     if squared < exponent { return 0 }
     if squared == exponent { return count }
@@ -72,20 +85,27 @@ pub fn new_root_count(degree: Degree, exponent: Int) -> Size {
   degree  // Squaring any element this many times gives it back.
 }
 
-// Even powers of alpha are squares of lower ones, so each step of strength adds one odd power.
+// A code has a check bit for each power of alpha that's a root of its generator.
 pub spec fn check_bits_for(degree: Degree, strength: Int) -> Int {
-  if strength <= 0 { return 0 }
-  if 2 * strength > order_of(degree) { return order_of(degree) }  // Every power is a root.
-  check_bits_for(degree, strength - 1) + new_root_count(degree, 2 * strength - 1)
+  opaque
+
+  range_list(1, order_of(degree)).count(exponent => is_root(degree, strength, exponent))
 }
 
-proof fn stronger_codes_need_no_fewer_bits(degree: Degree, weaker: Int, stronger: Int) {
-  require 0 <= weaker <= stronger, 2 * stronger < order_of(degree)
-  claim check_bits_for(degree, weaker) <= check_bits_for(degree, stronger)
-  decreases stronger
+// This is the textbook's definition: a root, or one of its repeated squares, is among alpha^1 to
+// alpha^(2 * strength).
+spec fn is_root(degree: Degree, strength: Int, exponent: Int) -> Bool {
+  any times in 0..degree { square_of(degree, exponent, times) <= 2 * strength }
+}
 
-  if weaker < stronger {
-    stronger_codes_need_no_fewer_bits(degree, weaker, stronger - 1)
+// The exponent of alpha^exponent, once that's been squared this many times.
+spec fn square_of(degree: Degree, exponent: Int, times: Int) -> Int {
+  claim if 0 < exponent < order_of(degree) { 0 < result < order_of(degree) }
+
+  if times <= 0 {
+    exponent
+  } else {
+    2 * square_of(degree, exponent, times - 1) % order_of(degree)
   }
 }
 
