@@ -10,7 +10,7 @@ import ./bch/code { Code, Repair }
 import ./bch/field { Degree, max_degree, order_of }
 import ./bch/shape { check_bits_for, fits, strongest }
 import ./bch/vector/code as vector_code { VectorCode }
-import ./layout { Layout, unreserved_below }
+import ./layout { Layout, free_bytes, unreserved_below }
 import ./outcome
 
 pub type Outcome = outcome.Outcome
@@ -69,7 +69,7 @@ pub type Codec {
   engine: Engine,
   layout: Layout,
 }
-  claim every offset in @geometry.reserved { not @layout.is_free(offset) }
+  claim @layout.spare_size == @geometry.spare_size and @layout.reserved == @geometry.reserved
 
 // Builds the strongest code that fits, and its tables.
 pub fn Codec.new(take geometry: Geometry, arithmetic: Arithmetic = :vector) -> Codec
@@ -145,8 +145,22 @@ pub fn Codec.repair(self, edit page: [u8], edit spare: [u8]) -> Outcome fails Wr
     flips.should_rewrite == (4 * flips.in_worst_sector >= 3 * @strength)
   }
 
+  // The read follows from the page and the free bytes alone.
+  claim if succeeds {
+    repaired = @repaired(old page, free_bytes(old spare, @geometry.reserved))
+    result == repaired.0
+      and page == repaired.1
+      and free_bytes(spare, @geometry.reserved) == repaired.2
+  }
+
   @check_sizes(page, spare)
   @layout.edit_free_bytes(edit spare, (edit stream) => @repair_stream(edit page, edit stream))
+}
+
+// What repair_stream would return and leave. A claim can't call that, since it edits its arguments.
+fn Codec.repaired(self, page: [u8], stream: [u8]) -> (Outcome, List<u8>, List<u8>) {
+  var new_page = copy page, new_stream = copy stream
+  (@repair_stream(edit new_page, edit new_stream), new_page, new_stream)
 }
 
 fn Codec.repair_stream(self, edit page: [u8], edit stream: [u8]) -> Outcome {

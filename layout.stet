@@ -1,4 +1,7 @@
 // Which of a page's spare bytes are free for check bits. Nothing else writes to a spare area.
+must only panic explicitly
+
+part proofs/layout
 
 data Run { start: Size, end: Size } where start <= end
 
@@ -6,25 +9,25 @@ pub type Layout {
   // The stretches between reserved bytes, in order.
   runs: List<Run>,
   pub readonly free_size: Size,
+  pub readonly spare_size: ProofOnly<Size>,
+  pub readonly reserved: ProofOnly<List<Size>>,
 }
+  claim @free_size == unreserved_below(@spare_size, @reserved)
+  claim are_runs_below(@runs, @spare_size, @reserved)
 
 // The reserved offsets may be in any order, and may repeat.
 pub fn Layout.new(spare_size: Size, reserved: [Size]) -> Layout {
   require reserved.all(offset => offset < spare_size)
-  claim every offset in reserved { not result.is_free(offset) }
-  claim result.free_size == unreserved_below(spare_size, reserved)
+  claim result.spare_size == spare_size and result.reserved == reserved
 
   var runs = List<Run>(), free_size: Size = 0, start: Size = 0
   sorted = reserved.sorted()
   for at, offset in sorted {
     invariant start == if at == 0 { 0 } else { sorted[at - 1] + 1 }
     invariant free_size == unreserved_below(start, reserved)
+    invariant are_runs_below(runs, start, reserved)
 
-    // The prover can do without this, but it's why no run covers a reserved byte.
-    invariant every run in runs {
-      every other in reserved { other < run.start or run.end <= other }
-    }
-
+    prove reserved.has(offset)
     proof count_gap(start, max(start, offset), reserved)
     if start < offset {
       runs.push(Run { start, end: offset })
@@ -36,15 +39,26 @@ pub fn Layout.new(spare_size: Size, reserved: [Size]) -> Layout {
 
   proof count_gap(start, spare_size, reserved)
   if start < spare_size { runs.push(Run { start, end: spare_size }) }
-  Layout { runs, free_size: free_size + spare_size - start }
+  Layout {
+    runs,
+    free_size: free_size + spare_size - start,
+    spare_size: proof_only(spare_size),
+    reserved: proof_only(reserved),
+  }
 }
 
 // Lets `work` edit the free bytes of a spare area as one stream. They're only copied if there are
 // reserved bytes among them.
 pub inline fn Layout.edit_free_bytes<R>(self, edit spare: [u8], work: fn(edit [u8]) -> R) -> R {
-  claim every offset in 0..spare.size { @is_free(offset) or spare[offset] == (old spare)[offset] }
+  proved require spare.size == @spare_size
+  claim every offset in @reserved { spare.get(offset) == (old spare).get(offset) }
 
-  if @runs is [run] { return work(edit spare[run.start..run.end]) }
+  if @runs is [run] {
+    proof only_run(self, spare)
+    answer = work(edit spare[run.start..run.end])
+    proof only_run(self, spare)
+    return answer
+  }
 
   var stream = List.filled(@free_size, u8(0))
   @gather(spare, edit stream)
@@ -53,43 +67,72 @@ pub inline fn Layout.edit_free_bytes<R>(self, edit spare: [u8], work: fn(edit [u
   answer
 }
 
-// Copies the free bytes of a spare area, in order, to the start of `stream`.
+// Copies the free bytes of a spare area, in order, to `stream`.
 fn Layout.gather(self, spare: [u8], edit stream: [u8]) {
+  proved require spare.size == @spare_size, stream.size == @free_size
+  claim stream == free_bytes(spare, @reserved)
+
   var at: Size = 0
-  for run in @runs {
+  for index, run in @runs {
+    invariant at == unreserved_below(end_of(@runs, index), @reserved)
+    invariant at <= stream.size
+      and stream[..at] == free_below(end_of(@runs, index), spare, @reserved)
+
+    proof next_run(self, index, spare)
     next = at + run.end - run.start
     stream[at..next].copy_from(spare[run.start..run.end])
     at = next
   }
+
+  proof skip_reserved(end_of(@runs, @runs.size), spare.size, spare, @reserved)
 }
 
-// Copies the start of `stream` to the free bytes of a spare area, in order.
+// Copies `stream` to the free bytes of a spare area, in order.
 fn Layout.scatter(self, stream: [u8], edit spare: [u8]) {
-  claim every offset in 0..spare.size { @is_free(offset) or spare[offset] == (old spare)[offset] }
+  proved require spare.size == @spare_size, stream.size == @free_size
+  claim stream == free_bytes(spare, @reserved)
+  claim every offset in @reserved { spare.get(offset) == (old spare).get(offset) }
 
   var at: Size = 0
-  for run in @runs {
+  for index, run in @runs {
+    invariant at == unreserved_below(end_of(@runs, index), @reserved)
+    invariant at <= stream.size
+      and stream[..at] == free_below(end_of(@runs, index), spare, @reserved)
+    invariant every offset in @reserved { spare.get(offset) == (old spare).get(offset) }
+
+    spec before = spare
+    proof next_run(self, index, spare)
     next = at + run.end - run.start
     spare[run.start..run.end].copy_from(stream[at..next])
+    proof next_run(self, index, spare)
+    proof only_free_bytes_count(end_of(@runs, index), before, spare, @reserved)
     at = next
   }
+
+  proof skip_reserved(end_of(@runs, @runs.size), spare.size, spare, @reserved)
 }
 
-pub spec fn Layout.is_free(self, offset: Int) -> Bool {
-  any run in @runs { run.start <= offset < run.end }
+// The bytes of a spare area that aren't reserved, in order.
+pub spec fn free_bytes(spare: [u8], reserved: [Size]) -> [u8] {
+  free_below(spare.size, spare, reserved)
+}
+
+pub spec fn free_below(end: Int, spare: [u8], reserved: [Size]) -> [u8] {
+  claim if end <= spare.size { result.size == unreserved_below(end, reserved) }
+
+  if end <= 0 or end > spare.size { return [] }
+  before = free_below(end - 1, spare, reserved)
+  if is_reserved(end - 1, reserved) { before } else { before + [spare[end - 1]] }
 }
 
 // How many of the offsets below `end` aren't reserved.
 pub spec fn unreserved_below(end: Int, reserved: [Size]) -> Int {
+  claim 0 <= result <= max(end, 0)
+
   if end <= 0 { return 0 }
-  unreserved_below(end - 1, reserved)
-    + if reserved.any(offset => offset == end - 1) { 0 } else { 1 }
+  unreserved_below(end - 1, reserved) + if is_reserved(end - 1, reserved) { 0 } else { 1 }
 }
 
-proof fn count_gap(start: Int, end: Int, reserved: [Size]) {
-  require 0 <= start <= end, every offset in reserved { offset < start or end <= offset }
-  claim unreserved_below(end, reserved) == unreserved_below(start, reserved) + end - start
-  decreases end
-
-  if start < end { count_gap(start, end - 1, reserved) }
+pub spec fn is_reserved(offset: Int, reserved: [Size]) -> Bool {
+  any other in reserved { other == offset }
 }
