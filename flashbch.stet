@@ -6,8 +6,9 @@
 
 pub module
 
-import ./bch/code { Code, Repair }
+import ./bch/code { Code }
 import ./bch/field { Degree, max_degree, order_of }
+import ./bch/format { Format, Repair }
 import ./bch/shape { check_bits_for, fits, strongest }
 import ./bch/vector/code as vector_code { VectorCode }
 import ./layout { Layout, free_bytes, unreserved_below }
@@ -59,6 +60,13 @@ pub type Arithmetic =
 
 type Engine = vector(VectorCode) | portable(Code)
 
+spec fn Engine.format(self) -> Format {
+  match self {
+    :vector(code) => code.format
+    :portable(code) => code.format
+  }
+}
+
 // A codec never changes once it's built, so one can serve every page and thread.
 pub type Codec {
   pub readonly geometry: Geometry,
@@ -70,6 +78,9 @@ pub type Codec {
   layout: Layout,
 }
   claim @layout.spare_size == @geometry.spare_size and @layout.reserved == @geometry.reserved
+  claim @engine.format().sector_size == @geometry.sector_size
+  claim @engine.format().check_bits == @check_bits and @engine.format().strength == @strength
+  claim @engine.format().fits(@geometry.page_size, @layout.free_size)
 
 // Builds the strongest code that fits, and its tables.
 pub fn Codec.new(take geometry: Geometry, arithmetic: Arithmetic = :vector) -> Codec
@@ -159,11 +170,14 @@ pub fn Codec.repair(self, edit page: [u8], edit spare: [u8]) -> Outcome fails Wr
 
 // What repair_stream would return and leave. A claim can't call that, since it edits its arguments.
 fn Codec.repaired(self, page: [u8], stream: [u8]) -> (Outcome, List<u8>, List<u8>) {
+  proved require @engine.format().fits(page.size, stream.size)
+
   var new_page = copy page, new_stream = copy stream
   (@repair_stream(edit new_page, edit new_stream), new_page, new_stream)
 }
 
 fn Codec.repair_stream(self, edit page: [u8], edit stream: [u8]) -> Outcome {
+  proved require @engine.format().fits(page.size, stream.size)
   claim if result is :corrected(flips) | :erased(flips) {
     flips.should_rewrite == (4 * flips.in_worst_sector >= 3 * @strength)
   }

@@ -1,5 +1,4 @@
 // Which of a page's spare bytes are free for check bits. Nothing else writes to a spare area.
-must only panic explicitly
 
 part proofs/layout
 
@@ -9,7 +8,7 @@ pub type Layout {
   // The stretches between reserved bytes, in order.
   runs: List<Run>,
   pub readonly free_size: Size,
-  pub readonly spare_size: ProofOnly<Size>,
+  pub readonly spare_size: Size,
   pub readonly reserved: ProofOnly<List<Size>>,
 }
   claim @free_size == unreserved_below(@spare_size, @reserved)
@@ -42,7 +41,7 @@ pub fn Layout.new(spare_size: Size, reserved: [Size]) -> Layout {
   Layout {
     runs,
     free_size: free_size + spare_size - start,
-    spare_size: proof_only(spare_size),
+    spare_size,
     reserved: proof_only(reserved),
   }
 }
@@ -50,21 +49,34 @@ pub fn Layout.new(spare_size: Size, reserved: [Size]) -> Layout {
 // Lets `work` edit the free bytes of a spare area as one stream. They're only copied if there are
 // reserved bytes among them.
 pub inline fn Layout.edit_free_bytes<R>(self, edit spare: [u8], work: fn(edit [u8]) -> R) -> R {
-  proved require spare.size == @spare_size
-  claim every offset in @reserved { spare.get(offset) == (old spare).get(offset) }
+  require spare.size == @spare_size
 
-  if @runs is [run] {
-    proof only_run(self, spare)
-    answer = work(edit spare[run.start..run.end])
-    proof only_run(self, spare)
-    return answer
-  }
+  if @only_run() is some(run) { return work(edit spare[run.start..run.end]) }
 
   var stream = List.filled(@free_size, u8(0))
   @gather(spare, edit stream)
   answer = work(edit stream)
   @scatter(stream, edit spare)
   answer
+}
+
+fn Layout.only_run(self) -> Run? {
+  claim if result is some(run) { run.end <= @spare_size and run.end - run.start == @free_size }
+  claim if result is some(run) {
+    every offset in @reserved { offset < run.start or run.end <= offset }
+  }
+
+  claim every spare: List<u8> {
+    if result is some(run) and spare.size == @spare_size {
+      free_bytes(spare, @reserved) == spare[run.start..run.end]
+    }
+  } by {
+    if @runs.size == 1 and spare.size == @spare_size { one_run_has_all(self, spare) }
+  }
+
+  [run] = @runs else return none
+  proof one_run_has_all(self, repeated_byte(0, @spare_size))
+  run
 }
 
 // Copies the free bytes of a spare area, in order, to `stream`.

@@ -1,5 +1,5 @@
 // What a read of a whole page comes to, given what became of each sector.
-import ./bch/code { Repair }
+import ./bch/format { Repair, flips_in }
 
 pub type Outcome =
   // No bit was wrong.
@@ -59,8 +59,4 @@ pub fn summarize(sectors: [Repair?], rewrite_threshold: Size) -> Outcome {
   if not lost.is_empty() { return :unrecoverable(lost) }
   flips = Flips { total, in_worst_sector: worst, should_rewrite: worst >= rewrite_threshold }
   if is_blank { :erased(flips) } else if total > 0 { :corrected(flips) } else { :clean }
-}
-
-spec fn flips_in(sector: Repair?) -> Int {
-  if sector is some(repair) { repair.flips } else { 0 }
 }

@@ -1,35 +1,37 @@
 // A BCH code for the sectors of a page: it makes their check bits, and repairs them by those.
 //
-// A codeword is a sector followed by its check bits. Those are in a stream of bytes that all of a
-// page's sectors share.
+// The check bits are in a stream of bytes that all of a page's sectors share.
 import ./divider { Divider }
 import ./field { Field }
+import ./format {
+  Format, Repair, Stored, blank_means_all_ones, codeword_is_inside, flips_in, is_all_ones,
+  nothing_changed, record_grows, record_starts, word_of_ones,
+}
 import ./generator { generator }
 import ./locator { Locator }
 import ./shape { Shape }
-import ./stream { Writer, add_check_bits, flip_bit }
+import ./stream { Writer, add_check_bits }
 
-pub type Code { divider: Divider, locator: Locator, sector_size: Size, check_bits: Size }
-
-// `is_blank` says that all of the sector's bits are ones, once its flips are undone.
-pub data Repair { flips: Size, is_blank: Bool }
+pub type Code { divider: Divider, locator: Locator, pub readonly format: Format }
+  claim @locator.strength() == @format.strength
 
 pub fn Code.new(shape: Shape, sector_size: Size) -> Code {
   require shape.strength > 0
+  claim result.format == Format.new(shape, sector_size)
 
   divider = Divider.new(generator(shape), shape.check_bits)
   locator = Locator.new(Field.new(shape.degree), shape)
-  Code { divider, locator, sector_size, check_bits: shape.check_bits }
+  Code { divider, locator, format: Format.new(shape, sector_size) }
 }
 
 // Fills the stream with each sector's check bits.
 pub fn Code.encode(self, page: [u8], edit stream: [u8]) {
-  require @are_sizes_right(page, stream)
+  proved require @format.fits(page.size, stream.size)
 
-  remainders = @divider.remainders(page, @sector_size)
+  remainders = @divider.remainders(page, @format.sector_size)
   var writer = Writer.new()
   for remainder in remainders.chunks(@divider.width) {
-    writer.write(edit stream, @check_bits, k => remainder[k])
+    writer.write(edit stream, @format.check_bits, k => remainder[k])
   }
 
   writer.finish(edit stream)
@@ -38,49 +40,67 @@ pub fn Code.encode(self, page: [u8], edit stream: [u8]) {
 // Undoes the flips in each sector and its check bits. A sector that's found to have too many gets
 // none, and neither it nor its check bits are changed.
 pub fn Code.repair(self, edit page: [u8], edit stream: [u8]) -> List<Repair?> {
-  require @are_sizes_right(page, stream)
+  spec as_read = Stored { page: old page, stream: old stream }
 
-  var remainders = @divider.remainders(page, @sector_size)
-  List.filled_by(page.size / @sector_size, index => {
-    edit sector = page[index * @sector_size..][..@sector_size]
-    edit remainder = remainders[index * @divider.width..][..@check_bits.ceil_div(64)]
-    @repair_sector(edit sector, edit remainder, edit stream, index * @check_bits)
-  })
-}
+  proved require @format.fits(page.size, stream.size)
+  claim @format.is_record(result, as_read, Stored { page, stream })
 
-// Whether a page is whole sectors, and a stream has room for all of their check bits.
-fn Code.are_sizes_right(self, page: [u8], stream: [u8]) -> Bool {
-  page.size % @sector_size == 0 and page.size / @sector_size * @check_bits <= 8 * stream.size
+  var remainders = @divider.remainders(page, @format.sector_size)
+  var repairs = List<Repair?>.filled(page.size / @format.sector_size, none)
+  proof record_starts(@format, repairs, as_read)
+  for index in 0..repairs.size {
+    invariant @format.is_record(repairs, as_read, Stored { page, stream })
+    invariant every later in index..repairs.size { repairs[later] is none }
+
+    spec last = Stored { page, stream }
+    edit remainder = remainders[index * @divider.width..][..@format.check_bits.ceil_div(64)]
+    repair = @repair_sector(index, edit remainder, edit page, edit stream)
+    proof record_grows(@format, repairs, index, repair, as_read, last, Stored { page, stream })
+    repairs[index] = repair
+  }
+
+  repairs
 }
 
 fn Code.repair_sector(
   self,
-  edit sector: [u8],
+  index: Size,
   edit remainder: [u64],
+  edit page: [u8],
   edit stream: [u8],
-  first_check_bit: Size,
 ) -> Repair? {
-  if not add_check_bits(edit remainder, stream, first_check_bit, @check_bits) {
-    return Repair { flips: 0, is_blank: is_blank(sector) }
+  spec before = Stored { page: old page, stream: old stream }
+
+  proved require @format.fits(page.size, stream.size), index < page.size / @format.sector_size
+  claim @format.is_only_change(index, before, Stored { page, stream })
+  claim flips_in(result) == @format.changed_in(index, before, Stored { page, stream })
+  claim flips_in(result) <= @format.strength
+  claim if result is some(repair) { repair.is_blank == @format.is_blank(index, page) }
+
+  proof codeword_is_inside(@format, index, page.size, stream.size)
+  proof nothing_changed(@format, index, before)
+  Format { sector_size, check_bits, .. } = @format
+  var flips: Size = 0
+  if add_check_bits(edit remainder, stream, index * check_bits, check_bits) {
+    places = try @locator.locate(remainder, @format.length())
+    @format.flip(index, places, edit page, edit stream)
+    flips = places.size
   }
 
-  data_bits = 8 * sector.size
-  places = try @locator.locate(remainder, data_bits + @check_bits)
-  for place in places {
-    if place < data_bits {
-      flip_bit(edit sector, place)
-    } else {
-      flip_bit(edit stream, first_check_bit + place - data_bits)
-    }
-  }
-
-  Repair { flips: places.size, is_blank: is_blank(sector) }
+  proof blank_means_all_ones(@format, index, page)
+  Repair { flips, is_blank: is_blank(page[index * sector_size..][..sector_size]) }
 }
 
 // This stops at the first word that has any data in it.
 fn is_blank(sector: [u8]) -> Bool {
+  claim result == is_all_ones(sector)
+
   odd_bytes = sector.size % 8
-  for at in odd_bytes..sector.size - 7 by 8 {
+  for word in 0..sector.size / 8 {
+    invariant every before in odd_bytes..odd_bytes + 8 * word { sector[before] == 0xff }
+
+    at = odd_bytes + 8 * word
+    proof word_of_ones(sector, at)
     if sector.load_le64(at) != u64.max_value() { return false }
   }
 

@@ -1,6 +1,7 @@
 import random
 import ./plain
 import ./shape { strongest }
+import ./stream { flip_bit }
 
 fn erased_stream(shape: Shape, sector_count: Size) -> List<u8> {
   List.filled((sector_count * shape.check_bits).ceil_div(8), u8(0xff))

@@ -1,24 +1,38 @@
 // Works out which bits of a codeword were flipped, from the remainder that they leave.
 import ./field { Element, Field }
+import ./format { Place, are_places }
 import ./roots
 import ./shape { Shape }
 import ./syndromes { Evaluator }
 
 pub type Locator { field: Field, evaluator: Evaluator }
 
+pub spec fn Locator.strength(self) -> Int { @evaluator.strength }
+
 pub fn Locator.new(take field: Field, shape: Shape) -> Locator {
+  claim result.strength() == shape.strength
+
   Locator { evaluator: Evaluator.new(field, shape), field }
 }
 
 // Returns the places of the flipped bits in a codeword of `length` bits, counted from its start, or
 // none if no set of flips within the code's strength leaves this remainder.
-pub fn Locator.locate(self, remainder: [u64], length: Size) -> List<Size>? {
+pub fn Locator.locate(self, remainder: [u64], length: Size) -> List<Place>? {
+  claim if result is some(places) { are_places(places, length) and places.size <= @strength() }
+
   var locations = try error_polynomial(@field, @evaluator.syndromes(@field, remainder))
   if not roots.solve(@field, edit locations) { return none }
 
   // A flip at x^p has the location alpha^p. Most codewords are too short to have every p.
-  var places = List<Size>()
-  for location in locations { places.push(try Size.of(length - 1 - @field.log(location))) }
+  var places = List<Place>()
+  for location in locations {
+    place = try Place.of(length - 1 - @field.log(location))
+
+    // The roots are all different, but that's only tested, and the count of flips rests on it.
+    if places.has(place) { return none }
+    places.push(place)
+  }
+
   places
 }
 
@@ -28,6 +42,8 @@ pub fn Locator.locate(self, remainder: [u64], length: Size) -> List<Size>? {
 // This is the Berlekamp-Massey algorithm, which finds the shortest recurrence that gives the
 // syndromes. In a binary code, every second step would change nothing, and is left out.
 fn error_polynomial(field: Field, syndromes: [Element]) -> List<Element>? {
+  claim if result is some(polynomial) { polynomial.size <= syndromes.size / 2 }
+
   strength = syndromes.size / 2
   var recurrence = List.filled(strength + 1, Element(0)), length = 0
   recurrence[0] = 1

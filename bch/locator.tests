@@ -18,6 +18,8 @@ fn flip_remainders(shape: Shape, length: Size) -> List<List<u64>> {
   remainders.reversed()
 }
 
+fn in_order(places: [Place]) -> List<Size> { places.sorted().map(place => Size(place)) }
+
 // The reference is a table of every set of flips that the code promises to correct.
 test "for every possible remainder, it finds the one small set of flips that leaves it, if any" {
   (data_bits, room) = each((8, 4), (7, 8), (16, 10), (8, 15), (16, 15), (40, 12))
@@ -35,7 +37,7 @@ test "for every possible remainder, it finds the one small set of flips that lea
 
   locator = Locator.new(Field.new(shape.degree), shape)
   for remainder in 0..1 << shape.check_bits {
-    found = locator.locate([u64(remainder)], length).map(places => places.sorted())
+    found = locator.locate([u64(remainder)], length).map(places => in_order(places))
     expect found == explanations.get(u64(remainder))
   }
 }
@@ -54,6 +56,6 @@ test "it finds any flips within a larger code's strength" (bytes: u8, room: u8, 
       for k, word in remainders[place] { remainder[k] ^= word }
     }
 
-    expect locator.locate(remainder, length).map(found => found.sorted()) == places.sorted()
+    expect locator.locate(remainder, length).map(found => in_order(found)) == places.sorted()
   }
 }

@@ -3,7 +3,19 @@
 // A sector's check bits needn't start or end at a byte's edge. They're its remainder, inverted as
 // the sector is, so an erased sector has erased check bits.
 
-pub fn flip_bit(edit bytes: [u8], bit: Size) { bytes[bit / 8] ^= u8(1) << (bit % 8) }
+pub spec fn bit_at(bytes: [u8], bit: Int) -> Bool {
+  0 <= bit < 8 * bytes.size and has_bit(bytes[bit / 8], bit % 8)
+}
+
+pub inline fn flip_bit(edit bytes: [u8], bit: Size) {
+  require bit / 8 < bytes.size
+  claim every at in 0..bytes.size { at == bit / 8 or bytes[at] == (old bytes)[at] }
+  claim every other in 0..8 * bytes.size {
+    (bit_at(bytes, other) != bit_at(old bytes, other)) == (other == bit)
+  }
+
+  bytes[bit / 8] ^= u8(1) << (bit % 8)
+}
 
 // Adds a sector's check bits to its remainder. That makes it the whole codeword's remainder, which
 // only flips leave. Returns whether there are any.

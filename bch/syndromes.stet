@@ -13,7 +13,7 @@ const lanes = 8
 const rows_per_block = 16 * 16
 
 pub type Evaluator {
-  strength: Size,
+  pub readonly strength: Size,
   // Each row has the values of a remainder that has just that nibble, in its last word.
   rows: List<[Element; lanes]>,
   // For each odd power, what a value is multiplied by when its word is one further from the end.
@@ -21,6 +21,8 @@ pub type Evaluator {
 }
 
 pub fn Evaluator.new(field: Field, shape: Shape) -> Evaluator {
+  claim result.strength == shape.strength
+
   var rows = List.filled(shape.strength.ceil_div(lanes) * rows_per_block, [Element(0); lanes])
   var word_steps = List<Logarithm>()
   for i in 0..shape.strength {
@@ -43,6 +45,8 @@ pub fn Evaluator.new(field: Field, shape: Shape) -> Evaluator {
 
 // The remainder has to have just the words that its check bits need.
 pub fn Evaluator.syndromes(self, field: Field, remainder: [u64]) -> List<Element> {
+  claim result.size == 2 * @strength
+
   var sums = List.filled(@strength.round_up(lanes), Element(0))
   for index, word in remainder {
     if index > 0 {

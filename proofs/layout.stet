@@ -69,7 +69,7 @@ proof fn next_run(layout: Layout, index: Int, spare: [u8]) {
   count_grows(run.end, spare.size, layout.reserved)
 }
 
-proof fn only_run(layout: Layout, spare: [u8]) {
+proof fn one_run_has_all(layout: Layout, spare: [u8]) {
   require layout.runs.size == 1, spare.size == layout.spare_size
 
   spec run = layout.runs[0]

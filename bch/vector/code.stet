@@ -4,7 +4,7 @@
 // A scan divides each sector by the generator, which is all that a clean one needs. For one that
 // has flips, a quick guess is checked against the remainder, and only if that fails is there a
 // search.
-import ../code { Repair }
+import ../format { Format, Repair }
 import ../generator { generator }
 import ../shape { Shape }
 import ../stream { Writer, flip_bit }
@@ -22,8 +22,7 @@ import ./words { Words, add, either, is_zero, no_words }
 const batch_size = 16
 
 pub type VectorCode {
-  sector_size: Size,
-  check_bits: Size,
+  pub readonly format: Format,
   // A one for each check bit, in as many vectors as a remainder has.
   check_masks: List<Words>,
   logarithms: Logarithms,
@@ -44,6 +43,7 @@ pub fn covers(shape: Shape) -> Bool {
 
 pub fn VectorCode.new(shape: Shape, sector_size: Size) -> VectorCode {
   require shape.strength > 0, covers(shape), sector_size > 0
+  claim result.format == Format.new(shape, sector_size)
 
   field = SmallField.new(shape.degree)
   multipliers = Multipliers.new(field)
@@ -52,8 +52,7 @@ pub fn VectorCode.new(shape: Shape, sector_size: Size) -> VectorCode {
   for bit in 0..shape.check_bits { check_masks[bit / 512][bit / 64 % 8] |= u64(1) << (bit % 64) }
 
   VectorCode {
-    sector_size,
-    check_bits: shape.check_bits,
+    format: Format.new(shape, sector_size),
     check_masks,
     divider,
     evaluator: Evaluator.new(field, shape),
@@ -69,7 +68,7 @@ pub fn VectorCode.new(shape: Shape, sector_size: Size) -> VectorCode {
 pub fn VectorCode.encode(self, page: [u8], edit stream: [u8]) {
   var writer = Writer.new()
   @divider.divide_each(page, (_, remainder, _) => {
-    writer.write(edit stream, @check_bits, k => remainder[k / 8][k % 8])
+    writer.write(edit stream, @format.check_bits, k => remainder[k / 8][k % 8])
   })
 
   writer.finish(edit stream)
@@ -90,7 +89,7 @@ pub fn VectorCode.scan(self, page: [u8], stream: [u8]) -> Scan {
   var scan = Scan { is_blank: true, damaged: [], remainders: [] }
   reader = Reader.new(stream)
   @divider.divide_each(page, (index, remainder, is_erased) => {
-    (first_bit, masks) = (index * @check_bits, @check_masks[..remainder.size])
+    (first_bit, masks) = (index * @format.check_bits, @check_masks[..remainder.size])
 
     // With the check bits added in, it's the whole codeword's remainder, which only flips leave.
     var any_bits = no_words
@@ -116,7 +115,7 @@ pub fn VectorCode.scan(self, page: [u8], stream: [u8]) -> Scan {
   scan
 }
 
-inline fn VectorCode.sector_count(self, page: [u8]) -> Size { page.size / @sector_size }
+inline fn VectorCode.sector_count(self, page: [u8]) -> Size { page.size / @format.sector_size }
 
 // Undoes the flips that a scan of the same page found. A sector that has too many gets none, and
 // neither it nor its check bits are changed.
@@ -126,11 +125,14 @@ pub simd fn VectorCode.repair(
   edit page: [u8],
   edit stream: [u8],
 ) -> List<Repair?> {
-  var repairs = List.filled_by(page.size / @sector_size, index => {
-    some(Repair { flips: 0, is_blank: is_blank(page[index * @sector_size..][..@sector_size]) })
+  var repairs = List.filled_by(page.size / @format.sector_size, index => {
+    some(Repair {
+      flips: 0,
+      is_blank: is_blank(page[index * @format.sector_size..][..@format.sector_size]),
+    })
   })
 
-  (data_bits, stride) = (8 * @sector_size, @check_masks.size)
+  (data_bits, stride) = (8 * @format.sector_size, @check_masks.size)
   var places = [u16(0); max_terms]
   var guessed: Remainder = [no_words; max_words / 8]
   var scratch = Scratch.new()
@@ -156,12 +158,12 @@ pub simd fn VectorCode.repair(
         continue
       }
 
-    edit sector = page[index * @sector_size..][..@sector_size]
+    edit sector = page[index * @format.sector_size..][..@format.sector_size]
     for place in places[..count] {
       if place < data_bits {
         flip_bit(edit sector, place)
       } else {
-        flip_bit(edit stream, index * @check_bits + place - data_bits)
+        flip_bit(edit stream, index * @format.check_bits + place - data_bits)
       }
     }
 
@@ -180,7 +182,7 @@ inline fn VectorCode.check(
   edit places: [u16],
   edit guessed: Remainder,
 ) -> Size? {
-  data_bits = 8 * @sector_size
+  data_bits = 8 * @format.sector_size
   count = guess.count
   for k, power in guess.powers[..count] {
     places[k] = try @place_of(power)
@@ -220,5 +222,5 @@ fn VectorCode.search(self, remainder: [Words], edit places: [u16], edit scratch:
 
 // Most codewords are too short to have every power of x.
 inline fn VectorCode.place_of(self, power: Int) -> u16? {
-  u16.of(8 * @sector_size + @check_bits - 1 - power)
+  u16.of(8 * @format.sector_size + @format.check_bits - 1 - power)
 }
