@@ -7,6 +7,13 @@ pub spec fn bit_at(bytes: [u8], bit: Int) -> Bool {
   0 <= bit < 8 * bytes.size and has_bit(bytes[bit / 8], bit % 8)
 }
 
+pub inline fn is_set(bytes: [u8], bit: Size) -> Bool {
+  require bit / 8 < bytes.size
+  claim result == bit_at(bytes, bit)
+
+  (bytes[bit / 8] >> (bit % 8)) & 1 == 1
+}
+
 pub inline fn flip_bit(edit bytes: [u8], bit: Size) {
   require bit / 8 < bytes.size
   claim every at in 0..bytes.size { at == bit / 8 or bytes[at] == (old bytes)[at] }

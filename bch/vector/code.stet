@@ -4,10 +4,13 @@
 // A scan divides each sector by the generator, which is all that a clean one needs. For one that
 // has flips, a quick guess is checked against the remainder, and only if that fails is there a
 // search.
-import ../format { Format, Repair }
+import ../format {
+  Format, Place, Repair, Stored, are_places, blank_means_all_ones, codeword_is_inside, flips_in,
+  is_all_ones, nothing_changed, record_grows, record_starts,
+}
 import ../generator { generator }
 import ../shape { Shape }
-import ../stream { Writer, flip_bit }
+import ../stream { Writer, bit_at, flip_bit, is_set }
 import ./check_bits { Reader }
 import ./divider { Divider, Remainder, is_blank, max_check_bits, max_words }
 import ./guesser { Guess, Guesser, no_start }
@@ -33,6 +36,8 @@ pub type VectorCode {
   solver: Solver,
   root_finder: RootFinder,
 }
+  claim @solver.strength == @format.strength and @guesser.strength == @format.strength
+  claim @divider.sector_size == @format.sector_size
 
 pub fn covers(shape: Shape) -> Bool {
   shape.degree <= max_degree
@@ -83,12 +88,26 @@ pub type Scan {
   remainders: List<Words>,
 }
 
+// Whether a scan could be of a page with this many sectors.
+pub spec fn Scan.fits(self, sector_count: Int) -> Bool {
+  every i, index in @damaged {
+    index < sector_count and every earlier in 0..i { @damaged[earlier] < index }
+  }
+}
+
 pub fn Scan.has_flips(self) -> Bool { not @damaged.is_empty() }
 
 pub fn VectorCode.scan(self, page: [u8], stream: [u8]) -> Scan {
+  proved require @format.fits(page.size, stream.size)
+  claim result.fits(page.size / @format.sector_size)
+  claim result.has_flips() or result.is_blank == is_all_ones(page)
+
   var scan = Scan { is_blank: true, damaged: [], remainders: [] }
   reader = Reader.new(stream)
   @divider.divide_each(page, (index, remainder, is_erased) => {
+    invariant scan.fits(index)
+    invariant scan.has_flips() or scan.is_blank == is_all_ones(page[..index * @format.sector_size])
+
     (first_bit, masks) = (index * @format.check_bits, @check_masks[..remainder.size])
 
     // With the check bits added in, it's the whole codeword's remainder, which only flips leave.
@@ -125,20 +144,28 @@ pub simd fn VectorCode.repair(
   edit page: [u8],
   edit stream: [u8],
 ) -> List<Repair?> {
-  var repairs = List.filled_by(page.size / @format.sector_size, index => {
-    some(Repair {
-      flips: 0,
-      is_blank: is_blank(page[index * @format.sector_size..][..@format.sector_size]),
-    })
+  spec as_read = Stored { page: old page, stream: old stream }
+
+  proved require @format.fits(page.size, stream.size), scan.fits(page.size / @format.sector_size)
+  claim @format.is_record(result, as_read, Stored { page, stream })
+
+  var repairs = List.filled_by(@sector_count(page), index => {
+    some(Repair { flips: 0, is_blank: @is_blank(index, page) })
   })
 
-  (data_bits, stride) = (8 * @format.sector_size, @check_masks.size)
-  var places = [u16(0); max_terms]
+  proof record_starts(@format, repairs, as_read)
+  stride = @check_masks.size
+  var places = [Place(0); max_terms]
   var guessed: Remainder = [no_words; max_words / 8]
   var scratch = Scratch.new()
   var groups = [Group(0); batch_size], starts = [no_start; batch_size]
   var guesses = [Guess { count: 0, powers: [0; 4] }; batch_size]
   for i, index in scan.damaged {
+    invariant @format.is_record(repairs, as_read, Stored { page, stream })
+    invariant every later in i..scan.damaged.size { flips_in(repairs[scan.damaged[later]]) == 0 }
+    invariant every guess in guesses { guess.count <= @format.strength }
+    invariant every start in starts { @guesser.can_finish(start) }
+
     // A guess is a long chain of lookups. Each stage is done for a batch of sectors at once, so
     // that their lookups overlap, and so that no branch has to wait for one.
     if i % batch_size == 0 {
@@ -152,25 +179,30 @@ pub simd fn VectorCode.repair(
     }
 
     remainder = scan.remainders[i * stride..][..stride]
-    count = @check(guesses[i % batch_size], remainder, edit places, edit guessed)
-      else @search(remainder, edit places, edit scratch) else {
-        repairs[index] = none
-        continue
-      }
+    found = @check(guesses[i % batch_size], remainder, edit places, edit guessed)
+      else @search(remainder, edit places, edit scratch)
 
-    edit sector = page[index * @format.sector_size..][..@format.sector_size]
-    for place in places[..count] {
-      if place < data_bits {
-        flip_bit(edit sector, place)
-      } else {
-        flip_bit(edit stream, index * @format.check_bits + place - data_bits)
-      }
+    spec last = Stored { page, stream }
+    proof nothing_changed(@format, index, last)
+    var repair: Repair? = none
+    if found is some(count) {
+      @format.flip(index, places[..count], edit page, edit stream)
+      repair = Repair { flips: count, is_blank: @is_blank(index, page) }
     }
 
-    repairs[index] = Repair { flips: count, is_blank: is_blank(sector) }
+    proof record_grows(@format, repairs, index, repair, as_read, last, Stored { page, stream })
+    repairs[index] = repair
   }
 
   repairs
+}
+
+inline fn VectorCode.is_blank(self, index: Size, page: [u8]) -> Bool {
+  proved require index < page.size / @format.sector_size
+  claim result == @format.is_blank(index, page)
+
+  proof blank_means_all_ones(@format, index, page)
+  is_blank(page[index * @format.sector_size..][..@format.sector_size])
 }
 
 // Finds the places of a few flips, and returns how many there are. A guess only stands if those
@@ -179,16 +211,24 @@ inline fn VectorCode.check(
   self,
   guess: Guess,
   remainder: [Words],
-  edit places: [u16],
+  edit places: [Place; max_terms],
   edit guessed: Remainder,
 ) -> Size? {
+  claim if result is some(count) {
+    count == guess.count and are_places(places[..count], @format.length())
+  }
+
   data_bits = 8 * @format.sector_size
   count = guess.count
   for k, power in guess.powers[..count] {
-    places[k] = try @place_of(power)
-    for earlier in guess.powers[..k] {
-      if earlier == power { return none }
+    invariant are_places(places[..k], @format.length())
+
+    place = try @place_of(power)
+    for earlier in places[..k] {
+      if earlier == place { return none }
     }
+
+    places[k] = place
   }
 
   @divider.divide_flips(places[..count], edit guessed)
@@ -204,23 +244,42 @@ inline fn VectorCode.check(
 }
 
 // Finds the places of any flips within the strength, and returns how many there are.
-fn VectorCode.search(self, remainder: [Words], edit places: [u16], edit scratch: Scratch) -> Size? {
+simd fn VectorCode.search(
+  self,
+  remainder: [Words],
+  edit places: [Place; max_terms],
+  edit scratch: Scratch,
+) -> Size? {
+  claim if result is some(count) {
+    count <= min(@format.strength, max_terms) and are_places(places[..count], @format.length())
+  }
+
   var terms: Terms = [0; 2 * max_terms]
   @evaluator.store_all(remainder, edit terms)
   count = try @solver.solve(@multipliers, edit terms)
 
   // A flip at x^p has the location alpha^p, which is a root of the error polynomial.
-  edit found = places[..count]
+  var all_powers = [u16(0); max_terms]
+  edit powers = all_powers[..count]
   polynomial = terms[..2 * (count + 1)]
-  if not @root_finder.solve(@logarithms, @multipliers, polynomial, edit found, edit scratch) {
+  if not @root_finder.solve(@logarithms, @multipliers, polynomial, edit powers, edit scratch) {
     return none
   }
 
-  for edit power in found { power = try @place_of(power) }
+  // The roots are all different, but that's only tested, and the count of flips rests on it.
+  var seen = [u8(0); (1 << max_degree) / 8]
+  for k, power in powers {
+    invariant are_places(places[..k], @format.length())
+    invariant every earlier in 0..k { bit_at(seen, places[earlier]) }
+
+    place = try @place_of(power)
+    if is_set(seen, place) { return none }
+    flip_bit(edit seen, place)
+    places[k] = place
+  }
+
   count
 }
 
 // Most codewords are too short to have every power of x.
-inline fn VectorCode.place_of(self, power: Int) -> u16? {
-  u16.of(8 * @format.sector_size + @format.check_bits - 1 - power)
-}
+inline fn VectorCode.place_of(self, power: u16) -> Place? { Place.of(@format.length() - 1 - power) }

@@ -9,6 +9,7 @@
 // Remainders are just as bch/divider.stet gives them.
 import masks { bitmask_x64 }
 import cpu/simd512 { clmul_hl_x4, clmul_lh_x4, clmul_ll_x4, permute2_u64x8 }
+import ../format { Place, is_all_ones, word_of_ones }
 import ./words { Words, add, add3, inverse_of, no_words, repeat_lane, shift_down }
 
 // The pass takes this many bytes at a time.
@@ -27,7 +28,7 @@ pub const max_check_bits = 64 * (max_words - 1) - 1
 pub type Remainder = [Words; max_words / 8]
 
 pub type Divider {
-  sector_size: Size,
+  pub readonly sector_size: Size,
   // The vectors in a row, which has a lane for each of the generator's words.
   row_size: Size,
   // Whether a row's last lane is free. Its words are then zero, so it adds up a b.
@@ -45,6 +46,7 @@ pub type Divider {
 
 pub fn Divider.new(generator: [u64], sector_size: Size) -> Divider {
   require 0 < generator.size < max_words, sector_size > 0
+  claim result.sector_size == sector_size
 
   needed = if generator.size == 4 { 1 } else { generator.size / 4 + 1 }
   row_size = row_sizes.first_where(size => size >= needed) else panic("the last size fits any")
@@ -97,7 +99,7 @@ pub fn Divider.remainder_size(self) -> Size { @row_size.ceil_div(2) }
 
 // Visits each sector's index, its remainder times x^check_bits, and whether it's blank. The
 // remainder is padded with zeros, to at most `max_words`.
-pub inline fn Divider.divide_each(self, sectors: [u8], visit: fn(Size, [Words], Bool)) {
+pub inline fn Divider.divide_each(self, sectors: [u8], visit: fn(Int, [Words], Bool)) {
   match @row_size {
     1 if @has_free_lane => divide_each_by<1, 1>(self, sectors, visit)
     1 => divide_each_by<1, 0>(self, sectors, visit)
@@ -114,10 +116,12 @@ pub inline fn Divider.divide_each(self, sectors: [u8], visit: fn(Size, [Words], 
 simd fn divide_each_by<n, free_lanes>(
   divider: Divider,
   sectors: [u8],
-  visit: fn(Size, [Words], Bool),
+  visit: fn(Int, [Words], Bool),
 ) {
   var rest = sectors, remainder = [no_words; (n + 1) / 2]
   for index in 0..sectors.size / divider.sector_size {
+    invariant rest == sectors[index * divider.sector_size..]
+
     is_erased = is_blank(rest[..divider.sector_size])
     if is_erased {
       for i in 0..(n + 1) / 2 { remainder[i] = no_words }
@@ -132,15 +136,38 @@ simd fn divide_each_by<n, free_lanes>(
 
 // Whether all of a sector's bits are ones. This nearly always stops at once if they aren't.
 pub inline fn is_blank(sector: [u8]) -> Bool {
+  claim result == is_all_ones(sector)
+
   if sector.size < 2 * block_size { return sector.all(byte => byte == 0xff) }
+  proof word_of_ones(sector, 0)
   if sector.load_le64(0) != u64.max_value() { return false }
 
-  for at in 0..sector.size by 2 * block_size {
-    blocks = sector[min(at, sector.size - 2 * block_size)..][..2 * block_size]
-    if bitmask_x64(k => (blocks[k] & blocks[block_size + k]) != 0xff) != 0 { return false }
+  for pair in 0..sector.size.ceil_div(2 * block_size) {
+    invariant every at in 0..min(2 * block_size * pair, sector.size) { sector[at] == 0xff }
+
+    start = min(2 * block_size * pair, sector.size - 2 * block_size)
+    if not are_two_blocks_blank(sector, start) { return false }
   }
 
   true
+}
+
+inline fn are_two_blocks_blank(sector: [u8], start: Size) -> Bool {
+  require start + 2 * block_size <= sector.size
+  claim result == every at in start..start + 2 * block_size { sector[at] == 0xff }
+
+  blocks = sector[start..][..2 * block_size]
+  unerased = bitmask_x64(k => (blocks[k] & blocks[block_size + k]) != 0xff)
+  prove every k in 0..64 {
+    has_bit(unerased, k) == (blocks[k] != 0xff or blocks[block_size + k] != 0xff)
+  }
+
+  prove every at in start..start + 2 * block_size {
+    sector[at] == 0xff or has_bit(unerased, (at - start) % block_size)
+  }
+
+  prove unerased == 0 or has_bit(unerased, unerased.trailing_zeros())
+  unerased == 0
 }
 
 // Divides the first of the sectors.
@@ -199,7 +226,7 @@ inline fn add_block<n, free_lanes>(
 
 // Works out what flips at these places in a sector add to its remainder. Any places that are past
 // its end are left out.
-pub inline fn Divider.divide_flips(self, places: [u16], edit remainder: Remainder) {
+pub inline fn Divider.divide_flips(self, places: [Place], edit remainder: Remainder) {
   match @row_size {
     1 => divide_flips_by_rows<1>(self, places, edit remainder)
     2 => divide_flips_by_rows<2>(self, places, edit remainder)
@@ -215,7 +242,7 @@ pub inline fn Divider.divide_flips(self, places: [u16], edit remainder: Remainde
 // Each pair of words that has just one bit set. Loading one is quicker than making it in a vector.
 const single_bits = List.filled_by(2 * 128, i => u64(Int(i % 2 == i / 128)) << (i / 2 % 64))
 
-simd fn divide_flips_by_rows<n>(divider: Divider, places: [u16], edit remainder: Remainder) {
+simd fn divide_flips_by_rows<n>(divider: Divider, places: [Place], edit remainder: Remainder) {
   var sums = [no_words; n]
   for place in places {
     if place >= 8 * divider.sector_size { continue }

@@ -43,7 +43,7 @@ test "flips leave what a sector with just those would" (size: u8, room: u16, see
   var rng = random.new(seed), sector = List.filled(Int(size) + 1, u8(0xff))
   check_bits = room % max_check_bits + 1
   divider = Divider.new(any_generator(check_bits, edit rng), sector.size)
-  places = List.filled_by(4, _ => u16(rng.below(9 * sector.size)))
+  places = List.filled_by(4, _ => Place(rng.below(9 * sector.size)))
   for place in places {
     if place < 8 * sector.size { sector[place / 8] ^= u8(1) << (place % 8) }
   }

@@ -15,10 +15,10 @@ type Log = Int
 const margin = 32
 
 // The flips would be at x to the first `count` of these powers.
-pub data Guess { count: Size, powers: [u16; 4] }
+pub data Guess { count: Size, powers: [u16; 4] } where count <= 4
 
 pub type Guesser {
-  strength: Size,
+  pub readonly strength: Size,
   degree: Degree,
   order: Size,
   // For the logarithm of each c, these have that of 1 + c, that of a y for which y^2 + y = c, and
@@ -27,8 +27,12 @@ pub type Guesser {
   quadratic_roots: List<u16>,
   cubic_roots: List<u16>,
 }
+  claim @strength > 0
 
 pub fn Guesser.new(field: SmallField, strength: Size) -> Guesser {
+  require strength > 0
+  claim result.strength == strength
+
   (degree, order) = (field.degree, field.order)
   var successors = List.filled(order + 2 * margin, u16(0))
   var quadratic_roots = copy successors, cubic_roots = copy successors
@@ -66,7 +70,18 @@ pub type Start {
 
 pub const no_start = Start { kind: :one, s1: 0, s3: 0, s5: 0, d3: 0, b: 0 }
 
+// A start never leads to more flips than the strength.
+pub spec fn Guesser.can_finish(self, start: Start) -> Bool {
+  match start.kind {
+    :one => true
+    :two => @strength >= 2
+    :more => @strength >= 4
+  }
+}
+
 pub inline fn Guesser.start(self, logs: Logarithms, group: Group) -> Start {
+  claim @can_finish(result)
+
   (s1, s3) = (logs.of(syndrome(group, 0)), logs.of(syndrome(group, 1)))
   (s5, s7) = (logs.of(syndrome(group, 2)), logs.of(syndrome(group, 3)))
   (d3, d5, d7) = (@add(s3, 3 * s1), @add(s5, 5 * s1), @add(s7, 7 * s1))
@@ -78,6 +93,9 @@ pub inline fn Guesser.start(self, logs: Logarithms, group: Group) -> Start {
 }
 
 pub inline fn Guesser.finish(self, start: Start) -> Guess {
+  proved require @can_finish(start)
+  claim result.count <= @strength
+
   Start { kind, s1, s3, s5, d3, b } = start
   match kind {
     :one => Guess { count: 1, powers: [u16(s1), 0, 0, 0] }

@@ -48,10 +48,11 @@ fn bytes_by(byte: fn(Int) -> u8) -> ByteVector {
 const run_from_terms = bytes_by(k => u8(16 * (k / 16) + 2 * (k % 8) + k / 8 % 2))
 const terms_from_run = bytes_by(k => byte_in_run(k / 2, k % 2))
 
-pub type Solver { strength: Size, squaring: Matrix }
+pub type Solver { pub readonly strength: Size, squaring: Matrix }
 
 pub fn Solver.new(field: SmallField, strength: Size) -> Solver {
   require strength < max_terms
+  claim result.strength == strength
 
   Solver { strength, squaring: matrix_of(field, element => field.multiply(element, element)) }
 }
@@ -59,6 +60,8 @@ pub fn Solver.new(field: SmallField, strength: Size) -> Solver {
 // Replaces the odd syndromes with the error polynomial, from its highest power down, and returns
 // its degree. Returns none if that would be more than the strength.
 pub fn Solver.solve(self, multipliers: Multipliers, edit terms: Terms) -> Size? {
+  claim if result is some(degree) { degree <= @strength }
+
   match @strength / 32 {
     0 => solve_in_runs<1>(self, multipliers, edit terms)
     1 => solve_in_runs<2>(self, multipliers, edit terms)
@@ -69,6 +72,8 @@ pub fn Solver.solve(self, multipliers: Multipliers, edit terms: Terms) -> Size? 
 }
 
 simd fn solve_in_runs<n>(solver: Solver, multipliers: Multipliers, edit terms: Terms) -> Size? {
+  claim if result is some(degree) { degree <= solver.strength }
+
   var errors = [[u8(0); 64]; n], recurrence = [[u8(0); 64]; n], length: Size = 0
   for i in 0..n {
     var bytes = [u8(0); 64]
@@ -82,6 +87,8 @@ simd fn solve_in_runs<n>(solver: Solver, multipliers: Multipliers, edit terms: T
   (recurrence[0], earlier[0]) = (power_of_x(0), power_of_x(1))
 
   for step in 0..solver.strength {
+    invariant length <= solver.strength
+
     first = Element(errors[0][0]) | (Element(errors[0][8]) << 8)
     if first != 0 {
       error = multiplier(multipliers, first)
