@@ -8,11 +8,11 @@ pub module
 
 import ./bch/code { Code }
 import ./bch/field { Degree, max_degree, order_of }
-import ./bch/format { Format, Repair }
+import ./bch/format { Format, Repair, Snapshot, bits_apart, no_bits_apart }
 import ./bch/shape { check_bits_for, fits, strongest }
 import ./bch/vector/code as vector_code { VectorCode }
-import ./layout { Layout, free_bytes, unreserved_below }
-import ./outcome
+import ./layout { Layout, free_bytes, only_free_bytes_differ, unreserved_below }
+import ./outcome { is_account }
 
 pub type Outcome = outcome.Outcome
 pub type Flips = outcome.Flips
@@ -80,7 +80,7 @@ pub type Codec {
   claim @layout.spare_size == @geometry.spare_size and @layout.reserved == @geometry.reserved
   claim @engine.format().sector_size == @geometry.sector_size
   claim @engine.format().check_bits == @check_bits and @engine.format().strength == @strength
-  claim @engine.format().fits(@geometry.page_size, @layout.free_size)
+  claim @engine.format().fits(@geometry.page_size, @layout.free_size) and @geometry.page_size > 0
 
 // Builds the strongest code that fits, and its tables.
 pub fn Codec.new(take geometry: Geometry, arithmetic: Arithmetic = :vector) -> Codec
@@ -149,11 +149,32 @@ pub fn Codec.encode(self, page: [u8], edit spare: [u8]) fails WrongSize {
 // A sector with more flips than the strength is nearly always found to be unrecoverable by a strong
 // code, but no BCH code can promise that: it may be taken for other data that has few flips.
 pub fn Codec.repair(self, edit page: [u8], edit spare: [u8]) -> Outcome fails WrongSize {
+  spec as_read = Snapshot { page: old page, stream: free_bytes(old spare, @geometry.reserved) }
+
   claim fails == (page.size != @geometry.page_size or spare.size != @geometry.spare_size)
   claim if fails { page == old page and spare == old spare }
   claim every offset in @geometry.reserved { spare.get(offset) == (old spare).get(offset) }
   claim if succeeds and result is :corrected(flips) | :erased(flips) {
     flips.should_rewrite == (4 * flips.in_worst_sector >= 3 * @strength)
+  }
+
+  // No sector has more bits changed than the strength, and one that's named as lost has none. The
+  // worst sector's count is the most that any had changed.
+  claim if succeeds {
+    as_left = Snapshot { page, stream: free_bytes(spare, @geometry.reserved) }
+    is_account(result, @engine.format(), as_read, as_left)
+  }
+
+  // The count is of the very bits that were changed, and a read that counts none changes none.
+  claim if succeeds and result is :corrected(flips) | :erased(flips) {
+    flips.total == bits_apart(old page, page) + bits_apart(old spare, spare)
+  }
+
+  claim if succeeds and result is :clean { page == old page and spare == old spare }
+
+  // Nobody is told that a page is erased if it has any data left in it.
+  claim if succeeds and result is not :unrecoverable(_) {
+    (result is :erased(_)) == page.all(byte => byte == 0xff)
   }
 
   // The read follows from the page and the free bytes alone.
@@ -165,36 +186,52 @@ pub fn Codec.repair(self, edit page: [u8], edit spare: [u8]) -> Outcome fails Wr
   }
 
   @check_sizes(page, spare)
-  @layout.edit_free_bytes(edit spare, (edit stream) => @repair_stream(edit page, edit stream))
+  answer =
+    @layout.edit_free_bytes(edit spare, (edit stream) => @repair_stream(edit page, edit stream))
+
+  proof only_free_bytes_differ(spare.size, old spare, spare, @geometry.reserved)
+  proof no_bits_apart(old page, page)
+  proof no_bits_apart(old spare, spare)
+  answer
 }
 
 // What repair_stream would return and leave. A claim can't call that, since it edits its arguments.
 fn Codec.repaired(self, page: [u8], stream: [u8]) -> (Outcome, List<u8>, List<u8>) {
-  proved require @engine.format().fits(page.size, stream.size)
+  proved require page.size == @geometry.page_size, stream.size == @layout.free_size
 
   var new_page = copy page, new_stream = copy stream
   (@repair_stream(edit new_page, edit new_stream), new_page, new_stream)
 }
 
 fn Codec.repair_stream(self, edit page: [u8], edit stream: [u8]) -> Outcome {
-  proved require @engine.format().fits(page.size, stream.size)
+  spec as_read = Snapshot { page: old page, stream: old stream }
+
+  proved require page.size == @geometry.page_size, stream.size == @layout.free_size
+  claim is_account(result, @engine.format(), as_read, Snapshot { page, stream })
   claim if result is :corrected(flips) | :erased(flips) {
     flips.should_rewrite == (4 * flips.in_worst_sector >= 3 * @strength)
   }
 
   threshold = @rewrite_threshold()
-  match @engine {
-    :portable(code) => outcome.summarize(code.repair(edit page, edit stream), threshold)
+  repairs = match @engine {
+    :portable(code) => code.repair(edit page, edit stream)
     :vector(code) => {
       scan = code.scan(page, stream)
-      if scan.has_flips() {
-        outcome.summarize(code.repair(scan, edit page, edit stream), threshold)
-      } else {
+      if not scan.has_flips() {
         // With no flips to tell its sectors apart, the page counts as one.
-        outcome.summarize([some(Repair { flips: 0, is_blank: scan.is_blank })], threshold)
+        whole = outcome.summarize([some(Repair { flips: 0, is_blank: scan.is_blank })], threshold)
+        proof outcome.no_flips_is_account(whole, @engine.format(), as_read)
+        return whole
       }
+
+      code.repair(scan, edit page, edit stream)
     }
   }
+
+  summary = outcome.summarize(repairs, threshold)
+  spec as_left = Snapshot { page, stream }
+  proof outcome.summary_is_account(summary, repairs, threshold, @engine.format(), as_read, as_left)
+  summary
 }
 
 // A rewrite is advised once any sector has this many flips: three quarters of the strength, rounded

@@ -2,6 +2,8 @@
 
 part proofs/layout
 
+import ./bch/format { bits_apart, bytes_add_up, no_bits_apart }
+
 data Run { start: Size, end: Size } where start <= end
 
 pub type Layout {

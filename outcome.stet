@@ -1,5 +1,10 @@
 // What a read of a whole page comes to, given what became of each sector.
-import ./bch/format { Repair, flips_in }
+part proofs/outcome
+
+import ./bch/format {
+  Format, Repair, Snapshot, bits_apart, flips_in, is_all_ones, nothing_changed, record_adds_up,
+  record_finds_blanks,
+}
 
 pub type Outcome =
   // No bit was wrong.
@@ -28,7 +33,8 @@ pub fn summarize(sectors: [Repair?], rewrite_threshold: Size) -> Outcome {
   claim if result is :clean { sectors.all(sector => flips_in(sector) == 0) }
   claim if result is :corrected(flips) { flips.total > 0 }
   claim if result is :unrecoverable(lost) {
-    every index in 0..sectors.size { lost.has(index) == (sectors[index] is none) }
+    (every index in 0..sectors.size { lost.has(index) == (sectors[index] is none) })
+      and every index in lost { index < sectors.size }
   }
 
   claim if result is :corrected(flips) | :erased(flips) {
@@ -59,4 +65,31 @@ pub fn summarize(sectors: [Repair?], rewrite_threshold: Size) -> Outcome {
   if not lost.is_empty() { return :unrecoverable(lost) }
   flips = Flips { total, in_worst_sector: worst, should_rewrite: worst >= rewrite_threshold }
   if is_blank { :erased(flips) } else if total > 0 { :corrected(flips) } else { :clean }
+}
+
+// Whether an outcome tells just what was done to a page and its check bits.
+pub spec fn is_account(
+  outcome: Outcome,
+  format: Format,
+  before: Snapshot,
+  after: Snapshot,
+) -> Bool {
+  count = before.page.size / format.sector_size
+  total = bits_apart(before.page, after.page) + bits_apart(before.stream, after.stream)
+  (every index in 0..count { format.changed_in(index, before, after) <= format.strength })
+    and match outcome {
+      :clean => total == 0 and not is_all_ones(after.page)
+      :corrected(flips) | :erased(flips) => flips.total == total
+        and (every index in 0..count {
+          format.changed_in(index, before, after) <= flips.in_worst_sector
+        })
+        and (any index in 0..count {
+          format.changed_in(index, before, after) == flips.in_worst_sector
+        })
+        and (outcome is :erased(_)) == is_all_ones(after.page)
+        and (outcome is :erased(_) or total > 0)
+      :unrecoverable(lost) => lost.size > 0 and every index in lost {
+        index < count and format.changed_in(index, before, after) == 0
+      }
+    }
 }

@@ -4,7 +4,7 @@
 import ./divider { Divider }
 import ./field { Field }
 import ./format {
-  Format, Repair, Stored, blank_means_all_ones, codeword_is_inside, flips_in, is_all_ones,
+  Format, Repair, Snapshot, blank_means_all_ones, codeword_is_inside, flips_in, is_all_ones,
   nothing_changed, record_grows, record_starts, word_of_ones,
 }
 import ./generator { generator }
@@ -40,22 +40,22 @@ pub fn Code.encode(self, page: [u8], edit stream: [u8]) {
 // Undoes the flips in each sector and its check bits. A sector that's found to have too many gets
 // none, and neither it nor its check bits are changed.
 pub fn Code.repair(self, edit page: [u8], edit stream: [u8]) -> List<Repair?> {
-  spec as_read = Stored { page: old page, stream: old stream }
+  spec as_read = Snapshot { page: old page, stream: old stream }
 
   proved require @format.fits(page.size, stream.size)
-  claim @format.is_record(result, as_read, Stored { page, stream })
+  claim @format.is_record(result, as_read, Snapshot { page, stream })
 
   var remainders = @divider.remainders(page, @format.sector_size)
   var repairs = List<Repair?>.filled(page.size / @format.sector_size, none)
   proof record_starts(@format, repairs, as_read)
   for index in 0..repairs.size {
-    invariant @format.is_record(repairs, as_read, Stored { page, stream })
+    invariant @format.is_record(repairs, as_read, Snapshot { page, stream })
     invariant every later in index..repairs.size { repairs[later] is none }
 
-    spec last = Stored { page, stream }
+    spec last = Snapshot { page, stream }
     edit remainder = remainders[index * @divider.width..][..@format.check_bits.ceil_div(64)]
     repair = @repair_sector(index, edit remainder, edit page, edit stream)
-    proof record_grows(@format, repairs, index, repair, as_read, last, Stored { page, stream })
+    proof record_grows(@format, repairs, index, repair, as_read, last, Snapshot { page, stream })
     repairs[index] = repair
   }
 
@@ -69,11 +69,11 @@ fn Code.repair_sector(
   edit page: [u8],
   edit stream: [u8],
 ) -> Repair? {
-  spec before = Stored { page: old page, stream: old stream }
+  spec before = Snapshot { page: old page, stream: old stream }
 
   proved require @format.fits(page.size, stream.size), index < page.size / @format.sector_size
-  claim @format.is_only_change(index, before, Stored { page, stream })
-  claim flips_in(result) == @format.changed_in(index, before, Stored { page, stream })
+  claim @format.is_only_change(index, before, Snapshot { page, stream })
+  claim flips_in(result) == @format.changed_in(index, before, Snapshot { page, stream })
   claim flips_in(result) <= @format.strength
   claim if result is some(repair) { repair.is_blank == @format.is_blank(index, page) }
 

@@ -29,38 +29,38 @@ pub inline fn Format.length(self) -> Size { 8 * @sector_size + @check_bits }
 
 // Flips some places in one sector's codeword.
 pub inline fn Format.flip(self, index: Size, places: [Place], edit page: [u8], edit stream: [u8]) {
-  spec before = Stored { page: old page, stream: old stream }
+  spec before = Snapshot { page: old page, stream: old stream }
 
   proved require @fits(page.size, stream.size), index < page.size / @sector_size
   proved require are_places(places, @length())
-  claim @changed_in(index, before, Stored { page, stream }) == places.size
-  claim @is_only_change(index, before, Stored { page, stream })
+  claim @changed_in(index, before, Snapshot { page, stream }) == places.size
+  claim @is_only_change(index, before, Snapshot { page, stream })
 
   proof codeword_is_inside(self, index, page.size, stream.size)
   proof nothing_changed(self, index, before)
   data_bits = 8 * @sector_size
   for done, place in places {
-    invariant @changed_in(index, before, Stored { page, stream }) == done
-    invariant @is_only_change(index, before, Stored { page, stream })
+    invariant @changed_in(index, before, Snapshot { page, stream }) == done
+    invariant @is_only_change(index, before, Snapshot { page, stream })
     invariant every later in done..places.size {
-      @bit_of(index, places[later], Stored { page, stream })
+      @bit_of(index, places[later], Snapshot { page, stream })
         == @bit_of(index, places[later], before)
     }
 
-    spec last = Stored { page, stream }
+    spec last = Snapshot { page, stream }
     if place < data_bits {
       flip_bit(edit page, index * data_bits + place)
     } else {
       flip_bit(edit stream, index * @check_bits + place - data_bits)
     }
 
-    proof one_more_flip(self, index, place, before, last, Stored { page, stream })
+    proof one_more_flip(self, index, place, before, last, Snapshot { page, stream })
   }
 }
 
 // The rest of this module defines the words that claims about a repair use.
 
-pub spec data Stored { page: List<u8>, stream: List<u8> }
+pub spec data Snapshot { page: List<u8>, stream: List<u8> }
 
 // Whether a page is whole sectors, and a stream has room for all of their check bits.
 pub spec fn Format.fits(self, page_size: Int, stream_size: Int) -> Bool {
@@ -77,8 +77,12 @@ pub spec fn changed_bits(before: [u8], after: [u8], start: Int, end: Int) -> Int
   range_list(start, end).count(bit => bit_at(before, bit) != bit_at(after, bit))
 }
 
+pub spec fn bits_apart(before: [u8], after: [u8]) -> Int {
+  changed_bits(before, after, 0, 8 * before.size)
+}
+
 // How many bits differ in a sector and its check bits.
-pub spec fn Format.changed_in(self, index: Int, before: Stored, after: Stored) -> Int {
+pub spec fn Format.changed_in(self, index: Int, before: Snapshot, after: Snapshot) -> Int {
   opaque
 
   claim result >= 0
@@ -104,7 +108,7 @@ pub spec fn flips_in(sector: Repair?) -> Int {
 }
 
 // Whether each sector's entry tells just what was done to it, and nothing else was done.
-pub spec fn Format.is_record(self, sectors: [Repair?], before: Stored, after: Stored) -> Bool {
+pub spec fn Format.is_record(self, sectors: [Repair?], before: Snapshot, after: Snapshot) -> Bool {
   opaque
 
   @fits(before.page.size, before.stream.size)

@@ -88,3 +88,20 @@ pub proof fn only_free_bytes_count(end: Int, a: [u8], b: [u8], reserved: [Size])
 
   if end > 0 { only_free_bytes_count(end - 1, a, b, reserved) }
 }
+
+// If the reserved bytes are the same, then all that differs is in the free ones.
+pub proof fn only_free_bytes_differ(end: Int, a: [u8], b: [u8], reserved: [Size]) {
+  require 0 <= end <= a.size, a.size == b.size
+  require every offset in reserved { a.get(offset) == b.get(offset) }
+  claim bits_apart(free_below(end, a, reserved), free_below(end, b, reserved))
+    == bits_apart(a[..end], b[..end])
+  decreases end
+
+  if end == 0 { return }
+  last = end - 1
+  only_free_bytes_differ(last, a, b, reserved)
+  prove a[..end] == a[..last] + [a[last]] and b[..end] == b[..last] + [b[last]]
+  bytes_add_up(a[..last], b[..last], a[last], b[last])
+  bytes_add_up(free_below(last, a, reserved), free_below(last, b, reserved), a[last], b[last])
+  no_bits_apart([a[last]], [b[last]])
+}

@@ -1,7 +1,7 @@
 // Why flipping bits in one codeword changes just those, and how a record of repairs grows.
 part of format
 
-spec fn Format.bit_of(self, index: Int, place: Int, stored: Stored) -> Bool {
+spec fn Format.bit_of(self, index: Int, place: Int, stored: Snapshot) -> Bool {
   if place < 8 * @sector_size {
     bit_at(stored.page, index * (8 * @sector_size) + place)
   } else {
@@ -10,7 +10,7 @@ spec fn Format.bit_of(self, index: Int, place: Int, stored: Stored) -> Bool {
 }
 
 // Whether nothing differs outside a sector and its check bits.
-pub spec fn Format.is_only_change(self, index: Int, before: Stored, after: Stored) -> Bool {
+pub spec fn Format.is_only_change(self, index: Int, before: Snapshot, after: Snapshot) -> Bool {
   after.page.size == before.page.size
     and after.stream.size == before.stream.size
     and (every at in 0..after.page.size {
@@ -28,7 +28,7 @@ pub proof fn codeword_is_inside(format: Format, index: Int, page_size: Int, stre
   claim 0 <= index * format.check_bits <= 8 * stream_size - format.check_bits
 }
 
-pub proof fn nothing_changed(format: Format, index: Int, stored: Stored) {
+pub proof fn nothing_changed(format: Format, index: Int, stored: Snapshot) {
   claim format.changed_in(index, stored, stored) == 0
 
   unfold format.changed_in(index, stored, stored)
@@ -44,9 +44,9 @@ proof fn one_more_flip(
   format: Format,
   index: Int,
   place: Int,
-  first: Stored,
-  last: Stored,
-  now: Stored,
+  first: Snapshot,
+  last: Snapshot,
+  now: Snapshot,
 ) {
   spec data_bits = 8 * format.sector_size
 
@@ -87,7 +87,7 @@ proof fn one_more_bit(first: [u8], last: [u8], now: [u8], start: Int, end: Int, 
 }
 
 // A record can start with every sector as it was read, or as lost.
-pub proof fn record_starts(format: Format, sectors: [Repair?], stored: Stored) {
+pub proof fn record_starts(format: Format, sectors: [Repair?], stored: Snapshot) {
   require format.fits(stored.page.size, stored.stream.size)
   require sectors.size == stored.page.size / format.sector_size
   require every index, sector in sectors {
@@ -111,9 +111,9 @@ pub proof fn record_grows(
   sectors: [Repair?],
   index: Int,
   entry: Repair?,
-  first: Stored,
-  last: Stored,
-  now: Stored,
+  first: Snapshot,
+  last: Snapshot,
+  now: Snapshot,
 ) {
   require format.is_record(sectors, first, last), 0 <= index < sectors.size
   require flips_in(sectors[index]) == 0, format.is_only_change(index, last, now)
@@ -137,7 +137,13 @@ pub proof fn record_grows(
   unfold format.is_record(sectors.with_item_at(index, entry), first, now)
 }
 
-proof fn change_is_whole(format: Format, index: Int, first: Stored, last: Stored, now: Stored) {
+proof fn change_is_whole(
+  format: Format,
+  index: Int,
+  first: Snapshot,
+  last: Snapshot,
+  now: Snapshot,
+) {
   require format.changed_in(index, first, last) == 0
   claim format.changed_in(index, first, now) == format.changed_in(index, last, now)
 
@@ -154,9 +160,9 @@ proof fn others_are_left(
   format: Format,
   index: Int,
   other: Int,
-  first: Stored,
-  last: Stored,
-  now: Stored,
+  first: Snapshot,
+  last: Snapshot,
+  now: Snapshot,
 ) {
   require format.fits(last.page.size, last.stream.size), format.is_only_change(index, last, now)
   require 0 <= other < last.page.size / format.sector_size, other != index
@@ -212,4 +218,112 @@ pub proof fn blank_means_all_ones(format: Format, index: Int, page: [u8]) {
 pub proof fn word_of_ones(bytes: [u8], at: Int) {
   require 0 <= at <= bytes.size - 8
   claim (bytes.load_le64(at) == u64.max_value()) == every k in at..at + 8 { bytes[k] == 0xff }
+}
+
+pub proof fn record_adds_up(format: Format, sectors: [Repair?], before: Snapshot, after: Snapshot) {
+  require format.is_record(sectors, before, after)
+  claim sectors.sum(sector => flips_in(sector))
+    == bits_apart(before.page, after.page) + bits_apart(before.stream, after.stream)
+
+  unfold format.is_record(sectors, before, after)
+  first_sectors_add_up(format, sectors, sectors.size, before, after)
+  used = sectors.size * format.check_bits
+  ranges_add_up(before.stream, after.stream, used, 8 * before.stream.size)
+  prove changed_bits(before.stream, after.stream, used, 8 * before.stream.size) == 0
+  prove sectors.size * (8 * format.sector_size) == 8 * before.page.size
+}
+
+proof fn first_sectors_add_up(
+  format: Format,
+  sectors: [Repair?],
+  count: Int,
+  before: Snapshot,
+  after: Snapshot,
+) {
+  require 0 <= count <= sectors.size
+  require every index, sector in sectors {
+    flips_in(sector) == format.changed_in(index, before, after)
+  }
+
+  claim sectors[..count].sum(sector => flips_in(sector))
+    == changed_bits(before.page, after.page, 0, count * (8 * format.sector_size))
+      + changed_bits(before.stream, after.stream, 0, count * format.check_bits)
+  decreases count
+
+  if count == 0 { return }
+  first_sectors_add_up(format, sectors, count - 1, before, after)
+  unfold format.changed_in(count - 1, before, after)
+  (data_bits, check_bits) = (8 * format.sector_size, format.check_bits)
+  ranges_add_up(before.page, after.page, (count - 1) * data_bits, count * data_bits)
+  ranges_add_up(before.stream, after.stream, (count - 1) * check_bits, count * check_bits)
+}
+
+pub proof fn ranges_add_up(before: [u8], after: [u8], middle: Int, end: Int) {
+  require 0 <= middle <= end
+  claim changed_bits(before, after, 0, end)
+    == changed_bits(before, after, 0, middle) + changed_bits(before, after, middle, end)
+}
+
+pub proof fn record_finds_blanks(
+  format: Format,
+  sectors: [Repair?],
+  before: Snapshot,
+  after: Snapshot,
+) {
+  require format.is_record(sectors, before, after), every sector in sectors { sector is not none }
+  claim is_all_ones(after.page)
+    == every sector in sectors { sector is some(repair) and repair.is_blank }
+
+  unfold format.is_record(sectors, before, after)
+  prove every index in 0..sectors.size {
+    if is_all_ones(after.page) { format.is_blank(index, after.page) }
+  } by {
+    blank_means_all_ones(format, index, after.page)
+  }
+
+  prove every at in 0..after.page.size {
+    at / format.sector_size < sectors.size
+      and if format.is_blank(at / format.sector_size, after.page) { after.page[at] == 0xff }
+  } by {
+    unfold format.is_blank(at / format.sector_size, after.page)
+  }
+}
+
+pub proof fn no_bits_apart(before: [u8], after: [u8]) {
+  require before.size == after.size
+  claim (bits_apart(before, after) == 0) == (before == after)
+
+  if bits_apart(before, after) > 0 { return }
+  prove every at in 0..before.size { before[at] == after[at] } by {
+    prove every k in 0..8 { has_bit(before[at], k) == has_bit(after[at], k) } by {
+      prove range_list(0, 8 * before.size)[8 * at + k] == 8 * at + k
+      prove bit_at(before, 8 * at + k) == bit_at(after, 8 * at + k)
+    }
+
+    same_bits_make_same_byte(before[at], after[at])
+  }
+}
+
+proof fn same_bits_make_same_byte(a: u8, b: u8) {
+  claim if every k in 0..8 { has_bit(a, k) == has_bit(b, k) } { a == b } by bits
+}
+
+// One more byte on each side adds what differs between those two.
+pub proof fn bytes_add_up(before: [u8], after: [u8], was: u8, now: u8) {
+  require before.size == after.size
+  claim bits_apart(before + [was], after + [now])
+    == bits_apart(before, after) + bits_apart([was], [now])
+
+  (longer_before, longer_after, end) = (before + [was], after + [now], 8 * before.size)
+  ranges_add_up(longer_before, longer_after, end, end + 8)
+  prove every bit in 0..end {
+    bit_at(longer_before, bit) == bit_at(before, bit)
+      and bit_at(longer_after, bit) == bit_at(after, bit)
+  }
+
+  prove changed_bits(longer_before, longer_after, 0, end) == bits_apart(before, after)
+  prove every count in 0..9 {
+    changed_bits(longer_before, longer_after, end, end + count)
+      == changed_bits([was], [now], 0, count)
+  }
 }

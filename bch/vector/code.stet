@@ -5,7 +5,7 @@
 // has flips, a quick guess is checked against the remainder, and only if that fails is there a
 // search.
 import ../format {
-  Format, Place, Repair, Stored, are_places, blank_means_all_ones, codeword_is_inside, flips_in,
+  Format, Place, Repair, Snapshot, are_places, blank_means_all_ones, codeword_is_inside, flips_in,
   is_all_ones, nothing_changed, record_grows, record_starts,
 }
 import ../generator { generator }
@@ -144,10 +144,10 @@ pub simd fn VectorCode.repair(
   edit page: [u8],
   edit stream: [u8],
 ) -> List<Repair?> {
-  spec as_read = Stored { page: old page, stream: old stream }
+  spec as_read = Snapshot { page: old page, stream: old stream }
 
   proved require @format.fits(page.size, stream.size), scan.fits(page.size / @format.sector_size)
-  claim @format.is_record(result, as_read, Stored { page, stream })
+  claim @format.is_record(result, as_read, Snapshot { page, stream })
 
   var repairs = List.filled_by(@sector_count(page), index => {
     some(Repair { flips: 0, is_blank: @is_blank(index, page) })
@@ -161,7 +161,7 @@ pub simd fn VectorCode.repair(
   var groups = [Group(0); batch_size], starts = [no_start; batch_size]
   var guesses = [Guess { count: 0, powers: [0; 4] }; batch_size]
   for i, index in scan.damaged {
-    invariant @format.is_record(repairs, as_read, Stored { page, stream })
+    invariant @format.is_record(repairs, as_read, Snapshot { page, stream })
     invariant every later in i..scan.damaged.size { flips_in(repairs[scan.damaged[later]]) == 0 }
     invariant every guess in guesses { guess.count <= @format.strength }
     invariant every start in starts { @guesser.can_finish(start) }
@@ -182,7 +182,7 @@ pub simd fn VectorCode.repair(
     found = @check(guesses[i % batch_size], remainder, edit places, edit guessed)
       else @search(remainder, edit places, edit scratch)
 
-    spec last = Stored { page, stream }
+    spec last = Snapshot { page, stream }
     proof nothing_changed(@format, index, last)
     var repair: Repair? = none
     if found is some(count) {
@@ -190,7 +190,7 @@ pub simd fn VectorCode.repair(
       repair = Repair { flips: count, is_blank: @is_blank(index, page) }
     }
 
-    proof record_grows(@format, repairs, index, repair, as_read, last, Stored { page, stream })
+    proof record_grows(@format, repairs, index, repair, as_read, last, Snapshot { page, stream })
     repairs[index] = repair
   }
 
