@@ -8,7 +8,7 @@ pub module
 
 import ./bch/code { Code }
 import ./bch/field { Degree, max_degree, order_of }
-import ./bch/format { Format, Repair, Snapshot, bits_apart, no_bits_apart }
+import ./bch/format { Format, Repair, Snapshot, bits_apart, no_bits_apart, record_adds_up }
 import ./bch/shape { check_bits_for, fits, strongest }
 import ./bch/vector/code as vector_code { VectorCode }
 import ./layout { Layout, free_bytes, only_free_bytes_differ, unreserved_below }
@@ -228,8 +228,9 @@ fn Codec.repair_stream(self, edit page: [u8], edit stream: [u8]) -> Outcome {
     }
   }
 
-  summary = outcome.summarize(repairs, threshold)
   spec as_left = Snapshot { page, stream }
+  proof record_adds_up(@engine.format(), repairs, as_read, as_left)
+  summary = outcome.summarize(repairs, threshold)
   proof outcome.summary_is_account(summary, repairs, threshold, @engine.format(), as_read, as_left)
   summary
 }

@@ -1,4 +1,5 @@
 // Which of a page's spare bytes are free for check bits. Nothing else writes to a spare area.
+must only panic explicitly
 
 part proofs/layout
 

@@ -1,4 +1,6 @@
 // What a read of a whole page comes to, given what became of each sector.
+must only panic explicitly
+
 part proofs/outcome
 
 import ./bch/format {
@@ -28,6 +30,7 @@ pub data Flips {
 
 // Each sector has its repair, or none if it was beyond repair.
 pub fn summarize(sectors: [Repair?], rewrite_threshold: Size) -> Outcome {
+  proved require sectors.sum(sector => flips_in(sector)) <= 1 << 56
   claim (result is :unrecoverable(_)) == sectors.any(sector => sector is none)
   claim (result is :erased(_)) == sectors.all(sector => sector is some(repair) and repair.is_blank)
   claim if result is :clean { sectors.all(sector => flips_in(sector) == 0) }

@@ -1,6 +1,8 @@
 // A BCH code for the sectors of a page: it makes their check bits, and repairs them by those.
 //
 // The check bits are in a stream of bytes that all of a page's sectors share.
+must only panic explicitly
+
 import ./divider { Divider }
 import ./field { Field }
 import ./format {
@@ -14,9 +16,10 @@ import ./stream { Writer, add_check_bits }
 
 pub type Code { divider: Divider, locator: Locator, pub readonly format: Format }
   claim @locator.strength() == @format.strength
+  claim @format.check_bits.ceil_div(64) <= @divider.width <= @format.check_bits
 
 pub fn Code.new(shape: Shape, sector_size: Size) -> Code {
-  require shape.strength > 0
+  require shape.strength > 0, 0 < sector_size < 1 << 17
   claim result.format == Format.new(shape, sector_size)
 
   divider = Divider.new(generator(shape), shape.check_bits)
@@ -30,7 +33,10 @@ pub fn Code.encode(self, page: [u8], edit stream: [u8]) {
 
   remainders = @divider.remainders(page, @format.sector_size)
   var writer = Writer.new()
-  for remainder in remainders.chunks(@divider.width) {
+  for index in 0..page.size / @format.sector_size {
+    invariant writer.position() == index * @format.check_bits
+
+    remainder = remainders[index * @divider.width..][..@divider.width]
     writer.write(edit stream, @format.check_bits, k => remainder[k])
   }
 
@@ -72,6 +78,7 @@ fn Code.repair_sector(
   spec before = Snapshot { page: old page, stream: old stream }
 
   proved require @format.fits(page.size, stream.size), index < page.size / @format.sector_size
+  proved require remainder.size == @format.check_bits.ceil_div(64)
   claim @format.is_only_change(index, before, Snapshot { page, stream })
   claim flips_in(result) == @format.changed_in(index, before, Snapshot { page, stream })
   claim flips_in(result) <= @format.strength

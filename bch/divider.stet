@@ -4,6 +4,9 @@
 // A sector is read from bit 0 of byte 0, which is its highest power, and each bit is inverted. So
 // an erased sector is the polynomial 0, which is a codeword of every code. A remainder is in the
 // same order, from bit 0 of word 0, and is padded with zeros.
+must only panic explicitly
+
+import ./format { CheckBits }
 
 // There's a row for each value of each of a word's eight bytes.
 const row_count = 8 * 256
@@ -14,8 +17,12 @@ pub type Divider {
   // Each row is the remainder of a word that has just that byte.
   rows: List<u64>,
 }
+  claim 0 < @width <= 1 << 14 and @rows.size == row_count * @width
 
-pub fn Divider.new(generator: [u64], check_bits: Size) -> Divider {
+pub fn Divider.new(generator: [u64], check_bits: CheckBits) -> Divider {
+  require generator.size >= check_bits.ceil_div(64)
+  claim check_bits.ceil_div(64) <= result.width <= check_bits
+
   words = check_bits.ceil_div(64)
   width = padded_width(words)
   var rows = List.filled(row_count * width, u64(0))
@@ -51,6 +58,9 @@ pub fn Divider.new(generator: [u64], check_bits: Size) -> Divider {
 
 // Rounds a number of words up to a width that has its own loop, or else to whole cache lines.
 fn padded_width(words: Size) -> Size {
+  require 0 < words <= 1 << 14
+  claim words <= result < 2 * words and result <= 1 << 14
+
   [1, 2, 4, 8, 16, 32].first_where(width => width >= words) else words.round_up(8)
 }
 
@@ -64,6 +74,8 @@ fn drop_first_bit(edit words: [u64]) {
 // Returns the remainder of each sector times x^check_bits, end to end.
 pub fn Divider.remainders(self, sectors: [u8], sector_size: Size) -> List<u64> {
   require sector_size > 0, sectors.size % sector_size == 0
+  proved require sectors.size / sector_size * @width <= 1 << 56
+  claim result.size == sectors.size / sector_size * @width
 
   count = sectors.size / sector_size
   var remainders = List.filled(count * @width, u64(0))
@@ -71,7 +83,8 @@ pub fn Divider.remainders(self, sectors: [u8], sector_size: Size) -> List<u64> {
   // Leading zeros don't change a polynomial, so any odd bytes are taken first, as a padded word.
   odd_bytes = sector_size % 8
   if odd_bytes > 0 {
-    for index, sector in sectors.chunks(sector_size) {
+    for index in 0..count {
+      sector = sectors[index * sector_size..][..sector_size]
       var padded = [u8(0xff); 8]
       padded[8 - odd_bytes..].copy_from(sector[..odd_bytes])
       absorb_word(@rows, padded.load_le64(0), edit remainders[index * @width..][..@width])
@@ -85,8 +98,9 @@ pub fn Divider.remainders(self, sectors: [u8], sector_size: Size) -> List<u64> {
     8 => absorb_in_groups<8>(@rows, sectors, sector_size, edit remainders)
     16 => absorb_in_groups<16>(@rows, sectors, sector_size, edit remainders)
     32 => absorb_in_groups<32>(@rows, sectors, sector_size, edit remainders)
-    else => for index, sector in sectors.chunks(sector_size) {
-      for at in odd_bytes..sector_size by 8 {
+    else => for index in 0..count {
+      sector = sectors[index * sector_size..][..sector_size]
+      for at in odd_bytes..sector_size - 7 by 8 {
         absorb_word(@rows, sector.load_le64(at), edit remainders[index * @width..][..@width])
       }
     }
@@ -97,6 +111,8 @@ pub fn Divider.remainders(self, sectors: [u8], sector_size: Size) -> List<u64> {
 
 // Carries a division on through one stored word, at any width.
 simd fn absorb_word(rows: [u64], stored: u64, edit remainder: [u64]) {
+  require remainder.size > 0, rows.size == row_count * remainder.size
+
   width = remainder.size
   word = remainder[0] ^ ~stored
   remainder.copy_items(1, 0, width - 1)
@@ -113,6 +129,8 @@ simd fn absorb_word(rows: [u64], stored: u64, edit remainder: [u64]) {
 // Each step of a division has to wait for the last one's lookups, so four sectors side by side take
 // little longer than one.
 fn absorb_in_groups<width>(rows: [u64], sectors: [u8], size: Size, edit remainders: [u64]) {
+  require rows.size == row_count * width, sectors.size == remainders.size / width * size
+
   count = remainders.size / width
   var done: Size = 0
   while done < count {
@@ -161,4 +179,9 @@ simd fn absorb_group<width, lanes>(rows: [u64], sectors: [u8], edit remainders: 
   }
 }
 
-inline fn row_for(word: u64, byte: Int) -> Size { 256 * byte + u8.wrap(word >> (8 * byte)) }
+inline fn row_for(word: u64, byte: Int) -> Size {
+  require 0 <= byte < 8
+  claim result < row_count
+
+  256 * byte + u8.wrap(word >> (8 * byte))
+}

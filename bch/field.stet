@@ -40,6 +40,18 @@ pub fn order_of(degree: Degree) -> Size {
   (1 << degree) - 1
 }
 
+pub inline fn times_alpha(degree: Degree, element: Element) -> Element {
+  require element <= order_of(degree)
+  claim result <= order_of(degree) and (result == 0) == (element == 0) by { cases degree }
+
+  (element << 1) ^ (primitive_polynomial(degree) * (element >> (degree - 1)))
+}
+
+pub proof fn sums_stay_in_field(degree: Degree, a: Element, b: Element) {
+  require a <= order_of(degree), b <= order_of(degree)
+  claim a ^ b <= order_of(degree)
+}
+
 pub type Field {
   pub readonly degree: Degree,
   pub readonly order: Size,

@@ -19,7 +19,7 @@ pub data Format { sector_size: SectorSize, check_bits: CheckBits, strength: Size
 pub data Repair { flips: Size, is_blank: Bool }
 
 pub fn Format.new(shape: Shape, sector_size: Size) -> Format {
-  require 0 < sector_size < 1 << 17, 0 < shape.check_bits < 1 << 20
+  require 0 < sector_size < 1 << 17, shape.strength > 0
 
   Format { sector_size, check_bits: shape.check_bits, strength: shape.strength }
 }

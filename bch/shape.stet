@@ -3,16 +3,24 @@
 // A code that corrects t flips has a check bit for each root of its generator polynomial. The roots
 // are alpha^1 to alpha^2t and their repeated squares. That's `degree * t` roots at most, but strong
 // codes have fewer, so they're counted exactly.
+must only panic explicitly
+
 part proofs/shape
 
 import ./field { Degree, max_degree, min_degree, order_of }
 
-pub data Shape { degree: Degree, strength: Size, check_bits: Size }
+pub type Shape {
+  pub readonly degree: Degree,
+  pub readonly strength: Size,
+  pub readonly check_bits: Size,
+}
+  claim 2 * @strength < order_of(@degree) and @check_bits < order_of(@degree)
+  claim @check_bits == check_bits_for(@degree, @strength)
+  claim @strength == 0 or @check_bits > 0
 
 // Returns the code that corrects the most flips in `data_bits` with at most `room` check bits. Of
 // equally strong codes, it's the one in the smallest field. Its strength is 0 if none fits.
 pub fn strongest(data_bits: Size, room: Size) -> Shape {
-  claim result.check_bits == check_bits_for(result.degree, result.strength)
   claim result.strength == 0 or fits(result.degree, result.strength, data_bits, room)
   claim every degree: Degree {
     every strength: Size {
@@ -31,7 +39,7 @@ pub fn strongest(data_bits: Size, room: Size) -> Shape {
 }
 
 fn strongest_in(degree: Degree, data_bits: Size, room: Size) -> Shape {
-  claim result.degree == degree and result.check_bits == check_bits_for(degree, result.strength)
+  claim result.degree == degree
   claim result.strength == 0 or fits(degree, result.strength, data_bits, room)
   claim every strength: Size {
     if fits(degree, strength, data_bits, room) { strength <= result.strength }
@@ -59,6 +67,7 @@ fn strongest_in(degree: Degree, data_bits: Size, room: Size) -> Shape {
     stronger_codes_need_no_fewer_bits(degree, strength + 1, stronger)
   }
 
+  proof if strength > 0 { any_strength_needs_bits(degree, strength) }
   Shape { degree, strength, check_bits }
 }
 
@@ -88,6 +97,8 @@ pub fn new_root_count(degree: Degree, exponent: Int) -> Size {
 // A code has a check bit for each power of alpha that's a root of its generator.
 pub spec fn check_bits_for(degree: Degree, strength: Int) -> Int {
   opaque
+
+  claim 0 <= result < order_of(degree)
 
   range_list(1, order_of(degree)).count(exponent => is_root(degree, strength, exponent))
 }

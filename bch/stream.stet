@@ -2,6 +2,7 @@
 //
 // A sector's check bits needn't start or end at a byte's edge. They're its remainder, inverted as
 // the sector is, so an erased sector has erased check bits.
+must only panic explicitly
 
 pub spec fn bit_at(bytes: [u8], bit: Int) -> Bool {
   0 <= bit < 8 * bytes.size and has_bit(bytes[bit / 8], bit % 8)
@@ -33,6 +34,7 @@ pub inline fn add_check_bits(
   check_bits: Size,
 ) -> Bool {
   require check_bits > 0, remainder.size == check_bits.ceil_div(64)
+  proved require first_bit + check_bits <= 8 * stream.size
 
   (start, shift) = (first_bit / 8, first_bit % 8)
   last = remainder.size - 1
@@ -69,6 +71,9 @@ pub type Writer {
   pending_count: BitCount,
 }
 
+// How many bits have been written.
+pub spec fn Writer.position(self) -> Int { 8 * @at + @pending_count }
+
 pub fn Writer.new() -> Writer { Writer { at: 0, pending: 0, pending_count: 0 } }
 
 // `word_at` gives the words of a remainder, which has to be padded with zeros.
@@ -79,15 +84,21 @@ pub inline fn Writer.write(
   word_at: fn(Size) -> u64,
 ) {
   require check_bits > 0
+  proved require @position() + check_bits <= 8 * stream.size
+  claim @position() == (old self).position() + check_bits
 
   last = (check_bits - 1) / 64
-  for k in 0..last { @store(edit stream, word_at(k)) }
+  for k in 0..last {
+    invariant @at == old @at + 8 * k and @pending_count == old @pending_count
+
+    @store(edit stream, word_at(k))
+  }
 
   count = @pending_count + check_bits - 64 * last
   if count >= 64 {
     @store(edit stream, word_at(last))
   } else {
-    @pending |= word_at(last) << @pending_count
+    @pending |= word_at(last) <<% @pending_count
   }
 
   @pending_count = count % 64
@@ -101,6 +112,8 @@ inline fn Writer.store(edit self, edit stream: [u8], word: u64) {
 
 // Stores the last of the check bits, and sets the bits that are left over.
 pub fn Writer.finish(self, edit stream: [u8]) {
+  proved require @position() <= 8 * stream.size
+
   var rest = @pending
   for edit byte in stream[@at..] {
     byte = ~u8.wrap(rest)

@@ -10,6 +10,7 @@ pub proof fn summary_is_account(
   after: Snapshot,
 ) {
   require format.is_record(sectors, before, after), 0 < sectors.size <= Size.max_items()
+  require sectors.sum(sector => flips_in(sector)) <= 1 << 56
   require summarize(sectors, threshold) returns _, summary == summarize(sectors, threshold)
   claim is_account(summary, format, before, after)
 

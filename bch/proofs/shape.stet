@@ -5,7 +5,7 @@
 part of shape
 
 // Either a square is lower and the count is 0, or the count is the length of the cycle.
-spec fn is_new_root_count(degree: Degree, exponent: Int, count: Int) -> Bool {
+pub spec fn is_new_root_count(degree: Degree, exponent: Int, count: Int) -> Bool {
   if count == 0 {
     any times in 0..degree { square_of(degree, exponent, times) < exponent }
   } else {
@@ -19,14 +19,23 @@ spec fn is_in_cycle(degree: Degree, start: Int, count: Int, exponent: Int) -> Bo
   any times in 0..count { square_of(degree, start, times) == exponent }
 }
 
-proof fn no_strength_needs_no_bits(degree: Degree) {
+pub proof fn no_strength_needs_no_bits(degree: Degree) {
   claim check_bits_for(degree, 0) == 0
 
   unfold check_bits_for(degree, 0)
   prove every exponent in 1..order_of(degree) { not is_root(degree, 0, exponent) }
 }
 
-proof fn stronger_codes_need_no_fewer_bits(degree: Degree, weaker: Int, stronger: Int) {
+proof fn any_strength_needs_bits(degree: Degree, strength: Int) {
+  require strength > 0
+  claim check_bits_for(degree, strength) > 0
+
+  unfold check_bits_for(degree, strength)
+  prove range_list(1, order_of(degree))[0] == 1 and square_of(degree, 1, 0) == 1
+  prove is_root(degree, strength, 1)
+}
+
+pub proof fn stronger_codes_need_no_fewer_bits(degree: Degree, weaker: Int, stronger: Int) {
   require weaker <= stronger
   claim check_bits_for(degree, weaker) <= check_bits_for(degree, stronger)
 
@@ -37,7 +46,7 @@ proof fn stronger_codes_need_no_fewer_bits(degree: Degree, weaker: Int, stronger
   }
 }
 
-proof fn one_step_stronger(degree: Degree, strength: Int, count: Int) {
+pub proof fn one_step_stronger(degree: Degree, strength: Int, count: Int) {
   require 0 <= strength, 2 * (strength + 1) < order_of(degree)
   require is_new_root_count(degree, 2 * strength + 1, count)
   claim check_bits_for(degree, strength + 1) == check_bits_for(degree, strength) + count

@@ -71,8 +71,13 @@ pub fn VectorCode.new(shape: Shape, sector_size: Size) -> VectorCode {
 
 // Fills the stream with each sector's check bits.
 pub fn VectorCode.encode(self, page: [u8], edit stream: [u8]) {
+  proved require @format.fits(page.size, stream.size)
+
   var writer = Writer.new()
-  @divider.divide_each(page, (_, remainder, _) => {
+  @divider.divide_each(page, (index, remainder, _) => {
+    invariant writer.position() == index * @format.check_bits
+
+    proof codeword_is_inside(@format, index, page.size, stream.size)
     writer.write(edit stream, @format.check_bits, k => remainder[k / 8][k % 8])
   })
 
