@@ -1,4 +1,6 @@
 // Works out which bits of a codeword were flipped, from the remainder that they leave.
+must only panic explicitly
+
 import ./field { Element, Field }
 import ./format { Place, are_places }
 import ./roots
@@ -6,6 +8,7 @@ import ./shape { Shape }
 import ./syndromes { Evaluator }
 
 pub type Locator { field: Field, evaluator: Evaluator }
+  claim @evaluator.is_for(@field)
 
 pub spec fn Locator.strength(self) -> Int { @evaluator.strength }
 
@@ -42,7 +45,9 @@ pub fn Locator.locate(self, remainder: [u64], length: Size) -> List<Place>? {
 // This is the Berlekamp-Massey algorithm, which finds the shortest recurrence that gives the
 // syndromes. In a binary code, every second step would change nothing, and is left out.
 fn error_polynomial(field: Field, syndromes: [Element]) -> List<Element>? {
+  proved require field.has_all(syndromes)
   claim if result is some(polynomial) { polynomial.size <= syndromes.size / 2 }
+  claim if result is some(polynomial) { field.has_all(polynomial) }
 
   strength = syndromes.size / 2
   var recurrence = List.filled(strength + 1, Element(0)), length = 0
@@ -52,15 +57,34 @@ fn error_polynomial(field: Field, syndromes: [Element]) -> List<Element>? {
   // was.
   var earlier = copy recurrence, earlier_length = 0, earlier_error = Element(1), gap = 1
   var saved = copy recurrence
-  for step in 0..syndromes.size by 2 {
+  for pair in 0..strength {
+    invariant 0 <= length <= min(strength, 2 * pair) and 0 <= earlier_length <= strength
+    invariant gap > 0 and gap + earlier_length == 2 * pair + 1 - length
+    invariant recurrence.size == strength + 1
+      and earlier.size == strength + 1
+      and saved.size == strength + 1
+    invariant field.has_all(recurrence) and field.has_all(earlier) and field.has_all(saved)
+    invariant earlier_error != 0 and field.has(earlier_error)
+
+    step = 2 * pair
     var error = syndromes[step]
-    for i in 1..=length { error ^= field.multiply(recurrence[i], syndromes[step - i]) }
+    for i in 1..length + 1 {
+      invariant field.has(error)
+
+      error = field.add(error, field.multiply(recurrence[i], syndromes[step - i]))
+    }
+
     if error != 0 {
       new_length = max(length, step + 1 - length)
       if new_length > strength { return none }
       saved[..length + 1].copy_from(recurrence[..length + 1])
       scale = field.divide(error, earlier_error)
-      for i in 0..=earlier_length { recurrence[gap + i] ^= field.multiply(scale, earlier[i]) }
+      for i in 0..earlier_length + 1 {
+        invariant field.has_all(recurrence)
+
+        recurrence[gap + i] = field.add(recurrence[gap + i], field.multiply(scale, earlier[i]))
+      }
+
       if new_length > length {
         swap(edit earlier, edit saved)
         (earlier_length, earlier_error, gap, length) = (length, error, 0, new_length)

@@ -3,6 +3,8 @@
 //
 // The odd powers are worked out side by side, a word of the remainder at a time, by Horner's rule.
 // Each even one is the square of an earlier one.
+must only panic explicitly
+
 import ./field { Element, Field, Logarithm }
 import ./shape { Shape }
 
@@ -19,23 +21,37 @@ pub type Evaluator {
   // For each odd power, what a value is multiplied by when its word is one further from the end.
   word_steps: List<Logarithm>,
 }
+  claim @word_steps.size == @strength < 1 << 20
+  claim @rows.size == @strength.ceil_div(lanes) * rows_per_block
+
+// Whether its tables are of this field's elements.
+pub spec fn Evaluator.is_for(self, field: Field) -> Bool {
+  field.has_logs(@word_steps) and every row in @rows { field.has_all(row) }
+}
 
 pub fn Evaluator.new(field: Field, shape: Shape) -> Evaluator {
-  claim result.strength == shape.strength
+  claim result.strength == shape.strength and result.is_for(field)
 
   var rows = List.filled(shape.strength.ceil_div(lanes) * rows_per_block, [Element(0); lanes])
   var word_steps = List<Logarithm>()
   for i in 0..shape.strength {
+    invariant word_steps.size == i and field.has_logs(word_steps)
+    invariant every row in rows { field.has_all(row) }
+
     exponent = 2 * i + 1
     word_steps.push(Logarithm(64 * exponent % field.order))
-    edit block = rows[i / lanes * rows_per_block..][..rows_per_block]
     for nibble in 0..16 {
+      invariant every row in rows { field.has_all(row) }
+
+      first = i / lanes * rows_per_block + 16 * nibble
       for value in 1..16 {
+        invariant every row in rows { field.has_all(row) }
+
         // The power is negative for a bit of the padding, which is never set.
         power = (shape.check_bits - 1) % 64 - (4 * nibble + value.trailing_zeros())
         lowest_bit = field.power((exponent * power).floor_mod(field.order))
-        other_bits = block[16 * nibble + (value & (value - 1))][i % lanes]
-        block[16 * nibble + value][i % lanes] = lowest_bit ^ other_bits
+        other_bits = rows[first + (value & (value - 1))][i % lanes]
+        rows[first + value][i % lanes] = field.add(lowest_bit, other_bits)
       }
     }
   }
@@ -45,19 +61,28 @@ pub fn Evaluator.new(field: Field, shape: Shape) -> Evaluator {
 
 // The remainder has to have just the words that its check bits need.
 pub fn Evaluator.syndromes(self, field: Field, remainder: [u64]) -> List<Element> {
-  claim result.size == 2 * @strength
+  proved require @is_for(field)
+  claim result.size == 2 * @strength and field.has_all(result)
 
   var sums = List.filled(@strength.round_up(lanes), Element(0))
   for index, word in remainder {
+    invariant field.has_all(sums)
+
     if index > 0 {
-      for i, step in @word_steps { sums[i] = field.power(Int(field.log(sums[i])) + step) }
+      for i, step in @word_steps {
+        invariant field.has_all(sums)
+
+        sums[i] = field.power(Int(field.log(sums[i])) + step)
+      }
     }
 
-    add_word(@rows, word, edit sums)
+    add_word(field, @rows, word, edit sums)
   }
 
   var syndromes = List.filled(2 * @strength, Element(0))
   for i in 0..@strength {
+    invariant field.has_all(syndromes)
+
     syndromes[2 * i] = sums[i]
     syndromes[2 * i + 1] = field.square(syndromes[i])
   }
@@ -65,16 +90,32 @@ pub fn Evaluator.syndromes(self, field: Field, remainder: [u64]) -> List<Element
   syndromes
 }
 
-simd fn add_word(rows: [[Element; lanes]], word: u64, edit sums: [Element]) {
+simd fn add_word(field: Field, rows: [[Element; lanes]], word: u64, edit sums: [Element]) {
+  proved require rows.size == sums.size / lanes * rows_per_block
+  proved require field.has_all(sums), every row in rows { field.has_all(row) }
+  claim field.has_all(sums)
+
   for index in 0..sums.size / lanes {
+    invariant field.has_all(sums)
+
     block = rows[index * rows_per_block..][..rows_per_block]
     var values = [Element(0); lanes]
     for nibble in 0..16 {
+      invariant field.has_all(values)
+
       row = 16 * nibble + Int((word >> (4 * nibble)) & 15)
-      for k in 0..lanes { values[k] ^= block[row][k] }
+      for k in 0..lanes {
+        invariant field.has_all(values)
+
+        values[k] = field.add(values[k], block[row][k])
+      }
     }
 
     edit block_sums = sums[index * lanes..][..lanes]
-    for k in 0..lanes { block_sums[k] ^= values[k] }
+    for k in 0..lanes {
+      invariant field.has_all(block_sums)
+
+      block_sums[k] = field.add(block_sums[k], values[k])
+    }
   }
 }
