@@ -29,6 +29,7 @@ pub fn Code.new(shape: Shape, sector_size: Size) -> Code {
 
 // Fills the stream with each sector's check bits.
 pub fn Code.encode(self, page: [u8], edit stream: [u8]) {
+  require @are_sizes_right(page, stream)
   proved require @format.fits(page.size, stream.size)
 
   remainders = @divider.remainders(page, @format.sector_size)
@@ -48,6 +49,7 @@ pub fn Code.encode(self, page: [u8], edit stream: [u8]) {
 pub fn Code.repair(self, edit page: [u8], edit stream: [u8]) -> List<Repair?> {
   spec as_read = Snapshot { page: old page, stream: old stream }
 
+  require @are_sizes_right(page, stream)
   proved require @format.fits(page.size, stream.size)
   claim @format.is_record(result, as_read, Snapshot { page, stream })
 
@@ -66,6 +68,14 @@ pub fn Code.repair(self, edit page: [u8], edit stream: [u8]) -> List<Repair?> {
   }
 
   repairs
+}
+
+// Whether a page is whole sectors, and a stream has room for all of their check bits.
+fn Code.are_sizes_right(self, page: [u8], stream: [u8]) -> Bool {
+  claim result == @format.fits(page.size, stream.size)
+
+  Format { sector_size, check_bits, .. } = @format
+  page.size % sector_size == 0 and page.size / sector_size <= 8 * stream.size / check_bits
 }
 
 fn Code.repair_sector(
