@@ -7,10 +7,13 @@
 pub module
 
 import ./bch/code { Code }
+import ./bch/divider { Divider }
 import ./bch/field { Degree, max_degree, order_of }
 import ./bch/format { Format, Repair, Snapshot, bits_apart, no_bits_apart, record_adds_up }
+import ./bch/locator { Locator }
 import ./bch/shape { check_bits_for, fits, strongest }
 import ./bch/vector/code as vector_code { VectorCode }
+import ./bch/vector/divider as vector_divider
 import ./layout { Layout, free_bytes, only_free_bytes_differ, unreserved_below }
 import ./outcome { is_account }
 
@@ -211,6 +214,14 @@ fn Codec.repair_stream(self, edit page: [u8], edit stream: [u8]) -> Outcome {
   claim if result is :corrected(flips) | :erased(flips) {
     flips.should_rewrite == (4 * flips.in_worst_sector >= 3 * @strength)
   }
+
+  // A page is divided just once, and flips are only looked for if that leaves a remainder.
+  claim Divider.remainders.calls.size + vector_divider.Divider.divide_each.calls.size <= 1
+  claim before Locator.locate(_, remainder, _) {
+    any word in remainder { word != 0 }
+  }
+
+  claim before VectorCode.repair(_, scan, _, _) { scan.has_flips() }
 
   threshold = @rewrite_threshold()
   repairs = match @engine {

@@ -393,3 +393,16 @@ test "the codes whose every remainder is tried by a script use the vector code" 
     and codec.check_bits == check_bits
     and codec.strength == strength
 }
+
+// Otherwise it would take the slow way, and no answer would show it.
+test "one pass settles a page that has no flips" (seed: Int) {
+  var rng = random.new(seed)
+  codec = Codec.new(medium_geometry(edit rng))
+  :vector(code) = codec.engine else return
+  for contents in Contents.all {
+    var flash = stored_with(codec, contents, edit rng)
+    scan =
+      codec.layout.edit_free_bytes(edit flash.spare, (edit stream) => code.scan(flash.page, stream))
+    expect not scan.has_flips()
+  }
+}

@@ -77,6 +77,9 @@ pub fn Divider.remainders(self, sectors: [u8], sector_size: Size) -> List<u64> {
   proved require sectors.size / sector_size * @width <= 1 << 56
   claim result.size == sectors.size / sector_size * @width
 
+  // Each byte is looked up just once, and so is any padding that makes a sector whole words.
+  claim row_for.calls.size == sectors.size / sector_size * sector_size.round_up(8)
+
   count = sectors.size / sector_size
   var remainders = List.filled(count * @width, u64(0))
 
@@ -84,6 +87,8 @@ pub fn Divider.remainders(self, sectors: [u8], sector_size: Size) -> List<u64> {
   odd_bytes = sector_size % 8
   if odd_bytes > 0 {
     for index in 0..count {
+      invariant row_for.calls.size == 8 * index
+
       sector = sectors[index * sector_size..][..sector_size]
       var padded = [u8(0xff); 8]
       padded[8 - odd_bytes..].copy_from(sector[..odd_bytes])
@@ -91,6 +96,7 @@ pub fn Divider.remainders(self, sectors: [u8], sector_size: Size) -> List<u64> {
     }
   }
 
+  spec padded_bytes = if odd_bytes > 0 { 8 * count } else { 0 }
   match @width {
     1 => absorb_in_groups<1>(@rows, sectors, sector_size, edit remainders)
     2 => absorb_in_groups<2>(@rows, sectors, sector_size, edit remainders)
@@ -99,8 +105,13 @@ pub fn Divider.remainders(self, sectors: [u8], sector_size: Size) -> List<u64> {
     16 => absorb_in_groups<16>(@rows, sectors, sector_size, edit remainders)
     32 => absorb_in_groups<32>(@rows, sectors, sector_size, edit remainders)
     else => for index in 0..count {
+      invariant row_for.calls.size == padded_bytes + index * (sector_size - odd_bytes)
+
       sector = sectors[index * sector_size..][..sector_size]
-      for at in odd_bytes..sector_size - 7 by 8 {
+      for word in 0..sector_size / 8 {
+        invariant row_for.calls.size == padded_bytes + index * (sector_size - odd_bytes) + 8 * word
+
+        at = odd_bytes + 8 * word
         absorb_word(@rows, sector.load_le64(at), edit remainders[index * @width..][..@width])
       }
     }
@@ -112,6 +123,7 @@ pub fn Divider.remainders(self, sectors: [u8], sector_size: Size) -> List<u64> {
 // Carries a division on through one stored word, at any width.
 simd fn absorb_word(rows: [u64], stored: u64, edit remainder: [u64]) {
   require remainder.size > 0, rows.size == row_count * remainder.size
+  claim row_for.calls.size == 8
 
   width = remainder.size
   word = remainder[0] ^ ~stored
@@ -130,10 +142,13 @@ simd fn absorb_word(rows: [u64], stored: u64, edit remainder: [u64]) {
 // little longer than one.
 fn absorb_in_groups<width>(rows: [u64], sectors: [u8], size: Size, edit remainders: [u64]) {
   require rows.size == row_count * width, sectors.size == remainders.size / width * size
+  claim row_for.calls.size == remainders.size / width * (size - size % 8)
 
   count = remainders.size / width
   var done: Size = 0
   while done < count {
+    invariant row_for.calls.size == done * (size - size % 8)
+
     lanes = if count - done >= 4 { 4 } else { min(count - done, 2) }
     group = sectors[done * size..(done + lanes) * size]
     edit group_remainders = remainders[done * width..(done + lanes) * width]
@@ -150,6 +165,7 @@ fn absorb_in_groups<width>(rows: [u64], sectors: [u8], size: Size, edit remainde
 // Does what absorb_word does, for all the whole words of `lanes` sectors, and in registers.
 simd fn absorb_group<width, lanes>(rows: [u64], sectors: [u8], edit remainders: [u64]) {
   require rows.size == row_count * width, remainders.size == lanes * width
+  claim row_for.calls.size == lanes * (sectors.size / lanes / 8 * 8)
 
   size = sectors.size / lanes
   var states = [[u64(0); width]; lanes]
@@ -157,8 +173,13 @@ simd fn absorb_group<width, lanes>(rows: [u64], sectors: [u8], edit remainders: 
     for k in 0..width { states[lane][k] = remainders[lane * width + k] }
   }
 
-  for at in size % 8..size - 7 by 8 {
+  for done in 0..size / 8 {
+    invariant row_for.calls.size == 8 * lanes * done
+
+    at = size % 8 + 8 * done
     for lane in 0..lanes {
+      invariant row_for.calls.size == 8 * lanes * done + 8 * lane
+
       word = states[lane][0] ^ ~sectors.load_le64(lane * size + at)
       var next = [u64(0); width]
       for k in 0..width {

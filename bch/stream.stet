@@ -35,11 +35,14 @@ pub inline fn add_check_bits(
 ) -> Bool {
   require check_bits > 0, remainder.size == check_bits.ceil_div(64)
   proved require first_bit + check_bits <= 8 * stream.size
+  claim result == any word in remainder { word != 0 }
 
   (start, shift) = (first_bit / 8, first_bit % 8)
   last = remainder.size - 1
   var any_bits = u64(0)
   for k in 0..last {
+    invariant (any_bits != 0) == any done in 0..k { remainder[done] != 0 }
+
     remainder[k] ^= ~load_word(stream, start + 8 * k, shift)
     any_bits |= remainder[k]
   }

@@ -106,6 +106,7 @@ pub fn VectorCode.scan(self, page: [u8], stream: [u8]) -> Scan {
   proved require @format.fits(page.size, stream.size)
   claim result.fits(page.size / @format.sector_size)
   claim result.has_flips() or result.is_blank == is_all_ones(page)
+  claim divider.divide.calls.size <= page.size / @format.sector_size
 
   var scan = Scan { is_blank: true, damaged: [], remainders: [] }
   reader = Reader.new(stream)

@@ -172,6 +172,9 @@ inline fn are_two_blocks_blank(sector: [u8], start: Size) -> Bool {
 
 // Divides the first of the sectors.
 inline fn divide<n, free_lanes>(divider: Divider, sectors: [u8], edit remainder: [Words]) {
+  // Each block is multiplied by its rows just once.
+  claim add_block.calls.size == divider.sector_size.ceil_div(block_size)
+
   sector = sectors[..divider.sector_size]
   var sums = [no_words; n], products = no_words
 
