@@ -79,23 +79,36 @@ that. bench/traffic.stet times a driver's mix of pages on five chips.
 - A codec for one of the five chips takes about 90 to 210 KiB, and a millisecond or less to build.
 
 ## What's proved, and what's tested
-Proved, for every call that returns:
-- `encode` and `repair` never change a reserved spare byte. They refuse exactly the buffers of the
-  wrong size, and then change nothing.
+Proved of both kinds of arithmetic, for every call that returns, whatever bytes it's given:
+- **A read's outcome is a true account of what it changed.** The total is the number of bits that it
+  changed, in the page and the spare area, and the worst sector's count is the most that it changed
+  in any one. That's never more than the strength. A clean read changes nothing, and nor is a sector
+  that's named as lost changed, or its check bits.
+- Unless a sector is lost, a page is called erased exactly when the read leaves its data all ones.
+- A corrected or erased page gets rewrite advice exactly when its worst sector's count has reached
+  three quarters of the strength.
+- `encode` and `repair` never change a reserved spare byte, and two reads that differ only in those
+  come to the same. They refuse exactly the buffers of the wrong size, and then change nothing.
 - The chosen code fits the spare bits that aren't reserved, shared equally by the sectors, and no
-  stronger one does in any field from GF(2^4) to GF(2^20). The count of check bits that each step of
-  strength adds is only tested, against published tables and a plain version.
-- Given each sector's count of flips, the page's total is their sum, and a rewrite is advised exactly
-  when the worst has reached three quarters of the strength. A page is erased exactly when every
-  sector is blank, and every lost sector is named. Finding what became of each sector is only tested,
-  and so is summing up a page that has no flips as if it were one sector.
+  stronger one does in any field from GF(2^4) to GF(2^20). A code's check bits are counted by the
+  textbook's definition of its roots.
+- A read divides the page just once, and that takes each word through its table at most once. The
+  portable code only searches a sector that leaves a remainder, and the vector code only goes on
+  from that pass if it has marked a sector as damaged. This counts calls, and not time.
 
-Only tested:
-- Flips within the strength are corrected and counted exactly, in data, check bits and erased pages,
-  and lost sectors are left as they were. Tests try every remainder of some small codes (in the
-  portable code), generated geometries, and real chips' geometries at every count of flips.
+**The proofs stop short of the algebra.** They don't say that the bits which a read changes are the
+ones that flipped, or that it notices a flip at all. So these are only tested:
+- Flips within the strength are all found, in data, check bits and erased pages, and a page with no
+  flips leaves no remainder. Tests try generated geometries, and real chips' at every count of flips.
+- test/remainders.sh reads every remainder of seven codes of strength 1 and 2, by both kinds of
+  arithmetic, and slow/remainders.sh does so for one of strength 3.
 - The fast arithmetic and the stored format agree with slow, textbook versions (bch/plain.tests).
 - The vector code gives the portable code's answers, even beyond the strength. Tests emulate its
-  instructions, so test/compare.sh tries the real ones, on 60,000 pages of 3,000 geometries.
+  instructions, so test/compare.sh tries the real ones, if the processor has them, on 60,000 pages
+  of 3,000 geometries. slow/compare.sh tries 900,000.
 
-Indexes and sums that the compiler couldn't prove safe are checked at run time.
+Checked at run time:
+- The vector code's indexes and sums. The portable code's are proved, and it has four panics for
+  facts of algebra.
+- A sector is only repaired if the places that were found are all different, and are inside it or
+  its check bits. Otherwise it's named as lost.
