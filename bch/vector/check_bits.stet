@@ -1,4 +1,6 @@
 // Reads a sector's check bits from the stream a vector at a time, to add them to its remainder.
+must only panic explicitly
+
 import ./words { Words, no_words }
 
 // A vector's bits needn't start at a byte's edge, so they're taken from this many bytes.
@@ -9,7 +11,7 @@ pub type Reader {
   // Any window that starts from here on would overrun the stream, so it's read from a padded copy.
   tail_start: Size,
   tail: [u8; 2 * window_size],
-}
+} where tail_start == max(stream.size - 64, 0)
 
 pub inline fn Reader.new(stream: [u8]) -> Reader {
   var reader = Reader { stream, tail_start: max(stream.size - 64, 0), tail: [0; 2 * window_size] }

@@ -1,4 +1,6 @@
 // Vectors of 64 elements, which are eight groups of eight. Each group can have its own factor.
+must only panic explicitly
+
 import masks { bitmask_x64 }
 import cpu/simd { shuffle_u8x64 }
 import cpu/simd512 { gf2_affine_u8x64, permute_u8x64 }
@@ -13,6 +15,8 @@ pub data Elements { low: ByteVector, high: ByteVector }
 pub const no_elements = Elements { low: [0; 64], high: [0; 64] }
 
 pub fn Elements.set(edit self, lane: Int, element: Element) {
+  require 0 <= lane < 64
+
   (@low[lane], @high[lane]) = (u8.wrap(element), u8(element >> 8))
 }
 
@@ -25,6 +29,8 @@ pub inline fn Elements.zero_lanes(self) -> u64 { bitmask_x64(k => (@low[k] | @hi
 
 // Returns a vector that has one of these groups in all eight.
 pub inline fn Elements.repeat_group(self, group: Int) -> Elements {
+  require 0 <= group < 8
+
   var low = [u8(0); 64], high = [u8(0); 64]
   for k in 0..64 { low[k] = @low[8 * group + k % 8] }
   for k in 0..64 { high[k] = @high[8 * group + k % 8] }
@@ -33,6 +39,8 @@ pub inline fn Elements.repeat_group(self, group: Int) -> Elements {
 
 // Returns a vector in which every group has this element of each of these groups.
 pub inline fn Elements.repeat_column(self, column: Int) -> Elements {
+  require 0 <= column < 8
+
   var picks = [u8(0); 64]
   for k in 0..64 { picks[k] = u8(8 * (k % 8) + column) }
   Elements { low: permute_u8x64(@low, picks), high: permute_u8x64(@high, picks) }
@@ -66,7 +74,7 @@ pub inline fn factors_of(multipliers: Multipliers, factor: Element) -> Factors {
   factors
 }
 
-pub fn group_factors(multipliers: Multipliers, factor_for: fn(Int) -> Element) -> Factors {
+pub inline fn group_factors(multipliers: Multipliers, factor_for: fn(Int) -> Element) -> Factors {
   var factors = [no_words; 4]
   for group in 0..8 {
     matrix = multipliers.matrix(factor_for(group))

@@ -1,5 +1,7 @@
 // Multiplying by a given element is linear in the bits of the other, so it's a matrix of bits. One
 // instruction applies an 8 by 8 matrix to 64 bytes, and an element has two bytes.
+must only panic explicitly
+
 import ./small_field { Element, SmallField }
 
 pub type ByteVector = [u8; 64]
@@ -48,6 +50,8 @@ pub fn Multipliers.new(field: SmallField) -> Multipliers {
 }
 
 pub inline fn Multipliers.quarter(self, factor: Element, quarter: Int) -> u64 {
+  require 0 <= quarter < 4
+
   @part(factor, 0, quarter) ^ @part(factor, 1, quarter) ^ @part(factor, 2, quarter)
 }
 

@@ -2,6 +2,7 @@
 //
 // Where words hold a polynomial over GF(2), bit 0 of word 0 is its constant term. A sector starts
 // with its highest power of x, so these are polynomials in y = 1 / x.
+must only panic explicitly
 
 pub type Words = [u64; 8]
 
@@ -40,7 +41,7 @@ pub inline fn repeat_lane<lane>(words: Words) -> Words {
 
 // Divides by y^64, modulo a polynomial whose constant term is 1. Both have to have as many words.
 pub fn shift_down(edit words: [u64], modulus: [u64]) {
-  require words.size == modulus.size
+  require words.size == modulus.size, words.size > 0
 
   for _ in 0..64 {
     is_odd = words[0] & 1 == 1
