@@ -7,9 +7,11 @@
 // where a b is the same for the whole row, and p q doesn't depend on the sector.
 //
 // Remainders are just as bch/divider.stet gives them.
+must only panic explicitly
+
 import masks { bitmask_x64 }
 import cpu/simd512 { clmul_hl_x4, clmul_lh_x4, clmul_ll_x4, permute2_u64x8 }
-import ../format { Place, is_all_ones, word_of_ones }
+import ../format { Place, SectorSize, is_all_ones, word_of_ones }
 import ./words { Words, add, add3, inverse_of, no_words, repeat_lane, shift_down }
 
 // The pass takes this many bytes at a time.
@@ -21,6 +23,8 @@ const prefetch_distance = 2048
 // A row has one of these numbers of vectors, since each has a loop of its own.
 const row_sizes = [1, 2, 3, 4, 6, 8, 12, 16]
 
+type RowSize = Int where 1 <= it <= 16
+
 pub const max_words = 64
 pub const max_check_bits = 64 * (max_words - 1) - 1
 
@@ -28,9 +32,9 @@ pub const max_check_bits = 64 * (max_words - 1) - 1
 pub type Remainder = [Words; max_words / 8]
 
 pub type Divider {
-  pub readonly sector_size: Size,
+  pub readonly sector_size: SectorSize,
   // The vectors in a row, which has a lane for each of the generator's words.
-  row_size: Size,
+  row_size: RowSize,
   // Whether a row's last lane is free. Its words are then zero, so it adds up a b.
   has_free_lane: Bool,
   // The bits before a sector that make it whole blocks.
@@ -43,10 +47,15 @@ pub type Divider {
   // its first, modulo y^64.
   generator: List<Words>,
 }
+  where bias.size == row_size
+    and generator.size == row_size
+    and rows.size == 4 * ((sector_size + block_size - 1) / block_size) * row_size
+    and padding_bits == 8 * ((sector_size + block_size - 1) / block_size * block_size - sector_size)
+  claim row_sizes.has(@row_size)
 
-pub fn Divider.new(generator: [u64], sector_size: Size) -> Divider {
-  require 0 < generator.size < max_words, sector_size > 0
-  claim result.sector_size == sector_size
+pub fn Divider.new(generator: [u64], sector_size: SectorSize) -> Divider {
+  require 0 < generator.size < max_words, generator[0] & 1 == 1
+  claim result.sector_size == sector_size and generator.size <= 8 * result.remainder_size()
 
   needed = if generator.size == 4 { 1 } else { generator.size / 4 + 1 }
   row_size = row_sizes.first_where(size => size >= needed) else panic("the last size fits any")
@@ -91,6 +100,8 @@ pub fn Divider.new(generator: [u64], sector_size: Size) -> Divider {
 
 // Puts a word in one half of each lane.
 fn spread(words: [u64], half: Int, edit row: [Words]) {
+  require 0 <= half < 2, words.size <= 4 * row.size
+
   for k, word in words { row[k / 4][2 * (k % 4) + half] = word }
 }
 
@@ -118,6 +129,8 @@ simd fn divide_each_by<n, free_lanes>(
   sectors: [u8],
   visit: fn(Int, [Words], Bool),
 ) {
+  require divider.row_size == n
+
   var rest = sectors, remainder = [no_words; (n + 1) / 2]
   for index in 0..sectors.size / divider.sector_size {
     invariant rest == sectors[index * divider.sector_size..]
@@ -172,6 +185,8 @@ inline fn are_two_blocks_blank(sector: [u8], start: Size) -> Bool {
 
 // Divides the first of the sectors.
 inline fn divide<n, free_lanes>(divider: Divider, sectors: [u8], edit remainder: [Words]) {
+  require divider.row_size == n, divider.sector_size <= sectors.size
+
   // Each block is multiplied by its rows just once.
   claim add_block.calls.size == divider.sector_size.ceil_div(block_size)
 
@@ -246,6 +261,8 @@ pub inline fn Divider.divide_flips(self, places: [Place], edit remainder: Remain
 const single_bits = List.filled_by(2 * 128, i => u64(Int(i % 2 == i / 128)) << (i / 2 % 64))
 
 simd fn divide_flips_by_rows<n>(divider: Divider, places: [Place], edit remainder: Remainder) {
+  require divider.row_size == n
+
   var sums = [no_words; n]
   for place in places {
     if place >= 8 * divider.sector_size { continue }
