@@ -13,7 +13,7 @@ pub type Layout {
   pub readonly free_size: Size,
   pub readonly spare_size: Size,
   pub readonly reserved: ProofOnly<List<Size>>,
-}
+} where runs.size != 1 or runs[0].end <= spare_size
   claim @free_size == unreserved_below(@spare_size, @reserved)
   claim are_runs_below(@runs, @spare_size, @reserved)
 
@@ -64,7 +64,8 @@ pub inline fn Layout.edit_free_bytes<R>(self, edit spare: [u8], work: fn(edit [u
 }
 
 fn Layout.only_run(self) -> Run? {
-  claim if result is some(run) { run.end <= @spare_size and run.end - run.start == @free_size }
+  claim if result is some(run) { run.end <= @spare_size }
+  claim if result is some(run) { run.end - run.start == @free_size }
   claim if result is some(run) {
     every offset in @reserved { offset < run.start or run.end <= offset }
   }

@@ -15,8 +15,8 @@ import ./shape { Shape }
 import ./stream { Writer, add_check_bits }
 
 pub type Code { divider: Divider, locator: Locator, pub readonly format: Format }
+  where format.check_bits <= 64 * divider.width and divider.width <= format.check_bits
   claim @locator.strength() == @format.strength
-  claim @format.check_bits.ceil_div(64) <= @divider.width <= @format.check_bits
 
 pub fn Code.new(shape: Shape, sector_size: Size) -> Code {
   require shape.strength > 0, 0 < sector_size < 1 << 17

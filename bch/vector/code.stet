@@ -18,7 +18,7 @@ import ./matrices { Multipliers }
 import ./recurrence { Solver, Terms, max_terms }
 import ./roots { RootFinder, Scratch }
 import ./small_field { Logarithms, SmallField, max_degree }
-import ./syndromes { Evaluator, Group }
+import ./syndromes { Evaluator, Group, is_in_field }
 import ./words { Words, add, either, is_zero, no_words }
 
 // Guesses are made for this many damaged sectors at a time.
@@ -37,6 +37,7 @@ pub type VectorCode {
   root_finder: RootFinder,
 }
   claim @solver.strength == @format.strength and @guesser.strength == @format.strength
+  claim @evaluator.degree == @logarithms.degree and @guesser.degree == @logarithms.degree
   claim @divider.sector_size == @format.sector_size
 
 pub fn covers(shape: Shape) -> Bool {
@@ -171,6 +172,7 @@ pub simd fn VectorCode.repair(
     invariant every later in i..scan.damaged.size { flips_in(repairs[scan.damaged[later]]) == 0 }
     invariant every guess in guesses { guess.count <= @format.strength }
     invariant every start in starts { @guesser.can_finish(start) }
+    invariant every group in groups { is_in_field(@evaluator.degree, group) }
 
     // A guess is a long chain of lookups. Each stage is done for a batch of sectors at once, so
     // that their lookups overlap, and so that no branch has to wait for one.

@@ -21,9 +21,9 @@ const block_size = 64
 const prefetch_distance = 2048
 
 // A row has one of these numbers of vectors, since each has a loop of its own.
-const row_sizes = [1, 2, 3, 4, 6, 8, 12, 16]
+const row_sizes: [RowSize; 8] = [1, 2, 3, 4, 6, 8, 12, 16]
 
-type RowSize = Int where 1 <= it <= 16
+type RowSize = Int where it is 1 | 2 | 3 | 4 | 6 | 8 | 12 | 16
 
 pub const max_words = 64
 pub const max_check_bits = 64 * (max_words - 1) - 1
@@ -51,7 +51,6 @@ pub type Divider {
     and generator.size == row_size
     and rows.size == 4 * ((sector_size + block_size - 1) / block_size) * row_size
     and padding_bits == 8 * ((sector_size + block_size - 1) / block_size * block_size - sector_size)
-  claim row_sizes.has(@row_size)
 
 pub fn Divider.new(generator: [u64], sector_size: SectorSize) -> Divider {
   require 0 < generator.size < max_words, generator[0] & 1 == 1

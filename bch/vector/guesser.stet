@@ -5,9 +5,11 @@
 //
 // The guess has to be checked, since it's nonsense if there were more flips. So it can also afford
 // to be wrong in the rare case that a term happens to be zero, which has no logarithm.
-import ../field { Degree }
-import ./small_field { Logarithms, SmallField }
-import ./syndromes { Group, syndrome }
+must only panic explicitly
+
+import ../field { order_of }
+import ./small_field { Logarithms, SmallDegree, SmallField }
+import ./syndromes { Group, is_in_field, syndrome }
 
 // A logarithm that hasn't been reduced. None here gets to `margin` times the order, either way.
 type Log = Int
@@ -19,7 +21,7 @@ pub data Guess { count: Size, powers: [u16; 4] } where count <= 4
 
 pub type Guesser {
   pub readonly strength: Size,
-  degree: Degree,
+  pub readonly degree: SmallDegree,
   order: Size,
   // For the logarithm of each c, these have that of 1 + c, that of a y for which y^2 + y = c, and
   // that of a w for which w^3 + w = c. They have 0 where there's none, and a margin at each end.
@@ -27,17 +29,33 @@ pub type Guesser {
   quadratic_roots: List<u16>,
   cubic_roots: List<u16>,
 }
-  claim @strength > 0
+  claim @strength > 0 and @order == order_of(@degree) and @order < 1 << 15
+  claim is_table(@successors, @order)
+    and is_table(@quadratic_roots, @order)
+    and is_table(@cubic_roots, @order)
+
+spec fn is_table(logs: [u16], order: Int) -> Bool {
+  logs.size == order + 2 * margin and every log in logs { log < order }
+}
+
+// Whether a logarithm is from `low` to `high` times the order.
+spec fn Guesser.is_within(self, log: Log, low: Int, high: Int) -> Bool {
+  low * @order <= log <= high * @order
+}
 
 pub fn Guesser.new(field: SmallField, strength: Size) -> Guesser {
   require strength > 0
-  claim result.strength == strength
+  claim result.strength == strength and result.degree == field.degree
 
   (degree, order) = (field.degree, field.order)
   var successors = List.filled(order + 2 * margin, u16(0))
   var quadratic_roots = copy successors, cubic_roots = copy successors
   for log in 1..order {
-    successor = field.log(field.power(log) ^ 1)
+    invariant is_table(successors, order)
+      and is_table(quadratic_roots, order)
+      and is_table(cubic_roots, order)
+
+    successor = field.log(field.add(field.power(log), 1))
     successors[margin + log] = u16(successor)
     quadratic_roots[margin + (log + successor) % order] = u16(log)
     cubic_roots[margin + (log + 2 * successor) % order] = u16(log)
@@ -50,6 +68,11 @@ pub fn Guesser.new(field: SmallField, strength: Size) -> Guesser {
 }
 
 fn fill_margins(edit logs: [u16]) {
+  require logs.size >= 2 * margin
+  claim every order: Size {
+    if is_table(old logs, order) { is_table(logs, order) }
+  }
+
   logs.copy_items(logs.size - 2 * margin, 0, margin)
   logs.copy_items(margin, logs.size - margin, margin)
 }
@@ -70,16 +93,24 @@ pub type Start {
 
 pub const no_start = Start { kind: :one, s1: 0, s3: 0, s5: 0, d3: 0, b: 0 }
 
-// A start never leads to more flips than the strength.
+// A start never leads to more flips than the strength, or to a logarithm that's past the margins.
 pub spec fn Guesser.can_finish(self, start: Start) -> Bool {
-  match start.kind {
-    :one => true
-    :two => @strength >= 2
-    :more => @strength >= 4
+  fewest_needed = match start.kind {
+    :one => 1
+    :two => 2
+    :more => 4
   }
+
+  @strength >= fewest_needed
+    and @is_within(start.s1, 0, 1)
+    and @is_within(start.s3, 0, 1)
+    and @is_within(start.s5, 0, 1)
+    and @is_within(start.d3, 0, 2)
+    and @is_within(start.b, -4, 4)
 }
 
 pub inline fn Guesser.start(self, logs: Logarithms, group: Group) -> Start {
+  proved require logs.degree == @degree, is_in_field(@degree, group)
   claim @can_finish(result)
 
   (s1, s3) = (logs.of(syndrome(group, 0)), logs.of(syndrome(group, 1)))
@@ -113,6 +144,8 @@ pub inline fn Guesser.finish(self, start: Start) -> Guess {
 
 // Factors x^4 + a x^3 + b x^2 + c x + d as (x^2 + s x + u)(x^2 + t x + v), and solves those.
 inline fn Guesser.solve_quartic(self, a: Log, b: Log, c: Log, d: Log, is_d_zero: Bool) -> Guess {
+  proved require @is_within(a, 0, 1), @is_within(b, -4, 4), @is_within(c, 0, 3), @is_within(d, 0, 4)
+
   // The product s t is a root of y^3 + p y + q. With y = sqrt(p) w, that's w^3 + w + q / sqrt(p)^3.
   p = @add(a + c, 2 * b)
   part = @add(2 * c, a + b + c)
@@ -145,17 +178,36 @@ inline fn Guesser.solve_quartic(self, a: Log, b: Log, c: Log, d: Log, is_d_zero:
 
 // Returns the roots of x^2 + a x + b. With x = a y, that's y^2 + y + b / a^2.
 inline fn Guesser.solve_quadratic(self, a: Log, b: Log) -> (Log, Log) {
+  proved require @is_within(a, -4, 4), @is_within(b, -8, 8)
+  claim a <= result.0 <= a + @order and result.1 == b - result.0
+
   root = a + @quadratic_roots[@index(b - 2 * a)]
   (root, b - root)
 }
 
 // Returns `a` itself exactly if the sum is zero.
-inline fn Guesser.add(self, a: Log, b: Log) -> Log { a + @successors[@index(b - a)] }
+inline fn Guesser.add(self, a: Log, b: Log) -> Log {
+  proved require @is_within(a, -16, 16), @is_within(b, -16, 16)
+  claim a <= result <= a + @order
 
-inline fn Guesser.index(self, log: Log) -> Int { margin + @fold(log) }
+  a + @successors[@index(b - a)]
+}
+
+inline fn Guesser.index(self, log: Log) -> Int {
+  proved require @is_within(log, -margin, margin)
+  claim 0 <= result < @order + 2 * margin by { cases @degree }
+
+  margin + @fold(log)
+}
 
 // Returns a logarithm of the same element, which is much nearer to being from 0 to the order.
 inline fn Guesser.fold(self, log: Log) -> Log { (log & @order) + (log >> @degree) }
 
 // Folding a positive number twice leaves one from 1 to the order.
-inline fn Guesser.reduce(self, log: Log) -> u16 { u16(@fold(@fold(log + margin * @order + 1)) - 1) }
+inline fn Guesser.reduce(self, log: Log) -> u16 {
+  proved require @is_within(log, -margin, margin)
+
+  folded = @fold(@fold(log + margin * @order + 1))
+  prove 1 <= folded <= 1 << 16 by { cases @degree }
+  u16(folded - 1)
+}

@@ -15,7 +15,7 @@ pub const low_to_high = 2
 pub const high_to_low = 3
 
 // Returns the matrix of a function that's linear in an element's bits.
-pub fn matrix_of(field: SmallField, function: fn(Element) -> Element) -> Matrix {
+pub inline fn matrix_of(field: SmallField, function: fn(Element) -> Element) -> Matrix {
   var matrix: Matrix = [0; 4]
   for from in 0..field.degree {
     image = function(Element(1) << from)

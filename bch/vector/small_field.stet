@@ -26,9 +26,9 @@ pub type SmallField {
   pub readonly order: Size,
   pub readonly logarithms: Logarithms,
   powers: List<Element>,
-}
-  claim @order == order_of(@degree) and @order < 1 << max_degree and @logarithms.degree == @degree
-  claim @powers.size == @order and every power in @powers { 0 < power <= @order }
+} where order + 1 == 1 << degree and order < 1 << max_degree and powers.size == order
+  claim @order == order_of(@degree) and @logarithms.degree == @degree
+  claim every power in @powers { 0 < power <= @order }
 
 pub fn SmallField.new(degree: SmallDegree) -> SmallField {
   claim result.degree == degree
