@@ -17,6 +17,7 @@ import ./guesser { Guess, Guesser, no_start }
 import ./matrices { Multipliers }
 import ./recurrence { Solver, Terms, max_terms }
 import ./roots { RootFinder, Scratch }
+import ./shifter
 import ./small_field { Logarithms, SmallField, max_degree }
 import ./syndromes { Evaluator, Group, is_in_field }
 import ./words { Words, add, either, is_zero, no_words }
@@ -42,7 +43,7 @@ pub type VectorCode {
 
 pub fn covers(shape: Shape) -> Bool {
   shape.degree <= max_degree
-    and roots.covers(shape.degree, shape.strength)
+    and shifter.covers(shape.degree, shape.strength)
     and shape.strength < max_terms
     and shape.check_bits <= max_check_bits
 }

@@ -4,6 +4,8 @@
 // It keeps how far off the recurrence would be at every later step, and updates those errors along
 // with the recurrence, so no step has to add up a vector. Nor does one divide: the recurrence is
 // scaled instead, which doesn't move its roots.
+must only panic explicitly
+
 import cpu/simd512 { gf2_affine_u8x64, permute2_u8x64, permute_u8x64 }
 import ./matrices { ByteVector, Matrix, Multipliers, add_bytes, low_to_high, low_to_low, matrix_of }
 import ./small_field { Element, SmallField }
@@ -17,10 +19,14 @@ pub type Terms = [u8; 2 * max_terms]
 // 32 elements. Each 16 bytes are the low bytes of eight of them, and then their high bytes.
 type Run = ByteVector
 
-fn byte_in_run(element: Int, half: Int) -> u8 { u8(16 * (element / 8) + 8 * half + element % 8) }
+fn byte_in_run(element: Int, half: Int) -> u8 {
+  require 0 <= element < 64, 0 <= half < 2
+
+  u8(16 * (element / 8) + 8 * half + element % 8)
+}
 
 // Returns a permutation that takes each element of a run from the given one of two other runs.
-fn picking(source: fn(Int) -> Int) -> ByteVector {
+inline fn picking(source: fn(Int) -> Int) -> ByteVector {
   var picks = [u8(0); 64]
   for element in 0..32 {
     for half in 0..2 {
@@ -39,7 +45,7 @@ const interleaved = [
   picking(element => 16 + element / 2 + 32 * (element % 2)),
 ]
 
-fn bytes_by(byte: fn(Int) -> u8) -> ByteVector {
+inline fn bytes_by(byte: fn(Int) -> u8) -> ByteVector {
   var bytes = [u8(0); 64]
   for k in 0..64 { bytes[k] = byte(k) }
   bytes
@@ -48,7 +54,7 @@ fn bytes_by(byte: fn(Int) -> u8) -> ByteVector {
 const run_from_terms = bytes_by(k => u8(16 * (k / 16) + 2 * (k % 8) + k / 8 % 2))
 const terms_from_run = bytes_by(k => byte_in_run(k / 2, k % 2))
 
-pub type Solver { pub readonly strength: Size, squaring: Matrix }
+pub type Solver { pub readonly strength: Size, squaring: Matrix } where strength < max_terms
 
 pub fn Solver.new(field: SmallField, strength: Size) -> Solver {
   require strength < max_terms

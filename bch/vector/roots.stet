@@ -3,31 +3,40 @@
 //
 // A point's top six bits are its lane. Each lane starts with the polynomial shifted by those bits,
 // so that all 64 can then run the same transform over the points that are left.
+must only panic explicitly
+
 import masks { bitmask_x64, clear_first_set_bit, first_set_bit }
-import ../field { order_of }
+import ../field { sums_stay_in_field }
 import ../generator { multiply }
 import ./basis { Basis }
 import ./elements { Elements, Factors, group_factors, no_elements, same_factor }
 import ./matrices { Matrix, Multipliers }
-import ./shifter { Shifter, lane_bits, leaf_levels, leaf_size }
-import ./small_field { Element, Logarithms, SmallField }
+import ./shifter { Shifter, covers, lane_bits, leaf_levels, leaf_size }
+import ./small_field { Element, Logarithms, SmallField, max_degree }
 
-pub fn covers(degree: Int, strength: Size) -> Bool {
-  degree >= lane_bits + leaf_levels and strength < 1 << (degree - lane_bits)
-}
+// The bits of a point that aren't its lane.
+type PointBits = Int where leaf_levels <= it <= max_degree - lane_bits
 
 pub type RootFinder {
-  // The bits of a point that aren't its lane.
-  point_bits: Size,
+  point_bits: PointBits,
   shifter: Shifter,
   // Blocks of points form a tree, in which node n's halves are nodes 2n and 2n + 1. A block is
   // split by s_level of its first point. Above the leaves, each group has its shift added to that.
   upper_twiddles: List<Factors>,
   leaf_twiddles: List<[Matrix; leaf_size - 1]>,
 }
+  where shifter.strength < 1 << point_bits
+    and leaf_size * upper_twiddles.size == 1 << point_bits
+    and leaf_twiddles.size == upper_twiddles.size
+
+pub fn RootFinder.degree(self) -> Size { @point_bits + lane_bits }
+
+// The most roots that it can find.
+pub fn RootFinder.strength(self) -> Size { @shifter.strength }
 
 pub fn RootFinder.new(field: SmallField, multipliers: Multipliers, strength: Size) -> RootFinder {
   require covers(field.degree, strength)
+  claim result.degree() == field.degree and result.strength() == strength
 
   point_bits = field.degree - lane_bits
   basis = Basis.new(field)
@@ -56,7 +65,13 @@ pub fn RootFinder.new(field: SmallField, multipliers: Multipliers, strength: Siz
 }
 
 // Returns the level that splits a node, and its first point, in a tree of this many levels.
-fn block_of(node: Size, levels: Size) -> (Size, Size) {
+fn block_of(node: Size, levels: PointBits) -> (Size, Size) {
+  require 0 < node < 1 << levels
+  claim result.0 < levels and result.1 < 1 << levels by {
+    cases levels
+    cases node.bit_width()
+  }
+
   level = levels - node.bit_width()
   (level, (node << (level + 1)) - (1 << levels))
 }
@@ -81,20 +96,15 @@ pub simd fn RootFinder.solve(
   edit roots: [u16],
   edit scratch: Scratch,
 ) -> Bool {
-  require roots.size > 0, terms.size == 2 * (roots.size + 1)
+  require 0 < roots.size <= @strength(), terms.size == 2 * (roots.size + 1)
+  require logs.degree == @degree()
 
   if terms.load_le16(2 * roots.size) == 0 { return false }  // Zero is a root.
 
   term_count = (roots.size + 1).round_up(leaf_size)
-  block_size = 1 << roots.size.bit_width()
-  room_size = if block_size > leaf_size * leaf_size {
-    block_size + leaf_size * leaf_size
-  } else {
-    block_size
-  }
-
-  scratch.vectors.grow_to(term_count + room_size, no_elements)
-  scratch.zeros.grow_to(max(1 << @point_bits, 64), 0)
+  point_count = max(1 << @point_bits, 64)
+  scratch.vectors.grow_to(term_count + room_for(max(roots.size + 1, leaf_size)), no_elements)
+  scratch.zeros.grow_to(point_count, 0)
   scratch.zeros.fill(0)
   @shifter.shift(multipliers, terms, edit scratch.vectors[..term_count])
 
@@ -109,14 +119,22 @@ pub simd fn RootFinder.solve(
   )
 
   var found: Size = 0, sum = Element(0)
-  for start in 0..scratch.zeros.size by 64 {
+  for start in 0..point_count by 64 {
+    invariant found <= roots.size and sum <= logs.order
+
     zeros = scratch.zeros[start..][..64]
     var points = bitmask_x64(k => zeros[k] != 0)
     while points != 0 {
+      invariant found <= roots.size and sum <= logs.order
+
       point = first_set_bit(points)
       var lanes = zeros[point]
       while lanes != 0 {
-        root = Element(start + point + (first_set_bit(lanes) << @point_bits))
+        invariant found <= roots.size and sum <= logs.order
+
+        if found == roots.size { panic("a polynomial has more roots than its degree") }
+        root = @element_at(start + point, first_set_bit(lanes))
+        proof sums_stay_in_field(logs.degree, sum, root)
         roots[found] = u16(logs.of(root))
         (found, sum, lanes) = (found + 1, sum ^ root, clear_first_set_bit(lanes))
       }
@@ -128,10 +146,35 @@ pub simd fn RootFinder.solve(
   if found != roots.size - 1 { return found == roots.size }
 
   (first, second) = (terms.load_le16(0), terms.load_le16(2))
-  scaled = second ^ Element(multiply(logs.degree, first, sum))
-  last = u16((logs.of(scaled) - logs.of(first)).floor_mod(order_of(logs.degree)))
+  if max(first, second) > logs.order { panic("a polynomial's terms aren't in the field") }
+  product = multiply(logs.degree, first, sum)
+  proof sums_stay_in_field(logs.degree, second, product)
+  scaled = second ^ Element(product)
+  last = u16((logs.of(scaled) - logs.of(first)).floor_mod(logs.order))
   roots[found] = last
   not roots[..found].has(last)
+}
+
+inline fn RootFinder.element_at(self, point: Size, lane: Size) -> Element {
+  require point < max(1 << @point_bits, 64), lane < 64
+  claim result < 1 << @degree() by { cases @point_bits }
+
+  Element(point | (lane << @point_bits))
+}
+
+// The fewest points that a polynomial with this many terms is evaluated on.
+fn block_size_for(term_count: Size) -> Size {
+  require 0 < term_count <= 1 << (max_degree - lane_bits)
+
+  1 << (term_count - 1).bit_width()
+}
+
+// The vectors that `transform` works in.
+fn room_for(term_count: Size) -> Size {
+  require 0 < term_count <= 1 << (max_degree - lane_bits)
+
+  block_size = block_size_for(term_count)
+  if block_size > leaf_size * leaf_size { block_size + leaf_size * leaf_size } else { block_size }
 }
 
 // Marks the zeros of the shifted polynomials at points from `first` on, until none are missing.
@@ -143,6 +186,8 @@ simd fn RootFinder.transform(
   edit missing: Int,
   edit room: [Elements],
 ) {
+  proved require leaf_size <= terms.size <= zeros.size, first + zeros.size <= 1 << @point_bits
+  proved require zeros.size % block_size_for(terms.size) == 0, room.size >= room_for(terms.size)
   decreases terms.size
 
   if terms.size == leaf_size {
@@ -154,9 +199,11 @@ simd fn RootFinder.transform(
   levels = (terms.size - 1).bit_width()
   part_levels = if levels > 2 * leaf_levels { 2 * leaf_levels } else { leaf_levels }
   (block_size, part_size) = (1 << levels, 1 << part_levels)
-  for start in 0..zeros.size by block_size {
+  for block in 0..zeros.size >> levels {
     if missing <= 0 { return }
 
+    start = block << levels
+    prove start + block_size <= zeros.size by { cases levels }
     node = ((1 << @point_bits) + first + start) >> levels
     match levels - part_levels {
       1 => split<1>(terms, @upper_twiddles, node, edit room[..block_size])
@@ -168,7 +215,9 @@ simd fn RootFinder.transform(
       twiddles = @leaf_twiddles[(first + start) / leaf_size..]
       mark_zeros(room[..block_size], twiddles, edit zeros[start..][..block_size], edit missing)
     } else {
-      for at in 0..block_size by part_size {
+      for index in 0..block_size >> part_levels {
+        at = index << part_levels
+        prove at + part_size <= block_size by { cases levels }
         @transform(
           room[..block_size][at..][..part_size],
           first + start + at,

@@ -4,6 +4,9 @@
 // Since s_i(x + c) = s_i(x) + s_i(c), a shift takes one step for each level i: s_i(c) times each
 // term that has s_i is added to the term that lacks it. A factor is shared by a group of eight
 // lanes, so the lane's lower three bits and its upper three are each dealt with as groups in turn.
+must only panic explicitly
+
+import ../field { Degree }
 import ./basis { Basis }
 import ./elements { Elements, Factors, group_factors, no_elements, factors_of }
 import ./matrices { Multipliers }
@@ -16,13 +19,28 @@ pub const lane_bits = 6
 pub const leaf_levels = 3
 pub const leaf_size = 1 << leaf_levels
 
+// Whether a polynomial of this degree has no more terms than a lane has points.
+pub fn covers(degree: Degree, strength: Size) -> Bool {
+  degree >= lane_bits + leaf_levels and strength < 1 << (degree - lane_bits)
+}
+
 pub type Shifter {
+  pub readonly strength: Size,
   // For each run of 64 terms, what each power of x that reaches it has there, in the basis.
   powers: List<List<Elements>>,
   // For each level, s_level of each value of a lane's lower bits, and of its upper bits. The upper
   // bits are only needed for a leaf's levels, since the transform adds them to its other factors.
   lower_shifts: List<Factors>,
   upper_shifts: List<Factors>,
+}
+  where leaf_levels <= lower_shifts.size <= 9
+    and strength < 1 << lower_shifts.size
+    and upper_shifts.size == leaf_levels
+  claim has_runs(@powers, @strength)
+
+spec fn has_runs(powers: [List<Elements>], strength: Size) -> Bool {
+  powers.size == strength / 64 + 1
+    and every run in 0..powers.size { powers[run].size == strength + 1 - 64 * run }
 }
 
 pub fn Shifter.new(
@@ -31,11 +49,23 @@ pub fn Shifter.new(
   multipliers: Multipliers,
   strength: Size,
 ) -> Shifter {
+  require covers(field.degree, strength)
+  proved require basis.has_levels(field, field.degree - 1)
+  claim result.strength == strength
+
   var powers =
     List.filled_by(strength / 64 + 1, run => List.filled(strength + 1 - 64 * run, no_elements))
   var power: List<Element> = [1]
-  for exponent in 0..=strength {
-    for k, term in power { powers[k / 64][exponent - k / 64 * 64].set(k % 64, term) }
+  for exponent in 0..strength + 1 {
+    invariant has_runs(powers, strength)
+    invariant power.size == exponent + 1 and every term in power { term <= field.order }
+
+    for k, term in power {
+      invariant has_runs(powers, strength)
+
+      powers[k / 64][exponent - k / 64 * 64].set(k % 64, term)
+    }
+
     power = basis.times_x(field, power)
   }
 
@@ -48,13 +78,13 @@ pub fn Shifter.new(
     group_factors(multipliers, group => basis.value(field, level, Element(8 * group) << point_bits))
   })
 
-  Shifter { powers, lower_shifts, upper_shifts }
+  Shifter { strength, powers, lower_shifts, upper_shifts }
 }
 
 // The terms are two bytes each, from the highest power down. `shifted` gets them from the lowest
 // up, and has to be just the leaves that they need.
 pub simd fn Shifter.shift(self, multipliers: Multipliers, terms: [u8], edit shifted: [Elements]) {
-  require shifted.size == (terms.size / 2).round_up(leaf_size)
+  require 0 < terms.size / 2 <= @strength + 1, shifted.size == (terms.size / 2).round_up(leaf_size)
 
   // At first, each leaf is only its first vector, in which every group has the leaf's eight terms.
   (degree, leaf_count) = (terms.size / 2 - 1, shifted.size / leaf_size)
