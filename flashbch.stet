@@ -6,6 +6,8 @@
 
 pub module
 
+must only panic explicitly
+
 import ./bch/code { Code }
 import ./bch/divider { Divider }
 import ./bch/field { Degree, max_degree, order_of }
@@ -141,10 +143,16 @@ pub fn Codec.encode(self, page: [u8], edit spare: [u8]) fails WrongSize {
   claim every offset in @geometry.reserved { spare.get(offset) == (old spare).get(offset) }
 
   @check_sizes(page, spare)
-  @layout.edit_free_bytes(edit spare, (edit stream) => match @engine {
+  @layout.edit_free_bytes(edit spare, (edit stream) => @encode_stream(page, edit stream))
+}
+
+fn Codec.encode_stream(self, page: [u8], edit stream: [u8]) {
+  proved require page.size == @geometry.page_size, stream.size == @layout.free_size
+
+  match @engine {
     :vector(code) => code.encode(page, edit stream)
     :portable(code) => code.encode(page, edit stream)
-  })
+  }
 }
 
 // Undoes the flips in a page that was just read, and in its check bits.

@@ -26,7 +26,9 @@ pub inline fn Reader.new(stream: [u8]) -> Reader {
 
 // Returns the inverse of the 512 bits from this one on, under a mask. The mask has to leave out any
 // that are past the stream's end.
-pub inline fn Reader.inverted(self, first_bit: Size, mask: Words) -> Words {
+pub inline fn Reader.inverted(self, first_bit: Int, mask: Words) -> Words {
+  require first_bit >= 0
+
   (start, shift) = (first_bit / 8, first_bit % 8)
   window = if start < @tail_start {
     @stream[start..][..window_size]

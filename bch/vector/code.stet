@@ -4,6 +4,9 @@
 // A scan divides each sector by the generator, which is all that a clean one needs. For one that
 // has flips, a quick guess is checked against the remainder, and only if that fails is there a
 // search.
+must only panic explicitly
+
+import ../field { order_of }
 import ../format {
   Format, Place, Repair, Snapshot, are_places, blank_means_all_ones, codeword_is_inside, flips_in,
   is_all_ones, nothing_changed, record_grows, record_starts,
@@ -37,9 +40,15 @@ pub type VectorCode {
   solver: Solver,
   root_finder: RootFinder,
 }
+  where divider.sector_size == format.sector_size
+    and format.length() < 1 << max_degree
+    and check_masks.size == divider.remainder_size()
+    and format.check_bits <= 512 * check_masks.size
+    and evaluator.pair_count <= 4 * check_masks.size
+    and 4 * evaluator.group_count() <= max_terms
   claim @solver.strength == @format.strength and @guesser.strength == @format.strength
   claim @evaluator.degree == @logarithms.degree and @guesser.degree == @logarithms.degree
-  claim @divider.sector_size == @format.sector_size
+  claim @root_finder.strength() == @format.strength and @root_finder.degree() == @logarithms.degree
 
 pub fn covers(shape: Shape) -> Bool {
   shape.degree <= max_degree
@@ -50,6 +59,7 @@ pub fn covers(shape: Shape) -> Bool {
 
 pub fn VectorCode.new(shape: Shape, sector_size: Size) -> VectorCode {
   require shape.strength > 0, covers(shape), sector_size > 0
+  require 8 * sector_size + shape.check_bits <= order_of(shape.degree)
   claim result.format == Format.new(shape, sector_size)
 
   field = SmallField.new(shape.degree)
@@ -95,9 +105,9 @@ pub type Scan {
   remainders: List<Words>,
 }
 
-// Whether a scan could be of a page with this many sectors.
-pub spec fn Scan.fits(self, sector_count: Int) -> Bool {
-  every i, index in @damaged {
+// Whether a scan could be this code's, of a page with this many sectors.
+pub spec fn Scan.fits(self, code: VectorCode, sector_count: Int) -> Bool {
+  @remainders.size == @damaged.size * code.check_masks.size and every i, index in @damaged {
     index < sector_count and every earlier in 0..i { @damaged[earlier] < index }
   }
 }
@@ -106,14 +116,14 @@ pub fn Scan.has_flips(self) -> Bool { not @damaged.is_empty() }
 
 pub fn VectorCode.scan(self, page: [u8], stream: [u8]) -> Scan {
   proved require @format.fits(page.size, stream.size)
-  claim result.fits(page.size / @format.sector_size)
+  claim result.fits(self, page.size / @format.sector_size)
   claim result.has_flips() or result.is_blank == is_all_ones(page)
   claim divider.divide.calls.size <= page.size / @format.sector_size
 
   var scan = Scan { is_blank: true, damaged: [], remainders: [] }
   reader = Reader.new(stream)
   @divider.divide_each(page, (index, remainder, is_erased) => {
-    invariant scan.fits(index)
+    invariant scan.fits(self, index)
     invariant scan.has_flips() or scan.is_blank == is_all_ones(page[..index * @format.sector_size])
 
     (first_bit, masks) = (index * @format.check_bits, @check_masks[..remainder.size])
@@ -154,7 +164,8 @@ pub simd fn VectorCode.repair(
 ) -> List<Repair?> {
   spec as_read = Snapshot { page: old page, stream: old stream }
 
-  proved require @format.fits(page.size, stream.size), scan.fits(page.size / @format.sector_size)
+  proved require @format.fits(page.size, stream.size),
+    scan.fits(self, page.size / @format.sector_size)
   claim @format.is_record(result, as_read, Snapshot { page, stream })
 
   var repairs = List.filled_by(@sector_count(page), index => {
@@ -259,6 +270,7 @@ simd fn VectorCode.search(
   edit places: [Place; max_terms],
   edit scratch: Scratch,
 ) -> Size? {
+  require remainder.size == @check_masks.size
   claim if result is some(count) {
     count <= min(@format.strength, max_terms) and are_places(places[..count], @format.length())
   }
@@ -266,6 +278,7 @@ simd fn VectorCode.search(
   var terms: Terms = [0; 2 * max_terms]
   @evaluator.store_all(remainder, edit terms)
   count = try @solver.solve(@multipliers, edit terms)
+  if count == 0 { panic("a remainder that isn't zero has no syndromes") }
 
   // A flip at x^p has the location alpha^p, which is a root of the error polynomial.
   var all_powers = [u16(0); max_terms]

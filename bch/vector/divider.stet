@@ -133,6 +133,7 @@ simd fn divide_each_by<n, free_lanes>(
   var rest = sectors, remainder = [no_words; (n + 1) / 2]
   for index in 0..sectors.size / divider.sector_size {
     invariant rest == sectors[index * divider.sector_size..]
+    invariant divide.calls.size <= index
 
     is_erased = is_blank(rest[..divider.sector_size])
     if is_erased {
