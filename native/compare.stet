@@ -41,6 +41,20 @@ fn Stored.damage(edit self, geometry: Geometry, most: Int, edit rng: random.Rng)
   }
 }
 
+// A failing chip can give back anything: noise, a stuck byte, or a page that's partly written.
+fn Stored.ruin(edit self, edit rng: random.Rng) {
+  stuck = [0, 0xff, u8(rng.below(256))][rng.below(3)]
+  match rng.below(4) {
+    0 => @spare = rng.bytes(@spare.size)
+    1 => @spare.fill(stuck)
+    2 => @page[rng.below(@page.size)..].fill(stuck)
+    else => {
+      @page.fill(stuck)
+      @spare.fill(stuck)
+    }
+  }
+}
+
 fn flip_bit(edit bytes: [u8], bit: Int) { bytes[bit / 8] ^= u8(1) << (bit % 8) }
 
 fn compare(geometry: Geometry, pages_each: Int, edit rng: random.Rng) {
@@ -56,6 +70,7 @@ fn compare(geometry: Geometry, pages_each: Int, edit rng: random.Rng) {
 
     most = [0, 1, 4, 4, 6, Int(fast.strength), fast.strength + 3][rng.below(7)]
     actual.damage(geometry, most, edit rng)
+    if rng.chance(0.1) { actual.ruin(edit rng) }
     expected = copy actual
     outcome = fast.repair(edit actual.page, edit actual.spare)
     if outcome != portable.repair(edit expected.page, edit expected.spare) or actual != expected {
