@@ -94,7 +94,10 @@ Proved of both kinds of arithmetic, for every call that returns, whatever bytes 
   textbook's definition of its roots.
 - A read divides the page just once, and that takes each word through its table at most once. The
   portable code only searches a sector that leaves a remainder, and the vector code only goes on
-  from that pass if it has marked a sector as damaged. This counts calls, and not time.
+  from that pass if it has marked a sector as damaged. This counts calls, and not time, and leaves
+  out seeing whether a sector is blank, which stops at its first data.
+- No index, sum or shift in the package can fail. `encode` never panics, `repair` only can as is said
+  below, and neither can loop forever.
 
 **The proofs stop short of the algebra.** They don't say that the bits which a read changes are the
 ones that flipped, or that it notices a flip at all. So these are only tested:
@@ -105,10 +108,13 @@ ones that flipped, or that it notices a flip at all. So these are only tested:
 - The fast arithmetic and the stored format agree with slow, textbook versions (bch/plain.tests).
 - The vector code gives the portable code's answers, even beyond the strength. Tests emulate its
   instructions, so test/compare.sh tries the real ones, if the processor has them, on 60,000 pages
-  of 3,000 geometries. slow/compare.sh tries 900,000.
+  of 3,000 geometries, a tenth of them ruined. slow/compare.sh tries 900,000.
 
 Checked at run time:
-- The vector code's indexes and sums. The portable code's are proved, and it has four panics for
-  facts of algebra.
+- A search for flips relies on five facts of algebra, such as that a polynomial has no more roots
+  than its degree, and would panic if a bug made one false. Three are in the vector code, and two in
+  the portable. A search also recurses, at most about 20 calls deep, and the stack isn't proved to
+  have room for that.
+- `Codec.new` checks three facts about its own tables in the same way. They depend only on the geometry.
 - A sector is only repaired if the places that were found are all different, and are inside it or
   its check bits. Otherwise it's named as lost.

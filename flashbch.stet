@@ -13,9 +13,11 @@ import ./bch/divider { Divider }
 import ./bch/field { Degree, max_degree, order_of }
 import ./bch/format { Format, Repair, Snapshot, bits_apart, no_bits_apart, record_adds_up }
 import ./bch/locator { Locator }
+import ./bch/roots
 import ./bch/shape { check_bits_for, fits, strongest }
 import ./bch/vector/code as vector_code { VectorCode }
 import ./bch/vector/divider as vector_divider
+import ./bch/vector/roots as vector_roots { RootFinder }
 import ./layout { Layout, free_bytes, only_free_bytes_differ, unreserved_below }
 import ./outcome { is_account }
 
@@ -140,6 +142,8 @@ pub fn Codec.new(take geometry: Geometry, arithmetic: Arithmetic = :vector) -> C
 pub fn Codec.encode(self, page: [u8], edit spare: [u8]) fails WrongSize {
   claim fails == (page.size != @geometry.page_size or spare.size != @geometry.spare_size)
   claim if fails { spare == old spare }
+  claim never panics
+  claim terminates
   claim every offset in @geometry.reserved { spare.get(offset) == (old spare).get(offset) }
 
   @check_sizes(page, spare)
@@ -195,6 +199,15 @@ pub fn Codec.repair(self, edit page: [u8], edit spare: [u8]) -> Outcome fails Wr
       and page == repaired.1
       and free_bytes(spare, @geometry.reserved) == repaired.2
   }
+
+  // Whatever bytes are read, only a search can panic, and only if a fact of algebra were false.
+  claim never panics except [
+    roots.Splitter.split,
+    VectorCode.search,
+    RootFinder.solve,
+    "deep recursion",
+  ]
+  claim terminates
 
   @check_sizes(page, spare)
   answer =
