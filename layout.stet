@@ -29,7 +29,6 @@ pub fn Layout.new(spare_size: Size, reserved: [Size]) -> Layout {
     invariant free_size == unreserved_below(start, reserved)
     invariant are_runs_below(runs, start, reserved)
 
-    prove reserved.has(offset)
     proof count_gap(start, max(start, offset), reserved)
     if start < offset {
       runs.push(Run { start, end: offset })
@@ -74,8 +73,6 @@ fn Layout.only_run(self) -> Run? {
     if result is some(run) and spare.size == @spare_size {
       free_bytes(spare, @reserved) == spare[run.start..run.end]
     }
-  } by {
-    if @runs.size == 1 and spare.size == @spare_size { one_run_has_all(self, spare) }
   }
 
   [run] = @runs else return none
@@ -114,14 +111,11 @@ fn Layout.scatter(self, stream: [u8], edit spare: [u8]) {
     invariant at == unreserved_below(end_of(@runs, index), @reserved)
     invariant at <= stream.size
       and stream[..at] == free_below(end_of(@runs, index), spare, @reserved)
-    invariant every offset in @reserved { spare.get(offset) == (old spare).get(offset) }
 
-    spec before = spare
     proof next_run(self, index, spare)
     next = at + run.end - run.start
     spare[run.start..run.end].copy_from(stream[at..next])
     proof next_run(self, index, spare)
-    proof only_free_bytes_count(end_of(@runs, index), before, spare, @reserved)
     at = next
   }
 

@@ -94,8 +94,6 @@ fn Code.repair_sector(
   claim flips_in(result) <= @format.strength
   claim if result is some(repair) { repair.is_blank == @format.is_blank(index, page) }
 
-  proof codeword_is_inside(@format, index, page.size, stream.size)
-  proof nothing_changed(@format, index, before)
   Format { sector_size, check_bits, .. } = @format
   var flips: Size = 0
   if add_check_bits(edit remainder, stream, index * check_bits, check_bits) {
@@ -104,7 +102,6 @@ fn Code.repair_sector(
     flips = places.size
   }
 
-  proof blank_means_all_ones(@format, index, page)
   Repair { flips, is_blank: is_blank(page[index * sector_size..][..sector_size]) }
 }
 
@@ -114,10 +111,7 @@ fn is_blank(sector: [u8]) -> Bool {
 
   odd_bytes = sector.size % 8
   for word in 0..sector.size / 8 {
-    invariant every before in odd_bytes..odd_bytes + 8 * word { sector[before] == 0xff }
-
     at = odd_bytes + 8 * word
-    proof word_of_ones(sector, at)
     if sector.load_le64(at) != u64.max_value() { return false }
   }
 

@@ -127,7 +127,7 @@ pub fn Field.power(self, exponent: Int) -> Element {
 
 pub inline fn Field.add(self, a: Element, b: Element) -> Element {
   proved require @has(a), @has(b)
-  claim @has(result) by { sums_stay_in_field(@degree, a, b) }
+  claim @has(result)
 
   a ^ b
 }

@@ -36,12 +36,11 @@ pub inline fn Format.flip(self, index: Size, places: [Place], edit page: [u8], e
   claim @changed_in(index, before, Snapshot { page, stream }) == places.size
   claim @is_only_change(index, before, Snapshot { page, stream })
 
-  proof codeword_is_inside(self, index, page.size, stream.size)
   proof nothing_changed(self, index, before)
   data_bits = 8 * @sector_size
   for done, place in places {
+    // Each flip adds one to the count, since no earlier one has touched its bit.
     invariant @changed_in(index, before, Snapshot { page, stream }) == done
-    invariant @is_only_change(index, before, Snapshot { page, stream })
     invariant every later in done..places.size {
       @bit_of(index, places[later], Snapshot { page, stream })
         == @bit_of(index, places[later], before)

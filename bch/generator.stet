@@ -13,14 +13,12 @@ pub fn generator(shape: Shape) -> List<u64> {
 
   var product = List.filled(shape.check_bits / 64 + 1, u64(0)), product_degree = 0
   product[0] = 1
-  proof no_strength_needs_no_bits(shape.degree)
   for step in 0..shape.strength {
     invariant product_degree == check_bits_for(shape.degree, step) and product[0] & 1 == 1
 
     exponent = 2 * step + 1
     root_count = new_root_count(shape.degree, exponent)
     proof one_step_stronger(shape.degree, step, root_count)
-    proof stronger_codes_need_no_fewer_bits(shape.degree, step + 1, shape.strength)
     if root_count == 0 { continue }
     product_degree += root_count
     factor = minimal_polynomial(shape.degree, exponent, root_count)
@@ -80,8 +78,6 @@ pub fn multiply(degree: Degree, a: Element, b: u32) -> Element {
 
   var product = Element(0), shifted = a
   for bit in 0..b.bit_width() {
-    invariant product <= order_of(degree) and shifted <= order_of(degree)
-
     proof sums_stay_in_field(degree, product, shifted)
     product ^= shifted * ((b >> bit) & 1)
     shifted = times_alpha(degree, shifted)

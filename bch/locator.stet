@@ -58,19 +58,14 @@ fn error_polynomial(field: Field, syndromes: [Element]) -> List<Element>? {
   var earlier = copy recurrence, earlier_length = 0, earlier_error = Element(1), gap = 1
   var saved = copy recurrence
   for pair in 0..strength {
+    // Together, these keep each update inside the recurrence.
     invariant 0 <= length <= min(strength, 2 * pair) and 0 <= earlier_length <= strength
     invariant gap > 0 and gap + earlier_length == 2 * pair + 1 - length
-    invariant recurrence.size == strength + 1
-      and earlier.size == strength + 1
-      and saved.size == strength + 1
     invariant field.has_all(recurrence) and field.has_all(earlier) and field.has_all(saved)
-    invariant earlier_error != 0 and field.has(earlier_error)
 
     step = 2 * pair
     var error = syndromes[step]
     for i in 1..length + 1 {
-      invariant field.has(error)
-
       error = field.add(error, field.multiply(recurrence[i], syndromes[step - i]))
     }
 
@@ -80,8 +75,6 @@ fn error_polynomial(field: Field, syndromes: [Element]) -> List<Element>? {
       saved[..length + 1].copy_from(recurrence[..length + 1])
       scale = field.divide(error, earlier_error)
       for i in 0..earlier_length + 1 {
-        invariant field.has_all(recurrence)
-
         recurrence[gap + i] = field.add(recurrence[gap + i], field.multiply(scale, earlier[i]))
       }
 

@@ -66,22 +66,14 @@ fn repeated_squares(field: Field, monic: [Element]) -> List<Logarithm>? {
 
     // In this field, the square of a sum is the sum of the terms' squares.
     square.fill(0)
-    for i in 0..first_tabled {
-      invariant field.has_all(square)
-
-      square[2 * i] = field.power(2 * last[i])
-    }
+    for i in 0..first_tabled { square[2 * i] = field.power(2 * last[i]) }
 
     for i in first_tabled..size {
-      invariant field.has_all(square)
-
       row = high_powers[(i - first_tabled) * size..][..size]
       add_multiple(field, edit square[..size], row, field.log(field.power(2 * last[i])))
     }
 
     for top in reverse size..2 * first_tabled - 1 {
-      invariant field.has_all(square)
-
       add_multiple(field, edit square[top - size..top], monic_logs, field.log(square[top]))
     }
   }
@@ -166,8 +158,6 @@ fn Splitter.add_trace(edit self, field: Field) {
   @traces.grow_by(@size, 0)
   @levels += 1
   for term in 0..field.degree {
-    invariant field.has(scale) and field.has_all(@traces)
-
     square = @squares[term * @size..][..@size]
     add_multiple(field, edit @traces[start..], square, field.log(scale))
     scale = field.square(scale)
@@ -186,16 +176,11 @@ fn Splitter.split_once(edit self, field: Field, edit factor: [Element], level: S
   // Euclid's algorithm leaves the greatest common divisor in `divisor`.
   loop {
     invariant field.has_all(@dividend) and is_divisor(field, @divisor)
-    invariant @divisor.size <= factor.size + 1
     decreases @divisor.size
 
     divide(field, edit @dividend, @divisor, edit @divisor_logs)
     @dividend.truncate(@divisor.size - 1)
-    while @dividend.last() == 0 {
-      invariant field.has_all(@dividend) and @dividend.size < @divisor.size
-
-      _ = @dividend.pop()
-    }
+    while @dividend.last() == 0 { _ = @dividend.pop() }
 
     if @dividend.is_empty() { break }
     swap(edit @dividend, edit @divisor)
@@ -203,12 +188,7 @@ fn Splitter.split_once(edit self, field: Field, edit factor: [Element], level: S
 
   first_size = @divisor.size - 1
   leading = @divisor[first_size]
-  for i in 0..@divisor.size {
-    invariant field.has_all(@divisor)
-      and @divisor[first_size] == if i > first_size { 1 } else { leading }
-
-    @divisor[i] = field.divide(@divisor[i], leading)
-  }
+  for i in 0..@divisor.size { @divisor[i] = field.divide(@divisor[i], leading) }
 
   set_to_monic(edit @dividend, factor)
   divide(field, edit @dividend, @divisor, edit @divisor_logs)
@@ -264,9 +244,5 @@ fn add_multiple(field: Field, edit sum: [Element], terms: [Logarithm], scale: Lo
   proved require field.has_all(sum), field.has_logs(terms), scale <= 2 * field.order
   claim field.has_all(sum)
 
-  for i, term in terms {
-    invariant field.has_all(sum)
-
-    sum[i] = field.add(sum[i], field.power(Int(scale) + term))
-  }
+  for i, term in terms { sum[i] = field.add(sum[i], field.power(Int(scale) + term)) }
 }

@@ -28,7 +28,6 @@ pub fn strongest(data_bits: Size, room: Size) -> Shape {
     }
   }
 
-  proof no_strength_needs_no_bits(min_degree)
   var best = Shape { degree: min_degree, strength: 0, check_bits: 0 }
   for degree in min_degree..=max_degree {
     shape = strongest_in(degree, data_bits, room)
@@ -48,7 +47,6 @@ fn strongest_in(degree: Degree, data_bits: Size, room: Size) -> Shape {
   order = order_of(degree)
   limit = min(room, order - data_bits)
   var strength: Size = 0, check_bits: Size = 0
-  proof no_strength_needs_no_bits(degree)
   while 2 * (strength + 1) < order {
     invariant check_bits == check_bits_for(degree, strength)
     decreases order - strength
@@ -67,7 +65,6 @@ fn strongest_in(degree: Degree, data_bits: Size, room: Size) -> Shape {
     stronger_codes_need_no_fewer_bits(degree, strength + 1, stronger)
   }
 
-  proof if strength > 0 { any_strength_needs_bits(degree, strength) }
   Shape { degree, strength, check_bits }
 }
 
@@ -82,7 +79,6 @@ pub fn new_root_count(degree: Degree, exponent: Int) -> Size {
   order = order_of(degree)
   var squared = exponent
   for count in 1..degree {
-    invariant squared == square_of(degree, exponent, count - 1)
     invariant every times in 1..count { square_of(degree, exponent, times) > exponent }
 
     prove square_of(degree, exponent, count) == 2 * squared % order

@@ -35,18 +35,13 @@ pub fn Evaluator.new(field: Field, shape: Shape) -> Evaluator {
   var rows = List.filled(shape.strength.ceil_div(lanes) * rows_per_block, [Element(0); lanes])
   var word_steps = List<Logarithm>()
   for i in 0..shape.strength {
-    invariant word_steps.size == i and field.has_logs(word_steps)
     invariant every row in rows { field.has_all(row) }
 
     exponent = 2 * i + 1
     word_steps.push(Logarithm(64 * exponent % field.order))
     for nibble in 0..16 {
-      invariant every row in rows { field.has_all(row) }
-
       first = i / lanes * rows_per_block + 16 * nibble
       for value in 1..16 {
-        invariant every row in rows { field.has_all(row) }
-
         // The power is negative for a bit of the padding, which is never set.
         power = (shape.check_bits - 1) % 64 - (4 * nibble + value.trailing_zeros())
         lowest_bit = field.power((exponent * power).floor_mod(field.order))
@@ -69,11 +64,7 @@ pub fn Evaluator.syndromes(self, field: Field, remainder: [u64]) -> List<Element
     invariant field.has_all(sums)
 
     if index > 0 {
-      for i, step in @word_steps {
-        invariant field.has_all(sums)
-
-        sums[i] = field.power(Int(field.log(sums[i])) + step)
-      }
+      for i, step in @word_steps { sums[i] = field.power(Int(field.log(sums[i])) + step) }
     }
 
     add_word(field, @rows, word, edit sums)
@@ -81,8 +72,6 @@ pub fn Evaluator.syndromes(self, field: Field, remainder: [u64]) -> List<Element
 
   var syndromes = List.filled(2 * @strength, Element(0))
   for i in 0..@strength {
-    invariant field.has_all(syndromes)
-
     syndromes[2 * i] = sums[i]
     syndromes[2 * i + 1] = field.square(syndromes[i])
   }
@@ -104,18 +93,10 @@ simd fn add_word(field: Field, rows: [[Element; lanes]], word: u64, edit sums: [
       invariant field.has_all(values)
 
       row = 16 * nibble + Int((word >> (4 * nibble)) & 15)
-      for k in 0..lanes {
-        invariant field.has_all(values)
-
-        values[k] = field.add(values[k], block[row][k])
-      }
+      for k in 0..lanes { values[k] = field.add(values[k], block[row][k]) }
     }
 
     edit block_sums = sums[index * lanes..][..lanes]
-    for k in 0..lanes {
-      invariant field.has_all(block_sums)
-
-      block_sums[k] = field.add(block_sums[k], values[k])
-    }
+    for k in 0..lanes { block_sums[k] = field.add(block_sums[k], values[k]) }
   }
 }

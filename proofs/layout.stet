@@ -44,14 +44,6 @@ proof fn skip_reserved(start: Int, end: Int, spare: [u8], reserved: [Size]) {
   if start < end { skip_reserved(start, end - 1, spare, reserved) }
 }
 
-proof fn count_grows(start: Int, end: Int, reserved: [Size]) {
-  require 0 <= start <= end
-  claim unreserved_below(start, reserved) <= unreserved_below(end, reserved)
-  decreases end
-
-  if start < end { count_grows(start, end - 1, reserved) }
-}
-
 proof fn next_run(layout: Layout, index: Int, spare: [u8]) {
   require 0 <= index < layout.runs.size, spare.size == layout.spare_size
 
@@ -66,7 +58,6 @@ proof fn next_run(layout: Layout, index: Int, spare: [u8]) {
 
   skip_reserved(start, run.start, spare, layout.reserved)
   take_gap(run.start, run.end, spare, layout.reserved)
-  count_grows(run.end, spare.size, layout.reserved)
 }
 
 proof fn one_run_has_all(layout: Layout, spare: [u8]) {
@@ -100,8 +91,6 @@ pub proof fn only_free_bytes_differ(end: Int, a: [u8], b: [u8], reserved: [Size]
   if end == 0 { return }
   last = end - 1
   only_free_bytes_differ(last, a, b, reserved)
-  prove a[..end] == a[..last] + [a[last]] and b[..end] == b[..last] + [b[last]]
   bytes_add_up(a[..last], b[..last], a[last], b[last])
   bytes_add_up(free_below(last, a, reserved), free_below(last, b, reserved), a[last], b[last])
-  no_bits_apart([a[last]], [b[last]])
 }

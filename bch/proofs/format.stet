@@ -30,8 +30,6 @@ pub proof fn codeword_is_inside(format: Format, index: Int, page_size: Int, stre
 
 pub proof fn nothing_changed(format: Format, index: Int, stored: Snapshot) {
   claim format.changed_in(index, stored, stored) == 0
-
-  unfold format.changed_in(index, stored, stored)
 }
 
 spec fn is_flipped(bit: Int, before: [u8], after: [u8]) -> Bool {
@@ -62,9 +60,6 @@ proof fn one_more_flip(
 
   claim format.changed_in(index, first, now) == format.changed_in(index, first, last) + 1
 
-  codeword_is_inside(format, index, last.page.size, last.stream.size)
-  unfold format.changed_in(index, first, now)
-  unfold format.changed_in(index, first, last)
   if place < data_bits {
     one_more_bit(first.page, last.page, now.page, index * data_bits, (index + 1) * data_bits, place)
   } else {
@@ -77,13 +72,6 @@ proof fn one_more_bit(first: [u8], last: [u8], now: [u8], start: Int, end: Int, 
   require 0 <= start <= start + offset < end <= 8 * last.size, is_flipped(start + offset, last, now)
   require bit_at(last, start + offset) == bit_at(first, start + offset)
   claim changed_bits(first, now, start, end) == changed_bits(first, last, start, end) + 1
-
-  count_differs_at(
-    range_list(start, end),
-    offset,
-    bit => bit_at(first, bit) != bit_at(now, bit),
-    bit => bit_at(first, bit) != bit_at(last, bit),
-  )
 }
 
 // A record can start with every sector as it was read, or as lost.
@@ -97,12 +85,6 @@ pub proof fn record_starts(format: Format, sectors: [Repair?], stored: Snapshot)
   }
 
   claim format.is_record(sectors, stored, stored)
-
-  prove every index in 0..sectors.size { format.changed_in(index, stored, stored) == 0 } by {
-    nothing_changed(format, index, stored)
-  }
-
-  unfold format.is_record(sectors, stored, stored)
 }
 
 // The entry for a sector that hadn't been changed can be replaced by what's now been done to it.
@@ -121,8 +103,6 @@ pub proof fn record_grows(
   require if entry is some(repair) { repair.is_blank == format.is_blank(index, now.page) }
   claim format.is_record(sectors.with_item_at(index, entry), first, now)
 
-  unfold format.is_record(sectors, first, last)
-  codeword_is_inside(format, index, last.page.size, last.stream.size)
   change_is_whole(format, index, first, last, now)
   prove every other in 0..sectors.size {
     if other != index {
@@ -132,9 +112,6 @@ pub proof fn record_grows(
   } by {
     others_are_left(format, index, other, first, last, now)
   }
-
-  prove (index + 1) * format.check_bits <= sectors.size * format.check_bits
-  unfold format.is_record(sectors.with_item_at(index, entry), first, now)
 }
 
 proof fn change_is_whole(
@@ -147,11 +124,12 @@ proof fn change_is_whole(
   require format.changed_in(index, first, last) == 0
   claim format.changed_in(index, first, now) == format.changed_in(index, last, now)
 
-  unfold format.changed_in(index, first, last)
   unfold format.changed_in(index, first, now)
   unfold format.changed_in(index, last, now)
   (data_bits, check_bits) = (8 * format.sector_size, format.check_bits)
   same_bits_count_alike(first.page, last.page, now.page, index * data_bits, (index + 1) * data_bits)
+
+  // The same goes for its check bits.
   (start, end) = (index * check_bits, (index + 1) * check_bits)
   same_bits_count_alike(first.stream, last.stream, now.stream, start, end)
 }
@@ -170,28 +148,11 @@ proof fn others_are_left(
   claim format.is_blank(other, now.page) == format.is_blank(other, last.page)
 
   (size, check_bits) = (format.sector_size, format.check_bits)
-  codeword_is_inside(format, other, last.page.size, last.stream.size)
-  prove (other + 1) * size <= index * size or (index + 1) * size <= other * size
   prove (other + 1) * check_bits <= index * check_bits
     or (index + 1) * check_bits <= other * check_bits
-  prove every at in other * size..(other + 1) * size { last.page[at] == now.page[at] }
   prove every bit in other * (8 * size)..(other + 1) * (8 * size) {
     bit_at(last.page, bit) == bit_at(now.page, bit)
   }
-
-  same_bits_count_alike(
-    last.page,
-    now.page,
-    first.page,
-    other * (8 * size),
-    (other + 1) * (8 * size),
-  )
-  (start, end) = (other * check_bits, (other + 1) * check_bits)
-  same_bits_count_alike(last.stream, now.stream, first.stream, start, end)
-  unfold format.changed_in(other, first, now)
-  unfold format.changed_in(other, first, last)
-  unfold format.is_blank(other, now.page)
-  unfold format.is_blank(other, last.page)
 }
 
 proof fn same_bits_count_alike(a: [u8], b: [u8], other: [u8], start: Int, end: Int) {
@@ -209,10 +170,6 @@ pub proof fn blank_means_all_ones(format: Format, index: Int, page: [u8]) {
   require 0 <= index < page.size / format.sector_size
   claim format.is_blank(index, page)
     == is_all_ones(page[index * format.sector_size..][..format.sector_size])
-
-  prove (index + 1) * format.sector_size <= page.size
-
-  unfold format.is_blank(index, page)
 }
 
 pub proof fn word_of_ones(bytes: [u8], at: Int) {
@@ -229,8 +186,6 @@ pub proof fn record_adds_up(format: Format, sectors: [Repair?], before: Snapshot
   first_sectors_add_up(format, sectors, sectors.size, before, after)
   used = sectors.size * format.check_bits
   ranges_add_up(before.stream, after.stream, used, 8 * before.stream.size)
-  prove changed_bits(before.stream, after.stream, used, 8 * before.stream.size) == 0
-  prove sectors.size * (8 * format.sector_size) == 8 * before.page.size
 }
 
 proof fn first_sectors_add_up(
@@ -255,6 +210,8 @@ proof fn first_sectors_add_up(
   unfold format.changed_in(count - 1, before, after)
   (data_bits, check_bits) = (8 * format.sector_size, format.check_bits)
   ranges_add_up(before.page, after.page, (count - 1) * data_bits, count * data_bits)
+
+  // The same goes for the check bits.
   ranges_add_up(before.stream, after.stream, (count - 1) * check_bits, count * check_bits)
 }
 
@@ -274,18 +231,9 @@ pub proof fn record_finds_blanks(
   claim is_all_ones(after.page)
     == every sector in sectors { sector is some(repair) and repair.is_blank }
 
-  unfold format.is_record(sectors, before, after)
-  prove every index in 0..sectors.size {
-    if is_all_ones(after.page) { format.is_blank(index, after.page) }
-  } by {
-    blank_means_all_ones(format, index, after.page)
-  }
-
   prove every at in 0..after.page.size {
     at / format.sector_size < sectors.size
       and if format.is_blank(at / format.sector_size, after.page) { after.page[at] == 0xff }
-  } by {
-    unfold format.is_blank(at / format.sector_size, after.page)
   }
 }
 
@@ -299,13 +247,7 @@ pub proof fn no_bits_apart(before: [u8], after: [u8]) {
       prove range_list(0, 8 * before.size)[8 * at + k] == 8 * at + k
       prove bit_at(before, 8 * at + k) == bit_at(after, 8 * at + k)
     }
-
-    same_bits_make_same_byte(before[at], after[at])
   }
-}
-
-proof fn same_bits_make_same_byte(a: u8, b: u8) {
-  claim if every k in 0..8 { has_bit(a, k) == has_bit(b, k) } { a == b } by bits
 }
 
 // One more byte on each side adds what differs between those two.
@@ -315,7 +257,6 @@ pub proof fn bytes_add_up(before: [u8], after: [u8], was: u8, now: u8) {
     == bits_apart(before, after) + bits_apart([was], [now])
 
   (longer_before, longer_after, end) = (before + [was], after + [now], 8 * before.size)
-  ranges_add_up(longer_before, longer_after, end, end + 8)
   prove every bit in 0..end {
     bit_at(longer_before, bit) == bit_at(before, bit)
       and bit_at(longer_after, bit) == bit_at(after, bit)

@@ -19,31 +19,11 @@ spec fn is_in_cycle(degree: Degree, start: Int, count: Int, exponent: Int) -> Bo
   any times in 0..count { square_of(degree, start, times) == exponent }
 }
 
-pub proof fn no_strength_needs_no_bits(degree: Degree) {
-  claim check_bits_for(degree, 0) == 0
-
-  unfold check_bits_for(degree, 0)
-  prove every exponent in 1..order_of(degree) { not is_root(degree, 0, exponent) }
-}
-
-proof fn any_strength_needs_bits(degree: Degree, strength: Int) {
-  require strength > 0
-  claim check_bits_for(degree, strength) > 0
-
-  unfold check_bits_for(degree, strength)
-  prove range_list(1, order_of(degree))[0] == 1 and square_of(degree, 1, 0) == 1
-  prove is_root(degree, strength, 1)
-}
+pub proof fn no_strength_needs_no_bits(degree: Degree) { claim check_bits_for(degree, 0) == 0 }
 
 pub proof fn stronger_codes_need_no_fewer_bits(degree: Degree, weaker: Int, stronger: Int) {
   require weaker <= stronger
   claim check_bits_for(degree, weaker) <= check_bits_for(degree, stronger)
-
-  unfold check_bits_for(degree, weaker)
-  unfold check_bits_for(degree, stronger)
-  prove every exponent in 1..order_of(degree) {
-    if is_root(degree, weaker, exponent) { is_root(degree, stronger, exponent) }
-  }
 }
 
 pub proof fn one_step_stronger(degree: Degree, strength: Int, count: Int) {
@@ -52,7 +32,6 @@ pub proof fn one_step_stronger(degree: Degree, strength: Int, count: Int) {
   claim check_bits_for(degree, strength + 1) == check_bits_for(degree, strength) + count
 
   odd = 2 * strength + 1
-  exponents = range_list(1, order_of(degree))
   prove every exponent in 1..order_of(degree) {
     Int(is_root(degree, strength + 1, exponent))
       == Int(is_root(degree, strength, exponent)) + Int(is_in_cycle(degree, odd, count, exponent))
@@ -61,12 +40,12 @@ pub proof fn one_step_stronger(degree: Degree, strength: Int, count: Int) {
     cycle_is_new_roots(degree, strength, count, exponent)
   }
 
+  // So the stronger code has the weaker one's roots and the cycle's, and counts none twice.
+  exponents = range_list(1, order_of(degree))
   prove exponents.count(exponent => is_root(degree, strength + 1, exponent))
     == exponents.count(exponent => is_root(degree, strength, exponent))
       + exponents.count(exponent => is_in_cycle(degree, odd, count, exponent))
   cycle_has_no_repeats(degree, odd, count)
-  unfold check_bits_for(degree, strength)
-  unfold check_bits_for(degree, strength + 1)
 }
 
 proof fn new_roots_are_in_cycle(degree: Degree, strength: Int, count: Int, exponent: Int) {
@@ -89,8 +68,6 @@ proof fn new_roots_are_in_cycle(degree: Degree, strength: Int, count: Int, expon
       square_of(degree, exponent, times + degree - 1) == odd
     }
   } by {
-    cycle_repeats(degree, exponent, degree, times + degree)
-    cycle_repeats(degree, exponent, degree, times)
     squares_add_up(degree, exponent, degree, times)
     doubling_mod_order(degree, square_of(degree, exponent, times + degree - 1))
   }
@@ -122,7 +99,6 @@ proof fn cycle_is_new_roots(degree: Degree, strength: Int, count: Int, exponent:
     }
   } by {
     squares_add_up(degree, odd, times, count - times)
-    prove square_of(degree, exponent, if times == 0 { 0 } else { count - times }) == odd
     prove every more in 0..degree { square_of(degree, exponent, more) >= odd } by {
       squares_add_up(degree, odd, times, more)
       cycle_repeats(degree, odd, count, times + more)
@@ -161,11 +137,7 @@ proof fn squaring_is_one_to_one(degree: Degree, start: Int, fewer: Int, more: In
 
   decreases fewer
 
-  if fewer > 0 {
-    squaring_is_one_to_one(degree, start, fewer - 1, more - 1)
-    doubling_mod_order(degree, square_of(degree, start, fewer - 1))
-    doubling_mod_order(degree, square_of(degree, start, more - 1))
-  }
+  if fewer > 0 { squaring_is_one_to_one(degree, start, fewer - 1, more - 1) }
 }
 
 proof fn cycle_repeats(degree: Degree, start: Int, count: Int, times: Int) {

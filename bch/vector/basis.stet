@@ -20,8 +20,6 @@ pub fn Basis.new(field: SmallField) -> Basis {
 
   var basis = Basis { steps: [] }
   for level in 0..field.degree - 1 {
-    invariant basis.has_levels(field, level)
-
     value = basis.value(field, level, Element(2) << level)
     step = field.multiply(value, field.add(value, 1))
     if step == 0 { panic("a level of the basis has too many roots") }
@@ -38,8 +36,6 @@ pub fn Basis.value(self, field: SmallField, level: Size, point: Element) -> Elem
 
   var value = point
   for step in @steps[..level] {
-    invariant value <= field.order
-
     value = field.multiply(field.multiply(value, field.add(value, 1)), field.inverse(step))
   }
 

@@ -221,7 +221,6 @@ inline fn VectorCode.is_blank(self, index: Size, page: [u8]) -> Bool {
   proved require index < page.size / @format.sector_size
   claim result == @format.is_blank(index, page)
 
-  proof blank_means_all_ones(@format, index, page)
   is_blank(page[index * @format.sector_size..][..@format.sector_size])
 }
 

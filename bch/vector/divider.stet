@@ -152,7 +152,6 @@ pub inline fn is_blank(sector: [u8]) -> Bool {
   claim result == is_all_ones(sector)
 
   if sector.size < 2 * block_size { return sector.all(byte => byte == 0xff) }
-  proof word_of_ones(sector, 0)
   if sector.load_le64(0) != u64.max_value() { return false }
 
   for pair in 0..sector.size.ceil_div(2 * block_size) {
@@ -171,15 +170,6 @@ inline fn are_two_blocks_blank(sector: [u8], start: Size) -> Bool {
 
   blocks = sector[start..][..2 * block_size]
   unerased = bitmask_x64(k => (blocks[k] & blocks[block_size + k]) != 0xff)
-  prove every k in 0..64 {
-    has_bit(unerased, k) == (blocks[k] != 0xff or blocks[block_size + k] != 0xff)
-  }
-
-  prove every at in start..start + 2 * block_size {
-    sector[at] == 0xff or has_bit(unerased, (at - start) % block_size)
-  }
-
-  prove unerased == 0 or has_bit(unerased, unerased.trailing_zeros())
   unerased == 0
 }
 

@@ -208,6 +208,6 @@ inline fn Guesser.reduce(self, log: Log) -> u16 {
   proved require @is_within(log, -margin, margin)
 
   folded = @fold(@fold(log + margin * @order + 1))
-  prove 1 <= folded <= 1 << 16 by { cases @degree }
+  prove 1 <= folded <= 1 << 16
   u16(folded - 1)
 }

@@ -93,8 +93,6 @@ simd fn solve_in_runs<n>(solver: Solver, multipliers: Multipliers, edit terms: T
   (recurrence[0], earlier[0]) = (power_of_x(0), power_of_x(1))
 
   for step in 0..solver.strength {
-    invariant length <= solver.strength
-
     first = Element(errors[0][0]) | (Element(errors[0][8]) << 8)
     if first != 0 {
       error = multiplier(multipliers, first)

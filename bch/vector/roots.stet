@@ -67,10 +67,7 @@ pub fn RootFinder.new(field: SmallField, multipliers: Multipliers, strength: Siz
 // Returns the level that splits a node, and its first point, in a tree of this many levels.
 fn block_of(node: Size, levels: PointBits) -> (Size, Size) {
   require 0 < node < 1 << levels
-  claim result.0 < levels and result.1 < 1 << levels by {
-    cases levels
-    cases node.bit_width()
-  }
+  claim result.0 < levels and result.1 < 1 << levels
 
   level = levels - node.bit_width()
   (level, (node << (level + 1)) - (1 << levels))
@@ -120,13 +117,9 @@ pub simd fn RootFinder.solve(
 
   var found: Size = 0, sum = Element(0)
   for start in 0..point_count by 64 {
-    invariant found <= roots.size and sum <= logs.order
-
     zeros = scratch.zeros[start..][..64]
     var points = bitmask_x64(k => zeros[k] != 0)
     while points != 0 {
-      invariant found <= roots.size and sum <= logs.order
-
       point = first_set_bit(points)
       var lanes = zeros[point]
       while lanes != 0 {
@@ -148,7 +141,6 @@ pub simd fn RootFinder.solve(
   (first, second) = (terms.load_le16(0), terms.load_le16(2))
   if max(first, second) > logs.order { panic("a polynomial's terms aren't in the field") }
   product = multiply(logs.degree, first, sum)
-  proof sums_stay_in_field(logs.degree, second, product)
   scaled = second ^ Element(product)
   last = u16((logs.of(scaled) - logs.of(first)).floor_mod(logs.order))
   roots[found] = last
@@ -157,7 +149,7 @@ pub simd fn RootFinder.solve(
 
 inline fn RootFinder.element_at(self, point: Size, lane: Size) -> Element {
   require point < max(1 << @point_bits, 64), lane < 64
-  claim result < 1 << @degree() by { cases @point_bits }
+  claim result < 1 << @degree()
 
   Element(point | (lane << @point_bits))
 }
@@ -203,7 +195,6 @@ simd fn RootFinder.transform(
     if missing <= 0 { return }
 
     start = block << levels
-    prove start + block_size <= zeros.size by { cases levels }
     node = ((1 << @point_bits) + first + start) >> levels
     match levels - part_levels {
       1 => split<1>(terms, @upper_twiddles, node, edit room[..block_size])
@@ -217,7 +208,6 @@ simd fn RootFinder.transform(
     } else {
       for index in 0..block_size >> part_levels {
         at = index << part_levels
-        prove at + part_size <= block_size by { cases levels }
         @transform(
           room[..block_size][at..][..part_size],
           first + start + at,

@@ -37,9 +37,6 @@ pub fn SmallField.new(degree: SmallDegree) -> SmallField {
   var logs = List.filled(order + 1, u16(0)), powers = List.filled(order, Element(1))
   var element = u32(1)
   for exponent in 0..order {
-    invariant 0 < element <= order and every power in powers { 0 < power <= order }
-    invariant every log in logs { log < order }
-
     powers[exponent] = Element(element)
     logs[element] = u16(exponent)
     element = times_alpha(degree, element)
@@ -65,7 +62,7 @@ pub fn SmallField.power(self, exponent: Int) -> Element {
 
 pub fn SmallField.add(self, a: Element, b: Element) -> Element {
   require a <= @order, b <= @order
-  claim result <= @order by { sums_stay_in_field(@degree, a, b) }
+  claim result <= @order
 
   a ^ b
 }

@@ -21,7 +21,7 @@ pub spec fn is_in_field(degree: SmallDegree, group: Group) -> Bool {
 
 inline fn add_groups(degree: SmallDegree, a: Group, b: Group) -> Group {
   proved require is_in_field(degree, a), is_in_field(degree, b)
-  claim is_in_field(degree, result) by { cases degree }
+  claim is_in_field(degree, result)
 
   a ^ b
 }
@@ -67,8 +67,6 @@ pub fn Evaluator.new(field: SmallField, shape: Shape) -> Evaluator {
   for group in 0..group_count {
     var modulus = [u64(1)], factor = [u64(1)]
     for exponent in exponents_of(group) {
-      invariant modulus[0] & 1 == 1
-
       multiply_bits(edit modulus, minimal_polynomial(field.degree, exponent, field.degree))
     }
 
@@ -104,8 +102,6 @@ fn nibble_values(field: SmallField, group: GroupIndex, first_power: Int) -> Nibb
     invariant are_in_field(field.degree, values)
 
     for value in 1..16 {
-      invariant are_in_field(field.degree, values)
-
       lowest_bit =
         values_of_power(field, group, first_power - (4 * nibble + value.trailing_zeros()))
       values[nibble][value] =
@@ -173,8 +169,6 @@ inline fn Evaluator.look_up(self, group: Size, word: u64) -> Group {
   nibbles = @nibbles[group]
   var sum = Group(0)
   for nibble in 0..max_degree {
-    invariant is_in_field(@degree, sum)
-
     sum = add_groups(@degree, sum, nibbles[nibble][Int((word >> (4 * nibble)) & 15)])
   }
 
