@@ -82,8 +82,8 @@ that. bench/traffic.stet times a driver's mix of pages on five chips.
 Proved of both kinds of arithmetic, for every call that returns, whatever bytes it's given:
 - **A read's outcome is a true account of what it changed.** The total is the number of bits that it
   changed, in the page and the spare area, and the worst sector's count is the most that it changed
-  in any one. That's never more than the strength. A clean read changes nothing, and nor is a sector
-  that's named as lost changed, or its check bits.
+  in any one. That's never more than the strength. A clean read changes nothing. A sector that's
+  named as lost is left just as it was read, and so are its check bits.
 - Unless a sector is lost, a page is called erased exactly when the read leaves its data all ones.
 - A corrected or erased page gets rewrite advice exactly when its worst sector's count has reached
   three quarters of the strength.
@@ -96,8 +96,8 @@ Proved of both kinds of arithmetic, for every call that returns, whatever bytes 
   portable code only searches a sector that leaves a remainder, and the vector code only goes on
   from that pass if it has marked a sector as damaged. This counts calls, and not time, and leaves
   out seeing whether a sector is blank, which stops at its first data.
-- No index, sum or shift in the package can fail. `encode` never panics, `repair` only can as is said
-  below, and neither can loop forever.
+- No index, sum or shift in the package can fail. `encode` never panics, and `repair` can only panic
+  in a search for flips, at the run-time checks listed below. Neither can loop forever.
 
 **The proofs stop short of the algebra.** They don't say that the bits which a read changes are the
 ones that flipped, or that it notices a flip at all. So these are only tested:
@@ -108,13 +108,14 @@ ones that flipped, or that it notices a flip at all. So these are only tested:
 - The fast arithmetic and the stored format agree with slow, textbook versions (bch/plain.tests).
 - The vector code gives the portable code's answers, even beyond the strength. Tests emulate its
   instructions, so test/compare.sh tries the real ones, if the processor has them, on 60,000 pages
-  of 3,000 geometries, a tenth of them ruined. slow/compare.sh tries 900,000.
+  of 3,000 geometries. A tenth of the pages are ruined. slow/compare.sh tries 900,000.
 
 Checked at run time:
 - A search for flips relies on five facts of algebra, such as that a polynomial has no more roots
   than its degree, and would panic if a bug made one false. Three are in the vector code, and two in
   the portable. A search also recurses, at most about 20 calls deep, and the stack isn't proved to
   have room for that.
-- `Codec.new` checks three facts about its own tables in the same way. They depend only on the geometry.
+- `Codec.new` checks three facts about its own tables in the same way. They depend only on the
+  geometry.
 - A sector is only repaired if the places that were found are all different, and are inside it or
   its check bits. Otherwise it's named as lost.
