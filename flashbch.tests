@@ -281,6 +281,35 @@ test "the stored format stays the same" {
   expect encoding.hex(spare) == "150b1b322000cdcca587b1b7455ea5e7"
 }
 
+fn spare_for(sector_size: Size, spare_size: Size) -> Text {
+  var spare = List.filled(spare_size, u8(0))
+  codec = Codec.new(geometry_of(sector_size, sector_size, spare_size, []))
+  codec.encode(List.filled_by(sector_size, i => u8(i % 251)), edit spare)
+  encoding.hex(spare)
+}
+
+// The same for each field in turn, from GF(2^4) to GF(2^20). Only this would notice a change to a
+// field's polynomial, since the textbook versions share those.
+test spare_for {
+  1, 1      => "fd"
+  2, 2      => "90d6"
+  4, 4      => "452db1f9"
+  8, 6      => "3dc3279610fd"
+  16, 6     => "37f88c69819b"
+  32, 6     => "684d711b0cf4"
+  64, 6     => "a41b0f9b26ff"
+  128, 6    => "b0c66d18a2fa"
+  256, 6    => "00e7efdfa7ac"
+  512, 6    => "6ec2ba85b3ff"
+  1024, 6   => "4268debf7fff"
+  2048, 6   => "f932e9c082e8"
+  4096, 6   => "37d343c8d1a6"
+  8192, 6   => "39029053fdff"
+  16_384, 6 => "a5988effffff"
+  32_768, 6 => "dad87243fdff"
+  65_536, 6 => "3d92c1250bff"
+}
+
 test "the largest sectors are repaired, in the largest fields" {
   (size, spare_size) = each((4096, 300), (8192, 40), (16_384, 40), (32_768, 40), (131_031, 40))
   codec = Codec.new(geometry_of(size, size, spare_size, []))
