@@ -115,6 +115,13 @@ pub fn Codec.new(take geometry: Geometry, arithmetic: Arithmetic = :vector) -> C
     }
   }
 
+  // A geometry that's within the documented limits is only refused for lack of room.
+  claim if is_within_limits(old geometry) {
+    never fails :uneven_sectors | :reserved_outside_spare(_) | :sector_too_large
+  } else {
+    fails
+  }
+
   Geometry { page_size, sector_size, spare_size, reserved } = geometry
   if page_size == 0 or sector_size == 0 or page_size % sector_size != 0 { fail :uneven_sectors }
   if reserved.first_where(offset => offset >= spare_size) is some(outside) {
@@ -279,6 +286,16 @@ fn Codec.check_sizes(self, page: [u8], spare: [u8]) fails WrongSize {
   if spare.size != @geometry.spare_size {
     fail WrongSize { buffer: :spare, expected: @geometry.spare_size, actual: spare.size }
   }
+}
+
+// Whether a page is one or more whole sectors, its reserved bytes are in its spare area, and a
+// sector and its share of the free ones are under 128 KiB.
+spec fn is_within_limits(geometry: Geometry) -> Bool {
+  Geometry { page_size, sector_size, spare_size, reserved } = geometry
+  0 < sector_size <= page_size
+    and page_size % sector_size == 0
+    and (every offset in reserved { offset < spare_size })
+    and sector_size + room_per_sector(geometry) / 8 < 128 * 1024
 }
 
 // The most check bits that every sector can have, if they share all the bits that aren't reserved.
