@@ -207,6 +207,9 @@ pub fn Codec.repair(self, edit page: [u8], edit spare: [u8]) -> Outcome fails Wr
       and free_bytes(spare, @geometry.reserved) == repaired.2
   }
 
+  // However the spare area is laid out, the page is divided at most once.
+  claim Divider.remainders.calls.size + vector_divider.Divider.divide_each.calls.size <= 1
+
   // Whatever bytes are read, only a search can panic, and only if a fact of algebra were false.
   claim never panics except [
     roots.Splitter.split,
