@@ -194,6 +194,9 @@ pub fn Codec.repair(self, edit page: [u8], edit spare: [u8]) -> Outcome fails Wr
 
   claim if succeeds and result is :clean { page == old page and spare == old spare }
 
+  // If a search gives up on any sector, the page never passes for a good one.
+  claim if succeeds and result is not :unrecoverable(_) { no_search_gave_up() }
+
   // Nobody is told that a page is erased if it has any data left in it.
   claim if succeeds and result is not :unrecoverable(_) {
     (result is :erased(_)) == page.all(byte => byte == 0xff)
@@ -242,6 +245,7 @@ fn Codec.repair_stream(self, edit page: [u8], edit stream: [u8]) -> Outcome {
 
   proved require page.size == @geometry.page_size, stream.size == @layout.free_size
   claim is_account(result, @engine.format(), as_read, Snapshot { page, stream })
+  claim result is :unrecoverable(_) or no_search_gave_up()
   claim if result is :corrected(flips) | :erased(flips) {
     flips.should_rewrite == (4 * flips.in_worst_sector >= 3 * @strength)
   }
@@ -289,6 +293,10 @@ fn Codec.check_sizes(self, page: [u8], spare: [u8]) fails WrongSize {
   if spare.size != @geometry.spare_size {
     fail WrongSize { buffer: :spare, expected: @geometry.spare_size, actual: spare.size }
   }
+}
+
+spec fn no_search_gave_up() -> Bool {
+  Locator.locate never returned none and VectorCode.search never returned none
 }
 
 // Whether a page is one or more whole sectors, its reserved bytes are in its spare area, and a

@@ -52,6 +52,7 @@ pub fn Code.repair(self, edit page: [u8], edit stream: [u8]) -> List<Repair?> {
   require @are_sizes_right(page, stream)
   proved require @format.fits(page.size, stream.size)
   claim @format.is_record(result, as_read, Snapshot { page, stream })
+  claim Locator.locate never returned none or result.any(repair => repair is none)
 
   var remainders = @divider.remainders(page, @format.sector_size)
   var repairs = List<Repair?>.filled(page.size / @format.sector_size, none)
@@ -59,6 +60,8 @@ pub fn Code.repair(self, edit page: [u8], edit stream: [u8]) -> List<Repair?> {
   for index in 0..repairs.size {
     invariant @format.is_record(repairs, as_read, Snapshot { page, stream })
     invariant every later in index..repairs.size { repairs[later] is none }
+    invariant Locator.locate never returned none
+      or any earlier in 0..index { repairs[earlier] is none }
 
     spec last = Snapshot { page, stream }
     edit remainder = remainders[index * @divider.width..][..@format.check_bits.ceil_div(64)]
@@ -92,6 +95,7 @@ fn Code.repair_sector(
   claim @format.is_only_change(index, before, Snapshot { page, stream })
   claim flips_in(result) == @format.changed_in(index, before, Snapshot { page, stream })
   claim flips_in(result) <= @format.strength
+  claim Locator.locate never returned none or result is none
   claim if result is some(repair) { repair.is_blank == @format.is_blank(index, page) }
 
   Format { sector_size, check_bits, .. } = @format

@@ -167,6 +167,7 @@ pub simd fn VectorCode.repair(
   proved require @format.fits(page.size, stream.size),
     scan.fits(self, page.size / @format.sector_size)
   claim @format.is_record(result, as_read, Snapshot { page, stream })
+  claim VectorCode.search never returned none or result.any(repair => repair is none)
 
   var repairs = List.filled_by(@sector_count(page), index => {
     some(Repair { flips: 0, is_blank: @is_blank(index, page) })
@@ -182,6 +183,8 @@ pub simd fn VectorCode.repair(
   for i, index in scan.damaged {
     invariant @format.is_record(repairs, as_read, Snapshot { page, stream })
     invariant every later in i..scan.damaged.size { flips_in(repairs[scan.damaged[later]]) == 0 }
+    invariant VectorCode.search never returned none
+      or any earlier in 0..i { repairs[scan.damaged[earlier]] is none }
     invariant every guess in guesses { guess.count <= @format.strength }
     invariant every start in starts { @guesser.can_finish(start) }
     invariant every group in groups { is_in_field(@evaluator.degree, group) }
