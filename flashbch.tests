@@ -1,6 +1,7 @@
 import codec as encoding
 import cores
 import random
+import ./bch/field { Field }
 import ./bch/plain
 
 fn geometry_of(page_size: Size, sector_size: Size, spare_size: Size, reserved: [Size]) -> Geometry {
@@ -213,6 +214,29 @@ test "a burst of flips is undone wherever it starts, even across reserved bytes"
     flash.flip(codec, sector, List.filled_by(count, i => start + i))
     expect flash.repair(codec) is :corrected(flips) and flips.total == count
     expect flash == original
+  }
+}
+
+// If the flips' locations are all the sums of a few elements, the first syndromes are zero. Random
+// flips hardly ever do that. These codewords fill their fields, so every location is a place.
+test "flips whose first syndromes cancel out are still undone" (seed: Int) {
+  var rng = random.new(seed)
+  (size, spare_size, degree) = [(56, 8, 9), (216, 40, 11), (967, 57, 13)][rng.below(3)]
+  field = Field.new(degree)
+  for arithmetic in Arithmetic.all {
+    codec = Codec.new(geometry_of(size, size, spare_size, []), arithmetic)
+    original = stored_with(codec, :noise, edit rng)
+    var sums: List<u32> = [0]
+    while 2 * sums.size - 1 <= codec.strength {
+      element = u32(rng.below(field.order + 1))
+      if sums.has(element) { continue }
+      sums.append(sums.map(sum => sum ^ element))
+
+      var flash = copy original
+      flash.flip(codec, 0, sums[1..].map(location => field.order - 1 - field.log(location)))
+      expect flash.repair(codec) is :corrected(flips) and flips.total == sums.size - 1
+      expect flash == original
+    }
   }
 }
 
