@@ -1,6 +1,13 @@
 # Notes
 
 ## Open questions
+- **Should a weak code give up some strength to notice more damage?** Here it doesn't, since the spec
+  asks for the greatest strength. But at strengths 1, 2, 3 and 4, one flip too many in a 512-byte sector
+  comes back as corrected, with wrong data and rewrite advice, about 1 time in 2, 8, 50 and 400. One
+  more check bit for each sector would always catch one flip too many. It would change the stored
+  format, and cost a step of strength where no bit is left over.
+- **Should there be a limit on the strength?** Here there's only the one on size. No chip comes near
+  it, but a 1-byte sector with 131,000 spare bytes takes 500 MiB, and two minutes to undo one flip.
 - **Does "table-driven" mean looking up the data's bytes?** Here it doesn't have to. By default a clean
   sector takes one pass over a table that has a row for each word's position, and the word is
   multiplied by its row. That's several times faster. `:portable` looks up each byte by its value.

@@ -41,8 +41,9 @@ That prints `2 corrected, rewrite: false`. `stet run demo/main.stet` shows every
 
 ## What to know
 - **More flips than the strength can pass for a few.** That's so of any BCH code, and the read then
-  returns wrong data. For a ruined 512-byte sector, the odds are about 1 in 2 at strength 1, 1 in 400
-  at strength 4, and 1 in 8 million at strength 8. With a weak code, keep a checksum in your data.
+  returns wrong data as corrected, nearly always with advice to rewrite it. For a 512-byte sector with
+  even one flip too many, the odds are about 1 in 2 at strength 1, 1 in 400 at strength 4, and 1 in 8
+  million at strength 8. With a weak code, keep a checksum in your data, and test it before a rewrite.
 - **A page of nothing but 0xFF reads as erased,** even if you wrote it, since its check bits are all
   ones too. An erased page may have as many stray bits in each sector as the strength.
 - **Reserved bytes aren't protected.** Every other spare byte belongs to the codec.
@@ -75,7 +76,8 @@ that. bench/traffic.stet times a driver's mix of pages on five chips.
   each other's pages.
 - **Unusual geometries always get the portable code.** Those are sectors of under about 32 bytes or
   from about 4 KiB up, and strengths of over 255 or about a quarter of the sector's bytes. Its repairs
-  slow down with the square of the strength, so keep sectors to a few KiB.
+  slow down with the square of the strength, to 0.1 s a sector at strength 1,000 and 20 s at 16,000.
+  So keep a sector's share of the spare area under about 1 KiB.
 - A codec for one of the five chips takes about 90 to 210 KiB, and a millisecond or less to build.
 
 ## What's proved, and what's tested
@@ -84,6 +86,7 @@ Proved of both kinds of arithmetic, for every call that returns, whatever bytes 
   changed, in the page and the spare area, and the worst sector's count is the most that it changed
   in any one. That's never more than the strength. A clean read changes nothing. A sector that's
   named as lost is left just as it was read, and so are its check bits.
+- If the search for a sector's flips gives up, the page is called unrecoverable.
 - Unless a sector is lost, a page is called erased exactly when the read leaves its data all ones.
 - A corrected or erased page gets rewrite advice exactly when its worst sector's count has reached
   three quarters of the strength.
@@ -92,7 +95,9 @@ Proved of both kinds of arithmetic, for every call that returns, whatever bytes 
 - The chosen code fits the spare bits that aren't reserved, shared equally by the sectors, and no
   stronger one does in any field from GF(2^4) to GF(2^20). A code's check bits are counted by the
   textbook's definition of its roots.
-- A read divides the page just once, and that takes each word through its table at most once. The
+- A page of whole sectors, with its reserved bytes inside the spare area, is only refused if it's over
+  the 128 KiB limit or no such code corrects even one flip.
+- A read divides the page at most once, and that takes each word through its table at most once. The
   portable code only searches a sector that leaves a remainder, and the vector code only goes on
   from that pass if it has marked a sector as damaged. This counts calls, and not time, and leaves
   out seeing whether a sector is blank, which stops at its first data.
@@ -100,12 +105,14 @@ Proved of both kinds of arithmetic, for every call that returns, whatever bytes 
   in a search for flips, at the run-time checks listed below. Neither can loop forever.
 
 **The proofs stop short of the algebra.** They don't say that the bits which a read changes are the
-ones that flipped, or that it notices a flip at all. So these are only tested:
+ones that flipped, that it notices a flip at all, or that it only gives up beyond the strength. Nor
+do they say what check bits `encode` writes. So these are only tested:
 - Flips within the strength are all found, in data, check bits and erased pages, and a page with no
   flips leaves no remainder. Tests try generated geometries, and real chips' at every count of flips.
 - test/remainders.sh reads every remainder of seven codes of strength 1 and 2, by both kinds of
   arithmetic, and slow/remainders.sh does so for one of strength 3.
 - The fast arithmetic and the stored format agree with slow, textbook versions (bch/plain.tests).
+  In every field, a page's check bits also match those from a separate program.
 - The vector code gives the portable code's answers, even beyond the strength. Tests emulate its
   instructions, so test/compare.sh tries the real ones, if the processor has them, on 60,000 pages
   of 3,000 geometries. A tenth of the pages are ruined. slow/compare.sh tries 900,000.
