@@ -1,44 +1,48 @@
 # Notes
 
 ## Open questions
-- **Should a weak code give up some strength to notice more damage?** Here it doesn't, since the spec
-  asks for the greatest strength. But at strengths 1, 2, 3 and 4, one flip too many in a 512-byte sector
-  comes back as corrected, with wrong data and rewrite advice, about 1 time in 2, 8, 50 and 400. One
-  more check bit for each sector would always catch one flip too many. It would change the stored
-  format, and cost a step of strength where no bit is left over.
-- **Should there be a limit on the strength?** Here there's only the one on size. No chip comes near
-  it, but a 1-byte sector with 131,000 spare bytes takes 500 MiB, and two minutes to undo one flip.
-- **Does "table-driven" mean looking up the data's bytes?** Here it doesn't have to. By default a clean
-  sector takes one pass over a table that has a row for each word's position, and the word is
-  multiplied by its row. That's several times faster. `:portable` looks up each byte by its value.
-- **Should the default suit processors without GFNI?** Here it's tuned for those that have it, and
-  repairs worn sectors more slowly on the others than `:portable` does. Choosing by itself would need
-  `may use Chip` from every caller.
-- **Is a page that was written with nothing but 0xFF "erased"?** Here it is. Its check bits are all
-  ones too, so it's bit for bit an erased page, and its data reads back right. Telling the two apart
-  would take a spare bit, and where the check bits fit exactly, that would cost a step of strength.
-- **How near the limit is "nearing" it?** Here, three quarters of the strength, rounded up. A read also
-  gives the worst sector's count, so a caller can apply another policy.
+- **Should plain `repair` say whether the tag is lost, when sectors are lost too?** Here only
+  `repair_with_tag` does. Both repair the tag and count it, and both call the page unrecoverable if
+  it's lost. But `repair` still returns just the list of lost sectors, which is empty if only the tag
+  is lost. Adding to that answer would break the callers that use the list today.
 
 ## Rules that must always hold
-1. If no sector has more flips than the strength, I get back exactly what I wrote, and the flips are
-   counted exactly, including those in the check bits.
-2. No stronger code would have fitted in my spare area.
+1. If neither my tag nor any sector has more flips than the strength, I get both back exactly, and the
+   flips are counted exactly, including those in the check bits.
+2. No stronger code would have fitted in my spare area, beside my tag.
 3. My reserved spare bytes are never changed, and never affect a read.
-4. An erased page reads as erased despite stray bits, up to the strength in each sector, and a page
-   with my data in it never does within that limit.
-5. I'm advised to rewrite a page exactly when its worst sector is nearing the limit.
-6. A sector that can't be repaired is named, and left just as it was read.
-7. A clean sector costs one table-driven pass.
+4. An erased page reads as erased despite stray bits, up to the strength in each sector and in the tag.
+   Within that limit, a page with my data in it never does, and one that I wrote with a tag never
+   reads as erased or blank.
+5. I'm advised to rewrite a page exactly when its worst sector, or its tag, is nearing the limit.
+6. A sector or a tag that can't be repaired is named, and left just as it was read. A lost tag is never
+   handed back as a tag.
+7. A clean sector costs one table-driven pass, and so does a clean tag.
+8. Reading the tag alone gives me the same tag, or the same loss of it, as reading the whole page,
+   however damaged the sectors are. It changes no bit outside the tag and its check bits.
 
 ## Other rules
-- Every sector has the same strength. Their check bits are packed without padding, so two sectors may
-  share a spare byte.
-- Of equally strong codes, the one in the smallest field is chosen.
+- Every sector has the same strength, and so does the tag. It's the greatest that fits, even where a
+  weak code then often takes too many flips for a few, and nothing limits it but size.
+- The sectors and the tag each use the smallest field that gives them that strength.
+- The unreserved spare bytes hold the tag as given, then the sectors' check bits, and then the tag's.
+  Check bits are packed without padding, so two sectors, or the last one and the tag, may share a byte.
 - Spare bits that are left over are written as ones, and a read ignores them.
 - Reserved offsets may be in any order and may repeat. One outside the spare area is refused.
-- A geometry is refused if the page isn't whole sectors, or if not even one flip could be corrected.
+- A geometry is refused if the page isn't whole sectors, if the tag is larger than a sector, or if not
+  even one flip could be corrected. A tag that's too large is refused as that, even if it also leaves
+  no room.
+- The tag's own bytes don't count toward the 128 KiB limit on a sector and its share of the spare area.
+- A write is refused, and changes nothing, if its tag is missing, of the wrong size or all 0xFF. Where
+  the geometry has no tag, an empty one is the right size.
+- Where the geometry has no tag, both of the reads that return one are refused, before any size is
+  checked.
+- The tag and its check bits count as one more sector in a page's total, worst count and advice.
 - An erased page gets rewrite advice too, by its worst sector's stray bits. An unrecoverable page
   gets none, since rewriting it would give bad data good check bits.
-- On an unrecoverable page, the sectors that can be repaired still are.
-- A page with some sectors blank and others written is clean or corrected, and not erased.
+- A read of the tag alone counts, and gives advice by, just the tag's flips.
+- On an unrecoverable page, the sectors that can be repaired still are, and so is the tag.
+- A page is erased only if its data and its tag are all ones once repaired. One with some sectors blank
+  and others written, or with good data under a blank tag, is clean or corrected.
+- A blank tag is reported as blank by either read, and never as bytes of 0xFF.
+- "Table-driven" includes a table with a row for each word's position, as the default arithmetic has.
