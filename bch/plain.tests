@@ -42,6 +42,36 @@ pub fn greatest_strength(data_bits: Int, room: Int) -> Int {
   greatest
 }
 
+pub data Choice { degree: Degree, check_bits: Size }
+
+// Returns the smallest field that has a code of this strength for these bits.
+pub fn smallest_field(data_bits: Int, strength: Int) -> Choice? {
+  for degree in 4..=20 {
+    if 2 * strength >= 1 << degree { continue }
+    check_bits = root_exponents(degree, strength).size
+    if data_bits + check_bits < 1 << degree { return Choice { degree, check_bits } }
+  }
+
+  none
+}
+
+// Returns the greatest strength at which the check bits of the sectors and the tag all fit.
+pub fn greatest_strength_with_tag(
+  sector_count: Int,
+  sector_bits: Int,
+  tag_bits: Int,
+  room: Int,
+) -> Int {
+  var greatest = 0
+  while smallest_field(sector_bits, greatest + 1) is some(sector)
+      and smallest_field(tag_bits, greatest + 1) is some(tag)
+      and sector_count * sector.check_bits + tag.check_bits <= room {
+    greatest += 1
+  }
+
+  greatest
+}
+
 pub fn power_of_alpha(degree: Degree, exponent: Int) -> u32 {
   var power = u32(1)
   for bit in reverse 0..exponent.bit_width() {

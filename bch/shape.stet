@@ -68,6 +68,70 @@ fn strongest_in(degree: Degree, data_bits: Size, room: Size) -> Shape {
   Shape { degree, strength, check_bits }
 }
 
+// A page's sectors and its tag, and the room that all of their check bits have to share.
+pub data TaggedPage { sector_count: Size, sector_bits: Size, tag_bits: Size, room: Int }
+  where sector_count > 0 and room >= 0
+
+pub data Shapes { sector: Shape, tag: Shape } where sector.strength == tag.strength
+
+// Returns the codes for the sectors and the tag, at the greatest strength that both can have. Each
+// is in the smallest field that gives it that strength, which is 0 if nothing fits.
+pub fn strongest_with_tag(page: TaggedPage) -> Shapes {
+  spec strength = result.sector.strength
+
+  claim strength == 0 or page.has_room_for(result.sector.degree, result.tag.degree, strength)
+  claim every sector_degree: Degree {
+    every tag_degree: Degree {
+      every other: Size {
+        if page.has_room_for(sector_degree, tag_degree, other) { other <= strength }
+      }
+    }
+  }
+
+  no_code = Shape { degree: min_degree, strength: 0, check_bits: 0 }
+  var best = Shapes { sector: no_code, tag: no_code }
+  for sector_degree in min_degree..=max_degree {
+    for tag_degree in min_degree..=max_degree {
+      shapes = strongest_in_both(sector_degree, tag_degree, page)
+      if shapes.sector.strength > best.sector.strength { best = shapes }
+    }
+  }
+
+  best
+}
+
+fn strongest_in_both(sector_degree: Degree, tag_degree: Degree, page: TaggedPage) -> Shapes {
+  claim result.sector.degree == sector_degree and result.tag.degree == tag_degree
+  claim result.sector.strength == 0
+    or page.has_room_for(sector_degree, tag_degree, result.sector.strength)
+  claim every strength: Size {
+    if page.has_room_for(sector_degree, tag_degree, strength) { strength <= result.sector.strength }
+  }
+
+  (sector_order, tag_order) = (order_of(sector_degree), order_of(tag_degree))
+  var strength: Size = 0, per_sector: Size = 0, for_tag: Size = 0
+  while 2 * (strength + 1) < min(sector_order, tag_order) {
+    invariant per_sector == check_bits_for(sector_degree, strength)
+    invariant for_tag == check_bits_for(tag_degree, strength)
+    decreases sector_order - strength
+
+    sector_needs = per_sector + new_root_count(sector_degree, 2 * strength + 1)
+    tag_needs = for_tag + new_root_count(tag_degree, 2 * strength + 1)
+    proof one_step_stronger(sector_degree, strength, sector_needs - per_sector)
+    proof one_step_stronger(tag_degree, strength, tag_needs - for_tag)
+    if tag_needs > min(page.room, tag_order - page.tag_bits) { break }
+
+    share = (page.room - tag_needs) / page.sector_count
+    if sector_needs > min(share, sector_order - page.sector_bits) { break }
+    (strength, per_sector, for_tag) = (strength + 1, sector_needs, tag_needs)
+  }
+
+  Shapes {
+    sector: Shape { degree: sector_degree, strength, check_bits: per_sector },
+    tag: Shape { degree: tag_degree, strength, check_bits: for_tag },
+  }
+}
+
 // Returns how many roots a generator gains from alpha^exponent and its repeated squares. That's
 // none if a lower power of alpha is among them, since it has brought them all in already.
 pub fn new_root_count(degree: Degree, exponent: Int) -> Size {
@@ -122,4 +186,17 @@ pub spec fn fits(degree: Degree, strength: Int, data_bits: Int, room: Int) -> Bo
   2 * strength < order_of(degree)
     and check_bits <= room
     and data_bits + check_bits <= order_of(degree)
+}
+
+// Whether the sectors and the tag have codes of this strength in these fields, and all of their
+// check bits fit the room together.
+pub spec fn TaggedPage.has_room_for(
+  self,
+  sector_degree: Degree,
+  tag_degree: Degree,
+  strength: Int,
+) -> Bool {
+  for_sectors = @sector_count * check_bits_for(sector_degree, strength)
+  fits(sector_degree, strength, @sector_bits, @room)
+    and fits(tag_degree, strength, @tag_bits, @room - for_sectors)
 }

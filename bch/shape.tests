@@ -1,3 +1,4 @@
+import random
 import ./plain
 
 test "it finds the codes in the published tables of BCH codes" {
@@ -42,4 +43,28 @@ test "no field has a stronger code that fits" (bytes: u8, room: u8) {
   shape = strongest(8 * (Int(bytes) + 1), room)
   expect shape.strength == plain.greatest_strength(8 * (Int(bytes) + 1), room)
   expect shape.check_bits == plain.root_exponents(shape.degree, shape.strength).size
+}
+
+fn choice_of(shape: Shape) -> plain.Choice {
+  plain.Choice { degree: shape.degree, check_bits: shape.check_bits }
+}
+
+test "sectors and a tag get the greatest strength, each in its smallest field" (seed: Int) {
+  var rng = random.new(seed)
+  (sector_count, sector_size) = (rng.between(1, 5), rng.between(1, 1 << rng.below(10)))
+  (sector_bits, tag_bits) = (8 * sector_size, 8 * rng.between(1, sector_size))
+  room = rng.below(500)
+  shapes = strongest_with_tag(TaggedPage { sector_count, sector_bits, tag_bits, room })
+
+  strength = plain.greatest_strength_with_tag(sector_count, sector_bits, tag_bits, room)
+  expect shapes.sector.strength == strength
+  if strength == 0 { return }
+  expect plain.smallest_field(sector_bits, strength) == choice_of(shapes.sector)
+  expect plain.smallest_field(tag_bits, strength) == choice_of(shapes.tag)
+}
+
+test "a tag's last check bit can take the last of the room" {
+  (room, strength) = each((472, 8), (471, 7))
+  page = TaggedPage { sector_count: 4, sector_bits: 4096, tag_bits: 24, room }
+  expect strongest_with_tag(page).sector.strength == strength
 }
