@@ -110,7 +110,7 @@ fn Code.repair_sector(
 }
 
 // This stops at the first word that has any data in it.
-fn is_blank(sector: [u8]) -> Bool {
+pub fn is_blank(sector: [u8]) -> Bool {
   claim result == is_all_ones(sector)
 
   odd_bytes = sector.size % 8

@@ -79,6 +79,15 @@ pub spec fn Writer.position(self) -> Int { 8 * @at + @pending_count }
 
 pub fn Writer.new() -> Writer { Writer { at: 0, pending: 0, pending_count: 0 } }
 
+// Carries on from a bit of a stream, and keeps the bits before it.
+pub fn Writer.resume(stream: [u8], bit: Int) -> Writer {
+  require 0 <= bit < 8 * stream.size
+  claim result.position() == bit
+
+  (at, count) = (bit / 8, bit % 8)
+  Writer { at, pending: u64(~stream[at]) & ((u64(1) << count) - 1), pending_count: count }
+}
+
 // `word_at` gives the words of a remainder, which has to be padded with zeros.
 pub inline fn Writer.write(
   edit self,
