@@ -13,12 +13,14 @@ pub type Outcome =
   | clean
   // Some bits were wrong, and all of them have been put right.
   | corrected(Flips)
-  // Apart from any stray bits, which have been put right, the page is all ones.
+  // Apart from any stray bits, which have been put right, the page and any tag are all ones.
   | erased(Flips)
   // These sectors, counted from 0, had too many flips and were left as they were read. The others
   // have been repaired. There's no advice, since rewriting would give bad data good check bits.
+  // The list is empty if only the tag was lost.
   | unrecoverable(List<Size>)
 
+// A tag, with its check bits, counts as one more sector.
 pub data Flips {
   // How many bits were wrong, in all of the page's data and check bits.
   total: Size,
@@ -66,6 +68,23 @@ pub fn summarize(sectors: [Repair?], rewrite_threshold: Size) -> Outcome {
   }
 
   if not lost.is_empty() { return :unrecoverable(lost) }
+  nothing_lost(total, worst, is_blank, rewrite_threshold)
+}
+
+// Adds a tag's repair, or none if it was beyond repair, to what its page's sectors came to.
+pub fn with_tag(take sectors: Outcome, tag: Repair?, rewrite_threshold: Size) -> Outcome {
+  (total, worst) = match sectors {
+    :clean => (0, 0)
+    :corrected(flips) | :erased(flips) => (flips.total, flips.in_worst_sector)
+    :unrecoverable(_) => return sectors
+  }
+
+  repair = tag else return :unrecoverable([])
+  is_blank = repair.is_blank and sectors is :erased(_)
+  nothing_lost(total + repair.flips, max(worst, repair.flips), is_blank, rewrite_threshold)
+}
+
+fn nothing_lost(total: Size, worst: Size, is_blank: Bool, rewrite_threshold: Size) -> Outcome {
   flips = Flips { total, in_worst_sector: worst, should_rewrite: worst >= rewrite_threshold }
   if is_blank { :erased(flips) } else if total > 0 { :corrected(flips) } else { :clean }
 }

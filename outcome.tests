@@ -21,3 +21,20 @@ test "advice follows the worst sector, and not the total" {
 test "every lost sector is named" {
   expect summarize([none, written(1), none], 3) == :unrecoverable([0, 2])
 }
+
+test "a tag counts as one more sector" {
+  repairs = [written(0), written(2), written(3), blank(0), blank(1), blank(3)]
+  for tag in repairs {
+    for first in repairs {
+      for second in repairs {
+        expect with_tag(summarize([first, second], 3), tag, 3) == summarize([first, second, tag], 3)
+      }
+    }
+  }
+}
+
+test "a lost tag makes the page unrecoverable, and isn't named as a sector" {
+  expect with_tag(summarize([each(written(0), written(3), blank(0))], 3), none, 3)
+    == :unrecoverable([])
+  expect with_tag(:unrecoverable([2]), each(none, written(3), blank(0)), 3) == :unrecoverable([2])
+}
