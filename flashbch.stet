@@ -1,20 +1,22 @@
 // Protects flash pages with the strongest binary BCH code that fits in their spare bytes.
 //
-// Each sector of a page has its own check bits. They're packed end to end, in the sectors' order
-// and lowest bit first, into the spare bytes that aren't reserved. Bits that are left over are
-// ones.
+// Each sector of a page has its own check bits, and so does its tag, if it has one. The tag takes
+// the first spare bytes that aren't reserved, just as it was given. The rest have the check bits,
+// packed end to end and lowest bit first: the sectors' in order, and then the tag's. Bits that are
+// left over are ones.
 
 pub module
 
 must only panic explicitly
 
-import ./bch/code { Code }
+import ./bch/code { Code, is_blank }
 import ./bch/divider { Divider }
 import ./bch/field { Degree, max_degree, order_of }
 import ./bch/format { Format, Repair, Snapshot, bits_apart, no_bits_apart, record_adds_up }
 import ./bch/locator { Locator }
 import ./bch/roots
-import ./bch/shape { check_bits_for, fits, strongest }
+import ./bch/shape { Shape, TaggedPage, check_bits_for, fits, strongest, strongest_with_tag }
+import ./bch/tag_code { TagCode }
 import ./bch/vector/code as vector_code { VectorCode }
 import ./bch/vector/divider as vector_divider
 import ./bch/vector/roots as vector_roots { RootFinder }
@@ -33,9 +35,16 @@ pub data Geometry {
   spare_size: Size,
   // The offsets in the spare area of the bytes to leave alone, such as a bad-block marker.
   reserved: List<Size> = [],
+  // The caller's own bytes that are kept and protected with each page, such as its logical number.
+  tag_size: Size = 0,
 }
 
-pub type BadGeometry = uneven_sectors | reserved_outside_spare(Size) | no_room | sector_too_large
+pub type BadGeometry =
+  | uneven_sectors
+  | reserved_outside_spare(Size)
+  | no_room
+  | sector_too_large
+  | tag_too_large
 
 BadGeometry is Shown {
   fn text(self) -> Text {
@@ -44,17 +53,27 @@ BadGeometry is Shown {
       :reserved_outside_spare(offset) => "reserved byte {offset} is outside the spare area"
       :no_room => "the free spare bytes are too few to correct even one flip in each sector"
       :sector_too_large => "a sector and its share of the free spare bytes have to be under 128 KiB"
+      :tag_too_large => "a tag can't be larger than a sector"
     }
   }
 }
 
 // A buffer wasn't the size that the geometry gives.
 pub data WrongSize { buffer: Buffer, expected: Size, actual: Size }
-pub type Buffer = page | spare
+pub type Buffer = page | spare | tag
 
 WrongSize is Shown {
   fn text(self) -> Text {
     "the {@buffer.name} buffer has {@actual} bytes, but needs {@expected}"
+  }
+}
+
+// A tag to be written was all 0xFF, so it would have read back as no tag at all.
+pub data BlankTag {}
+
+BlankTag is Shown {
+  fn text(self) -> Text {
+    "a tag can't be all 0xFF, since that's how an erased one reads"
   }
 }
 
@@ -77,17 +96,31 @@ spec fn Engine.format(self) -> Format {
 // A codec never changes once it's built, so one can serve every page and thread.
 pub type Codec {
   pub readonly geometry: Geometry,
-  // The most flips that can be corrected in each sector, counting those in its check bits.
+  // The most flips that can be corrected in each sector and in the tag, counting those in its
+  // check bits.
   pub readonly strength: Size,
   // How many check bits each sector has.
   pub readonly check_bits: Size,
+  // How many check bits the tag has, which is 0 if there's no tag.
+  pub readonly tag_check_bits: Size,
   engine: Engine,
+  tag_code: TagCode?,
   layout: Layout,
 }
   claim @layout.spare_size == @geometry.spare_size and @layout.reserved == @geometry.reserved
   claim @engine.format().sector_size == @geometry.sector_size
   claim @engine.format().check_bits == @check_bits and @engine.format().strength == @strength
-  claim @engine.format().fits(@geometry.page_size, @layout.free_size) and @geometry.page_size > 0
+  claim @engine.format().fits(@geometry.page_size, @stream_size()) and @geometry.page_size > 0
+  claim (@tag_code is none) == (@geometry.tag_size == 0)
+  claim if @tag_code is some(code) {
+    code.fits(@geometry.tag_size, @stream_size())
+      and code.first_bit == @geometry.page_size / @geometry.sector_size * @check_bits
+      and code.format.check_bits == @tag_check_bits
+      and code.format.strength == @strength
+  }
+
+// The free bytes after the tag, which have all of the check bits.
+spec fn Codec.stream_size(self) -> Int { @layout.free_size - @geometry.tag_size }
 
 // Builds the strongest code that fits, and its tables.
 pub fn Codec.new(take geometry: Geometry, arithmetic: Arithmetic = :vector) -> Codec
@@ -122,18 +155,28 @@ pub fn Codec.new(take geometry: Geometry, arithmetic: Arithmetic = :vector) -> C
     fails
   }
 
-  Geometry { page_size, sector_size, spare_size, reserved } = geometry
+  Geometry { page_size, sector_size, spare_size, reserved, tag_size } = geometry
   if page_size == 0 or sector_size == 0 or page_size % sector_size != 0 { fail :uneven_sectors }
   if reserved.first_where(offset => offset >= spare_size) is some(outside) {
     fail :reserved_outside_spare(outside)
   }
 
+  if tag_size > sector_size { fail :tag_too_large }
   layout = Layout.new(spare_size, reserved)
-  room = 8 * layout.free_size / (page_size / sector_size)
+  sector_count = page_size / sector_size
+  stream_bits = 8 * max(layout.free_size - tag_size, 0)
+  room = stream_bits / sector_count
 
   // Beyond this, the strongest code could need a larger field than there are tables for.
   if 8 * sector_size + room > order_of(max_degree) { fail :sector_too_large }
-  shape = strongest(8 * sector_size, room)
+  (shape, tag_shape): (Shape, Shape?) = if tag_size == 0 {
+    (strongest(8 * sector_size, room), none)
+  } else {
+    (sector_bits, tag_bits) = (8 * sector_size, 8 * tag_size)
+    both = strongest_with_tag(TaggedPage { sector_count, sector_bits, tag_bits, room: stream_bits })
+    (both.sector, both.tag)
+  }
+
   if shape.strength == 0 { fail :no_room }
 
   engine: Engine = if arithmetic is :vector and vector_code.covers(shape) {
@@ -142,10 +185,19 @@ pub fn Codec.new(take geometry: Geometry, arithmetic: Arithmetic = :vector) -> C
     :portable(Code.new(shape, sector_size))
   }
 
-  Codec { geometry, strength: shape.strength, check_bits: shape.check_bits, engine, layout }
+  Codec {
+    geometry,
+    strength: shape.strength,
+    check_bits: shape.check_bits,
+    tag_check_bits: tag_shape?.check_bits else 0,
+    engine,
+    tag_code: tag_shape.map(tag => TagCode.new(tag, tag_size, sector_count * shape.check_bits)),
+    layout,
+  }
 }
 
-// Fills the spare bytes that aren't reserved with the page's check bits.
+// Fills the spare bytes that aren't reserved with the page's check bits. If the geometry has a tag,
+// this refuses the page for lack of one.
 pub fn Codec.encode(self, page: [u8], edit spare: [u8]) fails WrongSize {
   claim fails == (page.size != @geometry.page_size or spare.size != @geometry.spare_size)
   claim if fails { spare == old spare }
@@ -154,11 +206,27 @@ pub fn Codec.encode(self, page: [u8], edit spare: [u8]) fails WrongSize {
   claim every offset in @geometry.reserved { spare.get(offset) == (old spare).get(offset) }
 
   @check_sizes(page, spare)
+  check_size(:tag, @geometry.tag_size, 0)
   @layout.edit_free_bytes(edit spare, (edit stream) => @encode_stream(page, edit stream))
 }
 
+// Fills the spare bytes that aren't reserved with the tag, the page's check bits and the tag's.
+pub fn Codec.encode_with_tag(self, page: [u8], tag: [u8], edit spare: [u8])
+    fails WrongSize | BlankTag {
+  @check_sizes(page, spare)
+  check_size(:tag, @geometry.tag_size, tag.size)
+  code = @tag_code else return @encode(page, edit spare)
+  if is_blank(tag) { fail BlankTag {} }
+
+  @layout.edit_free_bytes(edit spare, (edit free) => {
+    free[..tag.size].copy_from(tag)
+    @encode_stream(page, edit free[tag.size..])
+    code.encode(tag, edit free[tag.size..])
+  })
+}
+
 fn Codec.encode_stream(self, page: [u8], edit stream: [u8]) {
-  proved require page.size == @geometry.page_size, stream.size == @layout.free_size
+  proved require page.size == @geometry.page_size, stream.size == @stream_size()
 
   match @engine {
     :vector(code) => code.encode(page, edit stream)
@@ -166,7 +234,7 @@ fn Codec.encode_stream(self, page: [u8], edit stream: [u8]) {
   }
 }
 
-// Undoes the flips in a page that was just read, and in its check bits.
+// Undoes the flips in a page that was just read, in its tag if it has one, and in their check bits.
 //
 // A sector with more flips than the strength is nearly always found to be unrecoverable by a strong
 // code, but no BCH code can promise that: it may be taken for other data that has few flips.
@@ -223,8 +291,7 @@ pub fn Codec.repair(self, edit page: [u8], edit spare: [u8]) -> Outcome fails Wr
   claim terminates
 
   @check_sizes(page, spare)
-  answer =
-    @layout.edit_free_bytes(edit spare, (edit stream) => @repair_stream(edit page, edit stream))
+  answer = @layout.edit_free_bytes(edit spare, (edit free) => @repair_free(edit page, edit free))
 
   proof only_free_bytes_differ(spare.size, old spare, spare, @geometry.reserved)
   proof no_bits_apart(old page, page)
@@ -232,18 +299,28 @@ pub fn Codec.repair(self, edit page: [u8], edit spare: [u8]) -> Outcome fails Wr
   answer
 }
 
-// What repair_stream would return and leave. A claim can't call that, since it edits its arguments.
-fn Codec.repaired(self, page: [u8], stream: [u8]) -> (Outcome, List<u8>, List<u8>) {
-  proved require page.size == @geometry.page_size, stream.size == @layout.free_size
+// What repair_free would return and leave. A claim can't call that, since it edits its arguments.
+fn Codec.repaired(self, page: [u8], free: [u8]) -> (Outcome, List<u8>, List<u8>) {
+  proved require page.size == @geometry.page_size, free.size == @layout.free_size
 
-  var new_page = copy page, new_stream = copy stream
-  (@repair_stream(edit new_page, edit new_stream), new_page, new_stream)
+  var new_page = copy page, new_free = copy free
+  (@repair_free(edit new_page, edit new_free), new_page, new_free)
 }
 
+fn Codec.repair_free(self, edit page: [u8], edit free: [u8]) -> Outcome {
+  proved require page.size == @geometry.page_size, free.size == @layout.free_size
+
+  code = @tag_code else return @repair_stream(edit page, edit free)
+  size = @geometry.tag_size
+  tag = code.repair(edit free[..size], edit free[size..])
+  outcome.with_tag(@repair_stream(edit page, edit free[size..]), tag, @rewrite_threshold())
+}
+
+// Repairs just the sectors.
 fn Codec.repair_stream(self, edit page: [u8], edit stream: [u8]) -> Outcome {
   spec as_read = Snapshot { page: old page, stream: old stream }
 
-  proved require page.size == @geometry.page_size, stream.size == @layout.free_size
+  proved require page.size == @geometry.page_size, stream.size == @stream_size()
   claim is_account(result, @engine.format(), as_read, Snapshot { page, stream })
   claim result is :unrecoverable(_) or no_search_gave_up()
   claim if result is :corrected(flips) | :erased(flips) {
@@ -281,18 +358,18 @@ fn Codec.repair_stream(self, edit page: [u8], edit stream: [u8]) -> Outcome {
   summary
 }
 
-// A rewrite is advised once any sector has this many flips: three quarters of the strength, rounded
-// up. For another policy, compare a read's `in_worst_sector` with `strength` yourself.
+// A rewrite is advised once any sector, or the tag, has this many flips: three quarters of the
+// strength, rounded up. For another policy, compare a read's `in_worst_sector` with `strength`
+// yourself.
 pub fn Codec.rewrite_threshold(self) -> Size { @strength - @strength / 4 }
 
 fn Codec.check_sizes(self, page: [u8], spare: [u8]) fails WrongSize {
-  if page.size != @geometry.page_size {
-    fail WrongSize { buffer: :page, expected: @geometry.page_size, actual: page.size }
-  }
+  check_size(:page, @geometry.page_size, page.size)
+  check_size(:spare, @geometry.spare_size, spare.size)
+}
 
-  if spare.size != @geometry.spare_size {
-    fail WrongSize { buffer: :spare, expected: @geometry.spare_size, actual: spare.size }
-  }
+fn check_size(buffer: Buffer, expected: Size, actual: Size) fails WrongSize {
+  if actual != expected { fail WrongSize { buffer, expected, actual } }
 }
 
 spec fn no_search_gave_up() -> Bool {
@@ -302,7 +379,7 @@ spec fn no_search_gave_up() -> Bool {
 // Whether a page is one or more whole sectors, its reserved bytes are in its spare area, and a
 // sector and its share of the free ones are under 128 KiB.
 spec fn is_within_limits(geometry: Geometry) -> Bool {
-  Geometry { page_size, sector_size, spare_size, reserved } = geometry
+  Geometry { page_size, sector_size, spare_size, reserved, .. } = geometry
   0 < sector_size <= page_size
     and page_size % sector_size == 0
     and (every offset in reserved { offset < spare_size })

@@ -93,8 +93,20 @@ data Stored { page: List<u8>, spare: List<u8> }
 // The reserved bytes are given random values, which no call may change or heed.
 fn stored(codec: Codec, take page: List<u8>, edit rng: random.Rng) -> Stored {
   var spare = rng.bytes(codec.geometry.spare_size)
-  codec.encode(page, edit spare)
+  if codec.geometry.tag_size == 0 {
+    codec.encode(page, edit spare)
+  } else {
+    codec.encode_with_tag(page, any_tag(codec.geometry.tag_size, edit rng), edit spare)
+  }
+
   Stored { page, spare }
+}
+
+// Half of the tags are only a bit away from a blank one.
+fn any_tag(size: Size, edit rng: random.Rng) -> List<u8> {
+  var tag = if rng.chance(0.5) { rng.bytes(size) } else { List.filled(size, u8(0xff)) }
+  tag[rng.below(size)] &= ~(u8(1) << rng.below(8))
+  tag
 }
 
 // This doesn't use the codec, since nothing encodes a page that's fresh from an erase.
@@ -104,25 +116,42 @@ fn erased(geometry: Geometry, edit rng: random.Rng) -> Stored {
   Stored { page: List.filled(geometry.page_size, u8(0xff)), spare }
 }
 
-// A sector's places are its data bits, and then its check bits.
+fn sectors_in(codec: Codec) -> Size { codec.geometry.page_size / codec.geometry.sector_size }
+
+// A sector's places are its data bits, and then its check bits. A tag comes after the last sector.
 fn Stored.flip(edit self, codec: Codec, sector: Int, places: [Int]) {
-  data_bits = 8 * codec.geometry.sector_size
+  (is_tag, tag_bits) = (sector == sectors_in(codec), 8 * codec.geometry.tag_size)
+  data_bits = if is_tag { tag_bits } else { 8 * codec.geometry.sector_size }
   spare_bits = free_bits(codec.geometry)
   for place in places {
-    if place < data_bits {
-      bit = sector * data_bits + place
-      @page[bit / 8] ^= u8(1) << (bit % 8)
+    if place >= data_bits {
+      bit = spare_bits[tag_bits + sector * codec.check_bits + place - data_bits]
+      flip_bit(edit @spare, bit)
+    } else if is_tag {
+      flip_bit(edit @spare, spare_bits[place])
     } else {
-      bit = spare_bits[sector * codec.check_bits + place - data_bits]
-      @spare[bit / 8] ^= u8(1) << (bit % 8)
+      flip_bit(edit @page, sector * data_bits + place)
     }
   }
 }
 
+fn flip_bit(edit bytes: [u8], bit: Int) { bytes[bit / 8] ^= u8(1) << (bit % 8) }
+
+// The bytes where a tag is stored, whatever state they're in.
+fn Stored.tag_bytes(self, geometry: Geometry) -> List<u8> {
+  offsets = List.filled_by(@spare.size, i => i).filter(i => not geometry.reserved.has(i))
+  offsets[..geometry.tag_size].map(offset => @spare[offset])
+}
+
 // Flips as many different bits in each sector as `counts` says.
 fn Stored.damage(edit self, codec: Codec, counts: [Int], edit rng: random.Rng) {
-  length = 8 * codec.geometry.sector_size + codec.check_bits
   for sector, count in counts {
+    length = if sector == sectors_in(codec) {
+      8 * codec.geometry.tag_size + codec.tag_check_bits
+    } else {
+      8 * codec.geometry.sector_size + codec.check_bits
+    }
+
     var places = Set<Int>()
     while places.size < count { places.add(rng.below(length)) }
     @flip(codec, sector, places.keys())
@@ -141,7 +170,7 @@ fn expect_repaired(codec: Codec, original: Stored, counts: [Int], edit rng: rand
     should_rewrite: F64(worst) >= 0.75 * F64(codec.strength),
   }
 
-  is_erased = original.page.all(byte => byte == 0xff)
+  is_erased = (original.page + original.tag_bytes(codec.geometry)).all(byte => byte == 0xff)
   expected: Outcome = if is_erased {
     :erased(flips)
   } else if worst == 0 {
@@ -361,6 +390,8 @@ test "a failure's message says what was wrong" {
   expect "{BadGeometry.reserved_outside_spare(16)}" == "reserved byte 16 is outside the spare area"
   wrong_size = WrongSize { buffer: :spare, expected: 64, actual: 16 }
   expect "{wrong_size}" == "the spare buffer has 16 bytes, but needs 64"
+  expect "{BadGeometry.tag_too_large}" == "a tag can't be larger than a sector"
+  expect "{BlankTag {}}" == "a tag can't be all 0xFF, since that's how an erased one reads"
 }
 
 // A geometry that's large enough for the vector code, with odd sizes and reserved bytes.
@@ -457,5 +488,126 @@ test "one pass settles a page that has no flips" (seed: Int) {
     scan =
       codec.layout.edit_free_bytes(edit flash.spare, (edit stream) => code.scan(flash.page, stream))
     expect not scan.has_flips()
+  }
+}
+
+// The rest of these tests are of pages that have a tag.
+
+// Returns the strength, each sector's check bits and the tag's. Spare bytes 0 and 1 are reserved.
+fn codes_for(page_size: Size, sector_size: Size, spare_size: Size, tag_size: Size) -> [Size; 3] {
+  codec = Codec.new(Geometry { page_size, sector_size, spare_size, reserved: [0, 1], tag_size })
+  [codec.strength, codec.check_bits, codec.tag_check_bits]
+}
+
+test codes_for {
+  2048, 512, 64, 0       => [9, 117, 0]
+  2048, 512, 64, 3       => [8, 104, 56]
+  2048, 512, 64, 8       => [7, 91, 49]
+  2048, 512, 64, 54      => [1, 13, 9]
+  4096, 512, 224, 16     => [14, 182, 108]
+  16_384, 1024, 1872, 32 => [63, 882, 570]
+}
+
+test "a tag can be as large as a sector, if it leaves room to correct a flip" {
+  tiny = geometry_of(16, 16, 64, [])
+  expect Codec.new(Geometry { ..tiny, tag_size: 16 }).strength == 22
+  expect Codec.new(Geometry { ..tiny, tag_size: 17 }) fails :tag_too_large
+  expect codes_for(2048, 512, 64, each(55, 62, 63, 512)) fails :no_room
+  expect codes_for(2048, 512, 64, each(513, 1 << 56)) fails :tag_too_large
+  expect codes_for(1 << 56, 1, 64, 1) fails :no_room
+  expect codes_for(1 << 56, 1 << 56, 1 << 56, 1) fails :sector_too_large
+}
+
+// Adds a tag to a geometry, with enough spare bytes for it and at least its weakest code.
+fn with_any_tag(geometry: Geometry, edit rng: random.Rng) -> Geometry {
+  tag_size = rng.between(1, min(geometry.sector_size, 1 << rng.below(8)))
+  Geometry { ..geometry, spare_size: geometry.spare_size + tag_size + 2, tag_size }
+}
+
+fn any_tagged_geometry(edit rng: random.Rng) -> Geometry {
+  geometry = if rng.chance(0.7) { small_geometry(edit rng) } else { medium_geometry(edit rng) }
+  with_any_tag(geometry, edit rng)
+}
+
+fn plain_check_bits(bytes: [u8], strength: Size) -> List<Bool> {
+  field = plain.smallest_field(8 * bytes.size, strength) else panic("no field has that code")
+  plain.remainder(plain.generator(field.degree, strength), bytes).map(bit => not bit)
+}
+
+test "a tag and the strongest check bits that fit are laid out as documented" (seed: Int) {
+  var rng = random.new(seed)
+  geometry = with_any_tag(small_geometry(edit rng), edit rng)
+  codec = Codec.new(geometry)
+  (page, tag) = (rng.bytes(geometry.page_size), any_tag(geometry.tag_size, edit rng))
+  var spare = rng.bytes(geometry.spare_size)
+
+  (sector_bits, tag_bits) = (8 * geometry.sector_size, 8 * tag.size)
+  room = free_bits(geometry).size - tag_bits
+  strength = plain.greatest_strength_with_tag(sectors_in(codec), sector_bits, tag_bits, room)
+  expect codec.strength == strength
+
+  var bits = plain.bits_of(tag), expected = plain.bits_of(spare)
+  for sector in page.chunks(geometry.sector_size) {
+    bits.append(plain_check_bits(sector, strength))
+  }
+
+  bits.append(plain_check_bits(tag, strength))
+  for i, bit in free_bits(geometry) { expected[bit] = i >= bits.size or bits[i] }
+  codec.encode_with_tag(page, tag, edit spare)
+  expect plain.bits_of(spare) == expected
+}
+
+test "the stored format of a tag stays the same" {
+  codec =
+    Codec.new(Geometry { ..geometry_of(512, 512, 16, [5]), tag_size: 6 }, each(Arithmetic.all))
+  var flash = Stored { page: List.filled_by(512, i => u8(i % 251)), spare: List.filled(16, u8(0)) }
+  codec.encode_with_tag(flash.page, [1, 2, 3, 4, 5, 6], edit flash.spare)
+  expect codec.strength == 3
+  expect encoding.hex(flash.spare) == "010203040500066ec2ba85337c4bf0ff"
+  expect flash.repair(codec) == :clean
+}
+
+fn usual_chip() -> Codec {
+  Codec.new(Geometry { ..geometry_of(2048, 512, 64, [0, 1]), tag_size: 8 }, each(Arithmetic.all))
+}
+
+test "a tag that's missing, the wrong size or blank isn't written" {
+  codec = usual_chip()
+  page = List.filled(2048, u8(1))
+  var spare = List.filled(64, u8(7))
+  expect codec.encode(page, edit spare) fails WrongSize { buffer: :tag, expected: 8, actual: 0 }
+  for size in [0, 7, 9] {
+    expect codec.encode_with_tag(page, List.filled(size, u8(1)), edit spare) fails WrongSize {
+      buffer: :tag,
+      expected: 8,
+      ..,
+    }
+  }
+
+  expect codec.encode_with_tag(page, List.filled(8, u8(0xff)), edit spare) fails BlankTag {}
+  expect codec.encode_with_tag("abc", "12345678", edit spare) fails WrongSize { buffer: :page, .. }
+  expect spare == List.filled(64, u8(7))
+}
+
+test "a geometry without a tag takes only an empty one" {
+  codec = Codec.new(geometry_of(4, 4, 2, []))
+  var spare: List<u8> = [7, 7], expected: List<u8> = [7, 7]
+  expect codec.encode_with_tag("abcd", "x", edit spare) fails WrongSize { buffer: :tag, .. }
+  codec.encode_with_tag("abcd", [], edit spare)
+  codec.encode("abcd", edit expected)
+  expect spare == expected
+}
+
+test "flips within the strength are undone and counted, in the tag too" (seed: Int) {
+  var rng = random.new(seed)
+  codec = Codec.new(any_tagged_geometry(edit rng))
+  count = sectors_in(codec) + 1
+  for contents in Contents.all {
+    original = stored_with(codec, contents, edit rng)
+    mixed = List.filled_by(count, _ => rng.below(codec.strength + 1))
+    expect_repaired(codec, original, mixed, edit rng)
+    expect_repaired(codec, original, List.filled(count - 1, 0) + [mixed[0]], edit rng)
+    expect_repaired(codec, original, List.filled(count, 0), edit rng)
+    expect_repaired(codec, original, List.filled(count, Int(codec.strength)), edit rng)
   }
 }
