@@ -25,6 +25,8 @@ import ./outcome { is_account }
 
 pub type Outcome = outcome.Outcome
 pub type Flips = outcome.Flips
+pub type TaggedRead = outcome.TaggedRead
+pub type Tag = outcome.Tag
 
 // Sizes are in bytes.
 pub data Geometry {
@@ -75,6 +77,13 @@ BlankTag is Shown {
   fn text(self) -> Text {
     "a tag can't be all 0xFF, since that's how an erased one reads"
   }
+}
+
+// A tag was asked for, but the geometry has none.
+pub data NoTag {}
+
+NoTag is Shown {
+  fn text(self) -> Text { "this geometry has no tag to read" }
 }
 
 // How a codec does its arithmetic. Both ways give the same answers, and read each other's pages.
@@ -299,6 +308,17 @@ pub fn Codec.repair(self, edit page: [u8], edit spare: [u8]) -> Outcome fails Wr
   answer
 }
 
+// Does just what `repair` does, and also returns the tag, or says that it's blank or lost.
+pub fn Codec.repair_with_tag(self, edit page: [u8], edit spare: [u8]) -> TaggedRead
+    fails WrongSize | NoTag {
+  code = @tag_code else fail NoTag {}
+  @check_sizes(page, spare)
+  @layout.edit_free_bytes(edit spare, (edit free) => {
+    (whole, tag) = @repair_tagged(code, edit page, edit free)
+    TaggedRead { outcome: whole, tag: outcome.tag_of(tag, free[..@geometry.tag_size]) }
+  })
+}
+
 // What repair_free would return and leave. A claim can't call that, since it edits its arguments.
 fn Codec.repaired(self, page: [u8], free: [u8]) -> (Outcome, List<u8>, List<u8>) {
   proved require page.size == @geometry.page_size, free.size == @layout.free_size
@@ -311,9 +331,23 @@ fn Codec.repair_free(self, edit page: [u8], edit free: [u8]) -> Outcome {
   proved require page.size == @geometry.page_size, free.size == @layout.free_size
 
   code = @tag_code else return @repair_stream(edit page, edit free)
+  @repair_tagged(code, edit page, edit free).0
+}
+
+// Returns the whole page's outcome, and the tag's repair.
+fn Codec.repair_tagged(
+  self,
+  code: TagCode,
+  edit page: [u8],
+  edit free: [u8],
+) -> (Outcome, Repair?) {
+  proved require page.size == @geometry.page_size, free.size == @layout.free_size
+  proved require @tag_code is some(own) and identical(own, code)
+
   size = @geometry.tag_size
   tag = code.repair(edit free[..size], edit free[size..])
-  outcome.with_tag(@repair_stream(edit page, edit free[size..]), tag, @rewrite_threshold())
+  sectors = @repair_stream(edit page, edit free[size..])
+  (outcome.with_tag(sectors, tag, @rewrite_threshold()), tag)
 }
 
 // Repairs just the sectors.

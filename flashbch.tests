@@ -160,6 +160,10 @@ fn Stored.damage(edit self, codec: Codec, counts: [Int], edit rng: random.Rng) {
 
 fn Stored.repair(edit self, codec: Codec) -> Outcome { codec.repair(edit @page, edit @spare) }
 
+fn Stored.repair_with_tag(edit self, codec: Codec) -> TaggedRead {
+  codec.repair_with_tag(edit @page, edit @spare)
+}
+
 fn expect_repaired(codec: Codec, original: Stored, counts: [Int], edit rng: random.Rng) {
   var flash = copy original
   flash.damage(codec, counts, edit rng)
@@ -177,6 +181,14 @@ fn expect_repaired(codec: Codec, original: Stored, counts: [Int], edit rng: rand
     :clean
   } else {
     :corrected(flips)
+  }
+
+  if codec.geometry.tag_size > 0 {
+    var again = copy flash
+    bytes = original.tag_bytes(codec.geometry)
+    tag: Tag = if bytes.all(byte => byte == 0xff) { :blank } else { :written(bytes) }
+    expect again.repair_with_tag(codec) == TaggedRead { outcome: expected, tag }
+    expect again == original
   }
 
   expect flash.repair(codec) == expected
@@ -391,6 +403,7 @@ test "a failure's message says what was wrong" {
   wrong_size = WrongSize { buffer: :spare, expected: 64, actual: 16 }
   expect "{wrong_size}" == "the spare buffer has 16 bytes, but needs 64"
   expect "{BadGeometry.tag_too_large}" == "a tag can't be larger than a sector"
+  expect "{NoTag {}}" == "this geometry has no tag to read"
   expect "{BlankTag {}}" == "a tag can't be all 0xFF, since that's how an erased one reads"
 }
 
@@ -564,7 +577,15 @@ test "the stored format of a tag stays the same" {
   codec.encode_with_tag(flash.page, [1, 2, 3, 4, 5, 6], edit flash.spare)
   expect codec.strength == 3
   expect encoding.hex(flash.spare) == "010203040500066ec2ba85337c4bf0ff"
-  expect flash.repair(codec) == :clean
+  expect_read(codec, flash, :clean, :written([1, 2, 3, 4, 5, 6]), flash)
+}
+
+// Tries both of the calls that read a whole page.
+fn expect_read(codec: Codec, as_read: Stored, whole: Outcome, tag: Tag, as_left: Stored) {
+  var flash = copy as_read, again = copy as_read
+  expect flash.repair_with_tag(codec) == TaggedRead { outcome: whole, tag }
+  expect again.repair(codec) == whole
+  expect flash == as_left and again == as_left
 }
 
 fn usual_chip() -> Codec {
@@ -610,4 +631,96 @@ test "flips within the strength are undone and counted, in the tag too" (seed: I
     expect_repaired(codec, original, List.filled(count, 0), edit rng)
     expect_repaired(codec, original, List.filled(count, Int(codec.strength)), edit rng)
   }
+}
+
+const usual_tag: List<u8> = [1, 2, 3, 4, 5, 6, 7, 8]
+
+fn written_with(codec: Codec, take page: List<u8>, tag: [u8]) -> Stored {
+  var spare = List.filled(codec.geometry.spare_size, u8(0xff))
+  codec.encode_with_tag(page, tag, edit spare)
+  Stored { page, spare }
+}
+
+fn usual_page(codec: Codec) -> Stored {
+  written_with(codec, List.filled_by(2048, i => u8(i % 251)), usual_tag)
+}
+
+fn flips_of(total: Size, in_worst_sector: Size, should_rewrite: Bool) -> Flips {
+  Flips { total, in_worst_sector, should_rewrite }
+}
+
+test "a tag's flips count toward the advice, even in a byte that it shares with a sector" {
+  (shared_flips, in_tag, should_rewrite) = each((0b11_1000, 6, true), (0b01_1000, 5, false))
+  codec = usual_chip()
+  original = usual_page(codec)
+  var flash = copy original
+  flash.spare[2] ^= 0b1111
+  flash.spare[55] ^= u8(shared_flips)
+  flash.page[600] ^= 0b11
+
+  whole: Outcome = :corrected(flips_of(in_tag + 3, in_tag, should_rewrite))
+  expect_read(codec, flash, whole, :written(usual_tag), original)
+}
+
+test "a lost tag is left as it was read, and the sectors are still repaired" {
+  codec = usual_chip()
+  var as_left = usual_page(codec), lost = List<Size>()
+  as_left.spare[2] ^= 0xff
+  if each(false, true) {
+    as_left.page[1024] ^= 0xff
+    lost.push(2)
+  }
+
+  var flash = copy as_left
+  flash.page[0] ^= 1
+  expect_read(codec, flash, :unrecoverable(lost), :lost, as_left)
+}
+
+test "a page with a lost sector still gives its tag" {
+  codec = usual_chip()
+  var as_left = usual_page(codec)
+  as_left.page[1024] ^= 0xff
+  var flash = copy as_left
+  flash.spare[9] ^= 1
+  expect_read(codec, flash, :unrecoverable([2]), :written(usual_tag), as_left)
+}
+
+test "an erased page has a blank tag, despite stray bits" {
+  codec = usual_chip()
+  ones = Stored { page: List.filled(2048, u8(0xff)), spare: List.filled(64, u8(0xff)) }
+  var flash = copy ones
+  (flash.page[0], flash.spare[2]) = (0xfe, 0x80)
+  expect_read(codec, flash, :erased(flips_of(8, 7, true)), :blank, ones)
+}
+
+test "a page of 0xFF with a tag isn't erased, even if a flip makes the tag look blank" {
+  codec = usual_chip()
+  tag: List<u8> = [0xfe, 0xff, 0xff, 0xff, 0xff, 0xff, 0xff, 0xff]
+  original = written_with(codec, List.filled(2048, u8(0xff)), tag)
+  expect_read(codec, original, :clean, :written(tag), original)
+
+  var flash = copy original
+  flash.spare[2] = 0xff
+  expect_read(codec, flash, :corrected(flips_of(1, 1, false)), :written(tag), original)
+}
+
+test "good data under a blank tag is clean or corrected" {
+  codec = usual_chip()
+  var original = usual_page(codec)
+  original.spare[2..10].fill(0xff)
+  original.spare[55] |= 0xf0
+  original.spare[56..].fill(0xff)
+  expect_read(codec, original, :clean, :blank, original)
+
+  var flash = copy original
+  flash.spare[3] ^= 1
+  expect_read(codec, flash, :corrected(flips_of(1, 1, false)), :blank, original)
+}
+
+test "a read for the tag is refused for the wrong size, or if the geometry has none" {
+  var flash = usual_page(usual_chip())
+  expect flash.repair_with_tag(Codec.new(geometry_of(2048, 512, 64, [0, 1]))) fails NoTag {}
+
+  flash.spare.truncate(63)
+  expect flash.repair_with_tag(usual_chip()) fails WrongSize { buffer: :spare, actual: 63, .. }
 }

@@ -30,6 +30,23 @@ pub data Flips {
   should_rewrite: Bool,
 }
 
+// What a read of a whole page found, and what became of its tag.
+pub data TaggedRead { outcome: Outcome, tag: Tag }
+
+pub type Tag =
+  // The tag, with any flips put right. A page whose sectors are lost can still have one.
+  | written(List<u8>)
+  // Apart from any stray bits, which have been put right, it's all ones. No write gives such a tag.
+  | blank
+  // It had too many flips, and was left as it was read. The page is then unrecoverable.
+  | lost
+
+// Takes a tag's repair, or none if it was beyond repair, and the bytes that were left.
+pub fn tag_of(tag: Repair?, bytes: [u8]) -> Tag {
+  repair = tag else return :lost
+  if repair.is_blank { :blank } else { :written(bytes) }
+}
+
 // Each sector has its repair, or none if it was beyond repair.
 pub fn summarize(sectors: [Repair?], rewrite_threshold: Size) -> Outcome {
   proved require sectors.sum(sector => flips_in(sector)) <= 1 << 56
