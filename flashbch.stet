@@ -27,6 +27,7 @@ pub type Outcome = outcome.Outcome
 pub type Flips = outcome.Flips
 pub type TaggedRead = outcome.TaggedRead
 pub type Tag = outcome.Tag
+pub type TagOutcome = outcome.TagOutcome
 
 // Sizes are in bytes.
 pub data Geometry {
@@ -316,6 +317,17 @@ pub fn Codec.repair_with_tag(self, edit page: [u8], edit spare: [u8]) -> TaggedR
   @layout.edit_free_bytes(edit spare, (edit free) => {
     (whole, tag) = @repair_tagged(code, edit page, edit free)
     TaggedRead { outcome: whole, tag: outcome.tag_of(tag, free[..@geometry.tag_size]) }
+  })
+}
+
+// Undoes the flips in just the tag and its check bits, so it needs none of the page's data.
+pub fn Codec.repair_tag(self, edit spare: [u8]) -> TagOutcome fails WrongSize | NoTag {
+  code = @tag_code else fail NoTag {}
+  check_size(:spare, @geometry.spare_size, spare.size)
+  size = @geometry.tag_size
+  @layout.edit_free_bytes(edit spare, (edit free) => {
+    tag = code.repair(edit free[..size], edit free[size..])
+    outcome.tag_alone(tag, free[..size], @rewrite_threshold())
   })
 }
 

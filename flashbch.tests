@@ -164,6 +164,12 @@ fn Stored.repair_with_tag(edit self, codec: Codec) -> TaggedRead {
   codec.repair_with_tag(edit @page, edit @spare)
 }
 
+// Reads the tag from a copy of the spare area, and returns that copy too.
+fn Stored.tag_alone(self, codec: Codec) -> (TagOutcome, List<u8>) {
+  var spare = copy @spare
+  (codec.repair_tag(edit spare), spare)
+}
+
 fn expect_repaired(codec: Codec, original: Stored, counts: [Int], edit rng: random.Rng) {
   var flash = copy original
   flash.damage(codec, counts, edit rng)
@@ -189,6 +195,18 @@ fn expect_repaired(codec: Codec, original: Stored, counts: [Int], edit rng: rand
     tag: Tag = if bytes.all(byte => byte == 0xff) { :blank } else { :written(bytes) }
     expect again.repair_with_tag(codec) == TaggedRead { outcome: expected, tag }
     expect again == original
+
+    in_tag = counts.get(sectors_in(codec)) else 0
+    tag_flips = flips_of(in_tag, in_tag, F64(in_tag) >= 0.75 * F64(codec.strength))
+    alone: TagOutcome = if tag is :blank {
+      :blank(tag_flips)
+    } else if in_tag == 0 {
+      :clean(bytes)
+    } else {
+      :corrected(bytes, tag_flips)
+    }
+
+    expect flash.tag_alone(codec).0 == alone
   }
 
   expect flash.repair(codec) == expected
@@ -384,7 +402,7 @@ test "the largest sectors are repaired, in the largest fields" {
 }
 
 test "several threads can use one codec at once" {
-  codec = Codec.new(geometry_of(256, 64, 32, [0]))
+  codec = Codec.new(Geometry { ..geometry_of(256, 64, 32, [0]), tag_size: each(0, 2) })
   simulate(only: [], () => {
     results = cores.map([1, 2, 3], count => {
       var rng = random.new(count)
@@ -578,6 +596,7 @@ test "the stored format of a tag stays the same" {
   expect codec.strength == 3
   expect encoding.hex(flash.spare) == "010203040500066ec2ba85337c4bf0ff"
   expect_read(codec, flash, :clean, :written([1, 2, 3, 4, 5, 6]), flash)
+  expect flash.tag_alone(codec) == (:clean([1, 2, 3, 4, 5, 6]), flash.spare)
 }
 
 // Tries both of the calls that read a whole page.
@@ -660,6 +679,11 @@ test "a tag's flips count toward the advice, even in a byte that it shares with 
 
   whole: Outcome = :corrected(flips_of(in_tag + 3, in_tag, should_rewrite))
   expect_read(codec, flash, whole, :written(usual_tag), original)
+
+  var as_left = copy original.spare
+  as_left[55] ^= 0b1000  // This bit is sector 3's.
+  alone: TagOutcome = :corrected(usual_tag, flips_of(in_tag, in_tag, should_rewrite))
+  expect flash.tag_alone(codec) == (alone, as_left)
 }
 
 test "a lost tag is left as it was read, and the sectors are still repaired" {
@@ -674,6 +698,7 @@ test "a lost tag is left as it was read, and the sectors are still repaired" {
   var flash = copy as_left
   flash.page[0] ^= 1
   expect_read(codec, flash, :unrecoverable(lost), :lost, as_left)
+  expect flash.tag_alone(codec) == (:unrecoverable, flash.spare)
 }
 
 test "a page with a lost sector still gives its tag" {
@@ -683,6 +708,7 @@ test "a page with a lost sector still gives its tag" {
   var flash = copy as_left
   flash.spare[9] ^= 1
   expect_read(codec, flash, :unrecoverable([2]), :written(usual_tag), as_left)
+  expect flash.tag_alone(codec) == (:corrected(usual_tag, flips_of(1, 1, false)), as_left.spare)
 }
 
 test "an erased page has a blank tag, despite stray bits" {
@@ -691,6 +717,7 @@ test "an erased page has a blank tag, despite stray bits" {
   var flash = copy ones
   (flash.page[0], flash.spare[2]) = (0xfe, 0x80)
   expect_read(codec, flash, :erased(flips_of(8, 7, true)), :blank, ones)
+  expect flash.tag_alone(codec) == (:blank(flips_of(7, 7, true)), ones.spare)
 }
 
 test "a page of 0xFF with a tag isn't erased, even if a flip makes the tag look blank" {
@@ -698,10 +725,12 @@ test "a page of 0xFF with a tag isn't erased, even if a flip makes the tag look 
   tag: List<u8> = [0xfe, 0xff, 0xff, 0xff, 0xff, 0xff, 0xff, 0xff]
   original = written_with(codec, List.filled(2048, u8(0xff)), tag)
   expect_read(codec, original, :clean, :written(tag), original)
+  expect original.tag_alone(codec) == (:clean(tag), original.spare)
 
   var flash = copy original
   flash.spare[2] = 0xff
   expect_read(codec, flash, :corrected(flips_of(1, 1, false)), :written(tag), original)
+  expect flash.tag_alone(codec) == (:corrected(tag, flips_of(1, 1, false)), original.spare)
 }
 
 test "good data under a blank tag is clean or corrected" {
@@ -719,8 +748,59 @@ test "good data under a blank tag is clean or corrected" {
 
 test "a read for the tag is refused for the wrong size, or if the geometry has none" {
   var flash = usual_page(usual_chip())
-  expect flash.repair_with_tag(Codec.new(geometry_of(2048, 512, 64, [0, 1]))) fails NoTag {}
+  untagged = Codec.new(geometry_of(2048, 512, 64, [0, 1]))
+  expect flash.repair_with_tag(untagged) fails NoTag {}
+  expect flash.tag_alone(untagged) fails NoTag {}
 
   flash.spare.truncate(63)
   expect flash.repair_with_tag(usual_chip()) fails WrongSize { buffer: :spare, actual: 63, .. }
+  expect flash.tag_alone(usual_chip()) fails WrongSize { buffer: :spare, actual: 63, .. }
+}
+
+fn tag_in(alone: TagOutcome) -> Tag {
+  match alone {
+    :clean(bytes) | :corrected(bytes, _) => :written(bytes)
+    :blank(_) => :blank
+    :unrecoverable => :lost
+  }
+}
+
+// The tag's own damage goes past the strength too, where a weak code often takes it for another.
+test "however damaged the sectors are, both reads make the same of the tag" (seed: Int) {
+  var rng = random.new(seed)
+  geometry = any_tagged_geometry(edit rng)
+  (codec, portable) = (Codec.new(geometry), Codec.new(geometry, :portable))
+  count = sectors_in(codec)
+  for contents in Contents.all {
+    var flash = stored_with(codec, contents, edit rng)
+    flash.damage(codec, List.filled(count, 0) + [rng.below(codec.strength + 4)], edit rng)
+    (alone, repaired_spare) = flash.tag_alone(codec)
+
+    // The same damage to the sectors is still there once the tag alone has been repaired.
+    var as_left = Stored { page: flash.page, spare: repaired_spare }
+    counts = List.filled_by(count, _ => rng.below(codec.check_bits))
+    var same_rng = copy rng
+    flash.damage(codec, counts, edit rng)
+    as_left.damage(codec, counts, edit same_rng)
+    expect flash.tag_alone(codec) == (alone, as_left.spare)
+
+    var again = copy flash
+    whole = flash.repair_with_tag(codec)
+    expect whole.tag == tag_in(alone)
+    expect again.repair_with_tag(portable) == whole and again == flash
+  }
+}
+
+test "real chips' tags are repaired at every count of flips" {
+  (page_size, sector_size, spare_size, tag_size) =
+    each((2048, 512, 64, 3), (2048, 512, 64, 54), (4096, 512, 224, 16), (16_384, 1024, 1872, 32))
+  codec = Codec.new(Geometry { page_size, sector_size, spare_size, reserved: [0, 1], tag_size })
+  var rng = random.new(tag_size)
+  for contents in [Contents.noise, :never_written] {
+    original = stored_with(codec, contents, edit rng)
+    for count in 0..=codec.strength {
+      counts = List.filled(sectors_in(codec) - 1, 0) + [codec.strength - count, count]
+      expect_repaired(codec, original, counts, edit rng)
+    }
+  }
 }

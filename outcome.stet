@@ -30,6 +30,10 @@ pub data Flips {
   should_rewrite: Bool,
 }
 
+fn count_flips(total: Size, worst: Size, rewrite_threshold: Size) -> Flips {
+  Flips { total, in_worst_sector: worst, should_rewrite: worst >= rewrite_threshold }
+}
+
 // What a read of a whole page found, and what became of its tag.
 pub data TaggedRead { outcome: Outcome, tag: Tag }
 
@@ -45,6 +49,25 @@ pub type Tag =
 pub fn tag_of(tag: Repair?, bytes: [u8]) -> Tag {
   repair = tag else return :lost
   if repair.is_blank { :blank } else { :written(bytes) }
+}
+
+// What a read of just the tag found. Its flips and advice leave out the page's sectors.
+pub type TagOutcome =
+  // No bit was wrong.
+  | clean(List<u8>)
+  // Some bits were wrong, and all of them have been put right.
+  | corrected(List<u8>, Flips)
+  // Apart from any stray bits, which have been put right, it's all ones.
+  | blank(Flips)
+  // It had too many flips, and was left as it was read.
+  | unrecoverable
+
+// Takes the same as `tag_of`.
+pub fn tag_alone(tag: Repair?, bytes: [u8], rewrite_threshold: Size) -> TagOutcome {
+  repair = tag else return :unrecoverable
+  flips = count_flips(repair.flips, repair.flips, rewrite_threshold)
+  if repair.is_blank { return :blank(flips) }
+  if repair.flips > 0 { :corrected(bytes, flips) } else { :clean(bytes) }
 }
 
 // Each sector has its repair, or none if it was beyond repair.
@@ -102,7 +125,7 @@ pub fn with_tag(take sectors: Outcome, tag: Repair?, rewrite_threshold: Size) ->
 }
 
 fn nothing_lost(total: Size, worst: Size, is_blank: Bool, rewrite_threshold: Size) -> Outcome {
-  flips = Flips { total, in_worst_sector: worst, should_rewrite: worst >= rewrite_threshold }
+  flips = count_flips(total, worst, rewrite_threshold)
   if is_blank { :erased(flips) } else if total > 0 { :corrected(flips) } else { :clean }
 }
 
