@@ -804,3 +804,22 @@ test "real chips' tags are repaired at every count of flips" {
     }
   }
 }
+
+// The tag's own bytes don't count toward the limit on a sector and its share of the spare area.
+test "the largest tag is repaired, in the largest field" {
+  size = 131_031
+  codec = Codec.new(Geometry { ..geometry_of(size, size, size + 40, []), tag_size: size })
+  expect codec.strength == 8 and codec.tag_check_bits == 160
+
+  var rng = random.new(1)
+  tag = rng.bytes(size)
+  original = written_with(codec, rng.bytes(size), tag)
+  var flash = copy original
+  for at in [0, 1, size / 2, size - 1, size + 20, size + 21, size + 38, size + 39] {
+    flash.spare[at] ^= 0x80
+  }
+
+  flips = flips_of(8, 8, true)
+  expect flash.tag_alone(codec) == (:corrected(tag, flips), original.spare)
+  expect_read(codec, flash, :corrected(flips), :written(tag), original)
+}

@@ -4,6 +4,7 @@ import flashbch { Codec, Geometry }
 import random
 
 const geometry_count = 3000
+const tagged_count = 1000
 
 data Stored { page: List<u8>, spare: List<u8> }
 
@@ -22,6 +23,13 @@ fn any_geometry(edit rng: random.Rng) -> Geometry {
   })
 
   Geometry { page_size: sector_count * sector_size, sector_size, spare_size, reserved }
+}
+
+// The spare area grows by the tag, and by enough for at least its weakest code.
+fn any_tagged_geometry(edit rng: random.Rng) -> Geometry {
+  geometry = any_geometry(edit rng)
+  tag_size = rng.between(1, min(geometry.sector_size, 4 << rng.below(5)))
+  Geometry { ..geometry, spare_size: geometry.spare_size + tag_size + 2, tag_size }
 }
 
 // Flips up to `most` bits in each sector, or in the part of the spare area where its check bits
@@ -64,18 +72,31 @@ fn compare(geometry: Geometry, pages_each: Int, edit rng: random.Rng) {
     if rng.chance(0.3) { page[..min(rng.below(2 * page.size), page.size)].fill(0xff) }
 
     var actual = Stored { page, spare: rng.bytes(geometry.spare_size) }, expected = copy actual
-    fast.encode(actual.page, edit actual.spare)
-    portable.encode(expected.page, edit expected.spare)
+    if geometry.tag_size == 0 {
+      fast.encode(actual.page, edit actual.spare)
+      portable.encode(expected.page, edit expected.spare)
+    } else {
+      var tag = rng.bytes(geometry.tag_size)
+      tag[0] &= 0xfe  // A blank tag would be refused.
+      fast.encode_with_tag(actual.page, tag, edit actual.spare)
+      portable.encode_with_tag(expected.page, tag, edit expected.spare)
+    }
+
     if actual != expected { panic("the check bits differ for {geometry}") }
 
     most = [0, 1, 4, 4, 6, Int(fast.strength), fast.strength + 3][rng.below(7)]
     actual.damage(geometry, most, edit rng)
     if rng.chance(0.1) { actual.ruin(edit rng) }
     expected = copy actual
-    outcome = fast.repair(edit actual.page, edit actual.spare)
-    if outcome != portable.repair(edit expected.page, edit expected.spare) or actual != expected {
-      panic("a repair differs for {geometry}")
+    is_same = if geometry.tag_size == 0 {
+      fast.repair(edit actual.page, edit actual.spare)
+        == portable.repair(edit expected.page, edit expected.spare)
+    } else {
+      fast.repair_with_tag(edit actual.page, edit actual.spare)
+        == portable.repair_with_tag(edit expected.page, edit expected.spare)
     }
+
+    if not is_same or actual != expected { panic("a repair differs for {geometry}") }
   }
 }
 
@@ -84,5 +105,6 @@ fn main() {
   pages_each = argument.to_int() else panic("that isn't a number of pages")
   var rng = random.new(1)
   for _ in 0..geometry_count { compare(any_geometry(edit rng), pages_each, edit rng) }
-  Console.print("They agree on {geometry_count * pages_each} pages.")
+  for _ in 0..tagged_count { compare(any_tagged_geometry(edit rng), pages_each, edit rng) }
+  Console.print("They agree on {(geometry_count + tagged_count) * pages_each} pages.")
 }
