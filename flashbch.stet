@@ -12,16 +12,22 @@ must only panic explicitly
 import ./bch/code { Code, is_blank }
 import ./bch/divider { Divider }
 import ./bch/field { Degree, max_degree, order_of }
-import ./bch/format { Format, Repair, Snapshot, bits_apart, no_bits_apart, record_adds_up }
+import ./bch/format {
+  Format, Repair, Snapshot, bits_apart, changes_add_up, flips_in, is_all_ones, no_bits_apart,
+  parts_add_up, record_adds_up,
+}
 import ./bch/locator { Locator }
 import ./bch/roots
 import ./bch/shape { Shape, TaggedPage, check_bits_for, fits, strongest, strongest_with_tag }
+import ./bch/stream { bit_at }
 import ./bch/tag_code { TagCode }
 import ./bch/vector/code as vector_code { VectorCode }
 import ./bch/vector/divider as vector_divider
 import ./bch/vector/roots as vector_roots { RootFinder }
-import ./layout { Layout, free_bytes, only_free_bytes_differ, unreserved_below }
-import ./outcome { is_account }
+import ./layout {
+  Layout, free_bytes, only_free_bytes_count, only_free_bytes_differ, unreserved_below,
+}
+import ./outcome { is_account, is_same_tag, is_tagged_account }
 
 pub type Outcome = outcome.Outcome
 pub type Flips = outcome.Flips
@@ -152,15 +158,36 @@ pub fn Codec.new(take geometry: Geometry, arithmetic: Arithmetic = :vector) -> C
   // No code that fits is stronger, and there's only said to be no room if none corrects a flip.
   claim every degree: Degree {
     every strength: Size {
-      if strength >= 1 and fits(degree, strength, data_bits, room) {
+      if old geometry.tag_size == 0 and strength >= 1 and fits(degree, strength, data_bits, room) {
         if succeeds { strength <= result.strength } else { never fails :no_room }
+      }
+    }
+  }
+
+  // The same goes for the pair of codes that a geometry with a tag has.
+  claim if succeeds and old geometry.tag_size > 0 {
+    any degree: Degree {
+      any tag_degree: Degree {
+        fits_with_tag(old geometry, degree, tag_degree, result.strength)
+          and result.check_bits == check_bits_for(degree, result.strength)
+          and result.tag_check_bits == check_bits_for(tag_degree, result.strength)
+      }
+    }
+  }
+
+  claim every degree: Degree {
+    every tag_degree: Degree {
+      every strength: Size {
+        if strength >= 1 and fits_with_tag(old geometry, degree, tag_degree, strength) {
+          if succeeds { strength <= result.strength } else { never fails :no_room }
+        }
       }
     }
   }
 
   // A geometry that's within the documented limits is only refused for lack of room.
   claim if is_within_limits(old geometry) {
-    never fails :uneven_sectors | :reserved_outside_spare(_) | :sector_too_large
+    never fails :uneven_sectors | :reserved_outside_spare(_) | :sector_too_large | :tag_too_large
   } else {
     fails
   }
@@ -209,7 +236,7 @@ pub fn Codec.new(take geometry: Geometry, arithmetic: Arithmetic = :vector) -> C
 // Fills the spare bytes that aren't reserved with the page's check bits. If the geometry has a tag,
 // this refuses the page for lack of one.
 pub fn Codec.encode(self, page: [u8], edit spare: [u8]) fails WrongSize {
-  claim fails == (page.size != @geometry.page_size or spare.size != @geometry.spare_size)
+  claim fails == (not @are_sizes_right(page, spare) or @geometry.tag_size > 0)
   claim if fails { spare == old spare }
   claim never panics
   claim terminates
@@ -223,16 +250,31 @@ pub fn Codec.encode(self, page: [u8], edit spare: [u8]) fails WrongSize {
 // Fills the spare bytes that aren't reserved with the tag, the page's check bits and the tag's.
 pub fn Codec.encode_with_tag(self, page: [u8], tag: [u8], edit spare: [u8])
     fails WrongSize | BlankTag {
+  claim fails
+    == (not @are_sizes_right(page, spare)
+      or tag.size != @geometry.tag_size
+      or (tag.size > 0 and is_all_ones(tag)))
+  claim if fails { spare == old spare }
+  claim never panics
+  claim terminates
+  claim every offset in @geometry.reserved { spare.get(offset) == (old spare).get(offset) }
+  claim if succeeds { @stored_tag(@free_in(spare)) == tag }
+
   @check_sizes(page, spare)
   check_size(:tag, @geometry.tag_size, tag.size)
   code = @tag_code else return @encode(page, edit spare)
   if is_blank(tag) { fail BlankTag {} }
 
-  @layout.edit_free_bytes(edit spare, (edit free) => {
-    free[..tag.size].copy_from(tag)
-    @encode_stream(page, edit free[tag.size..])
-    code.encode(tag, edit free[tag.size..])
-  })
+  @layout.edit_free_bytes(edit spare, (edit free) => @encode_tagged(code, page, tag, edit free))
+}
+
+fn Codec.encode_tagged(self, code: TagCode, page: [u8], tag: [u8], edit free: [u8]) {
+  proved require page.size == @geometry.page_size, tag.size == @geometry.tag_size
+  proved require @has_code(code), free.size == @layout.free_size
+
+  free[..tag.size].copy_from(tag)
+  @encode_stream(page, edit free[tag.size..])
+  code.encode(tag, edit free[tag.size..])
 }
 
 fn Codec.encode_stream(self, page: [u8], edit stream: [u8]) {
@@ -249,20 +291,17 @@ fn Codec.encode_stream(self, page: [u8], edit stream: [u8]) {
 // A sector with more flips than the strength is nearly always found to be unrecoverable by a strong
 // code, but no BCH code can promise that: it may be taken for other data that has few flips.
 pub fn Codec.repair(self, edit page: [u8], edit spare: [u8]) -> Outcome fails WrongSize {
-  spec as_read = Snapshot { page: old page, stream: free_bytes(old spare, @geometry.reserved) }
-
-  claim fails == (page.size != @geometry.page_size or spare.size != @geometry.spare_size)
+  claim fails == not @are_sizes_right(page, spare)
   claim if fails { page == old page and spare == old spare }
   claim every offset in @geometry.reserved { spare.get(offset) == (old spare).get(offset) }
   claim if succeeds and result is :corrected(flips) | :erased(flips) {
     flips.should_rewrite == (4 * flips.in_worst_sector >= 3 * @strength)
   }
 
-  // No sector has more bits changed than the strength, and one that's named as lost has none. The
-  // worst sector's count is the most that any had changed.
+  // No sector or tag has more bits changed than the strength, and one that's named as lost has
+  // none. The worst sector's count is the most that any had changed.
   claim if succeeds {
-    as_left = Snapshot { page, stream: free_bytes(spare, @geometry.reserved) }
-    is_account(result, @engine.format(), as_read, as_left)
+    @is_account_of(result, old page, @free_in(old spare), page, @free_in(spare))
   }
 
   // The count is of the very bits that were changed, and a read that counts none changes none.
@@ -272,24 +311,24 @@ pub fn Codec.repair(self, edit page: [u8], edit spare: [u8]) -> Outcome fails Wr
 
   claim if succeeds and result is :clean { page == old page and spare == old spare }
 
-  // If a search gives up on any sector, the page never passes for a good one.
+  // If a search gives up on any sector or the tag, the page never passes for a good one.
   claim if succeeds and result is not :unrecoverable(_) { no_search_gave_up() }
 
-  // Nobody is told that a page is erased if it has any data left in it.
+  // Nobody is told that a page is erased if it has any data or tag left in it.
   claim if succeeds and result is not :unrecoverable(_) {
-    (result is :erased(_)) == page.all(byte => byte == 0xff)
+    (result is :erased(_)) == (is_all_ones(page) and is_all_ones(@stored_tag(@free_in(spare))))
   }
 
   // The read follows from the page and the free bytes alone.
   claim if succeeds {
-    repaired = @repaired(old page, free_bytes(old spare, @geometry.reserved))
-    result == repaired.0
-      and page == repaired.1
-      and free_bytes(spare, @geometry.reserved) == repaired.2
+    repaired = @repaired(old page, @free_in(old spare))
+    result == repaired.0 and page == repaired.1 and @free_in(spare) == repaired.2
   }
 
-  // However the spare area is laid out, the page is divided at most once.
-  claim Divider.remainders.calls.size + vector_divider.Divider.divide_each.calls.size <= 1
+  // However the spare area is laid out, the page is divided at most once, and so is a tag.
+  claim if succeeds { TagCode.repair.calls.size == Int(@geometry.tag_size > 0) }
+  claim Divider.remainders.calls.size + vector_divider.Divider.divide_each.calls.size
+    <= 1 + Int(@geometry.tag_size > 0)
 
   // Whatever bytes are read, only a search can panic, and only if a fact of algebra were false.
   claim never panics except [
@@ -312,23 +351,107 @@ pub fn Codec.repair(self, edit page: [u8], edit spare: [u8]) -> Outcome fails Wr
 // Does just what `repair` does, and also returns the tag, or says that it's blank or lost.
 pub fn Codec.repair_with_tag(self, edit page: [u8], edit spare: [u8]) -> TaggedRead
     fails WrongSize | NoTag {
+  claim fails == (not @are_sizes_right(page, spare) or @geometry.tag_size == 0)
+  claim if fails { page == old page and spare == old spare }
+  claim every offset in @geometry.reserved { spare.get(offset) == (old spare).get(offset) }
+
+  // So what's claimed of `repair`'s outcome, and of what it leaves, is true here too.
+  claim if succeeds {
+    repaired = @repaired(old page, @free_in(old spare))
+    result.outcome == repaired.0 and page == repaired.1 and @free_in(spare) == repaired.2
+  }
+
+  claim if succeeds {
+    stored = @stored_tag(@free_in(spare))
+    match result.tag {
+      :written(bytes) => bytes == stored and not is_all_ones(bytes)
+      :blank => is_all_ones(stored)
+      :lost => result.outcome is :unrecoverable(_)
+        and @changed_in_tag(@free_in(old spare), @free_in(spare)) == 0
+    }
+  }
+
+  // An unrecoverable page has something named as lost.
+  claim if succeeds and result.outcome is :unrecoverable([]) { result.tag is :lost }
+
+  // The tag follows from the free bytes alone, whatever the page's data is like.
+  claim if succeeds { result.tag == @tag_found(@free_in(old spare)) }
+
+  claim if succeeds { TagCode.repair.calls.size == 1 }
+  claim Divider.remainders.calls.size + vector_divider.Divider.divide_each.calls.size <= 2
+  claim never panics except [
+    roots.Splitter.split,
+    VectorCode.search,
+    RootFinder.solve,
+    "deep recursion",
+  ]
+  claim terminates
+
   code = @tag_code else fail NoTag {}
   @check_sizes(page, spare)
-  @layout.edit_free_bytes(edit spare, (edit free) => {
-    (whole, tag) = @repair_tagged(code, edit page, edit free)
-    TaggedRead { outcome: whole, tag: outcome.tag_of(tag, free[..@geometry.tag_size]) }
-  })
+  @layout.edit_free_bytes(edit spare, (edit free) => @read_tagged(code, edit page, edit free))
+}
+
+fn Codec.read_tagged(self, code: TagCode, edit page: [u8], edit free: [u8]) -> TaggedRead {
+  proved require page.size == @geometry.page_size, free.size == @layout.free_size, @has_code(code)
+
+  (whole, tag) = @repair_tagged(code, edit page, edit free)
+  TaggedRead { outcome: whole, tag: outcome.tag_of(tag, free[..@geometry.tag_size]) }
 }
 
 // Undoes the flips in just the tag and its check bits, so it needs none of the page's data.
 pub fn Codec.repair_tag(self, edit spare: [u8]) -> TagOutcome fails WrongSize | NoTag {
+  claim fails == (spare.size != @geometry.spare_size or @geometry.tag_size == 0)
+  claim if fails or result is :clean(_) | :unrecoverable { spare == old spare }
+
+  // No bit is changed outside the tag and its check bits.
+  claim every offset in @geometry.reserved { spare.get(offset) == (old spare).get(offset) }
+  claim if succeeds and @tag_code is some(code) {
+    code.is_only_change(@stream_in(@free_in(old spare)), @stream_in(@free_in(spare)))
+  }
+
+  claim if succeeds and result is :corrected(_, flips) | :blank(flips) {
+    flips.total == @changed_in_tag(@free_in(old spare), @free_in(spare))
+      and flips.in_worst_sector == flips.total <= @strength
+      and flips.should_rewrite == (4 * flips.total >= 3 * @strength)
+      and (flips.total > 0 or result is :blank(_))
+  }
+
+  claim if succeeds and result is :clean(bytes) | :corrected(bytes, _) {
+    bytes == @stored_tag(@free_in(spare)) and not is_all_ones(bytes)
+  }
+
+  claim if succeeds and result is :blank(_) { is_all_ones(@stored_tag(@free_in(spare))) }
+  claim if succeeds and result is not :unrecoverable { no_search_gave_up() }
+  claim if succeeds { is_same_tag(result, @tag_found(@free_in(old spare))) }
+
+  claim Divider.remainders.calls.size <= 1
+  claim never panics except [roots.Splitter.split, "deep recursion"]
+  claim terminates
+
   code = @tag_code else fail NoTag {}
   check_size(:spare, @geometry.spare_size, spare.size)
+  answer = @layout.edit_free_bytes(edit spare, (edit free) => @read_tag_alone(code, edit free))
+  proof only_free_bytes_count(spare.size, old spare, spare, @geometry.reserved)
+  answer
+}
+
+fn Codec.read_tag_alone(self, code: TagCode, edit free: [u8]) -> TagOutcome {
+  proved require free.size == @layout.free_size, @has_code(code)
+
   size = @geometry.tag_size
-  @layout.edit_free_bytes(edit spare, (edit free) => {
-    tag = code.repair(edit free[..size], edit free[size..])
-    outcome.tag_alone(tag, free[..size], @rewrite_threshold())
-  })
+  tag = code.repair(edit free[..size], edit free[size..])
+  outcome.tag_alone(tag, free[..size], @rewrite_threshold())
+}
+
+// What a repair of the tag in these free bytes would find, for claims to name.
+fn Codec.tag_found(self, free: [u8]) -> Tag {
+  proved require free.size == @layout.free_size
+
+  code = @tag_code else return :blank
+  var tag = copy free[..@geometry.tag_size], stream = copy free[@geometry.tag_size..]
+  repair = code.repair(edit tag, edit stream)
+  outcome.tag_of(repair, tag)
 }
 
 // What repair_free would return and leave. A claim can't call that, since it edits its arguments.
@@ -353,13 +476,49 @@ fn Codec.repair_tagged(
   edit page: [u8],
   edit free: [u8],
 ) -> (Outcome, Repair?) {
-  proved require page.size == @geometry.page_size, free.size == @layout.free_size
-  proved require @tag_code is some(own) and identical(own, code)
+  proved require page.size == @geometry.page_size, free.size == @layout.free_size, @has_code(code)
+  claim @is_account_of(result.0, old page, old free, page, free)
+  claim if result.0 is :corrected(flips) | :erased(flips) {
+    flips.should_rewrite == (4 * flips.in_worst_sector >= 3 * @strength)
+      and flips.total == bits_apart(old page, page) + bits_apart(old free, free)
+  }
+
+  claim if result.0 is :clean { bits_apart(old page, page) + bits_apart(old free, free) == 0 }
+  claim if result.0 is not :unrecoverable(_) {
+    (result.0 is :erased(_)) == (is_all_ones(page) and is_all_ones(@stored_tag(free)))
+  }
+
+  claim if result.0 is :unrecoverable([]) { result.1 is none }
+  claim if result.1 is some(repair) {
+    repair.is_blank == is_all_ones(@stored_tag(free))
+  } else {
+    result.0 is :unrecoverable(_) and @changed_in_tag(old free, free) == 0
+  }
+
+  claim outcome.tag_of(result.1, free[..@geometry.tag_size]) == @tag_found(old free)
 
   size = @geometry.tag_size
+  spec as_read = Snapshot { page, stream: free[size..] }
   tag = code.repair(edit free[..size], edit free[size..])
+  spec between = Snapshot { page, stream: free[size..] }
   sectors = @repair_stream(edit page, edit free[size..])
-  (outcome.with_tag(sectors, tag, @rewrite_threshold()), tag)
+  spec as_left = Snapshot { page, stream: free[size..] }
+
+  // The two repairs change different bits, so each one's account is still true of both together.
+  prove @stream_in(old free) == as_read.stream and @stream_in(free) == as_left.stream
+  prove @changed_in_tag(old free, free) == flips_in(tag)
+      and bits_apart(old free, free)
+        == flips_in(tag) + bits_apart(between.stream, as_left.stream) by {
+    parts_add_up(old free, free, size)
+    changes_add_up(as_read.stream, between.stream, as_left.stream, code.first_bit, code.end())
+  }
+
+  whole = outcome.with_tag(sectors, tag, @rewrite_threshold())
+  prove is_tagged_account(whole, @engine.format(), as_read, as_left, flips_in(tag)) by {
+    outcome.tag_joins_account(whole, sectors, tag, @engine.format(), as_read, between, as_left)
+  }
+
+  (whole, tag)
 }
 
 // Repairs just the sectors.
@@ -368,6 +527,10 @@ fn Codec.repair_stream(self, edit page: [u8], edit stream: [u8]) -> Outcome {
 
   proved require page.size == @geometry.page_size, stream.size == @stream_size()
   claim is_account(result, @engine.format(), as_read, Snapshot { page, stream })
+  claim every bit in page.size / @geometry.sector_size * @check_bits..8 * stream.size {
+    bit_at(stream, bit) == bit_at(old stream, bit)
+  }
+
   claim result is :unrecoverable(_) or no_search_gave_up()
   claim if result is :corrected(flips) | :erased(flips) {
     flips.should_rewrite == (4 * flips.in_worst_sector >= 3 * @strength)
@@ -418,23 +581,86 @@ fn check_size(buffer: Buffer, expected: Size, actual: Size) fails WrongSize {
   if actual != expected { fail WrongSize { buffer, expected, actual } }
 }
 
+spec fn Codec.are_sizes_right(self, page: [u8], spare: [u8]) -> Bool {
+  page.size == @geometry.page_size and spare.size == @geometry.spare_size
+}
+
+spec fn Codec.has_code(self, code: TagCode) -> Bool {
+  @tag_code is some(own) and identical(own, code)
+}
+
+// A spare area's free bytes are any tag, and then the stream.
+spec fn Codec.free_in(self, spare: [u8]) -> [u8] { free_bytes(spare, @geometry.reserved) }
+
+spec fn Codec.stored_tag(self, free: [u8]) -> [u8] { free[..min(@geometry.tag_size, free.size)] }
+
+spec fn Codec.stream_in(self, free: [u8]) -> [u8] { free[min(@geometry.tag_size, free.size)..] }
+
+// How many bits differ in the tag and its check bits, between two spare areas' free bytes.
+spec fn Codec.changed_in_tag(self, before: [u8], after: [u8]) -> Int {
+  code = @tag_code else return 0
+  code.changed_in(
+    Snapshot { page: @stored_tag(before), stream: @stream_in(before) },
+    Snapshot { page: @stored_tag(after), stream: @stream_in(after) },
+  )
+}
+
+spec fn Codec.is_account_of(
+  self,
+  answer: Outcome,
+  old_page: [u8],
+  old_free: [u8],
+  page: [u8],
+  free: [u8],
+) -> Bool {
+  if @tag_code is none {
+    as_read = Snapshot { page: old_page, stream: old_free }
+    return is_account(answer, @engine.format(), as_read, Snapshot { page, stream: free })
+  }
+
+  as_read = Snapshot { page: old_page, stream: @stream_in(old_free) }
+  as_left = Snapshot { page, stream: @stream_in(free) }
+  is_tagged_account(answer, @engine.format(), as_read, as_left, @changed_in_tag(old_free, free))
+}
+
 spec fn no_search_gave_up() -> Bool {
   Locator.locate never returned none and VectorCode.search never returned none
 }
 
-// Whether a page is one or more whole sectors, its reserved bytes are in its spare area, and a
-// sector and its share of the free ones are under 128 KiB.
+// Whether a page is one or more whole sectors, its reserved bytes are in its spare area, its tag is
+// no larger than a sector, and a sector and its share of the room for check bits are under 128 KiB.
 spec fn is_within_limits(geometry: Geometry) -> Bool {
-  Geometry { page_size, sector_size, spare_size, reserved, .. } = geometry
+  Geometry { page_size, sector_size, spare_size, reserved, tag_size } = geometry
   0 < sector_size <= page_size
     and page_size % sector_size == 0
     and (every offset in reserved { offset < spare_size })
+    and tag_size <= sector_size
     and sector_size + room_per_sector(geometry) / 8 < 128 * 1024
 }
 
-// The most check bits that every sector can have, if they share all the bits that aren't reserved.
+// The spare bits that aren't reserved or taken by the tag.
+spec fn room_for_check_bits(geometry: Geometry) -> Int {
+  8 * max(unreserved_below(geometry.spare_size, geometry.reserved) - geometry.tag_size, 0)
+}
+
+// The most check bits that every sector can have, if they share all of that room.
 spec fn room_per_sector(geometry: Geometry) -> Int {
   if geometry.sector_size == 0 or geometry.page_size < geometry.sector_size { return 0 }
-  sector_count = geometry.page_size / geometry.sector_size
-  8 * unreserved_below(geometry.spare_size, geometry.reserved) / sector_count
+  room_for_check_bits(geometry) / (geometry.page_size / geometry.sector_size)
+}
+
+// Whether there's a tag, and it and the sectors have codes of this strength, in these fields, whose
+// check bits all fit the room.
+spec fn fits_with_tag(
+  geometry: Geometry,
+  degree: Degree,
+  tag_degree: Degree,
+  strength: Int,
+) -> Bool {
+  Geometry { page_size, sector_size, tag_size, .. } = geometry
+  if sector_size == 0 or tag_size == 0 { return false }
+  room = room_for_check_bits(geometry)
+  for_sectors = page_size / sector_size * check_bits_for(degree, strength)
+  fits(degree, strength, 8 * sector_size, room)
+    and fits(tag_degree, strength, 8 * tag_size, room - for_sectors)
 }

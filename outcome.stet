@@ -4,9 +4,10 @@ must only panic explicitly
 part proofs/outcome
 
 import ./bch/format {
-  Format, Repair, Snapshot, bits_apart, flips_in, is_all_ones, nothing_changed, record_adds_up,
-  record_finds_blanks,
+  Format, Repair, Snapshot, bits_apart, flips_in, is_all_ones, later_bits_are_ignored,
+  no_sector_changed, nothing_changed, record_adds_up, record_finds_blanks,
 }
+import ./bch/stream { bit_at }
 
 pub type Outcome =
   // No bit was wrong.
@@ -98,6 +99,9 @@ pub fn summarize(sectors: [Repair?], rewrite_threshold: Size) -> Outcome {
 
   var lost = List<Size>(), total: Size = 0, worst: Size = 0, is_blank = true
   for index, sector in sectors {
+    invariant sectors[..index].all(done => flips_in(done) <= worst)
+    invariant worst == 0 or sectors[..index].any(done => flips_in(done) == worst)
+
     if sector is some(repair) {
       total += repair.flips
       worst = max(worst, repair.flips)
@@ -112,7 +116,24 @@ pub fn summarize(sectors: [Repair?], rewrite_threshold: Size) -> Outcome {
 }
 
 // Adds a tag's repair, or none if it was beyond repair, to what its page's sectors came to.
-pub fn with_tag(take sectors: Outcome, tag: Repair?, rewrite_threshold: Size) -> Outcome {
+pub fn with_tag(sectors: Outcome, tag: Repair?, rewrite_threshold: Size) -> Outcome {
+  proved require total_of(sectors) + flips_in(tag) <= 1 << 56
+  claim if sectors is :unrecoverable(_) {
+    result == sectors
+  } else if tag is some(repair) {
+    (result is :erased(_)) == (sectors is :erased(_) and repair.is_blank)
+      and result is not :unrecoverable(_)
+      and total_of(result) == total_of(sectors) + repair.flips
+  } else {
+    result is :unrecoverable([])
+  }
+
+  claim if result is :corrected(flips) | :erased(flips) {
+    flips.should_rewrite == (flips.in_worst_sector >= rewrite_threshold)
+  }
+
+  claim is_with_tag(result, sectors, tag)
+
   (total, worst) = match sectors {
     :clean => (0, 0)
     :corrected(flips) | :erased(flips) => (flips.total, flips.in_worst_sector)
@@ -127,6 +148,10 @@ pub fn with_tag(take sectors: Outcome, tag: Repair?, rewrite_threshold: Size) ->
 fn nothing_lost(total: Size, worst: Size, is_blank: Bool, rewrite_threshold: Size) -> Outcome {
   flips = count_flips(total, worst, rewrite_threshold)
   if is_blank { :erased(flips) } else if total > 0 { :corrected(flips) } else { :clean }
+}
+
+pub spec fn total_of(outcome: Outcome) -> Int {
+  if outcome is :corrected(flips) | :erased(flips) { flips.total } else { 0 }
 }
 
 // Whether an outcome tells just what was done to a page and its check bits.
@@ -154,4 +179,41 @@ pub spec fn is_account(
         index < count and format.changed_in(index, before, after) == 0
       }
     }
+}
+
+// The same for a page with a tag, in which `in_tag` bits were changed. It leaves the total, and
+// what's clean or erased, to claims of their own.
+pub spec fn is_tagged_account(
+  outcome: Outcome,
+  format: Format,
+  before: Snapshot,
+  after: Snapshot,
+  in_tag: Int,
+) -> Bool {
+  count = before.page.size / format.sector_size
+  in_tag <= format.strength
+    and (every index in 0..count { format.changed_in(index, before, after) <= format.strength })
+    and match outcome {
+      :clean => true
+      :corrected(flips) | :erased(flips) => in_tag <= flips.in_worst_sector
+        and (every index in 0..count {
+          format.changed_in(index, before, after) <= flips.in_worst_sector
+        })
+        and (in_tag == flips.in_worst_sector or any index in 0..count {
+          format.changed_in(index, before, after) == flips.in_worst_sector
+        })
+        and (outcome is :erased(_) or flips.total > 0)
+      :unrecoverable(lost) => (lost.size > 0 or in_tag == 0) and every index in lost {
+        index < count and format.changed_in(index, before, after) == 0
+      }
+    }
+}
+
+// Whether a read of the tag alone gives this tag, or this loss of it.
+pub spec fn is_same_tag(alone: TagOutcome, tag: Tag) -> Bool {
+  match alone {
+    :clean(bytes) | :corrected(bytes, _) => tag is :written(same) and same == bytes
+    :blank(_) => tag is :blank
+    :unrecoverable => tag is :lost
+  }
 }

@@ -90,8 +90,17 @@ pub fn strongest_with_tag(page: TaggedPage) -> Shapes {
 
   no_code = Shape { degree: min_degree, strength: 0, check_bits: 0 }
   var best = Shapes { sector: no_code, tag: no_code }
-  for sector_degree in min_degree..=max_degree {
-    for tag_degree in min_degree..=max_degree {
+  for sector_degree in min_degree..max_degree + 1 {
+    invariant every smaller in min_degree..sector_degree {
+      every degree: Degree { page.is_limit(smaller, degree, best.sector.strength) }
+    }
+
+    spec earlier = best.sector.strength
+    for tag_degree in min_degree..max_degree + 1 {
+      invariant earlier <= best.sector.strength and every smaller in min_degree..tag_degree {
+        page.is_limit(sector_degree, smaller, best.sector.strength)
+      }
+
       shapes = strongest_in_both(sector_degree, tag_degree, page)
       if shapes.sector.strength > best.sector.strength { best = shapes }
     }
@@ -124,6 +133,13 @@ fn strongest_in_both(sector_degree: Degree, tag_degree: Degree, page: TaggedPage
     share = (page.room - tag_needs) / page.sector_count
     if sector_needs > min(share, sector_order - page.sector_bits) { break }
     (strength, per_sector, for_tag) = (strength + 1, sector_needs, tag_needs)
+  }
+
+  // The next step of strength didn't fit, so no later one does.
+  prove every stronger: Size {
+    if stronger > strength { not page.has_room_for(sector_degree, tag_degree, stronger) }
+  } by {
+    weaker_codes_have_room(page, sector_degree, tag_degree, strength + 1, stronger)
   }
 
   Shapes {

@@ -36,3 +36,52 @@ pub proof fn no_flips_is_account(outcome: Outcome, format: Format, stored: Snaps
 
   nothing_changed(format, 0, stored)
 }
+
+// Whether a page's counts and losses are those of its sectors and its tag together.
+pub spec fn is_with_tag(whole: Outcome, sectors: Outcome, tag: Repair?) -> Bool {
+  worst = if sectors is :corrected(flips) | :erased(flips) { flips.in_worst_sector } else { 0 }
+  match whole {
+    :clean => true
+    :corrected(flips) | :erased(flips) => sectors is not :unrecoverable(_)
+      and flips.in_worst_sector == max(worst, flips_in(tag))
+      and (whole is :erased(_) or flips.total > 0)
+    :unrecoverable(lost) => whole == sectors or (lost.size == 0 and tag is none)
+  }
+}
+
+// `between` is what was left once the tag had been repaired, and before the sectors were.
+pub proof fn tag_joins_account(
+  whole: Outcome,
+  sectors: Outcome,
+  tag: Repair?,
+  format: Format,
+  before: Snapshot,
+  between: Snapshot,
+  after: Snapshot,
+) {
+  spec count = before.page.size / format.sector_size
+
+  require format.fits(before.page.size, before.stream.size), count > 0
+  require is_with_tag(whole, sectors, tag), flips_in(tag) <= format.strength
+  require is_account(sectors, format, between, after), before.page == between.page
+  require after.page.size == before.page.size
+  require after.stream.size == between.stream.size == before.stream.size
+  require every bit in 0..count * format.check_bits {
+    bit_at(between.stream, bit) == bit_at(before.stream, bit)
+  }
+
+  claim is_tagged_account(whole, format, before, after, flips_in(tag))
+
+  prove every index in 0..count {
+    format.changed_in(index, before, after) == format.changed_in(index, between, after)
+  } by {
+    later_bits_are_ignored(format, index, before, between, after)
+  }
+
+  if sectors is not :clean { return }
+  prove every index in 0..count { format.changed_in(index, between, after) == 0 } by {
+    no_sector_changed(format, index, between, after)
+  }
+
+  prove format.changed_in(0, before, after) == 0
+}

@@ -68,7 +68,7 @@ proof fn one_more_flip(
   }
 }
 
-proof fn one_more_bit(first: [u8], last: [u8], now: [u8], start: Int, end: Int, offset: Int) {
+pub proof fn one_more_bit(first: [u8], last: [u8], now: [u8], start: Int, end: Int, offset: Int) {
   require 0 <= start <= start + offset < end <= 8 * last.size, is_flipped(start + offset, last, now)
   require bit_at(last, start + offset) == bit_at(first, start + offset)
   claim changed_bits(first, now, start, end) == changed_bits(first, last, start, end) + 1
@@ -267,4 +267,72 @@ pub proof fn bytes_add_up(before: [u8], after: [u8], was: u8, now: u8) {
     changed_bits(longer_before, longer_after, end, end + count)
       == changed_bits([was], [now], 0, count)
   }
+}
+
+pub proof fn parts_add_up(before: [u8], after: [u8], middle: Int) {
+  require before.size == after.size, 0 <= middle <= before.size
+  claim bits_apart(before, after)
+    == bits_apart(before[..middle], after[..middle]) + bits_apart(before[middle..], after[middle..])
+  decreases before.size
+
+  if middle == before.size { return }
+  last = before.size - 1
+  parts_add_up(before[..last], after[..last], middle)
+  bytes_add_up(before[..last], after[..last], before[last], after[last])
+  bytes_add_up(before[middle..last], after[middle..last], before[last], after[last])
+}
+
+// A change between `start` and `end`, and then one below `start`, don't affect each other's counts.
+pub proof fn changes_add_up(first: [u8], second: [u8], third: [u8], start: Int, end: Int) {
+  require first.size == second.size == third.size, 0 <= start <= end <= 8 * first.size
+  require every bit in 0..8 * first.size {
+    start <= bit < end or bit_at(second, bit) == bit_at(first, bit)
+  }
+
+  require every bit in start..8 * first.size { bit_at(third, bit) == bit_at(second, bit) }
+  claim changed_bits(first, third, start, end) == changed_bits(first, second, start, end)
+  claim bits_apart(first, third)
+    == changed_bits(first, second, start, end) + bits_apart(second, third)
+
+  size = 8 * first.size
+  same_bits_count_alike(first, second, third, 0, start)
+  same_bits_count_alike(second, third, first, start, end)
+  ranges_add_up(first, third, start, end)
+  ranges_add_up(first, third, end, size)
+  ranges_add_up(second, third, start, size)
+  prove changed_bits(first, third, end, size) == 0
+  prove changed_bits(second, third, start, size) == 0
+}
+
+// A sector's count is the same from either of two streams that only differ past its check bits.
+pub proof fn later_bits_are_ignored(
+  format: Format,
+  index: Int,
+  first: Snapshot,
+  second: Snapshot,
+  now: Snapshot,
+) {
+  require 0 <= index < first.page.size / format.sector_size, first.page == second.page
+  require every bit in 0..first.page.size / format.sector_size * format.check_bits {
+    bit_at(second.stream, bit) == bit_at(first.stream, bit)
+  }
+
+  claim format.changed_in(index, first, now) == format.changed_in(index, second, now)
+
+  unfold format.changed_in(index, first, now)
+  unfold format.changed_in(index, second, now)
+  (start, end) = (index * format.check_bits, (index + 1) * format.check_bits)
+  prove end <= first.page.size / format.sector_size * format.check_bits
+  same_bits_count_alike(first.stream, second.stream, now.stream, start, end)
+}
+
+pub proof fn no_sector_changed(format: Format, index: Int, before: Snapshot, after: Snapshot) {
+  require format.fits(before.page.size, before.stream.size)
+  require after.page.size == before.page.size, after.stream.size == before.stream.size
+  require bits_apart(before.page, after.page) + bits_apart(before.stream, after.stream) == 0
+  claim format.changed_in(index, before, after) == 0
+
+  no_bits_apart(before.page, after.page)
+  no_bits_apart(before.stream, after.stream)
+  nothing_changed(format, index, before)
 }

@@ -26,6 +26,29 @@ pub proof fn stronger_codes_need_no_fewer_bits(degree: Degree, weaker: Int, stro
   claim check_bits_for(degree, weaker) <= check_bits_for(degree, stronger)
 }
 
+// Whether no stronger codes in these fields have room.
+spec fn TaggedPage.is_limit(self, sector_degree: Degree, tag_degree: Degree, limit: Int) -> Bool {
+  every strength: Size {
+    if @has_room_for(sector_degree, tag_degree, strength) { strength <= limit }
+  }
+}
+
+proof fn weaker_codes_have_room(
+  page: TaggedPage,
+  sector_degree: Degree,
+  tag_degree: Degree,
+  weaker: Int,
+  stronger: Int,
+) {
+  claim if weaker <= stronger and page.has_room_for(sector_degree, tag_degree, stronger) {
+    page.has_room_for(sector_degree, tag_degree, weaker)
+  }
+
+  if weaker > stronger { return }
+  stronger_codes_need_no_fewer_bits(sector_degree, weaker, stronger)
+  stronger_codes_need_no_fewer_bits(tag_degree, weaker, stronger)
+}
+
 pub proof fn one_step_stronger(degree: Degree, strength: Int, count: Int) {
   require 0 <= strength, 2 * (strength + 1) < order_of(degree)
   require is_new_root_count(degree, 2 * strength + 1, count)
