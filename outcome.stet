@@ -4,8 +4,8 @@ must only panic explicitly
 part proofs/outcome
 
 import ./bch/format {
-  Format, Repair, Snapshot, bits_apart, flips_in, is_all_ones, later_bits_are_ignored,
-  no_sector_changed, nothing_changed, record_adds_up, record_finds_blanks,
+  Format, Repair, Snapshot, bits_apart, flips_in, is_all_ones, no_sector_changed, nothing_changed,
+  record_adds_up, record_finds_blanks,
 }
 import ./bch/stream { bit_at }
 

@@ -91,6 +91,7 @@ pub fn strongest_with_tag(page: TaggedPage) -> Shapes {
   no_code = Shape { degree: min_degree, strength: 0, check_bits: 0 }
   var best = Shapes { sector: no_code, tag: no_code }
   for sector_degree in min_degree..max_degree + 1 {
+    // No pair of fields that's been tried has stronger codes than the best so far.
     invariant every smaller in min_degree..sector_degree {
       every degree: Degree { page.is_limit(smaller, degree, best.sector.strength) }
     }

@@ -98,7 +98,6 @@ fn TagCode.flip(self, places: [Place], edit tag: [u8], edit stream: [u8]) {
   for done, place in places {
     // Each flip adds one to the count, since no earlier one has touched its bit.
     invariant @changed_in(before, Snapshot { page: tag, stream }) == done
-    invariant @is_only_change(old stream, stream)
     invariant every later in done..places.size {
       @bit_of(places[later], Snapshot { page: tag, stream }) == @bit_of(places[later], before)
     }

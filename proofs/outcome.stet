@@ -74,14 +74,10 @@ pub proof fn tag_joins_account(
 
   prove every index in 0..count {
     format.changed_in(index, before, after) == format.changed_in(index, between, after)
-  } by {
-    later_bits_are_ignored(format, index, before, between, after)
   }
 
   if sectors is not :clean { return }
   prove every index in 0..count { format.changed_in(index, between, after) == 0 } by {
     no_sector_changed(format, index, between, after)
   }
-
-  prove format.changed_in(0, before, after) == 0
 }

@@ -296,34 +296,10 @@ pub proof fn changes_add_up(first: [u8], second: [u8], third: [u8], start: Int, 
 
   size = 8 * first.size
   same_bits_count_alike(first, second, third, 0, start)
-  same_bits_count_alike(second, third, first, start, end)
   ranges_add_up(first, third, start, end)
   ranges_add_up(first, third, end, size)
-  ranges_add_up(second, third, start, size)
   prove changed_bits(first, third, end, size) == 0
   prove changed_bits(second, third, start, size) == 0
-}
-
-// A sector's count is the same from either of two streams that only differ past its check bits.
-pub proof fn later_bits_are_ignored(
-  format: Format,
-  index: Int,
-  first: Snapshot,
-  second: Snapshot,
-  now: Snapshot,
-) {
-  require 0 <= index < first.page.size / format.sector_size, first.page == second.page
-  require every bit in 0..first.page.size / format.sector_size * format.check_bits {
-    bit_at(second.stream, bit) == bit_at(first.stream, bit)
-  }
-
-  claim format.changed_in(index, first, now) == format.changed_in(index, second, now)
-
-  unfold format.changed_in(index, first, now)
-  unfold format.changed_in(index, second, now)
-  (start, end) = (index * format.check_bits, (index + 1) * format.check_bits)
-  prove end <= first.page.size / format.sector_size * format.check_bits
-  same_bits_count_alike(first.stream, second.stream, now.stream, start, end)
 }
 
 pub proof fn no_sector_changed(format: Format, index: Int, before: Snapshot, after: Snapshot) {
@@ -334,5 +310,4 @@ pub proof fn no_sector_changed(format: Format, index: Int, before: Snapshot, aft
 
   no_bits_apart(before.page, after.page)
   no_bits_apart(before.stream, after.stream)
-  nothing_changed(format, index, before)
 }

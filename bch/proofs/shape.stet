@@ -46,6 +46,8 @@ proof fn weaker_codes_have_room(
 
   if weaker > stronger { return }
   stronger_codes_need_no_fewer_bits(sector_degree, weaker, stronger)
+
+  // The same goes for the tag's check bits.
   stronger_codes_need_no_fewer_bits(tag_degree, weaker, stronger)
 }
 
