@@ -28,28 +28,88 @@ fn main() {
 
 That prints `2 corrected, rewrite: false`. `stet run demo/main.stet` shows every kind of outcome.
 
+## Tags
+A driver can keep a few bytes of its own with each page, such as its logical page number. Give the
+geometry a `tag_size`, of at most a sector's size, and the tag is protected as strongly as a sector is.
+
+```stet
+import flash/flashbch { Codec, Geometry }
+
+fn main() {
+  geometry = Geometry { page_size: 2048, sector_size: 512, spare_size: 64, reserved: [0, 1] }
+  codec = Codec.new(Geometry { ..geometry, tag_size: 4 })
+
+  var page = List.filled(2048, u8(42)), spare = List.filled(64, u8(0xff))
+  codec.encode_with_tag(page, u32(1234).le_bytes(), edit spare)
+
+  // At start-up, fetch just the spare area of each page. This one has a flip in its tag.
+  spare[3] ^= 1
+  match codec.repair_tag(edit spare) {
+    :clean(tag) | :corrected(tag, _) => Console.print("page {tag.load_le32(0)}")
+    :blank(_) => Console.print("no tag")
+    :unrecoverable => Console.print("lost tag")
+  }
+
+  // A read of the whole page gives the tag too, even if sectors are lost.
+  page[1024..1040].fill(0)
+  read = codec.repair_with_tag(edit page, edit spare)
+  if read.outcome is :unrecoverable(sectors) {
+    match read.tag {
+      :written(tag) => Console.print("lost sectors {sectors} of page {tag.load_le32(0)}")
+      :blank => Console.print("lost sectors {sectors}, with no tag")
+      :lost => Console.print("lost the tag, and sectors {sectors}")
+    }
+  }
+}
+```
+
+That prints `page 1234`, and then `lost sectors [2] of page 1234`.
+
+The tag and its check bits take room from the sectors' check bits, so a tag costs strength. These are
+the strengths with spare bytes 0 and 1 reserved:
+
+| Page / sector + spare | No tag | 4 bytes | 8 bytes | 16 bytes | 32 bytes |
+|-|-:|-:|-:|-:|-:|
+| 512 / 512 + 16 | 8 | 4 | 2 | no room | no room |
+| 2048 / 512 + 64 | 9 | 7 | 7 | 6 | 3 |
+| 4096 / 512 + 224 | 17 | 15 | 15 | 14 | 13 |
+| 8192 / 1024 + 448 | 31 | 29 | 29 | 28 | 27 |
+| 16384 / 1024 + 1872 | 67 | 65 | 65 | 63 | 63 |
+
+## Calls
 | Call | What it does |
 |-|-|
 | `Codec.new(geometry)` | Builds the code and its tables, or fails with `BadGeometry`. Build it once: it never changes, so threads can share it. |
 | `Codec.new(geometry, :portable)` | The same code, without vector instructions. See Speed, below, for when to choose it. |
 | `encode(page, edit spare)` | Fills the spare bytes that aren't reserved with check bits. |
-| `repair(edit page, edit spare)` | Undoes the flips in the page and its check bits, and returns the outcome. |
-| `strength`, `check_bits` | The flips that each sector can survive, and the check bits that it has. |
-| `rewrite_threshold()` | The flips in one sector at which a rewrite is advised: 3/4 of the strength, rounded up. |
+| `encode_with_tag(page, tag, edit spare)` | The same, with a tag. A geometry that has one needs this call. |
+| `repair(edit page, edit spare)` | Undoes the flips in the page, any tag and their check bits, and returns the outcome. The tag counts as one more sector. If only the tag is lost, the outcome is `:unrecoverable([])`. |
+| `repair_with_tag(edit page, edit spare)` | The same, and returns the `outcome` with the `tag`, which is `:written(bytes)`, `:blank` or `:lost`. |
+| `repair_tag(edit spare)` | Undoes the flips in just the tag and its check bits. It returns `:clean(bytes)`, `:corrected(bytes, flips)`, `:blank(flips)` or `:unrecoverable`. |
+| `strength`, `check_bits`, `tag_check_bits` | The flips that each sector and the tag can survive, and the check bits that each has. |
+| `rewrite_threshold()` | The flips in one sector, or in the tag, at which a rewrite is advised: 3/4 of the strength, rounded up. |
 
-`encode` and `repair` fail with `WrongSize`, and change nothing, if a buffer doesn't fit the geometry.
+A write or a read fails with `WrongSize` if a buffer doesn't fit the geometry, or if the tag is missing.
+Writing a tag of all 0xFF fails with `BlankTag`, and asking for a tag where the geometry has none fails
+with `NoTag`. A call that fails changes nothing.
 
 ## What to know
 - **More flips than the strength can pass for a few.** That's so of any BCH code, and the read then
   returns wrong data as corrected, nearly always with advice to rewrite it. For a 512-byte sector with
   even one flip too many, the odds are about 1 in 2 at strength 1, 1 in 400 at strength 4, and 1 in 8
   million at strength 8. With a weak code, keep a checksum in your data, and test it before a rewrite.
-- **A page of nothing but 0xFF reads as erased,** even if you wrote it, since its check bits are all
-  ones too. An erased page may have as many stray bits in each sector as the strength.
+- **The same goes for a tag,** which has fewer check bits than a sector. At strength 7, noise passes
+  for an 8-byte tag about 1 time in 14,000. At strength 2, a dead chip's spare area of zeros
+  passes for one.
+- **Without a tag, a page of nothing but 0xFF reads as erased,** even if you wrote it, since its check
+  bits are all ones too. One that was written with a tag doesn't. An erased page may have as many
+  stray bits in each sector, and in the tag, as the strength.
+- **A blank tag doesn't show that the page is erased,** since a write may have been cut short. Only a
+  read of the whole page does.
 - **Reserved bytes aren't protected.** Every other spare byte belongs to the codec.
 - **The format is its own,** and follows from the geometry, so read a page with the geometry that
-  wrote it. The top of flashbch.stet describes it. It isn't Linux's, or any controller's.
-- A sector and its share of the free spare bytes have to be under 128 KiB.
+  wrote it, tag size included. The top of flashbch.stet describes it. It isn't Linux's, or any controller's.
+- A sector and its share of the free spare bytes, less any tag, have to be under 128 KiB.
 
 ## Speed
 A clean sector takes one pass, in which each word is multiplied by its row of a table. Up to four
@@ -79,43 +139,63 @@ that. bench/traffic.stet times a driver's mix of pages on five chips.
   slow down with the square of the strength, to 0.1 s a sector at strength 1,000 and 20 s at 16,000.
   So keep a sector's share of the spare area under about 1 KiB.
 - A codec for one of the five chips takes about 90 to 210 KiB, and a millisecond or less to build.
+- A tag always gets the portable code, which adds its tables to the codec: from about 25 KiB at
+  strength 7 to 350 KiB at 63. A clean one takes one pass, of about 35 ns for 8 bytes at strength 7,
+  and 80 ns for 32 bytes at 63.
 
 ## What's proved, and what's tested
 Proved of both kinds of arithmetic, for every call that returns, whatever bytes it's given:
 - **A read's outcome is a true account of what it changed.** The total is the number of bits that it
   changed, in the page and the spare area, and the worst sector's count is the most that it changed
   in any one. That's never more than the strength. A clean read changes nothing. A sector that's
-  named as lost is left just as it was read, and so are its check bits.
+  named as lost is left just as it was read, and so are its check bits. A tag counts as a sector in
+  all of that, and in the next three rules.
 - If the search for a sector's flips gives up, the page is called unrecoverable.
-- Unless a sector is lost, a page is called erased exactly when the read leaves its data all ones.
+- Unless a sector is lost, a page is called erased exactly when the read leaves its data, and any tag,
+  all ones.
 - A corrected or erased page gets rewrite advice exactly when its worst sector's count has reached
   three quarters of the strength.
-- `encode` and `repair` never change a reserved spare byte, and two reads that differ only in those
-  come to the same. They refuse exactly the buffers of the wrong size, and then change nothing.
+- `repair_with_tag` has the same outcome as `repair`, and leaves the same bytes.
+- **The tag alone is the tag that the whole page gives,** or is blank or lost just when that is,
+  whatever the page's data and the spare area hold.
+- A tag that's handed back is the one that the read left in the spare area, and is never all ones. One
+  that's called blank is all ones. One that's lost makes the page unrecoverable.
+- A read of the tag alone changes no bit outside the tag and its check bits, and none at all if it's
+  clean or lost. It counts the bits that it changed, and gives advice by the same threshold.
+- A write puts the tag, just as given, in the first spare bytes that aren't reserved.
+- No write or read changes a reserved spare byte, and two calls of `repair` that differ only in those
+  come to the same. A call is refused exactly for a buffer of the wrong size, a tag to write that's
+  missing or all 0xFF, or a tag to read that the geometry lacks. It then changes nothing.
 - The chosen code fits the spare bits that aren't reserved, shared equally by the sectors, and no
   stronger one does in any field from GF(2^4) to GF(2^20). A code's check bits are counted by the
-  textbook's definition of its roots.
-- A page of whole sectors, with its reserved bytes inside the spare area, is only refused if it's over
-  the 128 KiB limit or no such code corrects even one flip.
+  textbook's definition of its roots. With a tag, the tag and both codes fit together, and no stronger
+  pair does in any two fields.
+- A page of whole sectors, with its reserved bytes inside the spare area and no tag larger than a
+  sector, is only refused if it's over the 128 KiB limit or no such code corrects even one flip.
 - A read divides the page at most once, and that takes each word through its table at most once. The
   portable code only searches a sector that leaves a remainder, and the vector code only goes on
   from that pass if it has marked a sector as damaged. This counts calls, and not time, and leaves
-  out seeing whether a sector is blank, which stops at its first data.
-- No index, sum or shift in the package can fail. `encode` never panics, and `repair` can only panic
+  out seeing whether a sector is blank, which stops at its first data. A tag is divided once, and is
+  only searched if that leaves a remainder.
+- No index, sum or shift in the package can fail. A write never panics, and a read can only panic
   in a search for flips, at the run-time checks listed below. Neither can loop forever.
 
 **The proofs stop short of the algebra.** They don't say that the bits which a read changes are the
 ones that flipped, that it notices a flip at all, or that it only gives up beyond the strength. Nor
-do they say what check bits `encode` writes. So these are only tested:
-- Flips within the strength are all found, in data, check bits and erased pages, and a page with no
-  flips leaves no remainder. Tests try generated geometries, and real chips' at every count of flips.
+do they say what check bits a write gives. So these are only tested:
+- Flips within the strength are all found, in data, tags, check bits and erased pages, and a page with
+  no flips leaves no remainder. So a page written with a tag never reads as erased or blank within the
+  strength. Tests try generated geometries, and real chips' at every count of flips.
+- Flips in the sectors' check bits don't affect the tag, even in a byte that they share. The sectors
+  and the tag each get the smallest field for their strength.
 - test/remainders.sh reads every remainder of seven codes of strength 1 and 2, by both kinds of
   arithmetic, and slow/remainders.sh does so for one of strength 3.
 - The fast arithmetic and the stored format agree with slow, textbook versions (bch/plain.tests).
   In every field, a page's check bits also match those from a separate program.
 - The vector code gives the portable code's answers, even beyond the strength. Tests emulate its
-  instructions, so test/compare.sh tries the real ones, if the processor has them, on 60,000 pages
-  of 3,000 geometries. A tenth of the pages are ruined. slow/compare.sh tries 900,000.
+  instructions, so test/compare.sh tries the real ones, if the processor has them, on 80,000 pages
+  of 4,000 geometries. A quarter have tags, and a tenth of the pages are ruined. slow/compare.sh tries
+  1,200,000.
 
 Checked at run time:
 - A search for flips relies on five facts of algebra, such as that a polynomial has no more roots
