@@ -46,6 +46,7 @@ pub spec fn TagCode.fits(self, tag_size: Int, stream_size: Int) -> Bool {
 // Adds the tag's check bits to a stream that has the sectors', and sets the bits that are left
 // over.
 pub fn TagCode.encode(self, tag: [u8], edit stream: [u8]) {
+  require @are_sizes_right(tag, stream)
   proved require @fits(tag.size, stream.size)
 
   remainder = @divider.remainders(tag, tag.size)
@@ -59,6 +60,7 @@ pub fn TagCode.encode(self, tag: [u8], edit stream: [u8]) {
 pub fn TagCode.repair(self, edit tag: [u8], edit stream: [u8]) -> Repair? {
   spec as_read = Snapshot { page: old tag, stream: old stream }
 
+  require @are_sizes_right(tag, stream)
   proved require @fits(tag.size, stream.size)
   claim @is_only_change(old stream, stream)
   claim flips_in(result) == @changed_in(as_read, Snapshot { page: tag, stream })
@@ -83,6 +85,12 @@ pub fn TagCode.repair(self, edit tag: [u8], edit stream: [u8]) -> Repair? {
   }
 
   Repair { flips, is_blank: is_blank(tag) }
+}
+
+fn TagCode.are_sizes_right(self, tag: [u8], stream: [u8]) -> Bool {
+  claim result == @fits(tag.size, stream.size)
+
+  tag.size == @format.sector_size and @first_bit <= 8 * stream.size - @format.check_bits
 }
 
 // This is Format.flip, for check bits that start at `first_bit`.
