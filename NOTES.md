@@ -1,10 +1,11 @@
 # Notes
 
 ## Open questions
-- **Should plain `repair` say whether the tag is lost, when sectors are lost too?** Here only
-  `repair_with_tag` does. Both repair the tag and count it, and both call the page unrecoverable if
-  it's lost. But `repair` still returns just the list of lost sectors, which is empty if only the tag
-  is lost. Adding to that answer would break the callers that use the list today.
+- **Should a move give a lost sector new check bits?** Here it doesn't. The ticket for moves asks for
+  the spare area that a write would leave, but that would give bad data good check bits, and every
+  later read would call it clean. So rule 6 wins: the move goes ahead and the page gets its new tag,
+  but a lost sector keeps the check bits that were read, and is still lost in its new block. A driver
+  that wants to accept the data as it is can call `encode_with_tag`.
 
 ## Rules that must always hold
 1. If neither my tag nor any sector has more flips than the strength, I get both back exactly, and the
@@ -15,11 +16,13 @@
    Within that limit, a page with my data in it never does, and one that I wrote with a tag never
    reads as erased or blank.
 5. I'm advised to rewrite a page exactly when its worst sector, or its tag, is nearing the limit.
-6. A sector or a tag that can't be repaired is named, and left just as it was read. A lost tag is never
-   handed back as a tag.
-7. A clean sector costs one table-driven pass, and so does a clean tag.
+6. A sector or a tag that can't be repaired is named, and left just as it was read, check bits and all,
+   except that a move replaces the tag. A lost tag is never handed back as a tag.
+7. A clean sector costs one table-driven pass, even in a move, and so does a clean tag.
 8. Reading the tag alone gives me the same tag, or the same loss of it, as reading the whole page,
    however damaged the sectors are. It changes no bit outside the tag and its check bits.
+9. A page that I've moved gives its new tag, by either kind of read.
+10. A move that's refused changes nothing, not even a flipped bit.
 
 ## Other rules
 - Every sector has the same strength, and so does the tag. It's the greatest that fits, even where a
@@ -45,4 +48,10 @@
 - A page is erased only if its data and its tag are all ones once repaired. One with some sectors blank
   and others written, or with good data under a blank tag, is clean or corrected.
 - A blank tag is reported as blank by either read, and never as bytes of 0xFF.
+- A move repairs a page, and answers, as `repair_with_tag` does. It then leaves the spare area as a
+  write with the new tag would, apart from any lost sector's check bits.
+- A move's new tag replaces a written, blank or lost one, and may be the same as the old one. An erased
+  page becomes a page of 0xFF with a tag.
+- A move is only refused if the geometry has no tag, if the page, the spare area or the new tag is the
+  wrong size, or if the new tag is all 0xFF. The first of those is the reason given.
 - "Table-driven" includes a table with a row for each word's position, as the default arithmetic has.
