@@ -444,6 +444,32 @@ fn Codec.read_tag_alone(self, code: TagCode, edit free: [u8]) -> TagOutcome {
   outcome.tag_alone(tag, free[..size], @rewrite_threshold())
 }
 
+// Readies a page that was just read to be written to another block, with a new tag. It repairs the
+// page and answers as `repair_with_tag` does, so the tag that it returns is the old one.
+//
+// The spare area is left as `encode_with_tag` would leave it, except that a lost sector keeps the
+// check bits that were read. New ones would make its bad data read as clean.
+pub fn Codec.prepare_move(self, edit page: [u8], edit spare: [u8], new_tag: [u8]) -> TaggedRead
+    fails WrongSize | NoTag | BlankTag {
+  code = @tag_code else fail NoTag {}
+  @check_sizes(page, spare)
+  check_size(:tag, @geometry.tag_size, new_tag.size)
+  if is_blank(new_tag) { fail BlankTag {} }
+
+  @layout.edit_free_bytes(edit spare, (edit free) => @retag(code, edit page, edit free, new_tag))
+}
+
+fn Codec.retag(self, code: TagCode, edit page: [u8], edit free: [u8], new_tag: [u8]) -> TaggedRead {
+  proved require page.size == @geometry.page_size, new_tag.size == @geometry.tag_size
+  proved require @has_code(code), free.size == @layout.free_size
+
+  // A repaired sector already has the check bits that a write would give it.
+  found = @read_tagged(code, edit page, edit free)
+  free[..new_tag.size].copy_from(new_tag)
+  code.encode(new_tag, edit free[new_tag.size..])
+  found
+}
+
 // What a repair of the tag in these free bytes would find, for claims to name.
 fn Codec.tag_found(self, free: [u8]) -> Tag {
   proved require free.size == @layout.free_size

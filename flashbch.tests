@@ -823,3 +823,137 @@ test "the largest tag is repaired, in the largest field" {
   expect flash.tag_alone(codec) == (:corrected(tag, flips), original.spare)
   expect_read(codec, flash, :corrected(flips), :written(tag), original)
 }
+
+// The rest of these tests are of moves.
+
+const next_tag: List<u8> = [0x11, 0x12, 0x13, 0x14, 0x15, 0x16, 0x17, 0x18]
+
+fn Stored.prepare_move(edit self, codec: Codec, new_tag: [u8]) -> TaggedRead {
+  codec.prepare_move(edit @page, edit @spare, new_tag)
+}
+
+// Every kind of read finds this tag and this outcome, and nothing to repair.
+fn expect_moved(codec: Codec, flash: Stored, whole: Outcome, tag: [u8]) {
+  expect_read(codec, flash, whole, :written(tag), flash)
+  expect flash.tag_alone(codec) == (:clean(tag), flash.spare)
+}
+
+test "a move gives the old tag, and stores the new one" {
+  codec =
+    Codec.new(Geometry { ..geometry_of(512, 512, 16, [5]), tag_size: 6 }, each(Arithmetic.all))
+  page = List.filled_by(512, i => u8(i % 251))
+  spare = encoding.from_hex("010203040500066ec2ba85337c4bf0ff") else panic("that isn't hex")
+  var flash = Stored { page, spare }
+  found = flash.prepare_move(codec, [0x0a, 0x0b, 0x0c, 0x0d, 0x0e, 0x0f])
+  expect found == TaggedRead { outcome: :clean, tag: :written([1, 2, 3, 4, 5, 6]) }
+  expect flash.page == page
+  expect encoding.hex(flash.spare) == "0a0b0c0d0e000f6ec2ba85b35f6cf4ff"
+}
+
+test "a move undoes flips, sets the bits that are left over, and keeps the reserved bytes" {
+  codec = usual_chip()
+  original = usual_page(codec)
+  var flash = copy original
+  flash.page[600] ^= 0b11
+  flash.spare[55] ^= 0b11_1000
+  flash.spare[63] ^= 1
+  flash.spare[1] = 0x5a
+
+  found = flash.prepare_move(codec, next_tag)
+  expect found
+    == TaggedRead { outcome: :corrected(flips_of(5, 2, false)), tag: :written(usual_tag) }
+  expect flash.page == original.page and flash.spare[1] == 0x5a and flash.spare[63] == 0xff
+  expect_moved(codec, flash, :clean, next_tag)
+}
+
+test "a move can keep the same tag" {
+  codec = usual_chip()
+  original = usual_page(codec)
+  var flash = copy original
+  flash.page[0] ^= 0b11_1111
+
+  found = flash.prepare_move(codec, usual_tag)
+  expect found == TaggedRead { outcome: :corrected(flips_of(6, 6, true)), tag: :written(usual_tag) }
+  expect flash == original
+}
+
+test "a move replaces a lost tag" {
+  codec = usual_chip()
+  original = usual_page(codec)
+  var flash = copy original
+  flash.spare[2] ^= 0xff
+  flash.page[0] ^= 1
+
+  expect flash.prepare_move(codec, next_tag)
+    == TaggedRead { outcome: :unrecoverable([]), tag: :lost }
+  expect flash.page == original.page
+  expect_moved(codec, flash, :clean, next_tag)
+}
+
+test "a move makes an erased page a page of 0xFF with a tag" {
+  codec = usual_chip()
+  ones = Stored { page: List.filled(2048, u8(0xff)), spare: List.filled(64, u8(0xff)) }
+  var flash = copy ones
+  flash.page[0] = 0xfe
+
+  found = flash.prepare_move(codec, next_tag)
+  expect found == TaggedRead { outcome: :erased(flips_of(1, 1, false)), tag: :blank }
+  expect flash.page == ones.page
+  expect_moved(codec, flash, :clean, next_tag)
+}
+
+test "a lost sector is still lost after a move, and the page has its new tag" {
+  codec = usual_chip()
+  var flash = usual_page(codec), expected = written_with(codec, flash.page, next_tag)
+
+  // Sector 3's last check bits share spare byte 55 with the tag's.
+  flash.page[1536] ^= 0xff
+  expected.page[1536] ^= 0xff
+  flash.spare[55] ^= 0b1000
+  expected.spare[55] ^= 0b1000
+
+  // These are in sector 0, in its check bits, and in the bits that are left over.
+  flash.page[0] ^= 1
+  flash.spare[10] ^= 1
+  flash.spare[63] ^= 1
+
+  (tag_flips, tag): (u8, Tag) = each((1, :written(usual_tag)), (0xff, :lost))
+  flash.spare[2] ^= tag_flips
+  expect flash.prepare_move(codec, next_tag) == TaggedRead { outcome: :unrecoverable([3]), tag }
+  expect flash == expected
+  expect_moved(codec, flash, :unrecoverable([3]), next_tag)
+}
+
+test "a move that's refused gives the first reason, and leaves even a flipped bit" {
+  codec = usual_chip()
+  var as_read = usual_page(codec)
+  as_read.page[0] ^= 1
+  var flash = copy as_read
+  blank = List.filled(8, u8(0xff))
+
+  for short in [next_tag[..7], blank[..7]] {
+    expect flash.prepare_move(codec, short) fails WrongSize { buffer: :tag, expected: 8, actual: 7 }
+  }
+
+  expect flash.prepare_move(codec, next_tag + [0]) fails WrongSize { buffer: :tag, actual: 9, .. }
+  expect flash.prepare_move(codec, blank) fails BlankTag {}
+  expect flash == as_read
+
+  untagged = Codec.new(geometry_of(2048, 512, 64, [0, 1]))
+  for tag in [next_tag[..], next_tag[..7], blank[..], blank[..0]] {
+    expect flash.prepare_move(untagged, tag) fails NoTag {}
+    expect untagged.prepare_move(edit flash.page[1..], edit flash.spare[1..], tag) fails NoTag {}
+    expect codec.prepare_move(
+      edit flash.page[..2047],
+      edit flash.spare[..63],
+      tag,
+    ) fails WrongSize { buffer: :page, expected: 2048, actual: 2047 }
+    expect codec.prepare_move(edit flash.page, edit flash.spare[..63], tag) fails WrongSize {
+      buffer: :spare,
+      expected: 64,
+      actual: 63,
+    }
+
+    expect flash == as_read
+  }
+}
