@@ -957,3 +957,46 @@ test "a move that's refused gives the first reason, and leaves even a flipped bi
     expect flash == as_read
   }
 }
+
+// A move as a driver would make it, by a read and a write. Lost sectors get their check bits back.
+fn Stored.read_and_write(edit self, codec: Codec, new_tag: [u8]) -> TaggedRead {
+  as_read = plain.bits_of(@spare)
+  found = @repair_with_tag(codec)
+  codec.encode_with_tag(@page, new_tag, edit @spare)
+
+  written = plain.bits_of(@spare)
+  stream_bits = free_bits(codec.geometry)[8 * new_tag.size..]
+  for sector in lost_sectors(found.outcome) {
+    for bit in stream_bits[sector * codec.check_bits..][..codec.check_bits] {
+      if written[bit] != as_read[bit] { flip_bit(edit @spare, bit) }
+    }
+  }
+
+  found
+}
+
+fn lost_sectors(whole: Outcome) -> List<Size> {
+  if whole is :unrecoverable(sectors) { sectors } else { [] }
+}
+
+// The damage goes past the strength too, where a weak code often takes a sector for another.
+test "whatever is read, a move does what a read and a write would, and hides no loss" (seed: Int) {
+  var rng = random.new(seed)
+  geometry = any_tagged_geometry(edit rng)
+  codec = Codec.new(geometry, Arithmetic.all[rng.below(2)])
+  for contents in Contents.all {
+    var flash = stored_with(codec, contents, edit rng)
+    most = [0, Int(codec.strength), codec.strength + 3][rng.below(3)]
+    flash.damage(codec, List.filled_by(sectors_in(codec) + 1, _ => rng.below(most + 1)), edit rng)
+    if rng.chance(0.2) { flash.spare = rng.bytes(geometry.spare_size) }
+
+    var expected = copy flash
+    new_tag = any_tag(geometry.tag_size, edit rng)
+    found = flash.prepare_move(codec, new_tag)
+    expect found == expected.read_and_write(codec, new_tag)
+    expect flash == expected
+
+    lost = lost_sectors(found.outcome)
+    expect_moved(codec, flash, if lost.is_empty() { :clean } else { :unrecoverable(lost) }, new_tag)
+  }
+}

@@ -1,6 +1,6 @@
 // Compares the two kinds of arithmetic on many damaged pages. Tests emulate vector instructions, so
 // test/compare.sh builds this to try the real ones. Its argument is the pages for each geometry.
-import flashbch { Codec, Geometry }
+import flashbch { Codec, Geometry, Outcome, TaggedRead }
 import random
 
 const geometry_count = 3000
@@ -30,6 +30,12 @@ fn any_tagged_geometry(edit rng: random.Rng) -> Geometry {
   geometry = any_geometry(edit rng)
   tag_size = rng.between(1, min(geometry.sector_size, 4 << rng.below(5)))
   Geometry { ..geometry, spare_size: geometry.spare_size + tag_size + 2, tag_size }
+}
+
+fn any_tag(size: Size, edit rng: random.Rng) -> List<u8> {
+  var tag = rng.bytes(size)
+  tag[0] &= 0xfe  // A blank tag would be refused.
+  tag
 }
 
 // Flips up to `most` bits in each sector, or in the part of the spare area where its check bits
@@ -76,8 +82,7 @@ fn compare(geometry: Geometry, pages_each: Int, edit rng: random.Rng) {
       fast.encode(actual.page, edit actual.spare)
       portable.encode(expected.page, edit expected.spare)
     } else {
-      var tag = rng.bytes(geometry.tag_size)
-      tag[0] &= 0xfe  // A blank tag would be refused.
+      tag = any_tag(geometry.tag_size, edit rng)
       fast.encode_with_tag(actual.page, tag, edit actual.spare)
       portable.encode_with_tag(expected.page, tag, edit expected.spare)
     }
@@ -87,6 +92,8 @@ fn compare(geometry: Geometry, pages_each: Int, edit rng: random.Rng) {
     most = [0, 1, 4, 4, 6, Int(fast.strength), fast.strength + 3][rng.below(7)]
     actual.damage(geometry, most, edit rng)
     if rng.chance(0.1) { actual.ruin(edit rng) }
+    if geometry.tag_size > 0 { check_move(fast, portable, actual, edit rng) }
+
     expected = copy actual
     is_same = if geometry.tag_size == 0 {
       fast.repair(edit actual.page, edit actual.spare)
@@ -100,11 +107,51 @@ fn compare(geometry: Geometry, pages_each: Int, edit rng: random.Rng) {
   }
 }
 
+// Moves a copy of a page by each kind of arithmetic, and reads it back.
+fn check_move(fast: Codec, portable: Codec, as_read: Stored, edit rng: random.Rng) {
+  new_tag = any_tag(fast.geometry.tag_size, edit rng)
+  var actual = copy as_read, expected = copy as_read
+  found = fast.prepare_move(edit actual.page, edit actual.spare, new_tag)
+  is_same = found == portable.prepare_move(edit expected.page, edit expected.spare, new_tag)
+  if not is_same or actual != expected { panic("a move differs for {fast.geometry}") }
+
+  // Lost sectors are still lost, and nothing else is wrong.
+  outcome: Outcome = if found.outcome is :unrecoverable([_, ..]) { found.outcome } else { :clean }
+  later = fast.repair_with_tag(edit actual.page, edit actual.spare)
+  if later != TaggedRead { outcome, tag: :written(new_tag) } or actual != expected {
+    panic("a moved page reads wrongly for {fast.geometry}")
+  }
+}
+
+// The largest sectors and tag, with as many flips in each as their code can undo.
+fn move_largest(edit rng: random.Rng) {
+  size = 131_031
+  geometry = Geometry {
+    page_size: 4 * size,
+    sector_size: size,
+    spare_size: size + 100,
+    tag_size: size,
+  }
+
+  (fast, portable) = (Codec.new(geometry), Codec.new(geometry, :portable))
+  var flash = Stored { page: rng.bytes(4 * size), spare: rng.bytes(size + 100) }
+  fast.encode_with_tag(flash.page, any_tag(size, edit rng), edit flash.spare)
+  for _ in 0..fast.strength {
+    flip_bit(edit flash.spare, rng.below(8 * size))
+    for sector in 0..4 {
+      flip_bit(edit flash.page[sector * size..], rng.below(8 * size))
+    }
+  }
+
+  check_move(fast, portable, flash, edit rng)
+}
+
 fn main() {
   [argument] = Env.args() else panic("give the number of pages for each geometry")
   pages_each = argument.to_int() else panic("that isn't a number of pages")
   var rng = random.new(1)
   for _ in 0..geometry_count { compare(any_geometry(edit rng), pages_each, edit rng) }
   for _ in 0..tagged_count { compare(any_tagged_geometry(edit rng), pages_each, edit rng) }
+  move_largest(edit rng)
   Console.print("They agree on {(geometry_count + tagged_count) * pages_each} pages.")
 }
