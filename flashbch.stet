@@ -451,6 +451,48 @@ fn Codec.read_tag_alone(self, code: TagCode, edit free: [u8]) -> TagOutcome {
 // check bits that were read. New ones would make its bad data read as clean.
 pub fn Codec.prepare_move(self, edit page: [u8], edit spare: [u8], new_tag: [u8]) -> TaggedRead
     fails WrongSize | NoTag | BlankTag {
+  claim if @geometry.tag_size == 0 {
+    fails NoTag
+  } else if not @are_sizes_right(page, spare) or new_tag.size != @geometry.tag_size {
+    fails WrongSize
+  } else if is_all_ones(new_tag) {
+    fails BlankTag
+  } else {
+    succeeds
+  }
+
+  claim if fails { page == old page and spare == old spare }
+  claim every offset in @geometry.reserved { spare.get(offset) == (old spare).get(offset) }
+  claim if succeeds { @stored_tag(@free_in(spare)) == new_tag }
+
+  // The answer, the page and the sectors' check bits are just what a read would give.
+  claim if succeeds {
+    repaired = @repaired(old page, @free_in(old spare))
+    result.outcome == repaired.0
+      and result.tag == @tag_found(@free_in(old spare))
+      and page == repaired.1
+      and @have_same_sector_bits(repaired.2, @free_in(spare))
+  }
+
+  // Bad data never gets good check bits.
+  claim if succeeds and result.outcome is :unrecoverable(lost) {
+    @are_left_as_read(lost, old page, @free_in(old spare), page, @free_in(spare))
+  }
+
+  // The old tag and the new one are divided once each, and the page at most once.
+  claim if succeeds {
+    TagCode.repair.calls.size == 1 and TagCode.encode.calls.size == 1
+  }
+
+  claim Divider.remainders.calls.size + vector_divider.Divider.divide_each.calls.size <= 3
+  claim never panics except [
+    roots.Splitter.split,
+    VectorCode.search,
+    RootFinder.solve,
+    "deep recursion",
+  ]
+  claim terminates
+
   code = @tag_code else fail NoTag {}
   @check_sizes(page, spare)
   check_size(:tag, @geometry.tag_size, new_tag.size)
@@ -460,13 +502,39 @@ pub fn Codec.prepare_move(self, edit page: [u8], edit spare: [u8], new_tag: [u8]
 }
 
 fn Codec.retag(self, code: TagCode, edit page: [u8], edit free: [u8], new_tag: [u8]) -> TaggedRead {
+  spec repaired = @repaired(old page, old free)
+
   proved require page.size == @geometry.page_size, new_tag.size == @geometry.tag_size
   proved require @has_code(code), free.size == @layout.free_size
+  claim @stored_tag(free) == new_tag and result.tag == @tag_found(old free)
+  claim result.outcome == repaired.0 and page == repaired.1
+  claim @have_same_sector_bits(repaired.2, free)
+  claim if result.outcome is :unrecoverable(lost) {
+    @are_left_as_read(lost, old page, old free, page, free)
+  }
 
   // A repaired sector already has the check bits that a write would give it.
   found = @read_tagged(code, edit page, edit free)
+  spec as_read = Snapshot { page: old page, stream: @stream_in(old free) }
+  spec between = Snapshot { page, stream: @stream_in(free) }
+  prove free == repaired.2
   free[..new_tag.size].copy_from(new_tag)
+  prove free[new_tag.size..] == between.stream
   code.encode(new_tag, edit free[new_tag.size..])
+  spec as_left = Snapshot { page, stream: @stream_in(free) }
+  prove every bit in 0..code.first_bit {
+    bit_at(as_left.stream, bit) == bit_at(between.stream, bit)
+  }
+
+  prove @is_account_of(found.outcome, old page, old free, page, repaired.2)
+  proof outcome.losses_stay(
+    found.outcome,
+    @engine.format(),
+    as_read,
+    between,
+    as_left,
+    @changed_in_tag(old free, repaired.2),
+  )
   found
 }
 
@@ -647,6 +715,27 @@ spec fn Codec.is_account_of(
   as_read = Snapshot { page: old_page, stream: @stream_in(old_free) }
   as_left = Snapshot { page, stream: @stream_in(free) }
   is_tagged_account(answer, @engine.format(), as_read, as_left, @changed_in_tag(old_free, free))
+}
+
+// Whether two spare areas' free bytes have the same check bits for every sector.
+spec fn Codec.have_same_sector_bits(self, before: [u8], after: [u8]) -> Bool {
+  every bit in 0..@geometry.page_size / @engine.format().sector_size * @check_bits {
+    bit_at(@stream_in(after), bit) == bit_at(@stream_in(before), bit)
+  }
+}
+
+// Whether no bit differs in these sectors, or in their check bits.
+spec fn Codec.are_left_as_read(
+  self,
+  sectors: [Size],
+  old_page: [u8],
+  old_free: [u8],
+  page: [u8],
+  free: [u8],
+) -> Bool {
+  as_read = Snapshot { page: old_page, stream: @stream_in(old_free) }
+  as_left = Snapshot { page, stream: @stream_in(free) }
+  every index in sectors { @engine.format().changed_in(index, as_read, as_left) == 0 }
 }
 
 spec fn no_search_gave_up() -> Bool {

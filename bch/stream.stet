@@ -77,12 +77,18 @@ pub type Writer {
 // How many bits have been written.
 pub spec fn Writer.position(self) -> Int { 8 * @at + @pending_count }
 
+// One of those bits, as it will be in the stream once it's stored.
+pub spec fn Writer.written(self, stream: [u8], bit: Int) -> Bool {
+  if bit < 8 * @at { bit_at(stream, bit) } else { not has_bit(@pending, bit - 8 * @at) }
+}
+
 pub fn Writer.new() -> Writer { Writer { at: 0, pending: 0, pending_count: 0 } }
 
 // Carries on from a bit of a stream, and keeps the bits before it.
 pub fn Writer.resume(stream: [u8], bit: Int) -> Writer {
   require 0 <= bit < 8 * stream.size
   claim result.position() == bit
+  claim every earlier in 0..bit { result.written(stream, earlier) == bit_at(stream, earlier) }
 
   (at, count) = (bit / 8, bit % 8)
   Writer { at, pending: u64(~stream[at]) & ((u64(1) << count) - 1), pending_count: count }
@@ -98,10 +104,16 @@ pub inline fn Writer.write(
   require check_bits > 0
   proved require @position() + check_bits <= 8 * stream.size
   claim @position() == (old self).position() + check_bits
+  claim every bit in 0..(old self).position() {
+    @written(stream, bit) == (old self).written(old stream, bit)
+  }
 
   last = (check_bits - 1) / 64
   for k in 0..last {
     invariant @at == old @at + 8 * k and @pending_count == old @pending_count
+    invariant every bit in 0..(old self).position() {
+      @written(stream, bit) == (old self).written(old stream, bit)
+    }
 
     @store(edit stream, word_at(k))
   }
@@ -117,6 +129,11 @@ pub inline fn Writer.write(
 }
 
 inline fn Writer.store(edit self, edit stream: [u8], word: u64) {
+  proved require @at + 8 <= stream.size
+  claim every bit in 0..(old self).position() {
+    bit_at(stream, bit) == (old self).written(old stream, bit)
+  }
+
   stream.store_le64(@at, ~(@pending | (word <<% @pending_count)))
   @at += 8
   @pending = (word >> 1) >> (63 - @pending_count)
@@ -125,9 +142,15 @@ inline fn Writer.store(edit self, edit stream: [u8], word: u64) {
 // Stores the last of the check bits, and sets the bits that are left over.
 pub fn Writer.finish(self, edit stream: [u8]) {
   proved require @position() <= 8 * stream.size
+  claim every bit in 0..@position() { bit_at(stream, bit) == @written(old stream, bit) }
 
   var rest = @pending
-  for edit byte in stream[@at..] {
+  for done, edit byte in stream[@at..] {
+    invariant rest == if done < 8 { @pending >> (8 * done) } else { 0 }
+    invariant every bit in 0..min(@position(), 8 * (@at + done)) {
+      bit_at(stream, bit) == @written(old stream, bit)
+    }
+
     byte = ~u8.wrap(rest)
     rest >>= 8
   }

@@ -48,6 +48,7 @@ pub spec fn TagCode.fits(self, tag_size: Int, stream_size: Int) -> Bool {
 pub fn TagCode.encode(self, tag: [u8], edit stream: [u8]) {
   require @are_sizes_right(tag, stream)
   proved require @fits(tag.size, stream.size)
+  claim every bit in 0..@first_bit { bit_at(stream, bit) == bit_at(old stream, bit) }
 
   remainder = @divider.remainders(tag, tag.size)
   var writer = Writer.resume(stream, @first_bit)

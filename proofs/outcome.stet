@@ -81,3 +81,28 @@ pub proof fn tag_joins_account(
     no_sector_changed(format, index, between, after)
   }
 }
+
+// A change that's past the sectors' check bits leaves the lost ones as they were read.
+pub proof fn losses_stay(
+  whole: Outcome,
+  format: Format,
+  before: Snapshot,
+  between: Snapshot,
+  after: Snapshot,
+  in_tag: Int,
+) {
+  spec count = before.page.size / format.sector_size
+
+  require is_tagged_account(whole, format, before, between, in_tag), after.page == between.page
+  require every bit in 0..count * format.check_bits {
+    bit_at(after.stream, bit) == bit_at(between.stream, bit)
+  }
+
+  claim if whole is :unrecoverable(lost) {
+    every index in lost { format.changed_in(index, before, after) == 0 }
+  }
+
+  prove every index in 0..count {
+    format.changed_in(index, before, after) == format.changed_in(index, before, between)
+  }
+}
