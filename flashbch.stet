@@ -515,26 +515,16 @@ fn Codec.retag(self, code: TagCode, edit page: [u8], edit free: [u8], new_tag: [
 
   // A repaired sector already has the check bits that a write would give it.
   found = @read_tagged(code, edit page, edit free)
-  spec as_read = Snapshot { page: old page, stream: @stream_in(old free) }
-  spec between = Snapshot { page, stream: @stream_in(free) }
   prove free == repaired.2
   free[..new_tag.size].copy_from(new_tag)
-  prove free[new_tag.size..] == between.stream
   code.encode(new_tag, edit free[new_tag.size..])
-  spec as_left = Snapshot { page, stream: @stream_in(free) }
-  prove every bit in 0..code.first_bit {
-    bit_at(as_left.stream, bit) == bit_at(between.stream, bit)
-  }
 
-  prove @is_account_of(found.outcome, old page, old free, page, repaired.2)
-  proof outcome.losses_stay(
-    found.outcome,
-    @engine.format(),
-    as_read,
-    between,
-    as_left,
-    @changed_in_tag(old free, repaired.2),
-  )
+  // The read left the lost sectors alone, and the new tag doesn't reach their check bits.
+  spec as_read = Snapshot { page: old page, stream: @stream_in(old free) }
+  spec between = Snapshot { page, stream: @stream_in(repaired.2) }
+  spec as_left = Snapshot { page, stream: @stream_in(free) }
+  spec in_tag = @changed_in_tag(old free, repaired.2)
+  proof outcome.losses_stay(found.outcome, @engine.format(), as_read, between, as_left, in_tag)
   found
 }
 

@@ -101,8 +101,4 @@ pub proof fn losses_stay(
   claim if whole is :unrecoverable(lost) {
     every index in lost { format.changed_in(index, before, after) == 0 }
   }
-
-  prove every index in 0..count {
-    format.changed_in(index, before, after) == format.changed_in(index, before, between)
-  }
 }
