@@ -86,12 +86,14 @@ the strengths with spare bytes 0 and 1 reserved:
 | `repair(edit page, edit spare)` | Undoes the flips in the page, any tag and their check bits, and returns the outcome. The tag counts as one more sector. If only the tag is lost, the outcome is `:unrecoverable([])`. |
 | `repair_with_tag(edit page, edit spare)` | The same, and returns the `outcome` with the `tag`, which is `:written(bytes)`, `:blank` or `:lost`. |
 | `repair_tag(edit spare)` | Undoes the flips in just the tag and its check bits. It returns `:clean(bytes)`, `:corrected(bytes, flips)`, `:blank(flips)` or `:unrecoverable`. |
+| `prepare_move(edit page, edit spare, new_tag)` | Readies a page that was just read to be written to another block. It repairs and answers as `repair_with_tag` does, so it returns the old tag. It then leaves the spare area as `encode_with_tag` would with the new tag, except that a lost sector keeps its check bits. |
 | `strength`, `check_bits`, `tag_check_bits` | The flips that each sector and the tag can survive, and the check bits that each has. |
 | `rewrite_threshold()` | The flips in one sector, or in the tag, at which a rewrite is advised: 3/4 of the strength, rounded up. |
 
 A write or a read fails with `WrongSize` if a buffer doesn't fit the geometry, or if the tag is missing.
 Writing a tag of all 0xFF fails with `BlankTag`, and asking for a tag where the geometry has none fails
-with `NoTag`. A call that fails changes nothing.
+with `NoTag`. A move fails with the first of `NoTag`, `WrongSize` and `BlankTag` that applies, and
+never because of damage. A call that fails changes nothing.
 
 ## What to know
 - **More flips than the strength can pass for a few.** That's so of any BCH code, and the read then
@@ -106,6 +108,9 @@ with `NoTag`. A call that fails changes nothing.
   stray bits in each sector, and in the tag, as the strength.
 - **A blank tag doesn't show that the page is erased,** since a write may have been cut short. Only a
   read of the whole page does.
+- **A lost sector is still lost after a move,** since new check bits would make its bad data read as
+  clean. The page gets its new tag all the same. To accept the data as it is, call `encode_with_tag`.
+  A lost or blank tag is just replaced, and an erased page becomes a page of 0xFF with a tag.
 - **Reserved bytes aren't protected.** Every other spare byte belongs to the codec.
 - **The format is its own,** and follows from the geometry, so read a page with the geometry that
   wrote it, tag size included. The top of flashbch.stet describes it. It isn't Linux's, or any controller's.
@@ -163,9 +168,13 @@ Proved of both kinds of arithmetic, for every call that returns, whatever bytes 
 - A read of the tag alone changes no bit outside the tag and its check bits, and none at all if it's
   clean or lost. It counts the bits that it changed, and gives advice by the same threshold.
 - A write puts the tag, just as given, in the first spare bytes that aren't reserved.
-- No write or read changes a reserved spare byte, and two calls of `repair` that differ only in those
-  come to the same. A call is refused exactly for a buffer of the wrong size, a tag to write that's
-  missing or all 0xFF, or a tag to read that the geometry lacks. It then changes nothing.
+- **A move gives the answer that `repair_with_tag` would,** and leaves the same data and the same check
+  bits for every sector. So a sector that it names as lost is left just as it was read, check bits
+  and all. It puts the new tag where a write does.
+- No write, read or move changes a reserved spare byte, and two calls of `repair` that differ only in
+  those come to the same. A call is refused exactly for a buffer of the wrong size, a tag to write
+  that's missing or all 0xFF, or a tag to read or replace that the geometry lacks. It then changes
+  nothing. A move's three kinds of failure come in the order given above.
 - The chosen code fits the spare bits that aren't reserved, shared equally by the sectors, and no
   stronger one does in any field from GF(2^4) to GF(2^20). A code's check bits are counted by the
   textbook's definition of its roots. With a tag, the tag and both codes fit together, and no stronger
@@ -176,9 +185,10 @@ Proved of both kinds of arithmetic, for every call that returns, whatever bytes 
   portable code only searches a sector that leaves a remainder, and the vector code only goes on
   from that pass if it has marked a sector as damaged. This counts calls, and not time, and leaves
   out seeing whether a sector is blank, which stops at its first data. A tag is divided once, and is
-  only searched if that leaves a remainder.
-- No index, sum or shift in the package can fail. A write never panics, and a read can only panic
-  in a search for flips, at the run-time checks listed below. Neither can loop forever.
+  only searched if that leaves a remainder. A move makes at most three divisions, for the page, the
+  old tag and the new one.
+- No index, sum or shift in the package can fail. A write never panics, and a read or a move can only
+  panic in a search for flips, at the run-time checks listed below. None can loop forever.
 
 **The proofs stop short of the algebra.** They don't say that the bits which a read changes are the
 ones that flipped, that it notices a flip at all, or that it only gives up beyond the strength. Nor
@@ -186,6 +196,8 @@ do they say what check bits a write gives. So these are only tested:
 - Flips within the strength are all found, in data, tags, check bits and erased pages, and a page with
   no flips leaves no remainder. So a page written with a tag never reads as erased or blank within the
   strength. Tests try generated geometries, and real chips' at every count of flips.
+- A moved page gives its new tag by either kind of read, and is clean apart from the sectors that were
+  lost, which still are. Its spare area is what a write would leave, apart from their check bits.
 - Flips in the sectors' check bits don't affect the tag, even in a byte that they share. The sectors
   and the tag each get the smallest field for their strength.
 - test/remainders.sh reads every remainder of seven codes of strength 1 and 2, by both kinds of
@@ -194,8 +206,8 @@ do they say what check bits a write gives. So these are only tested:
   In every field, a page's check bits also match those from a separate program.
 - The vector code gives the portable code's answers, even beyond the strength. Tests emulate its
   instructions, so test/compare.sh tries the real ones, if the processor has them, on 80,000 pages
-  of 4,000 geometries. A quarter have tags, and a tenth of the pages are ruined. slow/compare.sh tries
-  1,200,000.
+  of 4,000 geometries. A quarter have tags, and are also moved and read back. A tenth of the pages are
+  ruined. slow/compare.sh tries 1,200,000.
 
 Checked at run time:
 - A search for flips relies on five facts of algebra, such as that a polynomial has no more roots
