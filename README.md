@@ -149,59 +149,75 @@ that. bench/traffic.stet times a driver's mix of pages on five chips.
   and 80 ns for 32 bytes at 63.
 
 ## What's proved, and what's tested
-Proved of both kinds of arithmetic, for every call that returns, whatever bytes it's given:
-- **A read's outcome is a true account of what it changed.** The total is the number of bits that it
-  changed, in the page and the spare area, and the worst sector's count is the most that it changed
-  in any one. That's never more than the strength. A clean read changes nothing. A sector that's
-  named as lost is left just as it was read, and so are its check bits. A tag counts as a sector in
-  all of that, and in the next three rules.
-- If the search for a sector's flips gives up, the page is called unrecoverable.
-- Unless a sector is lost, a page is called erased exactly when the read leaves its data, and any tag,
-  all ones.
-- A corrected or erased page gets rewrite advice exactly when its worst sector's count has reached
-  three quarters of the strength.
-- `repair_with_tag` has the same outcome as `repair`, and leaves the same bytes.
-- **The tag alone is the tag that the whole page gives,** or is blank or lost just when that is,
-  whatever the page's data and the spare area hold.
-- A tag that's handed back is the one that the read left in the spare area, and is never all ones. One
-  that's called blank is all ones. One that's lost makes the page unrecoverable.
-- A read of the tag alone changes no bit outside the tag and its check bits, and none at all if it's
-  clean or lost. It counts the bits that it changed, and gives advice by the same threshold.
-- A write puts the tag, just as given, in the first spare bytes that aren't reserved.
-- **A move gives the answer that `repair_with_tag` would,** and leaves the same data and the same check
-  bits for every sector. So a sector that it names as lost is left just as it was read, check bits
-  and all. It puts the new tag where a write does.
-- No write, read or move changes a reserved spare byte, and two calls of `repair` that differ only in
-  those come to the same. A call is refused exactly for a buffer of the wrong size, a tag to write
-  that's missing or all 0xFF, or a tag to read or replace that the geometry lacks. It then changes
-  nothing. A move's three kinds of failure come in the order given above.
-- The chosen code fits the spare bits that aren't reserved, shared equally by the sectors, and no
-  stronger one does in any field from GF(2^4) to GF(2^20). A code's check bits are counted by the
-  textbook's definition of its roots. With a tag, the tag and both codes fit together, and no stronger
-  pair does in any two fields.
-- A page of whole sectors, with its reserved bytes inside the spare area and no tag larger than a
-  sector, is only refused if it's over the 128 KiB limit or no such code corrects even one flip.
-- A read divides the page at most once, and that takes each word through its table at most once. The
-  portable code only searches a sector that leaves a remainder, and the vector code only goes on
-  from that pass if it has marked a sector as damaged. This counts calls, and not time, and leaves
-  out seeing whether a sector is blank, which stops at its first data. A tag is divided once, and is
-  only searched if that leaves a remainder. A move makes at most three divisions, for the page, the
-  old tag and the new one.
-- No index, sum or shift in the package can fail. A write never panics, and a read or a move can only
-  panic in a search for flips, at the run-time checks listed below. None can loop forever.
+**That a read finds the right flips is only tested.** The proofs cover the choice of code, and that a
+read truly reports what it did. They don't say that it notices a flip, that the bits it changes are
+the ones that flipped, or that it only gives up beyond the strength. Nor do they say which check bits
+a write or a move makes.
 
-**The proofs stop short of the algebra.** They don't say that the bits which a read changes are the
-ones that flipped, that it notices a flip at all, or that it only gives up beyond the strength. Nor
-do they say what check bits a write gives. So these are only tested:
+The next six lists are proved, for both kinds of arithmetic and whatever bytes a call is given. They
+hold of every call that doesn't panic, and the last list on this page says what could.
+
+Choosing the code:
+- The code fits in the spare bytes that aren't reserved, beside any tag and its check bits.
+- No stronger BCH code would fit, of those that give every sector and the tag the same strength, in
+  any fields from GF(2^4) to GF(2^20).
+- A geometry is only refused if the page isn't whole sectors, a reserved byte is outside the spare
+  area, the tag is larger than a sector, it's over the 128 KiB limit, or there's no room to correct
+  even one flip.
+
+Reading a page, where the tag counts as one more sector:
+- A corrected or erased page's total is the number of bits that the read changed, in the page and the
+  spare area. Its worst count is the most that it changed in any one sector.
+- A read never changes more bits in a sector than the strength, and a clean read changes none.
+- A corrected or erased page gets rewrite advice exactly when its worst count has reached three
+  quarters of the strength.
+- If the search for any sector's flips gives up, the page is called unrecoverable. That the answer
+  names every such sector is only tested.
+- A sector that's named as lost is left just as it was read, check bits and all.
+- Unless something is lost, a page is called erased exactly when the read leaves its data, and any
+  tag, all ones.
+- `repair_with_tag` has the same outcome as `repair`, and leaves the same bytes.
+
+Tags:
+- A write puts the tag, just as given, in the first spare bytes that aren't reserved.
+- `repair_tag` and `repair_with_tag` agree on the tag, or on its being blank or lost, however damaged
+  the page is.
+- The tag that a read hands back is the one that it left in the spare area, and is never all ones. A
+  tag that it calls blank is left all ones. A lost tag makes the page unrecoverable.
+- `repair_tag` changes no bit outside the tag and its check bits, and none at all if the tag is clean
+  or lost. It counts the bits that it changed, and gives advice by the same threshold.
+
+Moves:
+- A move gives the answer that `repair_with_tag` would, and leaves the same data and the same check
+  bits for every sector. So a sector that it names as lost is left just as it was read.
+- It puts the new tag's bytes where a write does.
+
+Every write, read and move:
+- Reserved spare bytes are never changed, and never affect what `repair` does.
+- A call is refused exactly if a buffer is the wrong size, if the tag to write is missing or all 0xFF,
+  or if it needs a tag and the geometry has none. A move checks for `NoTag`, then `WrongSize`, and
+  then `BlankTag`.
+- A call that's refused changes nothing.
+- No call loops forever, or fails on an index, a sum or a shift. A write never panics, and a read or a
+  move can only panic in a search for flips, at the run-time checks below.
+
+The cost of a clean page, counted in steps and not in time:
+- A read makes at most one table-driven pass over the page, and one over the tag. A move makes at most
+  three, for the page, the old tag and the new one. That leaves out a look at whether a sector is
+  blank, which stops at its first data.
+- The portable code only searches a sector or a tag for flips if the pass shows that it doesn't match
+  its check bits. The vector code only searches a page if the pass has marked a sector as damaged.
+
+Only tested:
 - Flips within the strength are all found, in data, tags, check bits and erased pages, and a page with
-  no flips leaves no remainder. So a page written with a tag never reads as erased or blank within the
+  no flips needs no search. So a page written with a tag never reads as erased or blank within the
   strength. Tests try generated geometries, and real chips' at every count of flips.
-- A moved page gives its new tag by either kind of read, and is clean apart from the sectors that were
-  lost, which still are. Its spare area is what a write would leave, apart from their check bits.
-- Flips in the sectors' check bits don't affect the tag, even in a byte that they share. The sectors
-  and the tag each get the smallest field for their strength.
-- test/remainders.sh reads every remainder of seven codes of strength 1 and 2, by both kinds of
-  arithmetic, and slow/remainders.sh does so for one of strength 3.
+- A moved page gives its new tag by either kind of read. Its lost sectors are still lost, and the rest
+  are clean. Its spare area is what a write would leave, apart from the lost sectors' check bits.
+- Flips in the sectors' check bits don't affect the tag, even in a byte that they share.
+- The sectors and the tag each get the smallest field for their strength.
+- test/remainders.sh reads a sector with every possible value of its check bits, for seven codes of
+  strength 1 and 2, by both kinds of arithmetic. slow/remainders.sh does so for one of strength 3.
 - The fast arithmetic and the stored format agree with slow, textbook versions (bch/plain.tests).
   In every field, a page's check bits also match those from a separate program.
 - The vector code gives the portable code's answers, even beyond the strength. Tests emulate its
