@@ -40,3 +40,43 @@ Chips are given as page / sector + spare. The usual chip, page and tags are thos
    page, flip all of page byte 0. The move names sector 0 as lost, and so does a later read, so the
    spare area isn't the write's that the ticket asks for. That's the safer choice, since the ticket's
    would make the bad data read as clean.
+
+## 2027-01-07, of commit e00d85c
+**No bug was found.** This review looked where the one above didn't, and adds three gaps for the owner.
+
+### What was tried
+All of it went through separate programs that add the package.
+- About 800,000 reads of flips that were built to be hard, on 3,100 geometries, by both kinds of
+  arithmetic. They were in GF(2^5) to GF(2^16), at strengths up to 260, on written and erased pages.
+  The flips cancelled their first syndromes (subspaces, subgroups and weaker codes' codewords), or were
+  evenly spaced, or left check bits that point outside the sector. Each was undone and counted exactly
+  within the strength. Past it, the sector was lost and left alone, or became a nearby codeword.
+- Smaller runs of the same on other builds: a release, `--min`, `--no-avx512`, Wasm, JavaScript, and
+  under valgrind, which stands in for a processor without GFNI. ARM and RISC-V builds compile, but
+  weren't run.
+- Eight workers in a parallel loop on one codec, each moving a page 5,000 times with new flips before
+  every move, on the README's five chips and by both kinds of arithmetic. Nothing drifted.
+- 6,165 pages stuck at 0x00, 0x55, 0xAA or 0xFF, of which none passed for data above strength 3, and
+  pages read with the wrong tag size, whose sectors were all lost.
+- Times with a whole page as one sector. The slowest, 64 KiB at strength 2,490, took 1.5 s to repair.
+
+### For the owner to decide
+Chips are given as above, with spare bytes 0 and 1 reserved.
+
+5. **Should a tag be ten times likelier than a sector to be repaired wrongly?** Take 512 / 512 + 16
+   with a 4-byte tag, which is in the README's table at strength 4. Write the tag `d2 04 00 00`, which
+   is page 1234, and flip bits 0, 1, 2, 4 and 6 of spare byte 2. A read says corrected, with 4 flips and
+   a rewrite advised, and gives the tag `85 04 02 40`. About 1 in 42 tags with five flips passed for
+   another, and so did as many spare areas of noise, where a sector's odds are 1 in 400. With an 8-byte
+   tag (strength 2) it was about 1 in 5. It's beyond the strength, and the README warns of it, but the
+   only odds that it gives for a tag are 1 in 14,000.
+6. **Should a page that was only partly written read as clean?** On the usual page, set sector 1 and
+   its 91 check bits to ones, as if the write had never reached them. `repair_with_tag` says clean and
+   gives the tag, with 512 bytes of 0xFF in place of the data. NOTES.md has this rule, and the read
+   can't tell it from a sector that was written as 0xFF. But the README doesn't say that a clean read
+   with a good tag is no proof that the write finished.
+7. **Should the default arithmetic be so slow in Wasm and JavaScript?** In Wasm, a clean page of
+   2048 / 512 + 64 took 75 µs by default and 2.2 µs with `:portable`, and one of 16384 / 1024 + 1872
+   took 2.7 ms and 0.1 ms. In JavaScript, the default was 9 to 23 times slower on clean pages. The
+   answers were right. The README suggests `:portable` without GFNI, but its only figures for that
+   have clean sectors quicker by default, and the spec asks for a quick pass.
