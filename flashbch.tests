@@ -660,9 +660,11 @@ fn written_with(codec: Codec, take page: List<u8>, tag: [u8]) -> Stored {
   Stored { page, spare }
 }
 
-fn usual_page(codec: Codec) -> Stored {
-  written_with(codec, List.filled_by(2048, i => u8(i % 251)), usual_tag)
+fn counting_page(codec: Codec, tag: [u8]) -> Stored {
+  written_with(codec, List.filled_by(codec.geometry.page_size, i => u8(i % 251)), tag)
 }
+
+fn usual_page(codec: Codec) -> Stored { counting_page(codec, usual_tag) }
 
 fn flips_of(total: Size, in_worst_sector: Size, should_rewrite: Bool) -> Flips {
   Flips { total, in_worst_sector, should_rewrite }
@@ -824,7 +826,7 @@ test "the largest tag is repaired, in the largest field" {
   expect_read(codec, flash, :corrected(flips), :written(tag), original)
 }
 
-// The rest of these tests are of moves.
+// The next tests are of moves.
 
 const next_tag: List<u8> = [0x11, 0x12, 0x13, 0x14, 0x15, 0x16, 0x17, 0x18]
 
@@ -999,4 +1001,107 @@ test "whatever is read, a move does what a read and a write would, and hides no 
     lost = lost_sectors(found.outcome)
     expect_moved(codec, flash, if lost.is_empty() { :clean } else { :unrecoverable(lost) }, new_tag)
   }
+}
+
+// The rest of these tests are of dead spare areas.
+
+fn chip(
+  page_size: Size,
+  sector_size: Size,
+  spare_size: Size,
+  reserved: [Size],
+  tag_size: Size,
+) -> Codec {
+  geometry = Geometry { page_size, sector_size, spare_size, reserved, tag_size }
+  Codec.new(geometry, each(Arithmetic.all))
+}
+
+// Its tag of zeros has check bits of zeros, so only the 53 left-over bits show that it was written.
+fn zero_tag_chip() -> Codec { chip(2048, 512, 64, [0, 1, 2, 3], 3) }
+
+fn zeros(size: Size) -> List<u8> { List.filled(size, u8(0)) }
+
+fn all_zeros(codec: Codec) -> Stored {
+  Stored { page: zeros(codec.geometry.page_size), spare: zeros(codec.geometry.spare_size) }
+}
+
+fn left_over_bits(codec: Codec) -> List<Int> {
+  used = 8 * codec.geometry.tag_size + sectors_in(codec) * codec.check_bits + codec.tag_check_bits
+  copy free_bits(codec.geometry)[used..]
+}
+
+test "a dead spare area's tag is lost, whatever its reserved bytes are" {
+  codec = zero_tag_chip()
+  expect codec.strength == 7 and left_over_bits(codec).size == 53
+
+  var flash = all_zeros(codec)
+  flash.spare[..4].fill(each(0, 0xff))
+  expect flash.tag_alone(codec) == (:unrecoverable, flash.spare)
+  expect_read(codec, flash, :unrecoverable([0, 1, 2, 3]), :lost, flash)
+}
+
+test "a dead spare area's tag is lost with strong codes and weak ones" {
+  (page_size, sector_size, spare_size, reserved_count, tag_size, strength, left_over) = each(
+    (2048, 1024, 64, 8, 8, 10, 41),
+    (8192, 1024, 448, 2, 1, 30, 81),
+    (512, 512, 16, 2, 8, 2, 8),
+  )
+  reserved: List<Size> = List.filled_by(reserved_count, offset => offset)
+  codec = chip(page_size, sector_size, spare_size, reserved, tag_size)
+  expect codec.strength == strength and left_over_bits(codec).size == left_over
+  expect all_zeros(codec).tag_alone(codec) == (:unrecoverable, zeros(spare_size))
+}
+
+test "a tag of zeros is read back, even with every left-over bit cleared" {
+  codec = zero_tag_chip()
+  var flash = counting_page(codec, zeros(3))
+  expect encoding.hex(flash.spare)
+    == "ffffffff000000662182c87538e5a6c65a8f6e5b9859ab89a40f58a946fa20c1"
+      + "488489e396f5f1fc431735dc51705f37fc1bc1c60e00000000f8ffffffffffff"
+
+  if each(false, true) { flash.spare[57..].fill(0) }
+  expect_read(codec, flash, :clean, :written(zeros(3)), flash)
+  expect flash.tag_alone(codec) == (:clean(zeros(3)), flash.spare)
+}
+
+test "a move loses a dead spare area's tag, and gives it the new one" {
+  codec = zero_tag_chip()
+  var flash = all_zeros(codec)
+  lost: Outcome = :unrecoverable([0, 1, 2, 3])
+  expect flash.prepare_move(codec, zeros(3)) == TaggedRead { outcome: lost, tag: :lost }
+  expect flash.page == zeros(2048) and flash.spare == zeros(57) + [0xf8] + List.filled(6, u8(0xff))
+  expect_moved(codec, flash, lost, zeros(3))
+}
+
+test "zeros are dead with one more left-over bit than the strength" {
+  codec = chip(6, 6, 7, [], 2)
+  expect codec.strength == 3 and left_over_bits(codec).size == 4
+
+  var flash = all_zeros(codec)
+  expect flash.tag_alone(codec) == (:unrecoverable, zeros(7))
+  expect flash.repair_with_tag(codec).tag == :lost
+}
+
+test "zeros aren't dead with only as many left-over bits as the strength" {
+  codec = chip(4, 2, 8, [], 2)
+  expect codec.strength == 3 and left_over_bits(codec).size == 3
+
+  flash = all_zeros(codec)
+  expect flash.tag_alone(codec) == (:clean(zeros(2)), flash.spare)
+  expect_read(codec, flash, :clean, :written(zeros(2)), flash)
+}
+
+test "a dead spare area's tag is lost even if no sector is" {
+  codec = chip(3, 3, 14, [], 3)
+  expect codec.strength == 7 and left_over_bits(codec).size == 10
+
+  flash = all_zeros(codec)
+  expect_read(codec, flash, :unrecoverable([]), :lost, flash)
+}
+
+test "a spare area with a single stray one isn't dead" {
+  codec = zero_tag_chip()
+  var flash = all_zeros(codec)
+  flash.spare[63] = 0x80
+  expect flash.tag_alone(codec) == (:clean(zeros(3)), flash.spare)
 }
