@@ -314,6 +314,9 @@ pub fn Codec.repair(self, edit page: [u8], edit spare: [u8]) -> Outcome fails Wr
   // If a search gives up on any sector or the tag, the page never passes for a good one.
   claim if succeeds and result is not :unrecoverable(_) { no_search_gave_up() }
 
+  // Nor does a page whose spare area is dead.
+  claim if succeeds and @is_dead(@free_in(old spare)) { result is :unrecoverable(_) }
+
   // Nobody is told that a page is erased if it has any data or tag left in it.
   claim if succeeds and result is not :unrecoverable(_) {
     (result is :erased(_)) == (is_all_ones(page) and is_all_ones(@stored_tag(@free_in(spare))))
@@ -376,6 +379,7 @@ pub fn Codec.repair_with_tag(self, edit page: [u8], edit spare: [u8]) -> TaggedR
 
   // The tag follows from the free bytes alone, whatever the page's data is like.
   claim if succeeds { result.tag == @tag_found(@free_in(old spare)) }
+  claim if succeeds and @is_dead(@free_in(old spare)) { result.tag is :lost }
 
   claim if succeeds { TagCode.repair.calls.size == 1 }
   claim Divider.remainders.calls.size + vector_divider.Divider.divide_each.calls.size <= 2
@@ -425,6 +429,17 @@ pub fn Codec.repair_tag(self, edit spare: [u8]) -> TagOutcome fails WrongSize | 
   claim if succeeds and result is not :unrecoverable { no_search_gave_up() }
   claim if succeeds { is_same_tag(result, @tag_found(@free_in(old spare))) }
 
+  // A dead spare area never gives a tag. Any other only loses it if a search gives up.
+  claim if succeeds and @is_dead(@free_in(old spare)) { result is :unrecoverable }
+  claim if succeeds and result is :unrecoverable and no_search_gave_up() {
+    @is_dead(@free_in(old spare))
+  }
+
+  // A write leaves the left-over bits as ones, so no flips within the strength can pass for that.
+  claim if succeeds and result is :unrecoverable and no_search_gave_up() {
+    @left_over_bits().count(bit => not bit_at(@stream_in(@free_in(old spare)), bit)) > @strength
+  }
+
   claim Divider.remainders.calls.size <= 1
   claim never panics except [roots.Splitter.split, "deep recursion"]
   claim terminates
@@ -464,6 +479,7 @@ pub fn Codec.prepare_move(self, edit page: [u8], edit spare: [u8], new_tag: [u8]
   claim if fails { page == old page and spare == old spare }
   claim every offset in @geometry.reserved { spare.get(offset) == (old spare).get(offset) }
   claim if succeeds { @stored_tag(@free_in(spare)) == new_tag }
+  claim if succeeds and @is_dead(@free_in(old spare)) { result.tag is :lost }
 
   // The answer, the page and the sectors' check bits are just what a read would give.
   claim if succeeds {
@@ -679,6 +695,17 @@ spec fn Codec.free_in(self, spare: [u8]) -> [u8] { free_bytes(spare, @geometry.r
 spec fn Codec.stored_tag(self, free: [u8]) -> [u8] { free[..min(@geometry.tag_size, free.size)] }
 
 spec fn Codec.stream_in(self, free: [u8]) -> [u8] { free[min(@geometry.tag_size, free.size)..] }
+
+// The bits of the stream that come after all of the check bits.
+spec fn Codec.left_over_bits(self) -> [Int] {
+  for_sectors = @geometry.page_size / @engine.format().sector_size * @check_bits
+  range_list(for_sectors + @tag_check_bits, 8 * @stream_size())
+}
+
+// Whether a spare area with these free bytes is dead.
+spec fn Codec.is_dead(self, free: [u8]) -> Bool {
+  @geometry.tag_size > 0 and @left_over_bits().size > @strength and every byte in free { byte == 0 }
+}
 
 // How many bits differ in the tag and its check bits, between two spare areas' free bytes.
 spec fn Codec.changed_in_tag(self, before: [u8], after: [u8]) -> Int {

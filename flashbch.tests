@@ -1105,3 +1105,100 @@ test "a spare area with a single stray one isn't dead" {
   flash.spare[63] = 0x80
   expect flash.tag_alone(codec) == (:clean(zeros(3)), flash.spare)
 }
+
+// With so few bytes, zeros are often a codeword or near one, and the left-over bits are often about
+// as many as the strength.
+fn tiny_tagged_geometry(edit rng: random.Rng) -> Geometry {
+  (sector_count, sector_size) = (rng.between(1, 3), rng.between(1, 8))
+  reserved_count = rng.below(3)
+  tag_size = rng.between(1, sector_size)
+  spare_size = reserved_count + tag_size + rng.between(sector_count + 1, 6 * (sector_count + 1))
+  reserved: List<Size> = List.filled_by(reserved_count, _ => Size(rng.below(spare_size)))
+  Geometry { page_size: sector_count * sector_size, sector_size, spare_size, reserved, tag_size }
+}
+
+fn any_tagged_codec(edit rng: random.Rng) -> Codec {
+  geometry = if rng.chance(0.7) {
+    tiny_tagged_geometry(edit rng)
+  } else {
+    any_tagged_geometry(edit rng)
+  }
+
+  Codec.new(geometry, Arithmetic.all[rng.below(2)])
+}
+
+fn Stored.set_spare_bits(edit self, bits: [Int], is_one: Bool) {
+  as_read = plain.bits_of(@spare)
+  for bit in bits {
+    if as_read[bit] != is_one { flip_bit(edit @spare, bit) }
+  }
+}
+
+// Compares every call with what it makes of the same bytes, once their left-over bits are ones.
+fn expect_only_dead_is_lost(codec: Codec, as_read: Stored, edit rng: random.Rng) {
+  (left_over, bits) = (left_over_bits(codec), plain.bits_of(as_read.spare))
+  is_dead = left_over.size > codec.strength and free_bits(codec.geometry).all(bit => not bits[bit])
+
+  var intact = copy as_read
+  intact.set_spare_bits(left_over, true)
+  var as_left = copy intact
+  var expected = as_left.repair_with_tag(codec)
+  var alone = intact.tag_alone(codec).0
+  as_left.set_spare_bits(left_over.filter(bit => not bits[bit]), false)
+  if is_dead {
+    expected = TaggedRead { outcome: :unrecoverable(lost_sectors(expected.outcome)), tag: :lost }
+    alone = :unrecoverable
+    expect as_read.tag_alone(codec).1 == as_read.spare
+
+    // The sectors are still repaired, but the tag and its check bits are left as zeros.
+    (free, tag_bits) = (free_bits(codec.geometry), 8 * codec.geometry.tag_size)
+    sectors_end = tag_bits + sectors_in(codec) * codec.check_bits
+    as_left.set_spare_bits(free[..tag_bits] + free[sectors_end..], false)
+  }
+
+  expect as_read.tag_alone(codec).0 == alone
+  expect_read(codec, as_read, expected.outcome, expected.tag, as_left)
+
+  var moved = copy as_read
+  new_tag = any_tag(codec.geometry.tag_size, edit rng)
+  _ = intact.prepare_move(codec, new_tag)
+  expect moved.prepare_move(codec, new_tag) == expected and moved == intact
+}
+
+test "left-over bits only affect a read or a move by losing a dead spare area's tag" (seed: Int) {
+  var rng = random.new(seed)
+  codec = any_tagged_codec(edit rng)
+  free = free_bits(codec.geometry)
+  for contents in Contents.all {
+    var flash = stored_with(codec, contents, edit rng)
+    flash.set_spare_bits(left_over_bits(codec), false)
+    expect_only_dead_is_lost(codec, flash, edit rng)
+
+    flash.set_spare_bits(free, false)
+    expect_only_dead_is_lost(codec, flash, edit rng)
+
+    flash.set_spare_bits([free[rng.below(free.size)]], true)
+    expect_only_dead_is_lost(codec, flash, edit rng)
+  }
+}
+
+// Zeros are what comes nearest to a dead spare area, and each flip takes it nearer.
+test "a tag that's written or moved survives the loss of as many ones as the strength" (seed: Int) {
+  var rng = random.new(seed)
+  codec = any_tagged_codec(edit rng)
+  tag = zeros(codec.geometry.tag_size)
+  var written = all_zeros(codec), moved = all_zeros(codec)
+  codec.encode_with_tag(written.page, tag, edit written.spare)
+  _ = moved.prepare_move(codec, tag)
+
+  for original in [written, moved] {
+    bits = plain.bits_of(original.spare)
+    expect left_over_bits(codec).all(bit => bits[bit])
+
+    var flash = copy original, ones = free_bits(codec.geometry).filter(bit => bits[bit])
+    rng.shuffle(edit ones)
+    flash.set_spare_bits(ones.first_items(codec.strength), false)
+    expect tag_in(flash.tag_alone(codec).0) == :written(tag)
+    expect flash.repair_with_tag(codec).tag == :written(tag)
+  }
+}
