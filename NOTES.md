@@ -9,7 +9,7 @@
 
 ## Rules that must always hold
 1. If neither my tag nor any sector has more flips than the strength, I get both back exactly, and the
-   flips are counted exactly, including those in the check bits.
+   flips are counted exactly, including those in the check bits. The only exception is rule 11.
 2. No stronger code would have fitted in my spare area, beside my tag.
 3. My reserved spare bytes are never changed, and never affect a read.
 4. An erased page reads as erased despite stray bits, up to the strength in each sector and in the tag.
@@ -23,6 +23,9 @@
    however damaged the sectors are. It changes no bit outside the tag and its check bits.
 9. A page that I've moved gives its new tag, by either kind of read.
 10. A move that's refused changes nothing, not even a flipped bit.
+11. A dead spare area never gives me a tag, by any read or move. It's dead if, as it was read, every
+    unreserved byte is 0x00, and its geometry has a tag and more left-over bits than the strength.
+12. A spare area that I've written or moved is never dead, even after as many flips as the strength.
 
 ## Other rules
 - Every sector has the same strength, and so does the tag. It's the greatest that fits, even where a
@@ -30,7 +33,9 @@
 - The sectors and the tag each use the smallest field that gives them that strength.
 - The unreserved spare bytes hold the tag as given, then the sectors' check bits, and then the tag's.
   Check bits are packed without padding, so two sectors, or the last one and the tag, may share a byte.
-- Spare bits that are left over are written as ones, and a read ignores them.
+- Spare bits that are left over are written as ones. They only affect a read by making a spare area
+  dead, and are never repaired or counted.
+- A dead spare area's tag is lost like any other, and its sectors are read as usual.
 - Reserved offsets may be in any order and may repeat. One outside the spare area is refused.
 - A geometry is refused if the page isn't whole sectors, if the tag is larger than a sector, or if not
   even one flip could be corrected. A tag that's too large is refused as that, even if it also leaves

@@ -101,8 +101,12 @@ never because of damage. A call that fails changes nothing.
   even one flip too many, the odds are about 1 in 2 at strength 1, 1 in 400 at strength 4, and 1 in 8
   million at strength 8. With a weak code, keep a checksum in your data, and test it before a rewrite.
 - **The same goes for a tag,** which has fewer check bits than a sector. At strength 7, noise passes
-  for an 8-byte tag about 1 time in 14,000. At strength 2, a dead chip's spare area of zeros
-  passes for one.
+  for an 8-byte tag about 1 time in 14,000.
+- **A dead spare area's tag is lost,** by every read and by a move. A spare area is dead if, as it was
+  read, every unreserved byte is 0x00, and its geometry has a tag and more left-over bits than the
+  strength. Those are the bits after the last check bits, which a write sets to ones. This is the only
+  time that they affect a read, and the only exception to getting a tag back within the strength. The
+  sectors are read as usual, and a tag of zeros can be written and read like any other.
 - **Without a tag, a page of nothing but 0xFF reads as erased,** even if you wrote it, since its check
   bits are all ones too. One that was written with a tag doesn't. An erased page may have as many
   stray bits in each sector, and in the tag, as the strength.
@@ -184,6 +188,10 @@ Tags:
   the page is.
 - The tag that a read hands back is the one that it left in the spare area, and is never all ones. A
   tag that it calls blank is left all ones. A lost tag makes the page unrecoverable.
+- A dead spare area's tag is lost, by either of those reads and by a move, and `repair` calls its page
+  unrecoverable.
+- Otherwise a tag is only lost if the search for its flips gives up. So it's never taken for dead unless
+  more of the left-over bits than the strength are zeros.
 - `repair_tag` changes no bit outside the tag and its check bits, and none at all if the tag is clean
   or lost. It counts the bits that it changed, and gives advice by the same threshold.
 
@@ -204,17 +212,23 @@ Every write, read and move:
 The cost of a clean page, counted in steps and not in time:
 - A read makes at most one table-driven pass over the page, and one over the tag. A move makes at most
   three, for the page, the old tag and the new one. That leaves out a look at whether a sector is
-  blank, which stops at its first data.
+  blank, which stops at its first data, and one at whether the spare area is dead, which stops at its
+  first byte that isn't zero.
 - The portable code only searches a sector or a tag for flips if the pass shows that it doesn't match
   its check bits. The vector code only searches a page if the pass has marked a sector as damaged.
 
 Only tested:
-- Flips within the strength are all found, in data, tags, check bits and erased pages, and a page with
-  no flips needs no search. So a page written with a tag never reads as erased or blank within the
-  strength. Tests try generated geometries, and real chips' at every count of flips.
+- Flips within the strength are all found, in data, tags, check bits and erased pages, apart from a
+  dead spare area's tag. So a page written with a tag never reads as erased or blank within the
+  strength. A page with no flips needs no search. Tests try generated geometries, and real chips' at
+  every count of flips.
 - A moved page gives its new tag by either kind of read. Its lost sectors are still lost, and the rest
   are clean. Its spare area is what a write would leave, apart from the lost sectors' check bits.
-- Flips in the sectors' check bits don't affect the tag, even in a byte that they share.
+- A write or a move sets every left-over bit, so its spare area is never dead, even after as many flips
+  as the strength. Those bits don't affect the read of a spare area that isn't dead, or the sectors of
+  one that is.
+- Flips in the sectors' check bits don't affect the tag, even in a byte that they share, except by
+  deciding whether the spare area is dead.
 - The sectors and the tag each get the smallest field for their strength.
 - test/remainders.sh reads a sector with every possible value of its check bits, for seven codes of
   strength 1 and 2, by both kinds of arithmetic. slow/remainders.sh does so for one of strength 3.

@@ -4,6 +4,9 @@
 // the first spare bytes that aren't reserved, just as it was given. The rest have the check bits,
 // packed end to end and lowest bit first: the sectors' in order, and then the tag's. Bits that are
 // left over are ones.
+//
+// A spare area is dead if every byte that isn't reserved was read as 0x00, and its geometry has a
+// tag and more left-over bits than the strength. Its tag is lost. No other read heeds those bits.
 
 pub module
 
@@ -597,6 +600,8 @@ fn Codec.repair_tagged(
 
   claim outcome.tag_of(result.1, free[..@geometry.tag_size]) == @tag_found(old free)
 
+  // The tag goes first, since a spare area is dead or not as it was read, and a sector's repair can
+  // change its check bits.
   size = @geometry.tag_size
   spec as_read = Snapshot { page, stream: free[size..] }
   tag = code.repair(edit free[..size], edit free[size..])

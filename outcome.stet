@@ -43,7 +43,8 @@ pub type Tag =
   | written(List<u8>)
   // Apart from any stray bits, which have been put right, it's all ones. No write gives such a tag.
   | blank
-  // It had too many flips, and was left as it was read. The page is then unrecoverable.
+  // It had too many flips, or its spare area was dead, and it was left as it was read. The page is
+  // then unrecoverable.
   | lost
 
 // Takes a tag's repair, or none if it was beyond repair, and the bytes that were left.
@@ -60,7 +61,7 @@ pub type TagOutcome =
   | corrected(List<u8>, Flips)
   // Apart from any stray bits, which have been put right, it's all ones.
   | blank(Flips)
-  // It had too many flips, and was left as it was read.
+  // It had too many flips, or its spare area was dead, and it was left as it was read.
   | unrecoverable
 
 // Takes the same as `tag_of`.

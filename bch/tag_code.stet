@@ -56,8 +56,8 @@ pub fn TagCode.encode(self, tag: [u8], edit stream: [u8]) {
   writer.finish(edit stream)
 }
 
-// Undoes the flips in a tag and its check bits. If there are found to be too many, it returns none
-// and changes nothing.
+// Undoes the flips in a tag and its check bits. If there are found to be too many, or the spare
+// area is dead, it returns none and changes nothing.
 pub fn TagCode.repair(self, edit tag: [u8], edit stream: [u8]) -> Repair? {
   spec as_read = Snapshot { page: old tag, stream: old stream }
 
@@ -70,11 +70,13 @@ pub fn TagCode.repair(self, edit tag: [u8], edit stream: [u8]) -> Repair? {
   claim Locator.locate never returned none or result is none
   claim if result is some(repair) { repair.is_blank == is_all_ones(tag) }
 
-  // The tag is divided just once, and flips are only looked for if that leaves a remainder.
-  claim Divider.remainders.calls.size == 1
+  // A live tag is divided just once, and flips are only looked for if that leaves a remainder.
+  claim Divider.remainders.calls.size == Int(not @is_dead(old tag, old stream))
   claim before Locator.locate(_, remainder, _) {
     any word in remainder { word != 0 }
   }
+
+  if @is_dead(tag, stream) { return none }
 
   var words = @divider.remainders(tag, tag.size)
   edit remainder = words[..@format.check_bits.ceil_div(64)]
@@ -86,6 +88,16 @@ pub fn TagCode.repair(self, edit tag: [u8], edit stream: [u8]) -> Repair? {
   }
 
   Repair { flips, is_blank: is_blank(tag) }
+}
+
+// Zeros can be a codeword, or near one, so the check bits can't tell a dead chip from a write. But
+// a write sets the bits that are left over, so if there are more of those than the strength, it's
+// too far from zeros to be mistaken for them. This stops at the first byte that isn't zero.
+fn TagCode.is_dead(self, tag: [u8], stream: [u8]) -> Bool {
+  proved require @fits(tag.size, stream.size)
+
+  left_over = 8 * stream.size - @first_bit - @format.check_bits
+  left_over > @format.strength and tag.all(byte => byte == 0) and stream.all(byte => byte == 0)
 }
 
 fn TagCode.are_sizes_right(self, tag: [u8], stream: [u8]) -> Bool {
