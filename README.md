@@ -76,6 +76,51 @@ the strengths with spare bytes 0 and 1 reserved:
 | 8192 / 1024 + 448 | 31 | 29 | 29 | 28 | 27 |
 | 16384 / 1024 + 1872 | 67 | 65 | 65 | 63 | 63 |
 
+### Dead spare areas
+A failed chip may return nothing but zeros, which can look just like a tag with good check bits. A
+write sets the bits that are left over after the check bits to ones, and that tells the two apart.
+
+A spare area is **dead** if, as it was read, every unreserved byte is 0x00, and its geometry has a tag
+and more left-over bits than the strength. Its tag is lost, by every read and by a move, and its
+sectors are read as usual. This is the only time that left-over bits affect a read, and the only
+exception to getting a tag back within the strength. A tag of zeros can be written and read like any
+other.
+
+The package guesses no further, so **zeros can still pass for a tag, even with a strong code:**
+- **With fewer left-over bits.** On 4096 / 1024 + 224, with spare bytes 0 and 1 reserved and a 1-byte
+  tag, the strength is 29 but only 25 bits are left over. Zeros read as the tag 00.
+- **With a single stray one,** in any unreserved byte. Repairing a sector's check bits can put one
+  there too, so go by the first read of a page, and don't read the same buffer again.
+
+To try your own geometry, read the tag from a spare area of zeros, and then with each bit set in turn:
+
+```stet
+import flash/flashbch { Codec, Geometry }
+
+fn gives_tag(codec: Codec, take spare: List<u8>) -> Bool {
+  codec.repair_tag(edit spare) is :clean(_) | :corrected(_, _)
+}
+
+fn main() {
+  geometry = Geometry { page_size: 2048, sector_size: 512, spare_size: 64, reserved: [0, 1, 2, 3] }
+  codec = Codec.new(Geometry { ..geometry, tag_size: 3 })
+  zeros = List.filled(geometry.spare_size, u8(0))
+
+  var risky_bits = 0
+  for bit in 0..8 * zeros.size {
+    var spare = copy zeros
+    spare[bit / 8] = u8(1) << (bit % 8)
+    if gives_tag(codec, spare) { risky_bits += 1 }
+  }
+
+  Console.print("zeros pass: {gives_tag(codec, zeros)}, stray ones that pass: {risky_bits}")
+}
+```
+
+That prints `zeros pass: false, stray ones that pass: 480`, which is every unreserved bit. If any
+pass, try another tag size, or have your scan read the whole page and test your checksum before it
+trusts a tag that's all or nearly all zeros.
+
 ## Calls
 | Call | What it does |
 |-|-|
@@ -102,11 +147,8 @@ never because of damage. A call that fails changes nothing.
   million at strength 8. With a weak code, keep a checksum in your data, and test it before a rewrite.
 - **The same goes for a tag,** which has fewer check bits than a sector. At strength 7, noise passes
   for an 8-byte tag about 1 time in 14,000.
-- **A dead spare area's tag is lost,** by every read and by a move. A spare area is dead if, as it was
-  read, every unreserved byte is 0x00, and its geometry has a tag and more left-over bits than the
-  strength. Those are the bits after the last check bits, which a write sets to ones. This is the only
-  time that they affect a read, and the only exception to getting a tag back within the strength. The
-  sectors are read as usual, and a tag of zeros can be written and read like any other.
+- **Zeros can still pass for a tag, even with a strong code,** unless they meet the rule under Dead
+  spare areas, above.
 - **Without a tag, a page of nothing but 0xFF reads as erased,** even if you wrote it, since its check
   bits are all ones too. One that was written with a tag doesn't. An erased page may have as many
   stray bits in each sector, and in the tag, as the strength.

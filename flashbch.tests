@@ -1202,3 +1202,9 @@ test "a tag that's written or moved survives the loss of as many ones as the str
     expect flash.repair_with_tag(codec).tag == :written(tag)
   }
 }
+
+test "zeros can pass for a strong code's tag, if too few bits are left over" {
+  codec = chip(4096, 1024, 224, [0, 1], 1)
+  expect codec.strength == 29 and left_over_bits(codec).size == 25
+  expect all_zeros(codec).tag_alone(codec).0 == :clean([0])
+}

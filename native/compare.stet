@@ -146,6 +146,21 @@ fn move_largest(edit rng: random.Rng) {
   check_move(fast, portable, flash, edit rng)
 }
 
+// The largest sector and tag that leave 16 bits over at strength 8, so that zeros are dead.
+fn move_largest_dead() {
+  size = 131_029
+  geometry = Geometry { page_size: size, sector_size: size, spare_size: size + 42, tag_size: size }
+  codec = Codec.new(geometry)
+  zeros = List.filled(size, u8(0))
+  var flash = Stored { page: zeros, spare: List.filled(size + 42, u8(0)) }
+  if codec.repair_tag(edit flash.spare) is not :unrecoverable
+      or codec.prepare_move(edit flash.page, edit flash.spare, zeros).tag is not :lost {
+    panic("a dead spare area gave a tag")
+  }
+
+  if codec.repair_tag(edit flash.spare) != :clean(zeros) { panic("a moved tag of zeros was lost") }
+}
+
 fn main() {
   [argument] = Env.args() else panic("give the number of pages for each geometry")
   pages_each = argument.to_int() else panic("that isn't a number of pages")
@@ -153,5 +168,6 @@ fn main() {
   for _ in 0..geometry_count { compare(any_geometry(edit rng), pages_each, edit rng) }
   for _ in 0..tagged_count { compare(any_tagged_geometry(edit rng), pages_each, edit rng) }
   move_largest(edit rng)
+  move_largest_dead()
   Console.print("They agree on {(geometry_count + tagged_count) * pages_each} pages.")
 }
