@@ -143,10 +143,18 @@ never because of damage. A call that fails changes nothing.
 ## What to know
 - **More flips than the strength can pass for a few.** That's so of any BCH code, and the read then
   returns wrong data as corrected, nearly always with advice to rewrite it. For a 512-byte sector with
-  even one flip too many, the odds are about 1 in 2 at strength 1, 1 in 400 at strength 4, and 1 in 8
-  million at strength 8. With a weak code, keep a checksum in your data, and test it before a rewrite.
-- **The same goes for a tag,** which has fewer check bits than a sector. At strength 7, noise passes
-  for an 8-byte tag about 1 time in 14,000.
+  even one flip too many, the odds are about 1 in 2 at strength 1, 1 in 8 at strength 2, 1 in 400 at
+  strength 4, and 1 in 8 million at strength 8. With a weak code, keep a checksum in your data, and
+  test it before a rewrite.
+- **A move can make such a wrong repair permanent,** since the moved page then reads as clean. On
+  512 / 512 + 16 with an 8-byte tag, the strength is 2, so about 1 in 8 sectors with three flips is
+  moved as corrected, with wrong data. Test your checksum after `prepare_move`, and before you write
+  the page.
+- **A weak tag is far less safe than a strong one,** and a tag has fewer check bits than a sector. On
+  512 / 512 + 16, one flip too many gives another tag about 1 time in 43 with a 4-byte tag (strength 4),
+  and 1 in 5 with an 8-byte tag (strength 2). Noise passes for a tag about as often. At strength 7,
+  noise passes for an 8-byte tag about 1 time in 14,000. With a weak code, have your checksum cover the
+  tag too.
 - **Zeros can still pass for a tag, even with a strong code,** unless they meet the rule under Dead
   spare areas, above.
 - **Without a tag, a page of nothing but 0xFF reads as erased,** even if you wrote it, since its check
@@ -154,6 +162,10 @@ never because of damage. A call that fails changes nothing.
   stray bits in each sector, and in the tag, as the strength.
 - **A blank tag doesn't show that the page is erased,** since a write may have been cut short. Only a
   read of the whole page does.
+- **A clean read doesn't show that a write finished.** If the write never reached a sector and its
+  check bits, the page reads as clean, with its tag, and with 0xFF in place of that data. That's just
+  how a sector that was written as 0xFF reads. To tell, keep a checksum of the whole page, or record
+  elsewhere that the write finished.
 - **A lost sector is still lost after a move,** since new check bits would make its bad data read as
   clean. The page gets its new tag all the same. To accept the data as it is, call `encode_with_tag`.
   A lost or blank tag is just replaced, and an erased page becomes a page of 0xFF with a tag.

@@ -466,7 +466,9 @@ fn Codec.read_tag_alone(self, code: TagCode, edit free: [u8]) -> TagOutcome {
 // page and answers as `repair_with_tag` does, so the tag that it returns is the old one.
 //
 // The spare area is left as `encode_with_tag` would leave it, except that a lost sector keeps the
-// check bits that were read. New ones would make its bad data read as clean.
+// check bits that were read. New ones would make its bad data read as clean. A sector that's
+// repaired wrongly does read as clean afterward, so with a weak code, test a checksum of your own
+// before you write the page.
 pub fn Codec.prepare_move(self, edit page: [u8], edit spare: [u8], new_tag: [u8]) -> TaggedRead
     fails WrongSize | NoTag | BlankTag {
   claim if @geometry.tag_size == 0 {

@@ -1003,7 +1003,7 @@ test "whatever is read, a move does what a read and a write would, and hides no 
   }
 }
 
-// The rest of these tests are of dead spare areas.
+// The next tests are of dead spare areas.
 
 fn chip(
   page_size: Size,
@@ -1207,4 +1207,37 @@ test "zeros can pass for a strong code's tag, if too few bits are left over" {
   codec = chip(4096, 1024, 224, [0, 1], 1)
   expect codec.strength == 29 and left_over_bits(codec).size == 25
   expect all_zeros(codec).tag_alone(codec).0 == :clean([0])
+}
+
+// The rest of these tests are of wrong answers that no read can tell from right ones, which the
+// README warns of.
+
+test "a move with a weak code can make a wrong repair permanent" {
+  codec = chip(512, 512, 16, [0, 1], 8)
+  original = counting_page(codec, usual_tag)
+  var flash = copy original
+  flash.page[0] ^= 0b10_0101
+
+  found = flash.prepare_move(codec, usual_tag)
+  expect found == TaggedRead { outcome: :corrected(flips_of(2, 2, true)), tag: :written(usual_tag) }
+  wrong = List.filled_by(512, at => at).filter(at => flash.page[at] != original.page[at])
+  expect wrong == [0, 282, 359]
+  expect_moved(codec, flash, :clean, usual_tag)
+}
+
+test "a weak tag with one flip too many can pass for another" {
+  codec = chip(512, 512, 16, [0, 1], 4)
+  var flash = counting_page(codec, [0xd2, 0x04, 0x00, 0x00])
+  flash.spare[2] ^= 0b101_0111
+  expect flash.tag_alone(codec).0 == :corrected([0x85, 0x04, 0x02, 0x40], flips_of(4, 4, true))
+}
+
+test "a page whose write never reached a sector reads as clean, with its tag" {
+  codec = usual_chip()
+  expect codec.check_bits == 91
+
+  var flash = usual_page(codec)
+  flash.page[512..1024].fill(0xff)
+  flash.set_spare_bits(free_bits(codec.geometry)[64 + 91..][..91], true)
+  expect_read(codec, flash, :clean, :written(usual_tag), flash)
 }
