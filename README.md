@@ -28,6 +28,12 @@ fn main() {
 
 That prints `2 corrected, rewrite: false`. `stet run demo/main.stet` shows every kind of outcome.
 
+**If you build for WebAssembly or JavaScript, or run as a script, use `Codec.new(geometry, :portable)`.**
+The default arithmetic needs vector instructions that those builds have to emulate, so it reads clean
+pages about 18 to 40 times slower than `:portable` in WebAssembly, and 6 to 18 times slower in the
+others. Keep the default for an optimized build on a recent x86-64 processor, and see Speed, below, for
+other processors. Both give the same answers.
+
 ## Tags
 A driver can keep a few bytes of its own with each page, such as its logical page number. Give the
 geometry a `tag_size`, of at most a sector's size, and the tag is protected as strongly as a sector is.
@@ -125,7 +131,7 @@ trusts a tag that's all or nearly all zeros.
 | Call | What it does |
 |-|-|
 | `Codec.new(geometry)` | Builds the code and its tables, or fails with `BadGeometry`. Build it once: it never changes, so threads can share it. |
-| `Codec.new(geometry, :portable)` | The same code, without vector instructions. See Speed, below, for when to choose it. |
+| `Codec.new(geometry, :portable)` | The same code, without vector instructions. Choose it for WebAssembly, JavaScript and scripts, and see Speed, below, for older processors. |
 | `encode(page, edit spare)` | Fills the spare bytes that aren't reserved with check bits. |
 | `encode_with_tag(page, tag, edit spare)` | The same, with a tag. A geometry that has one needs this call. |
 | `repair(edit page, edit spare)` | Undoes the flips in the page, any tag and their check bits, and returns the outcome. The tag counts as one more sector. If only the tag is lost, the outcome is `:unrecoverable([])`. |
@@ -177,9 +183,10 @@ never because of damage. A call that fails changes nothing.
 ## Speed
 A clean sector takes one pass, in which each word is multiplied by its row of a table. Up to four
 flips are found by formula, and more by evaluating a polynomial on the whole field, 64 points at a
-time. These are MB/s on one core of a shared Xeon server with AVX-512, where runs varied by up to two
-times. For your own, build bench/main.stet with `stet build bench/main.stet -o tmp/bench`, and run
-that. bench/traffic.stet times a driver's mix of pages on five chips.
+time. These are MB/s for an optimized native build, on one core of a shared Xeon server with AVX-512,
+where runs varied by up to two times. For your own, build bench/main.stet with
+`stet build bench/main.stet -o tmp/bench`, and run that. bench/traffic.stet times a driver's mix of
+pages on five chips.
 
 | Page / sector + spare | Strength | Encode | Clean | 1 flip a sector | 4 flips | At the limit |
 |-|-:|-:|-:|-:|-:|-:|
@@ -191,6 +198,9 @@ that. bench/traffic.stet times a driver's mix of pages on five chips.
 | 16384 / 1024 + 1872 | 67 | 5100 | 5700 | 4900 | 2700 | 183 |
 | 16384 / 2048 + 2208 | 148 | 1700 | 1600 | 1300 | 1200 | 144 |
 
+- **In WebAssembly, JavaScript or a script, choose `:portable`.** None of this table holds there. In
+  WebAssembly, a clean page of 2048 / 512 + 64 took about 70 µs by default, and 2 µs with `:portable`.
+  In JavaScript it took 340 µs and 47 µs, and under `stet run` or with `--dev`, 76 µs and 7 µs.
 - **On a processor without GFNI, consider `:portable`.** Only recent x86-64 ones have it, such as Ice
   Lake and Zen 4, and a package can't ask without a grant. Elsewhere it's emulated. With only AVX2,
   clean sectors were still quicker than in the portable code, but a sector with more than four flips

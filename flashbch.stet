@@ -141,7 +141,8 @@ pub type Codec {
 // The free bytes after the tag, which have all of the check bits.
 spec fn Codec.stream_size(self) -> Int { @layout.free_size - @geometry.tag_size }
 
-// Builds the strongest code that fits, and its tables.
+// Builds the strongest code that fits, and its tables. Choose `:portable` for WebAssembly,
+// JavaScript or a script, where the default is many times slower.
 pub fn Codec.new(take geometry: Geometry, arithmetic: Arithmetic = :vector) -> Codec
     fails BadGeometry {
   spec data_bits = 8 * old geometry.sector_size
