@@ -1,11 +1,7 @@
 # Notes
 
 ## Open questions
-- **Should a move give a lost sector new check bits?** Here it doesn't. The ticket for moves asks for
-  the spare area that a write would leave, but that would give bad data good check bits, and every
-  later read would call it clean. So rule 6 wins: the move goes ahead and the page gets its new tag,
-  but a lost sector keeps the check bits that were read, and is still lost in its new block. A driver
-  that wants to accept the data as it is can call `encode_with_tag`.
+None.
 
 ## Rules that must always hold
 1. If neither my tag nor any sector has more flips than the strength, I get both back exactly, and the
@@ -54,7 +50,8 @@
   and others written, or with good data under a blank tag, is clean or corrected.
 - A blank tag is reported as blank by either read, and never as bytes of 0xFF.
 - A move repairs a page, and answers, as `repair_with_tag` does. It then leaves the spare area as a
-  write with the new tag would, apart from any lost sector's check bits.
+  write with the new tag would, apart from any lost sector's check bits. A lost sector doesn't stop
+  it, and reserved bytes are kept as they were read.
 - A move's new tag replaces a written, blank or lost one, and may be the same as the old one. An erased
   page becomes a page of 0xFF with a tag.
 - A move is only refused if the geometry has no tag, if the page, the spare area or the new tag is the

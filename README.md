@@ -175,7 +175,9 @@ never because of damage. A call that fails changes nothing.
 - **A lost sector is still lost after a move,** since new check bits would make its bad data read as
   clean. The page gets its new tag all the same. To accept the data as it is, call `encode_with_tag`.
   A lost or blank tag is just replaced, and an erased page becomes a page of 0xFF with a tag.
-- **Reserved bytes aren't protected.** Every other spare byte belongs to the codec.
+- **Reserved bytes aren't protected,** and a move keeps them as they were read, flips and all. So set
+  any bad-block marker yourself before you write a moved page. Every other spare byte belongs to the
+  codec.
 - **The format is its own,** and follows from the geometry, so read a page with the geometry that
   wrote it, tag size included. The top of flashbch.stet describes it. It isn't Linux's, or any controller's.
 - A sector and its share of the free spare bytes, less any tag, have to be under 128 KiB.

@@ -1,4 +1,6 @@
 # Reviews
+The owner has decided all seven of the gaps below. A dead spare area's tag is now lost (1). The other
+six stay as they were, and README.md gives each limit.
 
 ## 2027-01-07, of commit 1e69961
 **No bug was found.** Four known gaps could hurt a user, and are listed below for the owner.
