@@ -6,7 +6,7 @@
 // left over are ones.
 //
 // A spare area is dead if every byte that isn't reserved was read as 0x00, and its geometry has a
-// tag and more left-over bits than the strength. Its tag is lost. No other read heeds those bits.
+// tag and more left-over bits than the strength. Its tag is lost. Otherwise a read ignores them.
 
 pub module
 

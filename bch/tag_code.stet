@@ -70,7 +70,8 @@ pub fn TagCode.repair(self, edit tag: [u8], edit stream: [u8]) -> Repair? {
   claim Locator.locate never returned none or result is none
   claim if result is some(repair) { repair.is_blank == is_all_ones(tag) }
 
-  // A live tag is divided just once, and flips are only looked for if that leaves a remainder.
+  // Unless the spare area is dead, the tag is divided just once, and flips are only looked for if
+  // that leaves a remainder.
   claim Divider.remainders.calls.size == Int(not @is_dead(old tag, old stream))
   claim before Locator.locate(_, remainder, _) {
     any word in remainder { word != 0 }
@@ -91,8 +92,8 @@ pub fn TagCode.repair(self, edit tag: [u8], edit stream: [u8]) -> Repair? {
 }
 
 // Zeros can be a codeword, or near one, so the check bits can't tell a dead chip from a write. But
-// a write sets the bits that are left over, so if there are more of those than the strength, it's
-// too far from zeros to be mistaken for them. This stops at the first byte that isn't zero.
+// a write sets the bits that are left over, and if there are more of those than the strength, flips
+// within the strength can't clear them all. This stops at the first byte that isn't zero.
 fn TagCode.is_dead(self, tag: [u8], stream: [u8]) -> Bool {
   proved require @fits(tag.size, stream.size)
 
