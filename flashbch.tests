@@ -3,67 +3,50 @@ import cores
 import random
 import ./bch/field { Field }
 import ./bch/plain
-
-fn geometry_of(page_size: Size, sector_size: Size, spare_size: Size, reserved: [Size]) -> Geometry {
-  Geometry { page_size, sector_size, spare_size, reserved }
+import ./tests/chips {
+  chip, draw_geometry, draw_tagged_geometry, each_codec, free_bits, left_over_bits, sectors_in,
+  usual_chip, usual_tagged_codec,
 }
 
-fn strength_for(page_size: Size, sector_size: Size, spare_size: Size, reserved: [Size]) -> Size {
-  Codec.new(geometry_of(page_size, sector_size, spare_size, reserved)).strength
-}
+fn strength_for(geometry: Geometry) -> Size { Codec.new(geometry).strength }
 
 test strength_for {
-  512, 512, 16, [5]       => 9
-  512, 512, 16, [5, 0, 1] => 8
-  512, 512, 16, [5, 5, 5] => 9
-  512, 512, 2, []         => 1
-  2048, 512, 64, [0, 1]   => 9
-  8192, 1024, 448, [0, 1] => 31
-  8192, 8192, 448, [0, 1] => 209
-  1, 1, 1, []             => 1
+  chip(512, 512, 16, [5])       => 9
+  chip(512, 512, 16, [5, 0, 1]) => 8
+  chip(512, 512, 16, [5, 5, 5]) => 9
+  chip(512, 512, 2)             => 1
+  chip(2048, 512, 64, [0, 1])   => 9
+  chip(8192, 1024, 448, [0, 1]) => 31
+  chip(8192, 8192, 448, [0, 1]) => 209
+  chip(1, 1, 1)                 => 1
 
   // With each sector's check bits in whole bytes, only 16 would fit.
-  4096, 512, 224, [0, 1]  => 17
+  chip(4096, 512, 224, [0, 1])  => 17
 }
 
 test "a geometry that can't work is refused, with the reason" {
-  expect strength_for(0, 512, 16, []) fails :uneven_sectors
-  expect strength_for(512, 0, 16, []) fails :uneven_sectors
-  expect strength_for(1000, 512, 16, []) fails :uneven_sectors
-  expect strength_for(512, 1024, 16, []) fails :uneven_sectors
-  expect strength_for(512, 512, 16, [0, 16]) fails :reserved_outside_spare(16)
-  expect strength_for(512, 512, 0, []) fails :no_room
-  expect strength_for(512, 512, 2, [1]) fails :no_room
-  expect strength_for(1 << 56, 1, 16, []) fails :no_room
-  expect strength_for(131_069, 131_069, 3, []) fails :sector_too_large
-  expect strength_for(1 << 56, 1 << 56, 1 << 56, []) fails :sector_too_large
-}
-
-// A geometry with few bytes, but with odd sizes and scattered reserved bytes.
-fn small_geometry(edit rng: random.Rng) -> Geometry {
-  (sector_count, sector_size) = (rng.between(1, 5), rng.between(1, 70))
-  reserved_count = rng.below(6)
-  spare_size = reserved_count + rng.between(2 * sector_count, 24 * sector_count)
-  reserved: List<Size> = List.filled_by(reserved_count, _ => Size(rng.below(spare_size)))
-  geometry_of(sector_count * sector_size, sector_size, spare_size, reserved)
-}
-
-// Returns the numbers of the spare area's bits that aren't reserved, in order.
-fn free_bits(geometry: Geometry) -> List<Int> {
-  bits = List.filled_by(8 * geometry.spare_size, bit => bit)
-  bits.filter(bit => not geometry.reserved.has(bit / 8))
+  expect Codec.new(chip(0, 512, 16)) fails :uneven_sectors
+  expect Codec.new(chip(512, 0, 16)) fails :uneven_sectors
+  expect Codec.new(chip(1000, 512, 16)) fails :uneven_sectors
+  expect Codec.new(chip(512, 1024, 16)) fails :uneven_sectors
+  expect Codec.new(chip(512, 512, 16, [0, 16])) fails :reserved_outside_spare(16)
+  expect Codec.new(chip(512, 512, 0)) fails :no_room
+  expect Codec.new(chip(512, 512, 2, [1])) fails :no_room
+  expect Codec.new(chip(1 << 56, 1, 16)) fails :no_room
+  expect Codec.new(chip(131_069, 131_069, 3)) fails :sector_too_large
+  expect Codec.new(chip(1 << 56, 1 << 56, 1 << 56)) fails :sector_too_large
 }
 
 test "the strength is the greatest that fits" (seed: Int) {
   var rng = random.new(seed)
-  geometry = small_geometry(edit rng)
+  geometry = draw_geometry(:small, edit rng)
   room = free_bits(geometry).size / (geometry.page_size / geometry.sector_size)
   expect Codec.new(geometry).strength == plain.greatest_strength(8 * geometry.sector_size, room)
 }
 
 test "the spare area is laid out as documented" (seed: Int) {
   var rng = random.new(seed)
-  geometry = small_geometry(edit rng)
+  geometry = draw_geometry(:small, edit rng)
   codec = Codec.new(geometry)
   page = rng.bytes(geometry.page_size)
   var spare = rng.bytes(geometry.spare_size)
@@ -81,7 +64,7 @@ test "the spare area is laid out as documented" (seed: Int) {
 }
 
 test "a buffer of the wrong size isn't encoded" {
-  codec = Codec.new(geometry_of(4, 4, 2, []))
+  codec = Codec.new(chip(4, 4, 2))
   var spare: List<u8> = [7, 7], long_spare: List<u8> = [7, 7, 7]
   expect codec.encode("abc", edit spare) fails WrongSize { buffer: :page, expected: 4, actual: 3 }
   expect codec.encode("abcd", edit long_spare) fails WrongSize { buffer: :spare, actual: 3, .. }
@@ -115,8 +98,6 @@ fn erased(geometry: Geometry, edit rng: random.Rng) -> Stored {
   for offset in geometry.reserved { spare[offset] = u8(rng.below(256)) }
   Stored { page: List.filled(geometry.page_size, u8(0xff)), spare }
 }
-
-fn sectors_in(codec: Codec) -> Size { codec.geometry.page_size / codec.geometry.sector_size }
 
 // A sector's places are its data bits, and then its check bits. A tag comes after the last sector.
 fn Stored.flip(edit self, codec: Codec, sector: Int, places: [Int]) {
@@ -230,7 +211,7 @@ fn stored_with(codec: Codec, contents: Contents, edit rng: random.Rng) -> Stored
 
 test "flips within the strength are undone and counted, whatever the page holds" (seed: Int) {
   var rng = random.new(seed)
-  codec = Codec.new(small_geometry(edit rng))
+  codec = Codec.new(draw_geometry(:small, edit rng))
   sector_count = codec.geometry.page_size / codec.geometry.sector_size
   for contents in Contents.all {
     original = stored_with(codec, contents, edit rng)
@@ -243,13 +224,13 @@ test "flips within the strength are undone and counted, whatever the page holds"
 
 test "real chips' pages are repaired at every count of flips" {
   geometry = each(
-    geometry_of(512, 512, 16, [5]),
-    geometry_of(2048, 512, 64, [0, 1]),
-    geometry_of(4096, 512, 224, [0, 1]),
-    geometry_of(8192, 1024, 448, [0, 1]),
-    geometry_of(8192, 1024, 640, [0, 1]),
-    geometry_of(16_384, 1024, 1872, [0, 1]),
-    geometry_of(16_384, 2048, 1216, [0, 1]),
+    chip(512, 512, 16, [5]),
+    chip(2048, 512, 64, [0, 1]),
+    chip(4096, 512, 224, [0, 1]),
+    chip(8192, 1024, 448, [0, 1]),
+    chip(8192, 1024, 640, [0, 1]),
+    chip(16_384, 1024, 1872, [0, 1]),
+    chip(16_384, 2048, 1216, [0, 1]),
   )
   codec = Codec.new(geometry)
   var rng = random.new(geometry.page_size)
@@ -264,7 +245,7 @@ test "real chips' pages are repaired at every count of flips" {
 }
 
 test "a burst of flips is undone wherever it starts, even across reserved bytes" {
-  codec = Codec.new(geometry_of(128, 64, 16, [0, 5, 9, 10]))
+  codec = Codec.new(chip(128, 64, 16, [0, 5, 9, 10]))
   var rng = random.new(1)
   original = stored_with(codec, :noise, edit rng)
   (sector, count) = (each(0, 1), each(1, codec.strength))
@@ -283,7 +264,7 @@ test "flips whose first syndromes cancel out are still undone" (seed: Int) {
   (size, spare_size, degree) = [(56, 8, 9), (216, 40, 11), (967, 57, 13)][rng.below(3)]
   field = Field.new(degree)
   for arithmetic in Arithmetic.all {
-    codec = Codec.new(geometry_of(size, size, spare_size, []), arithmetic)
+    codec = Codec.new(chip(size, size, spare_size), arithmetic)
     original = stored_with(codec, :noise, edit rng)
     var sums: List<u32> = [0]
     while 2 * sums.size - 1 <= codec.strength {
@@ -300,7 +281,7 @@ test "flips whose first syndromes cancel out are still undone" (seed: Int) {
 }
 
 test "spare bits that are left over don't count as flips" {
-  codec = Codec.new(geometry_of(512, 512, 16, [5]))
+  codec = Codec.new(chip(512, 512, 16, [5]))
   var rng = random.new(1)
   var flash = stored_with(codec, :noise, edit rng)
   flash.spare[15] ^= 0b1110_0000
@@ -308,7 +289,7 @@ test "spare bits that are left over don't count as flips" {
 }
 
 test "lost sectors are named and left as they were read, and the rest are repaired" {
-  codec = Codec.new(geometry_of(4096, 512, 224, [0, 1]))
+  codec = Codec.new(chip(4096, 512, 224, [0, 1]))
   var rng = random.new(1)
   var expected = stored_with(codec, each(Contents.all), edit rng)
   expected.damage(codec, [0, 18, 0, 0, 0, 0, 0, 2000], edit rng)
@@ -319,7 +300,7 @@ test "lost sectors are named and left as they were read, and the rest are repair
 }
 
 test "a page of zero bits, as a dead chip returns, is unrecoverable" {
-  codec = Codec.new(geometry_of(2048, 512, 64, [0, 1]))
+  codec = Codec.new(usual_chip())
   var flash = Stored { page: List.filled(2048, u8(0)), spare: List.filled(64, u8(0)) }
   expect flash.repair(codec) == :unrecoverable([0, 1, 2, 3])
 }
@@ -328,7 +309,7 @@ test "a page of zero bits, as a dead chip returns, is unrecoverable" {
 test "whatever is read, a repair leaves a valid page and counts what it changed" (seed: Int) {
   var rng = random.new(seed)
   size = rng.between(1, 40)
-  codec = Codec.new(geometry_of(size, size, rng.between(3, 6), [1]))
+  codec = Codec.new(chip(size, size, rng.between(3, 6), [1]))
   for _ in 0..20 {
     as_read = Stored { page: rng.bytes(size), spare: rng.bytes(codec.geometry.spare_size) }
     var flash = copy as_read
@@ -349,7 +330,7 @@ test "whatever is read, a repair leaves a valid page and counts what it changed"
 }
 
 test "a buffer of the wrong size isn't repaired" {
-  codec = Codec.new(geometry_of(4, 4, 2, []))
+  codec = Codec.new(chip(4, 4, 2))
   var long_page = Stored { page: [1, 2, 3, 4, 5], spare: [6, 7] }
   expect long_page.repair(codec) fails WrongSize { buffer: :page, expected: 4, actual: 5 }
   var short_spare = Stored { page: [1, 2, 3, 4], spare: [6] }
@@ -358,7 +339,7 @@ test "a buffer of the wrong size isn't repaired" {
 
 // Pages outlive the code that wrote them. A separate program worked these bytes out.
 test "the stored format stays the same" {
-  codec = Codec.new(geometry_of(512, 512, 16, [5]))
+  codec = Codec.new(chip(512, 512, 16, [5]))
   var spare = List.filled(16, u8(0))
   codec.encode(List.filled_by(512, i => u8(i % 251)), edit spare)
   expect encoding.hex(spare) == "150b1b322000cdcca587b1b7455ea5e7"
@@ -366,7 +347,7 @@ test "the stored format stays the same" {
 
 fn spare_for(sector_size: Size, spare_size: Size) -> Text {
   var spare = List.filled(spare_size, u8(0))
-  codec = Codec.new(geometry_of(sector_size, sector_size, spare_size, []))
+  codec = Codec.new(chip(sector_size, sector_size, spare_size))
   codec.encode(List.filled_by(sector_size, i => u8(i % 251)), edit spare)
   encoding.hex(spare)
 }
@@ -395,14 +376,14 @@ test spare_for {
 
 test "the largest sectors are repaired, in the largest fields" {
   (size, spare_size) = each((4096, 300), (8192, 40), (16_384, 40), (32_768, 40), (131_031, 40))
-  codec = Codec.new(geometry_of(size, size, spare_size, []))
+  codec = Codec.new(chip(size, size, spare_size))
   var rng = random.new(size)
   original = stored_with(codec, :noise, edit rng)
   expect_repaired(codec, original, [Int(codec.strength)], edit rng)
 }
 
 test "several threads can use one codec at once" {
-  codec = Codec.new(Geometry { ..geometry_of(256, 64, 32, [0]), tag_size: each(0, 2) })
+  codec = Codec.new(chip(256, 64, 32, [0], tag_size: each(0, 2)))
   simulate(only: [], () => {
     results = cores.map([1, 2, 3], count => {
       var rng = random.new(count)
@@ -425,22 +406,9 @@ test "a failure's message says what was wrong" {
   expect "{BlankTag {}}" == "a tag can't be all 0xFF, since that's how an erased one reads"
 }
 
-// A geometry that's large enough for the vector code, with odd sizes and reserved bytes.
-fn medium_geometry(edit rng: random.Rng) -> Geometry {
-  sector_count = rng.between(1, 5)
-  sector_size = if rng.chance(0.5) { 64 << rng.below(5) } else { rng.between(33, 1100) }
-  most_spare = min(4 << rng.below(6), sector_size / 6)
-  spare_size = 3 + rng.between(2 * sector_count, most_spare * sector_count)
-  reserved: List<Size> = List.filled_by(rng.below(4), i => {
-    Size(if rng.chance(0.7) { i } else { rng.below(spare_size) })
-  })
-
-  geometry_of(sector_count * sector_size, sector_size, spare_size, reserved)
-}
-
 test "both kinds of arithmetic give the same answers, even beyond the strength" (seed: Int) {
   var rng = random.new(seed)
-  geometry = medium_geometry(edit rng)
+  geometry = draw_geometry(:medium, edit rng)
   trace(geometry)
   (fast, portable) = (Codec.new(geometry), Codec.new(geometry, :portable))
   for contents in Contents.all {
@@ -464,7 +432,7 @@ test "both kinds of arithmetic give the same answers, even beyond the strength" 
 // In the smallest field that the vector code has, guesses often meet a zero, and noise often passes
 // for a few flips.
 test "both kinds of arithmetic make the same of weak codes' flips and noise" {
-  geometry = geometry_of(20 * 50, 50, (20 * 9 * each(1..=7)).ceil_div(8), [])
+  geometry = chip(20 * 50, 50, (20 * 9 * each(1..=7)).ceil_div(8))
   (fast, portable) = (Codec.new(geometry), Codec.new(geometry, :portable))
   expect fast.engine is :vector(_)
 
@@ -481,7 +449,7 @@ test "both kinds of arithmetic make the same of weak codes' flips and noise" {
 test "the strongest codes on each side of the vector code's limits are repaired" {
   (size, spare_size, is_vector) =
     each((2048, 476, true), (2048, 477, false), (512, 204, true), (512, 205, false))
-  codec = Codec.new(geometry_of(size, size, spare_size, []))
+  codec = Codec.new(chip(size, size, spare_size))
   expect (codec.engine is :vector(_)) == is_vector
 
   var rng = random.new(spare_size)
@@ -503,7 +471,7 @@ test "the codes whose every remainder is tried by a script use the vector code" 
     (125, 20, 2),
     (60, 27, 3),
   )
-  codec = Codec.new(geometry_of(8 * size, size, check_bits, []))
+  codec = Codec.new(chip(8 * size, size, check_bits))
   expect codec.engine is :vector(_)
     and codec.check_bits == check_bits
     and codec.strength == strength
@@ -512,7 +480,7 @@ test "the codes whose every remainder is tried by a script use the vector code" 
 // Otherwise it would take the slow way, and no answer would show it.
 test "one pass settles a page that has no flips" (seed: Int) {
   var rng = random.new(seed)
-  codec = Codec.new(medium_geometry(edit rng))
+  codec = Codec.new(draw_geometry(:medium, edit rng))
   :vector(code) = codec.engine else return
   for contents in Contents.all {
     var flash = stored_with(codec, contents, edit rng)
@@ -524,40 +492,28 @@ test "one pass settles a page that has no flips" (seed: Int) {
 
 // The rest of these tests are of pages that have a tag.
 
-// Returns the strength, each sector's check bits and the tag's. Spare bytes 0 and 1 are reserved.
-fn codes_for(page_size: Size, sector_size: Size, spare_size: Size, tag_size: Size) -> [Size; 3] {
-  codec = Codec.new(Geometry { page_size, sector_size, spare_size, reserved: [0, 1], tag_size })
+// Returns the strength, each sector's check bits and the tag's.
+fn codes_for(geometry: Geometry) -> [Size; 3] {
+  codec = Codec.new(geometry)
   [codec.strength, codec.check_bits, codec.tag_check_bits]
 }
 
 test codes_for {
-  2048, 512, 64, 0       => [9, 117, 0]
-  2048, 512, 64, 3       => [8, 104, 56]
-  2048, 512, 64, 8       => [7, 91, 49]
-  2048, 512, 64, 54      => [1, 13, 9]
-  4096, 512, 224, 16     => [14, 182, 108]
-  16_384, 1024, 1872, 32 => [63, 882, 570]
+  usual_chip(tag_size: 0)                        => [9, 117, 0]
+  usual_chip(tag_size: 3)                        => [8, 104, 56]
+  usual_chip(tag_size: 8)                        => [7, 91, 49]
+  usual_chip(tag_size: 54)                       => [1, 13, 9]
+  chip(4096, 512, 224, [0, 1], tag_size: 16)     => [14, 182, 108]
+  chip(16_384, 1024, 1872, [0, 1], tag_size: 32) => [63, 882, 570]
 }
 
 test "a tag can be as large as a sector, if it leaves room to correct a flip" {
-  tiny = geometry_of(16, 16, 64, [])
-  expect Codec.new(Geometry { ..tiny, tag_size: 16 }).strength == 22
-  expect Codec.new(Geometry { ..tiny, tag_size: 17 }) fails :tag_too_large
-  expect codes_for(2048, 512, 64, each(55, 62, 63, 512)) fails :no_room
-  expect codes_for(2048, 512, 64, each(513, 1 << 56)) fails :tag_too_large
-  expect codes_for(1 << 56, 1, 64, 1) fails :no_room
-  expect codes_for(1 << 56, 1 << 56, 1 << 56, 1) fails :sector_too_large
-}
-
-// Adds a tag to a geometry, with enough spare bytes for it and at least its weakest code.
-fn with_any_tag(geometry: Geometry, edit rng: random.Rng) -> Geometry {
-  tag_size = rng.between(1, min(geometry.sector_size, 1 << rng.below(8)))
-  Geometry { ..geometry, spare_size: geometry.spare_size + tag_size + 2, tag_size }
-}
-
-fn any_tagged_geometry(edit rng: random.Rng) -> Geometry {
-  geometry = if rng.chance(0.7) { small_geometry(edit rng) } else { medium_geometry(edit rng) }
-  with_any_tag(geometry, edit rng)
+  expect Codec.new(chip(16, 16, 64, tag_size: 16)).strength == 22
+  expect Codec.new(chip(16, 16, 64, tag_size: 17)) fails :tag_too_large
+  expect Codec.new(usual_chip(tag_size: each(55, 62, 63, 512))) fails :no_room
+  expect Codec.new(usual_chip(tag_size: each(513, 1 << 56))) fails :tag_too_large
+  expect Codec.new(chip(1 << 56, 1, 64, [0, 1], tag_size: 1)) fails :no_room
+  expect Codec.new(chip(1 << 56, 1 << 56, 1 << 56, [0, 1], tag_size: 1)) fails :sector_too_large
 }
 
 fn plain_check_bits(bytes: [u8], strength: Size) -> List<Bool> {
@@ -567,7 +523,7 @@ fn plain_check_bits(bytes: [u8], strength: Size) -> List<Bool> {
 
 test "a tag and the strongest check bits that fit are laid out as documented" (seed: Int) {
   var rng = random.new(seed)
-  geometry = with_any_tag(small_geometry(edit rng), edit rng)
+  geometry = draw_tagged_geometry(:small, edit rng)
   codec = Codec.new(geometry)
   (page, tag) = (rng.bytes(geometry.page_size), any_tag(geometry.tag_size, edit rng))
   var spare = rng.bytes(geometry.spare_size)
@@ -589,8 +545,7 @@ test "a tag and the strongest check bits that fit are laid out as documented" (s
 }
 
 test "the stored format of a tag stays the same" {
-  codec =
-    Codec.new(Geometry { ..geometry_of(512, 512, 16, [5]), tag_size: 6 }, each(Arithmetic.all))
+  codec = each_codec(chip(512, 512, 16, [5], tag_size: 6))
   var flash = Stored { page: List.filled_by(512, i => u8(i % 251)), spare: List.filled(16, u8(0)) }
   codec.encode_with_tag(flash.page, [1, 2, 3, 4, 5, 6], edit flash.spare)
   expect codec.strength == 3
@@ -607,12 +562,8 @@ fn expect_read(codec: Codec, as_read: Stored, whole: Outcome, tag: Tag, as_left:
   expect flash == as_left and again == as_left
 }
 
-fn usual_chip() -> Codec {
-  Codec.new(Geometry { ..geometry_of(2048, 512, 64, [0, 1]), tag_size: 8 }, each(Arithmetic.all))
-}
-
 test "a tag that's missing, the wrong size or blank isn't written" {
-  codec = usual_chip()
+  codec = usual_tagged_codec()
   page = List.filled(2048, u8(1))
   var spare = List.filled(64, u8(7))
   expect codec.encode(page, edit spare) fails WrongSize { buffer: :tag, expected: 8, actual: 0 }
@@ -630,7 +581,7 @@ test "a tag that's missing, the wrong size or blank isn't written" {
 }
 
 test "a geometry without a tag takes only an empty one" {
-  codec = Codec.new(geometry_of(4, 4, 2, []))
+  codec = Codec.new(chip(4, 4, 2))
   var spare: List<u8> = [7, 7], expected: List<u8> = [7, 7]
   expect codec.encode_with_tag("abcd", "x", edit spare) fails WrongSize { buffer: :tag, .. }
   codec.encode_with_tag("abcd", [], edit spare)
@@ -640,7 +591,7 @@ test "a geometry without a tag takes only an empty one" {
 
 test "flips within the strength are undone and counted, in the tag too" (seed: Int) {
   var rng = random.new(seed)
-  codec = Codec.new(any_tagged_geometry(edit rng))
+  codec = Codec.new(draw_tagged_geometry(:mixed, edit rng))
   count = sectors_in(codec) + 1
   for contents in Contents.all {
     original = stored_with(codec, contents, edit rng)
@@ -672,7 +623,7 @@ fn flips_of(total: Size, in_worst_sector: Size, should_rewrite: Bool) -> Flips {
 
 test "a tag's flips count toward the advice, even in a byte that it shares with a sector" {
   (shared_flips, in_tag, should_rewrite) = each((0b11_1000, 6, true), (0b01_1000, 5, false))
-  codec = usual_chip()
+  codec = usual_tagged_codec()
   original = usual_page(codec)
   var flash = copy original
   flash.spare[2] ^= 0b1111
@@ -689,7 +640,7 @@ test "a tag's flips count toward the advice, even in a byte that it shares with 
 }
 
 test "a lost tag is left as it was read, and the sectors are still repaired" {
-  codec = usual_chip()
+  codec = usual_tagged_codec()
   var as_left = usual_page(codec), lost = List<Size>()
   as_left.spare[2] ^= 0xff
   if each(false, true) {
@@ -704,7 +655,7 @@ test "a lost tag is left as it was read, and the sectors are still repaired" {
 }
 
 test "a page with a lost sector still gives its tag" {
-  codec = usual_chip()
+  codec = usual_tagged_codec()
   var as_left = usual_page(codec)
   as_left.page[1024] ^= 0xff
   var flash = copy as_left
@@ -714,7 +665,7 @@ test "a page with a lost sector still gives its tag" {
 }
 
 test "an erased page has a blank tag, despite stray bits" {
-  codec = usual_chip()
+  codec = usual_tagged_codec()
   ones = Stored { page: List.filled(2048, u8(0xff)), spare: List.filled(64, u8(0xff)) }
   var flash = copy ones
   (flash.page[0], flash.spare[2]) = (0xfe, 0x80)
@@ -723,7 +674,7 @@ test "an erased page has a blank tag, despite stray bits" {
 }
 
 test "a page of 0xFF with a tag isn't erased, even if a flip makes the tag look blank" {
-  codec = usual_chip()
+  codec = usual_tagged_codec()
   tag: List<u8> = [0xfe, 0xff, 0xff, 0xff, 0xff, 0xff, 0xff, 0xff]
   original = written_with(codec, List.filled(2048, u8(0xff)), tag)
   expect_read(codec, original, :clean, :written(tag), original)
@@ -736,7 +687,7 @@ test "a page of 0xFF with a tag isn't erased, even if a flip makes the tag look 
 }
 
 test "good data under a blank tag is clean or corrected" {
-  codec = usual_chip()
+  codec = usual_tagged_codec()
   var original = usual_page(codec)
   original.spare[2..10].fill(0xff)
   original.spare[55] |= 0xf0
@@ -749,14 +700,15 @@ test "good data under a blank tag is clean or corrected" {
 }
 
 test "a read for the tag is refused for the wrong size, or if the geometry has none" {
-  var flash = usual_page(usual_chip())
-  untagged = Codec.new(geometry_of(2048, 512, 64, [0, 1]))
+  codec = usual_tagged_codec()
+  var flash = usual_page(codec)
+  untagged = Codec.new(usual_chip())
   expect flash.repair_with_tag(untagged) fails NoTag {}
   expect flash.tag_alone(untagged) fails NoTag {}
 
   flash.spare.truncate(63)
-  expect flash.repair_with_tag(usual_chip()) fails WrongSize { buffer: :spare, actual: 63, .. }
-  expect flash.tag_alone(usual_chip()) fails WrongSize { buffer: :spare, actual: 63, .. }
+  expect flash.repair_with_tag(codec) fails WrongSize { buffer: :spare, actual: 63, .. }
+  expect flash.tag_alone(codec) fails WrongSize { buffer: :spare, actual: 63, .. }
 }
 
 fn tag_in(alone: TagOutcome) -> Tag {
@@ -770,7 +722,7 @@ fn tag_in(alone: TagOutcome) -> Tag {
 // The tag's own damage goes past the strength too, where a weak code often takes it for another.
 test "however damaged the sectors are, both reads make the same of the tag" (seed: Int) {
   var rng = random.new(seed)
-  geometry = any_tagged_geometry(edit rng)
+  geometry = draw_tagged_geometry(:mixed, edit rng)
   (codec, portable) = (Codec.new(geometry), Codec.new(geometry, :portable))
   count = sectors_in(codec)
   for contents in Contents.all {
@@ -796,7 +748,7 @@ test "however damaged the sectors are, both reads make the same of the tag" (see
 test "real chips' tags are repaired at every count of flips" {
   (page_size, sector_size, spare_size, tag_size) =
     each((2048, 512, 64, 3), (2048, 512, 64, 54), (4096, 512, 224, 16), (16_384, 1024, 1872, 32))
-  codec = Codec.new(Geometry { page_size, sector_size, spare_size, reserved: [0, 1], tag_size })
+  codec = Codec.new(chip(page_size, sector_size, spare_size, [0, 1], tag_size))
   var rng = random.new(tag_size)
   for contents in [Contents.noise, :never_written] {
     original = stored_with(codec, contents, edit rng)
@@ -810,7 +762,7 @@ test "real chips' tags are repaired at every count of flips" {
 // The tag's own bytes don't count toward the limit on a sector and its share of the spare area.
 test "the largest tag is repaired, in the largest field" {
   size = 131_031
-  codec = Codec.new(Geometry { ..geometry_of(size, size, size + 40, []), tag_size: size })
+  codec = Codec.new(chip(size, size, size + 40, tag_size: size))
   expect codec.strength == 8 and codec.tag_check_bits == 160
 
   var rng = random.new(1)
@@ -841,8 +793,7 @@ fn expect_moved(codec: Codec, flash: Stored, whole: Outcome, tag: [u8]) {
 }
 
 test "a move gives the old tag, and stores the new one" {
-  codec =
-    Codec.new(Geometry { ..geometry_of(512, 512, 16, [5]), tag_size: 6 }, each(Arithmetic.all))
+  codec = each_codec(chip(512, 512, 16, [5], tag_size: 6))
   page = List.filled_by(512, i => u8(i % 251))
   spare = encoding.from_hex("010203040500066ec2ba85337c4bf0ff") else panic("that isn't hex")
   var flash = Stored { page, spare }
@@ -853,7 +804,7 @@ test "a move gives the old tag, and stores the new one" {
 }
 
 test "a move undoes flips, sets the bits that are left over, and keeps the reserved bytes" {
-  codec = usual_chip()
+  codec = usual_tagged_codec()
   original = usual_page(codec)
   var flash = copy original
   flash.page[600] ^= 0b11
@@ -869,7 +820,7 @@ test "a move undoes flips, sets the bits that are left over, and keeps the reser
 }
 
 test "a move can keep the same tag" {
-  codec = usual_chip()
+  codec = usual_tagged_codec()
   original = usual_page(codec)
   var flash = copy original
   flash.page[0] ^= 0b11_1111
@@ -880,7 +831,7 @@ test "a move can keep the same tag" {
 }
 
 test "a move replaces a lost tag" {
-  codec = usual_chip()
+  codec = usual_tagged_codec()
   original = usual_page(codec)
   var flash = copy original
   flash.spare[2] ^= 0xff
@@ -893,7 +844,7 @@ test "a move replaces a lost tag" {
 }
 
 test "a move makes an erased page a page of 0xFF with a tag" {
-  codec = usual_chip()
+  codec = usual_tagged_codec()
   ones = Stored { page: List.filled(2048, u8(0xff)), spare: List.filled(64, u8(0xff)) }
   var flash = copy ones
   flash.page[0] = 0xfe
@@ -905,7 +856,7 @@ test "a move makes an erased page a page of 0xFF with a tag" {
 }
 
 test "a lost sector is still lost after a move, and the page has its new tag" {
-  codec = usual_chip()
+  codec = usual_tagged_codec()
   var flash = usual_page(codec), expected = written_with(codec, flash.page, next_tag)
 
   // Sector 3's last check bits share spare byte 55 with the tag's.
@@ -927,7 +878,7 @@ test "a lost sector is still lost after a move, and the page has its new tag" {
 }
 
 test "a move that's refused gives the first reason, and leaves even a flipped bit" {
-  codec = usual_chip()
+  codec = usual_tagged_codec()
   var as_read = usual_page(codec)
   as_read.page[0] ^= 1
   var flash = copy as_read
@@ -941,7 +892,7 @@ test "a move that's refused gives the first reason, and leaves even a flipped bi
   expect flash.prepare_move(codec, blank) fails BlankTag {}
   expect flash == as_read
 
-  untagged = Codec.new(geometry_of(2048, 512, 64, [0, 1]))
+  untagged = Codec.new(usual_chip())
   for tag in [next_tag[..], next_tag[..7], blank[..], blank[..0]] {
     expect flash.prepare_move(untagged, tag) fails NoTag {}
     expect untagged.prepare_move(edit flash.page[1..], edit flash.spare[1..], tag) fails NoTag {}
@@ -984,7 +935,7 @@ fn lost_sectors(whole: Outcome) -> List<Size> {
 // The damage goes past the strength too, where a weak code often takes a sector for another.
 test "whatever is read, a move does what a read and a write would, and hides no loss" (seed: Int) {
   var rng = random.new(seed)
-  geometry = any_tagged_geometry(edit rng)
+  geometry = draw_tagged_geometry(:mixed, edit rng)
   codec = Codec.new(geometry, Arithmetic.all[rng.below(2)])
   for contents in Contents.all {
     var flash = stored_with(codec, contents, edit rng)
@@ -1005,19 +956,8 @@ test "whatever is read, a move does what a read and a write would, and hides no 
 
 // The next tests are of dead spare areas.
 
-fn chip(
-  page_size: Size,
-  sector_size: Size,
-  spare_size: Size,
-  reserved: [Size],
-  tag_size: Size,
-) -> Codec {
-  geometry = Geometry { page_size, sector_size, spare_size, reserved, tag_size }
-  Codec.new(geometry, each(Arithmetic.all))
-}
-
 // Its tag of zeros has check bits of zeros, so only the 53 left-over bits show that it was written.
-fn zero_tag_chip() -> Codec { chip(2048, 512, 64, [0, 1, 2, 3], 3) }
+fn zero_tag_chip() -> Geometry { chip(2048, 512, 64, [0, 1, 2, 3], tag_size: 3) }
 
 fn zeros(size: Size) -> List<u8> { List.filled(size, u8(0)) }
 
@@ -1025,13 +965,8 @@ fn all_zeros(codec: Codec) -> Stored {
   Stored { page: zeros(codec.geometry.page_size), spare: zeros(codec.geometry.spare_size) }
 }
 
-fn left_over_bits(codec: Codec) -> List<Int> {
-  used = 8 * codec.geometry.tag_size + sectors_in(codec) * codec.check_bits + codec.tag_check_bits
-  copy free_bits(codec.geometry)[used..]
-}
-
 test "a dead spare area's tag is lost, whatever its reserved bytes are" {
-  codec = zero_tag_chip()
+  codec = each_codec(zero_tag_chip())
   expect codec.strength == 7 and left_over_bits(codec).size == 53
 
   var flash = all_zeros(codec)
@@ -1047,13 +982,13 @@ test "a dead spare area's tag is lost with strong codes and weak ones" {
     (512, 512, 16, 2, 8, 2, 8),
   )
   reserved: List<Size> = List.filled_by(reserved_count, offset => offset)
-  codec = chip(page_size, sector_size, spare_size, reserved, tag_size)
+  codec = each_codec(chip(page_size, sector_size, spare_size, reserved, tag_size))
   expect codec.strength == strength and left_over_bits(codec).size == left_over
   expect all_zeros(codec).tag_alone(codec) == (:unrecoverable, zeros(spare_size))
 }
 
 test "a tag of zeros is read back, even with every left-over bit cleared" {
-  codec = zero_tag_chip()
+  codec = each_codec(zero_tag_chip())
   var flash = counting_page(codec, zeros(3))
   expect encoding.hex(flash.spare)
     == "ffffffff000000662182c87538e5a6c65a8f6e5b9859ab89a40f58a946fa20c1"
@@ -1065,7 +1000,7 @@ test "a tag of zeros is read back, even with every left-over bit cleared" {
 }
 
 test "a move loses a dead spare area's tag, and gives it the new one" {
-  codec = zero_tag_chip()
+  codec = each_codec(zero_tag_chip())
   var flash = all_zeros(codec)
   lost: Outcome = :unrecoverable([0, 1, 2, 3])
   expect flash.prepare_move(codec, zeros(3)) == TaggedRead { outcome: lost, tag: :lost }
@@ -1074,7 +1009,7 @@ test "a move loses a dead spare area's tag, and gives it the new one" {
 }
 
 test "zeros are dead with one more left-over bit than the strength" {
-  codec = chip(6, 6, 7, [], 2)
+  codec = each_codec(chip(6, 6, 7, tag_size: 2))
   expect codec.strength == 3 and left_over_bits(codec).size == 4
 
   var flash = all_zeros(codec)
@@ -1083,7 +1018,7 @@ test "zeros are dead with one more left-over bit than the strength" {
 }
 
 test "zeros aren't dead with only as many left-over bits as the strength" {
-  codec = chip(4, 2, 8, [], 2)
+  codec = each_codec(chip(4, 2, 8, tag_size: 2))
   expect codec.strength == 3 and left_over_bits(codec).size == 3
 
   flash = all_zeros(codec)
@@ -1092,7 +1027,7 @@ test "zeros aren't dead with only as many left-over bits as the strength" {
 }
 
 test "a dead spare area's tag is lost even if no sector is" {
-  codec = chip(3, 3, 14, [], 3)
+  codec = each_codec(chip(3, 3, 14, tag_size: 3))
   expect codec.strength == 7 and left_over_bits(codec).size == 10
 
   flash = all_zeros(codec)
@@ -1100,31 +1035,27 @@ test "a dead spare area's tag is lost even if no sector is" {
 }
 
 test "a spare area with a single stray one isn't dead" {
-  codec = zero_tag_chip()
+  codec = each_codec(zero_tag_chip())
   var flash = all_zeros(codec)
   flash.spare[63] = 0x80
   expect flash.tag_alone(codec) == (:clean(zeros(3)), flash.spare)
 }
 
-// With so few bytes, zeros are often a codeword or near one, and the left-over bits are often about
-// as many as the strength.
-fn tiny_tagged_geometry(edit rng: random.Rng) -> Geometry {
+// Most of these have so few bytes that zeros are often a codeword or near one, and the left-over
+// bits are often about as many as the strength.
+fn draw_codec_for_zeros(edit rng: random.Rng) -> Codec {
+  arithmetic = Arithmetic.all[rng.below(2)]
+  if rng.chance(0.3) {
+    return Codec.new(draw_tagged_geometry(:mixed, edit rng), arithmetic)
+  }
+
   (sector_count, sector_size) = (rng.between(1, 3), rng.between(1, 8))
   reserved_count = rng.below(3)
   tag_size = rng.between(1, sector_size)
   spare_size = reserved_count + tag_size + rng.between(sector_count + 1, 6 * (sector_count + 1))
   reserved: List<Size> = List.filled_by(reserved_count, _ => Size(rng.below(spare_size)))
-  Geometry { page_size: sector_count * sector_size, sector_size, spare_size, reserved, tag_size }
-}
-
-fn any_tagged_codec(edit rng: random.Rng) -> Codec {
-  geometry = if rng.chance(0.7) {
-    tiny_tagged_geometry(edit rng)
-  } else {
-    any_tagged_geometry(edit rng)
-  }
-
-  Codec.new(geometry, Arithmetic.all[rng.below(2)])
+  geometry = chip(sector_count * sector_size, sector_size, spare_size, reserved, tag_size)
+  Codec.new(geometry, arithmetic)
 }
 
 fn Stored.set_spare_bits(edit self, bits: [Int], is_one: Bool) {
@@ -1167,7 +1098,7 @@ fn expect_only_dead_is_lost(codec: Codec, as_read: Stored, edit rng: random.Rng)
 
 test "left-over bits only affect a read or a move by losing a dead spare area's tag" (seed: Int) {
   var rng = random.new(seed)
-  codec = any_tagged_codec(edit rng)
+  codec = draw_codec_for_zeros(edit rng)
   free = free_bits(codec.geometry)
   for contents in Contents.all {
     var flash = stored_with(codec, contents, edit rng)
@@ -1185,7 +1116,7 @@ test "left-over bits only affect a read or a move by losing a dead spare area's 
 // Zeros are what comes nearest to a dead spare area, and each flip takes it nearer.
 test "a tag that's written or moved survives the loss of as many ones as the strength" (seed: Int) {
   var rng = random.new(seed)
-  codec = any_tagged_codec(edit rng)
+  codec = draw_codec_for_zeros(edit rng)
   tag = zeros(codec.geometry.tag_size)
   var written = all_zeros(codec), moved = all_zeros(codec)
   codec.encode_with_tag(written.page, tag, edit written.spare)
@@ -1204,7 +1135,7 @@ test "a tag that's written or moved survives the loss of as many ones as the str
 }
 
 test "zeros can pass for a strong code's tag, if too few bits are left over" {
-  codec = chip(4096, 1024, 224, [0, 1], 1)
+  codec = each_codec(chip(4096, 1024, 224, [0, 1], tag_size: 1))
   expect codec.strength == 29 and left_over_bits(codec).size == 25
   expect all_zeros(codec).tag_alone(codec).0 == :clean([0])
 }
@@ -1213,7 +1144,7 @@ test "zeros can pass for a strong code's tag, if too few bits are left over" {
 // README warns of.
 
 test "a move with a weak code can make a wrong repair permanent" {
-  codec = chip(512, 512, 16, [0, 1], 8)
+  codec = each_codec(chip(512, 512, 16, [0, 1], tag_size: 8))
   original = counting_page(codec, usual_tag)
   var flash = copy original
   flash.page[0] ^= 0b10_0101
@@ -1226,14 +1157,14 @@ test "a move with a weak code can make a wrong repair permanent" {
 }
 
 test "a weak tag with one flip too many can pass for another" {
-  codec = chip(512, 512, 16, [0, 1], 4)
+  codec = each_codec(chip(512, 512, 16, [0, 1], tag_size: 4))
   var flash = counting_page(codec, [0xd2, 0x04, 0x00, 0x00])
   flash.spare[2] ^= 0b101_0111
   expect flash.tag_alone(codec).0 == :corrected([0x85, 0x04, 0x02, 0x40], flips_of(4, 4, true))
 }
 
 test "a page whose write never reached a sector reads as clean, with its tag" {
-  codec = usual_chip()
+  codec = usual_tagged_codec()
   expect codec.check_bits == 91
 
   var flash = usual_page(codec)
