@@ -7,6 +7,10 @@ import ./tests/chips {
   chip, draw_geometry, draw_tagged_geometry, each_codec, free_bits, left_over_bits, sectors_in,
   usual_chip, usual_tagged_codec,
 }
+import ./tests/pages {
+  Contents, Stored, counting, draw_tag, expect_no_flips, expect_read, expect_repaired, flip_bit,
+  flips_of, lost_sectors, next_tag, ones, tag_in, usual_tag, zeros,
+}
 
 fn strength_for(geometry: Geometry) -> Size { Codec.new(geometry).strength }
 
@@ -71,150 +75,12 @@ test "a buffer of the wrong size isn't encoded" {
   expect spare == [7, 7] and long_spare == [7, 7, 7]
 }
 
-data Stored { page: List<u8>, spare: List<u8> }
-
-// The reserved bytes are given random values, which no call may change or heed.
-fn stored(codec: Codec, take page: List<u8>, edit rng: random.Rng) -> Stored {
-  var spare = rng.bytes(codec.geometry.spare_size)
-  if codec.geometry.tag_size == 0 {
-    codec.encode(page, edit spare)
-  } else {
-    codec.encode_with_tag(page, any_tag(codec.geometry.tag_size, edit rng), edit spare)
-  }
-
-  Stored { page, spare }
-}
-
-// Half of the tags are only a bit away from a blank one.
-fn any_tag(size: Size, edit rng: random.Rng) -> List<u8> {
-  var tag = if rng.chance(0.5) { rng.bytes(size) } else { List.filled(size, u8(0xff)) }
-  tag[rng.below(size)] &= ~(u8(1) << rng.below(8))
-  tag
-}
-
-// This doesn't use the codec, since nothing encodes a page that's fresh from an erase.
-fn erased(geometry: Geometry, edit rng: random.Rng) -> Stored {
-  var spare = List.filled(geometry.spare_size, u8(0xff))
-  for offset in geometry.reserved { spare[offset] = u8(rng.below(256)) }
-  Stored { page: List.filled(geometry.page_size, u8(0xff)), spare }
-}
-
-// A sector's places are its data bits, and then its check bits. A tag comes after the last sector.
-fn Stored.flip(edit self, codec: Codec, sector: Int, places: [Int]) {
-  (is_tag, tag_bits) = (sector == sectors_in(codec), 8 * codec.geometry.tag_size)
-  data_bits = if is_tag { tag_bits } else { 8 * codec.geometry.sector_size }
-  spare_bits = free_bits(codec.geometry)
-  for place in places {
-    if place >= data_bits {
-      bit = spare_bits[tag_bits + sector * codec.check_bits + place - data_bits]
-      flip_bit(edit @spare, bit)
-    } else if is_tag {
-      flip_bit(edit @spare, spare_bits[place])
-    } else {
-      flip_bit(edit @page, sector * data_bits + place)
-    }
-  }
-}
-
-fn flip_bit(edit bytes: [u8], bit: Int) { bytes[bit / 8] ^= u8(1) << (bit % 8) }
-
-// The bytes where a tag is stored, whatever state they're in.
-fn Stored.tag_bytes(self, geometry: Geometry) -> List<u8> {
-  offsets = List.filled_by(@spare.size, i => i).filter(i => not geometry.reserved.has(i))
-  offsets[..geometry.tag_size].map(offset => @spare[offset])
-}
-
-// Flips as many different bits in each sector as `counts` says.
-fn Stored.damage(edit self, codec: Codec, counts: [Int], edit rng: random.Rng) {
-  for sector, count in counts {
-    length = if sector == sectors_in(codec) {
-      8 * codec.geometry.tag_size + codec.tag_check_bits
-    } else {
-      8 * codec.geometry.sector_size + codec.check_bits
-    }
-
-    var places = Set<Int>()
-    while places.size < count { places.add(rng.below(length)) }
-    @flip(codec, sector, places.keys())
-  }
-}
-
-fn Stored.repair(edit self, codec: Codec) -> Outcome { codec.repair(edit @page, edit @spare) }
-
-fn Stored.repair_with_tag(edit self, codec: Codec) -> TaggedRead {
-  codec.repair_with_tag(edit @page, edit @spare)
-}
-
-// Reads the tag from a copy of the spare area, and returns that copy too.
-fn Stored.tag_alone(self, codec: Codec) -> (TagOutcome, List<u8>) {
-  var spare = copy @spare
-  (codec.repair_tag(edit spare), spare)
-}
-
-fn expect_repaired(codec: Codec, original: Stored, counts: [Int], edit rng: random.Rng) {
-  var flash = copy original
-  flash.damage(codec, counts, edit rng)
-  worst = counts.max() else 0
-  flips = Flips {
-    total: counts.sum(),
-    in_worst_sector: worst,
-    should_rewrite: F64(worst) >= 0.75 * F64(codec.strength),
-  }
-
-  is_erased = (original.page + original.tag_bytes(codec.geometry)).all(byte => byte == 0xff)
-  expected: Outcome = if is_erased {
-    :erased(flips)
-  } else if worst == 0 {
-    :clean
-  } else {
-    :corrected(flips)
-  }
-
-  if codec.geometry.tag_size > 0 {
-    var again = copy flash
-    bytes = original.tag_bytes(codec.geometry)
-    tag: Tag = if bytes.all(byte => byte == 0xff) { :blank } else { :written(bytes) }
-    expect again.repair_with_tag(codec) == TaggedRead { outcome: expected, tag }
-    expect again == original
-
-    in_tag = counts.get(sectors_in(codec)) else 0
-    tag_flips = flips_of(in_tag, in_tag, F64(in_tag) >= 0.75 * F64(codec.strength))
-    alone: TagOutcome = if tag is :blank {
-      :blank(tag_flips)
-    } else if in_tag == 0 {
-      :clean(bytes)
-    } else {
-      :corrected(bytes, tag_flips)
-    }
-
-    expect flash.tag_alone(codec).0 == alone
-  }
-
-  expect flash.repair(codec) == expected
-  expect flash == original
-}
-
-type Contents = noise | zeros | never_written | all_ones | one_zero_bit
-
-fn stored_with(codec: Codec, contents: Contents, edit rng: random.Rng) -> Stored {
-  var page = List.filled(codec.geometry.page_size, u8(0xff))
-  match contents {
-    :noise => page = rng.bytes(page.size)
-    :zeros => page.fill(0)
-    :never_written => return erased(codec.geometry, edit rng)
-    :all_ones => {}
-    :one_zero_bit => page[rng.below(page.size)] ^= u8(1) << rng.below(8)
-  }
-
-  stored(codec, page, edit rng)
-}
-
 test "flips within the strength are undone and counted, whatever the page holds" (seed: Int) {
   var rng = random.new(seed)
   codec = Codec.new(draw_geometry(:small, edit rng))
   sector_count = codec.geometry.page_size / codec.geometry.sector_size
   for contents in Contents.all {
-    original = stored_with(codec, contents, edit rng)
+    original = Stored.draw(codec, contents, edit rng)
     mixed = List.filled_by(sector_count, _ => rng.below(codec.strength + 1))
     expect_repaired(codec, original, mixed, edit rng)
     expect_repaired(codec, original, List.filled(sector_count, 0), edit rng)
@@ -235,7 +101,7 @@ test "real chips' pages are repaired at every count of flips" {
   codec = Codec.new(geometry)
   var rng = random.new(geometry.page_size)
   for contents in [Contents.noise, :never_written] {
-    original = stored_with(codec, contents, edit rng)
+    original = Stored.draw(codec, contents, edit rng)
     for count in 0..=codec.strength {
       var counts = List.filled(geometry.page_size / geometry.sector_size, 0)
       counts[count % counts.size] = count
@@ -247,7 +113,7 @@ test "real chips' pages are repaired at every count of flips" {
 test "a burst of flips is undone wherever it starts, even across reserved bytes" {
   codec = Codec.new(chip(128, 64, 16, [0, 5, 9, 10]))
   var rng = random.new(1)
-  original = stored_with(codec, :noise, edit rng)
+  original = Stored.draw(codec, :noise, edit rng)
   (sector, count) = (each(0, 1), each(1, codec.strength))
   for start in 0..=512 + codec.check_bits - count {
     var flash = copy original
@@ -265,7 +131,7 @@ test "flips whose first syndromes cancel out are still undone" (seed: Int) {
   field = Field.new(degree)
   for arithmetic in Arithmetic.all {
     codec = Codec.new(chip(size, size, spare_size), arithmetic)
-    original = stored_with(codec, :noise, edit rng)
+    original = Stored.draw(codec, :noise, edit rng)
     var sums: List<u32> = [0]
     while 2 * sums.size - 1 <= codec.strength {
       element = u32(rng.below(field.order + 1))
@@ -283,7 +149,7 @@ test "flips whose first syndromes cancel out are still undone" (seed: Int) {
 test "spare bits that are left over don't count as flips" {
   codec = Codec.new(chip(512, 512, 16, [5]))
   var rng = random.new(1)
-  var flash = stored_with(codec, :noise, edit rng)
+  var flash = Stored.draw(codec, :noise, edit rng)
   flash.spare[15] ^= 0b1110_0000
   expect flash.repair(codec) == :clean
 }
@@ -291,7 +157,7 @@ test "spare bits that are left over don't count as flips" {
 test "lost sectors are named and left as they were read, and the rest are repaired" {
   codec = Codec.new(chip(4096, 512, 224, [0, 1]))
   var rng = random.new(1)
-  var expected = stored_with(codec, each(Contents.all), edit rng)
+  var expected = Stored.draw(codec, each(Contents.all), edit rng)
   expected.damage(codec, [0, 18, 0, 0, 0, 0, 0, 2000], edit rng)
   var flash = copy expected
   flash.damage(codec, [17, 0, 3], edit rng)
@@ -301,7 +167,7 @@ test "lost sectors are named and left as they were read, and the rest are repair
 
 test "a page of zero bits, as a dead chip returns, is unrecoverable" {
   codec = Codec.new(usual_chip())
-  var flash = Stored { page: List.filled(2048, u8(0)), spare: List.filled(64, u8(0)) }
+  var flash = Stored.filled(codec.geometry, 0)
   expect flash.repair(codec) == :unrecoverable([0, 1, 2, 3])
 }
 
@@ -340,15 +206,15 @@ test "a buffer of the wrong size isn't repaired" {
 // Pages outlive the code that wrote them. A separate program worked these bytes out.
 test "the stored format stays the same" {
   codec = Codec.new(chip(512, 512, 16, [5]))
-  var spare = List.filled(16, u8(0))
-  codec.encode(List.filled_by(512, i => u8(i % 251)), edit spare)
+  var spare = zeros(16)
+  codec.encode(counting(512), edit spare)
   expect encoding.hex(spare) == "150b1b322000cdcca587b1b7455ea5e7"
 }
 
 fn spare_for(sector_size: Size, spare_size: Size) -> Text {
-  var spare = List.filled(spare_size, u8(0))
+  var spare = zeros(spare_size)
   codec = Codec.new(chip(sector_size, sector_size, spare_size))
-  codec.encode(List.filled_by(sector_size, i => u8(i % 251)), edit spare)
+  codec.encode(counting(sector_size), edit spare)
   encoding.hex(spare)
 }
 
@@ -378,7 +244,7 @@ test "the largest sectors are repaired, in the largest fields" {
   (size, spare_size) = each((4096, 300), (8192, 40), (16_384, 40), (32_768, 40), (131_031, 40))
   codec = Codec.new(chip(size, size, spare_size))
   var rng = random.new(size)
-  original = stored_with(codec, :noise, edit rng)
+  original = Stored.draw(codec, :noise, edit rng)
   expect_repaired(codec, original, [Int(codec.strength)], edit rng)
 }
 
@@ -387,7 +253,7 @@ test "several threads can use one codec at once" {
   simulate(only: [], () => {
     results = cores.map([1, 2, 3], count => {
       var rng = random.new(count)
-      original = stored_with(codec, :noise, edit rng)
+      original = Stored.draw(codec, :noise, edit rng)
       var flash = copy original
       flash.damage(codec, [0, count], edit rng)
       flash.repair(codec) is :corrected(flips) and flips.total == count and flash == original
@@ -412,7 +278,7 @@ test "both kinds of arithmetic give the same answers, even beyond the strength" 
   trace(geometry)
   (fast, portable) = (Codec.new(geometry), Codec.new(geometry, :portable))
   for contents in Contents.all {
-    var flash = stored_with(portable, contents, edit rng), spare = copy flash.spare
+    var flash = Stored.draw(portable, contents, edit rng), spare = copy flash.spare
     for offset, edit byte in spare {
       if not geometry.reserved.has(offset) { byte = u8(rng.below(256)) }
     }
@@ -438,7 +304,7 @@ test "both kinds of arithmetic make the same of weak codes' flips and noise" {
 
   var rng = random.new(fast.strength)
   for _ in 0..40 {
-    var flash = stored_with(portable, :noise, edit rng)
+    var flash = Stored.draw(portable, :noise, edit rng)
     flash.damage(fast, List.filled_by(20, _ => rng.below(fast.strength + 3)), edit rng)
     var expected = copy flash
     expect flash.repair(fast) == expected.repair(portable)
@@ -453,7 +319,7 @@ test "the strongest codes on each side of the vector code's limits are repaired"
   expect (codec.engine is :vector(_)) == is_vector
 
   var rng = random.new(spare_size)
-  original = stored_with(codec, :noise, edit rng)
+  original = Stored.draw(codec, :noise, edit rng)
   for count in [0, 4, 5, Int(codec.strength)] {
     expect_repaired(codec, original, [count], edit rng)
   }
@@ -483,7 +349,7 @@ test "one pass settles a page that has no flips" (seed: Int) {
   codec = Codec.new(draw_geometry(:medium, edit rng))
   :vector(code) = codec.engine else return
   for contents in Contents.all {
-    var flash = stored_with(codec, contents, edit rng)
+    var flash = Stored.draw(codec, contents, edit rng)
     scan =
       codec.layout.edit_free_bytes(edit flash.spare, (edit stream) => code.scan(flash.page, stream))
     expect not scan.has_flips()
@@ -525,7 +391,7 @@ test "a tag and the strongest check bits that fit are laid out as documented" (s
   var rng = random.new(seed)
   geometry = draw_tagged_geometry(:small, edit rng)
   codec = Codec.new(geometry)
-  (page, tag) = (rng.bytes(geometry.page_size), any_tag(geometry.tag_size, edit rng))
+  (page, tag) = (rng.bytes(geometry.page_size), draw_tag(geometry.tag_size, edit rng))
   var spare = rng.bytes(geometry.spare_size)
 
   (sector_bits, tag_bits) = (8 * geometry.sector_size, 8 * tag.size)
@@ -546,20 +412,12 @@ test "a tag and the strongest check bits that fit are laid out as documented" (s
 
 test "the stored format of a tag stays the same" {
   codec = each_codec(chip(512, 512, 16, [5], tag_size: 6))
-  var flash = Stored { page: List.filled_by(512, i => u8(i % 251)), spare: List.filled(16, u8(0)) }
+  var flash = Stored { page: counting(512), spare: zeros(16) }
   codec.encode_with_tag(flash.page, [1, 2, 3, 4, 5, 6], edit flash.spare)
   expect codec.strength == 3
   expect encoding.hex(flash.spare) == "010203040500066ec2ba85337c4bf0ff"
   expect_read(codec, flash, :clean, :written([1, 2, 3, 4, 5, 6]), flash)
   expect flash.tag_alone(codec) == (:clean([1, 2, 3, 4, 5, 6]), flash.spare)
-}
-
-// Tries both of the calls that read a whole page.
-fn expect_read(codec: Codec, as_read: Stored, whole: Outcome, tag: Tag, as_left: Stored) {
-  var flash = copy as_read, again = copy as_read
-  expect flash.repair_with_tag(codec) == TaggedRead { outcome: whole, tag }
-  expect again.repair(codec) == whole
-  expect flash == as_left and again == as_left
 }
 
 test "a tag that's missing, the wrong size or blank isn't written" {
@@ -575,7 +433,7 @@ test "a tag that's missing, the wrong size or blank isn't written" {
     }
   }
 
-  expect codec.encode_with_tag(page, List.filled(8, u8(0xff)), edit spare) fails BlankTag {}
+  expect codec.encode_with_tag(page, ones(8), edit spare) fails BlankTag {}
   expect codec.encode_with_tag("abc", "12345678", edit spare) fails WrongSize { buffer: :page, .. }
   expect spare == List.filled(64, u8(7))
 }
@@ -594,7 +452,7 @@ test "flips within the strength are undone and counted, in the tag too" (seed: I
   codec = Codec.new(draw_tagged_geometry(:mixed, edit rng))
   count = sectors_in(codec) + 1
   for contents in Contents.all {
-    original = stored_with(codec, contents, edit rng)
+    original = Stored.draw(codec, contents, edit rng)
     mixed = List.filled_by(count, _ => rng.below(codec.strength + 1))
     expect_repaired(codec, original, mixed, edit rng)
     expect_repaired(codec, original, List.filled(count - 1, 0) + [mixed[0]], edit rng)
@@ -603,28 +461,10 @@ test "flips within the strength are undone and counted, in the tag too" (seed: I
   }
 }
 
-const usual_tag: List<u8> = [1, 2, 3, 4, 5, 6, 7, 8]
-
-fn written_with(codec: Codec, take page: List<u8>, tag: [u8]) -> Stored {
-  var spare = List.filled(codec.geometry.spare_size, u8(0xff))
-  codec.encode_with_tag(page, tag, edit spare)
-  Stored { page, spare }
-}
-
-fn counting_page(codec: Codec, tag: [u8]) -> Stored {
-  written_with(codec, List.filled_by(codec.geometry.page_size, i => u8(i % 251)), tag)
-}
-
-fn usual_page(codec: Codec) -> Stored { counting_page(codec, usual_tag) }
-
-fn flips_of(total: Size, in_worst_sector: Size, should_rewrite: Bool) -> Flips {
-  Flips { total, in_worst_sector, should_rewrite }
-}
-
 test "a tag's flips count toward the advice, even in a byte that it shares with a sector" {
   (shared_flips, in_tag, should_rewrite) = each((0b11_1000, 6, true), (0b01_1000, 5, false))
   codec = usual_tagged_codec()
-  original = usual_page(codec)
+  original = Stored.written(codec, counting(2048), usual_tag)
   var flash = copy original
   flash.spare[2] ^= 0b1111
   flash.spare[55] ^= u8(shared_flips)
@@ -641,7 +481,7 @@ test "a tag's flips count toward the advice, even in a byte that it shares with 
 
 test "a lost tag is left as it was read, and the sectors are still repaired" {
   codec = usual_tagged_codec()
-  var as_left = usual_page(codec), lost = List<Size>()
+  var as_left = Stored.written(codec, counting(2048), usual_tag), lost = List<Size>()
   as_left.spare[2] ^= 0xff
   if each(false, true) {
     as_left.page[1024] ^= 0xff
@@ -656,7 +496,7 @@ test "a lost tag is left as it was read, and the sectors are still repaired" {
 
 test "a page with a lost sector still gives its tag" {
   codec = usual_tagged_codec()
-  var as_left = usual_page(codec)
+  var as_left = Stored.written(codec, counting(2048), usual_tag)
   as_left.page[1024] ^= 0xff
   var flash = copy as_left
   flash.spare[9] ^= 1
@@ -666,17 +506,17 @@ test "a page with a lost sector still gives its tag" {
 
 test "an erased page has a blank tag, despite stray bits" {
   codec = usual_tagged_codec()
-  ones = Stored { page: List.filled(2048, u8(0xff)), spare: List.filled(64, u8(0xff)) }
-  var flash = copy ones
+  erased = Stored.filled(codec.geometry, 0xff)
+  var flash = copy erased
   (flash.page[0], flash.spare[2]) = (0xfe, 0x80)
-  expect_read(codec, flash, :erased(flips_of(8, 7, true)), :blank, ones)
-  expect flash.tag_alone(codec) == (:blank(flips_of(7, 7, true)), ones.spare)
+  expect_read(codec, flash, :erased(flips_of(8, 7, true)), :blank, erased)
+  expect flash.tag_alone(codec) == (:blank(flips_of(7, 7, true)), erased.spare)
 }
 
 test "a page of 0xFF with a tag isn't erased, even if a flip makes the tag look blank" {
   codec = usual_tagged_codec()
   tag: List<u8> = [0xfe, 0xff, 0xff, 0xff, 0xff, 0xff, 0xff, 0xff]
-  original = written_with(codec, List.filled(2048, u8(0xff)), tag)
+  original = Stored.written(codec, ones(2048), tag)
   expect_read(codec, original, :clean, :written(tag), original)
   expect original.tag_alone(codec) == (:clean(tag), original.spare)
 
@@ -688,7 +528,7 @@ test "a page of 0xFF with a tag isn't erased, even if a flip makes the tag look 
 
 test "good data under a blank tag is clean or corrected" {
   codec = usual_tagged_codec()
-  var original = usual_page(codec)
+  var original = Stored.written(codec, counting(2048), usual_tag)
   original.spare[2..10].fill(0xff)
   original.spare[55] |= 0xf0
   original.spare[56..].fill(0xff)
@@ -701,7 +541,7 @@ test "good data under a blank tag is clean or corrected" {
 
 test "a read for the tag is refused for the wrong size, or if the geometry has none" {
   codec = usual_tagged_codec()
-  var flash = usual_page(codec)
+  var flash = Stored.written(codec, counting(2048), usual_tag)
   untagged = Codec.new(usual_chip())
   expect flash.repair_with_tag(untagged) fails NoTag {}
   expect flash.tag_alone(untagged) fails NoTag {}
@@ -711,14 +551,6 @@ test "a read for the tag is refused for the wrong size, or if the geometry has n
   expect flash.tag_alone(codec) fails WrongSize { buffer: :spare, actual: 63, .. }
 }
 
-fn tag_in(alone: TagOutcome) -> Tag {
-  match alone {
-    :clean(bytes) | :corrected(bytes, _) => :written(bytes)
-    :blank(_) => :blank
-    :unrecoverable => :lost
-  }
-}
-
 // The tag's own damage goes past the strength too, where a weak code often takes it for another.
 test "however damaged the sectors are, both reads make the same of the tag" (seed: Int) {
   var rng = random.new(seed)
@@ -726,7 +558,7 @@ test "however damaged the sectors are, both reads make the same of the tag" (see
   (codec, portable) = (Codec.new(geometry), Codec.new(geometry, :portable))
   count = sectors_in(codec)
   for contents in Contents.all {
-    var flash = stored_with(codec, contents, edit rng)
+    var flash = Stored.draw(codec, contents, edit rng)
     flash.damage(codec, List.filled(count, 0) + [rng.below(codec.strength + 4)], edit rng)
     (alone, repaired_spare) = flash.tag_alone(codec)
 
@@ -751,7 +583,7 @@ test "real chips' tags are repaired at every count of flips" {
   codec = Codec.new(chip(page_size, sector_size, spare_size, [0, 1], tag_size))
   var rng = random.new(tag_size)
   for contents in [Contents.noise, :never_written] {
-    original = stored_with(codec, contents, edit rng)
+    original = Stored.draw(codec, contents, edit rng)
     for count in 0..=codec.strength {
       counts = List.filled(sectors_in(codec) - 1, 0) + [codec.strength - count, count]
       expect_repaired(codec, original, counts, edit rng)
@@ -767,7 +599,7 @@ test "the largest tag is repaired, in the largest field" {
 
   var rng = random.new(1)
   tag = rng.bytes(size)
-  original = written_with(codec, rng.bytes(size), tag)
+  original = Stored.written(codec, rng.bytes(size), tag)
   var flash = copy original
   for at in [0, 1, size / 2, size - 1, size + 20, size + 21, size + 38, size + 39] {
     flash.spare[at] ^= 0x80
@@ -780,21 +612,9 @@ test "the largest tag is repaired, in the largest field" {
 
 // The next tests are of moves.
 
-const next_tag: List<u8> = [0x11, 0x12, 0x13, 0x14, 0x15, 0x16, 0x17, 0x18]
-
-fn Stored.prepare_move(edit self, codec: Codec, new_tag: [u8]) -> TaggedRead {
-  codec.prepare_move(edit @page, edit @spare, new_tag)
-}
-
-// Every kind of read finds this tag and this outcome, and nothing to repair.
-fn expect_moved(codec: Codec, flash: Stored, whole: Outcome, tag: [u8]) {
-  expect_read(codec, flash, whole, :written(tag), flash)
-  expect flash.tag_alone(codec) == (:clean(tag), flash.spare)
-}
-
 test "a move gives the old tag, and stores the new one" {
   codec = each_codec(chip(512, 512, 16, [5], tag_size: 6))
-  page = List.filled_by(512, i => u8(i % 251))
+  page = counting(512)
   spare = encoding.from_hex("010203040500066ec2ba85337c4bf0ff") else panic("that isn't hex")
   var flash = Stored { page, spare }
   found = flash.prepare_move(codec, [0x0a, 0x0b, 0x0c, 0x0d, 0x0e, 0x0f])
@@ -805,7 +625,7 @@ test "a move gives the old tag, and stores the new one" {
 
 test "a move undoes flips, sets the bits that are left over, and keeps the reserved bytes" {
   codec = usual_tagged_codec()
-  original = usual_page(codec)
+  original = Stored.written(codec, counting(2048), usual_tag)
   var flash = copy original
   flash.page[600] ^= 0b11
   flash.spare[55] ^= 0b11_1000
@@ -816,12 +636,12 @@ test "a move undoes flips, sets the bits that are left over, and keeps the reser
   expect found
     == TaggedRead { outcome: :corrected(flips_of(5, 2, false)), tag: :written(usual_tag) }
   expect flash.page == original.page and flash.spare[1] == 0x5a and flash.spare[63] == 0xff
-  expect_moved(codec, flash, :clean, next_tag)
+  expect_no_flips(codec, flash, :clean, next_tag)
 }
 
 test "a move can keep the same tag" {
   codec = usual_tagged_codec()
-  original = usual_page(codec)
+  original = Stored.written(codec, counting(2048), usual_tag)
   var flash = copy original
   flash.page[0] ^= 0b11_1111
 
@@ -832,7 +652,7 @@ test "a move can keep the same tag" {
 
 test "a move replaces a lost tag" {
   codec = usual_tagged_codec()
-  original = usual_page(codec)
+  original = Stored.written(codec, counting(2048), usual_tag)
   var flash = copy original
   flash.spare[2] ^= 0xff
   flash.page[0] ^= 1
@@ -840,24 +660,25 @@ test "a move replaces a lost tag" {
   expect flash.prepare_move(codec, next_tag)
     == TaggedRead { outcome: :unrecoverable([]), tag: :lost }
   expect flash.page == original.page
-  expect_moved(codec, flash, :clean, next_tag)
+  expect_no_flips(codec, flash, :clean, next_tag)
 }
 
 test "a move makes an erased page a page of 0xFF with a tag" {
   codec = usual_tagged_codec()
-  ones = Stored { page: List.filled(2048, u8(0xff)), spare: List.filled(64, u8(0xff)) }
-  var flash = copy ones
+  erased = Stored.filled(codec.geometry, 0xff)
+  var flash = copy erased
   flash.page[0] = 0xfe
 
   found = flash.prepare_move(codec, next_tag)
   expect found == TaggedRead { outcome: :erased(flips_of(1, 1, false)), tag: :blank }
-  expect flash.page == ones.page
-  expect_moved(codec, flash, :clean, next_tag)
+  expect flash.page == erased.page
+  expect_no_flips(codec, flash, :clean, next_tag)
 }
 
 test "a lost sector is still lost after a move, and the page has its new tag" {
   codec = usual_tagged_codec()
-  var flash = usual_page(codec), expected = written_with(codec, flash.page, next_tag)
+  var flash = Stored.written(codec, counting(2048), usual_tag)
+  var expected = Stored.written(codec, flash.page, next_tag)
 
   // Sector 3's last check bits share spare byte 55 with the tag's.
   flash.page[1536] ^= 0xff
@@ -874,15 +695,15 @@ test "a lost sector is still lost after a move, and the page has its new tag" {
   flash.spare[2] ^= tag_flips
   expect flash.prepare_move(codec, next_tag) == TaggedRead { outcome: :unrecoverable([3]), tag }
   expect flash == expected
-  expect_moved(codec, flash, :unrecoverable([3]), next_tag)
+  expect_no_flips(codec, flash, :unrecoverable([3]), next_tag)
 }
 
 test "a move that's refused gives the first reason, and leaves even a flipped bit" {
   codec = usual_tagged_codec()
-  var as_read = usual_page(codec)
+  var as_read = Stored.written(codec, counting(2048), usual_tag)
   as_read.page[0] ^= 1
   var flash = copy as_read
-  blank = List.filled(8, u8(0xff))
+  blank = ones(8)
 
   for short in [next_tag[..7], blank[..7]] {
     expect flash.prepare_move(codec, short) fails WrongSize { buffer: :tag, expected: 8, actual: 7 }
@@ -928,29 +749,26 @@ fn Stored.read_and_write(edit self, codec: Codec, new_tag: [u8]) -> TaggedRead {
   found
 }
 
-fn lost_sectors(whole: Outcome) -> List<Size> {
-  if whole is :unrecoverable(sectors) { sectors } else { [] }
-}
-
 // The damage goes past the strength too, where a weak code often takes a sector for another.
 test "whatever is read, a move does what a read and a write would, and hides no loss" (seed: Int) {
   var rng = random.new(seed)
   geometry = draw_tagged_geometry(:mixed, edit rng)
   codec = Codec.new(geometry, Arithmetic.all[rng.below(2)])
   for contents in Contents.all {
-    var flash = stored_with(codec, contents, edit rng)
+    var flash = Stored.draw(codec, contents, edit rng)
     most = [0, Int(codec.strength), codec.strength + 3][rng.below(3)]
     flash.damage(codec, List.filled_by(sectors_in(codec) + 1, _ => rng.below(most + 1)), edit rng)
     if rng.chance(0.2) { flash.spare = rng.bytes(geometry.spare_size) }
 
     var expected = copy flash
-    new_tag = any_tag(geometry.tag_size, edit rng)
+    new_tag = draw_tag(geometry.tag_size, edit rng)
     found = flash.prepare_move(codec, new_tag)
     expect found == expected.read_and_write(codec, new_tag)
     expect flash == expected
 
     lost = lost_sectors(found.outcome)
-    expect_moved(codec, flash, if lost.is_empty() { :clean } else { :unrecoverable(lost) }, new_tag)
+    later: Outcome = if lost.is_empty() { :clean } else { :unrecoverable(lost) }
+    expect_no_flips(codec, flash, later, new_tag)
   }
 }
 
@@ -959,17 +777,11 @@ test "whatever is read, a move does what a read and a write would, and hides no 
 // Its tag of zeros has check bits of zeros, so only the 53 left-over bits show that it was written.
 fn zero_tag_chip() -> Geometry { chip(2048, 512, 64, [0, 1, 2, 3], tag_size: 3) }
 
-fn zeros(size: Size) -> List<u8> { List.filled(size, u8(0)) }
-
-fn all_zeros(codec: Codec) -> Stored {
-  Stored { page: zeros(codec.geometry.page_size), spare: zeros(codec.geometry.spare_size) }
-}
-
 test "a dead spare area's tag is lost, whatever its reserved bytes are" {
   codec = each_codec(zero_tag_chip())
   expect codec.strength == 7 and left_over_bits(codec).size == 53
 
-  var flash = all_zeros(codec)
+  var flash = Stored.filled(codec.geometry, 0)
   flash.spare[..4].fill(each(0, 0xff))
   expect flash.tag_alone(codec) == (:unrecoverable, flash.spare)
   expect_read(codec, flash, :unrecoverable([0, 1, 2, 3]), :lost, flash)
@@ -984,12 +796,12 @@ test "a dead spare area's tag is lost with strong codes and weak ones" {
   reserved: List<Size> = List.filled_by(reserved_count, offset => offset)
   codec = each_codec(chip(page_size, sector_size, spare_size, reserved, tag_size))
   expect codec.strength == strength and left_over_bits(codec).size == left_over
-  expect all_zeros(codec).tag_alone(codec) == (:unrecoverable, zeros(spare_size))
+  expect Stored.filled(codec.geometry, 0).tag_alone(codec) == (:unrecoverable, zeros(spare_size))
 }
 
 test "a tag of zeros is read back, even with every left-over bit cleared" {
   codec = each_codec(zero_tag_chip())
-  var flash = counting_page(codec, zeros(3))
+  var flash = Stored.written(codec, counting(2048), zeros(3))
   expect encoding.hex(flash.spare)
     == "ffffffff000000662182c87538e5a6c65a8f6e5b9859ab89a40f58a946fa20c1"
       + "488489e396f5f1fc431735dc51705f37fc1bc1c60e00000000f8ffffffffffff"
@@ -1001,18 +813,18 @@ test "a tag of zeros is read back, even with every left-over bit cleared" {
 
 test "a move loses a dead spare area's tag, and gives it the new one" {
   codec = each_codec(zero_tag_chip())
-  var flash = all_zeros(codec)
+  var flash = Stored.filled(codec.geometry, 0)
   lost: Outcome = :unrecoverable([0, 1, 2, 3])
   expect flash.prepare_move(codec, zeros(3)) == TaggedRead { outcome: lost, tag: :lost }
-  expect flash.page == zeros(2048) and flash.spare == zeros(57) + [0xf8] + List.filled(6, u8(0xff))
-  expect_moved(codec, flash, lost, zeros(3))
+  expect flash.page == zeros(2048) and flash.spare == zeros(57) + [0xf8] + ones(6)
+  expect_no_flips(codec, flash, lost, zeros(3))
 }
 
 test "zeros are dead with one more left-over bit than the strength" {
   codec = each_codec(chip(6, 6, 7, tag_size: 2))
   expect codec.strength == 3 and left_over_bits(codec).size == 4
 
-  var flash = all_zeros(codec)
+  var flash = Stored.filled(codec.geometry, 0)
   expect flash.tag_alone(codec) == (:unrecoverable, zeros(7))
   expect flash.repair_with_tag(codec).tag == :lost
 }
@@ -1021,7 +833,7 @@ test "zeros aren't dead with only as many left-over bits as the strength" {
   codec = each_codec(chip(4, 2, 8, tag_size: 2))
   expect codec.strength == 3 and left_over_bits(codec).size == 3
 
-  flash = all_zeros(codec)
+  flash = Stored.filled(codec.geometry, 0)
   expect flash.tag_alone(codec) == (:clean(zeros(2)), flash.spare)
   expect_read(codec, flash, :clean, :written(zeros(2)), flash)
 }
@@ -1030,13 +842,13 @@ test "a dead spare area's tag is lost even if no sector is" {
   codec = each_codec(chip(3, 3, 14, tag_size: 3))
   expect codec.strength == 7 and left_over_bits(codec).size == 10
 
-  flash = all_zeros(codec)
+  flash = Stored.filled(codec.geometry, 0)
   expect_read(codec, flash, :unrecoverable([]), :lost, flash)
 }
 
 test "a spare area with a single stray one isn't dead" {
   codec = each_codec(zero_tag_chip())
-  var flash = all_zeros(codec)
+  var flash = Stored.filled(codec.geometry, 0)
   flash.spare[63] = 0x80
   expect flash.tag_alone(codec) == (:clean(zeros(3)), flash.spare)
 }
@@ -1056,13 +868,6 @@ fn draw_codec_for_zeros(edit rng: random.Rng) -> Codec {
   reserved: List<Size> = List.filled_by(reserved_count, _ => Size(rng.below(spare_size)))
   geometry = chip(sector_count * sector_size, sector_size, spare_size, reserved, tag_size)
   Codec.new(geometry, arithmetic)
-}
-
-fn Stored.set_spare_bits(edit self, bits: [Int], is_one: Bool) {
-  as_read = plain.bits_of(@spare)
-  for bit in bits {
-    if as_read[bit] != is_one { flip_bit(edit @spare, bit) }
-  }
 }
 
 // Compares every call with what it makes of the same bytes, once their left-over bits are ones.
@@ -1091,7 +896,7 @@ fn expect_only_dead_is_lost(codec: Codec, as_read: Stored, edit rng: random.Rng)
   expect_read(codec, as_read, expected.outcome, expected.tag, as_left)
 
   var moved = copy as_read
-  new_tag = any_tag(codec.geometry.tag_size, edit rng)
+  new_tag = draw_tag(codec.geometry.tag_size, edit rng)
   _ = intact.prepare_move(codec, new_tag)
   expect moved.prepare_move(codec, new_tag) == expected and moved == intact
 }
@@ -1101,7 +906,7 @@ test "left-over bits only affect a read or a move by losing a dead spare area's 
   codec = draw_codec_for_zeros(edit rng)
   free = free_bits(codec.geometry)
   for contents in Contents.all {
-    var flash = stored_with(codec, contents, edit rng)
+    var flash = Stored.draw(codec, contents, edit rng)
     flash.set_spare_bits(left_over_bits(codec), false)
     expect_only_dead_is_lost(codec, flash, edit rng)
 
@@ -1118,7 +923,7 @@ test "a tag that's written or moved survives the loss of as many ones as the str
   var rng = random.new(seed)
   codec = draw_codec_for_zeros(edit rng)
   tag = zeros(codec.geometry.tag_size)
-  var written = all_zeros(codec), moved = all_zeros(codec)
+  var written = Stored.filled(codec.geometry, 0), moved = Stored.filled(codec.geometry, 0)
   codec.encode_with_tag(written.page, tag, edit written.spare)
   _ = moved.prepare_move(codec, tag)
 
@@ -1126,9 +931,9 @@ test "a tag that's written or moved survives the loss of as many ones as the str
     bits = plain.bits_of(original.spare)
     expect left_over_bits(codec).all(bit => bits[bit])
 
-    var flash = copy original, ones = free_bits(codec.geometry).filter(bit => bits[bit])
-    rng.shuffle(edit ones)
-    flash.set_spare_bits(ones.first_items(codec.strength), false)
+    var flash = copy original, set_bits = free_bits(codec.geometry).filter(bit => bits[bit])
+    rng.shuffle(edit set_bits)
+    flash.set_spare_bits(set_bits.first_items(codec.strength), false)
     expect tag_in(flash.tag_alone(codec).0) == :written(tag)
     expect flash.repair_with_tag(codec).tag == :written(tag)
   }
@@ -1137,7 +942,7 @@ test "a tag that's written or moved survives the loss of as many ones as the str
 test "zeros can pass for a strong code's tag, if too few bits are left over" {
   codec = each_codec(chip(4096, 1024, 224, [0, 1], tag_size: 1))
   expect codec.strength == 29 and left_over_bits(codec).size == 25
-  expect all_zeros(codec).tag_alone(codec).0 == :clean([0])
+  expect Stored.filled(codec.geometry, 0).tag_alone(codec).0 == :clean([0])
 }
 
 // The rest of these tests are of wrong answers that no read can tell from right ones, which the
@@ -1145,7 +950,7 @@ test "zeros can pass for a strong code's tag, if too few bits are left over" {
 
 test "a move with a weak code can make a wrong repair permanent" {
   codec = each_codec(chip(512, 512, 16, [0, 1], tag_size: 8))
-  original = counting_page(codec, usual_tag)
+  original = Stored.written(codec, counting(512), usual_tag)
   var flash = copy original
   flash.page[0] ^= 0b10_0101
 
@@ -1153,12 +958,12 @@ test "a move with a weak code can make a wrong repair permanent" {
   expect found == TaggedRead { outcome: :corrected(flips_of(2, 2, true)), tag: :written(usual_tag) }
   wrong = List.filled_by(512, at => at).filter(at => flash.page[at] != original.page[at])
   expect wrong == [0, 282, 359]
-  expect_moved(codec, flash, :clean, usual_tag)
+  expect_no_flips(codec, flash, :clean, usual_tag)
 }
 
 test "a weak tag with one flip too many can pass for another" {
   codec = each_codec(chip(512, 512, 16, [0, 1], tag_size: 4))
-  var flash = counting_page(codec, [0xd2, 0x04, 0x00, 0x00])
+  var flash = Stored.written(codec, counting(512), [0xd2, 0x04, 0x00, 0x00])
   flash.spare[2] ^= 0b101_0111
   expect flash.tag_alone(codec).0 == :corrected([0x85, 0x04, 0x02, 0x40], flips_of(4, 4, true))
 }
@@ -1167,7 +972,7 @@ test "a page whose write never reached a sector reads as clean, with its tag" {
   codec = usual_tagged_codec()
   expect codec.check_bits == 91
 
-  var flash = usual_page(codec)
+  var flash = Stored.written(codec, counting(2048), usual_tag)
   flash.page[512..1024].fill(0xff)
   flash.set_spare_bits(free_bits(codec.geometry)[64 + 91..][..91], true)
   expect_read(codec, flash, :clean, :written(usual_tag), flash)
