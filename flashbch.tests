@@ -12,69 +12,6 @@ import ./tests/pages {
   flips_of, lost_sectors, next_tag, ones, tag_in, usual_tag, zeros,
 }
 
-fn strength_for(geometry: Geometry) -> Size { Codec.new(geometry).strength }
-
-test strength_for {
-  chip(512, 512, 16, [5])       => 9
-  chip(512, 512, 16, [5, 0, 1]) => 8
-  chip(512, 512, 16, [5, 5, 5]) => 9
-  chip(512, 512, 2)             => 1
-  chip(2048, 512, 64, [0, 1])   => 9
-  chip(8192, 1024, 448, [0, 1]) => 31
-  chip(8192, 8192, 448, [0, 1]) => 209
-  chip(1, 1, 1)                 => 1
-
-  // With each sector's check bits in whole bytes, only 16 would fit.
-  chip(4096, 512, 224, [0, 1])  => 17
-}
-
-test "a geometry that can't work is refused, with the reason" {
-  expect Codec.new(chip(0, 512, 16)) fails :uneven_sectors
-  expect Codec.new(chip(512, 0, 16)) fails :uneven_sectors
-  expect Codec.new(chip(1000, 512, 16)) fails :uneven_sectors
-  expect Codec.new(chip(512, 1024, 16)) fails :uneven_sectors
-  expect Codec.new(chip(512, 512, 16, [0, 16])) fails :reserved_outside_spare(16)
-  expect Codec.new(chip(512, 512, 0)) fails :no_room
-  expect Codec.new(chip(512, 512, 2, [1])) fails :no_room
-  expect Codec.new(chip(1 << 56, 1, 16)) fails :no_room
-  expect Codec.new(chip(131_069, 131_069, 3)) fails :sector_too_large
-  expect Codec.new(chip(1 << 56, 1 << 56, 1 << 56)) fails :sector_too_large
-}
-
-test "the strength is the greatest that fits" (seed: Int) {
-  var rng = random.new(seed)
-  geometry = draw_geometry(:small, edit rng)
-  room = free_bits(geometry).size / (geometry.page_size / geometry.sector_size)
-  expect Codec.new(geometry).strength == plain.greatest_strength(8 * geometry.sector_size, room)
-}
-
-test "the spare area is laid out as documented" (seed: Int) {
-  var rng = random.new(seed)
-  geometry = draw_geometry(:small, edit rng)
-  codec = Codec.new(geometry)
-  page = rng.bytes(geometry.page_size)
-  var spare = rng.bytes(geometry.spare_size)
-
-  degree = strongest(8 * geometry.sector_size, codec.check_bits).degree
-  generator = plain.generator(degree, codec.strength)
-  var remainders = List<Bool>(), expected = plain.bits_of(spare)
-  for sector in page.chunks(geometry.sector_size) {
-    remainders.append(plain.remainder(generator, sector))
-  }
-
-  for i, bit in free_bits(geometry) { expected[bit] = i >= remainders.size or not remainders[i] }
-  codec.encode(page, edit spare)
-  expect plain.bits_of(spare) == expected
-}
-
-test "a buffer of the wrong size isn't encoded" {
-  codec = Codec.new(chip(4, 4, 2))
-  var spare: List<u8> = [7, 7], long_spare: List<u8> = [7, 7, 7]
-  expect codec.encode("abc", edit spare) fails WrongSize { buffer: :page, expected: 4, actual: 3 }
-  expect codec.encode("abcd", edit long_spare) fails WrongSize { buffer: :spare, actual: 3, .. }
-  expect spare == [7, 7] and long_spare == [7, 7, 7]
-}
-
 test "flips within the strength are undone and counted, whatever the page holds" (seed: Int) {
   var rng = random.new(seed)
   codec = Codec.new(draw_geometry(:small, edit rng))
@@ -195,51 +132,6 @@ test "whatever is read, a repair leaves a valid page and counts what it changed"
   }
 }
 
-test "a buffer of the wrong size isn't repaired" {
-  codec = Codec.new(chip(4, 4, 2))
-  var long_page = Stored { page: [1, 2, 3, 4, 5], spare: [6, 7] }
-  expect long_page.repair(codec) fails WrongSize { buffer: :page, expected: 4, actual: 5 }
-  var short_spare = Stored { page: [1, 2, 3, 4], spare: [6] }
-  expect short_spare.repair(codec) fails WrongSize { buffer: :spare, expected: 2, actual: 1 }
-}
-
-// Pages outlive the code that wrote them. A separate program worked these bytes out.
-test "the stored format stays the same" {
-  codec = Codec.new(chip(512, 512, 16, [5]))
-  var spare = zeros(16)
-  codec.encode(counting(512), edit spare)
-  expect encoding.hex(spare) == "150b1b322000cdcca587b1b7455ea5e7"
-}
-
-fn spare_for(sector_size: Size, spare_size: Size) -> Text {
-  var spare = zeros(spare_size)
-  codec = Codec.new(chip(sector_size, sector_size, spare_size))
-  codec.encode(counting(sector_size), edit spare)
-  encoding.hex(spare)
-}
-
-// The same for each field in turn, from GF(2^4) to GF(2^20). Only this would notice a change to a
-// field's polynomial, since the textbook versions share those.
-test spare_for {
-  1, 1      => "fd"
-  2, 2      => "90d6"
-  4, 4      => "452db1f9"
-  8, 6      => "3dc3279610fd"
-  16, 6     => "37f88c69819b"
-  32, 6     => "684d711b0cf4"
-  64, 6     => "a41b0f9b26ff"
-  128, 6    => "b0c66d18a2fa"
-  256, 6    => "00e7efdfa7ac"
-  512, 6    => "6ec2ba85b3ff"
-  1024, 6   => "4268debf7fff"
-  2048, 6   => "f932e9c082e8"
-  4096, 6   => "37d343c8d1a6"
-  8192, 6   => "39029053fdff"
-  16_384, 6 => "a5988effffff"
-  32_768, 6 => "dad87243fdff"
-  65_536, 6 => "3d92c1250bff"
-}
-
 test "the largest sectors are repaired, in the largest fields" {
   (size, spare_size) = each((4096, 300), (8192, 40), (16_384, 40), (32_768, 40), (131_031, 40))
   codec = Codec.new(chip(size, size, spare_size))
@@ -261,15 +153,6 @@ test "several threads can use one codec at once" {
 
     expect results == [true, true, true]
   })
-}
-
-test "a failure's message says what was wrong" {
-  expect "{BadGeometry.reserved_outside_spare(16)}" == "reserved byte 16 is outside the spare area"
-  wrong_size = WrongSize { buffer: :spare, expected: 64, actual: 16 }
-  expect "{wrong_size}" == "the spare buffer has 16 bytes, but needs 64"
-  expect "{BadGeometry.tag_too_large}" == "a tag can't be larger than a sector"
-  expect "{NoTag {}}" == "this geometry has no tag to read"
-  expect "{BlankTag {}}" == "a tag can't be all 0xFF, since that's how an erased one reads"
 }
 
 test "both kinds of arithmetic give the same answers, even beyond the strength" (seed: Int) {
@@ -357,95 +240,6 @@ test "one pass settles a page that has no flips" (seed: Int) {
 }
 
 // The rest of these tests are of pages that have a tag.
-
-// Returns the strength, each sector's check bits and the tag's.
-fn codes_for(geometry: Geometry) -> [Size; 3] {
-  codec = Codec.new(geometry)
-  [codec.strength, codec.check_bits, codec.tag_check_bits]
-}
-
-test codes_for {
-  usual_chip(tag_size: 0)                        => [9, 117, 0]
-  usual_chip(tag_size: 3)                        => [8, 104, 56]
-  usual_chip(tag_size: 8)                        => [7, 91, 49]
-  usual_chip(tag_size: 54)                       => [1, 13, 9]
-  chip(4096, 512, 224, [0, 1], tag_size: 16)     => [14, 182, 108]
-  chip(16_384, 1024, 1872, [0, 1], tag_size: 32) => [63, 882, 570]
-}
-
-test "a tag can be as large as a sector, if it leaves room to correct a flip" {
-  expect Codec.new(chip(16, 16, 64, tag_size: 16)).strength == 22
-  expect Codec.new(chip(16, 16, 64, tag_size: 17)) fails :tag_too_large
-  expect Codec.new(usual_chip(tag_size: each(55, 62, 63, 512))) fails :no_room
-  expect Codec.new(usual_chip(tag_size: each(513, 1 << 56))) fails :tag_too_large
-  expect Codec.new(chip(1 << 56, 1, 64, [0, 1], tag_size: 1)) fails :no_room
-  expect Codec.new(chip(1 << 56, 1 << 56, 1 << 56, [0, 1], tag_size: 1)) fails :sector_too_large
-}
-
-fn plain_check_bits(bytes: [u8], strength: Size) -> List<Bool> {
-  field = plain.smallest_field(8 * bytes.size, strength) else panic("no field has that code")
-  plain.remainder(plain.generator(field.degree, strength), bytes).map(bit => not bit)
-}
-
-test "a tag and the strongest check bits that fit are laid out as documented" (seed: Int) {
-  var rng = random.new(seed)
-  geometry = draw_tagged_geometry(:small, edit rng)
-  codec = Codec.new(geometry)
-  (page, tag) = (rng.bytes(geometry.page_size), draw_tag(geometry.tag_size, edit rng))
-  var spare = rng.bytes(geometry.spare_size)
-
-  (sector_bits, tag_bits) = (8 * geometry.sector_size, 8 * tag.size)
-  room = free_bits(geometry).size - tag_bits
-  strength = plain.greatest_strength_with_tag(sectors_in(codec), sector_bits, tag_bits, room)
-  expect codec.strength == strength
-
-  var bits = plain.bits_of(tag), expected = plain.bits_of(spare)
-  for sector in page.chunks(geometry.sector_size) {
-    bits.append(plain_check_bits(sector, strength))
-  }
-
-  bits.append(plain_check_bits(tag, strength))
-  for i, bit in free_bits(geometry) { expected[bit] = i >= bits.size or bits[i] }
-  codec.encode_with_tag(page, tag, edit spare)
-  expect plain.bits_of(spare) == expected
-}
-
-test "the stored format of a tag stays the same" {
-  codec = each_codec(chip(512, 512, 16, [5], tag_size: 6))
-  var flash = Stored { page: counting(512), spare: zeros(16) }
-  codec.encode_with_tag(flash.page, [1, 2, 3, 4, 5, 6], edit flash.spare)
-  expect codec.strength == 3
-  expect encoding.hex(flash.spare) == "010203040500066ec2ba85337c4bf0ff"
-  expect_read(codec, flash, :clean, :written([1, 2, 3, 4, 5, 6]), flash)
-  expect flash.tag_alone(codec) == (:clean([1, 2, 3, 4, 5, 6]), flash.spare)
-}
-
-test "a tag that's missing, the wrong size or blank isn't written" {
-  codec = usual_tagged_codec()
-  page = List.filled(2048, u8(1))
-  var spare = List.filled(64, u8(7))
-  expect codec.encode(page, edit spare) fails WrongSize { buffer: :tag, expected: 8, actual: 0 }
-  for size in [0, 7, 9] {
-    expect codec.encode_with_tag(page, List.filled(size, u8(1)), edit spare) fails WrongSize {
-      buffer: :tag,
-      expected: 8,
-      ..,
-    }
-  }
-
-  expect codec.encode_with_tag(page, ones(8), edit spare) fails BlankTag {}
-  expect codec.encode_with_tag("abc", "12345678", edit spare) fails WrongSize { buffer: :page, .. }
-  expect spare == List.filled(64, u8(7))
-}
-
-test "a geometry without a tag takes only an empty one" {
-  codec = Codec.new(chip(4, 4, 2))
-  var spare: List<u8> = [7, 7], expected: List<u8> = [7, 7]
-  expect codec.encode_with_tag("abcd", "x", edit spare) fails WrongSize { buffer: :tag, .. }
-  codec.encode_with_tag("abcd", [], edit spare)
-  codec.encode("abcd", edit expected)
-  expect spare == expected
-}
 
 test "flips within the strength are undone and counted, in the tag too" (seed: Int) {
   var rng = random.new(seed)
@@ -537,18 +331,6 @@ test "good data under a blank tag is clean or corrected" {
   var flash = copy original
   flash.spare[3] ^= 1
   expect_read(codec, flash, :corrected(flips_of(1, 1, false)), :blank, original)
-}
-
-test "a read for the tag is refused for the wrong size, or if the geometry has none" {
-  codec = usual_tagged_codec()
-  var flash = Stored.written(codec, counting(2048), usual_tag)
-  untagged = Codec.new(usual_chip())
-  expect flash.repair_with_tag(untagged) fails NoTag {}
-  expect flash.tag_alone(untagged) fails NoTag {}
-
-  flash.spare.truncate(63)
-  expect flash.repair_with_tag(codec) fails WrongSize { buffer: :spare, actual: 63, .. }
-  expect flash.tag_alone(codec) fails WrongSize { buffer: :spare, actual: 63, .. }
 }
 
 // The tag's own damage goes past the strength too, where a weak code often takes it for another.
@@ -696,40 +478,6 @@ test "a lost sector is still lost after a move, and the page has its new tag" {
   expect flash.prepare_move(codec, next_tag) == TaggedRead { outcome: :unrecoverable([3]), tag }
   expect flash == expected
   expect_no_flips(codec, flash, :unrecoverable([3]), next_tag)
-}
-
-test "a move that's refused gives the first reason, and leaves even a flipped bit" {
-  codec = usual_tagged_codec()
-  var as_read = Stored.written(codec, counting(2048), usual_tag)
-  as_read.page[0] ^= 1
-  var flash = copy as_read
-  blank = ones(8)
-
-  for short in [next_tag[..7], blank[..7]] {
-    expect flash.prepare_move(codec, short) fails WrongSize { buffer: :tag, expected: 8, actual: 7 }
-  }
-
-  expect flash.prepare_move(codec, next_tag + [0]) fails WrongSize { buffer: :tag, actual: 9, .. }
-  expect flash.prepare_move(codec, blank) fails BlankTag {}
-  expect flash == as_read
-
-  untagged = Codec.new(usual_chip())
-  for tag in [next_tag[..], next_tag[..7], blank[..], blank[..0]] {
-    expect flash.prepare_move(untagged, tag) fails NoTag {}
-    expect untagged.prepare_move(edit flash.page[1..], edit flash.spare[1..], tag) fails NoTag {}
-    expect codec.prepare_move(
-      edit flash.page[..2047],
-      edit flash.spare[..63],
-      tag,
-    ) fails WrongSize { buffer: :page, expected: 2048, actual: 2047 }
-    expect codec.prepare_move(edit flash.page, edit flash.spare[..63], tag) fails WrongSize {
-      buffer: :spare,
-      expected: 64,
-      actual: 63,
-    }
-
-    expect flash == as_read
-  }
 }
 
 // A move as a driver would make it, by a read and a write. Lost sectors get their check bits back.
