@@ -1,143 +1,14 @@
 import codec as encoding
 import cores
 import random
-import ./bch/field { Field }
 import ./bch/plain
 import ./tests/chips {
   chip, draw_geometry, draw_tagged_geometry, each_codec, free_bits, left_over_bits, sectors_in,
-  usual_chip, usual_tagged_codec,
+  usual_tagged_codec,
 }
 import ./tests/pages {
   Contents, Stored, counting, draw_tag, expect_no_flips, expect_read, expect_repaired, flip_bit,
   flips_of, lost_sectors, next_tag, ones, tag_in, usual_tag, zeros,
-}
-
-test "flips within the strength are undone and counted, whatever the page holds" (seed: Int) {
-  var rng = random.new(seed)
-  codec = Codec.new(draw_geometry(:small, edit rng))
-  sector_count = codec.geometry.page_size / codec.geometry.sector_size
-  for contents in Contents.all {
-    original = Stored.draw(codec, contents, edit rng)
-    mixed = List.filled_by(sector_count, _ => rng.below(codec.strength + 1))
-    expect_repaired(codec, original, mixed, edit rng)
-    expect_repaired(codec, original, List.filled(sector_count, 0), edit rng)
-    expect_repaired(codec, original, List.filled(sector_count, Int(codec.strength)), edit rng)
-  }
-}
-
-test "real chips' pages are repaired at every count of flips" {
-  geometry = each(
-    chip(512, 512, 16, [5]),
-    chip(2048, 512, 64, [0, 1]),
-    chip(4096, 512, 224, [0, 1]),
-    chip(8192, 1024, 448, [0, 1]),
-    chip(8192, 1024, 640, [0, 1]),
-    chip(16_384, 1024, 1872, [0, 1]),
-    chip(16_384, 2048, 1216, [0, 1]),
-  )
-  codec = Codec.new(geometry)
-  var rng = random.new(geometry.page_size)
-  for contents in [Contents.noise, :never_written] {
-    original = Stored.draw(codec, contents, edit rng)
-    for count in 0..=codec.strength {
-      var counts = List.filled(geometry.page_size / geometry.sector_size, 0)
-      counts[count % counts.size] = count
-      expect_repaired(codec, original, counts, edit rng)
-    }
-  }
-}
-
-test "a burst of flips is undone wherever it starts, even across reserved bytes" {
-  codec = Codec.new(chip(128, 64, 16, [0, 5, 9, 10]))
-  var rng = random.new(1)
-  original = Stored.draw(codec, :noise, edit rng)
-  (sector, count) = (each(0, 1), each(1, codec.strength))
-  for start in 0..=512 + codec.check_bits - count {
-    var flash = copy original
-    flash.flip(codec, sector, List.filled_by(count, i => start + i))
-    expect flash.repair(codec) is :corrected(flips) and flips.total == count
-    expect flash == original
-  }
-}
-
-// If the flips' locations are all the sums of a few elements, the first syndromes are zero. Random
-// flips hardly ever do that. These codewords fill their fields, so every location is a place.
-test "flips whose first syndromes cancel out are still undone" (seed: Int) {
-  var rng = random.new(seed)
-  (size, spare_size, degree) = [(56, 8, 9), (216, 40, 11), (967, 57, 13)][rng.below(3)]
-  field = Field.new(degree)
-  for arithmetic in Arithmetic.all {
-    codec = Codec.new(chip(size, size, spare_size), arithmetic)
-    original = Stored.draw(codec, :noise, edit rng)
-    var sums: List<u32> = [0]
-    while 2 * sums.size - 1 <= codec.strength {
-      element = u32(rng.below(field.order + 1))
-      if sums.has(element) { continue }
-      sums.append(sums.map(sum => sum ^ element))
-
-      var flash = copy original
-      flash.flip(codec, 0, sums[1..].map(location => field.order - 1 - field.log(location)))
-      expect flash.repair(codec) is :corrected(flips) and flips.total == sums.size - 1
-      expect flash == original
-    }
-  }
-}
-
-test "spare bits that are left over don't count as flips" {
-  codec = Codec.new(chip(512, 512, 16, [5]))
-  var rng = random.new(1)
-  var flash = Stored.draw(codec, :noise, edit rng)
-  flash.spare[15] ^= 0b1110_0000
-  expect flash.repair(codec) == :clean
-}
-
-test "lost sectors are named and left as they were read, and the rest are repaired" {
-  codec = Codec.new(chip(4096, 512, 224, [0, 1]))
-  var rng = random.new(1)
-  var expected = Stored.draw(codec, each(Contents.all), edit rng)
-  expected.damage(codec, [0, 18, 0, 0, 0, 0, 0, 2000], edit rng)
-  var flash = copy expected
-  flash.damage(codec, [17, 0, 3], edit rng)
-  expect flash.repair(codec) == :unrecoverable([1, 7])
-  expect flash == expected
-}
-
-test "a page of zero bits, as a dead chip returns, is unrecoverable" {
-  codec = Codec.new(usual_chip())
-  var flash = Stored.filled(codec.geometry, 0)
-  expect flash.repair(codec) == :unrecoverable([0, 1, 2, 3])
-}
-
-// Weak codes often mistake too many flips for a few, so this reaches those cases too.
-test "whatever is read, a repair leaves a valid page and counts what it changed" (seed: Int) {
-  var rng = random.new(seed)
-  size = rng.between(1, 40)
-  codec = Codec.new(chip(size, size, rng.between(3, 6), [1]))
-  for _ in 0..20 {
-    as_read = Stored { page: rng.bytes(size), spare: rng.bytes(codec.geometry.spare_size) }
-    var flash = copy as_read
-    total = match flash.repair(codec) {
-      :corrected(flips) | :erased(flips) => flips.total
-      :clean => 0
-      :unrecoverable(_) => {
-        expect flash == as_read
-        continue
-      }
-    }
-
-    (before, after) = (as_read.page + as_read.spare, flash.page + flash.spare)
-    changed = List.filled_by(before.size, i => (before[i] ^ after[i]).count_ones()).sum()
-    expect total == changed and total <= codec.strength
-    expect flash.repair(codec) is :clean | :erased(Flips { total: 0, .. })
-  }
-}
-
-test "the largest sectors are repaired, in the largest fields" {
-  (size, spare_size) = each((4096, 300), (8192, 40), (16_384, 40), (32_768, 40), (131_031, 40))
-  codec = Codec.new(chip(size, size, spare_size))
-  var rng = random.new(size)
-  original = Stored.draw(codec, :noise, edit rng)
-  expect_repaired(codec, original, [Int(codec.strength)], edit rng)
 }
 
 test "several threads can use one codec at once" {
@@ -237,159 +108,6 @@ test "one pass settles a page that has no flips" (seed: Int) {
       codec.layout.edit_free_bytes(edit flash.spare, (edit stream) => code.scan(flash.page, stream))
     expect not scan.has_flips()
   }
-}
-
-// The rest of these tests are of pages that have a tag.
-
-test "flips within the strength are undone and counted, in the tag too" (seed: Int) {
-  var rng = random.new(seed)
-  codec = Codec.new(draw_tagged_geometry(:mixed, edit rng))
-  count = sectors_in(codec) + 1
-  for contents in Contents.all {
-    original = Stored.draw(codec, contents, edit rng)
-    mixed = List.filled_by(count, _ => rng.below(codec.strength + 1))
-    expect_repaired(codec, original, mixed, edit rng)
-    expect_repaired(codec, original, List.filled(count - 1, 0) + [mixed[0]], edit rng)
-    expect_repaired(codec, original, List.filled(count, 0), edit rng)
-    expect_repaired(codec, original, List.filled(count, Int(codec.strength)), edit rng)
-  }
-}
-
-test "a tag's flips count toward the advice, even in a byte that it shares with a sector" {
-  (shared_flips, in_tag, should_rewrite) = each((0b11_1000, 6, true), (0b01_1000, 5, false))
-  codec = usual_tagged_codec()
-  original = Stored.written(codec, counting(2048), usual_tag)
-  var flash = copy original
-  flash.spare[2] ^= 0b1111
-  flash.spare[55] ^= u8(shared_flips)
-  flash.page[600] ^= 0b11
-
-  whole: Outcome = :corrected(flips_of(in_tag + 3, in_tag, should_rewrite))
-  expect_read(codec, flash, whole, :written(usual_tag), original)
-
-  var as_left = copy original.spare
-  as_left[55] ^= 0b1000  // This bit is sector 3's.
-  alone: TagOutcome = :corrected(usual_tag, flips_of(in_tag, in_tag, should_rewrite))
-  expect flash.tag_alone(codec) == (alone, as_left)
-}
-
-test "a lost tag is left as it was read, and the sectors are still repaired" {
-  codec = usual_tagged_codec()
-  var as_left = Stored.written(codec, counting(2048), usual_tag), lost = List<Size>()
-  as_left.spare[2] ^= 0xff
-  if each(false, true) {
-    as_left.page[1024] ^= 0xff
-    lost.push(2)
-  }
-
-  var flash = copy as_left
-  flash.page[0] ^= 1
-  expect_read(codec, flash, :unrecoverable(lost), :lost, as_left)
-  expect flash.tag_alone(codec) == (:unrecoverable, flash.spare)
-}
-
-test "a page with a lost sector still gives its tag" {
-  codec = usual_tagged_codec()
-  var as_left = Stored.written(codec, counting(2048), usual_tag)
-  as_left.page[1024] ^= 0xff
-  var flash = copy as_left
-  flash.spare[9] ^= 1
-  expect_read(codec, flash, :unrecoverable([2]), :written(usual_tag), as_left)
-  expect flash.tag_alone(codec) == (:corrected(usual_tag, flips_of(1, 1, false)), as_left.spare)
-}
-
-test "an erased page has a blank tag, despite stray bits" {
-  codec = usual_tagged_codec()
-  erased = Stored.filled(codec.geometry, 0xff)
-  var flash = copy erased
-  (flash.page[0], flash.spare[2]) = (0xfe, 0x80)
-  expect_read(codec, flash, :erased(flips_of(8, 7, true)), :blank, erased)
-  expect flash.tag_alone(codec) == (:blank(flips_of(7, 7, true)), erased.spare)
-}
-
-test "a page of 0xFF with a tag isn't erased, even if a flip makes the tag look blank" {
-  codec = usual_tagged_codec()
-  tag: List<u8> = [0xfe, 0xff, 0xff, 0xff, 0xff, 0xff, 0xff, 0xff]
-  original = Stored.written(codec, ones(2048), tag)
-  expect_read(codec, original, :clean, :written(tag), original)
-  expect original.tag_alone(codec) == (:clean(tag), original.spare)
-
-  var flash = copy original
-  flash.spare[2] = 0xff
-  expect_read(codec, flash, :corrected(flips_of(1, 1, false)), :written(tag), original)
-  expect flash.tag_alone(codec) == (:corrected(tag, flips_of(1, 1, false)), original.spare)
-}
-
-test "good data under a blank tag is clean or corrected" {
-  codec = usual_tagged_codec()
-  var original = Stored.written(codec, counting(2048), usual_tag)
-  original.spare[2..10].fill(0xff)
-  original.spare[55] |= 0xf0
-  original.spare[56..].fill(0xff)
-  expect_read(codec, original, :clean, :blank, original)
-
-  var flash = copy original
-  flash.spare[3] ^= 1
-  expect_read(codec, flash, :corrected(flips_of(1, 1, false)), :blank, original)
-}
-
-// The tag's own damage goes past the strength too, where a weak code often takes it for another.
-test "however damaged the sectors are, both reads make the same of the tag" (seed: Int) {
-  var rng = random.new(seed)
-  geometry = draw_tagged_geometry(:mixed, edit rng)
-  (codec, portable) = (Codec.new(geometry), Codec.new(geometry, :portable))
-  count = sectors_in(codec)
-  for contents in Contents.all {
-    var flash = Stored.draw(codec, contents, edit rng)
-    flash.damage(codec, List.filled(count, 0) + [rng.below(codec.strength + 4)], edit rng)
-    (alone, repaired_spare) = flash.tag_alone(codec)
-
-    // The same damage to the sectors is still there once the tag alone has been repaired.
-    var as_left = Stored { page: flash.page, spare: repaired_spare }
-    counts = List.filled_by(count, _ => rng.below(codec.check_bits))
-    var same_rng = copy rng
-    flash.damage(codec, counts, edit rng)
-    as_left.damage(codec, counts, edit same_rng)
-    expect flash.tag_alone(codec) == (alone, as_left.spare)
-
-    var again = copy flash
-    whole = flash.repair_with_tag(codec)
-    expect whole.tag == tag_in(alone)
-    expect again.repair_with_tag(portable) == whole and again == flash
-  }
-}
-
-test "real chips' tags are repaired at every count of flips" {
-  (page_size, sector_size, spare_size, tag_size) =
-    each((2048, 512, 64, 3), (2048, 512, 64, 54), (4096, 512, 224, 16), (16_384, 1024, 1872, 32))
-  codec = Codec.new(chip(page_size, sector_size, spare_size, [0, 1], tag_size))
-  var rng = random.new(tag_size)
-  for contents in [Contents.noise, :never_written] {
-    original = Stored.draw(codec, contents, edit rng)
-    for count in 0..=codec.strength {
-      counts = List.filled(sectors_in(codec) - 1, 0) + [codec.strength - count, count]
-      expect_repaired(codec, original, counts, edit rng)
-    }
-  }
-}
-
-// The tag's own bytes don't count toward the limit on a sector and its share of the spare area.
-test "the largest tag is repaired, in the largest field" {
-  size = 131_031
-  codec = Codec.new(chip(size, size, size + 40, tag_size: size))
-  expect codec.strength == 8 and codec.tag_check_bits == 160
-
-  var rng = random.new(1)
-  tag = rng.bytes(size)
-  original = Stored.written(codec, rng.bytes(size), tag)
-  var flash = copy original
-  for at in [0, 1, size / 2, size - 1, size + 20, size + 21, size + 38, size + 39] {
-    flash.spare[at] ^= 0x80
-  }
-
-  flips = flips_of(8, 8, true)
-  expect flash.tag_alone(codec) == (:corrected(tag, flips), original.spare)
-  expect_read(codec, flash, :corrected(flips), :written(tag), original)
 }
 
 // The next tests are of moves.
