@@ -90,6 +90,14 @@ test "a dead spare area's tag is lost even if no sector is" {
   expect_read(codec, flash, :unrecoverable([]), :lost, flash)
 }
 
+test "a spare area is dead as it was read, even if a sector's repair puts a one in it" {
+  codec = each_codec(chip(6, 6, 7, tag_size: 2))
+  flash = Stored { page: List.filled(6, u8(0x62)), spare: zeros(7) }
+  var as_left = copy flash
+  (as_left.page[0], as_left.spare[4]) = (0x72, 0x01)
+  expect_read(codec, flash, :unrecoverable([]), :lost, as_left)
+}
+
 test "zeros are dead with one more left-over bit than the strength" {
   codec = each_codec(chip(6, 6, 7, tag_size: 2))
   expect codec.strength == 3 and left_over_bits(codec).size == 4

@@ -5,8 +5,8 @@ import ../bch/plain
 import ../flashbch { Arithmetic, Codec, Outcome, Tag, TaggedRead }
 import ./chips { chip, draw_tagged_geometry, each_codec, free_bits, sectors_in, usual_tagged_codec }
 import ./pages {
-  Contents, Stored, counting, draw_tag, expect_no_flips, flip_bit, flips_of, lost_sectors, next_tag,
-  usual_tag,
+  Contents, Stored, counting, draw_tag, expect_no_flips, expect_read, flip_bit, flips_of,
+  lost_sectors, next_tag, usual_tag,
 }
 
 // A move as a driver would make it, by a read and a write. Lost sectors get their check bits back.
@@ -110,6 +110,23 @@ test "a lost sector is still lost after a move, and the page has its new tag" {
   expect flash.prepare_move(codec, next_tag) == TaggedRead { outcome: :unrecoverable([3]), tag }
   expect flash == expected
   expect_no_flips(codec, flash, :unrecoverable([3]), next_tag)
+}
+
+test "a lost sector can come back after two moves" {
+  codec = usual_tagged_codec()
+  last_tag: List<u8> = [0x21, 0x22, 0x23, 0x24, 0x25, 0x26, 0x27, 0x28]
+  var flash = Stored.written(codec, counting(2048), usual_tag)
+  flash.page[1024] ^= 0xff
+
+  lost: Outcome = :unrecoverable([2])
+  expect flash.prepare_move(codec, next_tag)
+    == TaggedRead { outcome: lost, tag: :written(usual_tag) }
+  expect flash.prepare_move(codec, last_tag)
+    == TaggedRead { outcome: lost, tag: :written(next_tag) }
+
+  flash.page[1024] ^= 1
+  as_left = Stored.written(codec, counting(2048), last_tag)
+  expect_read(codec, flash, :corrected(flips_of(7, 7, true)), :written(last_tag), as_left)
 }
 
 // The damage goes past the strength too, where a weak code often takes a sector for another.

@@ -1,6 +1,6 @@
 // Which geometries and calls are refused, for what reason, and that a refusal changes nothing.
 import ../flashbch { BadGeometry, BlankTag, Codec, NoTag, WrongSize }
-import ./chips { chip, usual_chip, usual_tagged_codec }
+import ./chips { chip, each_codec, usual_chip, usual_tagged_codec }
 import ./pages { Stored, counting, next_tag, ones, usual_tag }
 
 test "a geometry that can't work is refused, with the reason" {
@@ -23,6 +23,25 @@ test "a tag can be as large as a sector, if it leaves room to correct a flip" {
   expect Codec.new(usual_chip(tag_size: each(513, 1 << 56))) fails :tag_too_large
   expect Codec.new(chip(1 << 56, 1, 64, [0, 1], tag_size: 1)) fails :no_room
   expect Codec.new(chip(1 << 56, 1 << 56, 1 << 56, [0, 1], tag_size: 1)) fails :sector_too_large
+}
+
+test "a geometry with several faults gets the first reason" {
+  (geometry, expected) = each(
+    (chip(1000, 512, 16, [20, 16], tag_size: 513), "a page has to be one or more whole sectors"),
+    (chip(1024, 512, 16, [20, 16], tag_size: 513), "reserved byte 20 is outside the spare area"),
+    (chip(131_072, 131_072, 16, tag_size: 131_073), "a tag can't be larger than a sector"),
+    (
+      chip(131_072, 131_072, 16, tag_size: 16),
+      "a sector and its share of the free spare bytes have to be under 128 KiB",
+    ),
+    (
+      chip(1024, 512, 16, tag_size: 16),
+      "the free spare bytes are too few to correct even one flip in each sector",
+    ),
+  )
+  var message = ""
+  _ = each_codec(geometry) catch reason { message = "{reason}" }
+  expect message == expected
 }
 
 test "a buffer of the wrong size isn't encoded" {
@@ -78,6 +97,13 @@ test "a read for the tag is refused for the wrong size, or if the geometry has n
   flash.spare.truncate(63)
   expect flash.repair_with_tag(codec) fails WrongSize { buffer: :spare, actual: 63, .. }
   expect flash.tag_alone(codec) fails WrongSize { buffer: :spare, actual: 63, .. }
+}
+
+test "having no tag comes before a wrong size" {
+  codec = each_codec(usual_chip())
+  var flash = Stored { page: counting(2047), spare: ones(63) }
+  expect flash.repair_with_tag(codec) fails NoTag {}
+  expect flash.tag_alone(codec) fails NoTag {}
 }
 
 test "a move that's refused gives the first reason, and leaves even a flipped bit" {

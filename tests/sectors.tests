@@ -1,9 +1,9 @@
 // Reads of pages that have no tag.
 import random
 import ../bch/field { Field }
-import ../flashbch { Arithmetic, Codec, Flips }
-import ./chips { chip, draw_geometry, usual_chip }
-import ./pages { Contents, Stored, expect_repaired }
+import ../flashbch { Arithmetic, Codec, Flips, Outcome }
+import ./chips { chip, draw_geometry, each_codec, usual_chip }
+import ./pages { Contents, Stored, counting, expect_repaired, flips_of, ones }
 
 test "flips within the strength are undone and counted, whatever the page holds" (seed: Int) {
   var rng = random.new(seed)
@@ -82,6 +82,31 @@ test "the largest sectors are repaired, in the largest fields" {
   var rng = random.new(size)
   original = Stored.draw(codec, :noise, edit rng)
   expect_repaired(codec, original, [Int(codec.strength)], edit rng)
+}
+
+test "the weakest codes advise a rewrite at their thresholds, and not before" {
+  (spare_size, strength, threshold) = each((2, 1, 1), (4, 2, 2), (5, 3, 3), (7, 4, 3))
+  codec = each_codec(chip(512, 512, spare_size))
+  expect codec.strength == strength and codec.rewrite_threshold() == threshold
+
+  var flash = Stored.written(codec, counting(512))
+  flash.page[0] ^= (u8(1) << threshold) - 1
+  expect flash.repair(codec) == :corrected(flips_of(threshold, threshold, true))
+
+  fewer = threshold - 1
+  flash.page[0] ^= (u8(1) << fewer) - 1
+  expected: Outcome = if fewer == 0 { :clean } else { :corrected(flips_of(fewer, fewer, false)) }
+  expect flash.repair(codec) == expected
+}
+
+test "a page that's half data is corrected, and not erased" {
+  codec = each_codec(usual_chip())
+  original = Stored.written(codec, counting(1024) + ones(1024))
+  var flash = copy original
+  flash.page[0] ^= 1
+  flash.page[1536] = 0x80
+  expect flash.repair(codec) == :corrected(flips_of(8, 7, true))
+  expect flash == original
 }
 
 test "spare bits that are left over don't count as flips" {

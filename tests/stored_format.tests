@@ -5,7 +5,7 @@ import ../bch/plain
 import ../bch/shape { strongest }
 import ../flashbch { Codec }
 import ./chips { chip, draw_geometry, draw_tagged_geometry, each_codec, free_bits, sectors_in }
-import ./pages { Stored, counting, draw_tag, expect_read, zeros }
+import ./pages { Stored, counting, draw_tag, expect_read, flips_of, ones, zeros }
 
 fn plain_check_bits(bytes: [u8], strength: Size) -> List<Bool> {
   field = plain.smallest_field(8 * bytes.size, strength) else panic("no field has that code")
@@ -99,4 +99,18 @@ test "the stored format of a tag stays the same" {
   expect encoding.hex(flash.spare) == "010203040500066ec2ba85337c4bf0ff"
   expect_read(codec, flash, :clean, :written([1, 2, 3, 4, 5, 6]), flash)
   expect flash.tag_alone(codec) == (:clean([1, 2, 3, 4, 5, 6]), flash.spare)
+}
+
+test "a tag is stored and repaired around the reserved bytes that are inside it" {
+  codec = each_codec(chip(512, 512, 16, [3, 1, 3], tag_size: 4))
+  tag: List<u8> = [0xd2, 0x04, 0x00, 0x00]
+  var flash = Stored { page: counting(512), spare: ones(16) }
+  (flash.spare[1], flash.spare[3]) = (0xa5, 0x5a)
+  flash.encode(codec, tag)
+  expect encoding.hex(flash.spare) == "d2a5045a000018f9903386bbd65ceaf7"
+
+  for offset in [0, 1, 5] { flash.spare[offset] ^= 1 }
+  (alone, spare) = flash.tag_alone(codec)
+  expect alone == :corrected(tag, flips_of(2, 2, false))
+  expect encoding.hex(spare) == "d2a4045a000018f9903386bbd65ceaf7"
 }

@@ -80,6 +80,15 @@ test "an erased page has a blank tag, despite stray bits" {
   expect flash.tag_alone(codec) == (:blank(flips_of(7, 7, true)), erased.spare)
 }
 
+test "an erased page loses a sector that has too many stray bits, and its tag is still blank" {
+  codec = usual_tagged_codec()
+  var as_left = Stored.filled(codec.geometry, 0xff)
+  as_left.page[512] = 0
+  var flash = copy as_left
+  (flash.page[0], flash.spare[2]) = (0x80, 0xfe)
+  expect_read(codec, flash, :unrecoverable([1]), :blank, as_left)
+}
+
 test "a page of 0xFF with a tag isn't erased, even if a flip makes the tag look blank" {
   codec = usual_tagged_codec()
   tag: List<u8> = [0xfe, 0xff, 0xff, 0xff, 0xff, 0xff, 0xff, 0xff]
