@@ -134,8 +134,8 @@ pub type Codec {
   claim if @tag_code is some(code) {
     code.fits(@geometry.tag_size, @stream_size())
       and code.first_bit == @geometry.page_size / @geometry.sector_size * @check_bits
-      and code.format.check_bits == @tag_check_bits
-      and code.format.strength == @strength
+      and code.check_bits == @tag_check_bits
+      and code.strength == @strength
   }
 
 // The free bytes after the tag, which have all of the check bits.
@@ -718,10 +718,7 @@ spec fn Codec.is_dead(self, free: [u8]) -> Bool {
 // How many bits differ in the tag and its check bits, between two spare areas' free bytes.
 spec fn Codec.changed_in_tag(self, before: [u8], after: [u8]) -> Int {
   code = @tag_code else return 0
-  code.changed_in(
-    Snapshot { page: @stored_tag(before), stream: @stream_in(before) },
-    Snapshot { page: @stored_tag(after), stream: @stream_in(after) },
-  )
+  code.changed_in(@stored_tag(before), @stream_in(before), @stored_tag(after), @stream_in(after))
 }
 
 spec fn Codec.is_account_of(

@@ -6,8 +6,9 @@ must only panic explicitly
 import ./divider { Divider }
 import ./field { Field }
 import ./format {
-  Format, Repair, Snapshot, blank_means_all_ones, codeword_is_inside, flips_in, is_all_ones,
-  nothing_changed, record_grows, record_starts, word_of_ones,
+  CheckBits, Format, Repair, Snapshot, are_same_outside, bits_apart, blank_means_all_ones,
+  changed_bits, codeword_is_inside, flip_places, flips_in, is_all_ones, nothing_changed,
+  record_grows, record_starts, sector_is_codeword, word_of_ones,
 }
 import ./generator { generator }
 import ./locator { Locator }
@@ -99,25 +100,62 @@ fn Code.repair_sector(
   claim if result is some(repair) { repair.is_blank == @format.is_blank(index, page) }
 
   Format { sector_size, check_bits, .. } = @format
+  proof codeword_is_inside(@format, index, page.size, stream.size)
+  edit sector = page[index * sector_size..][..sector_size]
+  repair = repair_codeword(
+    @locator,
+    edit remainder,
+    edit sector,
+    edit stream,
+    index * check_bits,
+    check_bits,
+  )
+  proof sector_is_codeword(@format, index, before, Snapshot { page, stream })
+  repair
+}
+
+// Undoes the flips in a sector or a tag, and in its check bits, which start at `first_bit` in the
+// stream. `remainder` is what dividing the data left. If there are found to be too many flips, it
+// returns none and changes neither the data nor the stream.
+pub inline fn repair_codeword(
+  locator: Locator,
+  edit remainder: [u64],
+  edit data: [u8],
+  edit stream: [u8],
+  first_bit: Size,
+  check_bits: CheckBits,
+) -> Repair? {
+  spec end = first_bit + check_bits
+
+  proved require first_bit + check_bits <= 8 * stream.size,
+    remainder.size == check_bits.ceil_div(64)
+  claim are_same_outside(old stream, stream, first_bit, end)
+  claim flips_in(result)
+    == bits_apart(old data, data) + changed_bits(old stream, stream, first_bit, end)
+  claim flips_in(result) <= locator.strength()
+  claim if flips_in(result) == 0 { data == old data and stream == old stream }
+  claim Locator.locate never returned none or result is none
+  claim if result is some(repair) { repair.is_blank == is_all_ones(data) }
+
   var flips: Size = 0
-  if add_check_bits(edit remainder, stream, index * check_bits, check_bits) {
-    places = try @locator.locate(remainder, @format.length())
-    @format.flip(index, places, edit page, edit stream)
+  if add_check_bits(edit remainder, stream, first_bit, check_bits) {
+    places = try locator.locate(remainder, 8 * data.size + check_bits)
+    flip_places(places, edit data, edit stream, first_bit, check_bits)
     flips = places.size
   }
 
-  Repair { flips, is_blank: is_blank(page[index * sector_size..][..sector_size]) }
+  Repair { flips, is_blank: is_blank(data) }
 }
 
 // This stops at the first word that has any data in it.
-pub fn is_blank(sector: [u8]) -> Bool {
-  claim result == is_all_ones(sector)
+pub fn is_blank(data: [u8]) -> Bool {
+  claim result == is_all_ones(data)
 
-  odd_bytes = sector.size % 8
-  for word in 0..sector.size / 8 {
+  odd_bytes = data.size % 8
+  for word in 0..data.size / 8 {
     at = odd_bytes + 8 * word
-    if sector.load_le64(at) != u64.max_value() { return false }
+    if data.load_le64(at) != u64.max_value() { return false }
   }
 
-  sector[..odd_bytes].all(byte => byte == 0xff)
+  data[..odd_bytes].all(byte => byte == 0xff)
 }

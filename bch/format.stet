@@ -1,7 +1,8 @@
 // Where each sector's codeword is in a page and its stream of check bits, and what a repair may do
 // to it. Both kinds of arithmetic only find flips, and leave it to this module to undo them.
 //
-// A codeword is a sector followed by its check bits. A place is one of its bits, counted from 0.
+// A codeword is some data, which is a sector or a tag, followed by its check bits. A place is one
+// of its bits, counted from 0.
 must only panic explicitly
 
 part proofs/format
@@ -15,7 +16,7 @@ pub type Place = u32
 
 pub data Format { sector_size: SectorSize, check_bits: CheckBits, strength: Size }
 
-// `is_blank` says that all of the sector's bits are ones, once its flips are undone.
+// `is_blank` says that all of the sector's or the tag's bits are ones, once its flips are undone.
 pub data Repair { flips: Size, is_blank: Bool }
 
 pub fn Format.new(shape: Shape, sector_size: Size) -> Format {
@@ -36,24 +37,46 @@ pub inline fn Format.flip(self, index: Size, places: [Place], edit page: [u8], e
   claim @changed_in(index, before, Snapshot { page, stream }) == places.size
   claim @is_only_change(index, before, Snapshot { page, stream })
 
-  proof nothing_changed(self, index, before)
-  data_bits = 8 * @sector_size
+  proof codeword_is_inside(self, index, page.size, stream.size)
+  edit sector = page[index * @sector_size..][..@sector_size]
+  flip_places(places, edit sector, edit stream, index * @check_bits, @check_bits)
+  proof sector_is_codeword(self, index, before, Snapshot { page, stream })
+}
+
+// Flips some places in a codeword whose check bits start at `first_bit` in the stream.
+pub inline fn flip_places(
+  places: [Place],
+  edit data: [u8],
+  edit stream: [u8],
+  first_bit: Int,
+  check_bits: CheckBits,
+) {
+  spec end = first_bit + check_bits
+
+  proved require 0 <= first_bit, first_bit + check_bits <= 8 * stream.size
+  proved require are_places(places, 8 * data.size + check_bits)
+  claim bits_apart(old data, data) + changed_bits(old stream, stream, first_bit, end) == places.size
+  claim are_same_outside(old stream, stream, first_bit, end)
+  claim if places.size == 0 { data == old data and stream == old stream }
+
+  data_bits = 8 * data.size
   for done, place in places {
     // Each flip adds one to the count, since no earlier one has touched its bit.
-    invariant @changed_in(index, before, Snapshot { page, stream }) == done
+    invariant bits_apart(old data, data) + changed_bits(old stream, stream, first_bit, end) == done
     invariant every later in done..places.size {
-      @bit_of(index, places[later], Snapshot { page, stream })
-        == @bit_of(index, places[later], before)
+      bit_of(places[later], data, stream, first_bit)
+        == bit_of(places[later], old data, old stream, first_bit)
     }
 
-    spec last = Snapshot { page, stream }
+    spec last_data = data
+    spec last_stream = stream
     if place < data_bits {
-      flip_bit(edit page, index * data_bits + place)
+      flip_bit(edit data, place)
+      proof one_more_bit(old data, last_data, data, 0, data_bits, place)
     } else {
-      flip_bit(edit stream, index * @check_bits + place - data_bits)
+      flip_bit(edit stream, first_bit + place - data_bits)
+      proof one_more_bit(old stream, last_stream, stream, first_bit, end, place - data_bits)
     }
-
-    proof one_more_flip(self, index, place, before, last, Snapshot { page, stream })
   }
 }
 
@@ -78,6 +101,13 @@ pub spec fn changed_bits(before: [u8], after: [u8], start: Int, end: Int) -> Int
 
 pub spec fn bits_apart(before: [u8], after: [u8]) -> Int {
   changed_bits(before, after, 0, 8 * before.size)
+}
+
+// Whether no bit differs outside those from `start` to `end`.
+pub spec fn are_same_outside(before: [u8], after: [u8], start: Int, end: Int) -> Bool {
+  after.size == before.size and every bit in 0..8 * after.size {
+    start <= bit < end or bit_at(after, bit) == bit_at(before, bit)
+  }
 }
 
 // How many bits differ in a sector and its check bits.

@@ -1,6 +1,7 @@
 import random
 import ./plain
 import ./shape { strongest }
+import ./stream { flip_bit }
 
 test "a tag's check bits are a sector's, wherever they start" (bytes: List<u8>, room: u8) {
   tag = bytes + [room]

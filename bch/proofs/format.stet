@@ -1,11 +1,11 @@
 // Why flipping bits in one codeword changes just those, and how a record of repairs grows.
 part of format
 
-spec fn Format.bit_of(self, index: Int, place: Int, stored: Snapshot) -> Bool {
-  if place < 8 * @sector_size {
-    bit_at(stored.page, index * (8 * @sector_size) + place)
+spec fn bit_of(place: Int, data: [u8], stream: [u8], first_bit: Int) -> Bool {
+  if place < 8 * data.size {
+    bit_at(data, place)
   } else {
-    bit_at(stored.stream, index * @check_bits + place - 8 * @sector_size)
+    bit_at(stream, first_bit + place - 8 * data.size)
   }
 }
 
@@ -38,37 +38,36 @@ spec fn is_flipped(bit: Int, before: [u8], after: [u8]) -> Bool {
   }
 }
 
-proof fn one_more_flip(
-  format: Format,
-  index: Int,
-  place: Int,
-  first: Snapshot,
-  last: Snapshot,
-  now: Snapshot,
-) {
-  spec data_bits = 8 * format.sector_size
+// What's changed in a sector of a page is what's changed in it as a codeword by itself.
+pub proof fn sector_is_codeword(format: Format, index: Int, before: Snapshot, after: Snapshot) {
+  spec start = index * format.sector_size
+  spec first_bit = index * format.check_bits
 
-  require format.fits(last.page.size, last.stream.size)
-  require 0 <= index < last.page.size / format.sector_size, 0 <= place < format.length()
-  require format.bit_of(index, place, last) == format.bit_of(index, place, first)
-  require if place < data_bits {
-    now.stream == last.stream and is_flipped(index * data_bits + place, last.page, now.page)
-  } else {
-    now.page == last.page
-      and is_flipped(index * format.check_bits + place - data_bits, last.stream, now.stream)
-  }
+  require 0 <= index, start + format.sector_size <= before.page.size == after.page.size
 
-  claim format.changed_in(index, first, now) == format.changed_in(index, first, last) + 1
+  claim format.changed_in(index, before, after)
+    == bits_apart(
+      before.page[start..][..format.sector_size],
+      after.page[start..][..format.sector_size],
+    ) + changed_bits(before.stream, after.stream, first_bit, first_bit + format.check_bits)
 
-  if place < data_bits {
-    one_more_bit(first.page, last.page, now.page, index * data_bits, (index + 1) * data_bits, place)
-  } else {
-    (start, end) = (index * format.check_bits, (index + 1) * format.check_bits)
-    one_more_bit(first.stream, last.stream, now.stream, start, end, place - data_bits)
-  }
+  unfold format.changed_in(index, before, after)
+  slices_count_alike(before.page, after.page, start, format.sector_size, 8 * format.sector_size)
 }
 
-pub proof fn one_more_bit(first: [u8], last: [u8], now: [u8], start: Int, end: Int, offset: Int) {
+proof fn slices_count_alike(before: [u8], after: [u8], start: Int, size: Int, bits: Int) {
+  require 0 <= start, 0 <= bits <= 8 * size, start + size <= before.size == after.size
+  claim changed_bits(before[start..][..size], after[start..][..size], 0, bits)
+    == changed_bits(before, after, 8 * start, 8 * start + bits)
+  decreases bits
+
+  if bits == 0 { return }
+  slices_count_alike(before, after, start, size, bits - 1)
+  prove bit_at(before[start..][..size], bits - 1) == bit_at(before, 8 * start + bits - 1)
+  prove bit_at(after[start..][..size], bits - 1) == bit_at(after, 8 * start + bits - 1)
+}
+
+proof fn one_more_bit(first: [u8], last: [u8], now: [u8], start: Int, end: Int, offset: Int) {
   require 0 <= start <= start + offset < end <= 8 * last.size, is_flipped(start + offset, last, now)
   require bit_at(last, start + offset) == bit_at(first, start + offset)
   claim changed_bits(first, now, start, end) == changed_bits(first, last, start, end) + 1
