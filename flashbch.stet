@@ -21,7 +21,7 @@ import ./bch/format {
 }
 import ./bch/locator { Locator }
 import ./bch/roots
-import ./bch/shape { Shape, TaggedPage, check_bits_for, fits, strongest, strongest_with_tag }
+import ./bch/shape { PageBits, Shapes, check_bits_for, fits, strongest_for }
 import ./bch/stream { bit_at }
 import ./bch/tag_code { TagCode }
 import ./bch/vector/code as vector_code { VectorCode }
@@ -205,34 +205,34 @@ pub fn Codec.new(take geometry: Geometry, arithmetic: Arithmetic = :vector) -> C
   if tag_size > sector_size { fail :tag_too_large }
   layout = Layout.new(spare_size, reserved)
   sector_count = page_size / sector_size
-  stream_bits = 8 * max(layout.free_size - tag_size, 0)
-  room = stream_bits / sector_count
+  room = 8 * max(layout.free_size - tag_size, 0)
 
   // Beyond this, the strongest code could need a larger field than there are tables for.
-  if 8 * sector_size + room > order_of(max_degree) { fail :sector_too_large }
-  (shape, tag_shape): (Shape, Shape?) = if tag_size == 0 {
-    (strongest(8 * sector_size, room), none)
+  (sector_bits, tag_bits) = (8 * sector_size, 8 * tag_size)
+  if sector_bits + room / sector_count > order_of(max_degree) { fail :sector_too_large }
+
+  Shapes { sector, tag } = strongest_for(PageBits { sector_count, sector_bits, tag_bits, room })
+  if sector.strength == 0 { fail :no_room }
+
+  engine: Engine = if arithmetic is :vector and vector_code.covers(sector) {
+    :vector(VectorCode.new(sector, sector_size))
   } else {
-    (sector_bits, tag_bits) = (8 * sector_size, 8 * tag_size)
-    both = strongest_with_tag(TaggedPage { sector_count, sector_bits, tag_bits, room: stream_bits })
-    (both.sector, both.tag)
+    :portable(Code.new(sector, sector_size))
   }
 
-  if shape.strength == 0 { fail :no_room }
-
-  engine: Engine = if arithmetic is :vector and vector_code.covers(shape) {
-    :vector(VectorCode.new(shape, sector_size))
+  tag_code: TagCode? = if tag_size > 0 {
+    TagCode.new(tag, tag_size, sector_count * sector.check_bits)
   } else {
-    :portable(Code.new(shape, sector_size))
+    none
   }
 
   Codec {
     geometry,
-    strength: shape.strength,
-    check_bits: shape.check_bits,
-    tag_check_bits: tag_shape?.check_bits else 0,
+    strength: sector.strength,
+    check_bits: sector.check_bits,
+    tag_check_bits: tag.check_bits,
     engine,
-    tag_code: tag_shape.map(tag => TagCode.new(tag, tag_size, sector_count * shape.check_bits)),
+    tag_code,
     layout,
   }
 }

@@ -1,4 +1,4 @@
-// Chooses the strongest BCH code that fits a sector, without building any of the candidates.
+// Chooses the strongest BCH codes that fit a page, without building any of the candidates.
 //
 // A code that corrects t flips has a check bit for each root of its generator polynomial. The roots
 // are alpha^1 to alpha^2t and their repeated squares. That's `degree * t` roots at most, but strong
@@ -18,135 +18,106 @@ pub type Shape {
   claim @check_bits == check_bits_for(@degree, @strength)
   claim @strength == 0 or @check_bits > 0
 
-// Returns the code that corrects the most flips in `data_bits` with at most `room` check bits. Of
-// equally strong codes, it's the one in the smallest field. Its strength is 0 if none fits.
-pub fn strongest(data_bits: Size, room: Size) -> Shape {
-  claim result.strength == 0 or fits(result.degree, result.strength, data_bits, room)
-  claim every degree: Degree {
-    every strength: Size {
-      if fits(degree, strength, data_bits, room) { strength <= result.strength }
-    }
-  }
+// The code that corrects no flips, and so has no check bits.
+fn Shape.weakest(degree: Degree) -> Shape { Shape { degree, strength: 0, check_bits: 0 } }
 
-  var best = Shape { degree: min_degree, strength: 0, check_bits: 0 }
-  for degree in min_degree..=max_degree {
-    shape = strongest_in(degree, data_bits, room)
-    if shape.strength > best.strength { best = shape }
-  }
-
-  best
-}
-
-fn strongest_in(degree: Degree, data_bits: Size, room: Size) -> Shape {
-  claim result.degree == degree
-  claim result.strength == 0 or fits(degree, result.strength, data_bits, room)
-  claim every strength: Size {
-    if fits(degree, strength, data_bits, room) { strength <= result.strength }
-  }
-
-  order = order_of(degree)
-  limit = min(room, order - data_bits)
-  var strength: Size = 0, check_bits: Size = 0
-  while 2 * (strength + 1) < order {
-    invariant check_bits == check_bits_for(degree, strength)
-    decreases order - strength
-
-    needed = check_bits + new_root_count(degree, 2 * strength + 1)
-    proof one_step_stronger(degree, strength, needed - check_bits)
-    if needed > limit { break }
-    (strength, check_bits) = (strength + 1, needed)
-  }
-
-  // The next step of strength didn't fit, so no later one does.
-  prove every stronger: Size {
-    if stronger > strength and 2 * stronger < order { check_bits_for(degree, stronger) > limit }
-  } by {
-    // Each step of strength adds roots, and never takes any away.
-    stronger_codes_need_no_fewer_bits(degree, strength + 1, stronger)
-  }
-
-  Shape { degree, strength, check_bits }
-}
-
-// A page's sectors and its tag, and the room that all of their check bits have to share.
-pub data TaggedPage { sector_count: Size, sector_bits: Size, tag_bits: Size, room: Int }
+// A page's sectors, its tag, and the room that all of their check bits have to share. If there's no
+// tag, `tag_bits` is 0.
+pub data PageBits { sector_count: Size, sector_bits: Size, tag_bits: Size, room: Int }
   where sector_count > 0 and room >= 0
 
-pub data Shapes { sector: Shape, tag: Shape } where sector.strength == tag.strength
+// The tag's code is as strong as the sectors', or has no strength or check bits if there's no tag.
+pub data Shapes { sector: Shape, tag: Shape }
 
-// Returns the codes for the sectors and the tag, at the greatest strength that both can have. Each
+// Returns the codes for the sectors and any tag, at the greatest strength that all can have. Each
 // is in the smallest field that gives it that strength, which is 0 if nothing fits.
-pub fn strongest_with_tag(page: TaggedPage) -> Shapes {
-  spec strength = result.sector.strength
-
-  claim strength == 0 or page.has_room_for(result.sector.degree, result.tag.degree, strength)
+pub fn strongest_for(page: PageBits) -> Shapes {
+  claim page.allows(result)
   claim every sector_degree: Degree {
     every tag_degree: Degree {
       every other: Size {
-        if page.has_room_for(sector_degree, tag_degree, other) { other <= strength }
+        if page.has_room_for(sector_degree, tag_degree, other) { other <= result.sector.strength }
       }
     }
   }
 
-  no_code = Shape { degree: min_degree, strength: 0, check_bits: 0 }
-  var best = Shapes { sector: no_code, tag: no_code }
+  // Without a tag, its field makes no difference.
+  last_tag_degree = if page.tag_bits == 0 { min_degree } else { max_degree }
+  var best = Shapes { sector: Shape.weakest(min_degree), tag: Shape.weakest(min_degree) }
   for sector_degree in min_degree..max_degree + 1 {
     // No pair of fields that's been tried has stronger codes than the best so far.
+    invariant page.allows(best)
     invariant every smaller in min_degree..sector_degree {
       every degree: Degree { page.is_limit(smaller, degree, best.sector.strength) }
     }
 
     spec earlier = best.sector.strength
-    for tag_degree in min_degree..max_degree + 1 {
+    for tag_degree in min_degree..last_tag_degree + 1 {
+      invariant page.allows(best)
       invariant earlier <= best.sector.strength and every smaller in min_degree..tag_degree {
         page.is_limit(sector_degree, smaller, best.sector.strength)
       }
 
-      shapes = strongest_in_both(sector_degree, tag_degree, page)
+      shapes = strongest_in(sector_degree, tag_degree, page)
       if shapes.sector.strength > best.sector.strength { best = shapes }
     }
+
+    prove page.is_limit(sector_degree, min_degree, best.sector.strength)
+    prove every degree: Degree { page.is_limit(sector_degree, degree, best.sector.strength) }
   }
 
   best
 }
 
-fn strongest_in_both(sector_degree: Degree, tag_degree: Degree, page: TaggedPage) -> Shapes {
+// The same, in just these two fields.
+fn strongest_in(sector_degree: Degree, tag_degree: Degree, page: PageBits) -> Shapes {
   claim result.sector.degree == sector_degree and result.tag.degree == tag_degree
-  claim result.sector.strength == 0
-    or page.has_room_for(sector_degree, tag_degree, result.sector.strength)
-  claim every strength: Size {
-    if page.has_room_for(sector_degree, tag_degree, strength) { strength <= result.sector.strength }
-  }
+  claim page.allows(result)
+  claim page.is_limit(sector_degree, tag_degree, result.sector.strength)
 
-  (sector_order, tag_order) = (order_of(sector_degree), order_of(tag_degree))
-  var strength: Size = 0, per_sector: Size = 0, for_tag: Size = 0
-  while 2 * (strength + 1) < min(sector_order, tag_order) {
-    invariant per_sector == check_bits_for(sector_degree, strength)
-    invariant for_tag == check_bits_for(tag_degree, strength)
-    decreases sector_order - strength
+  var best = Shapes { sector: Shape.weakest(sector_degree), tag: Shape.weakest(tag_degree) }
+  while page.one_stronger(best) is some(stronger) {
+    invariant best.sector.degree == sector_degree and best.tag.degree == tag_degree
+    invariant page.allows(best)
+    decreases order_of(sector_degree) - best.sector.strength
 
-    sector_needs = per_sector + new_root_count(sector_degree, 2 * strength + 1)
-    tag_needs = for_tag + new_root_count(tag_degree, 2 * strength + 1)
-    proof one_step_stronger(sector_degree, strength, sector_needs - per_sector)
-    proof one_step_stronger(tag_degree, strength, tag_needs - for_tag)
-    if tag_needs > min(page.room, tag_order - page.tag_bits) { break }
-
-    share = (page.room - tag_needs) / page.sector_count
-    if sector_needs > min(share, sector_order - page.sector_bits) { break }
-    (strength, per_sector, for_tag) = (strength + 1, sector_needs, tag_needs)
+    best = stronger
   }
 
   // The next step of strength didn't fit, so no later one does.
   prove every stronger: Size {
-    if stronger > strength { not page.has_room_for(sector_degree, tag_degree, stronger) }
+    if stronger > best.sector.strength {
+      not page.has_room_for(sector_degree, tag_degree, stronger)
+    }
   } by {
-    weaker_codes_have_room(page, sector_degree, tag_degree, strength + 1, stronger)
+    weaker_codes_have_room(page, sector_degree, tag_degree, best.sector.strength + 1, stronger)
   }
 
-  Shapes {
-    sector: Shape { degree: sector_degree, strength, check_bits: per_sector },
-    tag: Shape { degree: tag_degree, strength, check_bits: for_tag },
-  }
+  best
+}
+
+// Returns the codes in the same fields that correct one more flip, if the page has room for them.
+inline fn PageBits.one_stronger(self, shapes: Shapes) -> Shapes? {
+  var tag = shapes.tag
+  if @tag_bits > 0 { tag = try tag.one_stronger(@tag_bits, @room) }
+
+  share = (@room - tag.check_bits) / @sector_count
+  Shapes { sector: try shapes.sector.one_stronger(@sector_bits, share), tag }
+}
+
+// Returns the code in the same field that corrects one more flip in `data_bits`, if it has at most
+// `room` check bits.
+inline fn Shape.one_stronger(self, data_bits: Size, room: Int) -> Shape? {
+  claim (result is not none) == fits(@degree, @strength + 1, data_bits, room)
+  claim if result is some(next) { next.degree == @degree and next.strength == @strength + 1 }
+
+  order = order_of(@degree)
+  if 2 * (@strength + 1) >= order { return none }
+
+  added = new_root_count(@degree, 2 * @strength + 1)
+  proof one_step_stronger(@degree, @strength, added)
+  if @check_bits + added > min(room, order - data_bits) { return none }
+  Shape { degree: @degree, strength: @strength + 1, check_bits: @check_bits + added }
 }
 
 // Returns how many roots a generator gains from alpha^exponent and its repeated squares. That's
@@ -205,15 +176,23 @@ pub spec fn fits(degree: Degree, strength: Int, data_bits: Int, room: Int) -> Bo
     and data_bits + check_bits <= order_of(degree)
 }
 
-// Whether the sectors and the tag have codes of this strength in these fields, and all of their
+// Whether the sectors and any tag have codes of this strength in these fields, and all of their
 // check bits fit the room together.
-pub spec fn TaggedPage.has_room_for(
+pub spec fn PageBits.has_room_for(
   self,
   sector_degree: Degree,
   tag_degree: Degree,
   strength: Int,
 ) -> Bool {
-  for_sectors = @sector_count * check_bits_for(sector_degree, strength)
+  room_left = @room - @sector_count * check_bits_for(sector_degree, strength)
   fits(sector_degree, strength, @sector_bits, @room)
-    and fits(tag_degree, strength, @tag_bits, @room - for_sectors)
+    and room_left >= 0
+    and (@tag_bits == 0 or fits(tag_degree, strength, @tag_bits, room_left))
+}
+
+// Whether any tag's code is as strong as the sectors', and they fit unless their strength is 0.
+pub spec fn PageBits.allows(self, shapes: Shapes) -> Bool {
+  Shapes { sector, tag } = shapes
+  tag.strength == (if @tag_bits > 0 { sector.strength } else { 0 })
+    and (sector.strength == 0 or @has_room_for(sector.degree, tag.degree, sector.strength))
 }

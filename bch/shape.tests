@@ -1,6 +1,11 @@
 import random
 import ./plain
 
+// The code for one sector by itself, which is all that most tests need.
+pub fn strongest(data_bits: Size, room: Size) -> Shape {
+  strongest_for(PageBits { sector_count: 1, sector_bits: data_bits, tag_bits: 0, room }).sector
+}
+
 test "it finds the codes in the published tables of BCH codes" {
   // Each is a codeword's length, its data bits and its strength.
   (length, data_bits, strength) = each(
@@ -54,7 +59,7 @@ test "sectors and a tag get the greatest strength, each in its smallest field" (
   (sector_count, sector_size) = (rng.between(1, 5), rng.between(1, 1 << rng.below(10)))
   (sector_bits, tag_bits) = (8 * sector_size, 8 * rng.between(1, sector_size))
   room = rng.below(500)
-  shapes = strongest_with_tag(TaggedPage { sector_count, sector_bits, tag_bits, room })
+  shapes = strongest_for(PageBits { sector_count, sector_bits, tag_bits, room })
 
   strength = plain.greatest_strength_with_tag(sector_count, sector_bits, tag_bits, room)
   expect shapes.sector.strength == strength
@@ -65,6 +70,6 @@ test "sectors and a tag get the greatest strength, each in its smallest field" (
 
 test "a tag's last check bit can take the last of the room" {
   (room, strength) = each((472, 8), (471, 7))
-  page = TaggedPage { sector_count: 4, sector_bits: 4096, tag_bits: 24, room }
-  expect strongest_with_tag(page).sector.strength == strength
+  page = PageBits { sector_count: 4, sector_bits: 4096, tag_bits: 24, room }
+  expect strongest_for(page).sector.strength == strength
 }

@@ -27,14 +27,14 @@ pub proof fn stronger_codes_need_no_fewer_bits(degree: Degree, weaker: Int, stro
 }
 
 // Whether no stronger codes in these fields have room.
-spec fn TaggedPage.is_limit(self, sector_degree: Degree, tag_degree: Degree, limit: Int) -> Bool {
+spec fn PageBits.is_limit(self, sector_degree: Degree, tag_degree: Degree, limit: Int) -> Bool {
   every strength: Size {
     if @has_room_for(sector_degree, tag_degree, strength) { strength <= limit }
   }
 }
 
 proof fn weaker_codes_have_room(
-  page: TaggedPage,
+  page: PageBits,
   sector_degree: Degree,
   tag_degree: Degree,
   weaker: Int,
