@@ -12,6 +12,10 @@ pub module
 
 must only panic explicitly
 
+// This file has all that a caller can use. steps.stet has the calls' private steps, and terms.stet
+// defines the words that their claims use.
+part steps, terms
+
 import ./bch/code { Code, is_blank }
 import ./bch/divider { Divider }
 import ./bch/field { Degree, max_degree, order_of }
@@ -51,66 +55,12 @@ pub data Geometry {
   tag_size: Size = 0,
 }
 
-pub type BadGeometry =
-  | uneven_sectors
-  | reserved_outside_spare(Size)
-  | no_room
-  | sector_too_large
-  | tag_too_large
-
-BadGeometry is Shown {
-  fn text(self) -> Text {
-    match self {
-      :uneven_sectors => "a page has to be one or more whole sectors"
-      :reserved_outside_spare(offset) => "reserved byte {offset} is outside the spare area"
-      :no_room => "the free spare bytes are too few to correct even one flip in each sector"
-      :sector_too_large => "a sector and its share of the free spare bytes have to be under 128 KiB"
-      :tag_too_large => "a tag can't be larger than a sector"
-    }
-  }
-}
-
-// A buffer wasn't the size that the geometry gives.
-pub data WrongSize { buffer: Buffer, expected: Size, actual: Size }
-pub type Buffer = page | spare | tag
-
-WrongSize is Shown {
-  fn text(self) -> Text {
-    "the {@buffer.name} buffer has {@actual} bytes, but needs {@expected}"
-  }
-}
-
-// A tag to be written was all 0xFF, so it would have read back as no tag at all.
-pub data BlankTag {}
-
-BlankTag is Shown {
-  fn text(self) -> Text {
-    "a tag can't be all 0xFF, since that's how an erased one reads"
-  }
-}
-
-// A tag was asked for, but the geometry has none.
-pub data NoTag {}
-
-NoTag is Shown {
-  fn text(self) -> Text { "this geometry has no tag to read" }
-}
-
 // How a codec does its arithmetic. Both ways give the same answers, and read each other's pages.
 pub type Arithmetic =
   // By vector instructions, which are emulated where a processor lacks them.
   | vector
   // By looking up bytes and logarithms, which suits any processor.
   | portable
-
-type Engine = vector(VectorCode) | portable(Code)
-
-spec fn Engine.format(self) -> Format {
-  match self {
-    :vector(code) => code.format
-    :portable(code) => code.format
-  }
-}
 
 // A codec never changes once it's built, so one can serve every page and thread.
 pub type Codec {
@@ -137,9 +87,6 @@ pub type Codec {
       and code.check_bits == @tag_check_bits
       and code.strength == @strength
   }
-
-// The free bytes after the tag, which have all of the check bits.
-spec fn Codec.stream_size(self) -> Int { @layout.free_size - @geometry.tag_size }
 
 // Builds the strongest code that fits, and its tables. Choose `:portable` for WebAssembly,
 // JavaScript or a script, where the default is many times slower.
@@ -272,24 +219,6 @@ pub fn Codec.encode_with_tag(self, page: [u8], tag: [u8], edit spare: [u8])
   @layout.edit_free_bytes(edit spare, (edit free) => @encode_tagged(code, page, tag, edit free))
 }
 
-fn Codec.encode_tagged(self, code: TagCode, page: [u8], tag: [u8], edit free: [u8]) {
-  proved require page.size == @geometry.page_size, tag.size == @geometry.tag_size
-  proved require @has_code(code), free.size == @layout.free_size
-
-  free[..tag.size].copy_from(tag)
-  @encode_stream(page, edit free[tag.size..])
-  code.encode(tag, edit free[tag.size..])
-}
-
-fn Codec.encode_stream(self, page: [u8], edit stream: [u8]) {
-  proved require page.size == @geometry.page_size, stream.size == @stream_size()
-
-  match @engine {
-    :vector(code) => code.encode(page, edit stream)
-    :portable(code) => code.encode(page, edit stream)
-  }
-}
-
 // Undoes the flips in a page that was just read, in its tag if it has one, and in their check bits.
 //
 // A sector with more flips than the strength is nearly always found to be unrecoverable by a strong
@@ -400,13 +329,6 @@ pub fn Codec.repair_with_tag(self, edit page: [u8], edit spare: [u8]) -> TaggedR
   @layout.edit_free_bytes(edit spare, (edit free) => @read_tagged(code, edit page, edit free))
 }
 
-fn Codec.read_tagged(self, code: TagCode, edit page: [u8], edit free: [u8]) -> TaggedRead {
-  proved require page.size == @geometry.page_size, free.size == @layout.free_size, @has_code(code)
-
-  (whole, tag) = @repair_tagged(code, edit page, edit free)
-  TaggedRead { outcome: whole, tag: outcome.tag_of(tag, free[..@geometry.tag_size]) }
-}
-
 // Undoes the flips in just the tag and its check bits, so it needs none of the page's data.
 pub fn Codec.repair_tag(self, edit spare: [u8]) -> TagOutcome fails WrongSize | NoTag {
   claim fails == (spare.size != @geometry.spare_size or @geometry.tag_size == 0)
@@ -453,14 +375,6 @@ pub fn Codec.repair_tag(self, edit spare: [u8]) -> TagOutcome fails WrongSize | 
   answer = @layout.edit_free_bytes(edit spare, (edit free) => @read_tag_alone(code, edit free))
   proof only_free_bytes_count(spare.size, old spare, spare, @geometry.reserved)
   answer
-}
-
-fn Codec.read_tag_alone(self, code: TagCode, edit free: [u8]) -> TagOutcome {
-  proved require free.size == @layout.free_size, @has_code(code)
-
-  size = @geometry.tag_size
-  tag = code.repair(edit free[..size], edit free[size..])
-  outcome.tag_alone(tag, free[..size], @rewrite_threshold())
 }
 
 // Readies a page that was just read to be written to another block, with a new tag. It repairs the
@@ -523,281 +437,54 @@ pub fn Codec.prepare_move(self, edit page: [u8], edit spare: [u8], new_tag: [u8]
   @layout.edit_free_bytes(edit spare, (edit free) => @retag(code, edit page, edit free, new_tag))
 }
 
-fn Codec.retag(self, code: TagCode, edit page: [u8], edit free: [u8], new_tag: [u8]) -> TaggedRead {
-  spec repaired = @repaired(old page, old free)
-
-  proved require page.size == @geometry.page_size, new_tag.size == @geometry.tag_size
-  proved require @has_code(code), free.size == @layout.free_size
-  claim @stored_tag(free) == new_tag and result.tag == @tag_found(old free)
-  claim result.outcome == repaired.0 and page == repaired.1
-  claim @have_same_sector_bits(repaired.2, free)
-  claim if result.outcome is :unrecoverable(lost) {
-    @are_left_as_read(lost, old page, old free, page, free)
-  }
-
-  // A repaired sector already has the check bits that a write would give it.
-  found = @read_tagged(code, edit page, edit free)
-  prove free == repaired.2
-  free[..new_tag.size].copy_from(new_tag)
-  code.encode(new_tag, edit free[new_tag.size..])
-
-  // The read left the lost sectors alone, and the new tag doesn't reach their check bits.
-  spec as_read = Snapshot { page: old page, stream: @stream_in(old free) }
-  spec between = Snapshot { page, stream: @stream_in(repaired.2) }
-  spec as_left = Snapshot { page, stream: @stream_in(free) }
-  spec in_tag = @changed_in_tag(old free, repaired.2)
-  proof outcome.losses_stay(found.outcome, @engine.format(), as_read, between, as_left, in_tag)
-  found
-}
-
-// What a repair of the tag in these free bytes would find, for claims to name.
-fn Codec.tag_found(self, free: [u8]) -> Tag {
-  proved require free.size == @layout.free_size
-
-  code = @tag_code else return :blank
-  var tag = copy free[..@geometry.tag_size], stream = copy free[@geometry.tag_size..]
-  repair = code.repair(edit tag, edit stream)
-  outcome.tag_of(repair, tag)
-}
-
-// What repair_free would return and leave. A claim can't call that, since it edits its arguments.
-fn Codec.repaired(self, page: [u8], free: [u8]) -> (Outcome, List<u8>, List<u8>) {
-  proved require page.size == @geometry.page_size, free.size == @layout.free_size
-
-  var new_page = copy page, new_free = copy free
-  (@repair_free(edit new_page, edit new_free), new_page, new_free)
-}
-
-fn Codec.repair_free(self, edit page: [u8], edit free: [u8]) -> Outcome {
-  proved require page.size == @geometry.page_size, free.size == @layout.free_size
-
-  code = @tag_code else return @repair_stream(edit page, edit free)
-  @repair_tagged(code, edit page, edit free).0
-}
-
-// Returns the whole page's outcome, and the tag's repair.
-fn Codec.repair_tagged(
-  self,
-  code: TagCode,
-  edit page: [u8],
-  edit free: [u8],
-) -> (Outcome, Repair?) {
-  proved require page.size == @geometry.page_size, free.size == @layout.free_size, @has_code(code)
-  claim @is_account_of(result.0, old page, old free, page, free)
-  claim if result.0 is :corrected(flips) | :erased(flips) {
-    flips.should_rewrite == (4 * flips.in_worst_sector >= 3 * @strength)
-      and flips.total == bits_apart(old page, page) + bits_apart(old free, free)
-  }
-
-  claim if result.0 is :clean { bits_apart(old page, page) + bits_apart(old free, free) == 0 }
-  claim if result.0 is not :unrecoverable(_) {
-    (result.0 is :erased(_)) == (is_all_ones(page) and is_all_ones(@stored_tag(free)))
-  }
-
-  claim if result.0 is :unrecoverable([]) { result.1 is none }
-  claim if result.1 is some(repair) {
-    repair.is_blank == is_all_ones(@stored_tag(free))
-  } else {
-    result.0 is :unrecoverable(_) and @changed_in_tag(old free, free) == 0
-  }
-
-  claim outcome.tag_of(result.1, free[..@geometry.tag_size]) == @tag_found(old free)
-
-  // The tag goes first, since a spare area is dead or not as it was read, and a sector's repair can
-  // change its check bits.
-  size = @geometry.tag_size
-  spec as_read = Snapshot { page, stream: free[size..] }
-  tag = code.repair(edit free[..size], edit free[size..])
-  spec between = Snapshot { page, stream: free[size..] }
-  sectors = @repair_stream(edit page, edit free[size..])
-  spec as_left = Snapshot { page, stream: free[size..] }
-
-  // The two repairs change different bits, so each one's account is still true of both together.
-  prove @stream_in(old free) == as_read.stream and @stream_in(free) == as_left.stream
-  prove @changed_in_tag(old free, free) == flips_in(tag)
-      and bits_apart(old free, free)
-        == flips_in(tag) + bits_apart(between.stream, as_left.stream) by {
-    parts_add_up(old free, free, size)
-    changes_add_up(as_read.stream, between.stream, as_left.stream, code.first_bit, code.end())
-  }
-
-  whole = outcome.with_tag(sectors, tag, @rewrite_threshold())
-  prove is_tagged_account(whole, @engine.format(), as_read, as_left, flips_in(tag)) by {
-    outcome.tag_joins_account(whole, sectors, tag, @engine.format(), as_read, between, as_left)
-  }
-
-  (whole, tag)
-}
-
-// Repairs just the sectors.
-fn Codec.repair_stream(self, edit page: [u8], edit stream: [u8]) -> Outcome {
-  spec as_read = Snapshot { page: old page, stream: old stream }
-
-  proved require page.size == @geometry.page_size, stream.size == @stream_size()
-  claim is_account(result, @engine.format(), as_read, Snapshot { page, stream })
-  claim every bit in page.size / @geometry.sector_size * @check_bits..8 * stream.size {
-    bit_at(stream, bit) == bit_at(old stream, bit)
-  }
-
-  claim result is :unrecoverable(_) or no_search_gave_up()
-  claim if result is :corrected(flips) | :erased(flips) {
-    flips.should_rewrite == (4 * flips.in_worst_sector >= 3 * @strength)
-  }
-
-  // A page is divided just once, and flips are only looked for if that leaves a remainder.
-  claim Divider.remainders.calls.size + vector_divider.Divider.divide_each.calls.size <= 1
-  claim before Locator.locate(_, remainder, _) {
-    any word in remainder { word != 0 }
-  }
-
-  claim before VectorCode.repair(_, scan, _, _) { scan.has_flips() }
-
-  threshold = @rewrite_threshold()
-  repairs = match @engine {
-    :portable(code) => code.repair(edit page, edit stream)
-    :vector(code) => {
-      scan = code.scan(page, stream)
-      if not scan.has_flips() {
-        // With no flips to tell its sectors apart, the page counts as one.
-        whole = outcome.summarize([some(Repair { flips: 0, is_blank: scan.is_blank })], threshold)
-        proof outcome.no_flips_is_account(whole, @engine.format(), as_read)
-        return whole
-      }
-
-      code.repair(scan, edit page, edit stream)
-    }
-  }
-
-  spec as_left = Snapshot { page, stream }
-  proof record_adds_up(@engine.format(), repairs, as_read, as_left)
-  summary = outcome.summarize(repairs, threshold)
-  proof outcome.summary_is_account(summary, repairs, threshold, @engine.format(), as_read, as_left)
-  summary
-}
-
 // A rewrite is advised once any sector, or the tag, has this many flips: three quarters of the
 // strength, rounded up. For another policy, compare a read's `in_worst_sector` with `strength`
 // yourself.
 pub fn Codec.rewrite_threshold(self) -> Size { @strength - @strength / 4 }
 
-fn Codec.check_sizes(self, page: [u8], spare: [u8]) fails WrongSize {
-  check_size(:page, @geometry.page_size, page.size)
-  check_size(:spare, @geometry.spare_size, spare.size)
-}
+// Why a geometry or a call is refused
 
-fn check_size(buffer: Buffer, expected: Size, actual: Size) fails WrongSize {
-  if actual != expected { fail WrongSize { buffer, expected, actual } }
-}
+pub type BadGeometry =
+  | uneven_sectors
+  | reserved_outside_spare(Size)
+  | no_room
+  | sector_too_large
+  | tag_too_large
 
-spec fn Codec.are_sizes_right(self, page: [u8], spare: [u8]) -> Bool {
-  page.size == @geometry.page_size and spare.size == @geometry.spare_size
-}
-
-spec fn Codec.has_code(self, code: TagCode) -> Bool {
-  @tag_code is some(own) and identical(own, code)
-}
-
-// A spare area's free bytes are any tag, and then the stream.
-spec fn Codec.free_in(self, spare: [u8]) -> [u8] { free_bytes(spare, @geometry.reserved) }
-
-spec fn Codec.stored_tag(self, free: [u8]) -> [u8] { free[..min(@geometry.tag_size, free.size)] }
-
-spec fn Codec.stream_in(self, free: [u8]) -> [u8] { free[min(@geometry.tag_size, free.size)..] }
-
-// The bits of the stream that come after all of the check bits.
-spec fn Codec.left_over_bits(self) -> [Int] {
-  for_sectors = @geometry.page_size / @engine.format().sector_size * @check_bits
-  range_list(for_sectors + @tag_check_bits, 8 * @stream_size())
-}
-
-// Whether a spare area with these free bytes is dead.
-spec fn Codec.is_dead(self, free: [u8]) -> Bool {
-  @geometry.tag_size > 0 and @left_over_bits().size > @strength and every byte in free { byte == 0 }
-}
-
-// How many bits differ in the tag and its check bits, between two spare areas' free bytes.
-spec fn Codec.changed_in_tag(self, before: [u8], after: [u8]) -> Int {
-  code = @tag_code else return 0
-  code.changed_in(@stored_tag(before), @stream_in(before), @stored_tag(after), @stream_in(after))
-}
-
-spec fn Codec.is_account_of(
-  self,
-  answer: Outcome,
-  old_page: [u8],
-  old_free: [u8],
-  page: [u8],
-  free: [u8],
-) -> Bool {
-  if @tag_code is none {
-    as_read = Snapshot { page: old_page, stream: old_free }
-    return is_account(answer, @engine.format(), as_read, Snapshot { page, stream: free })
-  }
-
-  as_read = Snapshot { page: old_page, stream: @stream_in(old_free) }
-  as_left = Snapshot { page, stream: @stream_in(free) }
-  is_tagged_account(answer, @engine.format(), as_read, as_left, @changed_in_tag(old_free, free))
-}
-
-// Whether two spare areas' free bytes have the same check bits for every sector.
-spec fn Codec.have_same_sector_bits(self, before: [u8], after: [u8]) -> Bool {
-  every bit in 0..@geometry.page_size / @engine.format().sector_size * @check_bits {
-    bit_at(@stream_in(after), bit) == bit_at(@stream_in(before), bit)
+BadGeometry is Shown {
+  fn text(self) -> Text {
+    match self {
+      :uneven_sectors => "a page has to be one or more whole sectors"
+      :reserved_outside_spare(offset) => "reserved byte {offset} is outside the spare area"
+      :no_room => "the free spare bytes are too few to correct even one flip in each sector"
+      :sector_too_large => "a sector and its share of the free spare bytes have to be under 128 KiB"
+      :tag_too_large => "a tag can't be larger than a sector"
+    }
   }
 }
 
-// Whether no bit differs in these sectors, or in their check bits.
-spec fn Codec.are_left_as_read(
-  self,
-  sectors: [Size],
-  old_page: [u8],
-  old_free: [u8],
-  page: [u8],
-  free: [u8],
-) -> Bool {
-  as_read = Snapshot { page: old_page, stream: @stream_in(old_free) }
-  as_left = Snapshot { page, stream: @stream_in(free) }
-  every index in sectors { @engine.format().changed_in(index, as_read, as_left) == 0 }
+// A buffer wasn't the size that the geometry gives.
+pub data WrongSize { buffer: Buffer, expected: Size, actual: Size }
+pub type Buffer = page | spare | tag
+
+WrongSize is Shown {
+  fn text(self) -> Text {
+    "the {@buffer.name} buffer has {@actual} bytes, but needs {@expected}"
+  }
 }
 
-spec fn no_search_gave_up() -> Bool {
-  Locator.locate never returned none and VectorCode.search never returned none
+// A tag to be written was all 0xFF, so it would have read back as no tag at all.
+pub data BlankTag {}
+
+BlankTag is Shown {
+  fn text(self) -> Text {
+    "a tag can't be all 0xFF, since that's how an erased one reads"
+  }
 }
 
-// Whether a page is one or more whole sectors, its reserved bytes are in its spare area, its tag is
-// no larger than a sector, and a sector and its share of the room for check bits are under 128 KiB.
-spec fn is_within_limits(geometry: Geometry) -> Bool {
-  Geometry { page_size, sector_size, spare_size, reserved, tag_size } = geometry
-  0 < sector_size <= page_size
-    and page_size % sector_size == 0
-    and (every offset in reserved { offset < spare_size })
-    and tag_size <= sector_size
-    and sector_size + room_per_sector(geometry) / 8 < 128 * 1024
-}
+// A tag was asked for, but the geometry has none.
+pub data NoTag {}
 
-// The spare bits that aren't reserved or taken by the tag.
-spec fn room_for_check_bits(geometry: Geometry) -> Int {
-  8 * max(unreserved_below(geometry.spare_size, geometry.reserved) - geometry.tag_size, 0)
-}
-
-// The most check bits that every sector can have, if they share all of that room.
-spec fn room_per_sector(geometry: Geometry) -> Int {
-  if geometry.sector_size == 0 or geometry.page_size < geometry.sector_size { return 0 }
-  room_for_check_bits(geometry) / (geometry.page_size / geometry.sector_size)
-}
-
-// Whether there's a tag, and it and the sectors have codes of this strength, in these fields, whose
-// check bits all fit the room.
-spec fn fits_with_tag(
-  geometry: Geometry,
-  degree: Degree,
-  tag_degree: Degree,
-  strength: Int,
-) -> Bool {
-  Geometry { page_size, sector_size, tag_size, .. } = geometry
-  if sector_size == 0 or tag_size == 0 { return false }
-  room = room_for_check_bits(geometry)
-  for_sectors = page_size / sector_size * check_bits_for(degree, strength)
-  fits(degree, strength, 8 * sector_size, room)
-    and fits(tag_degree, strength, 8 * tag_size, room - for_sectors)
+NoTag is Shown {
+  fn text(self) -> Text { "this geometry has no tag to read" }
 }
