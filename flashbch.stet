@@ -83,7 +83,7 @@ pub type Codec {
   claim (@tag_code is none) == (@geometry.tag_size == 0)
   claim if @tag_code is some(code) {
     code.fits(@geometry.tag_size, @stream_size())
-      and code.first_bit == @geometry.page_size / @geometry.sector_size * @check_bits
+      and code.first_bit == @end_of_sector_bits()
       and code.check_bits == @tag_check_bits
       and code.strength == @strength
   }
@@ -195,7 +195,7 @@ pub fn Codec.encode(self, page: [u8], edit spare: [u8]) fails WrongSize {
 
   @check_sizes(page, spare)
   check_size(:tag, @geometry.tag_size, 0)
-  @layout.edit_free_bytes(edit spare, (edit stream) => @encode_stream(page, edit stream))
+  @layout.edit_free_bytes(edit spare, (edit stream) => @encode_sectors(page, edit stream))
 }
 
 // Fills the spare bytes that aren't reserved with the tag, the page's check bits and the tag's.
@@ -216,7 +216,10 @@ pub fn Codec.encode_with_tag(self, page: [u8], tag: [u8], edit spare: [u8])
   code = @tag_code else return @encode(page, edit spare)
   if is_blank(tag) { fail BlankTag {} }
 
-  @layout.edit_free_bytes(edit spare, (edit free) => @encode_tagged(code, page, tag, edit free))
+  @layout.edit_free_bytes(
+    edit spare,
+    (edit free) => @do_encode_with_tag(code, page, tag, edit free),
+  )
 }
 
 // Undoes the flips in a page that was just read, in its tag if it has one, and in their check bits.
@@ -257,8 +260,8 @@ pub fn Codec.repair(self, edit page: [u8], edit spare: [u8]) -> Outcome fails Wr
 
   // The read follows from the page and the free bytes alone.
   claim if succeeds {
-    repaired = @repaired(old page, @free_in(old spare))
-    result == repaired.0 and page == repaired.1 and @free_in(spare) == repaired.2
+    expected = @predicted_read(old page, @free_in(old spare))
+    result == expected.outcome and page == expected.page and @free_in(spare) == expected.free
   }
 
   // However the spare area is laid out, the page is divided at most once, and so is a tag.
@@ -276,7 +279,7 @@ pub fn Codec.repair(self, edit page: [u8], edit spare: [u8]) -> Outcome fails Wr
   claim terminates
 
   @check_sizes(page, spare)
-  answer = @layout.edit_free_bytes(edit spare, (edit free) => @repair_free(edit page, edit free))
+  answer = @layout.edit_free_bytes(edit spare, (edit free) => @do_repair(edit page, edit free))
 
   proof only_free_bytes_differ(spare.size, old spare, spare, @geometry.reserved)
   proof no_bits_apart(old page, page)
@@ -293,8 +296,10 @@ pub fn Codec.repair_with_tag(self, edit page: [u8], edit spare: [u8]) -> TaggedR
 
   // So what's claimed of `repair`'s outcome, and of what it leaves, is true here too.
   claim if succeeds {
-    repaired = @repaired(old page, @free_in(old spare))
-    result.outcome == repaired.0 and page == repaired.1 and @free_in(spare) == repaired.2
+    expected = @predicted_read(old page, @free_in(old spare))
+    result.outcome == expected.outcome
+      and page == expected.page
+      and @free_in(spare) == expected.free
   }
 
   claim if succeeds {
@@ -311,7 +316,7 @@ pub fn Codec.repair_with_tag(self, edit page: [u8], edit spare: [u8]) -> TaggedR
   claim if succeeds and result.outcome is :unrecoverable([]) { result.tag is :lost }
 
   // The tag follows from the free bytes alone, whatever the page's data is like.
-  claim if succeeds { result.tag == @tag_found(@free_in(old spare)) }
+  claim if succeeds { result.tag == @predicted_tag(@free_in(old spare)) }
   claim if succeeds and @is_dead(@free_in(old spare)) { result.tag is :lost }
 
   claim if succeeds { TagCode.repair.calls.size == 1 }
@@ -326,7 +331,10 @@ pub fn Codec.repair_with_tag(self, edit page: [u8], edit spare: [u8]) -> TaggedR
 
   code = @tag_code else fail NoTag {}
   @check_sizes(page, spare)
-  @layout.edit_free_bytes(edit spare, (edit free) => @read_tagged(code, edit page, edit free))
+  @layout.edit_free_bytes(
+    edit spare,
+    (edit free) => @do_repair_with_tag(code, edit page, edit free),
+  )
 }
 
 // Undoes the flips in just the tag and its check bits, so it needs none of the page's data.
@@ -353,7 +361,7 @@ pub fn Codec.repair_tag(self, edit spare: [u8]) -> TagOutcome fails WrongSize | 
 
   claim if succeeds and result is :blank(_) { is_all_ones(@stored_tag(@free_in(spare))) }
   claim if succeeds and result is not :unrecoverable { no_search_gave_up() }
-  claim if succeeds { is_same_tag(result, @tag_found(@free_in(old spare))) }
+  claim if succeeds { is_same_tag(result, @predicted_tag(@free_in(old spare))) }
 
   // A dead spare area never gives a tag. Any other only loses it if a search gives up.
   claim if succeeds and @is_dead(@free_in(old spare)) { result is :unrecoverable }
@@ -372,7 +380,7 @@ pub fn Codec.repair_tag(self, edit spare: [u8]) -> TagOutcome fails WrongSize | 
 
   code = @tag_code else fail NoTag {}
   check_size(:spare, @geometry.spare_size, spare.size)
-  answer = @layout.edit_free_bytes(edit spare, (edit free) => @read_tag_alone(code, edit free))
+  answer = @layout.edit_free_bytes(edit spare, (edit free) => @do_repair_tag(code, edit free))
   proof only_free_bytes_count(spare.size, old spare, spare, @geometry.reserved)
   answer
 }
@@ -403,11 +411,11 @@ pub fn Codec.prepare_move(self, edit page: [u8], edit spare: [u8], new_tag: [u8]
 
   // The answer, the page and the sectors' check bits are just what a read would give.
   claim if succeeds {
-    repaired = @repaired(old page, @free_in(old spare))
-    result.outcome == repaired.0
-      and result.tag == @tag_found(@free_in(old spare))
-      and page == repaired.1
-      and @have_same_sector_bits(repaired.2, @free_in(spare))
+    expected = @predicted_read(old page, @free_in(old spare))
+    result.outcome == expected.outcome
+      and result.tag == @predicted_tag(@free_in(old spare))
+      and page == expected.page
+      and @have_same_sector_bits(expected.free, @free_in(spare))
   }
 
   // Bad data never gets good check bits.
@@ -434,7 +442,10 @@ pub fn Codec.prepare_move(self, edit page: [u8], edit spare: [u8], new_tag: [u8]
   check_size(:tag, @geometry.tag_size, new_tag.size)
   if is_blank(new_tag) { fail BlankTag {} }
 
-  @layout.edit_free_bytes(edit spare, (edit free) => @retag(code, edit page, edit free, new_tag))
+  @layout.edit_free_bytes(
+    edit spare,
+    (edit free) => @do_prepare_move(code, edit page, edit free, new_tag),
+  )
 }
 
 // A rewrite is advised once any sector, or the tag, has this many flips: three quarters of the

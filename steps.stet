@@ -1,4 +1,14 @@
 // The private steps of the calls in flashbch.stet.
+//
+// A call checks its arguments, and then hands the spare area's free bytes to the step that has its
+// name with `do_` in front. Those bytes are any tag, and then the stream of check bits. A read goes
+// down through these steps, which are in the same order below:
+//
+//   do_prepare_move -> do_repair_with_tag -> correct_tag_and_sectors
+//   do_repair -> correct_tag_and_sectors, or just correct_sectors if there's no tag
+//   correct_tag_and_sectors -> TagCode.repair, and then correct_sectors
+//   correct_sectors -> Code.repair, or VectorCode.scan and VectorCode.repair
+//   do_repair_tag -> TagCode.repair
 part of flashbch
 
 type Engine = vector(VectorCode) | portable(Code)
@@ -12,16 +22,19 @@ fn check_size(buffer: Buffer, expected: Size, actual: Size) fails WrongSize {
   if actual != expected { fail WrongSize { buffer, expected, actual } }
 }
 
-fn Codec.encode_tagged(self, code: TagCode, page: [u8], tag: [u8], edit free: [u8]) {
+// Writing
+
+fn Codec.do_encode_with_tag(self, code: TagCode, page: [u8], tag: [u8], edit free: [u8]) {
   proved require page.size == @geometry.page_size, tag.size == @geometry.tag_size
   proved require @has_code(code), free.size == @layout.free_size
 
   free[..tag.size].copy_from(tag)
-  @encode_stream(page, edit free[tag.size..])
+  @encode_sectors(page, edit free[tag.size..])
   code.encode(tag, edit free[tag.size..])
 }
 
-fn Codec.encode_stream(self, page: [u8], edit stream: [u8]) {
+// With no tag, this is all that `encode` has to do.
+fn Codec.encode_sectors(self, page: [u8], edit stream: [u8]) {
   proved require page.size == @geometry.page_size, stream.size == @stream_size()
 
   match @engine {
@@ -30,30 +43,57 @@ fn Codec.encode_stream(self, page: [u8], edit stream: [u8]) {
   }
 }
 
-fn Codec.repair_free(self, edit page: [u8], edit free: [u8]) -> Outcome {
-  proved require page.size == @geometry.page_size, free.size == @layout.free_size
+// Reading and moving
 
-  code = @tag_code else return @repair_stream(edit page, edit free)
-  @repair_tagged(code, edit page, edit free).0
+fn Codec.do_prepare_move(
+  self,
+  code: TagCode,
+  edit page: [u8],
+  edit free: [u8],
+  new_tag: [u8],
+) -> TaggedRead {
+  spec expected = @predicted_read(old page, old free)
+
+  proved require page.size == @geometry.page_size, new_tag.size == @geometry.tag_size
+  proved require @has_code(code), free.size == @layout.free_size
+  claim @stored_tag(free) == new_tag and result.tag == @predicted_tag(old free)
+  claim result.outcome == expected.outcome and page == expected.page
+  claim @have_same_sector_bits(expected.free, free)
+  claim if result.outcome is :unrecoverable(lost) {
+    @are_left_as_read(lost, old page, old free, page, free)
+  }
+
+  // A repaired sector already has the check bits that a write would give it.
+  found = @do_repair_with_tag(code, edit page, edit free)
+  prove free == expected.free
+  free[..new_tag.size].copy_from(new_tag)
+  code.encode(new_tag, edit free[new_tag.size..])
+
+  // The read left the lost sectors alone, and the new tag doesn't reach their check bits.
+  spec as_read = Snapshot { page: old page, stream: @stream_in(old free) }
+  spec between = Snapshot { page, stream: @stream_in(expected.free) }
+  spec as_left = Snapshot { page, stream: @stream_in(free) }
+  spec in_tag = @changed_in_tag(old free, expected.free)
+  proof outcome.losses_stay(found.outcome, @engine.format(), as_read, between, as_left, in_tag)
+  found
 }
 
-fn Codec.read_tagged(self, code: TagCode, edit page: [u8], edit free: [u8]) -> TaggedRead {
+fn Codec.do_repair_with_tag(self, code: TagCode, edit page: [u8], edit free: [u8]) -> TaggedRead {
   proved require page.size == @geometry.page_size, free.size == @layout.free_size, @has_code(code)
 
-  (whole, tag) = @repair_tagged(code, edit page, edit free)
+  (whole, tag) = @correct_tag_and_sectors(code, edit page, edit free)
   TaggedRead { outcome: whole, tag: outcome.tag_of(tag, free[..@geometry.tag_size]) }
 }
 
-fn Codec.read_tag_alone(self, code: TagCode, edit free: [u8]) -> TagOutcome {
-  proved require free.size == @layout.free_size, @has_code(code)
+fn Codec.do_repair(self, edit page: [u8], edit free: [u8]) -> Outcome {
+  proved require page.size == @geometry.page_size, free.size == @layout.free_size
 
-  size = @geometry.tag_size
-  tag = code.repair(edit free[..size], edit free[size..])
-  outcome.tag_alone(tag, free[..size], @rewrite_threshold())
+  code = @tag_code else return @correct_sectors(edit page, edit free)
+  @correct_tag_and_sectors(code, edit page, edit free).0
 }
 
 // Returns the whole page's outcome, and the tag's repair.
-fn Codec.repair_tagged(
+fn Codec.correct_tag_and_sectors(
   self,
   code: TagCode,
   edit page: [u8],
@@ -78,7 +118,7 @@ fn Codec.repair_tagged(
     result.0 is :unrecoverable(_) and @changed_in_tag(old free, free) == 0
   }
 
-  claim outcome.tag_of(result.1, free[..@geometry.tag_size]) == @tag_found(old free)
+  claim outcome.tag_of(result.1, free[..@geometry.tag_size]) == @predicted_tag(old free)
 
   // The tag goes first, since a spare area is dead or not as it was read, and a sector's repair can
   // change its check bits.
@@ -86,7 +126,7 @@ fn Codec.repair_tagged(
   spec as_read = Snapshot { page, stream: free[size..] }
   tag = code.repair(edit free[..size], edit free[size..])
   spec between = Snapshot { page, stream: free[size..] }
-  sectors = @repair_stream(edit page, edit free[size..])
+  sectors = @correct_sectors(edit page, edit free[size..])
   spec as_left = Snapshot { page, stream: free[size..] }
 
   // The two repairs change different bits, so each one's account is still true of both together.
@@ -106,13 +146,13 @@ fn Codec.repair_tagged(
   (whole, tag)
 }
 
-// Repairs just the sectors.
-fn Codec.repair_stream(self, edit page: [u8], edit stream: [u8]) -> Outcome {
+// Repairs just the sectors, by whichever arithmetic the codec has.
+fn Codec.correct_sectors(self, edit page: [u8], edit stream: [u8]) -> Outcome {
   spec as_read = Snapshot { page: old page, stream: old stream }
 
   proved require page.size == @geometry.page_size, stream.size == @stream_size()
   claim is_account(result, @engine.format(), as_read, Snapshot { page, stream })
-  claim every bit in page.size / @geometry.sector_size * @check_bits..8 * stream.size {
+  claim every bit in @end_of_sector_bits()..8 * stream.size {
     bit_at(stream, bit) == bit_at(old stream, bit)
   }
 
@@ -152,29 +192,10 @@ fn Codec.repair_stream(self, edit page: [u8], edit stream: [u8]) -> Outcome {
   summary
 }
 
-fn Codec.retag(self, code: TagCode, edit page: [u8], edit free: [u8], new_tag: [u8]) -> TaggedRead {
-  spec repaired = @repaired(old page, old free)
+fn Codec.do_repair_tag(self, code: TagCode, edit free: [u8]) -> TagOutcome {
+  proved require free.size == @layout.free_size, @has_code(code)
 
-  proved require page.size == @geometry.page_size, new_tag.size == @geometry.tag_size
-  proved require @has_code(code), free.size == @layout.free_size
-  claim @stored_tag(free) == new_tag and result.tag == @tag_found(old free)
-  claim result.outcome == repaired.0 and page == repaired.1
-  claim @have_same_sector_bits(repaired.2, free)
-  claim if result.outcome is :unrecoverable(lost) {
-    @are_left_as_read(lost, old page, old free, page, free)
-  }
-
-  // A repaired sector already has the check bits that a write would give it.
-  found = @read_tagged(code, edit page, edit free)
-  prove free == repaired.2
-  free[..new_tag.size].copy_from(new_tag)
-  code.encode(new_tag, edit free[new_tag.size..])
-
-  // The read left the lost sectors alone, and the new tag doesn't reach their check bits.
-  spec as_read = Snapshot { page: old page, stream: @stream_in(old free) }
-  spec between = Snapshot { page, stream: @stream_in(repaired.2) }
-  spec as_left = Snapshot { page, stream: @stream_in(free) }
-  spec in_tag = @changed_in_tag(old free, repaired.2)
-  proof outcome.losses_stay(found.outcome, @engine.format(), as_read, between, as_left, in_tag)
-  found
+  size = @geometry.tag_size
+  tag = code.repair(edit free[..size], edit free[size..])
+  outcome.tag_alone(tag, free[..size], @rewrite_threshold())
 }

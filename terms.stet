@@ -1,5 +1,5 @@
-// The words that the codec's claims use. Nothing here runs, and it's all kept apart from the code
-// that it describes, so that one slip can't change both.
+// The words that the codec's claims use. Nothing here runs. A spec function may look like the code
+// that it describes, but is kept apart from it, so that one slip can't change both.
 part of flashbch
 
 // A geometry
@@ -69,10 +69,14 @@ spec fn Codec.stored_tag(self, free: [u8]) -> [u8] { free[..min(@geometry.tag_si
 
 spec fn Codec.stream_in(self, free: [u8]) -> [u8] { free[min(@geometry.tag_size, free.size)..] }
 
+// Where the sectors' check bits end in the stream, and so where a tag's start.
+spec fn Codec.end_of_sector_bits(self) -> Int {
+  @geometry.page_size / @engine.format().sector_size * @check_bits
+}
+
 // The bits of the stream that come after all of the check bits.
 spec fn Codec.left_over_bits(self) -> [Int] {
-  for_sectors = @geometry.page_size / @engine.format().sector_size * @check_bits
-  range_list(for_sectors + @tag_check_bits, 8 * @stream_size())
+  range_list(@end_of_sector_bits() + @tag_check_bits, 8 * @stream_size())
 }
 
 // Whether a spare area with these free bytes is dead.
@@ -108,7 +112,7 @@ spec fn Codec.is_account_of(
 
 // Whether two spare areas' free bytes have the same check bits for every sector.
 spec fn Codec.have_same_sector_bits(self, before: [u8], after: [u8]) -> Bool {
-  every bit in 0..@geometry.page_size / @engine.format().sector_size * @check_bits {
+  every bit in 0..@end_of_sector_bits() {
     bit_at(@stream_in(after), bit) == bit_at(@stream_in(before), bit)
   }
 }
@@ -132,17 +136,24 @@ spec fn no_search_gave_up() -> Bool {
 }
 
 // What a read would do
+//
+// A claim can't call a step that edits its arguments, so these two call one on copies. That keeps
+// them from being spec functions, but only claims use them. They let a claim say that two calls
+// agree, and say nothing of whether either is right.
 
-// What repair_free would return and leave. A claim can't call that, since it edits its arguments.
-fn Codec.repaired(self, page: [u8], free: [u8]) -> (Outcome, List<u8>, List<u8>) {
+data PredictedRead { outcome: Outcome, page: List<u8>, free: List<u8> }
+
+// What `repair` would return and leave.
+fn Codec.predicted_read(self, page: [u8], free: [u8]) -> PredictedRead {
   proved require page.size == @geometry.page_size, free.size == @layout.free_size
 
   var new_page = copy page, new_free = copy free
-  (@repair_free(edit new_page, edit new_free), new_page, new_free)
+  answer = @do_repair(edit new_page, edit new_free)
+  PredictedRead { outcome: answer, page: new_page, free: new_free }
 }
 
-// What a repair of the tag in these free bytes would find, for claims to name.
-fn Codec.tag_found(self, free: [u8]) -> Tag {
+// What a repair of the tag in these free bytes would find.
+fn Codec.predicted_tag(self, free: [u8]) -> Tag {
   proved require free.size == @layout.free_size
 
   code = @tag_code else return :blank
