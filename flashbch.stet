@@ -21,7 +21,7 @@ import ./bch/divider { Divider }
 import ./bch/field { Degree, max_degree, order_of }
 import ./bch/format {
   Format, Repair, Snapshot, bits_apart, changes_add_up, flips_in, is_all_ones, no_bits_apart,
-  parts_add_up, record_adds_up,
+  no_sector_changed, only_sector_bits_count, parts_add_up, record_adds_up,
 }
 import ./bch/locator { Locator }
 import ./bch/roots
@@ -34,7 +34,7 @@ import ./bch/vector/roots as vector_roots { RootFinder }
 import ./layout {
   Layout, free_bytes, only_free_bytes_count, only_free_bytes_differ, unreserved_below,
 }
-import ./outcome { is_account, is_same_tag, is_tagged_account }
+import ./outcome { Changes, is_account, is_same_tag, sector_changes }
 
 pub type Outcome = outcome.Outcome
 pub type Flips = outcome.Flips
@@ -80,6 +80,7 @@ pub type Codec {
   claim @engine.format().sector_size == @geometry.sector_size
   claim @engine.format().check_bits == @check_bits and @engine.format().strength == @strength
   claim @engine.format().fits(@geometry.page_size, @stream_size()) and @geometry.page_size > 0
+  claim @strength > 0
   claim (@tag_code is none) == (@geometry.tag_size == 0)
   claim if @tag_code is some(code) {
     code.fits(@geometry.tag_size, @stream_size())
@@ -230,17 +231,13 @@ pub fn Codec.repair(self, edit page: [u8], edit spare: [u8]) -> Outcome fails Wr
   claim fails == not @are_sizes_right(page, spare)
   claim if fails { page == old page and spare == old spare }
   claim every offset in @geometry.reserved { spare.get(offset) == (old spare).get(offset) }
-  claim if succeeds and result is :corrected(flips) | :erased(flips) {
-    flips.should_rewrite == (4 * flips.in_worst_sector >= 3 * @strength)
-  }
 
-  // No sector or tag has more bits changed than the strength, and one that's named as lost has
-  // none. The worst sector's count is the most that any had changed.
+  // The outcome, its counts and its advice tell just what was done. See `is_account`.
   claim if succeeds {
-    @is_account_of(result, old page, @free_in(old spare), page, @free_in(spare))
+    is_account(result, @changes(old page, @free_in(old spare), page, @free_in(spare)), @strength)
   }
 
-  // The count is of the very bits that were changed, and a read that counts none changes none.
+  // That account is of the free bytes, but its total is true of the whole spare area too.
   claim if succeeds and result is :corrected(flips) | :erased(flips) {
     flips.total == bits_apart(old page, page) + bits_apart(old spare, spare)
   }
@@ -252,11 +249,6 @@ pub fn Codec.repair(self, edit page: [u8], edit spare: [u8]) -> Outcome fails Wr
 
   // Nor does a page whose spare area is dead.
   claim if succeeds and @is_dead(@free_in(old spare)) { result is :unrecoverable(_) }
-
-  // Nobody is told that a page is erased if it has any data or tag left in it.
-  claim if succeeds and result is not :unrecoverable(_) {
-    (result is :erased(_)) == (is_all_ones(page) and is_all_ones(@stored_tag(@free_in(spare))))
-  }
 
   // The read follows from the page and the free bytes alone.
   claim if succeeds {
@@ -420,7 +412,7 @@ pub fn Codec.prepare_move(self, edit page: [u8], edit spare: [u8], new_tag: [u8]
 
   // Bad data never gets good check bits.
   claim if succeeds and result.outcome is :unrecoverable(lost) {
-    @are_left_as_read(lost, old page, @free_in(old spare), page, @free_in(spare))
+    @changes(old page, @free_in(old spare), page, @free_in(spare)).leave_alone(lost)
   }
 
   // The old tag and the new one are divided once each, and the page at most once.

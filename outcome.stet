@@ -4,10 +4,9 @@ must only panic explicitly
 part proofs/outcome
 
 import ./bch/format {
-  Format, Repair, Snapshot, bits_apart, flips_in, is_all_ones, no_sector_changed, nothing_changed,
-  record_adds_up, record_finds_blanks,
+  Format, Repair, Snapshot, bits_apart, flips_in, is_all_ones, nothing_changed, record_adds_up,
+  record_finds_blanks,
 }
-import ./bch/stream { bit_at }
 
 pub type Outcome =
   // No bit was wrong.
@@ -133,7 +132,10 @@ pub fn with_tag(sectors: Outcome, tag: Repair?, rewrite_threshold: Size) -> Outc
     flips.should_rewrite == (flips.in_worst_sector >= rewrite_threshold)
   }
 
-  claim is_with_tag(result, sectors, tag)
+  claim if result is :corrected(flips) { flips.total > 0 }
+  claim if result is :corrected(flips) | :erased(flips) {
+    flips.in_worst_sector == max(worst_of(sectors), flips_in(tag))
+  }
 
   (total, worst) = match sectors {
     :clean => (0, 0)
@@ -155,59 +157,61 @@ pub spec fn total_of(outcome: Outcome) -> Int {
   if outcome is :corrected(flips) | :erased(flips) { flips.total } else { 0 }
 }
 
-// Whether an outcome tells just what was done to a page and its check bits.
-pub spec fn is_account(
-  outcome: Outcome,
-  format: Format,
-  before: Snapshot,
-  after: Snapshot,
-) -> Bool {
-  count = before.page.size / format.sector_size
-  total = bits_apart(before.page, after.page) + bits_apart(before.stream, after.stream)
-  (every index in 0..count { format.changed_in(index, before, after) <= format.strength })
-    and match outcome {
-      :clean => total == 0 and not is_all_ones(after.page)
-      :corrected(flips) | :erased(flips) => flips.total == total
-        and (every index in 0..count {
-          format.changed_in(index, before, after) <= flips.in_worst_sector
-        })
-        and (any index in 0..count {
-          format.changed_in(index, before, after) == flips.in_worst_sector
-        })
-        and (outcome is :erased(_)) == is_all_ones(after.page)
-        and (outcome is :erased(_) or total > 0)
-      :unrecoverable(lost) => lost.size > 0 and every index in lost {
-        index < count and format.changed_in(index, before, after) == 0
-      }
-    }
+spec fn worst_of(outcome: Outcome) -> Int {
+  if outcome is :corrected(flips) | :erased(flips) { flips.in_worst_sector } else { 0 }
 }
 
-// The same for a page with a tag, in which `in_tag` bits were changed. It leaves the total, and
-// what's clean or erased, to claims of their own.
-pub spec fn is_tagged_account(
-  outcome: Outcome,
-  format: Format,
-  before: Snapshot,
-  after: Snapshot,
-  in_tag: Int,
-) -> Bool {
-  count = before.page.size / format.sector_size
-  in_tag <= format.strength
-    and (every index in 0..count { format.changed_in(index, before, after) <= format.strength })
-    and match outcome {
-      :clean => true
-      :corrected(flips) | :erased(flips) => in_tag <= flips.in_worst_sector
-        and (every index in 0..count {
-          format.changed_in(index, before, after) <= flips.in_worst_sector
-        })
-        and (in_tag == flips.in_worst_sector or any index in 0..count {
-          format.changed_in(index, before, after) == flips.in_worst_sector
-        })
-        and (outcome is :erased(_) or flips.total > 0)
-      :unrecoverable(lost) => (lost.size > 0 or in_tag == 0) and every index in lost {
-        index < count and format.changed_in(index, before, after) == 0
-      }
-    }
+// What a read did to a page, going only by its bytes before and after. The counts are of bits.
+pub spec data Changes {
+  // In each sector and its check bits.
+  in_sectors: List<Int>,
+  // In the tag and its check bits, or none if there's no tag.
+  in_tag: Int?,
+  // Anywhere in the page or its free spare bytes.
+  total: Int,
+  // Whether it left the data, and any tag, all ones.
+  left_all_ones: Bool,
+}
+
+// What a read of a whole page promises, with a tag or without: its outcome tells just what it did.
+pub spec fn is_account(outcome: Outcome, changes: Changes, strength: Int) -> Bool {
+  Changes { in_tag, total, left_all_ones, .. } = changes
+  changes.are_at_most(strength) and match outcome {
+    :clean => total == 0 and not left_all_ones
+    :corrected(flips) | :erased(flips) => flips.total == total
+      and changes.have_worst(flips.in_worst_sector)
+      and flips.should_rewrite == (4 * flips.in_worst_sector >= 3 * strength)
+      and (outcome is :erased(_)) == left_all_ones
+      and (outcome is :erased(_) or total > 0)
+
+    // What's lost is left as it was read. If no sector is named, that's the tag.
+    :unrecoverable(lost) => changes.leave_alone(lost) and (lost.size > 0 or in_tag is some(0))
+  }
+}
+
+// Whether no sector, and no tag, had more bits changed than this.
+pub spec fn Changes.are_at_most(self, limit: Int) -> Bool {
+  (@in_tag else 0) <= limit and every count in @in_sectors { count <= limit }
+}
+
+// Whether this is the most that any sector, or the tag, had changed.
+pub spec fn Changes.have_worst(self, worst: Int) -> Bool {
+  @are_at_most(worst) and ((@in_tag is some(count) and count == worst) or @in_sectors.has(worst))
+}
+
+// Whether these are sectors of the page, and no bit was changed in them or in their check bits.
+pub spec fn Changes.leave_alone(self, sectors: [Size]) -> Bool {
+  every index in sectors { index < @in_sectors.size and @in_sectors[index] == 0 }
+}
+
+// The changes to a page's sectors, leaving out any tag.
+pub spec fn sector_changes(format: Format, before: Snapshot, after: Snapshot) -> Changes {
+  Changes {
+    in_sectors: format.changed_in_each(before, after),
+    in_tag: none,
+    total: bits_apart(before.page, after.page) + bits_apart(before.stream, after.stream),
+    left_all_ones: is_all_ones(after.page),
+  }
 }
 
 // Whether a read of the tag alone gives this tag, or this loss of it.

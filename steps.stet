@@ -60,7 +60,7 @@ fn Codec.do_prepare_move(
   claim result.outcome == expected.outcome and page == expected.page
   claim @have_same_sector_bits(expected.free, free)
   claim if result.outcome is :unrecoverable(lost) {
-    @are_left_as_read(lost, old page, old free, page, free)
+    @changes(old page, old free, page, free).leave_alone(lost)
   }
 
   // A repaired sector already has the check bits that a write would give it.
@@ -70,11 +70,13 @@ fn Codec.do_prepare_move(
   code.encode(new_tag, edit free[new_tag.size..])
 
   // The read left the lost sectors alone, and the new tag doesn't reach their check bits.
-  spec as_read = Snapshot { page: old page, stream: @stream_in(old free) }
-  spec between = Snapshot { page, stream: @stream_in(expected.free) }
-  spec as_left = Snapshot { page, stream: @stream_in(free) }
-  spec in_tag = @changed_in_tag(old free, expected.free)
-  proof outcome.losses_stay(found.outcome, @engine.format(), as_read, between, as_left, in_tag)
+  spec as_read = @snapshot(old page, old free)
+  proof only_sector_bits_count(
+    @engine.format(),
+    @snapshot(page, expected.free),
+    @snapshot(page, free),
+    as_read,
+  )
   found
 }
 
@@ -100,17 +102,7 @@ fn Codec.correct_tag_and_sectors(
   edit free: [u8],
 ) -> (Outcome, Repair?) {
   proved require page.size == @geometry.page_size, free.size == @layout.free_size, @has_code(code)
-  claim @is_account_of(result.0, old page, old free, page, free)
-  claim if result.0 is :corrected(flips) | :erased(flips) {
-    flips.should_rewrite == (4 * flips.in_worst_sector >= 3 * @strength)
-      and flips.total == bits_apart(old page, page) + bits_apart(old free, free)
-  }
-
-  claim if result.0 is :clean { bits_apart(old page, page) + bits_apart(old free, free) == 0 }
-  claim if result.0 is not :unrecoverable(_) {
-    (result.0 is :erased(_)) == (is_all_ones(page) and is_all_ones(@stored_tag(free)))
-  }
-
+  claim is_account(result.0, @changes(old page, old free, page, free), @strength)
   claim if result.0 is :unrecoverable([]) { result.1 is none }
   claim if result.1 is some(repair) {
     repair.is_blank == is_all_ones(@stored_tag(free))
@@ -139,8 +131,25 @@ fn Codec.correct_tag_and_sectors(
   }
 
   whole = outcome.with_tag(sectors, tag, @rewrite_threshold())
-  prove is_tagged_account(whole, @engine.format(), as_read, as_left, flips_in(tag)) by {
-    outcome.tag_joins_account(whole, sectors, tag, @engine.format(), as_read, between, as_left)
+  spec without_tag = sector_changes(@engine.format(), between, as_left)
+  spec changes = @changes(old page, old free, page, free)
+  prove every index in 0..without_tag.in_sectors.size {
+    if without_tag.total == 0 { without_tag.in_sectors[index] == 0 }
+  } by {
+    no_sector_changed(@engine.format(), index, between, as_left)
+  }
+
+  prove is_account(whole, changes, @strength) by {
+    only_sector_bits_count(@engine.format(), as_read, between, as_left)
+    outcome.tag_joins_account(
+      whole,
+      sectors,
+      tag,
+      @rewrite_threshold(),
+      @strength,
+      without_tag,
+      changes,
+    )
   }
 
   (whole, tag)
@@ -151,15 +160,16 @@ fn Codec.correct_sectors(self, edit page: [u8], edit stream: [u8]) -> Outcome {
   spec as_read = Snapshot { page: old page, stream: old stream }
 
   proved require page.size == @geometry.page_size, stream.size == @stream_size()
-  claim is_account(result, @engine.format(), as_read, Snapshot { page, stream })
+  claim is_account(
+    result,
+    sector_changes(@engine.format(), as_read, Snapshot { page, stream }),
+    @strength,
+  )
   claim every bit in @end_of_sector_bits()..8 * stream.size {
     bit_at(stream, bit) == bit_at(old stream, bit)
   }
 
   claim result is :unrecoverable(_) or no_search_gave_up()
-  claim if result is :corrected(flips) | :erased(flips) {
-    flips.should_rewrite == (4 * flips.in_worst_sector >= 3 * @strength)
-  }
 
   // A page is divided just once, and flips are only looked for if that leaves a remainder.
   claim Divider.remainders.calls.size + vector_divider.Divider.divide_each.calls.size <= 1

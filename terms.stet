@@ -92,22 +92,19 @@ spec fn Codec.changed_in_tag(self, before: [u8], after: [u8]) -> Int {
   code.changed_in(@stored_tag(before), @stream_in(before), @stored_tag(after), @stream_in(after))
 }
 
-spec fn Codec.is_account_of(
-  self,
-  answer: Outcome,
-  old_page: [u8],
-  old_free: [u8],
-  page: [u8],
-  free: [u8],
-) -> Bool {
-  if @tag_code is none {
-    as_read = Snapshot { page: old_page, stream: old_free }
-    return is_account(answer, @engine.format(), as_read, Snapshot { page, stream: free })
-  }
+spec fn Codec.snapshot(self, page: [u8], free: [u8]) -> Snapshot {
+  Snapshot { page, stream: @stream_in(free) }
+}
 
-  as_read = Snapshot { page: old_page, stream: @stream_in(old_free) }
-  as_left = Snapshot { page, stream: @stream_in(free) }
-  is_tagged_account(answer, @engine.format(), as_read, as_left, @changed_in_tag(old_free, free))
+// What differs between a page and its free bytes as they were read, and as they were left.
+spec fn Codec.changes(self, old_page: [u8], old_free: [u8], page: [u8], free: [u8]) -> Changes {
+  Changes {
+    in_sectors: @engine.format()
+      .changed_in_each(@snapshot(old_page, old_free), @snapshot(page, free)),
+    in_tag: if @geometry.tag_size > 0 { @changed_in_tag(old_free, free) } else { none },
+    total: bits_apart(old_page, page) + bits_apart(old_free, free),
+    left_all_ones: is_all_ones(page) and is_all_ones(@stored_tag(free)),
+  }
 }
 
 // Whether two spare areas' free bytes have the same check bits for every sector.
@@ -115,20 +112,6 @@ spec fn Codec.have_same_sector_bits(self, before: [u8], after: [u8]) -> Bool {
   every bit in 0..@end_of_sector_bits() {
     bit_at(@stream_in(after), bit) == bit_at(@stream_in(before), bit)
   }
-}
-
-// Whether no bit differs in these sectors, or in their check bits.
-spec fn Codec.are_left_as_read(
-  self,
-  sectors: [Size],
-  old_page: [u8],
-  old_free: [u8],
-  page: [u8],
-  free: [u8],
-) -> Bool {
-  as_read = Snapshot { page: old_page, stream: @stream_in(old_free) }
-  as_left = Snapshot { page, stream: @stream_in(free) }
-  every index in sectors { @engine.format().changed_in(index, as_read, as_left) == 0 }
 }
 
 spec fn no_search_gave_up() -> Bool {

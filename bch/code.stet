@@ -134,7 +134,7 @@ pub inline fn repair_codeword(
     == bits_apart(old data, data) + changed_bits(old stream, stream, first_bit, end)
   claim flips_in(result) <= locator.strength()
   claim if flips_in(result) == 0 { data == old data and stream == old stream }
-  claim Locator.locate never returned none or result is none
+  claim (result is none) == (Locator.locate returned none)
   claim if result is some(repair) { repair.is_blank == is_all_ones(data) }
 
   var flips: Size = 0

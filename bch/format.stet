@@ -121,6 +121,11 @@ pub spec fn Format.changed_in(self, index: Int, before: Snapshot, after: Snapsho
     + changed_bits(before.stream, after.stream, index * check_bits, (index + 1) * check_bits)
 }
 
+// The same for each of a page's sectors.
+pub spec fn Format.changed_in_each(self, before: Snapshot, after: Snapshot) -> [Int] {
+  range_list(0, before.page.size / @sector_size).map(index => @changed_in(index, before, after))
+}
+
 pub spec fn is_all_ones(bytes: [u8]) -> Bool {
   every byte in bytes { byte == 0xff }
 }

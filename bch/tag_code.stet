@@ -68,7 +68,7 @@ pub fn TagCode.repair(self, edit tag: [u8], edit stream: [u8]) -> Repair? {
   claim flips_in(result) == @changed_in(old tag, old stream, tag, stream)
   claim flips_in(result) <= @strength
   claim if flips_in(result) == 0 { tag == old tag and stream == old stream }
-  claim Locator.locate never returned none or result is none
+  claim (result is none) == (@is_dead(old tag, old stream) or Locator.locate returned none)
   claim if result is some(repair) { repair.is_blank == is_all_ones(tag) }
 
   // Unless the spare area is dead, the tag is divided just once, and flips are only looked for if

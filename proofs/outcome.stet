@@ -1,4 +1,4 @@
-// Why summing up the sectors gives a true account of the page.
+// Why summing up the sectors, and then adding the tag, gives a true account of the page.
 part of outcome
 
 pub proof fn summary_is_account(
@@ -12,12 +12,16 @@ pub proof fn summary_is_account(
   require format.is_record(sectors, before, after), 0 < sectors.size <= Size.max_items()
   require sectors.sum(sector => flips_in(sector)) <= 1 << 56
   require summarize(sectors, threshold) returns _, summary == summarize(sectors, threshold)
-  claim is_account(summary, format, before, after)
+  require threshold == format.strength - format.strength / 4
+  claim is_account(summary, sector_changes(format, before, after), format.strength)
 
   prove sectors.size == before.page.size / format.sector_size and every index in 0..sectors.size {
     flips_in(sectors[index]) == format.changed_in(index, before, after) <= format.strength
   }
 
+  counts = format.changed_in_each(before, after)
+  prove counts.size == sectors.size
+    and every index in 0..sectors.size { counts[index] == flips_in(sectors[index]) }
   if summary is :unrecoverable(lost) { return }
 
   record_adds_up(format, sectors, before, after)
@@ -25,80 +29,42 @@ pub proof fn summary_is_account(
 }
 
 pub proof fn no_flips_is_account(outcome: Outcome, format: Format, stored: Snapshot) {
-  require stored.page.size >= format.sector_size
+  require stored.page.size >= format.sector_size, format.strength > 0
   require if is_all_ones(stored.page) {
-    outcome is :erased(Flips { total: 0, in_worst_sector: 0, .. })
+    outcome is :erased(Flips { total: 0, in_worst_sector: 0, should_rewrite: false })
   } else {
     outcome is :clean
   }
 
-  claim is_account(outcome, format, stored, stored)
+  claim is_account(outcome, sector_changes(format, stored, stored), format.strength)
 
-  nothing_changed(format, 0, stored)
-}
-
-// Whether a page's counts and losses are those of its sectors and its tag together.
-pub spec fn is_with_tag(whole: Outcome, sectors: Outcome, tag: Repair?) -> Bool {
-  worst = if sectors is :corrected(flips) | :erased(flips) { flips.in_worst_sector } else { 0 }
-  match whole {
-    :clean => true
-    :corrected(flips) | :erased(flips) => sectors is not :unrecoverable(_)
-      and flips.in_worst_sector == max(worst, flips_in(tag))
-      and (whole is :erased(_) or flips.total > 0)
-    :unrecoverable(lost) => whole == sectors or (lost.size == 0 and tag is none)
+  counts = format.changed_in_each(stored, stored)
+  prove every index in 0..counts.size { counts[index] == 0 } by {
+    nothing_changed(format, index, stored)
   }
+
+  prove counts[0] == 0
 }
 
-// `between` is what was left once the tag had been repaired, and before the sectors were.
 pub proof fn tag_joins_account(
   whole: Outcome,
   sectors: Outcome,
   tag: Repair?,
-  format: Format,
-  before: Snapshot,
-  between: Snapshot,
-  after: Snapshot,
+  threshold: Size,
+  strength: Size,
+  without_tag: Changes,
+  changes: Changes,
 ) {
-  spec count = before.page.size / format.sector_size
-
-  require format.fits(before.page.size, before.stream.size), count > 0
-  require is_with_tag(whole, sectors, tag), flips_in(tag) <= format.strength
-  require is_account(sectors, format, between, after), before.page == between.page
-  require after.page.size == before.page.size
-  require after.stream.size == between.stream.size == before.stream.size
-  require every bit in 0..count * format.check_bits {
-    bit_at(between.stream, bit) == bit_at(before.stream, bit)
+  require total_of(sectors) + flips_in(tag) <= 1 << 56, threshold == strength - strength / 4
+  require with_tag(sectors, tag, threshold) returns _, whole == with_tag(sectors, tag, threshold)
+  require is_account(sectors, without_tag, strength), without_tag.in_tag is none
+  require without_tag.total > 0 or without_tag.are_at_most(0)
+  require changes.in_sectors == without_tag.in_sectors
+  require changes.in_tag is some(in_tag) and in_tag == flips_in(tag) <= strength
+  require changes.total == without_tag.total + flips_in(tag)
+  require if tag is some(repair) {
+    changes.left_all_ones == (without_tag.left_all_ones and repair.is_blank)
   }
 
-  claim is_tagged_account(whole, format, before, after, flips_in(tag))
-
-  prove every index in 0..count {
-    format.changed_in(index, before, after) == format.changed_in(index, between, after)
-  }
-
-  if sectors is not :clean { return }
-  prove every index in 0..count { format.changed_in(index, between, after) == 0 } by {
-    no_sector_changed(format, index, between, after)
-  }
-}
-
-// A change that's past the sectors' check bits leaves the lost ones as they were read.
-pub proof fn losses_stay(
-  whole: Outcome,
-  format: Format,
-  before: Snapshot,
-  between: Snapshot,
-  after: Snapshot,
-  in_tag: Int,
-) {
-  spec count = before.page.size / format.sector_size
-
-  require is_tagged_account(whole, format, before, between, in_tag), after.page == between.page
-  require every bit in 0..count * format.check_bits {
-    bit_at(after.stream, bit) == bit_at(between.stream, bit)
-  }
-
-  claim if whole is :unrecoverable(lost) {
-    every index in lost { format.changed_in(index, before, after) == 0 }
-  }
+  claim is_account(whole, changes, strength)
 }

@@ -310,3 +310,24 @@ pub proof fn no_sector_changed(format: Format, index: Int, before: Snapshot, aft
   no_bits_apart(before.page, after.page)
   no_bits_apart(before.stream, after.stream)
 }
+
+// A change that's past the sectors' check bits, before a repair or after it, isn't counted in them.
+pub proof fn only_sector_bits_count(format: Format, a: Snapshot, b: Snapshot, other: Snapshot) {
+  spec count = a.page.size / format.sector_size
+
+  require a.page == b.page, other.page.size == a.page.size
+  require every bit in 0..count * format.check_bits {
+    bit_at(a.stream, bit) == bit_at(b.stream, bit)
+  }
+
+  claim format.changed_in_each(a, other) == format.changed_in_each(b, other)
+  claim format.changed_in_each(other, a) == format.changed_in_each(other, b)
+
+  prove every index in 0..count {
+    format.changed_in(index, a, other) == format.changed_in(index, b, other)
+  }
+
+  prove every index in 0..count {
+    format.changed_in(index, other, a) == format.changed_in(index, other, b)
+  }
+}
