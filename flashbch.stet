@@ -196,7 +196,7 @@ pub fn Codec.encode(self, page: [u8], edit spare: [u8]) fails WrongSize {
 
   @check_sizes(page, spare)
   check_size(:tag, @geometry.tag_size, 0)
-  @layout.edit_free_bytes(edit spare, (edit stream) => @encode_sectors(page, edit stream))
+  @layout.edit_free_bytes(edit spare, (edit free) => @encode_sectors(page, edit free))
 }
 
 // Fills the spare bytes that aren't reserved with the tag, the page's check bits and the tag's.

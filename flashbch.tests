@@ -85,7 +85,7 @@ test "one pass settles a page that has no flips" (seed: Int) {
   for contents in Contents.all {
     var flash = Stored.draw(codec, contents, edit rng)
     scan =
-      codec.layout.edit_free_bytes(edit flash.spare, (edit stream) => code.scan(flash.page, stream))
+      codec.layout.edit_free_bytes(edit flash.spare, (edit free) => code.scan(flash.page, free))
     expect not scan.has_flips()
   }
 }

@@ -1,4 +1,5 @@
-// Which of a page's spare bytes are free for check bits. Nothing else writes to a spare area.
+// Which of a page's spare bytes are free, for any tag and the check bits, because they aren't
+// reserved. Nothing else writes to a spare area.
 must only panic explicitly
 
 part proofs/layout
@@ -48,17 +49,17 @@ pub fn Layout.new(spare_size: Size, reserved: [Size]) -> Layout {
   }
 }
 
-// Lets `work` edit the free bytes of a spare area as one stream. They're only copied if there are
+// Lets `work` edit the free bytes of a spare area as one slice. They're only copied if there are
 // reserved bytes among them.
 pub inline fn Layout.edit_free_bytes<R>(self, edit spare: [u8], work: fn(edit [u8]) -> R) -> R {
   require spare.size == @spare_size
 
   if @only_run() is some(run) { return work(edit spare[run.start..run.end]) }
 
-  var stream = List.filled(@free_size, u8(0))
-  @gather(spare, edit stream)
-  answer = work(edit stream)
-  @scatter(stream, edit spare)
+  var free = List.filled(@free_size, u8(0))
+  @gather(spare, edit free)
+  answer = work(edit free)
+  @scatter(free, edit spare)
   answer
 }
 
@@ -80,41 +81,39 @@ fn Layout.only_run(self) -> Run? {
   run
 }
 
-// Copies the free bytes of a spare area, in order, to `stream`.
-fn Layout.gather(self, spare: [u8], edit stream: [u8]) {
-  proved require spare.size == @spare_size, stream.size == @free_size
-  claim stream == free_bytes(spare, @reserved)
+// Copies the free bytes of a spare area, in order, to `free`.
+fn Layout.gather(self, spare: [u8], edit free: [u8]) {
+  proved require spare.size == @spare_size, free.size == @free_size
+  claim free == free_bytes(spare, @reserved)
 
   var at: Size = 0
   for index, run in @runs {
     invariant at == unreserved_below(end_of(@runs, index), @reserved)
-    invariant at <= stream.size
-      and stream[..at] == free_below(end_of(@runs, index), spare, @reserved)
+    invariant at <= free.size and free[..at] == free_below(end_of(@runs, index), spare, @reserved)
 
     proof next_run(self, index, spare)
     next = at + run.end - run.start
-    stream[at..next].copy_from(spare[run.start..run.end])
+    free[at..next].copy_from(spare[run.start..run.end])
     at = next
   }
 
   proof skip_reserved(end_of(@runs, @runs.size), spare.size, spare, @reserved)
 }
 
-// Copies `stream` to the free bytes of a spare area, in order.
-fn Layout.scatter(self, stream: [u8], edit spare: [u8]) {
-  proved require spare.size == @spare_size, stream.size == @free_size
-  claim stream == free_bytes(spare, @reserved)
+// Copies `free` to the free bytes of a spare area, in order.
+fn Layout.scatter(self, free: [u8], edit spare: [u8]) {
+  proved require spare.size == @spare_size, free.size == @free_size
+  claim free == free_bytes(spare, @reserved)
   claim every offset in @reserved { spare.get(offset) == (old spare).get(offset) }
 
   var at: Size = 0
   for index, run in @runs {
     invariant at == unreserved_below(end_of(@runs, index), @reserved)
-    invariant at <= stream.size
-      and stream[..at] == free_below(end_of(@runs, index), spare, @reserved)
+    invariant at <= free.size and free[..at] == free_below(end_of(@runs, index), spare, @reserved)
 
     proof next_run(self, index, spare)
     next = at + run.end - run.start
-    spare[run.start..run.end].copy_from(stream[at..next])
+    spare[run.start..run.end].copy_from(free[at..next])
     proof next_run(self, index, spare)
     at = next
   }

@@ -1,15 +1,15 @@
 type Offset = Int where 0 <= it < 12
 
-test "the stream is exactly the bytes that aren't reserved" (offsets: List<Offset>) {
+test "the free bytes are exactly those that aren't reserved" (offsets: List<Offset>) {
   reserved: List<Size> = offsets.map(offset => Size(offset))
   layout = Layout.new(12, reserved)
   var spare = List.filled_by(12, offset => u8(offset))
   free = spare.filter(offset => not reserved.has(offset))
   expect layout.free_size == free.size
 
-  seen = layout.edit_free_bytes(edit spare, (edit stream) => {
-    before = copy stream
-    for edit byte in stream { byte += 100 }
+  seen = layout.edit_free_bytes(edit spare, (edit bytes) => {
+    before = copy bytes
+    for edit byte in bytes { byte += 100 }
     before
   })
 

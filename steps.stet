@@ -33,7 +33,7 @@ fn Codec.do_encode_with_tag(self, code: TagCode, page: [u8], tag: [u8], edit fre
   code.encode(tag, edit free[tag.size..])
 }
 
-// With no tag, this is all that `encode` has to do.
+// This is all that `encode` has to do, since with no tag the free bytes are all stream.
 fn Codec.encode_sectors(self, page: [u8], edit stream: [u8]) {
   proved require page.size == @geometry.page_size, stream.size == @stream_size()
 

@@ -75,6 +75,10 @@ pub fn Code.repair(self, edit page: [u8], edit stream: [u8]) -> List<Repair?> {
 }
 
 // Whether a page is whole sectors, and a stream has room for all of their check bits.
+//
+// `encode` and `repair` require this twice. The `proved require` makes callers prove it, so no user
+// can get it wrong, but it never runs. The thorough tests call them with buffers of other sizes,
+// and only a plain `require` tells those tests which sizes they take.
 fn Code.are_sizes_right(self, page: [u8], stream: [u8]) -> Bool {
   claim result == @format.fits(page.size, stream.size)
 

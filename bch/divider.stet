@@ -1,8 +1,9 @@
 // Divides sectors by a code's generator in one table-driven pass, eight bytes at a time. Apart
 // from comparing the remainder with the check bits, that's all the work that a clean sector takes.
+// A tag is divided in just the same way.
 //
 // A sector is read from bit 0 of byte 0, which is its highest power, and each bit is inverted. So
-// an erased sector is the polynomial 0, which is a codeword of every code. A remainder is in the
+// a blank sector is the polynomial 0, which is a codeword of every code. A remainder is in the
 // same order, from bit 0 of word 0, and is padded with zeros.
 must only panic explicitly
 

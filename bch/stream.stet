@@ -1,7 +1,8 @@
-// The check bits of a page's sectors, end to end in a stream of bytes, lowest bit first.
+// The check bits of a page's sectors, and then of any tag, end to end in a stream of bytes, lowest
+// bit first.
 //
 // A sector's check bits needn't start or end at a byte's edge. They're its remainder, inverted as
-// the sector is, so an erased sector has erased check bits.
+// the sector is, so a blank sector has check bits of all ones.
 must only panic explicitly
 
 pub spec fn bit_at(bytes: [u8], bit: Int) -> Bool {

@@ -95,6 +95,8 @@ fn TagCode.is_dead(self, tag: [u8], stream: [u8]) -> Bool {
   left_over > @strength and tag.all(byte => byte == 0) and stream.all(byte => byte == 0)
 }
 
+// `encode` and `repair` require this both at run time and by proof, for the reason that's given at
+// Code.are_sizes_right.
 fn TagCode.are_sizes_right(self, tag: [u8], stream: [u8]) -> Bool {
   claim result == @fits(tag.size, stream.size)
 

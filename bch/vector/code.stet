@@ -122,7 +122,7 @@ pub fn VectorCode.scan(self, page: [u8], stream: [u8]) -> Scan {
 
   var scan = Scan { is_blank: true, damaged: [], remainders: [] }
   reader = Reader.new(stream)
-  @divider.divide_each(page, (index, remainder, is_erased) => {
+  @divider.divide_each(page, (index, remainder, is_sector_blank) => {
     invariant scan.fits(self, index)
     invariant scan.has_flips() or scan.is_blank == is_all_ones(page[..index * @format.sector_size])
 
@@ -144,7 +144,7 @@ pub fn VectorCode.scan(self, page: [u8], stream: [u8]) -> Scan {
       for i, words in remainder {
         scan.remainders.push(add(words, reader.inverted(first_bit + 512 * i, masks[i])))
       }
-    } else if not is_erased {
+    } else if not is_sector_blank {
       scan.is_blank = false
     }
   })

@@ -56,6 +56,10 @@ pub fn Divider.new(generator: [u64], sector_size: SectorSize) -> Divider {
   require 0 < generator.size < max_words, generator[0] & 1 == 1
   claim result.sector_size == sector_size and generator.size <= 8 * result.remainder_size()
 
+  // A row normally has a lane more than the generator has words, which adds up a b at no cost. But
+  // four words fill one vector, and a second would double the multiplications. It takes fewer to
+  // add up a b separately: one more for each block, and not four. Longer generators that fill their
+  // vectors would save a smaller share that way, and have no loop for it.
   needed = if generator.size == 4 { 1 } else { generator.size / 4 + 1 }
   row_size = row_sizes.first_where(size => size >= needed) else panic("the last size fits any")
   word_count = sector_size.round_up(block_size) / 8
@@ -135,14 +139,14 @@ simd fn divide_each_by<n, free_lanes>(
     invariant rest == sectors[index * divider.sector_size..]
     invariant divide.calls.size <= index
 
-    is_erased = is_blank(rest[..divider.sector_size])
-    if is_erased {
+    is_sector_blank = is_blank(rest[..divider.sector_size])
+    if is_sector_blank {
       for i in 0..(n + 1) / 2 { remainder[i] = no_words }
     } else {
       divide<n, free_lanes>(divider, rest, edit remainder)
     }
 
-    visit(index, remainder, is_erased)
+    visit(index, remainder, is_sector_blank)
     rest = rest[divider.sector_size..]
   }
 }
@@ -169,8 +173,8 @@ inline fn are_two_blocks_blank(sector: [u8], start: Size) -> Bool {
   claim result == every at in start..start + 2 * block_size { sector[at] == 0xff }
 
   blocks = sector[start..][..2 * block_size]
-  unerased = bitmask_x64(k => (blocks[k] & blocks[block_size + k]) != 0xff)
-  unerased == 0
+  bytes_with_data = bitmask_x64(k => (blocks[k] & blocks[block_size + k]) != 0xff)
+  bytes_with_data == 0
 }
 
 // Divides the first of the sectors.
