@@ -1,26 +1,19 @@
 // Times the codec on the pages of some typical chips. Every read's result is checked.
 import flashbch { Codec, Geometry }
 import random
+import ../support/stored { Stored, draw_places, flip_bit }
 
 const batch_bytes = 1 << 20
 const rounds = 15
 
-data Stored { page: List<u8>, spare: List<u8> }
-
-fn encoded(codec: Codec, take page: List<u8>) -> Stored {
-  var spare = List.filled(codec.geometry.spare_size, u8(0xff))
-  codec.encode(page, edit spare)
-  Stored { page, spare }
-}
-
-fn damaged(take stored: Stored, sector_size: Size, flips: Size, edit rng: random.Rng) -> Stored {
-  for start in 0..stored.page.size by sector_size {
-    var bits = Set<Int>()
-    while bits.size < flips { bits.add(rng.below(8 * sector_size)) }
-    for bit in bits { stored.page[start + bit / 8] ^= u8(1) << (bit % 8) }
+fn damaged(take flash: Stored, sector_size: Size, flips: Size, edit rng: random.Rng) -> Stored {
+  for start in 0..flash.page.size by sector_size {
+    for bit in draw_places(flips, 8 * sector_size, edit rng) {
+      flip_bit(edit flash.page[start..], bit)
+    }
   }
 
-  stored
+  flash
 }
 
 // Returns the best rate, in MB/s, at which `work` turns each page of `batch` into its `expected`.
@@ -29,7 +22,7 @@ fn rate<E>(batch: [Stored], expected: [Stored], work: fn(edit Stored) fails E) -
   for _ in 0..rounds {
     var pages = copy batch
     start = Clock.monotonic()
-    for edit stored in pages { work(edit stored) }
+    for edit flash in pages { work(edit flash) }
     best = min(best, Clock.monotonic() - start)
     if pages != expected { panic("a page came back wrong") }
   }
@@ -38,8 +31,8 @@ fn rate<E>(batch: [Stored], expected: [Stored], work: fn(edit Stored) fails E) -
 }
 
 fn read_rate(codec: Codec, written: [Stored], flips: Size, edit rng: random.Rng) -> Text {
-  batch = written.map(stored => damaged(stored, codec.geometry.sector_size, flips, edit rng))
-  rate(batch, written, (edit stored) => { _ = codec.repair(edit stored.page, edit stored.spare) })
+  batch = written.map(flash => damaged(flash, codec.geometry.sector_size, flips, edit rng))
+  rate(batch, written, (edit flash) => { _ = codec.repair(edit flash.page, edit flash.spare) })
 }
 
 fn main() {
@@ -58,12 +51,13 @@ fn main() {
     (16_384, 2048, 2208),
   ] {
     codec = Codec.new(Geometry { page_size, sector_size, spare_size, reserved: [0, 1] })
-    written = List.filled_by(batch_bytes / page_size, _ => encoded(codec, rng.bytes(page_size)))
-    erased = written.map(_ => encoded(codec, List.filled(page_size, u8(0xff))))
+    written =
+      List.filled_by(batch_bytes / page_size, _ => Stored.written(codec, rng.bytes(page_size)))
+    erased = written.map(_ => Stored.written(codec, List.filled(page_size, u8(0xff))))
 
     var line = "{page_size}/{sector_size}+{spare_size}".pad_start(26)
     line += "{codec.strength}".pad_start(10)
-    line += rate(written, written, (edit stored) => codec.encode(stored.page, edit stored.spare))
+    line += rate(written, written, (edit flash) => codec.encode(flash.page, edit flash.spare))
     line += read_rate(codec, written, 0, edit rng)
     line += read_rate(codec, erased, 0, edit rng)
     for flips in [1, 4, codec.strength] { line += read_rate(codec, written, flips, edit rng) }

@@ -2,6 +2,7 @@
 // read copies a page from a simulated chip into the driver's buffers, and repairs it there.
 import flashbch { Codec, Geometry, Outcome }
 import random
+import ../support/stored { Stored, draw_places }
 
 const encoded_bytes = 256 << 20
 const read_bytes = 1 << 30
@@ -17,32 +18,21 @@ table Wear   | share: Int {
   lost       | 1
 }
 
-data Stored { page: List<u8>, spare: List<u8> }
-
 // Flips different bits, anywhere in a sector's data and check bits.
-fn Stored.damage(edit self, codec: Codec, sector: Int, flips: Int, edit rng: random.Rng) {
-  data_bits = 8 * codec.geometry.sector_size
-  var places = Set<Int>()
-  while places.size < flips { places.add(rng.below(data_bits + codec.check_bits)) }
-  for place in places {
-    if place < data_bits {
-      flip_bit(edit @page, sector * data_bits + place)
-    } else {
-      // The check bits start after the two reserved bytes.
-      flip_bit(edit @spare, 16 + sector * codec.check_bits + place - data_bits)
-    }
+fn damage(edit flash: Stored, codec: Codec, sector: Int, flips: Int, edit rng: random.Rng) {
+  // The check bits start after the two reserved bytes.
+  first_bit = 16 + sector * codec.check_bits
+  for place in draw_places(flips, 8 * codec.geometry.sector_size + codec.check_bits, edit rng) {
+    flash.flip(codec, sector, first_bit, place)
   }
 }
 
-fn flip_bit(edit bytes: [u8], bit: Int) { bytes[bit / 8] ^= u8(1) << (bit % 8) }
-
 // Returns a page as the chip would give it, after checking that it can be put right.
 fn stored_page(codec: Codec, wear: Wear, edit rng: random.Rng) -> Stored {
-  Geometry { page_size, sector_size, spare_size, .. } = codec.geometry
+  Geometry { page_size, sector_size, .. } = codec.geometry
   is_erased = wear is :erased | :stray_bits
   page = if is_erased { List.filled(page_size, u8(0xff)) } else { rng.bytes(page_size) }
-  var written = Stored { page, spare: List.filled(spare_size, u8(0xff)) }
-  codec.encode(written.page, edit written.spare)
+  written = Stored.written(codec, page)
 
   var flips = List.filled(page_size / sector_size, 0)
   match wear {
@@ -53,15 +43,15 @@ fn stored_page(codec: Codec, wear: Wear, edit rng: random.Rng) -> Stored {
     :lost => flips[rng.below(flips.size)] = 2 * codec.strength
   }
 
-  var stored = copy written
-  for sector, count in flips { stored.damage(codec, sector, count, edit rng) }
-  var repaired = copy stored
+  var flash = copy written
+  for sector, count in flips { damage(edit flash, codec, sector, count, edit rng) }
+  var repaired = copy flash
   found = flips_in(codec.repair(edit repaired.page, edit repaired.spare))
   if wear is not :lost and (repaired != written or found != flips.sum()) {
     panic("a page came back wrong")
   }
 
-  stored
+  flash
 }
 
 fn flips_in(outcome: Outcome) -> Int {
@@ -86,9 +76,7 @@ fn time_chip(geometry: Geometry, edit rng: random.Rng) -> Duration {
 
   encoded = Clock.monotonic()
   for index in 0..read_bytes / geometry.page_size {
-    stored = chip[index % chip.size]
-    buffer.page.copy_from(stored.page)
-    buffer.spare.copy_from(stored.spare)
+    buffer.set_to(chip[index % chip.size])
     corrected += flips_in(codec.repair(edit buffer.page, edit buffer.spare))
   }
 

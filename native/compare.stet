@@ -2,11 +2,10 @@
 // test/compare.sh builds this to try the real ones. Its argument is the pages for each geometry.
 import flashbch { Codec, Geometry, Outcome, TaggedRead }
 import random
+import ../support/stored { Stored, draw_tag, flip_bit }
 
 const geometry_count = 3000
 const tagged_count = 1000
-
-data Stored { page: List<u8>, spare: List<u8> }
 
 fn any_geometry(edit rng: random.Rng) -> Geometry {
   sector_count = if rng.chance(0.1) { rng.between(6, 40) } else { rng.between(1, 5) }
@@ -32,44 +31,32 @@ fn any_tagged_geometry(edit rng: random.Rng) -> Geometry {
   Geometry { ..geometry, spare_size: geometry.spare_size + tag_size + 2, tag_size }
 }
 
-fn any_tag(size: Size, edit rng: random.Rng) -> List<u8> {
-  var tag = rng.bytes(size)
-  tag[0] &= 0xfe  // A blank tag would be refused.
-  tag
-}
-
 // Flips up to `most` bits in each sector, or in the part of the spare area where its check bits
 // are.
-fn Stored.damage(edit self, geometry: Geometry, most: Int, edit rng: random.Rng) {
-  sector_count = geometry.page_size / geometry.sector_size
-  (data_bits, spare_bits) = (8 * geometry.sector_size, 8 * geometry.spare_size / sector_count)
+fn damage(edit flash: Stored, codec: Codec, most: Int, edit rng: random.Rng) {
+  Geometry { page_size, sector_size, spare_size, .. } = codec.geometry
+  sector_count = page_size / sector_size
+  spare_bits = 8 * spare_size / sector_count
   for sector in 0..sector_count {
     for _ in 0..rng.below(most + 1) {
-      place = rng.below(data_bits + spare_bits)
-      if place < data_bits {
-        flip_bit(edit @page, sector * data_bits + place)
-      } else {
-        flip_bit(edit @spare, sector * spare_bits + place - data_bits)
-      }
+      flash.flip(codec, sector, sector * spare_bits, rng.below(8 * sector_size + spare_bits))
     }
   }
 }
 
 // A failing chip can give back anything: noise, a stuck byte, or a page that's partly written.
-fn Stored.ruin(edit self, edit rng: random.Rng) {
+fn ruin(edit flash: Stored, edit rng: random.Rng) {
   stuck = [0, 0xff, u8(rng.below(256))][rng.below(3)]
   match rng.below(4) {
-    0 => @spare = rng.bytes(@spare.size)
-    1 => @spare.fill(stuck)
-    2 => @page[rng.below(@page.size)..].fill(stuck)
+    0 => flash.spare = rng.bytes(flash.spare.size)
+    1 => flash.spare.fill(stuck)
+    2 => flash.page[rng.below(flash.page.size)..].fill(stuck)
     else => {
-      @page.fill(stuck)
-      @spare.fill(stuck)
+      flash.page.fill(stuck)
+      flash.spare.fill(stuck)
     }
   }
 }
-
-fn flip_bit(edit bytes: [u8], bit: Int) { bytes[bit / 8] ^= u8(1) << (bit % 8) }
 
 fn compare(geometry: Geometry, pages_each: Int, edit rng: random.Rng) {
   (fast, portable) = (Codec.new(geometry), Codec.new(geometry, :portable))
@@ -82,7 +69,7 @@ fn compare(geometry: Geometry, pages_each: Int, edit rng: random.Rng) {
       fast.encode(actual.page, edit actual.spare)
       portable.encode(expected.page, edit expected.spare)
     } else {
-      tag = any_tag(geometry.tag_size, edit rng)
+      tag = draw_tag(geometry.tag_size, edit rng)
       fast.encode_with_tag(actual.page, tag, edit actual.spare)
       portable.encode_with_tag(expected.page, tag, edit expected.spare)
     }
@@ -90,8 +77,8 @@ fn compare(geometry: Geometry, pages_each: Int, edit rng: random.Rng) {
     if actual != expected { panic("the check bits differ for {geometry}") }
 
     most = [0, 1, 4, 4, 6, Int(fast.strength), fast.strength + 3][rng.below(7)]
-    actual.damage(geometry, most, edit rng)
-    if rng.chance(0.1) { actual.ruin(edit rng) }
+    damage(edit actual, fast, most, edit rng)
+    if rng.chance(0.1) { ruin(edit actual, edit rng) }
     if geometry.tag_size > 0 { check_move(fast, portable, actual, edit rng) }
 
     expected = copy actual
@@ -109,7 +96,7 @@ fn compare(geometry: Geometry, pages_each: Int, edit rng: random.Rng) {
 
 // Moves a copy of a page by each kind of arithmetic, and reads it back.
 fn check_move(fast: Codec, portable: Codec, as_read: Stored, edit rng: random.Rng) {
-  new_tag = any_tag(fast.geometry.tag_size, edit rng)
+  new_tag = draw_tag(fast.geometry.tag_size, edit rng)
   var actual = copy as_read, expected = copy as_read
   found = fast.prepare_move(edit actual.page, edit actual.spare, new_tag)
   is_same = found == portable.prepare_move(edit expected.page, edit expected.spare, new_tag)
@@ -135,7 +122,7 @@ fn move_largest(edit rng: random.Rng) {
 
   (fast, portable) = (Codec.new(geometry), Codec.new(geometry, :portable))
   var flash = Stored { page: rng.bytes(4 * size), spare: rng.bytes(size + 100) }
-  fast.encode_with_tag(flash.page, any_tag(size, edit rng), edit flash.spare)
+  fast.encode_with_tag(flash.page, draw_tag(size, edit rng), edit flash.spare)
   for _ in 0..fast.strength {
     flip_bit(edit flash.spare, rng.below(8 * size))
     for sector in 0..4 {

@@ -7,17 +7,11 @@
 // there are such sets of flips, then every one of those sets is.
 import flashbch { Arithmetic, Codec, Geometry }
 import random
+import ../support/stored { Stored }
 
 // With eight sectors, each has as many check bits as the page has spare bytes, and they start at
 // each bit of a byte if that's odd. Only one is damaged at a time.
 const sector_count = 8
-
-data Stored { page: List<u8>, spare: List<u8> }
-
-fn Stored.set_to(edit self, other: Stored) {
-  @page.copy_from(other.page)
-  @spare.copy_from(other.spare)
-}
 
 fn bits_apart(a: [u8], b: [u8]) -> Int {
   var count = 0
