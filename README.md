@@ -1,10 +1,17 @@
 # flashbch
 
-Repairs the bits that flash memory gets wrong. Given a page's geometry, it builds the strongest
-binary BCH code that fits in the spare bytes. A read then comes back clean, corrected, erased or
-unrecoverable, with advice to rewrite a page that's nearing the limit.
+Flash memory returns pages with a few bits wrong, and gives each page a small spare area for
+protection. This Stet package fills that area with check bits when you write a page, and uses them to
+repair the page when you read it. It also recognizes erased pages despite stray bits, and advises you
+to rewrite a page before it gets too worn to repair.
 
-Add it to a project with `stet add DIR flash/flashbch`, where DIR is this folder.
+You describe the page's geometry, and the package builds the strongest binary BCH code that fits. A
+page is divided into sectors, each of which has its own check bits. A wrong bit is called a **flip**,
+and the code's **strength** is how many flips it can undo in each sector and its check bits.
+
+## Writing and reading a page
+Add the package to a project with `stet add DIR flash/flashbch`, where DIR is this folder. Build a
+codec once, call `encode` before each write, and call `repair` after each read.
 
 ```stet
 import flash/flashbch { Codec, Geometry }
@@ -26,17 +33,32 @@ fn main() {
 }
 ```
 
-That prints `2 corrected, rewrite: false`. `stet run demo/main.stet` shows every kind of outcome.
+That prints `2 corrected, rewrite: false`.
 
 **If you build for WebAssembly or JavaScript, or run as a script, use `Codec.new(geometry, :portable)`.**
 The default arithmetic needs vector instructions that those builds have to emulate, so it reads clean
 pages about 18 to 40 times slower than `:portable` in WebAssembly, and 6 to 18 times slower in the
 others. Keep the default for an optimized build on a recent x86-64 processor, and see Speed, below, for
-other processors. Both give the same answers.
+other processors. Both give the same answers, and read each other's pages.
 
-## Tags
+A read has one of four outcomes, and `stet run demo/main.stet` shows them all.
+
+| Outcome | What it means |
+|-|-|
+| `:clean` | No bit was wrong. |
+| `:corrected(flips)` | Some bits were wrong, and they've been put right. |
+| `:erased(flips)` | The page is all ones, once any stray bits are put right. It may have as many of those in each sector as the strength. |
+| `:unrecoverable(sectors)` | These sectors, counted from 0, had too many flips. They're **lost**, and are left as they were read. The others have been repaired. |
+
+`flips` has the page's `total`, the count `in_worst_sector`, and `should_rewrite`, which is true once
+that count reaches three quarters of the strength. An unrecoverable page gets no such advice, since
+rewriting it would give bad data good check bits.
+
+## Keeping a tag with each page
 A driver can keep a few bytes of its own with each page, such as its logical page number. Give the
-geometry a `tag_size`, of at most a sector's size, and the tag is protected as strongly as a sector is.
+geometry a `tag_size`, and this **tag** is protected as strongly as a sector is. A read treats it as one
+more sector, in its counts, its advice and in judging whether the page is erased. It can also be read
+from the spare area alone.
 
 ```stet
 import flash/flashbch { Codec, Geometry }
@@ -81,6 +103,96 @@ the strengths with spare bytes 0 and 1 reserved:
 | 4096 / 512 + 224 | 17 | 15 | 15 | 14 | 13 |
 | 8192 / 1024 + 448 | 31 | 29 | 29 | 28 | 27 |
 | 16384 / 1024 + 1872 | 67 | 65 | 65 | 63 | 63 |
+
+## Moving a page
+To copy a tagged page to another block, read it, call `prepare_move` with its new tag, and write the
+same buffers. The call repairs the page and returns the old tag, as `repair_with_tag` does. It then
+leaves the spare area as `encode_with_tag` would with the new tag, which may be the same as the old one.
+
+```stet
+import flash/flashbch { Codec, Geometry }
+
+fn main() {
+  geometry = Geometry { page_size: 2048, sector_size: 512, spare_size: 64, reserved: [0, 1] }
+  codec = Codec.new(Geometry { ..geometry, tag_size: 4 })
+
+  var page = List.filled(2048, u8(42)), spare = List.filled(64, u8(0xff))
+  codec.encode_with_tag(page, u32(1234).le_bytes(), edit spare)
+
+  page[700] ^= 0b101  // The page is read from its old block, with two bits wrong.
+  found = codec.prepare_move(edit page, edit spare, u32(5678).le_bytes())
+  if found.outcome is :unrecoverable(sectors) { Console.print("lost sectors {sectors}") }
+  if found.tag is :written(tag) { Console.print("was page {tag.load_le32(0)}") }
+
+  spare[..2].fill(0xff)  // Set the bad-block marker, and write both to the new block.
+  later = codec.repair_with_tag(edit page, edit spare)
+  if later.tag is :written(tag) {
+    Console.print("now page {tag.load_le32(0)}, clean: {later.outcome is :clean}")
+  }
+}
+```
+
+That prints `was page 1234`, and then `now page 5678, clean: true`.
+
+**A lost sector is still lost after a move.** It keeps the check bits that were read, since new ones
+would make its bad data read as clean. The page gets its new tag all the same. To accept the data as it
+is, call `encode_with_tag`. A lost or blank tag is just replaced, and an erased page becomes a page of
+0xFF with a tag.
+
+## Calls
+| Call | What it does |
+|-|-|
+| `Codec.new(geometry)`, `Codec.new(geometry, :portable)` | Builds the code and its tables. A codec never changes, so threads can share it. |
+| `encode(page, edit spare)` | Fills the spare bytes that aren't reserved with check bits. |
+| `encode_with_tag(page, tag, edit spare)` | Does the same, with a tag. A geometry that has one needs this call. |
+| `repair(edit page, edit spare)` | Undoes the flips in the page, any tag and their check bits, and returns the outcome. If only the tag is lost, that's `:unrecoverable([])`. |
+| `repair_with_tag(edit page, edit spare)` | Does the same, and returns the `outcome` with the `tag`. That's `:written(bytes)`, `:blank` if it's all ones, or `:lost`. |
+| `repair_tag(edit spare)` | Undoes, counts and advises on the flips in just the tag and its check bits. It returns `:clean(bytes)`, `:corrected(bytes, flips)`, `:blank(flips)` or `:unrecoverable`. |
+| `prepare_move(edit page, edit spare, new_tag)` | Readies a page that was just read to be written to another block, and answers as `repair_with_tag` does. |
+| `strength`, `check_bits`, `tag_check_bits` | These are the flips that each sector and the tag can survive, and the check bits that each has. |
+| `rewrite_threshold()` | Returns the flips in one sector, or in the tag, at which a rewrite is advised. |
+
+`Codec.new` fails with `BadGeometry` unless all of these are true:
+- The page is one or more whole sectors.
+- Every reserved byte is inside the spare area.
+- The tag is no larger than a sector.
+- A sector and its share of the unreserved spare bytes, less any tag, are under 128 KiB.
+- There's room to correct at least one flip in each sector and in any tag.
+
+Asking for a tag where the geometry has none fails with `NoTag`. A call fails with `WrongSize` if a
+buffer doesn't fit the geometry, or if the tag to write is missing. Writing a tag of all 0xFF fails with
+`BlankTag`. A call fails with the first of those that applies, and never because of damage. One that
+fails changes nothing.
+
+## Limits and warnings
+- **More flips than the strength can pass for a few.** That's so of any BCH code, and the read then
+  returns wrong data as corrected, nearly always with advice to rewrite it. For a 512-byte sector with
+  even one flip too many, the odds are about 1 in 2 at strength 1, 1 in 8 at strength 2, 1 in 400 at
+  strength 4, and 1 in 8 million at strength 8. With a weak code, keep a checksum in your data, and
+  test it before a rewrite.
+- **A move can make such a wrong repair permanent,** since the moved page then reads as clean. On
+  512 / 512 + 16 with an 8-byte tag, the strength is 2, so about 1 in 8 sectors with three flips is
+  moved as corrected, with wrong data. Test your checksum after `prepare_move`, and before you write
+  the page.
+- **A weak tag is far less safe than a strong one,** and a tag has fewer check bits than a sector. On
+  512 / 512 + 16, one flip too many gives another tag about 1 time in 43 with a 4-byte tag (strength 4),
+  and 1 in 5 with an 8-byte tag (strength 2). Noise passes for a tag about as often. At strength 7,
+  noise passes for an 8-byte tag about 1 time in 14,000. With a weak code, have your checksum cover the
+  tag too.
+- **Without a tag, a page of nothing but 0xFF reads as erased,** even if you wrote it, since its check
+  bits are all ones too. One that was written with a tag doesn't.
+- **A blank tag doesn't show that the page is erased,** since a write may have been cut short. Only a
+  read of the whole page does.
+- **A clean read doesn't show that a write finished.** If the write never reached a sector and its
+  check bits, the page reads as clean, with its tag, and with 0xFF in place of that data. That's just
+  how a sector that was written as 0xFF reads. To tell, keep a checksum of the whole page, or record
+  elsewhere that the write finished.
+- **Reserved bytes aren't protected,** and a move keeps them as they were read, flips and all. So set
+  any bad-block marker yourself before you write a moved page. Every other spare byte belongs to the
+  codec.
+- **The format is its own,** and follows from the geometry, so read a page with the geometry that
+  wrote it, tag size included. The top of flashbch.stet describes it. It isn't Linux's, or any
+  controller's.
 
 ### Dead spare areas
 A failed chip may return nothing but zeros, which can look just like a tag with good check bits. A
@@ -127,66 +239,14 @@ That prints `zeros pass: false, stray ones that pass: 480`, which is every unres
 pass, try another tag size, or have your scan read the whole page and test your checksum before it
 trusts a tag that's all or nearly all zeros.
 
-## Calls
-| Call | What it does |
-|-|-|
-| `Codec.new(geometry)` | Builds the code and its tables, or fails with `BadGeometry`. Build it once: it never changes, so threads can share it. |
-| `Codec.new(geometry, :portable)` | The same code, without vector instructions. Choose it for WebAssembly, JavaScript and scripts, and see Speed, below, for older processors. |
-| `encode(page, edit spare)` | Fills the spare bytes that aren't reserved with check bits. |
-| `encode_with_tag(page, tag, edit spare)` | The same, with a tag. A geometry that has one needs this call. |
-| `repair(edit page, edit spare)` | Undoes the flips in the page, any tag and their check bits, and returns the outcome. The tag counts as one more sector. If only the tag is lost, the outcome is `:unrecoverable([])`. |
-| `repair_with_tag(edit page, edit spare)` | The same, and returns the `outcome` with the `tag`, which is `:written(bytes)`, `:blank` or `:lost`. |
-| `repair_tag(edit spare)` | Undoes the flips in just the tag and its check bits. It returns `:clean(bytes)`, `:corrected(bytes, flips)`, `:blank(flips)` or `:unrecoverable`. |
-| `prepare_move(edit page, edit spare, new_tag)` | Readies a page that was just read to be written to another block. It repairs and answers as `repair_with_tag` does, so it returns the old tag. It then leaves the spare area as `encode_with_tag` would with the new tag, except that a lost sector keeps its check bits. |
-| `strength`, `check_bits`, `tag_check_bits` | The flips that each sector and the tag can survive, and the check bits that each has. |
-| `rewrite_threshold()` | The flips in one sector, or in the tag, at which a rewrite is advised: 3/4 of the strength, rounded up. |
-
-A write or a read fails with `WrongSize` if a buffer doesn't fit the geometry, or if the tag is missing.
-Writing a tag of all 0xFF fails with `BlankTag`, and asking for a tag where the geometry has none fails
-with `NoTag`. A move fails with the first of `NoTag`, `WrongSize` and `BlankTag` that applies, and
-never because of damage. A call that fails changes nothing.
-
-## What to know
-- **More flips than the strength can pass for a few.** That's so of any BCH code, and the read then
-  returns wrong data as corrected, nearly always with advice to rewrite it. For a 512-byte sector with
-  even one flip too many, the odds are about 1 in 2 at strength 1, 1 in 8 at strength 2, 1 in 400 at
-  strength 4, and 1 in 8 million at strength 8. With a weak code, keep a checksum in your data, and
-  test it before a rewrite.
-- **A move can make such a wrong repair permanent,** since the moved page then reads as clean. On
-  512 / 512 + 16 with an 8-byte tag, the strength is 2, so about 1 in 8 sectors with three flips is
-  moved as corrected, with wrong data. Test your checksum after `prepare_move`, and before you write
-  the page.
-- **A weak tag is far less safe than a strong one,** and a tag has fewer check bits than a sector. On
-  512 / 512 + 16, one flip too many gives another tag about 1 time in 43 with a 4-byte tag (strength 4),
-  and 1 in 5 with an 8-byte tag (strength 2). Noise passes for a tag about as often. At strength 7,
-  noise passes for an 8-byte tag about 1 time in 14,000. With a weak code, have your checksum cover the
-  tag too.
-- **Zeros can still pass for a tag, even with a strong code,** unless they meet the rule under Dead
-  spare areas, above.
-- **Without a tag, a page of nothing but 0xFF reads as erased,** even if you wrote it, since its check
-  bits are all ones too. One that was written with a tag doesn't. An erased page may have as many
-  stray bits in each sector, and in the tag, as the strength.
-- **A blank tag doesn't show that the page is erased,** since a write may have been cut short. Only a
-  read of the whole page does.
-- **A clean read doesn't show that a write finished.** If the write never reached a sector and its
-  check bits, the page reads as clean, with its tag, and with 0xFF in place of that data. That's just
-  how a sector that was written as 0xFF reads. To tell, keep a checksum of the whole page, or record
-  elsewhere that the write finished.
-- **A lost sector is still lost after a move,** since new check bits would make its bad data read as
-  clean. The page gets its new tag all the same. To accept the data as it is, call `encode_with_tag`.
-  A lost or blank tag is just replaced, and an erased page becomes a page of 0xFF with a tag.
-- **Reserved bytes aren't protected,** and a move keeps them as they were read, flips and all. So set
-  any bad-block marker yourself before you write a moved page. Every other spare byte belongs to the
-  codec.
-- **The format is its own,** and follows from the geometry, so read a page with the geometry that
-  wrote it, tag size included. The top of flashbch.stet describes it. It isn't Linux's, or any controller's.
-- A sector and its share of the free spare bytes, less any tag, have to be under 128 KiB.
-
 ## Speed
-A clean sector takes one pass, in which each word is multiplied by its row of a table. Up to four
-flips are found by formula, and more by evaluating a polynomial on the whole field, 64 points at a
-time. These are MB/s for an optimized native build, on one core of a shared Xeon server with AVX-512,
-where runs varied by up to two times. For your own, build bench/main.stet with
+There are two kinds of arithmetic. The default is the **vector code**, and `:portable` chooses the
+**portable code**.
+
+In the vector code, a clean sector takes one pass, in which each word is multiplied by its row of a
+table. Up to four flips are found by formula, and more by evaluating a polynomial on the whole field, 64
+points at a time. These are MB/s for an optimized native build, on one core of a shared Xeon server with
+AVX-512, where runs varied by up to two times. For your own, build bench/main.stet with
 `stet build bench/main.stet -o tmp/bench`, and run that. bench/traffic.stet times a driver's mix of
 pages on five chips.
 
@@ -200,15 +260,14 @@ pages on five chips.
 | 16384 / 1024 + 1872 | 67 | 5100 | 5700 | 4900 | 2700 | 183 |
 | 16384 / 2048 + 2208 | 148 | 1700 | 1600 | 1300 | 1200 | 144 |
 
-- **In WebAssembly, JavaScript or a script, choose `:portable`.** None of this table holds there. In
-  WebAssembly, a clean page of 2048 / 512 + 64 took about 70 µs by default, and 2 µs with `:portable`.
-  In JavaScript it took 340 µs and 47 µs, and under `stet run` or with `--dev`, 76 µs and 7 µs.
+- **None of this table holds in WebAssembly, JavaScript or a script.** In WebAssembly, a clean page of
+  2048 / 512 + 64 took about 70 µs by default, and 2 µs with `:portable`. In JavaScript it took 340 µs
+  and 47 µs, and under `stet run` or with `--dev`, 76 µs and 7 µs.
 - **On a processor without GFNI, consider `:portable`.** Only recent x86-64 ones have it, such as Ice
   Lake and Zen 4, and a package can't ask without a grant. Elsewhere it's emulated. With only AVX2,
   clean sectors were still quicker than in the portable code, but a sector with more than four flips
   was up to 30 times slower, and the driver's mix took over twice as long. With AVX-512, it's the
-  portable code that's slower on that mix, by about eight times. Both give the same answers, and read
-  each other's pages.
+  portable code that's slower on that mix, by about eight times.
 - **Unusual geometries always get the portable code.** Those are sectors of under about 32 bytes or
   from about 4 KiB up, and strengths of over 255 or about a quarter of the sector's bytes. Its repairs
   slow down with the square of the strength, to 0.1 s a sector at strength 1,000 and 20 s at 16,000.
@@ -219,23 +278,26 @@ pages on five chips.
   and 80 ns for 32 bytes at 63.
 
 ## What's proved, and what's tested
+A read first makes one pass over each sector and the tag, to see whether they match their check bits.
+For one that doesn't, it has to work out which bits flipped, and that's called a **search**. A search
+**gives up** if it finds no set of flips within the strength that explains the mismatch, and the sector
+or the tag is then lost.
+
 **That a read finds the right flips is only tested.** The proofs cover the choice of code, and that a
 read truly reports what it did. They don't say that it notices a flip, that the bits it changes are
 the ones that flipped, or that it only gives up beyond the strength. Nor do they say which check bits
 a write or a move makes.
 
-The next six lists are proved, for both kinds of arithmetic and whatever bytes a call is given. They
-hold of every call that doesn't panic, and the last list on this page says what could.
+The proofs are for both kinds of arithmetic and whatever bytes a call is given. They hold of every
+call that doesn't panic, and the last list in this section says what could.
 
-Choosing the code:
+**Proved of choosing the code:**
 - The code fits in the spare bytes that aren't reserved, beside any tag and its check bits.
 - No stronger BCH code would fit, of those that give every sector and the tag the same strength, in
   any fields from GF(2^4) to GF(2^20).
-- A geometry is only refused if the page isn't whole sectors, a reserved byte is outside the spare
-  area, the tag is larger than a sector, it's over the 128 KiB limit, or there's no room to correct
-  even one flip.
+- A geometry is only refused for one of the five reasons under Calls, above.
 
-Reading a page, where the tag counts as one more sector:
+**Proved of reading a page,** where the tag counts as one more sector:
 - A corrected or erased page's total is the number of bits that the read changed, in the page and the
   spare area. Its worst count is the most that it changed in any one sector.
 - A read never changes more bits in a sector than the strength, and a clean read changes none.
@@ -248,7 +310,7 @@ Reading a page, where the tag counts as one more sector:
   tag, all ones.
 - `repair_with_tag` has the same outcome as `repair`, and leaves the same bytes.
 
-Tags:
+**Proved of tags:**
 - A write puts the tag, just as given, in the first spare bytes that aren't reserved.
 - `repair_tag` and `repair_with_tag` agree on the tag, or on its being blank or lost, however damaged
   the page is.
@@ -261,21 +323,20 @@ Tags:
 - `repair_tag` changes no bit outside the tag and its check bits, and none at all if the tag is clean
   or lost. It counts the bits that it changed, and gives advice by the same threshold.
 
-Moves:
+**Proved of moves:**
 - A move gives the answer that `repair_with_tag` would, and leaves the same data and the same check
   bits for every sector. So a sector that it names as lost is left just as it was read.
 - It puts the new tag's bytes where a write does.
 
-Every write, read and move:
+**Proved of every write, read and move:**
 - Reserved spare bytes are never changed, and never affect what `repair` does.
-- A call is refused exactly if a buffer is the wrong size, if the tag to write is missing or all 0xFF,
-  or if it needs a tag and the geometry has none. A move checks for `NoTag`, then `WrongSize`, and
-  then `BlankTag`.
+- A call is refused in exactly the cases under Calls, above. That it gives the first reason is proved
+  of a move, and only tested of the others.
 - A call that's refused changes nothing.
 - No call loops forever, or fails on an index, a sum or a shift. A write never panics, and a read or a
   move can only panic in a search for flips, at the run-time checks below.
 
-The cost of a clean page, counted in steps and not in time:
+**Proved of the cost of a clean page,** counted in steps and not in time:
 - A read makes at most one table-driven pass over the page, and one over the tag. A move makes at most
   three, for the page, the old tag and the new one. That leaves out a look at whether a sector is
   blank, which stops at its first data, and one at whether the spare area is dead, which stops at its
@@ -283,7 +344,7 @@ The cost of a clean page, counted in steps and not in time:
 - The portable code only searches a sector or a tag for flips if the pass shows that it doesn't match
   its check bits. The vector code only searches a page if the pass has marked a sector as damaged.
 
-Only tested:
+**Only tested:**
 - Flips within the strength are all found, in data, tags, check bits and erased pages, apart from a
   dead spare area's tag. So a page written with a tag never reads as erased or blank within the
   strength. A page with no flips needs no search. Tests try generated geometries, and real chips' at
@@ -304,8 +365,9 @@ Only tested:
   instructions, so test/compare.sh tries the real ones, if the processor has them, on 80,000 pages
   of 4,000 geometries. A quarter have tags, and are also moved and read back. A tenth of the pages are
   ruined. slow/compare.sh tries 1,200,000.
+- test/largest.sh moves pages that have the largest sectors and tags.
 
-Checked at run time:
+**Checked at run time:**
 - A search for flips relies on five facts of algebra, such as that a polynomial has no more roots
   than its degree, and would panic if a bug made one false. Three are in the vector code, and two in
   the portable. A search also recurses, at most about 20 calls deep, and the stack isn't proved to
@@ -314,3 +376,16 @@ Checked at run time:
   geometry.
 - A sector is only repaired if the places that were found are all different, and are inside it or
   its check bits. Otherwise it's named as lost.
+
+## Finding your way in the source
+| Where | What's there |
+|-|-|
+| flashbch.stet | It has the stored format, the calls and their claims. |
+| steps.stet | It has the calls' private steps, in the order that a read takes them. |
+| terms.stet | It defines the words that the calls' claims use. |
+| outcome.stet | It sums up a read, and its `is_account` says what a read promises. |
+| layout.stet | It keeps the reserved bytes out of every call's way. |
+| proved.stet, proofs/ | They have the rules that compare two calls, and the lemmas. |
+| bch/, bch/vector/ | They have the portable code and the vector code. |
+| tests/ | It has the tests of the calls, with a file for each subject. Other tests are beside their code. |
+| native/, bench/, support/ | They have the programs that test/ and slow/ run, the benchmarks, and what those share. |
