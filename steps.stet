@@ -89,6 +89,7 @@ fn Codec.do_repair_with_tag(self, code: TagCode, edit page: [u8], edit free: [u8
 
 fn Codec.do_repair(self, edit page: [u8], edit free: [u8]) -> Outcome {
   proved require page.size == @geometry.page_size, free.size == @layout.free_size
+  claim is_account(result, @changes(old page, old free, page, free), @strength)
 
   code = @tag_code else return @correct_sectors(edit page, edit free)
   @correct_tag_and_sectors(code, edit page, edit free).0
