@@ -104,7 +104,6 @@ fn Code.repair_sector(
   claim if result is some(repair) { repair.is_blank == @format.is_blank(index, page) }
 
   Format { sector_size, check_bits, .. } = @format
-  proof codeword_is_inside(@format, index, page.size, stream.size)
   edit sector = page[index * sector_size..][..sector_size]
   repair = repair_codeword(
     @locator,

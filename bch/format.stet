@@ -37,7 +37,6 @@ pub inline fn Format.flip(self, index: Size, places: [Place], edit page: [u8], e
   claim @changed_in(index, before, Snapshot { page, stream }) == places.size
   claim @is_only_change(index, before, Snapshot { page, stream })
 
-  proof codeword_is_inside(self, index, page.size, stream.size)
   edit sector = page[index * @sector_size..][..@sector_size]
   flip_places(places, edit sector, edit stream, index * @check_bits, @check_bits)
   proof sector_is_codeword(self, index, before, Snapshot { page, stream })

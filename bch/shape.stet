@@ -53,7 +53,6 @@ pub fn strongest_for(page: PageBits) -> Shapes {
 
     spec earlier = best.sector.strength
     for tag_degree in min_degree..last_tag_degree + 1 {
-      invariant page.allows(best)
       invariant earlier <= best.sector.strength and every smaller in min_degree..tag_degree {
         page.is_limit(sector_degree, smaller, best.sector.strength)
       }
@@ -61,9 +60,6 @@ pub fn strongest_for(page: PageBits) -> Shapes {
       shapes = strongest_in(sector_degree, tag_degree, page)
       if shapes.sector.strength > best.sector.strength { best = shapes }
     }
-
-    prove page.is_limit(sector_degree, min_degree, best.sector.strength)
-    prove every degree: Degree { page.is_limit(sector_degree, degree, best.sector.strength) }
   }
 
   best

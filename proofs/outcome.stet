@@ -39,10 +39,7 @@ pub proof fn no_flips_is_account(outcome: Outcome, format: Format, stored: Snaps
   claim is_account(outcome, sector_changes(format, stored, stored), format.strength)
 
   counts = format.changed_in_each(stored, stored)
-  prove every index in 0..counts.size { counts[index] == 0 } by {
-    nothing_changed(format, index, stored)
-  }
-
+  prove every index in 0..counts.size { counts[index] == 0 }
   prove counts[0] == 0
 }
 

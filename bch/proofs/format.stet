@@ -51,7 +51,6 @@ pub proof fn sector_is_codeword(format: Format, index: Int, before: Snapshot, af
       after.page[start..][..format.sector_size],
     ) + changed_bits(before.stream, after.stream, first_bit, first_bit + format.check_bits)
 
-  unfold format.changed_in(index, before, after)
   slices_count_alike(before.page, after.page, start, format.sector_size, 8 * format.sector_size)
 }
 
@@ -63,6 +62,8 @@ proof fn slices_count_alike(before: [u8], after: [u8], start: Int, size: Int, bi
 
   if bits == 0 { return }
   slices_count_alike(before, after, start, size, bits - 1)
+
+  // The last bit is the same one of the slice and of the whole, on each side.
   prove bit_at(before[start..][..size], bits - 1) == bit_at(before, 8 * start + bits - 1)
   prove bit_at(after[start..][..size], bits - 1) == bit_at(after, 8 * start + bits - 1)
 }
@@ -123,8 +124,6 @@ proof fn change_is_whole(
   require format.changed_in(index, first, last) == 0
   claim format.changed_in(index, first, now) == format.changed_in(index, last, now)
 
-  unfold format.changed_in(index, first, now)
-  unfold format.changed_in(index, last, now)
   (data_bits, check_bits) = (8 * format.sector_size, format.check_bits)
   same_bits_count_alike(first.page, last.page, now.page, index * data_bits, (index + 1) * data_bits)
 
@@ -261,7 +260,6 @@ pub proof fn bytes_add_up(before: [u8], after: [u8], was: u8, now: u8) {
       and bit_at(longer_after, bit) == bit_at(after, bit)
   }
 
-  prove changed_bits(longer_before, longer_after, 0, end) == bits_apart(before, after)
   prove every count in 0..9 {
     changed_bits(longer_before, longer_after, end, end + count)
       == changed_bits([was], [now], 0, count)
@@ -322,12 +320,4 @@ pub proof fn only_sector_bits_count(format: Format, a: Snapshot, b: Snapshot, ot
 
   claim format.changed_in_each(a, other) == format.changed_in_each(b, other)
   claim format.changed_in_each(other, a) == format.changed_in_each(other, b)
-
-  prove every index in 0..count {
-    format.changed_in(index, a, other) == format.changed_in(index, b, other)
-  }
-
-  prove every index in 0..count {
-    format.changed_in(index, other, a) == format.changed_in(index, other, b)
-  }
 }
