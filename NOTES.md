@@ -31,8 +31,7 @@ None.
 - Reserved offsets may be in any order and may repeat.
 - A refusal gives the first reason that applies. For a geometry, the order is uneven sectors, the first
   listed reserved byte that's outside the spare area, a tag that's too large, a sector that's too
-  large, and no room. For a call, it's no tag in the geometry, a wrong size of the page, the spare area
-  or the tag, and a tag of all 0xFF.
+  large, and no room. For wrong sizes, it's the page, the spare area, and then the tag.
 - Where the geometry has no tag, `encode_with_tag` takes an empty one.
 - A page with some sectors blank and others written, or with good data under a blank tag, is clean or
   corrected.
